@@ -1,0 +1,28 @@
+// The stored data, and the rules that every change to it follows.
+import server/private_rows { Private }
+import server/saved_state { Tx }
+import server/store
+
+pub type Title = Text where 1 <= it.size <= 200
+
+pub data PileTest { title: Title }
+
+pub type State {
+  // By id. A row's owner is the test's engineer.
+  pub tests: store.Table<Text, Private<PileTest>> = store.Table(),
+}
+
+pub State is store.Tables
+
+pub const database = saved_state.Database<State>.new()
+
+pub State is saved_state.Stored {
+  keeps_members = true
+
+  fn rules(before: State, after: State, edit tx: Tx) {
+    State { tests } = after  // A new table won't compile until it's listed here.
+
+    true_owner = tests.all_new_values(before.tests, row => row.owner, id => id == tx.user_id)
+    tx.guard_rule("a test belongs to the engineer who planned it", true_owner)
+  }
+}
