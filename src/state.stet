@@ -2,10 +2,11 @@
 import server/private_rows { Private }
 import server/saved_state { Tx }
 import server/store
+import ./plan { Plan }
 
 pub type Title = Text where 1 <= it.size <= 200
 
-pub data PileTest { title: Title }
+pub data PileTest { title: Title, plan: Plan }
 
 pub type State {
   // By id. A row's owner is the test's engineer.

@@ -1,0 +1,89 @@
+// What the engineer decides before a test: its load stages, reading times and limits.
+import json { Json }
+import ./units { Bar, Kn, KnPerBar, Mm, MmPerHour, Pressure, Seconds }
+
+pub type GaugeName = Text where 1 <= it.size <= 40
+pub type Load = Kn where 0 <= it <= 1_000_000
+pub type Calibration = KnPerBar where 0 < it <= 1_000
+type LoadTolerance = Kn where 0 < it <= 1_000_000
+type Distance = Mm where 0 < it <= 10_000
+pub type RateLimit = MmPerHour where 0 < it <= 10_000
+type Grace = Int where 0 <= it <= 3_600
+
+pub data Stage is Json { load_kn: Load, min_hold_seconds: Seconds }
+
+// When to read the gauges, counted from the start of each hold. A reading that's within the grace
+// of its time, on either side, is on time.
+pub data Schedule { at_seconds: List<Seconds>, then_every_seconds: Seconds, grace_seconds: Grace }
+  where at_seconds.size <= 100, "can list at most 100 times",
+    then_every_seconds > 2 * grace_seconds and is_spaced(at_seconds, 2 * grace_seconds),
+    "must rise, by more than twice the grace each time"
+
+fn is_spaced(times: [Seconds], gap: Int) -> Bool {
+  every i in 0..times.size {
+    times[i] - (if i == 0 { 0 } else { times[i - 1] }) > gap
+  }
+}
+
+pub data Limits {
+  settled_mm_per_hour: RateLimit,
+  rate_window_seconds: Seconds,
+  load_tolerance_kn: LoadTolerance,
+  gauge_tolerance_mm: Distance,
+  stop_at_settlement_mm: Distance,
+  stop_at_load_kn: Load,
+}
+
+type GaugeNames = List<GaugeName> where 2 <= it.size <= 8, "must have 2 to 8 names"
+type Stages = List<Stage> where 1 <= it.size <= 50, "must have 1 to 50 stages"
+
+pub data Plan {
+  gauges: GaugeNames,
+  jack_kn_per_bar: Calibration,
+  loading: Stages,
+  unloading: Stages,
+  readings: Schedule,
+  limits: Limits,
+}
+  where Set.of(gauges).size == gauges.size, "must give each gauge a name of its own",
+    every i in 0..loading.size {
+      are_apart(if i == 0 { 0 } else { loading[i - 1].load_kn }, loading[i].load_kn, limits)
+    }, "must raise the load by more than twice its tolerance at each loading stage",
+    every i in 0..unloading.size {
+      are_apart(
+        unloading[i].load_kn,
+        if i == 0 { loading[loading.size - 1].load_kn } else { unloading[i - 1].load_kn },
+        limits,
+      )
+    }, "must lower the load by more than twice its tolerance at each unloading stage",
+    unloading[unloading.size - 1].load_kn == 0, "must end with a stage at no load",
+    every stage in loading {
+      stage.load_kn + limits.load_tolerance_kn < limits.stop_at_load_kn
+    }, "must keep each stage, with its tolerance, below the stopping load",
+    load_from(10_000, jack_kn_per_bar) >= limits.stop_at_load_kn,
+    "must have a jack that reaches the stopping load by 10,000 bar",
+    load_from(0.1, jack_kn_per_bar) < limits.load_tolerance_kn,
+    "must have a load tolerance that's more than 0.1 bar on the jack"
+
+pub Plan is Json
+
+// Whether no reading could be on target for both loads.
+fn are_apart(lower: Load, higher: Load, limits: Limits) -> Bool {
+  higher - lower > limits.load_tolerance_kn * 2
+}
+
+// Rounds to the nearest 0.1 kN.
+fn load_from(pressure: Pressure, jack: Calibration) -> Kn {
+  Kn.units((pressure.units * jack.units + 500) / 1_000)
+}
+
+pub fn Plan.load_at(self, pressure: Pressure) -> Kn { load_from(pressure, @jack_kn_per_bar) }
+
+// The pressure to pump to, to the nearest 0.1 bar.
+pub fn Plan.pressure_for(self, load: Load) -> Bar {
+  Bar.units((load.units * 1_000 + @jack_kn_per_bar.units / 2) / @jack_kn_per_bar.units)
+}
+
+pub fn Limits.is_on_target(self, load: Kn, target: Load) -> Bool {
+  target - @load_tolerance_kn <= load <= target + @load_tolerance_kn
+}
