@@ -1,0 +1,80 @@
+// The settlement gauges: what each has measured, how fast it's moving, and whether they agree.
+import server/store
+import ./units { Dial, Mm, MmPerHour, Seconds }
+
+const ms_per_hour = 3_600_000
+
+pub data Sample { at: Moment, settlement: Mm }
+
+pub type Gauge {
+  pub readonly name: Text,
+  pub readonly dial: Dial,
+  pub readonly settlement: Mm = 0,        // since the zero reading, across every reset
+  pub readonly trace: List<Sample> = [],  // the current hold's readings, oldest first
+}
+
+pub Gauge is store.Row
+pub Gauge is Equal
+
+pub fn Gauge.new(name: Str, zero: Dial) -> Gauge { Gauge { name, dial: zero } }
+
+pub fn Gauge.observe(edit self, dial: Dial) {
+  @settlement += dial - @dial
+  @dial = dial
+}
+
+// `before` is what the dial showed just before it was moved, so that what the pile has sunk since
+// the last reading isn't lost.
+pub fn Gauge.reset(edit self, before: Dial, after: Dial) {
+  @observe(before)
+  @dial = after
+}
+
+pub fn Gauge.add_to_trace(edit self, at: Moment) {
+  @trace.push(Sample { at, settlement: @settlement })
+}
+
+pub fn Gauge.clear_trace(edit self) { @trace.clear() }
+
+// How fast the gauge is moving, up or down, or none until the trace covers a whole window.
+//
+// The rate is measured from the last reading that's at least a window old. Movement since each
+// later reading counts too, spread over one window, so a long quiet gap can't dilute a sudden drop.
+pub fn Gauge.rate(self, window: Seconds) -> MmPerHour? {
+  latest = try @trace.last()
+  start = try @trace.find_last_where(sample => ms_between(sample, latest) >= window * 1_000)
+  @trace[start..].map(sample => rate_between(sample, latest, window)).max()
+}
+
+fn ms_between(earlier: Sample, later: Sample) -> Int { later.at.ms() - earlier.at.ms() }
+
+// Rounds down, so the result is below a limit exactly when the true rate is.
+fn rate_between(earlier: Sample, later: Sample, window: Seconds) -> MmPerHour {
+  moved = (later.settlement - earlier.settlement).abs()
+  MmPerHour.units(moved.units * ms_per_hour / max(ms_between(earlier, later), window * 1_000))
+}
+
+// The rate of the fastest gauge. A mean would let a stuck gauge make the pile look slower.
+pub fn fastest_rate(gauges: [Gauge], window: Seconds) -> MmPerHour? {
+  var fastest: MmPerHour = 0
+  for gauge in gauges { fastest = max(fastest, try gauge.rate(window)) }
+  fastest
+}
+
+// The names of the gauges that differ from the most others by more than the tolerance. It's empty
+// if they all agree.
+pub fn disagreeing(gauges: [Gauge], tolerance: Mm) -> List<Text> {
+  most = gauges.map(gauge => dissent(gauge, gauges, tolerance)).max() else return []
+  if most == 0 { return [] }
+  gauges.filter(gauge => dissent(gauge, gauges, tolerance) == most).map(gauge => gauge.name)
+}
+
+fn dissent(gauge: Gauge, gauges: [Gauge], tolerance: Mm) -> Int {
+  gauges.count(other => (other.settlement - gauge.settlement).abs() > tolerance)
+}
+
+pub fn mean(settlements: [Mm]) -> Mm {
+  require not settlements.is_empty()
+
+  settlements.sum().div(settlements.size, :half_even)
+}
