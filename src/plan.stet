@@ -87,3 +87,12 @@ pub fn Plan.pressure_for(self, load: Load) -> Bar {
 pub fn Limits.is_on_target(self, load: Kn, target: Load) -> Bool {
   target - @load_tolerance_kn <= load <= target + @load_tolerance_kn
 }
+
+pub fn Plan.stage_count(self) -> Size { @loading.size + @unloading.size }
+
+// Stages are counted from 0, through the loading ones and then the unloading ones.
+pub fn Plan.stage(self, index: Size) -> Stage {
+  require index < @stage_count()
+
+  if index < @loading.size { @loading[index] } else { @unloading[index - @loading.size] }
+}

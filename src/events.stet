@@ -1,0 +1,22 @@
+// What a crew does during a test, and the ways in which a test can depart from its plan.
+import json { Json }
+import ./plan { GaugeName }
+import ./units { Dial, Kn, Pressure }
+
+pub type Dials = Map<GaugeName, Dial>
+
+pub data Zero is Json { dials_mm: Dials }
+pub data Reading is Json { pressure_bar: Pressure, dials_mm: Dials }
+
+pub type Action = start(Zero) | reading(Reading)
+pub Action is Json { tag = :member("kind") }
+
+pub data OffTarget { target_kn: Kn, load_kn: Kn }
+pub data Gauges { gauges: List<Text> }
+
+pub type Departure =
+  | load_off_target(OffTarget)  // before a hold began
+  | pressure_drift(OffTarget)   // during a hold, which has to start again
+  | gauges_disagree(Gauges)
+
+pub Departure is Json { tag = :member("kind") }

@@ -1,0 +1,69 @@
+import ./samples
+import ./site { at_stage, dials, started }
+
+test "a test that goes to plan loads, unloads and finishes" {
+  expect Session(samples.plan()).phase() == :planned
+  expect at_stage(2).session.phase() == :loading
+  expect at_stage(3).session.phase() == :unloading
+  expect at_stage(5).session.phase() == :finished
+}
+
+test "load isn't added until the minimum hold has passed, counted from reaching the load" {
+  var site = started()
+  _ = site.read(1h, 100, 1)
+  _ = site.read(30m - 1ms, 100, 1)
+  expect site.session.stage == 0
+  _ = site.read(1ms, 100, 1)
+  expect site.session.stage == 1 and site.session.hold is none
+}
+
+test "load isn't added at exactly the set rate, but is just below it" {
+  var site = started()
+  _ = site.read(0s, 100, 0)
+  _ = site.read(30m, 100, 1)
+  _ = site.read(10m, 100, 1.04)
+  expect site.session.stage == 0 and site.session.rate() == 0.24
+  _ = site.read(10m, 100, 1.079)
+  expect site.session.stage == 1
+}
+
+test "drifting pressure starts the hold again" {
+  var site = started()
+  expect site.read(0s, 95.9, 1) == [:load_off_target(OffTarget { target_kn: 500, load_kn: 479.5 })]
+  expect site.read(0s, 96, 1).is_empty()
+  expect site.read(2m, 104.1, 1) == [:pressure_drift(OffTarget { target_kn: 500, load_kn: 520.5 })]
+  _ = site.read(1m, 104, 1)
+  _ = site.read(29m, 100, 1)
+  expect site.session.stage == 0
+  _ = site.read(1m, 100, 1)
+  expect site.session.stage == 1
+}
+
+test "a disagreeing gauge holds up loading, but not unloading" {
+  var site = started()
+  departures = site.read_each(0s, 100, dials(2, 0, 2))
+  expect departures == [:gauges_disagree(Gauges { gauges: ["b"] })]
+  _ = site.read_each(1h, 100, dials(2, 0, 2))
+  expect site.session.stage == 0
+
+  site = at_stage(3)
+  for _ in 0..2 { _ = site.read_each(10m, 150, dials(3, 0, 3)) }
+  expect site.session.stage == 4
+}
+
+test "setting the clock back doesn't start a hold earlier" {
+  var site = started()
+  _ = site.read(-1h, 100, 1)
+  _ = site.read(1h, 100, 1)
+  expect site.session.stage == 0
+}
+
+test "an action that's out of turn, or has the wrong gauges, is refused" {
+  var planned = Session(samples.plan()), site = started(), done = at_stage(5)
+  reading = Reading { pressure_bar: 100, dials_mm: dials(0, 0, 0) }
+  expect planned.apply(:reading(reading), site.now) fails :not_started
+  expect planned.apply(:start(Zero { dials_mm: Map() }), site.now) fails :wrong_gauges
+  expect site.act(0s, :start(Zero { dials_mm: dials(0, 0, 0) })) fails :already_started
+  expect site.read_each(0s, 100, Map.of_pairs([("a", 1), ("b", 1), ("x", 1)])) fails :wrong_gauges
+  expect done.act(0s, :reading(reading)) fails :finished
+}
