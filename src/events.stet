@@ -1,7 +1,7 @@
 // What a crew does during a test, and the ways in which a test can depart from its plan.
 import json { Json }
 import ./plan { GaugeName }
-import ./units { Dial, Kn, Pressure }
+import ./units { Dial, Kn, Mm, Pressure }
 
 pub type Dials = Map<GaugeName, Dial>
 
@@ -20,3 +20,16 @@ pub type Departure =
   | gauges_disagree(Gauges)
 
 pub Departure is Json { tag = :member("kind") }
+
+// One line of a test's record.
+pub data Entry {
+  at: Moment,
+  by: Text,
+  stage: Int?,  // in which the action was taken, counted from 1
+  action: Action,
+  load_kn: Kn,
+  settlement_mm: Mm,
+  departures: List<Departure>,
+}
+
+pub Entry is Json

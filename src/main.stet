@@ -8,14 +8,23 @@ import server/auth
 import server/config
 import server/http
 import server/members
+import server/private_rows
 import server/saved_state
+import ./access
 import ./accounts
+import ./field
 import ./planning
+import ./results
 import ./state { database }
+
+// A stored test or entry can only be read with a pass from src/access.stet.
+claim never uses private_rows.read_as except [access.to_read, access.to_write]
 
 fn add_routes(edit router: http.Router<Text>) {
   accounts.add_routes(edit router)
   planning.add_routes(edit router)
+  field.add_routes(edit router)
+  results.add_routes(edit router)
   router.health("/healthz", () => true)
 }
 

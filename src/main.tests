@@ -1,5 +1,6 @@
 // These tests run the real server on a simulated network, disk and clock.
-import server/scenarios { TestClient, anonymous, as_user, kill, start }
+import tasks
+import server/scenarios { Reply, TestClient, anonymous, as_user, kill, power_loss, start, wait }
 import ./samples
 
 fn with_server(scenario: fn()) { scenarios.run(main, scenario) }
@@ -9,6 +10,19 @@ fn sign_up(name: Str) -> TestClient {
 }
 
 fn new_test(title: Str) -> Text { `{"title":"` + title + `","plan":` + samples.plan_json + "}" }
+
+fn dials(mm: Str) -> Text { `{"a":#,"b":#,"c":#}`.replace("#", mm) }
+
+// Plans a test and zeroes its gauges, and returns its path.
+fn start_test(engineer: TestClient) -> Text {
+  id = engineer.post("/tests", new_test("{engineer.name}'s pile")).text_at("id")
+  expect engineer.post("/tests/{id}/start", `{"dials_mm":` + dials("0") + "}").status() == 200
+  "/tests/{id}"
+}
+
+fn read(client: TestClient, path: Str, bar: Int, mm: Str) -> Reply {
+  client.post("{path}/readings", `{"dials_mm":` + dials(mm) + `,"pressure_bar":` + "{bar}}")
+}
 
 test "a test is saved once for each idempotency key, even across a crash" with scenarios {
   with_server(() => {
@@ -30,5 +44,60 @@ test "a plan is checked, and only its engineer can read it back" with scenarios 
     id = ann.post("/tests", new_test("P1")).text_at("id")
     expect ann.get("/tests/{id}").json_at("plan.loading.2.load_kn") == "1500.0"
     expect sign_up("bo").get("/tests/{id}").status() == 404
+  })
+}
+
+test "readings and departures are on the record, and a hold outlasts a power cut" with scenarios {
+  with_server(() => {
+    ann = sign_up("ann")
+    path = start_test(ann)
+    expect read(ann, path, 90, "0.9").text_at("departures.0.kind") == "load_off_target"
+    expect read(ann, path, 100, "1").int_at("departures.size") == 0
+    power_loss()
+    start([])
+    wait(30m)
+    _ = read(ann, path, 100, "1.01")
+    _ = read(ann, path, 200, "2")
+
+    record = ann.get("{path}/record")
+    expect record.int_at("entries.size") == 5 and record.text_at("entries.4.by") == "ann"
+    expect record.int_at("entries.3.stage") == 1 and record.int_at("entries.4.stage") == 2
+    expect record.json_at("entries.3.settlement_mm") == "1.010"
+    expect ann.get("{path}/departures").json_at("entries.0.load_kn") == "450.0"
+
+    next = ann.get("{path}/record?limit=3").text_at("next")
+    expect ann.get("{path}/record?from={next}").int_at("entries.size") == 2
+  })
+}
+
+test "a refused action says why, and leaves no entry" with scenarios {
+  with_server(() => {
+    ann = sign_up("ann")
+    path = start_test(ann)
+    again = ann.post("{path}/start", `{"dials_mm":{}}`)
+    expect again.status() == 409 and again.text_at("error") == "already_started"
+    no_dials = ann.post("{path}/readings", `{"pressure_bar":100,"dials_mm":{}}`)
+    expect no_dials.status() == 400 and no_dials.text_at("error") == "wrong_gauges"
+    expect read(ann, path, -1, "0").status() == 400
+    expect read(ann, path, 100, "0.0001").status() == 400
+    expect ann.get("{path}/record").int_at("entries.size") == 1
+  })
+}
+
+test "whatever fails, an acknowledged reading is kept and a retry doesn't save it twice"
+    with scenarios {
+  with_server(() => {
+    ann = sign_up("ann")
+    path = start_test(ann)
+    clients = [0, 1, 2].map(i => ann.with_header("idempotency-key", "key-{i}"))
+    replies = simulate(() => tasks.map_index(3, i => read(clients[i], path, 100, "1.11{i}")))
+
+    saved = ann.get("{path}/record")
+    for i, reply in replies {
+      if reply.end is :status(200) { expect saved.contains(`"settlement_mm":1.11` + "{i}") }
+    }
+
+    for i, client in clients { expect read(client, path, 100, "1.11{i}").status() == 200 }
+    expect ann.get("{path}/record").int_at("entries.size") == 4
   })
 }

@@ -1,9 +1,9 @@
 // One run of a plan. Every decision to hold, add load or unload is made here, by `Session.apply`.
 import server/store
 import ./events { Action, Departure, Dials, Gauges, OffTarget, Reading, Zero }
-import ./gauge { Gauge, disagreeing, fastest_rate }
+import ./gauge { Gauge, disagreeing, fastest_rate, mean }
 import ./plan { Plan, Stage }
-import ./units { Dial, Kn, MmPerHour }
+import ./units { Dial, Kn, Mm, MmPerHour }
 
 pub type Phase = planned | loading | unloading | finished
 pub type Refusal = not_started | already_started | finished | wrong_gauges
@@ -38,6 +38,15 @@ pub fn Session.phase(self) -> Phase {
 pub fn Session.is_running(self) -> Bool { @phase() is :loading | :unloading }
 
 pub fn Session.target(self) -> Stage { @plan.stage(@stage) }
+
+// The stage as people count it, from 1.
+pub fn Session.stage_number(self) -> Int? {
+  if @is_running() { @stage + 1 } else { none }
+}
+
+pub fn Session.settlement(self) -> Mm {
+  if @is_started { mean(@gauges.map(gauge => gauge.settlement)) } else { 0 }
+}
 
 pub fn Session.rate(self) -> MmPerHour? { fastest_rate(@gauges, @plan.limits.rate_window_seconds) }
 

@@ -2,15 +2,19 @@
 import server/private_rows { Private }
 import server/saved_state { Tx }
 import server/store
-import ./plan { Plan }
+import ./events { Entry }
+import ./session { Session }
 
 pub type Title = Text where 1 <= it.size <= 200
 
-pub data PileTest { title: Title, plan: Plan }
+pub data PileTest { title: Title, session: Session }
 
 pub type State {
   // By id. A row's owner is the test's engineer.
   pub tests: store.Table<Text, Private<PileTest>> = store.Table(),
+
+  // By test and position, with the same owner as the test.
+  pub record: store.Table<(Text, Int), Private<Entry>> = store.Table(),
 }
 
 pub State is store.Tables
@@ -21,9 +25,17 @@ pub State is saved_state.Stored {
   keeps_members = true
 
   fn rules(before: State, after: State, edit tx: Tx) {
-    State { tests } = after  // A new table won't compile until it's listed here.
+    State { tests, record } = after  // A new table won't compile until it's listed here.
 
     true_owner = tests.all_new_values(before.tests, row => row.owner, id => id == tx.user_id)
     tx.guard_rule("a test belongs to the engineer who planned it", true_owner)
+
+    tx.guard_rule("the record is never rewritten", record.all_old_rows(before.record, _ => false))
+
+    is_recorded = tests.all_changes(before.tests, (id, was, _) => {
+      was is none or record.count_under(id) > before.record.count_under(id)
+    })
+
+    tx.guard_rule("every change to a test is on its record", is_recorded)
   }
 }

@@ -1,9 +1,29 @@
 // These tests break each rule in `State.rules` on purpose. The routes never do, so nothing else
 // would notice if a rule were weakened or removed.
+import ./events { Zero }
 import ./samples
 
+fn pile_test(engineer: Str, title: Title) -> Private<PileTest> {
+  Private(engineer, PileTest { title, session: Session(samples.plan()) })
+}
+
+fn entry(by: Str) -> Private<Entry> {
+  Private("ann", Entry {
+    at: Moment.epoch(),
+    by,
+    stage: none,
+    action: :start(Zero { dials_mm: Map() }),
+    load_kn: 0,
+    settlement_mm: 0,
+    departures: [],
+  })
+}
+
+// Whether the rules let `user_id` make this edit, when Ann has a test "t" with one entry.
 fn is_allowed(user_id: Str, make_edit: fn(edit State)) -> Bool {
-  before = State {}
+  var before = State {}
+  before.tests.insert("t", pile_test("ann", "P1"))
+  before.record.insert(("t", 0), entry("ann"))
   var after = copy before, tx = saved_state.fake_tx(user_id, Moment.epoch())
   make_edit(edit after)
   saved_state.run_rules(before, after, edit tx)
@@ -11,7 +31,20 @@ fn is_allowed(user_id: Str, make_edit: fn(edit State)) -> Bool {
 }
 
 test "a test belongs to the engineer who planned it" {
-  row = Private("ann", PileTest { title: "P1", plan: samples.plan() })
-  expect is_allowed("ann", state => state.tests.insert("t", row))
-  expect not is_allowed("bo", state => state.tests.insert("t", row))
+  expect is_allowed("ann", state => state.tests.insert("u", pile_test("ann", "P2")))
+  expect not is_allowed("bo", state => state.tests.insert("u", pile_test("ann", "P2")))
+}
+
+test "the record is never rewritten" {
+  expect is_allowed("ann", state => state.record.insert(("t", 1), entry("ann")))
+  expect not is_allowed("ann", state => state.record.put(("t", 0), entry("bo")))
+  expect not is_allowed("ann", state => state.record.remove(("t", 0)))
+}
+
+test "every change to a test is on its record" {
+  expect not is_allowed("ann", state => state.tests.put("t", pile_test("ann", "P2")))
+  expect is_allowed("ann", state => {
+    state.tests.put("t", pile_test("ann", "P2"))
+    state.record.insert(("t", 1), entry("ann"))
+  })
 }

@@ -1,0 +1,62 @@
+// The routes that a crew uses at the pile.
+import error
+import json { Json }
+import server/http { Request, Response, SignedIn }
+import server/private_rows { Private }
+import server/verbs { Verbs }
+import ./access
+import ./events { Action, Departure, Entry, Reading, Zero }
+import ./session { Phase, Refusal }
+import ./state { database }
+
+pub fn add_routes(edit router: http.Router<Text>) {
+  router.write("POST /tests/:id/start", start)
+  router.write("POST /tests/:id/readings", add_reading)
+}
+
+fn start(caller: SignedIn<Text>, request: Request, id: Str, zero: Zero) -> Response {
+  act(caller, request, id, :start(zero))
+}
+
+fn add_reading(caller: SignedIn<Text>, request: Request, id: Str, reading: Reading) -> Response {
+  act(caller, request, id, :reading(reading))
+}
+
+data ActionResponse is Json { phase: Phase, departures: List<Departure> }
+
+// The session and its record are saved in one change, so neither can get ahead of the other.
+fn act(caller: SignedIn<Text>, request: Request, id: Str, action: Action) -> Response {
+  database.write(request, caller, (state, tx) => {
+    pass = access.to_write(state, tx, id)
+    member = tx.members.get(tx.user_id) else panic("accounts are never removed")
+    var pile_test = pass.pile_test(state)
+    edit session = pile_test.session
+
+    stage = session.stage_number()
+    departures = session.apply(action, tx.now) catch reason { fail explain(reason) }
+    entry = Entry {
+      at: session.clock,
+      by: member.name,
+      stage,
+      action,
+      load_kn: session.load,
+      settlement_mm: session.settlement(),
+      departures,
+    }
+
+    response = ActionResponse { phase: session.phase(), departures }
+    state.record.insert((id, state.record.count_under(id)), Private(pass.engineer(), entry))
+    state.tests.put(id, Private(pass.engineer(), pile_test))
+    http.json_of(200, response)
+  })
+}
+
+fn explain(reason: Refusal) -> error.Error {
+  match reason {
+    :not_started => error.conflict("the test hasn't started", code: "not_started")
+    :already_started => error.conflict("the test has already started", code: "already_started")
+    :finished => error.conflict("the test has finished", code: "finished")
+    :wrong_gauges =>
+      error.bad_request("give a dial for each gauge in use, and no other", code: "wrong_gauges")
+  }
+}

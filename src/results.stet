@@ -1,0 +1,44 @@
+// The routes that show what a test has found.
+import json { Json }
+import server/http { Request, SignedIn }
+import server/verbs { Verbs }
+import ./access
+import ./events { Entry }
+import ./state { database }
+
+pub fn add_routes(edit router: http.Router<Text>) {
+  router.read("GET /tests/:id/record", show_record)
+  router.read("GET /tests/:id/departures", show_departures)
+}
+
+type PageSize = Int where 1 <= it <= 1_000
+data Paging is http.Query { from: Text = "", limit: PageSize = 200 }
+
+data EntryPage { entries: List<Entry>, next: Text? }
+EntryPage is Json { writes_null = true }
+
+fn show_record(caller: SignedIn<Text>, request: Request, id: Str, paging: Paging) -> EntryPage {
+  page_of_entries(caller, request, id, paging, only_departures: false)
+}
+
+fn show_departures(caller: SignedIn<Text>, request: Request, id: Str, paging: Paging) -> EntryPage {
+  page_of_entries(caller, request, id, paging, only_departures: true)
+}
+
+fn page_of_entries(
+  caller: SignedIn<Text>,
+  request: Request,
+  id: Str,
+  paging: Paging,
+  only_departures: Bool,
+) -> EntryPage {
+  database.read(request, state => {
+    pass = access.to_read(state, caller, id)
+    page = state.record.all().under(id).page<Entry>(paging.from, paging.limit, (_, stored) => {
+      entry = pass.entry(stored)
+      if only_departures and entry.departures.is_empty() { none } else { entry }
+    })
+
+    EntryPage { entries: page.items, next: page.next }
+  })
+}
