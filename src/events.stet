@@ -4,20 +4,33 @@ import ./plan { GaugeName }
 import ./units { Dial, Kn, Mm, Pressure }
 
 pub type Dials = Map<GaugeName, Dial>
+pub type Reason = Text where 1 <= it.size <= 500
 
 pub data Zero is Json { dials_mm: Dials }
 pub data Reading is Json { pressure_bar: Pressure, dials_mm: Dials }
 
-pub type Action = start(Zero) | reading(Reading)
+pub data Stop is Json { reason: Reason }
+
+pub type Action = start(Zero) | reading(Reading) | stop(Stop)
 pub Action is Json { tag = :member("kind") }
+
+pub type Limit = settlement | load
+pub type StopCause = stopping_limit | by_hand
 
 pub data OffTarget { target_kn: Kn, load_kn: Kn }
 pub data Gauges { gauges: List<Text> }
+pub data Reached { limit: Limit }
+pub data Stopped { cause: StopCause }
+pub data Missed { stage: Int, target_kn: Kn }
 
 pub type Departure =
   | load_off_target(OffTarget)  // before a hold began
   | pressure_drift(OffTarget)   // during a hold, which has to start again
   | gauges_disagree(Gauges)
+  | limit_reached(Reached)
+  | stopped(Stopped)
+  | stage_cut_short(Missed)
+  | stage_skipped(Missed)
 
 pub Departure is Json { tag = :member("kind") }
 

@@ -5,13 +5,14 @@ import server/http { Request, Response, SignedIn }
 import server/private_rows { Private }
 import server/verbs { Verbs }
 import ./access
-import ./events { Action, Departure, Entry, Reading, Zero }
+import ./events { Action, Departure, Entry, Reading, Stop, Zero }
 import ./session { Phase, Refusal }
 import ./state { database }
 
 pub fn add_routes(edit router: http.Router<Text>) {
   router.write("POST /tests/:id/start", start)
   router.write("POST /tests/:id/readings", add_reading)
+  router.write("POST /tests/:id/stop", stop)
 }
 
 fn start(caller: SignedIn<Text>, request: Request, id: Str, zero: Zero) -> Response {
@@ -20,6 +21,10 @@ fn start(caller: SignedIn<Text>, request: Request, id: Str, zero: Zero) -> Respo
 
 fn add_reading(caller: SignedIn<Text>, request: Request, id: Str, reading: Reading) -> Response {
   act(caller, request, id, :reading(reading))
+}
+
+fn stop(caller: SignedIn<Text>, request: Request, id: Str, why: Stop) -> Response {
+  act(caller, request, id, :stop(why))
 }
 
 data ActionResponse is Json { phase: Phase, departures: List<Departure> }

@@ -78,3 +78,10 @@ pub fn mean(settlements: [Mm]) -> Mm {
 
   settlements.sum().div(settlements.size, :half_even)
 }
+
+// Half of the gauges are enough, because a stuck one drags the mean down.
+pub fn have_sunk_to(gauges: [Gauge], limit: Mm) -> Bool {
+  if gauges.is_empty() { return false }
+  gauges.sum(gauge => gauge.settlement) >= limit * gauges.size
+    or 2 * gauges.count(gauge => gauge.settlement >= limit) >= gauges.size
+}

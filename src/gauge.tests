@@ -59,3 +59,11 @@ test "the odd gauge out is named, or all of them if it can't be told" {
 }
 
 expect mean([1, 2, 2]) == 1.667
+
+test "a depth is reached by the mean, or by half of the gauges" {
+  expect have_sunk_to(settled_by([24, 24, 27]), 25)
+  expect not have_sunk_to(settled_by([24, 24, 26.999]), 25)
+  expect have_sunk_to(settled_by([25, 0, 25]), 25)
+  expect have_sunk_to(settled_by([25, 0]), 25)
+  expect not have_sunk_to(settled_by([5, 50, 5]), 25)
+}

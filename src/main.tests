@@ -101,3 +101,25 @@ test "whatever fails, an acknowledged reading is kept and a retry doesn't save i
     expect ann.get("{path}/record").int_at("entries.size") == 4
   })
 }
+
+test "whichever of several requests comes first, a stopping limit wins" with scenarios {
+  with_server(() => {
+    ann = sign_up("ann")
+    path = start_test(ann)
+    _ = read(ann, path, 100, "1")
+    wait(30m)
+    shown = ["1", "25", "1"]
+    replies = simulate(only: [], () => tasks.map_index(3, i => read(ann, path, 100, shown[i])))
+    expect replies[1].text_at("phase") == "unloading"
+    expect read(ann, path, 100, "1").text_at("phase") == "unloading"
+  })
+}
+
+test "a test can be stopped by hand, and the reason is kept" with scenarios {
+  with_server(() => {
+    ann = sign_up("ann")
+    path = start_test(ann)
+    expect ann.post("{path}/stop", `{"reason":"the beam lifts"}`).text_at("phase") == "unloading"
+    expect ann.get("{path}/departures").text_at("entries.0.action.reason") == "the beam lifts"
+  })
+}

@@ -1,7 +1,10 @@
 // One run of a plan. Every decision to hold, add load or unload is made here, by `Session.apply`.
 import server/store
-import ./events { Action, Departure, Dials, Gauges, OffTarget, Reading, Zero }
-import ./gauge { Gauge, disagreeing, fastest_rate, mean }
+import ./events {
+  Action, Departure, Dials, Gauges, Limit, Missed, OffTarget, Reached, Reading, StopCause, Stopped,
+  Zero,
+}
+import ./gauge { Gauge, disagreeing, fastest_rate, have_sunk_to, mean }
 import ./plan { Plan, Stage }
 import ./units { Dial, Kn, Mm, MmPerHour }
 
@@ -17,7 +20,8 @@ pub type Obstacle = minimum_hold | gauge_agreement | slower_movement
 pub type Session {
   pub readonly plan: Plan,
   pub readonly is_started: Bool = false,
-  pub readonly stage: Size = 0,  // Past the plan's last stage, the test is finished.
+  pub readonly is_stopped: Bool = false,  // Loading was given up, or unloading is being hurried.
+  pub readonly stage: Size = 0,           // Past the plan's last stage, the test is finished.
   pub readonly gauges: List<Gauge> = [],
   pub readonly load: Kn = 0,  // at the last reading
   pub readonly hold: Hold? = none,
@@ -62,9 +66,17 @@ pub fn Session.obstacles(self, hold: Hold) -> List<Obstacle> {
   // A faulty gauge is no reason to keep a pile under load.
   if @phase() is :loading and not @suspect_gauges().is_empty() { found.push(:gauge_agreement) }
 
+  // A failing pile may never slow, so after a stop that isn't waited for.
   has_slowed = @rate() is some(rate) and rate < @plan.limits.settled_mm_per_hour
-  if not has_slowed { found.push(:slower_movement) }
+  if not has_slowed and not @is_stopped { found.push(:slower_movement) }
   found
+}
+
+fn Session.limits_reached(self) -> List<Limit> {
+  var reached = List<Limit>()
+  if have_sunk_to(@gauges, @plan.limits.stop_at_settlement_mm) { reached.push(:settlement) }
+  if @load >= @plan.limits.stop_at_load_kn { reached.push(:load) }
+  reached
 }
 
 fn Session.refusal(self, action: Action) -> Refusal? {
@@ -74,6 +86,7 @@ fn Session.refusal(self, action: Action) -> Refusal? {
   match action {
     :start(zero) => check_dials(zero.dials_mm, @plan.gauges.map(name => Text(name)))
     :reading(reading) => check_dials(reading.dials_mm, @gauges.map(gauge => gauge.name))
+    :stop(_) => none
   }
 }
 
@@ -89,10 +102,15 @@ pub fn Session.apply(edit self, action: Action, now: Moment) -> List<Departure> 
   @clock = max(@clock, now)
 
   var departures = List<Departure>()
+  reached_before = @limits_reached()
   match action {
     :start(zero) => @start(zero)
     :reading(reading) => @read(reading, edit departures)
+    :stop(_) => @stop(:by_hand, edit departures)
   }
+
+  // This follows every action, and comes before the only step that can add load.
+  @enforce_limits(reached_before, edit departures)
 
   if action is :reading(_) and @hold is some(hold) and @obstacles(hold).is_empty() {
     @move_to(@stage + 1)
@@ -119,10 +137,53 @@ fn Session.read(edit self, reading: Reading, edit departures: List<Departure>) {
     departures.push(:gauges_disagree(Gauges { gauges: suspects }))
   }
 
-  if @is_on_target() { return @extend_hold() }
+  if not @is_on_target() { @leave_target(edit departures) }
+  if @is_on_target() { @extend_hold() }
+}
+
+fn Session.leave_target(edit self, edit departures: List<Departure>) {
   off = OffTarget { target_kn: @target().load_kn, load_kn: @load }
   departures.push(if @hold is none { :load_off_target(off) } else { :pressure_drift(off) })
   @end_hold()
+
+  // A pile that's being unloaded is never pumped back up to a stage that it has fallen below.
+  if @phase() is :unloading and @load < off.target_kn {
+    @unload_below(@load + @plan.limits.load_tolerance_kn, edit departures)
+  }
+}
+
+fn Session.enforce_limits(edit self, reached_before: [Limit], edit departures: List<Departure>) {
+  reached = @limits_reached()
+  for limit in reached {
+    if not reached_before.has(limit) { departures.push(:limit_reached(Reached { limit })) }
+  }
+
+  if not reached.is_empty() and not @is_stopped { @stop(:stopping_limit, edit departures) }
+}
+
+fn Session.stop(edit self, cause: StopCause, edit departures: List<Departure>) {
+  @is_stopped = true
+  departures.push(:stopped(Stopped { cause }))
+  @unload_below(min(@target().load_kn, @load - @plan.limits.load_tolerance_kn), edit departures)
+}
+
+// Cuts this stage short for the next unloading stage that's below the ceiling, or else the last.
+fn Session.unload_below(edit self, ceiling: Kn, edit departures: List<Departure>) {
+  last = @plan.stage_count() - 1
+  if @stage == last { return }
+
+  departures.push(:stage_cut_short(@missed(@stage)))
+  var next = @stage + 1
+  while next < last and (next < @plan.loading.size or @plan.stage(next).load_kn >= ceiling) {
+    departures.push(:stage_skipped(@missed(next)))
+    next += 1
+  }
+
+  @move_to(next)
+}
+
+fn Session.missed(self, stage: Size) -> Missed {
+  Missed { stage: stage + 1, target_kn: @plan.stage(stage).load_kn }
 }
 
 fn Session.is_on_target(self) -> Bool { @plan.limits.is_on_target(@load, @target().load_kn) }

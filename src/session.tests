@@ -1,3 +1,4 @@
+import ./events { Stop }
 import ./samples
 import ./site { at_stage, dials, started }
 
@@ -66,4 +67,71 @@ test "an action that's out of turn, or has the wrong gauges, is refused" {
   expect site.act(0s, :start(Zero { dials_mm: dials(0, 0, 0) })) fails :already_started
   expect site.read_each(0s, 100, Map.of_pairs([("a", 1), ("b", 1), ("x", 1)])) fails :wrong_gauges
   expect done.act(0s, :reading(reading)) fails :finished
+}
+
+test "reaching the settlement limit starts unloading, below the load that's on the pile" {
+  var site = at_stage(1)
+  expect site.read(0s, 200, 24.999).is_empty()
+  expect site.read(2m, 200, 25) == [
+    :limit_reached(Reached { limit: :settlement }),
+    :stopped(Stopped { cause: :stopping_limit }),
+    :stage_cut_short(Missed { stage: 2, target_kn: 1000 }),
+    :stage_skipped(Missed { stage: 3, target_kn: 1500 }),
+  ]
+  expect site.session.phase() == :unloading and site.session.target().load_kn == 750
+
+  // This pile has shed its load, so 750 kN would mean pumping again.
+  site = at_stage(2)
+  _ = site.read(0s, 140, 30)
+  expect site.session.target().load_kn == 0
+}
+
+test "reaching the load limit starts unloading, and never at a higher stage" {
+  var site = started()
+  _ = site.read(0s, 319.9, 1)
+  expect site.session.phase() == :loading
+  expect site.read(0s, 320, 1).has(:limit_reached(Reached { limit: :load }))
+  expect site.session.target().load_kn == 0
+}
+
+test "a limit wins over a hold that would otherwise have ended" {
+  var site = started()
+  _ = site.read(0s, 100, 24.999)
+  _ = site.read(30m, 100, 25)
+  expect site.session.phase() == :unloading
+}
+
+test "planned unloading waits for movement to slow, but unloading after a stop doesn't" {
+  var site = at_stage(3)
+  _ = site.read(0s, 150, 3)
+  _ = site.read(10m, 150, 2)
+  expect site.session.stage == 3
+
+  site = at_stage(2)
+  _ = site.read(0s, 300, 26)
+  expect site.read(0s, 150, 27).is_empty()
+  _ = site.read(10m, 150, 28)
+  expect site.session.stage == 4
+}
+
+test "a limit that's reached during planned unloading takes more load off" {
+  var site = at_stage(3)
+  _ = site.read(0s, 150, 25)
+  expect site.session.target().load_kn == 0
+}
+
+test "letting off too much moves on, and letting off too little doesn't" {
+  var site = at_stage(3)
+  _ = site.read(0s, 160, 3)
+  expect site.session.stage == 3
+  expect site.read(0s, 0, 2).has(:stage_cut_short(Missed { stage: 4, target_kn: 750 }))
+  expect site.session.stage == 4 and site.session.hold is not none
+}
+
+test "each stop by hand takes the load down a stage, but the last stage is still held" {
+  var site = at_stage(2)
+  for stage in [3, 4, 4] {
+    expect site.act(0s, :stop(Stop { reason: "flood" })).has(:stopped(Stopped { cause: :by_hand }))
+    expect site.session.stage == stage
+  }
 }
