@@ -9,16 +9,19 @@ pub type Reason = Text where 1 <= it.size <= 500
 pub data Zero is Json { dials_mm: Dials }
 pub data Reading is Json { pressure_bar: Pressure, dials_mm: Dials }
 
+pub data Reset is Json { gauge: GaugeName, before_mm: Dial, after_mm: Dial }
+pub data Drop is Json { gauge: GaugeName, reason: Reason }
 pub data Stop is Json { reason: Reason }
 
-pub type Action = start(Zero) | reading(Reading) | stop(Stop)
+pub type Action = start(Zero) | reading(Reading) | reset(Reset) | drop(Drop) | stop(Stop)
 pub Action is Json { tag = :member("kind") }
 
 pub type Limit = settlement | load
-pub type StopCause = stopping_limit | by_hand
+pub type StopCause = stopping_limit | too_few_gauges | by_hand
 
 pub data OffTarget { target_kn: Kn, load_kn: Kn }
 pub data Gauges { gauges: List<Text> }
+pub data OneGauge { gauge: Text }
 pub data Reached { limit: Limit }
 pub data Stopped { cause: StopCause }
 pub data Missed { stage: Int, target_kn: Kn }
@@ -27,6 +30,8 @@ pub type Departure =
   | load_off_target(OffTarget)  // before a hold began
   | pressure_drift(OffTarget)   // during a hold, which has to start again
   | gauges_disagree(Gauges)
+  | gauge_reset(OneGauge)
+  | gauge_dropped(OneGauge)
   | limit_reached(Reached)
   | stopped(Stopped)
   | stage_cut_short(Missed)

@@ -5,13 +5,15 @@ import server/http { Request, Response, SignedIn }
 import server/private_rows { Private }
 import server/verbs { Verbs }
 import ./access
-import ./events { Action, Departure, Entry, Reading, Stop, Zero }
+import ./events { Action, Departure, Drop, Entry, Reading, Reset, Stop, Zero }
 import ./session { Phase, Refusal }
 import ./state { database }
 
 pub fn add_routes(edit router: http.Router<Text>) {
   router.write("POST /tests/:id/start", start)
   router.write("POST /tests/:id/readings", add_reading)
+  router.write("POST /tests/:id/gauge-resets", reset_gauge)
+  router.write("POST /tests/:id/gauge-drops", drop_gauge)
   router.write("POST /tests/:id/stop", stop)
 }
 
@@ -21,6 +23,14 @@ fn start(caller: SignedIn<Text>, request: Request, id: Str, zero: Zero) -> Respo
 
 fn add_reading(caller: SignedIn<Text>, request: Request, id: Str, reading: Reading) -> Response {
   act(caller, request, id, :reading(reading))
+}
+
+fn reset_gauge(caller: SignedIn<Text>, request: Request, id: Str, reset: Reset) -> Response {
+  act(caller, request, id, :reset(reset))
+}
+
+fn drop_gauge(caller: SignedIn<Text>, request: Request, id: Str, drop: Drop) -> Response {
+  act(caller, request, id, :drop(drop))
 }
 
 fn stop(caller: SignedIn<Text>, request: Request, id: Str, why: Stop) -> Response {
@@ -63,5 +73,7 @@ fn explain(reason: Refusal) -> error.Error {
     :finished => error.conflict("the test has finished", code: "finished")
     :wrong_gauges =>
       error.bad_request("give a dial for each gauge in use, and no other", code: "wrong_gauges")
+    :unknown_gauge => error.bad_request("no gauge in use has that name", code: "unknown_gauge")
+    :last_gauge => error.conflict("the last gauge can't be dropped", code: "last_gauge")
   }
 }

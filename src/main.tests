@@ -123,3 +123,16 @@ test "a test can be stopped by hand, and the reason is kept" with scenarios {
     expect ann.get("{path}/departures").text_at("entries.0.action.reason") == "the beam lifts"
   })
 }
+
+test "a gauge is reset, and another is dropped" with scenarios {
+  with_server(() => {
+    ann = sign_up("ann")
+    path = start_test(ann)
+    _ = read(ann, path, 100, "9")
+    _ = ann.post("{path}/gauge-resets", `{"gauge":"a","before_mm":9.001,"after_mm":-3}`)
+    _ = ann.post("{path}/gauge-drops", `{"gauge":"c","reason":"it was kicked"}`)
+    _ = ann.post("{path}/readings", `{"pressure_bar":100,"dials_mm":{"a":-2.901,"b":9.1}}`)
+    expect ann.get("{path}/record").json_at("entries.4.settlement_mm") == "9.100"
+    expect ann.get("{path}/departures").int_at("entries.size") == 2
+  })
+}

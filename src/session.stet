@@ -1,15 +1,22 @@
 // One run of a plan. Every decision to hold, add load or unload is made here, by `Session.apply`.
 import server/store
 import ./events {
-  Action, Departure, Dials, Gauges, Limit, Missed, OffTarget, Reached, Reading, StopCause, Stopped,
-  Zero,
+  Action, Departure, Dials, Gauges, Limit, Missed, Drop, OffTarget, OneGauge, Reached, Reading,
+  Reset, StopCause, Stopped, Zero,
 }
 import ./gauge { Gauge, disagreeing, fastest_rate, have_sunk_to, mean }
 import ./plan { Plan, Stage }
 import ./units { Dial, Kn, Mm, MmPerHour }
 
 pub type Phase = planned | loading | unloading | finished
-pub type Refusal = not_started | already_started | finished | wrong_gauges
+
+pub type Refusal =
+  | not_started
+  | already_started
+  | finished
+  | wrong_gauges
+  | unknown_gauge
+  | last_gauge
 
 // An unbroken run of readings at the stage's load.
 pub data Hold { since: Moment, last_read: Moment }
@@ -86,9 +93,14 @@ fn Session.refusal(self, action: Action) -> Refusal? {
   match action {
     :start(zero) => check_dials(zero.dials_mm, @plan.gauges.map(name => Text(name)))
     :reading(reading) => check_dials(reading.dials_mm, @gauges.map(gauge => gauge.name))
-    :stop(_) => none
+    :reset(Reset { gauge, .. }) | :drop(Drop { gauge, .. }) if not @uses_gauge(gauge) =>
+      :unknown_gauge
+    :drop(_) if @gauges.size == 1 => :last_gauge
+    :reset(_) | :drop(_) | :stop(_) => none
   }
 }
+
+fn Session.uses_gauge(self, name: Str) -> Bool { @gauges.any(gauge => gauge.name == name) }
 
 fn check_dials(dials: Dials, names: [Text]) -> Refusal? {
   if dials.size == names.size and names.all(name => dials.has(name)) { none } else { :wrong_gauges }
@@ -106,6 +118,8 @@ pub fn Session.apply(edit self, action: Action, now: Moment) -> List<Departure> 
   match action {
     :start(zero) => @start(zero)
     :reading(reading) => @read(reading, edit departures)
+    :reset(reset) => @reset_gauge(reset, edit departures)
+    :drop(drop) => @drop_gauge(drop.gauge, edit departures)
     :stop(_) => @stop(:by_hand, edit departures)
   }
 
@@ -150,6 +164,22 @@ fn Session.leave_target(edit self, edit departures: List<Departure>) {
   if @phase() is :unloading and @load < off.target_kn {
     @unload_below(@load + @plan.limits.load_tolerance_kn, edit departures)
   }
+}
+
+fn Session.reset_gauge(edit self, reset: Reset, edit departures: List<Departure>) {
+  for edit gauge in @gauges {
+    if gauge.name == reset.gauge { gauge.reset(reset.before_mm, reset.after_mm) }
+  }
+
+  departures.push(:gauge_reset(OneGauge { gauge: reset.gauge }))
+}
+
+fn Session.drop_gauge(edit self, name: Str, edit departures: List<Departure>) {
+  @gauges.retain(gauge => gauge.name != name)
+  departures.push(:gauge_dropped(OneGauge { gauge: name }))
+
+  // Nothing would notice if a lone gauge were wrong.
+  if @gauges.size < 2 and @phase() is :loading { @stop(:too_few_gauges, edit departures) }
 }
 
 fn Session.enforce_limits(edit self, reached_before: [Limit], edit departures: List<Departure>) {

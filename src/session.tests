@@ -135,3 +135,56 @@ test "each stop by hand takes the load down a stage, but the last stage is still
     expect site.session.stage == stage
   }
 }
+
+fn reset(gauge: Str, before_mm: Dial, after_mm: Dial) -> Action {
+  :reset(Reset { gauge, before_mm, after_mm })
+}
+
+fn drop(gauge: Str) -> Action { :drop(Drop { gauge, reason: "it sticks" }) }
+
+test "a reset changes neither the settlement nor the hold" {
+  var site = started()
+  _ = site.read(0s, 100, 9.123)
+  expect site.act(1m, reset("b", 9.123, 0.5)) == [:gauge_reset(OneGauge { gauge: "b" })]
+  expect site.session.settlement() == 9.123
+  _ = site.read_each(29m, 100, dials(9.124, 0.501, 9.124))
+  expect site.session.stage == 1 and site.session.gauges.all(gauge => gauge.settlement == 9.124)
+}
+
+test "a reset can't hide movement from the rate, or from the stopping limit" {
+  var site = started()
+  _ = site.read(0s, 100, 5)
+  _ = site.act(1m, reset("b", 5.5, 5))
+  _ = site.read(29m, 100, 5)
+  expect site.session.stage == 0
+
+  _ = site.read_each(1m, 100, dials(24.9, 24.4, 24.9))
+  _ = site.act(1m, reset("b", 24.7, 0))
+  expect site.session.phase() == :unloading
+}
+
+test "dropping a disagreeing gauge lets the next reading end the hold" {
+  var site = started()
+  for _ in 0..2 { _ = site.read_each(30m, 100, dials(2, 0, 2)) }
+  _ = site.act(0s, drop("b"))
+  expect site.session.stage == 0 and site.session.settlement() == 2
+  expect site.read(0s, 100, 2) fails :wrong_gauges
+  expect site.act(0s, reset("b", 0, 1)) fails :unknown_gauge
+  _ = site.read_each(0s, 100, Map.of_pairs([("a", 2), ("c", 2)]))
+  expect site.session.stage == 1
+}
+
+test "dropping a gauge can show that the limit has been reached" {
+  var site = started()
+  _ = site.read_each(0s, 100, dials(25.2, 0, 24.9))
+  expect site.act(0s, drop("b")).has(:limit_reached(Reached { limit: :settlement }))
+  expect site.session.phase() == :unloading
+}
+
+test "one gauge is enough to unload, but not to load" {
+  var site = at_stage(1)
+  _ = site.act(0s, drop("a"))
+  expect site.act(0s, drop("b")).has(:stopped(Stopped { cause: :too_few_gauges }))
+  expect site.session.phase() == :unloading
+  expect site.act(0s, drop("c")) fails :last_gauge
+}
