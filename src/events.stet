@@ -19,6 +19,7 @@ pub Action is Json { tag = :member("kind") }
 pub type Limit = settlement | load
 pub type StopCause = stopping_limit | too_few_gauges | by_hand
 
+pub data Overdue { due_at: Moment, seconds_late: Int }
 pub data OffTarget { target_kn: Kn, load_kn: Kn }
 pub data Gauges { gauges: List<Text> }
 pub data OneGauge { gauge: Text }
@@ -27,6 +28,7 @@ pub data Stopped { cause: StopCause }
 pub data Missed { stage: Int, target_kn: Kn }
 
 pub type Departure =
+  | reading_overdue(Overdue)
   | load_off_target(OffTarget)  // before a hold began
   | pressure_drift(OffTarget)   // during a hold, which has to start again
   | gauges_disagree(Gauges)

@@ -63,7 +63,9 @@ test "readings and departures are on the record, and a hold outlasts a power cut
     expect record.int_at("entries.size") == 5 and record.text_at("entries.4.by") == "ann"
     expect record.int_at("entries.3.stage") == 1 and record.int_at("entries.4.stage") == 2
     expect record.json_at("entries.3.settlement_mm") == "1.010"
-    expect ann.get("{path}/departures").json_at("entries.0.load_kn") == "450.0"
+    departures = ann.get("{path}/departures")
+    expect departures.json_at("entries.0.load_kn") == "450.0"
+    expect departures.text_at("entries.1.departures.0.kind") == "reading_overdue"
 
     next = ann.get("{path}/record?limit=3").text_at("next")
     expect ann.get("{path}/record?from={next}").int_at("entries.size") == 2

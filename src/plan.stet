@@ -25,6 +25,16 @@ fn is_spaced(times: [Seconds], gap: Int) -> Bool {
   }
 }
 
+// The time of the next reading, after one that was taken this far into a hold.
+pub fn Schedule.next_after(self, elapsed: Duration) -> Duration {
+  covered = elapsed + @grace_seconds * 1s
+  if @at_seconds.first_where(time => time * 1s > covered) is some(time) { return time * 1s }
+  (last, step) = ((@at_seconds.last() else 0) * 1s, @then_every_seconds * 1s)
+  last + (covered - last).round_down(step) + step
+}
+
+pub fn Schedule.is_late(self, due: Moment, now: Moment) -> Bool { now - due > @grace_seconds * 1s }
+
 pub data Limits {
   settled_mm_per_hour: RateLimit,
   rate_window_seconds: Seconds,

@@ -31,3 +31,10 @@ test "pressure and load convert by the jack's calibration" {
   expect plan.pressure_for(1000) == 349
   expect plan.pressure_for(0) == 0
 }
+
+test "readings follow the list and then repeat, and one within the grace counts" {
+  schedule = samples.plan().readings
+  expect [0s, 89s, 90s, 150s, 569s, 570s, 1500s].map(time => schedule.next_after(time))
+    == [120s, 120s, 300s, 300s, 600s, 1200s, 1800s]
+  expect Schedule { ..schedule, at_seconds: [] }.next_after(0s) == 600s
+}

@@ -1,8 +1,8 @@
 // One run of a plan. Every decision to hold, add load or unload is made here, by `Session.apply`.
 import server/store
 import ./events {
-  Action, Departure, Dials, Gauges, Limit, Missed, Drop, OffTarget, OneGauge, Reached, Reading,
-  Reset, StopCause, Stopped, Zero,
+  Action, Departure, Dials, Gauges, Limit, Missed, Drop, OffTarget, OneGauge, Overdue, Reached,
+  Reading, Reset, StopCause, Stopped, Zero,
 }
 import ./gauge { Gauge, disagreeing, fastest_rate, have_sunk_to, mean }
 import ./plan { Plan, Stage }
@@ -65,6 +65,14 @@ pub fn Session.suspect_gauges(self) -> List<Text> {
   disagreeing(@gauges, @plan.limits.gauge_tolerance_mm)
 }
 
+// A reading is also due as the minimum hold ends, since that may end the stage.
+pub fn Session.reading_due(self) -> Moment? {
+  hold = try @hold
+  (elapsed, minimum) = (hold.last_read - hold.since, @target().min_hold_seconds * 1s)
+  next = @plan.readings.next_after(elapsed)
+  hold.since + if elapsed < minimum { min(next, minimum) } else { next }
+}
+
 // Why the stage goes on, as of the hold's last reading.
 pub fn Session.obstacles(self, hold: Hold) -> List<Obstacle> {
   var found = List<Obstacle>()
@@ -114,7 +122,7 @@ pub fn Session.apply(edit self, action: Action, now: Moment) -> List<Departure> 
   @clock = max(@clock, now)
 
   var departures = List<Departure>()
-  reached_before = @limits_reached()
+  (reached_before, hold_before, due) = (@limits_reached(), @hold, @reading_due())
   match action {
     :start(zero) => @start(zero)
     :reading(reading) => @read(reading, edit departures)
@@ -128,6 +136,14 @@ pub fn Session.apply(edit self, action: Action, now: Moment) -> List<Departure> 
 
   if action is :reading(_) and @hold is some(hold) and @obstacles(hold).is_empty() {
     @move_to(@stage + 1)
+  }
+
+  // A wait for a reading ends with that reading, or with the hold.
+  if @hold != hold_before and due is some(due_at) and @plan.readings.is_late(due_at, @clock) {
+    departures.insert(0, :reading_overdue(Overdue {
+      due_at,
+      seconds_late: (@clock - due_at).seconds(),
+    }))
   }
 
   departures

@@ -188,3 +188,23 @@ test "one gauge is enough to unload, but not to load" {
   expect site.session.phase() == :unloading
   expect site.act(0s, drop("c")) fails :last_gauge
 }
+
+test "a reading past its grace is a departure, and so is one that a stop leaves untaken" {
+  var site = started()
+  since = site.now
+  _ = site.read(0s, 100, 1)
+  expect site.read(150s, 100, 1).is_empty()
+  late = site.read(181s, 100, 1)
+  expect late == [:reading_overdue(Overdue { due_at: since + 300s, seconds_late: 31 })]
+  expect site.act(10m, reset("a", 1, 0)).size == 1
+  stopped = site.act(0s, :stop(Stop { reason: "dark" }))
+  expect stopped[0] == :reading_overdue(Overdue { due_at: since + 600s, seconds_late: 331 })
+}
+
+test "a reading that comes just before the minimum hold is asked for again" {
+  var site = started()
+  since = site.now
+  _ = site.read(0s, 100, 1)
+  _ = site.read(30m - 2s, 100, 1)
+  expect site.session.reading_due() == since + 30m
+}
