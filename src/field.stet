@@ -6,15 +6,25 @@ import server/private_rows { Private }
 import server/verbs { Verbs }
 import ./access
 import ./events { Action, Departure, Drop, Entry, Reading, Reset, Stop, Zero }
-import ./session { Phase, Refusal }
+import ./prompt { Prompt }
+import ./session { Refusal }
 import ./state { database }
 
 pub fn add_routes(edit router: http.Router<Text>) {
+  router.read("GET /tests/:id/prompt", show_prompt)
   router.write("POST /tests/:id/start", start)
   router.write("POST /tests/:id/readings", add_reading)
   router.write("POST /tests/:id/gauge-resets", reset_gauge)
   router.write("POST /tests/:id/gauge-drops", drop_gauge)
   router.write("POST /tests/:id/stop", stop)
+}
+
+fn show_prompt(caller: SignedIn<Text>, request: Request, id: Str) -> Prompt {
+  now = Clock.now()
+  database.read(request, state => {
+    session = access.to_read(state, caller, id).pile_test(state).session
+    prompt.for_session(session, max(now, session.clock))
+  })
 }
 
 fn start(caller: SignedIn<Text>, request: Request, id: Str, zero: Zero) -> Response {
@@ -37,7 +47,7 @@ fn stop(caller: SignedIn<Text>, request: Request, id: Str, why: Stop) -> Respons
   act(caller, request, id, :stop(why))
 }
 
-data ActionResponse is Json { phase: Phase, departures: List<Departure> }
+data ActionResponse is Json { prompt: Prompt, departures: List<Departure> }
 
 // The session and its record are saved in one change, so neither can get ahead of the other.
 fn act(caller: SignedIn<Text>, request: Request, id: Str, action: Action) -> Response {
@@ -59,7 +69,7 @@ fn act(caller: SignedIn<Text>, request: Request, id: Str, action: Action) -> Res
       departures,
     }
 
-    response = ActionResponse { phase: session.phase(), departures }
+    response = ActionResponse { prompt: prompt.for_session(session, session.clock), departures }
     state.record.insert((id, state.record.count_under(id)), Private(pass.engineer(), entry))
     state.tests.put(id, Private(pass.engineer(), pile_test))
     http.json_of(200, response)

@@ -112,8 +112,8 @@ test "whichever of several requests comes first, a stopping limit wins" with sce
     wait(30m)
     shown = ["1", "25", "1"]
     replies = simulate(only: [], () => tasks.map_index(3, i => read(ann, path, 100, shown[i])))
-    expect replies[1].text_at("phase") == "unloading"
-    expect read(ann, path, 100, "1").text_at("phase") == "unloading"
+    expect replies[1].text_at("prompt.phase") == "unloading"
+    expect read(ann, path, 100, "1").text_at("prompt.phase") == "unloading"
   })
 }
 
@@ -121,7 +121,8 @@ test "a test can be stopped by hand, and the reason is kept" with scenarios {
   with_server(() => {
     ann = sign_up("ann")
     path = start_test(ann)
-    expect ann.post("{path}/stop", `{"reason":"the beam lifts"}`).text_at("phase") == "unloading"
+    expect ann.post("{path}/stop", `{"reason":"the beam lifts"}`).text_at("prompt.phase")
+      == "unloading"
     expect ann.get("{path}/departures").text_at("entries.0.action.reason") == "the beam lifts"
   })
 }
@@ -136,5 +137,16 @@ test "a gauge is reset, and another is dropped" with scenarios {
     _ = ann.post("{path}/readings", `{"pressure_bar":100,"dials_mm":{"a":-2.901,"b":9.1}}`)
     expect ann.get("{path}/record").json_at("entries.4.settlement_mm") == "9.100"
     expect ann.get("{path}/departures").int_at("entries.size") == 2
+  })
+}
+
+test "the prompt asks for a reading when one falls due" with scenarios {
+  with_server(() => {
+    ann = sign_up("ann")
+    path = start_test(ann)
+    expect ann.get("{path}/prompt").json_at("target.pressure_bar") == "100.0"
+    expect read(ann, path, 100, "1").text_at("prompt.task") == "hold"
+    wait(2m)
+    expect ann.get("{path}/prompt").text_at("task") == "read_gauges"
   })
 }

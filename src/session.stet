@@ -32,6 +32,7 @@ pub type Session {
   pub readonly gauges: List<Gauge> = [],
   pub readonly load: Kn = 0,  // at the last reading
   pub readonly hold: Hold? = none,
+  pub readonly has_drifted: Bool = false,       // A hold was lost in this stage.
   pub readonly clock: Moment = Moment.epoch(),  // the time of the last action
 }
 
@@ -174,6 +175,7 @@ fn Session.read(edit self, reading: Reading, edit departures: List<Departure>) {
 fn Session.leave_target(edit self, edit departures: List<Departure>) {
   off = OffTarget { target_kn: @target().load_kn, load_kn: @load }
   departures.push(if @hold is none { :load_off_target(off) } else { :pressure_drift(off) })
+  @has_drifted = @has_drifted or @hold is not none
   @end_hold()
 
   // A pile that's being unloaded is never pumped back up to a stage that it has fallen below.
@@ -247,4 +249,5 @@ fn Session.end_hold(edit self) {
 fn Session.move_to(edit self, stage: Size) {
   @end_hold()
   @stage = stage
+  @has_drifted = false
 }

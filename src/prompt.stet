@@ -1,0 +1,104 @@
+// What the technician should do next, and the figures behind that.
+import json { Json }
+import ./session { Obstacle, Phase, Session }
+import ./units { Bar, Dial, Kn, Mm, MmPerHour }
+
+pub type Task =
+  | zero_gauges
+  | add_load
+  | restore_pressure
+  | release_load
+  | check_gauges
+  | hold
+  | read_gauges
+  | done
+
+pub data Target { stage: Int, load_kn: Kn, pressure_bar: Bar }
+pub data GaugeStatus { name: Text, dial_mm: Dial, settlement_mm: Mm, disagrees: Bool }
+
+pub data Prompt {
+  task: Task,
+  message: Text,
+  phase: Phase,
+  is_stopped: Bool,
+  target: Target?,
+  hold_began_at: Moment?,
+  reading_due_at: Moment?,
+  is_overdue: Bool,
+  waiting_for: List<Obstacle>,
+  load_kn: Kn,
+  settlement_mm: Mm,
+  rate_mm_per_hour: MmPerHour?,
+  gauges: List<GaugeStatus>,
+}
+
+pub Prompt is Json { writes_null = true }
+
+pub fn next_task(session: Session, now: Moment) -> Task {
+  match session.phase() {
+    :planned => return :zero_gauges
+    :finished => return :done
+    :loading | :unloading => {}
+  }
+
+  (target, tolerance) = (session.target().load_kn, session.plan.limits.load_tolerance_kn)
+  if session.load > target + tolerance { return :release_load }
+  if session.phase() is :loading and not session.suspect_gauges().is_empty() {
+    return :check_gauges
+  }
+
+  if session.load < target - tolerance {
+    return if session.has_drifted { :restore_pressure } else { :add_load }
+  }
+
+  if session.reading_due() is some(due) and now < due { :hold } else { :read_gauges }
+}
+
+pub fn for_session(session: Session, now: Moment) -> Prompt {
+  (task, due, suspects) = (next_task(session, now), session.reading_due(), session.suspect_gauges())
+  Prompt {
+    task,
+    message: describe(task, session),
+    phase: session.phase(),
+    is_stopped: session.is_stopped,
+    target: session.stage_number().map(stage => {
+      load_kn = session.target().load_kn
+      Target { stage, load_kn, pressure_bar: session.plan.pressure_for(load_kn) }
+    }),
+    hold_began_at: session.hold?.since,
+    reading_due_at: due,
+    is_overdue: due is some(due_at) and session.plan.readings.is_late(due_at, now),
+    waiting_for: if session.hold is some(hold) { session.obstacles(hold) } else { [] },
+    load_kn: session.load,
+    settlement_mm: session.settlement(),
+    rate_mm_per_hour: if session.hold is none { none } else { session.rate() },
+    gauges: session.gauges.map(gauge => GaugeStatus {
+      name: gauge.name,
+      dial_mm: gauge.dial,
+      settlement_mm: gauge.settlement,
+      disagrees: suspects.has(gauge.name),
+    }),
+  }
+}
+
+fn describe(task: Task, session: Session) -> Text {
+  match task {
+    :zero_gauges => "With no load on the pile, read every gauge to start the test."
+    :add_load => "Pump up to {target_text(session)}, then take a reading."
+    :restore_pressure =>
+      "The pressure has dropped. Restore {target_text(session)}, then take a reading."
+    :release_load => "Let the jack down to {target_text(session)}, then take a reading."
+    :check_gauges => {
+      names = session.suspect_gauges().join(", ")
+      "The gauges disagree. Add no load. Check {names}, then read again or drop the faulty gauge."
+    }
+    :hold => "Hold {target_text(session)} until the next reading is due."
+    :read_gauges => "Hold {target_text(session)}, and take a reading now."
+    :done => "The test is finished."
+  }
+}
+
+fn target_text(session: Session) -> Text {
+  load = session.target().load_kn
+  "{session.plan.pressure_for(load)} bar ({load} kN)"
+}

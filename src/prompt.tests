@@ -1,0 +1,45 @@
+import ./samples
+import ./site { Site, at_stage, dials, started }
+
+fn task(site: Site) -> Task { next_task(site.session, site.now) }
+
+test "the technician is told to load, to hold, and then to read" {
+  expect for_session(Session(samples.plan()), Moment.epoch()).task == :zero_gauges
+  var site = started()
+  expect for_session(site.session, site.now).message
+    == "Pump up to 100.0 bar (500.0 kN), then take a reading."
+
+  _ = site.read(0s, 100, 1)
+  holding = for_session(site.session, site.now + 119s)
+  expect holding.task == :hold and holding.reading_due_at == site.now + 2m
+  expect holding.waiting_for == [:minimum_hold, :slower_movement]
+
+  expect next_task(site.session, site.now + 120s) == :read_gauges
+  expect not for_session(site.session, site.now + 150s).is_overdue
+  expect for_session(site.session, site.now + 151s).is_overdue
+}
+
+test "drift is corrected in whichever direction it went" {
+  var site = started()
+  _ = site.read(0s, 100, 1)
+  _ = site.read(1m, 90, 1)
+  expect task(site) == :restore_pressure
+  _ = site.read(1m, 110, 1)
+  expect task(site) == :release_load
+  site.complete_stage(1)
+  expect task(site) == :add_load
+}
+
+test "a disagreeing gauge is dealt with before any more pumping" {
+  var site = started()
+  _ = site.read_each(0s, 60, dials(2, 0, 2))
+  shown = for_session(site.session, site.now)
+  expect shown.task == :check_gauges and shown.message.contains("Check b,")
+  expect shown.gauges.map(gauge => gauge.disagrees) == [false, true, false]
+}
+
+test "after the last loading stage, the load comes off" {
+  expect task(at_stage(3)) == :release_load
+  done = at_stage(5)
+  expect for_session(done.session, done.now).task == :done
+}
