@@ -150,3 +150,22 @@ test "the prompt asks for a reading when one falls due" with scenarios {
     expect ann.get("{path}/prompt").text_at("task") == "read_gauges"
   })
 }
+
+test "a whole test ends in a table and a rebound" with scenarios {
+  with_server(() => {
+    ann = sign_up("ann")
+    path = start_test(ann)
+    for (bar, mm) in [(100, "1.2"), (200, "3.4"), (300, "7.8"), (150, "6.1"), (0, "2.05")] {
+      _ = read(ann, path, bar, mm)
+      wait(1h)
+      _ = read(ann, path, bar, mm)
+    }
+
+    report = ann.get("{path}/report")
+    expect report.text_at("phase") == "finished" and report.int_at("rows.size") == 5
+    expect report.json_at("rows.2.load_kn") == "1500.0"
+    expect report.json_at("rows.2.settlement_mm") == "7.800"
+    expect report.json_at("rebound_mm") == "5.750"
+    expect read(ann, path, 0, "2").text_at("error") == "finished"
+  })
+}

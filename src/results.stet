@@ -4,11 +4,19 @@ import server/http { Request, SignedIn }
 import server/verbs { Verbs }
 import ./access
 import ./events { Entry }
+import ./report { Report }
 import ./state { database }
 
 pub fn add_routes(edit router: http.Router<Text>) {
+  router.read("GET /tests/:id/report", show_report)
   router.read("GET /tests/:id/record", show_record)
   router.read("GET /tests/:id/departures", show_departures)
+}
+
+fn show_report(caller: SignedIn<Text>, request: Request, id: Str) -> Report {
+  database.read(request, state => {
+    report.for_session(access.to_read(state, caller, id).pile_test(state).session)
+  })
 }
 
 type PageSize = Int where 1 <= it <= 1_000

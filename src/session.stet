@@ -21,6 +21,17 @@ pub type Refusal =
 // An unbroken run of readings at the stage's load.
 pub data Hold { since: Moment, last_read: Moment }
 
+// How things stood when a stage ended.
+pub data StageEnd {
+  stage: Size,
+  at: Moment,
+  load: Kn,
+  settlements: Map<Text, Mm>,  // by gauge
+  rate: MmPerHour?,
+  held: Duration,
+  is_cut_short: Bool,
+}
+
 // What keeps a hold from ending.
 pub type Obstacle = minimum_hold | gauge_agreement | slower_movement
 
@@ -32,7 +43,8 @@ pub type Session {
   pub readonly gauges: List<Gauge> = [],
   pub readonly load: Kn = 0,  // at the last reading
   pub readonly hold: Hold? = none,
-  pub readonly has_drifted: Bool = false,       // A hold was lost in this stage.
+  pub readonly has_drifted: Bool = false,  // A hold was lost in this stage.
+  pub readonly ended: List<StageEnd> = [],
   pub readonly clock: Moment = Moment.epoch(),  // the time of the last action
 }
 
@@ -136,7 +148,7 @@ pub fn Session.apply(edit self, action: Action, now: Moment) -> List<Departure> 
   @enforce_limits(reached_before, edit departures)
 
   if action is :reading(_) and @hold is some(hold) and @obstacles(hold).is_empty() {
-    @move_to(@stage + 1)
+    @end_stage(@stage + 1, is_cut_short: false)
   }
 
   // A wait for a reading ends with that reading, or with the hold.
@@ -227,7 +239,7 @@ fn Session.unload_below(edit self, ceiling: Kn, edit departures: List<Departure>
     next += 1
   }
 
-  @move_to(next)
+  @end_stage(next, is_cut_short: true)
 }
 
 fn Session.missed(self, stage: Size) -> Missed {
@@ -246,8 +258,18 @@ fn Session.end_hold(edit self) {
   for edit gauge in @gauges { gauge.clear_trace() }
 }
 
-fn Session.move_to(edit self, stage: Size) {
+fn Session.end_stage(edit self, next: Size, is_cut_short: Bool) {
+  @ended.push(StageEnd {
+    stage: @stage,
+    at: @clock,
+    load: @load,
+    settlements: Map.of(@gauges, gauge => (gauge.name, gauge.settlement)),
+    rate: @rate(),
+    held: if @hold is some(hold) { @clock - hold.since } else { 0s },
+    is_cut_short,
+  })
+
   @end_hold()
-  @stage = stage
+  @stage = next
   @has_drifted = false
 }
