@@ -53,7 +53,6 @@ data ActionResponse is Json { prompt: Prompt, departures: List<Departure> }
 fn act(caller: SignedIn<Text>, request: Request, id: Str, action: Action) -> Response {
   database.write(request, caller, (state, tx) => {
     pass = access.to_write(state, tx, id)
-    member = tx.members.get(tx.user_id) else panic("accounts are never removed")
     var pile_test = pass.pile_test(state)
     edit session = pile_test.session
 
@@ -61,7 +60,7 @@ fn act(caller: SignedIn<Text>, request: Request, id: Str, action: Action) -> Res
     departures = session.apply(action, tx.now) catch reason { fail explain(reason) }
     entry = Entry {
       at: session.clock,
-      by: member.name,
+      by: access.name_in(tx),
       stage,
       action,
       load_kn: session.load,

@@ -12,6 +12,7 @@ import server/private_rows
 import server/saved_state
 import ./access
 import ./accounts
+import ./crew
 import ./field
 import ./planning
 import ./results
@@ -23,6 +24,7 @@ claim never uses private_rows.read_as except [access.to_read, access.to_write]
 fn add_routes(edit router: http.Router<Text>) {
   accounts.add_routes(edit router)
   planning.add_routes(edit router)
+  crew.add_routes(edit router)
   field.add_routes(edit router)
   results.add_routes(edit router)
   router.health("/healthz", () => true)

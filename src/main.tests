@@ -1,5 +1,8 @@
 // These tests run the real server on a simulated network, disk and clock.
+import json
 import tasks
+import server/access_test { Customer }
+import server/request_search
 import server/scenarios { Reply, TestClient, anonymous, as_user, kill, power_loss, start, wait }
 import ./samples
 
@@ -168,4 +171,53 @@ test "a whole test ends in a table and a rebound" with scenarios {
     expect report.json_at("rebound_mm") == "5.750"
     expect read(ann, path, 0, "2").text_at("error") == "finished"
   })
+}
+
+test "a technician works on a test until the engineer removes them" with scenarios {
+  with_server(() => {
+    (ann, bob) = (sign_up("ann"), sign_up("bob"))
+    path = start_test(ann)
+    expect read(bob, path, 100, "1").status() == 404
+    expect ann.post("{path}/crew", `{"name":"nobody"}`).status() == 400
+    expect ann.post("{path}/crew", `{"name":"bob"}`).status() == 204
+
+    expect bob.get("/tests").text_at("tests.0.phase") == "loading"
+    expect bob.get("{path}/crew").contains(`"name":"bob","role":"technician"`)
+    expect read(bob, path, 100, "1").status() == 200
+    expect bob.delete("{path}/crew/ann").status() == 403
+    expect ann.delete("{path}/crew/ann").status() == 409
+
+    expect ann.delete("{path}/crew/bob").status() == 204
+    expect bob.get("{path}/record").status() == 404 and bob.get("/tests").int_at("tests.size") == 0
+    expect ann.get("{path}/record").text_at("entries.1.by") == "bob"
+  })
+}
+
+// An engineer and a technician, who have sent a request to each route that's hard to guess.
+fn set_up_customer(name: Str) -> Customer {
+  (engineer, technician, spare) = (sign_up(name), sign_up("{name}-tech"), sign_up("{name}-spare"))
+  path = start_test(engineer)
+  for person in [technician, spare] {
+    _ = engineer.post("{path}/crew", json.object().put("name", person.name).finish())
+  }
+
+  _ = read(technician, path, 100, "1")
+  _ = technician.post("{path}/gauge-resets", `{"gauge":"a","before_mm":1,"after_mm":0}`)
+  _ = engineer.post("{start_test(engineer)}/gauge-drops", `{"gauge":"c","reason":"it sticks"}`)
+  Customer {
+    people: [engineer, technician],
+    refused: [(technician, "POST DELETE /tests/:id/crew/*")],
+    leavers: [(spare, engineer.new_request("DELETE", "{path}/crew/{spare.name}", ""))],
+  }
+}
+
+test "each route keeps crews apart" with scenarios {
+  set_time_limit(5m)
+
+  // An engineer may name any member as a technician.
+  access_test.run(with_server, set_up_customer, [:shared_input("POST /tests/:id/crew", "name")])
+}
+
+test "no sequence of requests breaks a rule" (seed: request_search.Seed) with scenarios {
+  request_search.run(with_server, seed, set_up_customer)
 }

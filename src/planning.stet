@@ -5,11 +5,12 @@ import server/private_rows { Private }
 import server/verbs { Verbs }
 import ./access
 import ./plan { Plan }
-import ./session { Session }
-import ./state { database, PileTest, Title }
+import ./session { Phase, Session }
+import ./state { database, PileTest, Seat, Title }
 
 pub fn add_routes(edit router: http.Router<Text>) {
   router.write("POST /tests", create)
+  router.read("GET /tests", list)
   router.read("GET /tests/:id", show)
 }
 
@@ -24,6 +25,7 @@ fn create(caller: SignedIn<Text>, request: Request, new: NewTest) -> Response {
       session: Session(new.plan),
     }))
 
+    state.crew.insert((id, tx.user_id), Private(tx.user_id, Seat { name: access.name_in(tx) }))
     Created(TestResponse { id, title: new.title, plan: new.plan }).respond()
   })
 }
@@ -32,5 +34,24 @@ fn show(caller: SignedIn<Text>, request: Request, id: Str) -> TestResponse {
   database.read(request, state => {
     found = access.to_read(state, caller, id).pile_test(state)
     TestResponse { id, title: found.title, plan: found.session.plan }
+  })
+}
+
+type PageSize = Int where 1 <= it <= 200
+data Paging is http.Query { from: Text = "", limit: PageSize = 50 }
+
+data Summary { id: Text, title: Text, phase: Phase }
+data TestPage { tests: List<Summary>, next: Text? }
+TestPage is Json { writes_null = true }
+
+fn list(caller: SignedIn<Text>, request: Request, paging: Paging) -> TestPage {
+  database.read(request, state => {
+    seats = state.crew.all_with_key(it => it.member, caller.id)
+    page = seats.page(paging.from, paging.limit, ((id, _), _) => {
+      found = access.to_read(state, caller, id).pile_test(state)
+      Summary { id, title: found.title, phase: found.session.phase() }
+    })
+
+    TestPage { tests: page.items, next: page.next }
   })
 }

@@ -43,7 +43,7 @@ fn page_of_entries(
   database.read(request, state => {
     pass = access.to_read(state, caller, id)
     page = state.record.all().under(id).page<Entry>(paging.from, paging.limit, (_, stored) => {
-      entry = pass.entry(stored)
+      entry = pass.open(stored)
       if only_departures and entry.departures.is_empty() { none } else { entry }
     })
 

@@ -19,11 +19,15 @@ fn entry(by: Str) -> Private<Entry> {
   })
 }
 
-// Whether the rules let `user_id` make this edit, when Ann has a test "t" with one entry.
+fn seat(name: Str) -> Private<Seat> { Private("ann", Seat { name }) }
+
+// Whether the rules let `user_id` make this edit, when Ann has a test "t" with one entry,
+// and Cy is its technician.
 fn is_allowed(user_id: Str, make_edit: fn(edit State)) -> Bool {
   var before = State {}
   before.tests.insert("t", pile_test("ann", "P1"))
   before.record.insert(("t", 0), entry("ann"))
+  for name in ["ann", "cy"] { before.crew.insert(("t", name), seat(name)) }
   var after = copy before, tx = saved_state.fake_tx(user_id, Moment.epoch())
   make_edit(edit after)
   saved_state.run_rules(before, after, edit tx)
@@ -47,4 +51,15 @@ test "every change to a test is on its record" {
     state.tests.put("t", pile_test("ann", "P2"))
     state.record.insert(("t", 1), entry("ann"))
   })
+}
+
+test "only its crew can change a test or its record" {
+  expect is_allowed("cy", state => state.record.insert(("t", 1), entry("cy")))
+  expect not is_allowed("bo", state => state.record.insert(("t", 1), entry("bo")))
+}
+
+test "only its engineer can choose a test's crew" {
+  expect is_allowed("ann", state => state.crew.insert(("t", "bo"), seat("bo")))
+  expect not is_allowed("cy", state => state.crew.insert(("t", "bo"), seat("bo")))
+  expect not is_allowed("cy", state => state.crew.remove(("t", "ann")))
 }

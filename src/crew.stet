@@ -1,0 +1,57 @@
+// The routes by which an engineer chooses a test's technicians.
+import error
+import json { Json }
+import server/http { Request, Response, SignedIn }
+import server/private_rows { Private }
+import server/verbs { Verbs }
+import ./access
+import ./state { database, Seat }
+
+pub fn add_routes(edit router: http.Router<Text>) {
+  router.read("GET /tests/:id/crew", show)
+  router.write("POST /tests/:id/crew", add)
+  router.write("DELETE /tests/:id/crew/:name", remove)
+}
+
+type Role = engineer | technician
+data Person { name: Text, role: Role }
+data CrewResponse is Json { crew: List<Person> }
+data Technician is Json { name: Text }
+
+fn show(caller: SignedIn<Text>, request: Request, id: Str) -> CrewResponse {
+  database.read(request, state => {
+    pass = access.to_read(state, caller, id)
+    var crew = List<Person>()
+    for ((_, member), seat) in state.crew.all().under(id).to_list() {
+      role: Role = if member == pass.engineer() { :engineer } else { :technician }
+      crew.push(Person { name: pass.open(seat).name, role })
+    }
+
+    CrewResponse { crew }
+  })
+}
+
+fn add(caller: SignedIn<Text>, request: Request, id: Str, new: Technician) -> Response {
+  database.write(request, caller, (state, tx) => {
+    pass = access.to_manage(state, tx, id)
+    member = tx.members.by_name(new.name)
+      else fail error.bad_request("nobody has that name", code: "unknown_member")
+    state.crew.put((id, member.id), Private(pass.engineer(), Seat { name: member.name }))
+    http.empty(204)
+  })
+}
+
+fn remove(caller: SignedIn<Text>, request: Request, id: Str, name: Str) -> Response {
+  database.write(request, caller, (state, tx) => {
+    pass = access.to_manage(state, tx, id)
+    member = error.found(tx.members.by_name(name))
+    if not state.crew.has((id, member.id)) { fail error.not_found() }
+    if member.id == pass.engineer() {
+      fail error.conflict("the engineer can't be removed", code: "is_engineer")
+    }
+
+    state.crew.remove((id, member.id))
+    tx.withhold_stored_responses(member.id)
+    http.empty(204)
+  })
+}
