@@ -17,7 +17,7 @@ pub type Action = start(Zero) | reading(Reading) | reset(Reset) | drop(Drop) | s
 pub Action is Json { tag = :member("kind") }
 
 pub type Limit = settlement | load
-pub type StopCause = stopping_limit | too_few_gauges | by_hand
+pub type StopCause = stopping_limit | too_few_gauges | long_record | by_hand
 
 pub data Overdue { due_at: Moment, seconds_late: Int }
 pub data OffTarget { target_kn: Kn, load_kn: Kn }

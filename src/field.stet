@@ -56,8 +56,12 @@ fn act(caller: SignedIn<Text>, request: Request, id: Str, action: Action) -> Res
     var pile_test = pass.pile_test(state)
     edit session = pile_test.session
 
-    stage = session.stage_number()
+    (stage, was_stopped) = (session.stage_number(), session.is_stopped)
     departures = session.apply(action, tx.now) catch reason { fail explain(reason) }
+
+    // A store that's short of room mustn't keep a pile under load.
+    if session.is_stopped and not was_stopped { tx.allow_when_full() }
+
     entry = Entry {
       at: session.clock,
       by: access.name_in(tx),
@@ -84,5 +88,6 @@ fn explain(reason: Refusal) -> error.Error {
       error.bad_request("give a dial for each gauge in use, and no other", code: "wrong_gauges")
     :unknown_gauge => error.bad_request("no gauge in use has that name", code: "unknown_gauge")
     :last_gauge => error.conflict("the last gauge can't be dropped", code: "last_gauge")
+    :record_full => error.conflict("the test's record is full", code: "record_full")
   }
 }

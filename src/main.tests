@@ -193,6 +193,22 @@ test "a technician works on a test until the engineer removes them" with scenari
   })
 }
 
+test "a test can't be deleted until its pile is unloaded" with scenarios {
+  with_server(() => {
+    ann = sign_up("ann")
+    path = start_test(ann)
+    expect ann.delete(path).status() == 409
+    _ = ann.post("{path}/stop", `{"reason":"the wrong pile"}`)
+    expect ann.delete(path).status() == 409
+
+    _ = read(ann, path, 0, "0")
+    wait(20m)
+    _ = read(ann, path, 0, "0")
+    expect ann.delete(path).status() == 204
+    expect ann.get(path).status() == 404 and ann.get("/tests").int_at("tests.size") == 0
+  })
+}
+
 // An engineer and a technician, who have sent a request to each route that's hard to guess.
 fn set_up_customer(name: Str) -> Customer {
   (engineer, technician, spare) = (sign_up(name), sign_up("{name}-tech"), sign_up("{name}-spare"))
@@ -204,9 +220,11 @@ fn set_up_customer(name: Str) -> Customer {
   _ = read(technician, path, 100, "1")
   _ = technician.post("{path}/gauge-resets", `{"gauge":"a","before_mm":1,"after_mm":0}`)
   _ = engineer.post("{start_test(engineer)}/gauge-drops", `{"gauge":"c","reason":"it sticks"}`)
+  unwanted = engineer.post("/tests", new_test("{name}'s spare pile")).text_at("id")
+  _ = engineer.delete("/tests/{unwanted}")
   Customer {
     people: [engineer, technician],
-    refused: [(technician, "POST DELETE /tests/:id/crew/*")],
+    refused: [(technician, "POST DELETE /tests/:id/crew/*"), (technician, "DELETE /tests/:id")],
     leavers: [(spare, engineer.new_request("DELETE", "{path}/crew/{spare.name}", ""))],
   }
 }

@@ -1,4 +1,5 @@
 // The routes by which an engineer sets up a test.
+import error
 import json { Json }
 import server/http { Created, Request, Response, SignedIn }
 import server/private_rows { Private }
@@ -12,6 +13,7 @@ pub fn add_routes(edit router: http.Router<Text>) {
   router.write("POST /tests", create)
   router.read("GET /tests", list)
   router.read("GET /tests/:id", show)
+  router.write("DELETE /tests/:id", delete)
 }
 
 data NewTest is Json { title: Title, plan: Plan }
@@ -53,5 +55,19 @@ fn list(caller: SignedIn<Text>, request: Request, paging: Paging) -> TestPage {
     })
 
     TestPage { tests: page.items, next: page.next }
+  })
+}
+
+fn delete(caller: SignedIn<Text>, request: Request, id: Str) -> Response {
+  database.write(request, caller, (state, tx) => {
+    session = access.to_manage(state, tx, id).pile_test(state).session
+    if session.is_running() and not session.is_full() {
+      fail error.conflict("finish unloading the pile first", code: "running")
+    }
+
+    state.tests.remove(id)
+    _ = state.record.remove_range(:under(id))
+    _ = state.crew.remove_range(:under(id))
+    http.empty(204)
   })
 }

@@ -1,12 +1,17 @@
 // One run of a plan. Every decision to hold, add load or unload is made here, by `Session.apply`.
 import server/store
 import ./events {
-  Action, Departure, Dials, Gauges, Limit, Missed, Drop, OffTarget, OneGauge, Overdue, Reached,
+  Action, Departure, Dials, Drop, Gauges, Limit, Missed, OffTarget, OneGauge, Overdue, Reached,
   Reading, Reset, StopCause, Stopped, Zero,
 }
 import ./gauge { Gauge, disagreeing, fastest_rate, have_sunk_to, mean }
 import ./plan { Plan, Stage }
 import ./units { Dial, Kn, Mm, MmPerHour }
+
+// A test is stopped well before its record is full. Otherwise the reading that reaches a stopping
+// limit could be refused, and there'd be no room to record the unloading.
+const actions_before_stop = 5_000
+const max_actions = 10_000
 
 pub type Phase = planned | loading | unloading | finished
 
@@ -17,6 +22,7 @@ pub type Refusal =
   | wrong_gauges
   | unknown_gauge
   | last_gauge
+  | record_full
 
 // An unbroken run of readings at the stage's load.
 pub data Hold { since: Moment, last_read: Moment }
@@ -38,13 +44,14 @@ pub type Obstacle = minimum_hold | gauge_agreement | slower_movement
 pub type Session {
   pub readonly plan: Plan,
   pub readonly is_started: Bool = false,
-  pub readonly is_stopped: Bool = false,  // Loading was given up, or unloading is being hurried.
+  pub readonly is_stopped: Bool = false,  // The plan was given up, to get the load off.
   pub readonly stage: Size = 0,           // Past the plan's last stage, the test is finished.
   pub readonly gauges: List<Gauge> = [],
   pub readonly load: Kn = 0,  // at the last reading
   pub readonly hold: Hold? = none,
   pub readonly has_drifted: Bool = false,  // A hold was lost in this stage.
   pub readonly ended: List<StageEnd> = [],
+  pub readonly actions: Size = 0,
   pub readonly clock: Moment = Moment.epoch(),  // the time of the last action
 }
 
@@ -107,8 +114,11 @@ fn Session.limits_reached(self) -> List<Limit> {
   reached
 }
 
+pub fn Session.is_full(self) -> Bool { @actions >= max_actions }
+
 fn Session.refusal(self, action: Action) -> Refusal? {
   if @phase() is :finished { return :finished }
+  if @is_full() { return :record_full }
   if action is :start(_) and @is_started { return :already_started }
   if action is not :start(_) and not @is_started { return :not_started }
   match action {
@@ -133,6 +143,7 @@ pub fn Session.apply(edit self, action: Action, now: Moment) -> List<Departure> 
 
   // The machine's clock can be set back, but a session's never goes back.
   @clock = max(@clock, now)
+  @actions += 1
 
   var departures = List<Departure>()
   (reached_before, hold_before, due) = (@limits_reached(), @hold, @reading_due())
@@ -218,7 +229,9 @@ fn Session.enforce_limits(edit self, reached_before: [Limit], edit departures: L
     if not reached_before.has(limit) { departures.push(:limit_reached(Reached { limit })) }
   }
 
-  if not reached.is_empty() and not @is_stopped { @stop(:stopping_limit, edit departures) }
+  if @is_stopped { return }
+  if not reached.is_empty() { return @stop(:stopping_limit, edit departures) }
+  if @actions >= actions_before_stop { @stop(:long_record, edit departures) }
 }
 
 fn Session.stop(edit self, cause: StopCause, edit departures: List<Departure>) {

@@ -208,3 +208,14 @@ test "a reading that comes just before the minimum hold is asked for again" {
   _ = site.read(30m - 2s, 100, 1)
   expect site.session.reading_due() == since + 30m
 }
+
+test "a test that goes on too long is stopped while there's room to record its unloading" {
+  var site = at_stage(1)
+  while site.session.actions < 4_999 { _ = site.act(0s, reset("a", 1, 1)) }
+  expect site.session.phase() == :loading
+  expect site.read(0s, 200, 2).has(:stopped(Stopped { cause: :long_record }))
+  expect site.session.phase() == :unloading
+
+  while site.session.actions < 10_000 { _ = site.act(0s, reset("a", 2, 2)) }
+  expect site.read(0s, 150, 2) fails :record_full
+}

@@ -9,6 +9,12 @@ pub type Title = Text where 1 <= it.size <= 200
 
 pub data PileTest { title: Title, session: Session }
 
+pub data TestIndexes { engineer: store.Index<Text> }
+
+pub TestIndexes is store.Indexes<Text, Private<PileTest>> {
+  fn add_keys(edit self, _id: Text, stored: Private<PileTest>) { @engineer.add(stored.owner) }
+}
+
 pub data Seat { name: Text }
 pub data CrewIndexes { member: store.Index<Text> }
 
@@ -18,7 +24,7 @@ pub CrewIndexes is store.Indexes<(Text, Text), Private<Seat>> {
 
 pub type State {
   // By id. A row's owner is the test's engineer.
-  pub tests: store.Table<Text, Private<PileTest>> = store.Table(),
+  pub tests: store.Table<Text, Private<PileTest>, store.InMemory, TestIndexes> = store.Table(),
 
   // By test and position, with the same owner as the test.
   pub record: store.Table<(Text, Int), Private<Entry>> = store.Table(),
@@ -48,15 +54,39 @@ pub State is saved_state.Stored {
 
     tx.guard_rule("only its crew can change a test or its record", by_crew)
 
-    by_engineer = crew.all_changes(before.crew, ((id, _), _, _) => after.engineer(id) == tx.user_id)
+    by_engineer = crew.all_changes(before.crew, ((id, _), _, _) => {
+      (after.engineer(id) else before.engineer(id)) == tx.user_id
+    })
+
     tx.guard_rule("only its engineer can choose a test's crew", by_engineer)
 
-    tx.guard_rule("the record is never rewritten", record.all_old_rows(before.record, _ => false))
+    is_kept =
+      record.all_changes(before.record, ((id, _), was, _) => was is none or not tests.has(id))
+    tx.guard_rule("the record is never rewritten, and is only deleted with its test", is_kept)
 
-    is_recorded = tests.all_changes(before.tests, (id, was, _) => {
-      was is none or record.count_under(id) > before.record.count_under(id)
+    deleted_whole = tests.all_changes(before.tests, (id, _, now) => {
+      now is not none
+        or (before.engineer(id) == tx.user_id
+          and record.count_under(id) == 0
+          and crew.count_under(id) == 0)
+    })
+
+    tx.guard_rule("only its engineer can delete a test, and nothing of it is left", deleted_whole)
+
+    is_recorded = tests.all_changes(before.tests, (id, was, now) => {
+      was is none or now is none or record.count_under(id) > before.record.count_under(id)
     })
 
     tx.guard_rule("every change to a test is on its record", is_recorded)
+
+    few_tests = tests.count_by(it => it.engineer, tx.user_id) <= 200
+    tx.guard_rule(
+      "an engineer has at most 200 tests",
+      few_tests,
+      message: "You have too many tests.",
+    )
+
+    small_crew = crew.all_changes(before.crew, ((id, _), _, _) => crew.count_under(id) <= 50)
+    tx.guard_rule("a crew has at most 50 members", small_crew, message: "The crew is full.")
   }
 }

@@ -63,3 +63,26 @@ test "only its engineer can choose a test's crew" {
   expect not is_allowed("cy", state => state.crew.insert(("t", "bo"), seat("bo")))
   expect not is_allowed("cy", state => state.crew.remove(("t", "ann")))
 }
+
+fn delete_test(edit state: State) {
+  state.tests.remove("t")
+  state.record.remove(("t", 0))
+  for name in ["ann", "cy"] { state.crew.remove(("t", name)) }
+}
+
+test "only its engineer can delete a test, and nothing of it is left" {
+  expect is_allowed("ann", state => delete_test(edit state))
+  expect not is_allowed("cy", state => delete_test(edit state))
+  expect not is_allowed("ann", state => state.tests.remove("t"))
+}
+
+test "an engineer has at most 200 tests, and a crew at most 50 members" {
+  row = pile_test("ann", "P2")
+  expect is_allowed("ann", state => for i in 1..200 { state.tests.insert("{i}", row) })
+  expect not is_allowed("ann", state => for i in 1..201 { state.tests.insert("{i}", row) })
+  expect is_allowed("ann", state => for i in 2..50 { state.crew.insert(("t", "{i}"), seat("x")) })
+  expect not is_allowed(
+    "ann",
+    state => for i in 2..51 { state.crew.insert(("t", "{i}"), seat("x")) },
+  )
+}
