@@ -1,5 +1,7 @@
 // The settlement gauges: what each has measured, how fast it's moving, and whether they agree.
 import server/store
+import ./plan { RateLimit }
+import ./terms { all_agree, has_slowed, is_as_deep_as, is_slow }
 import ./units { Dial, Mm, MmPerHour, Seconds }
 
 const ms_per_hour = 3_600_000
@@ -10,7 +12,7 @@ pub type Gauge {
   pub readonly name: Text,
   pub readonly dial: Dial,
   pub readonly settlement: Mm = 0,        // since the zero reading, across every reset
-  pub readonly trace: List<Sample> = [],  // the current hold's readings, oldest first
+  pub readonly trace: List<Sample> = [],  // the latest hold's readings, oldest first
 }
 
 pub Gauge is store.Row
@@ -26,6 +28,9 @@ pub fn Gauge.observe(edit self, dial: Dial) {
 // `before` is what the dial showed just before it was moved, so that what the pile has sunk since
 // the last reading isn't lost.
 pub fn Gauge.reset(edit self, before: Dial, after: Dial) {
+  claim @settlement == old @settlement + (before - old @dial) and @dial == after
+  claim @name == old @name and @trace == old @trace
+
   @observe(before)
   @dial = after
 }
@@ -41,6 +46,10 @@ pub fn Gauge.clear_trace(edit self) { @trace.clear() }
 // The rate is measured from the last reading that's at least a window old. Movement since each
 // later reading counts too, spread over one window, so a long quiet gap can't dilute a sudden drop.
 pub fn Gauge.rate(self, window: Seconds) -> MmPerHour? {
+  claim every limit: RateLimit {
+    if result is some(rate) and rate < limit { has_slowed(@trace, window, limit) }
+  }
+
   latest = try @trace.last()
   start = try @trace.find_last_where(sample => ms_between(sample, latest) >= window * 1_000)
   @trace[start..].map(sample => rate_between(sample, latest, window)).max()
@@ -50,22 +59,42 @@ fn ms_between(earlier: Sample, later: Sample) -> Int { later.at.ms() - earlier.a
 
 // Rounds down, so the result is below a limit exactly when the true rate is.
 fn rate_between(earlier: Sample, later: Sample, window: Seconds) -> MmPerHour {
+  claim every limit: RateLimit { (result < limit) == is_slow(earlier, later, window, limit) }
+
   moved = (later.settlement - earlier.settlement).abs()
   MmPerHour.units(moved.units * ms_per_hour / max(ms_between(earlier, later), window * 1_000))
 }
 
 // The rate of the fastest gauge. A mean would let a stuck gauge make the pile look slower.
 pub fn fastest_rate(gauges: [Gauge], window: Seconds) -> MmPerHour? {
+  claim every limit: RateLimit {
+    if result is some(rate) and rate < limit {
+      every gauge in gauges { has_slowed(gauge.trace, window, limit) }
+    }
+  }
+
   var fastest: MmPerHour = 0
-  for gauge in gauges { fastest = max(fastest, try gauge.rate(window)) }
+  for at, gauge in gauges {
+    invariant every limit: RateLimit {
+      if fastest < limit {
+        every i in 0..at { has_slowed(gauges[i].trace, window, limit) }
+      }
+    }
+
+    fastest = max(fastest, try gauge.rate(window))
+  }
+
   fastest
 }
 
 // The names of the gauges that differ from the most others by more than the tolerance. It's empty
 // if they all agree.
 pub fn disagreeing(gauges: [Gauge], tolerance: Mm) -> List<Text> {
+  claim result.is_empty() == all_agree(gauges, tolerance)
+
   most = gauges.map(gauge => dissent(gauge, gauges, tolerance)).max() else return []
   if most == 0 { return [] }
+  prove any gauge in gauges { dissent(gauge, gauges, tolerance) > 0 }
   gauges.filter(gauge => dissent(gauge, gauges, tolerance) == most).map(gauge => gauge.name)
 }
 
@@ -81,6 +110,8 @@ pub fn mean(settlements: [Mm]) -> Mm {
 
 // Half of the gauges are enough, because a stuck one drags the mean down.
 pub fn have_sunk_to(gauges: [Gauge], limit: Mm) -> Bool {
+  claim result == is_as_deep_as(gauges, limit)
+
   if gauges.is_empty() { return false }
   gauges.sum(gauge => gauge.settlement) >= limit * gauges.size
     or 2 * gauges.count(gauge => gauge.settlement >= limit) >= gauges.size

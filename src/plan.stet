@@ -87,10 +87,17 @@ fn load_from(pressure: Pressure, jack: Calibration) -> Kn {
   Kn.units((pressure.units * jack.units + 500) / 1_000)
 }
 
-pub fn Plan.load_at(self, pressure: Pressure) -> Kn { load_from(pressure, @jack_kn_per_bar) }
+pub fn Plan.load_at(self, pressure: Pressure) -> Kn {
+  claim (result.units * 1_000 - pressure.units * @jack_kn_per_bar.units).abs() <= 500
+
+  load_from(pressure, @jack_kn_per_bar)
+}
 
 // The pressure to pump to, to the nearest 0.1 bar.
 pub fn Plan.pressure_for(self, load: Load) -> Bar {
+  claim 2 * (result.units * @jack_kn_per_bar.units - load.units * 1_000).abs()
+    <= @jack_kn_per_bar.units
+
   Bar.units((load.units * 1_000 + @jack_kn_per_bar.units / 2) / @jack_kn_per_bar.units)
 }
 

@@ -1,6 +1,7 @@
 // What the technician should do next, and the figures behind that.
 import json { Json }
 import ./session { Obstacle, Phase, Session }
+import ./terms
 import ./units { Bar, Dial, Kn, Mm, MmPerHour }
 
 pub type Task =
@@ -35,6 +36,12 @@ pub data Prompt {
 pub Prompt is Json { writes_null = true }
 
 pub fn next_task(session: Session, now: Moment) -> Task {
+  // Nobody is told to pump while unloading, or while the gauges disagree.
+  claim if result is :add_load | :restore_pressure and terms.needs_no_pumping(session) {
+    session.phase() is :loading
+      and terms.all_agree(session.gauges, session.plan.limits.gauge_tolerance_mm)
+  }
+
   match session.phase() {
     :planned => return :zero_gauges
     :finished => return :done
@@ -71,7 +78,7 @@ pub fn for_session(session: Session, now: Moment) -> Prompt {
     waiting_for: if session.hold is some(hold) { session.obstacles(hold) } else { [] },
     load_kn: session.load,
     settlement_mm: session.settlement(),
-    rate_mm_per_hour: if session.hold is none { none } else { session.rate() },
+    rate_mm_per_hour: session.rate(),
     gauges: session.gauges.map(gauge => GaugeStatus {
       name: gauge.name,
       dial_mm: gauge.dial,

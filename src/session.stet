@@ -6,6 +6,7 @@ import ./events {
 }
 import ./gauge { Gauge, disagreeing, fastest_rate, have_sunk_to, mean }
 import ./plan { Plan, Stage }
+import ./terms
 import ./units { Dial, Kn, Mm, MmPerHour }
 
 // A test is stopped well before its record is full. Otherwise the reading that reaches a stopping
@@ -54,11 +55,16 @@ pub type Session {
   pub readonly actions: Size = 0,
   pub readonly clock: Moment = Moment.epoch(),  // the time of the last action
 }
+  claim if @is_stopped { @stage >= @plan.loading.size }
 
 pub Session is store.Row
 pub Session is Equal
 
-pub fn Session.new(take plan: Plan) -> Session { Session { plan } }
+pub fn Session.new(take plan: Plan) -> Session {
+  claim terms.needs_no_pumping(result)
+
+  Session { plan }
+}
 
 pub fn Session.phase(self) -> Phase {
   if not @is_started { return :planned }
@@ -79,7 +85,9 @@ pub fn Session.settlement(self) -> Mm {
   if @is_started { mean(@gauges.map(gauge => gauge.settlement)) } else { 0 }
 }
 
-pub fn Session.rate(self) -> MmPerHour? { fastest_rate(@gauges, @plan.limits.rate_window_seconds) }
+pub fn Session.rate(self) -> MmPerHour? {
+  if @hold is none { none } else { fastest_rate(@gauges, @plan.limits.rate_window_seconds) }
+}
 
 pub fn Session.suspect_gauges(self) -> List<Text> {
   disagreeing(@gauges, @plan.limits.gauge_tolerance_mm)
@@ -139,6 +147,34 @@ fn check_dials(dials: Dials, names: [Text]) -> Refusal? {
 
 // Takes an action, and returns the departures from the plan that it shows or causes.
 pub fn Session.apply(edit self, action: Action, now: Moment) -> List<Departure> {
+  claim @plan == old @plan and @stage >= old @stage
+  claim if fails { identical(self, old self) }
+  claim if succeeds { @clock == max(old @clock, now) }
+
+  // Load is only added by a reading that completes the stage.
+  claim if terms.adds_load(old self, self) {
+    action is :reading(_) and @stage == old @stage + 1 and terms.completes_stage(old self, self)
+  }
+
+  claim if succeeds { terms.keeps_true_hold(old self, self, action) }
+
+  // Settlement follows the dials, and a reset adds nothing to it and takes nothing away.
+  claim if succeeds { terms.follows_dials(old self, self, action) }
+
+  // At a stopping limit, the session is stopped. No reading that could show one is refused.
+  claim if succeeds and terms.is_at_limit(self) {
+    @is_stopped and not terms.adds_load(old self, self)
+  }
+
+  claim if succeeds and @phase() is :loading { not @is_full() }
+  claim if action is :reading(reading) and terms.is_expected(old self, reading) {
+    succeeds and @load == @plan.load_at(reading.pressure_bar)
+  }
+
+  // Unloading only goes down, and never to a target that would have to be pumped up to.
+  claim if (old self).phase() is :unloading { not terms.adds_load(old self, self) }
+  claim if terms.needs_no_pumping(old self) { terms.needs_no_pumping(self) }
+
   if @refusal(action) is some(reason) { fail reason }
 
   // The machine's clock can be set back, but a session's never goes back.
@@ -183,6 +219,11 @@ fn dial_of(dials: Dials, name: Str) -> Dial {
 }
 
 fn Session.read(edit self, reading: Reading, edit departures: List<Departure>) {
+  claim terms.follows_dials(old self, self, :reading(reading))
+  claim if @hold is some(hold) {
+    hold.last_read == @clock and terms.keeps_true_hold(old self, self, :reading(reading))
+  }
+
   @load = @plan.load_at(reading.pressure_bar)
   for edit gauge in @gauges { gauge.observe(dial_of(reading.dials_mm, gauge.name)) }
 
@@ -199,7 +240,7 @@ fn Session.leave_target(edit self, edit departures: List<Departure>) {
   off = OffTarget { target_kn: @target().load_kn, load_kn: @load }
   departures.push(if @hold is none { :load_off_target(off) } else { :pressure_drift(off) })
   @has_drifted = @has_drifted or @hold is not none
-  @end_hold()
+  @hold = none
 
   // A pile that's being unloaded is never pumped back up to a stage that it has fallen below.
   if @phase() is :unloading and @load < off.target_kn {
@@ -208,6 +249,8 @@ fn Session.leave_target(edit self, edit departures: List<Departure>) {
 }
 
 fn Session.reset_gauge(edit self, reset: Reset, edit departures: List<Departure>) {
+  claim terms.follows_dials(old self, self, :reset(reset))
+
   for edit gauge in @gauges {
     if gauge.name == reset.gauge { gauge.reset(reset.before_mm, reset.after_mm) }
   }
@@ -235,9 +278,9 @@ fn Session.enforce_limits(edit self, reached_before: [Limit], edit departures: L
 }
 
 fn Session.stop(edit self, cause: StopCause, edit departures: List<Departure>) {
-  @is_stopped = true
   departures.push(:stopped(Stopped { cause }))
   @unload_below(min(@target().load_kn, @load - @plan.limits.load_tolerance_kn), edit departures)
+  @is_stopped = true
 }
 
 // Cuts this stage short for the next unloading stage that's below the ceiling, or else the last.
@@ -262,16 +305,23 @@ fn Session.missed(self, stage: Size) -> Missed {
 fn Session.is_on_target(self) -> Bool { @plan.limits.is_on_target(@load, @target().load_kn) }
 
 fn Session.extend_hold(edit self) {
-  @hold = Hold { since: @hold?.since else @clock, last_read: @clock }
-  for edit gauge in @gauges { gauge.add_to_trace(@clock) }
-}
+  claim terms.traces_reading(old self, self, is_new_hold: old @hold is none)
+  claim every i, gauge in @gauges {
+    was = old @gauges[i]
+    gauge.name == was.name and gauge.dial == was.dial and gauge.settlement == was.settlement
+  }
 
-fn Session.end_hold(edit self) {
-  @hold = none
-  for edit gauge in @gauges { gauge.clear_trace() }
+  for edit gauge in @gauges {
+    if @hold is none { gauge.clear_trace() }
+    gauge.add_to_trace(@clock)
+  }
+
+  @hold = Hold { since: @hold?.since else @clock, last_read: @clock }
 }
 
 fn Session.end_stage(edit self, next: Size, is_cut_short: Bool) {
+  require next > @stage
+
   @ended.push(StageEnd {
     stage: @stage,
     at: @clock,
@@ -282,7 +332,7 @@ fn Session.end_stage(edit self, next: Size, is_cut_short: Bool) {
     is_cut_short,
   })
 
-  @end_hold()
+  @hold = none
   @stage = next
   @has_drifted = false
 }

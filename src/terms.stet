@@ -1,0 +1,143 @@
+// The terms in which the claims state the rules. None of this is built into the program, and it
+// shares no arithmetic with the code that it judges.
+import ./events { Action, Reading }
+import ./gauge { Gauge, Sample }
+import ./session { Session }
+import ./units { Mm, MmPerHour }
+
+// The trace goes back a whole window, and the gauge has moved slower than the limit since the last
+// reading that's so old, and since each one after that.
+pub spec fn has_slowed(trace: [Sample], window: Int, limit: MmPerHour) -> Bool {
+  latest = trace.last() else return false
+  any start in 0..trace.size {
+    ms_apart(trace[start], latest) >= window * 1_000
+      and (every i in start + 1..trace.size { ms_apart(trace[i], latest) < window * 1_000 })
+      and (every i in start..trace.size { is_slow(trace[i], latest, window, limit) })
+  }
+}
+
+pub spec fn is_slow(earlier: Sample, later: Sample, window: Int, limit: MmPerHour) -> Bool {
+  (later.settlement.units - earlier.settlement.units).abs() * 3_600_000
+    < limit.units * max(ms_apart(earlier, later), window * 1_000)
+}
+
+spec fn ms_apart(earlier: Sample, later: Sample) -> Int { later.at.ms() - earlier.at.ms() }
+
+pub spec fn all_agree(gauges: [Gauge], tolerance: Mm) -> Bool {
+  every one in gauges {
+    every other in gauges {
+      (one.settlement.units - other.settlement.units).abs() <= tolerance.units
+    }
+  }
+}
+
+// The mean of the gauges has reached this depth, or half of them have.
+pub spec fn is_as_deep_as(gauges: [Gauge], depth: Mm) -> Bool {
+  gauges.size > 0
+    and (gauges.sum(gauge => gauge.settlement.units) >= depth.units * gauges.size
+      or 2 * gauges.count(gauge => gauge.settlement >= depth) >= gauges.size)
+}
+
+pub spec fn is_at_limit(session: Session) -> Bool {
+  session.load >= session.plan.limits.stop_at_load_kn
+    or is_as_deep_as(session.gauges, session.plan.limits.stop_at_settlement_mm)
+}
+
+// The load that the session calls for, in tenths of a kN.
+spec fn target(session: Session) -> Int {
+  (loading, unloading) = (session.plan.loading, session.plan.unloading)
+  if session.stage < loading.size { return loading[session.stage].load_kn.units }
+  unloading.get(session.stage - loading.size)?.load_kn.units else 0
+}
+
+pub spec fn adds_load(before: Session, after: Session) -> Bool { target(after) > target(before) }
+
+spec fn is_near(load: Int, session: Session) -> Bool {
+  (load - target(session)).abs() <= session.plan.limits.load_tolerance_kn.units
+}
+
+// The reading that led from `before` to `after` was at the stage's load, came at least the minimum
+// hold after the hold began, and had every gauge agreeing and slow.
+pub spec fn completes_stage(before: Session, after: Session) -> Bool {
+  hold = before.hold else return false
+  stage = before.plan.loading.get(before.stage) else return false
+  limits = before.plan.limits
+  is_near(after.load.units, before)
+    and after.clock.micros() - hold.since.micros() >= stage.min_hold_seconds * 1_000_000
+    and all_agree(after.gauges, limits.gauge_tolerance_mm)
+    and traces_reading(before, after, is_new_hold: false)
+    and every gauge in after.gauges {
+      has_slowed(gauge.trace, limits.rate_window_seconds, limits.settled_mm_per_hour)
+    }
+}
+
+// A hold begins at a reading that's on target, and outlasts neither its stage nor a reading that
+// isn't. The traces have just its readings.
+pub spec fn keeps_true_hold(before: Session, after: Session, action: Action) -> Bool {
+  hold = after.hold else return true
+  goes_on = before.hold?.since == hold.since and after.stage == before.stage
+  if action is not :reading(_) { return goes_on }
+  is_near(after.load.units, after)
+    and ((goes_on and traces_reading(before, after, is_new_hold: false))
+      or (hold.since == after.clock and traces_reading(before, after, is_new_hold: true)))
+}
+
+pub spec fn traces_reading(before: Session, after: Session, is_new_hold: Bool) -> Bool {
+  after.gauges.size == before.gauges.size and every i, gauge in after.gauges {
+    latest = Sample { at: after.clock, settlement: gauge.settlement }
+    gauge.trace == if is_new_hold { [latest] } else { before.gauges[i].trace + [latest] }
+  }
+}
+
+pub spec fn follows_dials(before: Session, after: Session, action: Action) -> Bool {
+  match action {
+    :start(zero) => every gauge in after.gauges {
+      gauge.settlement == 0 and zero.dials_mm.get(gauge.name) == gauge.dial
+    }
+    :reading(reading) => after.gauges.size == before.gauges.size and every i, was in before.gauges {
+      reading.dials_mm.get(was.name) is some(dial)
+        and has_moved(was, after.gauges[i], dial.units, dial.units)
+    }
+    :reset(reset) => after.gauges.size == before.gauges.size and every i, was in before.gauges {
+      if was.name == reset.gauge {
+        has_moved(was, after.gauges[i], reset.before_mm.units, reset.after_mm.units)
+          and after.gauges[i].trace == was.trace
+      } else {
+        is_unmoved(was, after.gauges[i])
+      }
+    }
+    :drop(_) | :stop(_) => every gauge in after.gauges {
+      any was in before.gauges { is_unmoved(was, gauge) }
+    }
+  }
+}
+
+// The pile took the gauge's dial to `reached`, and it now shows `shown`.
+spec fn has_moved(was: Gauge, now: Gauge, reached: Int, shown: Int) -> Bool {
+  now.name == was.name
+    and now.settlement.units == was.settlement.units + reached - was.dial.units
+    and now.dial.units == shown
+}
+
+spec fn is_unmoved(was: Gauge, now: Gauge) -> Bool {
+  now.name == was.name
+    and now.settlement == was.settlement
+    and now.dial == was.dial
+    and now.trace == was.trace
+}
+
+// The test is under way and has room, and the reading has a dial for just the gauges in use.
+pub spec fn is_expected(session: Session, reading: Reading) -> Bool {
+  session.is_running()
+    and not session.is_full()
+    and reading.dials_mm.size == session.gauges.size
+    and every gauge in session.gauges { reading.dials_mm.has(gauge.name) }
+}
+
+// If the session is unloading, the last load that was read is within tolerance of its target, or
+// above it.
+pub spec fn needs_no_pumping(session: Session) -> Bool {
+  session.load >= 0
+    and (session.stage < session.plan.loading.size
+      or session.load.units >= target(session) - session.plan.limits.load_tolerance_kn.units)
+}
