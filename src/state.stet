@@ -46,23 +46,28 @@ pub State is saved_state.Stored {
     State { tests, record, crew } = after  // A new table won't compile until it's listed here.
 
     true_owner = tests.all_new_values(before.tests, row => row.owner, id => id == tx.user_id)
-    tx.guard_rule("a test belongs to the engineer who planned it", true_owner)
+    kept_true_owner = tx.keeps_rule("a test belongs to the engineer who planned it", true_owner)
+    proved require kept_true_owner
 
     by_crew = tests.all_changes(before.tests, (id, was, _) => {
       was is none or before.crew.has((id, tx.user_id))
     }) and record.all_changes(before.record, ((id, _), _, _) => before.crew.has((id, tx.user_id)))
 
-    tx.guard_rule("only its crew can change a test or its record", by_crew)
+    kept_by_crew = tx.keeps_rule("only its crew can change a test or its record", by_crew)
+    proved require kept_by_crew
 
     by_engineer = crew.all_changes(before.crew, ((id, _), _, _) => {
       (after.engineer(id) else before.engineer(id)) == tx.user_id
     })
 
-    tx.guard_rule("only its engineer can choose a test's crew", by_engineer)
+    kept_by_engineer = tx.keeps_rule("only its engineer can choose a test's crew", by_engineer)
+    proved require kept_by_engineer
 
-    is_kept =
+    only_added =
       record.all_changes(before.record, ((id, _), was, _) => was is none or not tests.has(id))
-    tx.guard_rule("the record is never rewritten, and is only deleted with its test", is_kept)
+    kept_only_added =
+      tx.keeps_rule("the record is never rewritten, and is only deleted with its test", only_added)
+    proved require kept_only_added
 
     deleted_whole = tests.all_changes(before.tests, (id, _, now) => {
       now is not none
@@ -71,13 +76,16 @@ pub State is saved_state.Stored {
           and crew.count_under(id) == 0)
     })
 
-    tx.guard_rule("only its engineer can delete a test, and nothing of it is left", deleted_whole)
+    kept_deleted_whole =
+      tx.keeps_rule("only its engineer can delete a test, and nothing of it is left", deleted_whole)
+    proved require kept_deleted_whole
 
     is_recorded = tests.all_changes(before.tests, (id, was, now) => {
       was is none or now is none or record.count_under(id) > before.record.count_under(id)
     })
 
-    tx.guard_rule("every change to a test is on its record", is_recorded)
+    kept_recorded = tx.keeps_rule("every change to a test is on its record", is_recorded)
+    proved require kept_recorded
 
     few_tests = tests.count_by(it => it.engineer, tx.user_id) <= 200
     tx.guard_rule(
