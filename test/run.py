@@ -1,0 +1,117 @@
+#!/usr/bin/env python3
+"""Takes the built server through a short test in real time, and then through the largest one."""
+import http.client
+import json
+import os
+import subprocess
+import time
+
+GAUGES = [str(i) * 40 for i in range(8)]
+MONTH = 2_592_000
+MAX_ENTRIES = 10_000
+
+
+class Server:
+    def __init__(self):
+        self.token = None
+        self.start()
+
+    def start(self):
+        self.process = subprocess.Popen(
+            [os.environ["PROGRAM"]], stdout=subprocess.PIPE, stderr=subprocess.DEVNULL)
+        assert self.process.stdout.readline(), "the server didn't start"
+        self.connection = http.client.HTTPConnection("127.0.0.1", int(os.environ["PORT"]))
+
+    def kill(self):
+        self.process.kill()
+        self.process.wait()
+
+    def call(self, method, path, body=None, status=200):
+        headers = {"content-type": "application/json"}
+        if self.token:
+            headers["authorization"] = "Bearer " + self.token
+        self.connection.request(method, path, body and json.dumps(body), headers)
+        reply = self.connection.getresponse()
+        text = reply.read()
+        assert reply.status == status, (method, path, reply.status, text)
+        return json.loads(text) if text else None
+
+
+def stages(loads, seconds):
+    return [{"load_kn": load, "min_hold_seconds": seconds} for load in loads]
+
+
+def start_test(server, loading, unloading, window):
+    plan = {
+        "gauges": GAUGES,
+        "jack_kn_per_bar": 100,
+        "loading": loading,
+        "unloading": unloading,
+        "readings": {"at_seconds": list(range(1, 101)), "then_every_seconds": 1, "grace_seconds": 0},
+        "limits": {
+            "settled_mm_per_hour": 0.25,
+            "rate_window_seconds": window,
+            "load_tolerance_kn": 100,
+            "gauge_tolerance_mm": 1,
+            "stop_at_settlement_mm": 10_000,
+            "stop_at_load_kn": 1_000_000,
+        },
+    }
+    path = "/tests/" + server.call("POST", "/tests", {"title": "t" * 200, "plan": plan}, 201)["id"]
+    server.call("POST", path + "/start", {"dials_mm": dict.fromkeys(GAUGES, 0)})
+    return path
+
+
+def read(server, path, bar, mm, status=200):
+    reading = {"pressure_bar": bar, "dials_mm": dict.fromkeys(GAUGES, mm)}
+    return server.call("POST", path + "/readings", reading, status)
+
+
+def count_entries(server, path):
+    count, cursor = 0, ""
+    while cursor is not None:
+        page = server.call("GET", f"{path}?limit=1000&from={cursor}")
+        count, cursor = count + len(page["entries"]), page["next"]
+    return count
+
+
+def follow_the_prompts(server):
+    path = start_test(server, stages([1000, 2000], 1), stages([0], 1), window=1)
+    prompt = server.call("GET", path + "/prompt")
+    for mm in [1.5, 4.25, 1]:
+        target = prompt["target"]
+        read(server, path, target["pressure_bar"], mm)
+        time.sleep(1.1)
+        prompt = read(server, path, target["pressure_bar"], mm)["prompt"]
+        assert prompt["target"] != target, prompt
+    assert prompt["task"] == "done"
+    assert server.call("GET", path + "/report")["rebound_mm"] == 3.25
+
+
+def run_the_largest_plan(server):
+    loads = range(0, 510_000, 10_000)
+    path = start_test(server, stages(loads[1:], MONTH), stages(loads[-2::-1], MONTH), MONTH)
+    prompt = server.call("GET", path + "/prompt")
+    for mm in range(1, MAX_ENTRIES):
+        prompt = read(server, path, prompt["target"]["pressure_bar"], mm)["prompt"]
+    assert prompt["is_stopped"] and prompt["phase"] == "unloading"
+    assert read(server, path, 0, 0, status=409)["error"] == "record_full"
+
+    server.kill()
+    server.start()
+    assert count_entries(server, path + "/record") == MAX_ENTRIES
+    assert count_entries(server, path + "/departures") >= 1
+    assert server.call("GET", path + "/report")["rows"][0]["is_cut_short"]
+    server.call("DELETE", path, status=204)
+
+
+server = Server()
+try:
+    login = {"name": "ann", "password": "a long password"}
+    server.token = server.call("POST", "/join", login)["token"]
+    follow_the_prompts(server)
+    run_the_largest_plan(server)
+    server.process.terminate()
+    assert server.process.wait(30) == 0, "the server didn't stop cleanly"
+finally:
+    server.kill()
