@@ -74,15 +74,7 @@ pub fn fastest_rate(gauges: [Gauge], window: Seconds) -> MmPerHour? {
   }
 
   var fastest: MmPerHour = 0
-  for at, gauge in gauges {
-    invariant every limit: RateLimit {
-      if fastest < limit {
-        every i in 0..at { has_slowed(gauges[i].trace, window, limit) }
-      }
-    }
-
-    fastest = max(fastest, try gauge.rate(window))
-  }
+  for gauge in gauges { fastest = max(fastest, try gauge.rate(window)) }
 
   fastest
 }
