@@ -1,9 +1,13 @@
 #!/usr/bin/env python3
-"""Takes the built server through a short test in real time, and then through the largest one."""
+"""Takes the built server through a short test in real time, and then through the largest plan.
+
+With --full, that plan takes readings until its record is full.
+"""
 import http.client
 import json
 import os
 import subprocess
+import sys
 import time
 
 GAUGES = [str(i) * 40 for i in range(8)]
@@ -88,21 +92,24 @@ def follow_the_prompts(server):
     assert server.call("GET", path + "/report")["rebound_mm"] == 3.25
 
 
-def run_the_largest_plan(server):
+def run_the_largest_plan(server, entries):
     loads = range(0, 510_000, 10_000)
     path = start_test(server, stages(loads[1:], MONTH), stages(loads[-2::-1], MONTH), MONTH)
     prompt = server.call("GET", path + "/prompt")
-    for mm in range(1, MAX_ENTRIES):
+    for mm in range(1, entries - 1):
         prompt = read(server, path, prompt["target"]["pressure_bar"], mm)["prompt"]
-    assert prompt["is_stopped"] and prompt["phase"] == "unloading"
-    assert read(server, path, 0, 0, status=409)["error"] == "record_full"
+    is_full = entries == MAX_ENTRIES
+    assert prompt["is_stopped"] == is_full
+    assert read(server, path, 100, 10_000)["prompt"]["phase"] == "unloading"
+    if is_full:
+        assert read(server, path, 0, 0, status=409)["error"] == "record_full"
 
     server.kill()
     server.start()
-    assert count_entries(server, path + "/record") == MAX_ENTRIES
+    assert count_entries(server, path + "/record") == entries
     assert count_entries(server, path + "/departures") >= 1
     assert server.call("GET", path + "/report")["rows"][0]["is_cut_short"]
-    server.call("DELETE", path, status=204)
+    server.call("DELETE", path, status=204 if is_full else 409)
 
 
 server = Server()
@@ -110,7 +117,7 @@ try:
     login = {"name": "ann", "password": "a long password"}
     server.token = server.call("POST", "/join", login)["token"]
     follow_the_prompts(server)
-    run_the_largest_plan(server)
+    run_the_largest_plan(server, MAX_ENTRIES if "--full" in sys.argv else 1_000)
     server.process.terminate()
     assert server.process.wait(30) == 0, "the server didn't stop cleanly"
 finally:
