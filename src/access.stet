@@ -9,14 +9,18 @@ import ./state { PileTest, State }
 pub check Pass { pub readonly id: Text, reader: Reader }
 
 pub fn to_read(state: State, caller: http.SignedIn<Text>, id: Str) -> Pass {
-  claim if succeeds { state.crew.row((id, caller.id)) is not none }
+  claim if succeeds {
+    result.id == id and state.crew.row((id, caller.id)) is not none
+  }
 
   admit(state, caller.id, id)
 }
 
 // Any of the crew may take readings, see to the gauges and stop the test.
 pub fn to_write(state: State, tx: Tx, id: Str) -> Pass {
-  claim if succeeds { state.crew.row((id, tx.user_id)) is not none }
+  claim if succeeds {
+    result.id == id and state.crew.row((id, tx.user_id)) is not none
+  }
 
   admit(state, tx.user_id, id)
 }
