@@ -21,6 +21,35 @@ SPEC.md is a brief, so these were decided here. An engineer should confirm them.
 2. Resetting a gauge preserves accumulated settlement exactly.
 3. Crossing a stopping limit always switches the session to unloading.
 4. Once unloading has begun, nobody is told to add load again.
-5. Load is never increased while the pressure is off target or a gauge disagrees.
+5. The next load is never called for while the pressure is off target or a gauge disagrees.
 6. Every departure from the plan is on the record, and nothing on the record is ever rewritten.
 7. Only a test's crew can see it or change it.
+
+## Other rules
+- A plan can't be edited. It has 2 to 8 gauges, and 1 to 50 stages each of loading and unloading.
+  Loads rise and then fall to 0, by more than twice the load tolerance each time, and stay more than
+  that tolerance below the stopping load. Reading times are more than twice the grace apart.
+- Load is pressure times the jack's calibration, to the nearest 0.1 kN. A load or a gauge that's
+  exactly at its tolerance is within it.
+- A hold begins at the first reading that's on target. Only a reading completes a stage.
+- The rate is that of the fastest gauge, up or down, since the hold's last reading that's at least a
+  window old. Movement since any later reading counts too, spread over one window. A rate that
+  equals the set rate hasn't slowed.
+- Gauges disagree when two differ in accumulated settlement by more than the tolerance. That holds
+  up loading until they agree again or one is dropped, but never holds up unloading.
+- Reading times count from the start of each hold, and a reading is also due as the minimum hold
+  ends. One that's within the grace, early or late, is on time. A late one is accepted, and is one
+  departure however many times were missed.
+- A stop goes to the first unloading stage that's below the stage's target, and below the last load
+  read by more than the tolerance, or else to the last stage. That one is always held for its time.
+- A limit that's first reached during planned unloading stops the test too.
+- Letting off too much while unloading cuts the stage short, rather than pumping back up to it.
+- Dropping all but one gauge while loading stops the test. The last gauge can't be dropped.
+- The table's settlement is the mean of the gauges still in use, in every row. Rebound is the
+  deepest row's settlement less the last row's. A row's time held is that of the hold that was
+  unbroken when the stage ended, so it's 0 if the last reading was off target.
+- A mistyped reading can't be withdrawn, and if it reaches a limit the test stays stopped.
+- If the server's clock is set back, a session's time stands still until the clock catches up.
+- A test is stopped at its 5,000th entry, and takes none after its 10,000th. It can then be deleted
+  even if it's unfinished. An engineer has at most 200 tests, and a crew at most 50 members.
+- Anyone may sign up, and an engineer may add any member to a crew. Accounts can't be deleted.
