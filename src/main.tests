@@ -173,6 +173,156 @@ test "a whole test ends in a table and a rebound" with scenarios {
   })
 }
 
+const example_plan: [u8] = embed "../example-plan.json"
+
+// A test of the example plan, with each minimum hold and the rate window cut to a second.
+data QuickTest { engineer: TestClient, path: Text }
+
+fn QuickTest.planned() -> QuickTest {
+  var plan = example_plan.utf8_lossy()
+  for field in [`"min_hold_seconds": `, `"rate_window_seconds": `] {
+    for seconds in [600, 1800, 3600, 21600] { plan = plan.replace("{field}{seconds}", "{field}1") }
+  }
+
+  engineer = sign_up("ann")
+  QuickTest { engineer, path: "/tests/" + engineer.post("/tests", plan).text_at("id") }
+}
+
+fn QuickTest.started() -> QuickTest {
+  pile = QuickTest.planned()
+  pile.zero()
+  pile
+}
+
+fn QuickTest.act(self, route: Str, body: Str) {
+  expect @engineer.post("{@path}/{route}", body).status() == 200
+}
+
+fn compass_dials(north: Str, others: Str) -> Text {
+  `{"north":` + north + `,"east":#,"south":#,"west":#}`.replace("#", others)
+}
+
+fn QuickTest.zero(self) {
+  @act("start", `{"dials_mm":` + compass_dials("0", "0") + "}")
+}
+
+fn QuickTest.read(self, bar: Int, mm: Str, north: Str? = none) {
+  @act(
+    "readings",
+    `{"dials_mm":` + compass_dials(north else mm, mm) + `,"pressure_bar":` + "{bar}}",
+  )
+}
+
+fn QuickTest.hold(self, bar: Int, mm: Str, north: Str? = none) {
+  @read(bar, mm, north)
+  wait(1.1s)
+  @read(bar, mm, north)
+}
+
+fn QuickTest.drop_north(self) {
+  @act("gauge-drops", `{"gauge":"north","reason":"it's faulty"}`)
+}
+
+fn QuickTest.report(self) -> Reply { @engineer.get("{@path}/report") }
+
+fn QuickTest.rows(self) -> List<Text> {
+  report = @report()
+  List.filled_by(report.int_at("rows.size"), i => report.json_at("rows.{i}.settlement_mm"))
+}
+
+fn QuickTest.maximum(self) -> Text { @report().json_at("max_settlement_mm") }
+fn QuickTest.residual(self) -> Text { @report().json_at("residual_settlement_mm") }
+fn QuickTest.rebound(self) -> Text { @report().json_at("rebound_mm") }
+
+test "the maximum counts a pile that sinks as the jack is let down" with scenarios {
+  with_server(() => {
+    pile = QuickTest.started()
+    pile.read(100, "25")
+    pile.read(80, "33")
+    expect pile.maximum() == "33.000" and pile.residual() == "null" and pile.rebound() == "null"
+
+    pile.hold(0, "29")
+    expect pile.rows() == ["25.000", "29.000"]
+    expect pile.maximum() == "33.000" and pile.residual() == "29.000" and pile.rebound() == "4.000"
+
+    before = pile.report().body
+    kill()
+    start([])
+    expect pile.report().body == before
+  })
+}
+
+test "the maximum counts a peak in the middle of a hold" with scenarios {
+  with_server(() => {
+    pile = QuickTest.started()
+    pile.hold(100, "2")
+    pile.read(200, "25")
+    pile.read(150, "31")
+    wait(1.1s)
+    pile.read(150, "30.5")
+    pile.hold(0, "26")
+    expect pile.rows() == ["2.000", "25.000", "30.500", "26.000"]
+    expect pile.maximum() == "31.000" and pile.rebound() == "5.000"
+  })
+}
+
+test "dropping a gauge that read deep lowers the maximum" with scenarios {
+  with_server(() => {
+    pile = QuickTest.started()
+    pile.read(100, "25")
+    pile.read(80, "33", north: "33.8")
+    expect pile.maximum() == "33.200"
+    pile.drop_north()
+    expect pile.maximum() == "33.000"
+  })
+}
+
+test "dropping a stuck gauge raises the maximum" with scenarios {
+  with_server(() => {
+    pile = QuickTest.started()
+    pile.read(100, "25")
+    pile.read(80, "33", north: "25")
+    expect pile.maximum() == "25.000"
+    pile.drop_north()
+    expect pile.maximum() == "33.000"
+  })
+}
+
+test "a mistyped dial in the middle of a stage isn't the maximum" with scenarios {
+  with_server(() => {
+    pile = QuickTest.started()
+    pile.read(100, "1")
+    pile.read(100, "1", north: "11")
+    expect pile.rows().is_empty() and pile.maximum() == "1.000"
+  })
+}
+
+test "the maximum counts what a dial showed just before it was reset" with scenarios {
+  with_server(() => {
+    pile = QuickTest.started()
+    pile.read(100, "25")
+    pile.act("gauge-resets", `{"gauge":"north","before_mm":25.8,"after_mm":0}`)
+    pile.hold(0, "22", north: "-3.8")
+    expect pile.rows() == ["25.000", "22.000"]
+    expect pile.maximum() == "25.200" and pile.rebound() == "3.200"
+  })
+}
+
+test "a sound pile's maximum is null, then 0, and then its deepest row" with scenarios {
+  with_server(() => {
+    pile = QuickTest.planned()
+    expect pile.maximum() == "null"
+    pile.zero()
+    expect pile.maximum() == "0.000"
+
+    for (bar, mm) in [(100, "1"), (200, "3"), (300, "7"), (150, "6"), (0, "2.5")] {
+      pile.hold(bar, mm)
+    }
+
+    expect pile.maximum() == "7.000" and pile.rebound() == "4.500"
+  })
+}
+
 test "a technician works on a test until the engineer removes them" with scenarios {
   with_server(() => {
     (ann, bob) = (sign_up("ann"), sign_up("bob"))
