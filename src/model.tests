@@ -3,7 +3,8 @@
 // movement, and knows nothing of dials.
 import random
 import ./events { Dials, Drop, Reset, Stop }
-import ./site { Site, started }
+import ./report
+import ./site { Site, zeroed_at }
 import ./units { Bar, Dial, Mm }
 
 const loads = [500, 1000, 1500, 750, 0]
@@ -11,19 +12,43 @@ const holds = [1800, 1800, 3600, 600, 1200]
 const first_unloading = 3
 const last_stage = 4
 
-data Seen { at: Int, sunk: Map<Text, Int> }
+type Sunk = Map<Text, Int>  // by gauge
+const unmoved: Sunk = Map.of_pairs([("a", 0), ("b", 0), ("c", 0)])
+
+data Seen { at: Int, sunk: Sunk }
 
 data Model {
   now: Int = 0,
   stage: Int = 0,
   load: Int = 0,
   is_stopped: Bool = false,
-  sunk: Map<Text, Int> = Map.of_pairs([("a", 0), ("b", 0), ("c", 0)]),
+  sunk: Sunk = unmoved,
   hold: List<Seen> = [],
+  at_stage_ends: List<Sunk> = [],
+  after_actions: List<Sunk> = [unmoved],
 }
 
-fn Model.gauges_agree(self) -> Bool {
-  @sunk.all((_, one) => @sunk.all((_, other) => one - other <= 1000))
+// Leaves out the gauges that have been dropped since.
+fn Model.in_use(self, sunk: Sunk) -> List<Int> {
+  sunk.filter_map((name, depth) => if @sunk.has(name) { depth } else { none })
+}
+
+fn agree(depths: [Int]) -> Bool { depths.all(one => depths.all(other => one - other <= 1000)) }
+
+fn Model.gauges_agree(self) -> Bool { agree(@sunk.values()) }
+
+// To the nearest micron, and a tie goes to the even one.
+fn average(depths: [Int]) -> Int {
+  below = depths.sum().floor_div(depths.size)
+  past_half = 2 * depths.sum().floor_mod(depths.size) - depths.size
+  if past_half > 0 or (past_half == 0 and below % 2 != 0) { below + 1 } else { below }
+}
+
+fn Model.rows(self) -> List<Int> { @at_stage_ends.map(sunk => average(@in_use(sunk))) }
+
+fn Model.deepest(self) -> Int {
+  agreed = @after_actions.map(sunk => @in_use(sunk)).filter(depths => agree(depths))
+  (@rows() + agreed.map(depths => average(depths))).max() else panic("the zero reading agrees")
 }
 
 // 0.24 mm an hour is a micron in 15 seconds.
@@ -44,6 +69,7 @@ fn Model.has_slowed(self) -> Bool {
 
 fn Model.unload_below(edit self, ceiling: Int) {
   if @stage == last_stage { return }
+  @at_stage_ends.push(@sunk)
   @hold = []
   @stage = if @stage < first_unloading and 750 < ceiling { first_unloading } else { last_stage }
 }
@@ -71,12 +97,13 @@ fn Model.read(edit self, load: Int) {
   if @now - first.at < holds[@stage] { return }
   if @stage < first_unloading and not @gauges_agree() { return }
   if not @is_stopped and not @has_slowed() { return }
+  @at_stage_ends.push(@sunk)
   @stage += 1
   @hold = []
 }
 
 // The real session and the model, with the dials that connect them.
-data Trial { site: Site, model: Model = Model {}, zeros: Map<Text, Int> = Map(), rng: random.Rng }
+data Trial { site: Site, model: Model = Model {}, zeros: Map<Text, Int>, rng: random.Rng }
 
 fn Trial.pick(edit self, choices: [Int]) -> Int { choices[@rng.below(choices.size)] }
 
@@ -132,16 +159,35 @@ fn Trial.step(edit self) {
     }
     else => @read(seconds * 1s)
   }
+
+  @model.after_actions.push(@model.sunk)
+}
+
+fn Trial.check_report(self) {
+  shown = report.for_session(@site.session)
+  expect shown.rows.map(row => row.settlement_mm.units) == @model.rows()
+  expect shown.max_settlement_mm?.units == @model.deepest()
+  if @model.stage > last_stage {
+    residual = average(@model.sunk.values())
+    expect shown.residual_settlement_mm?.units == residual
+    expect shown.rebound_mm?.units == @model.deepest() - residual
+  } else {
+    expect shown.residual_settlement_mm is none and shown.rebound_mm is none
+  }
 }
 
 // Returns the model as it ended.
 fn run_trial(seed: u64) -> Model {
-  var trial = Trial { site: started(), rng: random.new(seed) }
+  var rng = random.new(seed)
+  zeros = Map.of(unmoved.keys(), name => (name, rng.below(60_000) - 30_000))
+  shown: Dials = Map.of(zeros.entry_list(), zero => (zero.key, Mm.units(zero.value)))
+  var trial = Trial { site: zeroed_at(shown), zeros, rng }
   for _ in 0..300 {
     trial.step()
     (session, model) = (trial.site.session, trial.model)
     expect session.stage == model.stage and session.is_stopped == model.is_stopped
     expect Map.of(session.gauges, gauge => (gauge.name, gauge.settlement.units)) == model.sunk
+    trial.check_report()
     if model.stage > last_stage { break }
   }
 

@@ -8,12 +8,14 @@ pub data Site { session: Session, now: Moment }
 
 pub fn dials(a: Dial, b: Dial, c: Dial) -> Dials { Map.of_pairs([("a", a), ("b", b), ("c", c)]) }
 
-// The gauges are zeroed at 0, so a dial shows its settlement until it's reset.
-pub fn started() -> Site {
+pub fn zeroed_at(shown: Dials) -> Site {
   var site = Site { session: Session(samples.plan()), now: Moment.from_seconds(1_800_000_000) }
-  _ = site.act(0s, :start(Zero { dials_mm: dials(0, 0, 0) }))
+  _ = site.act(0s, :start(Zero { dials_mm: shown }))
   site
 }
+
+// The gauges are zeroed at 0, so a dial shows its settlement until it's reset.
+pub fn started() -> Site { zeroed_at(dials(0, 0, 0)) }
 
 // A test whose earlier stages went to plan, with the pile 1 mm deeper at each.
 pub fn at_stage(stage: Size) -> Site {
