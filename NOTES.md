@@ -24,6 +24,10 @@ SPEC.md is a brief, so these were decided here. An engineer should confirm them.
 5. The next load is never called for while the pressure is off target or a gauge disagrees.
 6. Every departure from the plan is on the record, and nothing on the record is ever rewritten.
 7. Only a test's crew can see it or change it.
+8. The maximum settlement is never less than any row's, nor than that of any reading at which the
+   gauges still in use agreed, and it's a settlement that was really measured.
+9. A finished test's rebound is exactly its maximum less its residual settlement, and is never
+   negative.
 
 ## Other rules
 - A plan can't be edited. It has 2 to 8 gauges, and 1 to 50 stages each of loading and unloading.
@@ -45,9 +49,9 @@ SPEC.md is a brief, so these were decided here. An engineer should confirm them.
 - A limit that's first reached during planned unloading stops the test too.
 - Letting off too much while unloading cuts the stage short, rather than pumping back up to it.
 - Dropping all but one gauge while loading stops the test. The last gauge can't be dropped.
-- The table's settlement is the mean of the gauges still in use, in every row. Rebound is the
-  deepest row's settlement less the last row's. A row's time held is that of the hold that was
-  unbroken when the stage ended, so it's 0 if the last reading was off target.
+- The table's settlement is the mean of the gauges still in use, in every row. The residual
+  settlement is the last row's. A row's time held is that of the hold that was unbroken when the
+  stage ended, so it's 0 if the last reading was off target.
 - A mistyped reading can't be withdrawn, and if it reaches a limit the test stays stopped.
 - If the server's clock is set back, a session's time stands still until the clock catches up.
 - A test is stopped at its 5,000th entry, and takes none after its 10,000th. It can then be deleted

@@ -42,7 +42,7 @@ That ends with "Hold 100.0 bar (500.0 kN) until the next reading is due."
 | `POST /tests/:id/gauge-resets` | `gauge`, `before_mm`, `after_mm` | Records what a dial showed just before and after it was reset |
 | `POST /tests/:id/gauge-drops` | `gauge`, `reason` | Gives up on a faulty gauge |
 | `POST /tests/:id/stop` | `reason` | Starts unloading, or takes it down another stage |
-| `GET /tests/:id/report` | | Load against settlement for each stage, and the rebound |
+| `GET /tests/:id/report` | | Load against settlement for each stage, the maximum settlement and the rebound |
 | `GET /tests/:id/record` | | Every action, with who took it and when |
 | `GET /tests/:id/departures` | | Just the entries of the record that depart from the plan |
 
@@ -54,6 +54,23 @@ That ends with "Hold 100.0 bar (500.0 kN) until the next reading is due."
   `gauge_reset`, `gauge_dropped`, `limit_reached`, `stopped`, `stage_cut_short` or `stage_skipped`.
 - Send an `Idempotency-Key` header with a write, and it's safe to retry when the signal drops.
 - Lists come in pages: pass a page's `next` as `?from=`. An error has an `error` code and a `message`.
+
+## The maximum settlement and the rebound
+
+A report's `max_settlement_mm` is null until the test starts. From then on it's the greatest of:
+
+- the settlement of each row of the table;
+- the mean settlement after each action on the record at which the gauges agreed, including the zero
+  reading, resets and readings that are off target.
+
+That keeps one mistyped dial in the middle of a stage from becoming the maximum, but it also means
+that **a peak between rows is left out if the gauges disagreed at it.**
+
+As in the table, only the gauges still in use count, both for the mean and for whether they agreed,
+so dropping a gauge can raise or lower the maximum. A mean is rounded to the nearest 0.001 mm, and a
+tie goes to the even digit.
+
+`rebound_mm` is the maximum less `residual_settlement_mm`. Both are null until the test has finished.
 
 ## What's proved
 

@@ -164,7 +164,7 @@ fn Trial.step(edit self) {
 }
 
 fn Trial.check_report(self) {
-  shown = report.for_session(@site.session)
+  shown = report.for_session(@site.session, @site.actions)
   expect shown.rows.map(row => row.settlement_mm.units) == @model.rows()
   expect shown.max_settlement_mm?.units == @model.deepest()
   if @model.stage > last_stage {

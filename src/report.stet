@@ -1,7 +1,8 @@
 // The table of load against settlement, and the rebound.
 import json { Json }
-import ./gauge { mean }
-import ./session { Phase, Session, StageEnd }
+import ./events { Action }
+import ./gauge { Gauge, disagreeing, mean }
+import ./session { Phase, Session, StageEnd, dial_of }
 import ./units { Kn, Mm, MmPerHour }
 
 pub data Row {
@@ -30,9 +31,10 @@ pub data Report {
 
 pub Report is Json { writes_null = true }
 
-pub fn for_session(session: Session) -> Report {
+// `actions` are all those on the session's record, oldest first.
+pub fn for_session(session: Session, actions: [Action]) -> Report {
   rows = session.ended.map(end => row_for(session, end))
-  deepest = rows.map(row => row.settlement_mm).max()
+  deepest = (rows.map(row => row.settlement_mm) + agreed_settlements(session, actions)).max()
   residual: Mm? = if session.phase() is :finished { session.settlement() } else { none }
   Report {
     phase: session.phase(),
@@ -42,6 +44,30 @@ pub fn for_session(session: Session) -> Report {
     max_settlement_mm: deepest,
     residual_settlement_mm: residual,
     rebound_mm: if (deepest, residual) is (some(most), some(left)) { most - left } else { none },
+  }
+}
+
+// The mean settlement after each action at which the gauges that are still in use agreed. Dropping
+// a gauge changes both the earlier means and which of them count, so neither a running maximum nor
+// the settlement in each entry of the record would do.
+fn agreed_settlements(session: Session, actions: [Action]) -> List<Mm> {
+  var gauges = session.gauges.map(gauge => Gauge(gauge.name, 0)), agreed = List<Mm>()
+  for action in actions {
+    for edit gauge in gauges { replay(edit gauge, action) }
+    if disagreeing(gauges, session.plan.limits.gauge_tolerance_mm).is_empty() {
+      agreed.push(mean(gauges.map(gauge => gauge.settlement)))
+    }
+  }
+
+  agreed
+}
+
+fn replay(edit gauge: Gauge, action: Action) {
+  match action {
+    :start(zero) => gauge = Gauge(gauge.name, dial_of(zero.dials_mm, gauge.name))
+    :reading(reading) => gauge.observe(dial_of(reading.dials_mm, gauge.name))
+    :reset(reset) => if gauge.name == reset.gauge { gauge.reset(reset.before_mm, reset.after_mm) }
+    :drop(_) | :stop(_) => {}
   }
 }
 

@@ -15,7 +15,9 @@ pub fn add_routes(edit router: http.Router<Text>) {
 
 fn show_report(caller: SignedIn<Text>, request: Request, id: Str) -> Report {
   database.read(request, state => {
-    report.for_session(access.to_read(state, caller, id).pile_test(state).session)
+    pass = access.to_read(state, caller, id)
+    actions = state.record.all().under(id).map(row => pass.open(row.value()).action)
+    report.for_session(pass.pile_test(state).session, actions)
   })
 }
 

@@ -214,7 +214,7 @@ fn Session.start(edit self, zero: Zero) {
   @is_started = true
 }
 
-fn dial_of(dials: Dials, name: Str) -> Dial {
+pub fn dial_of(dials: Dials, name: Str) -> Dial {
   dials.get(name) else panic("an action that leaves out a gauge is refused")
 }
 

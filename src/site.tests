@@ -4,7 +4,7 @@ import ./samples
 import ./session { Session }
 import ./units { Dial, Pressure }
 
-pub data Site { session: Session, now: Moment }
+pub data Site { session: Session, now: Moment, actions: List<Action> = [] }
 
 pub fn dials(a: Dial, b: Dial, c: Dial) -> Dials { Map.of_pairs([("a", a), ("b", b), ("c", c)]) }
 
@@ -30,7 +30,9 @@ pub fn at_stage(stage: Size) -> Site {
 
 pub fn Site.act(edit self, after: Duration, action: Action) -> List<Departure> {
   @now += after
-  @session.apply(action, @now)
+  departures = @session.apply(action, @now)
+  @actions.push(action)
+  departures
 }
 
 pub fn Site.read_each(edit self, after: Duration, bar: Pressure, shown: Dials) -> List<Departure> {

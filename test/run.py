@@ -98,6 +98,8 @@ def run_the_largest_plan(server, entries):
     prompt = server.call("GET", path + "/prompt")
     for mm in range(1, entries - 1):
         prompt = read(server, path, prompt["target"]["pressure_bar"], mm)["prompt"]
+    # No row is as deep as the latest reading, so this takes the whole record.
+    assert server.call("GET", path + "/report")["max_settlement_mm"] == entries - 2
     is_full = entries == MAX_ENTRIES
     assert prompt["is_stopped"] == is_full
     assert read(server, path, 100, 10_000)["prompt"]["phase"] == "unloading"
