@@ -1,19 +1,7 @@
 # Notes
 
 ## Open questions
-SPEC.md is a brief, so these were decided here. An engineer should confirm them.
-
-1. **What are the stopping limits, and when is one crossed?** There are two, load and settlement,
-   and reaching one counts as crossing it. Settlement has reached its limit when the mean of the
-   gauges has, or when at least half of the gauges have. So a stuck gauge can't hide a failing pile,
-   and one bad gauge in three or more ends a test only if it carries the mean with it.
-2. **Does drifting pressure restart the hold?** Yes. Only unbroken time at the stage's load counts,
-   and it's counted from the first reading that's back on target.
-3. **Must unloading wait for movement to slow?** Planned unloading does. After a stop, each stage
-   waits only for its minimum hold, since a failing pile may never slow.
-4. **Can a test unload and then load again?** No. Each cycle is a test of its own.
-5. **Whose clock times a hold?** The server's, so readings can't be entered afterward. If that clock
-   is set forward during a test, a hold is shortened by as much.
+None.
 
 ## What must always hold
 1. Load is never increased before the minimum hold has passed and settlement has slowed below the
@@ -30,6 +18,17 @@ SPEC.md is a brief, so these were decided here. An engineer should confirm them.
    negative.
 
 ## Other rules
+- There are two stopping limits, load and settlement, and reaching one counts as crossing it.
+  Settlement has reached its limit when the mean of the gauges has, or when at least half of the
+  gauges have. So a stuck gauge can't hide a failing pile, and one bad gauge in three or more ends a
+  test only if it carries the mean with it.
+- Drifting pressure restarts the hold. Only unbroken time at the stage's load counts, and it's
+  counted from the first reading that's back on target.
+- Planned unloading waits for movement to slow. After a stop, each stage waits only for its minimum
+  hold, since a failing pile may never slow.
+- A test can't unload and then load again. Each cycle is a test of its own.
+- The server's clock times a hold, so readings can't be entered afterward. If that clock is set
+  forward during a test, a hold is shortened by as much.
 - A plan can't be edited. It has 2 to 8 gauges, and 1 to 50 stages each of loading and unloading.
   Loads rise and then fall to 0, by more than twice the load tolerance each time, and stay more than
   that tolerance below the stopping load. Reading times are more than twice the grace apart.

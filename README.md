@@ -4,7 +4,7 @@ An HTTP service that takes a crew through the static load test of a foundation p
 sets the load stages, reading times and limits. The service prompts the technician, notices drifting
 pressure and disagreeing gauges, and decides from each reading whether to hold, add load or unload.
 It produces the table of load against settlement, the rebound, and a record of every departure from
-the plan. NOTES.md has the decisions that an engineer should confirm.
+the plan. NOTES.md has the rules in detail.
 
 ## Running it
 
