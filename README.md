@@ -87,6 +87,11 @@ The first four hold for every plan and every action that a session handles. They
   accepts every reading that has the right gauges.
 - Once unloading begins, the target never rises. The prompt's task is never to pump while unloading,
   or while the gauges disagree.
+- The report's maximum is never less than any row's settlement, nor than the mean after any action
+  at which the gauges still in use agreed, and it's always one of those. A finished test's rebound
+  is exactly that maximum less its residual settlement, which is the last row's, and is never
+  negative. These are claims on `for_session` in src/report.stet. That the rows are right, and that
+  the route gives it the test's whole record, is only tested.
 - Only a test's crew can change it, and only its engineer can choose the crew or delete it. Each
   change to a test adds an entry to its record, and an entry only changes by being deleted with its
   test. These rely on the library's sign-in and store.
@@ -95,8 +100,8 @@ The first four hold for every plan and every action that a session handles. They
 
 - That a stage does end once it may, and which unloading stage a stop goes to. Random sessions are
   compared with a plain model.
-- Reading times, which departures are recorded, the prompt's wording and figures, the table and the
-  rebound.
+- Reading times, which departures are recorded, the prompt's wording and figures, and the table's
+  rows.
 - That a test is only shown to its crew. Reading one takes a pass that's proved to go only to its
   crew, but that each route shows nothing else is tested.
 - That the routes give a session the right action and time, and save the result. That includes

@@ -1,7 +1,7 @@
 // The settlement gauges: what each has measured, how fast it's moving, and whether they agree.
 import server/store
 import ./plan { RateLimit }
-import ./terms { all_agree, has_slowed, is_as_deep_as, is_slow }
+import ./terms { all_agree, has_slowed, is_as_deep_as, is_slow, rounded_mean }
 import ./units { Dial, Mm, MmPerHour, Seconds }
 
 const ms_per_hour = 3_600_000
@@ -96,6 +96,7 @@ fn dissent(gauge: Gauge, gauges: [Gauge], tolerance: Mm) -> Int {
 
 pub fn mean(settlements: [Mm]) -> Mm {
   require not settlements.is_empty()
+  claim result.units == rounded_mean(settlements.sum(each => each.units), settlements.size)
 
   settlements.sum().div(settlements.size, :half_even)
 }

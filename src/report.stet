@@ -3,6 +3,7 @@ import json { Json }
 import ./events { Action }
 import ./gauge { Gauge, disagreeing, mean }
 import ./session { Phase, Session, StageEnd, dial_of }
+import ./terms { agreed_after, all_agree, mean_after, measured, position_after }
 import ./units { Kn, Mm, MmPerHour }
 
 pub data Row {
@@ -33,9 +34,36 @@ pub Report is Json { writes_null = true }
 
 // `actions` are all those on the session's record, oldest first.
 pub fn for_session(session: Session, actions: [Action]) -> Report {
+  // The maximum is at least each row's settlement, and each mean at which the gauges agreed.
+  claim every row in result.rows {
+    result.max_settlement_mm is some(most) and most >= row.settlement_mm
+  }
+
+  claim every n in 1..=actions.size {
+    if agreed_after(session, actions[..n]) {
+      result.max_settlement_mm is some(most) and most.units >= mean_after(session, actions[..n])
+    }
+  }
+
+  // And it's one of those.
+  claim if result.max_settlement_mm is some(most) {
+    result.rows.any(row => row.settlement_mm == most) or any n in 1..=actions.size {
+      agreed_after(session, actions[..n]) and most.units == mean_after(session, actions[..n])
+    }
+  }
+
+  claim if result.phase is :finished and result.rows.last() is some(last) {
+    result.residual_settlement_mm == last.settlement_mm
+      and (result.max_settlement_mm, result.rebound_mm) is (some(most), some(rebound))
+      and rebound == most - last.settlement_mm
+      and rebound >= 0
+  } else {
+    result.residual_settlement_mm is none and result.rebound_mm is none
+  }
+
   rows = session.ended.map(end => row_for(session, end))
   deepest = (rows.map(row => row.settlement_mm) + agreed_settlements(session, actions)).max()
-  residual: Mm? = if session.phase() is :finished { session.settlement() } else { none }
+  residual: Mm? = if session.phase() is :finished { rows.last()?.settlement_mm } else { none }
   Report {
     phase: session.phase(),
     is_stopped: session.is_stopped,
@@ -51,15 +79,54 @@ pub fn for_session(session: Session, actions: [Action]) -> Report {
 // a gauge changes both the earlier means and which of them count, so neither a running maximum nor
 // the settlement in each entry of the record would do.
 fn agreed_settlements(session: Session, actions: [Action]) -> List<Mm> {
+  claim are_agreed_means(result, session, actions, actions.size)
+
   var gauges = session.gauges.map(gauge => Gauge(gauge.name, 0)), agreed = List<Mm>()
-  for action in actions {
-    for edit gauge in gauges { replay(edit gauge, action) }
+  for at, action in actions {
+    invariant gauges.size == session.gauges.size
+      and every i, gauge in gauges { is_replayed(gauge, session.gauges[i].name, actions[..at]) }
+    invariant are_agreed_means(agreed, session, actions, at)
+
+    spec done = actions[..at + 1]
+    for i, edit gauge in gauges {
+      invariant gauges.size == session.gauges.size and every j, each in gauges {
+        is_replayed(each, session.gauges[j].name, if j < i { done } else { actions[..at] })
+      }
+
+      replay(edit gauge, action)
+    }
+
+    prove gauges.map(gauge => gauge.settlement.units) == measured(session, done)
+    prove all_agree(gauges, session.plan.limits.gauge_tolerance_mm) == agreed_after(session, done)
     if disagreeing(gauges, session.plan.limits.gauge_tolerance_mm).is_empty() {
       agreed.push(mean(gauges.map(gauge => gauge.settlement)))
+      prove agreed[agreed.size - 1].units == mean_after(session, done)
     }
   }
 
   agreed
+}
+
+spec fn is_replayed(gauge: Gauge, name: Text, actions: [Action]) -> Bool {
+  position = position_after(actions, name)
+  gauge.name == name
+    and gauge.dial.units == position.dial
+    and gauge.settlement.units == position.sunk
+}
+
+// These are just the means at which the gauges agreed, in the first `count` actions.
+spec fn are_agreed_means(means: [Mm], session: Session, actions: [Action], count: Int) -> Bool {
+  count <= actions.size
+    and (every n in 1..=count {
+      if agreed_after(session, actions[..n]) {
+        any found in means { found.units == mean_after(session, actions[..n]) }
+      }
+    })
+    and every found in means {
+      any n in 1..=count {
+        agreed_after(session, actions[..n]) and found.units == mean_after(session, actions[..n])
+      }
+    }
 }
 
 fn replay(edit gauge: Gauge, action: Action) {

@@ -141,3 +141,48 @@ pub spec fn needs_no_pumping(session: Session) -> Bool {
     and (session.stage < session.plan.loading.size
       or session.load.units >= target(session) - session.plan.limits.load_tolerance_kn.units)
 }
+
+// To the nearest whole number, and a tie goes to the even one.
+pub spec fn rounded_mean(total: Int, count: Int) -> Int {
+  if count <= 0 { return 0 }
+  (below, twice_left) = (total.floor_div(count), 2 * total.floor_mod(count))
+  if twice_left < count or (twice_left == count and below % 2 == 0) { below } else { below + 1 }
+}
+
+// What a gauge's dial shows, and how far the pile has sunk under it, in microns.
+pub spec data Position { dial: Int, sunk: Int }
+
+// Where these actions leave one gauge. A session refuses any that lacks the gauge's dial.
+pub spec fn position_after(actions: [Action], name: Text) -> Position {
+  latest = actions.last() else return Position { dial: 0, sunk: 0 }
+  was = position_after(actions[..actions.size - 1], name)
+  match latest {
+    :start(zero) if zero.dials_mm.get(name) is some(dial) => Position { dial: dial.units, sunk: 0 }
+    :reading(reading) if reading.dials_mm.get(name) is some(dial) => Position {
+      dial: dial.units,
+      sunk: was.sunk + dial.units - was.dial,
+    }
+    :reset(reset) if reset.gauge == name => Position {
+      dial: reset.after_mm.units,
+      sunk: was.sunk + reset.before_mm.units - was.dial,
+    }
+    else => was
+  }
+}
+
+// What each gauge that the session still uses had measured after these actions, in microns.
+pub spec fn measured(session: Session, actions: [Action]) -> [Int] {
+  session.gauges.map(gauge => position_after(actions, gauge.name).sunk)
+}
+
+pub spec fn mean_after(session: Session, actions: [Action]) -> Int {
+  rounded_mean(measured(session, actions).sum(), session.gauges.size)
+}
+
+pub spec fn agreed_after(session: Session, actions: [Action]) -> Bool {
+  every one in measured(session, actions) {
+    every other in measured(session, actions) {
+      one - other <= session.plan.limits.gauge_tolerance_mm.units
+    }
+  }
+}
