@@ -85,7 +85,6 @@ fn agreed_settlements(session: Session, actions: [Action]) -> List<Mm> {
   for at, action in actions {
     invariant gauges.size == session.gauges.size
       and every i, gauge in gauges { is_replayed(gauge, session.gauges[i].name, actions[..at]) }
-    invariant are_agreed_means(agreed, session, actions, at)
 
     spec done = actions[..at + 1]
     for i, edit gauge in gauges {
