@@ -1,0 +1,165 @@
+// Runs random sessions beside the plain model, and compares the two after every action.
+import random
+import ./events { Action, Dials, Drop, Reading, Reset, Stop, Zero }
+import ./model { Model, Move, Sunk, average }
+import ./plan { Plan }
+import ./report
+import ./samples
+import ./session { Session }
+import ./site { Site }
+import ./units { Bar, Dial, Mm }
+
+// The real session and the model, with the dials that connect them.
+data Trial { site: Site, model: Model, zeros: Map<Text, Int>, rng: random.Rng }
+
+fn Trial.pick(edit self, choices: [Int]) -> Int { samples.pick(edit @rng, choices) }
+
+fn Trial.pick_gauge(edit self) -> Text { @model.sunk.keys()[@rng.below(@model.sunk.size)] }
+
+// Usually on target, and often right at the edge of the tolerance or at the stopping load.
+fn Trial.pick_pressure(edit self) -> Int {
+  (target, tolerance) = (@model.target() * 1_000, @model.tolerance() * 1_000)
+  jack = @model.plan.jack_kn_per_bar.units
+  (lowest, highest) = ((target - tolerance).ceil_div(jack), (target + tolerance) / jack)
+  if @rng.below(8) > 0 {
+    return max(@pick([target / jack, target / jack, lowest, highest]), 0)
+  }
+
+  stopping = (@model.plan.limits.stop_at_load_kn.units * 1_000).ceil_div(jack)
+  if @rng.below(12) == 0 { return @pick([stopping - 1, stopping]) }
+
+  other = @model.stages[@rng.below(@model.stages.size)].load_kn.units * 1_000
+  near_other = (other + @pick([-tolerance, 0, tolerance])) / jack + @pick([0, 1])
+  max(@pick([lowest - 1, highest + 1, highest + 1, near_other, near_other, 0]), 0)
+}
+
+// The pile mostly creeps at about the set rate. Now and then it plunges, or a gauge strays.
+fn Trial.pick_movement(edit self) -> Sunk {
+  limits = @model.plan.limits
+  (limit, tolerance) = (limits.stop_at_settlement_mm.units, limits.gauge_tolerance_mm.units)
+  creep = limits.settled_mm_per_hour.units * limits.rate_window_seconds / 3_600
+  leading = @model.sunk.values()[0]
+  moved = if @rng.below(50) == 0 {
+    @pick([limit / 2, limit - leading - 1, limit - leading])
+  } else {
+    @pick([0, 0, 0, 1, creep / 2, creep - 1, creep, -creep, 500])
+  }
+
+  do_level = @rng.below(20) == 0
+  var sunk = @model.sunk
+  for _, edit depth in sunk {
+    depth = moved + if do_level { leading } else { depth }
+  }
+
+  if @rng.below(10) == 0 {
+    strayed = @pick([tolerance * 3 / 5, tolerance * 3 / 5, tolerance, -tolerance - 1])
+    sunk.get_or_insert(@pick_gauge(), 0) += strayed
+  }
+
+  sunk
+}
+
+fn Trial.pick_move(edit self) -> Move {
+  gauge = @pick_gauge()
+  match @rng.below(100) {
+    0 => :stop
+    1 | 2 if @model.sunk.size > 1 => :drop(gauge)
+    3..=15 => :reset(gauge, (@model.sunk.get(gauge) else 0) + @pick([0, 0, 45]))
+    else => :reading(@pick_pressure(), @pick_movement())
+  }
+}
+
+// Often just before or just as something falls due. Now and then the clock is set back.
+fn Trial.pick_time(edit self) -> Int {
+  (now, window) = (@model.now, @model.window())
+  if @model.hold.first() is some(first) and @rng.below(4) == 0 {
+    return max(first.at + @model.minimum_hold() - @pick([0, 1]), now)
+  }
+
+  now + @pick([-60_000, 0, 1, 1_000, 120_000, window - 1, window, window, 2 * window, 1_800_000])
+}
+
+fn Trial.dial(self, gauge: Str, sunk: Int) -> Dial { Mm.units(sunk + (@zeros.get(gauge) else 0)) }
+
+fn Trial.dials(self, sunk: Sunk) -> Dials {
+  Map.of(sunk.entry_list(), each => (each.key, @dial(each.key, each.value)))
+}
+
+fn Trial.move_dial(edit self, gauge: Str) { @zeros[gauge] = @rng.between(-30_000, 30_000) }
+
+fn Trial.action_for(edit self, move: Move) -> Action {
+  match move {
+    :reading(pressure, sunk) =>
+      :reading(Reading { pressure_bar: Bar.units(pressure), dials_mm: @dials(sunk) })
+    :reset(gauge, sunk) => {
+      before_mm = @dial(gauge, sunk)
+      @move_dial(gauge)
+      :reset(Reset { gauge, before_mm, after_mm: @dial(gauge, sunk) })
+    }
+    :drop(gauge) => :drop(Drop { gauge, reason: "it sticks" })
+    :stop => :stop(Stop { reason: "rain" })
+  }
+}
+
+fn Trial.step(edit self) {
+  (at, move) = (@pick_time(), @pick_move())
+  action = @action_for(move)
+  _ = @site.act(Moment.from_ms(at) - @site.now, action)
+  @model.make(move, at)
+}
+
+fn Trial.check_report(self) {
+  shown = report.for_session(@site.session, @site.actions)
+  expect shown.rows.map(row => row.settlement_mm.units) == @model.rows()
+  expect shown.max_settlement_mm?.units == @model.deepest()
+  if @model.is_finished() {
+    residual = average(@model.sunk.values())
+    expect shown.residual_settlement_mm?.units == residual
+    expect shown.rebound_mm?.units == @model.deepest() - residual
+  } else {
+    expect shown.residual_settlement_mm is none and shown.rebound_mm is none
+  }
+}
+
+// Returns the model as it ended.
+fn run_trial(plan: Plan, seed: u64) -> Model {
+  site = Site { session: Session(plan), now: Moment.epoch() }
+  var trial = Trial { site, model: Model.started(plan), zeros: Map(), rng: random.new(seed) }
+  for gauge in plan.gauges { trial.move_dial(gauge) }
+  _ = trial.site.act(0s, :start(Zero { dials_mm: trial.dials(trial.model.sunk) }))
+
+  for _ in 0..300 {
+    trial.step()
+    (session, model) = (trial.site.session, trial.model)
+    expect session.stage == model.stage and session.is_stopped == model.is_stopped
+    expect Map.of(session.gauges, gauge => (gauge.name, gauge.settlement.units)) == model.sunk
+    trial.check_report()
+    if model.is_finished() { break }
+  }
+
+  trial.model
+}
+
+fn run_random_plan(seed: u64) -> Model {
+  var rng = random.new(seed)
+  plan = samples.random_plan(edit rng)
+  run_trial(plan, rng.next())
+}
+
+test "a session of the sample plan agrees with the model" (seed: u64) {
+  _ = run_trial(samples.plan(), seed)
+}
+
+test "a session of any plan agrees with the model" (seed: u64) { _ = run_random_plan(seed) }
+
+test "the trials reach the end, both with a stop and without one" {
+  is_sample = each(true, false)
+  var stopped = 0, completed = 0
+  for seed in u64(0)..300 {
+    model = if is_sample { run_trial(samples.plan(), seed) } else { run_random_plan(seed) }
+    if not model.is_finished() { continue }
+    if model.is_stopped { stopped += 1 } else { completed += 1 }
+  }
+
+  expect stopped >= 50 and completed >= 50
+}
