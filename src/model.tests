@@ -1,7 +1,11 @@
 // A plain model of a session, which is written from SPEC.md and NOTES.md and calls none of the
 // code. It counts in milliseconds, tenths of a kN and microns, keeps the pile's true movement, and
 // knows nothing of dials.
+import ./events {
+  Departure, Gauges, Limit, Missed, OffTarget, OneGauge, Overdue, Reached, StopCause, Stopped,
+}
 import ./plan { Plan, Stage }
+import ./units { Kn }
 
 pub type Sunk = Map<Text, Int>  // by gauge
 
@@ -18,6 +22,7 @@ pub data Model {
   is_stopped: Bool = false,
   hold: List<Seen> = [],
   at_stage_ends: List<Sunk> = [],
+  departures: List<Departure> = [],  // at the latest action
 }
 
 pub fn Model.started(plan: Plan) -> Model {
@@ -41,6 +46,17 @@ fn Model.in_use(self, sunk: Sunk) -> List<Int> {
 
 fn Model.agree(self, depths: [Int]) -> Bool {
   depths.all(one => depths.all(other => one - other <= @plan.limits.gauge_tolerance_mm.units))
+}
+
+// The gauges that are out of tolerance with the most others.
+pub fn Model.suspects(self) -> List<Text> {
+  depths = @sunk.values()
+  for count in reverse 1..depths.size {
+    found = @sunk.filter((_, one) => depths.count(other => not @agree([one, other])) == count)
+    if not found.is_empty() { return found.keys() }
+  }
+
+  []
 }
 
 // To the nearest micron, and a tie goes to the even one.
@@ -71,35 +87,69 @@ fn Model.has_slowed(self) -> Bool {
   false
 }
 
+pub fn Model.grace(self) -> Int { @plan.readings.grace_seconds * 1_000 }
+
+// Steps through the reading times, to the first that the last reading was too early for.
+pub fn Model.reading_due(self) -> Int? {
+  (began, last_read) = (try @hold.first()?.at, try @hold.last()?.at)
+  var due = began, passed = 0
+  while due - @grace() <= last_read {
+    due = match @plan.readings.at_seconds.get(passed) {
+      some(seconds) => began + seconds * 1_000
+      none => due + @plan.readings.then_every_seconds * 1_000
+    }
+
+    passed += 1
+  }
+
+  hold_ends = began + @minimum_hold()
+  if last_read < hold_ends < due { hold_ends } else { due }
+}
+
 fn Model.end_stage(edit self) {
   @at_stage_ends.push(@sunk)
   @hold = []
   @stage += 1
 }
 
+fn Model.missed(self) -> Missed { Missed { stage: @stage + 1, target_kn: Kn.units(@target()) } }
+
 fn Model.unload_below(edit self, ceiling: Int) {
   last = @stages.size - 1
   if @stage == last { return }
+  @departures.push(:stage_cut_short(@missed()))
   @end_stage()
-  while @stage < last and (@is_loading() or @target() >= ceiling) { @stage += 1 }
+  while @stage < last and (@is_loading() or @target() >= ceiling) {
+    @departures.push(:stage_skipped(@missed()))
+    @stage += 1
+  }
 }
 
-fn Model.stop(edit self) {
+fn Model.stop(edit self, cause: StopCause) {
+  @departures.push(:stopped(Stopped { cause }))
   @is_stopped = true
   @unload_below(min(@target(), @load - @tolerance()))
 }
 
-fn Model.is_at_limit(self) -> Bool {
-  (depths, limit) = (@sunk.values(), @plan.limits.stop_at_settlement_mm.units)
-  depths.sum() >= limit * depths.size
-    or depths.count(depth => depth >= limit) * 2 >= depths.size
-    or @load >= @plan.limits.stop_at_load_kn.units
+fn Model.limits_reached(self) -> List<Limit> {
+  (depths, deepest) = (@sunk.values(), @plan.limits.stop_at_settlement_mm.units)
+  Limit.all.filter(limit => match limit {
+    :settlement => depths.sum() >= deepest * depths.size
+      or depths.count(depth => depth >= deepest) * 2 >= depths.size
+    :load => @load >= @plan.limits.stop_at_load_kn.units
+  })
 }
 
 fn Model.read(edit self, pressure: Int, sunk: Sunk) {
   @load = (pressure * @plan.jack_kn_per_bar.units + 500) / 1_000
   @sunk = sunk
+  if not @agree(sunk.values()) {
+    @departures.push(:gauges_disagree(Gauges { gauges: @suspects() }))
+  }
+
   if not @is_on_target() {
+    off = OffTarget { target_kn: Kn.units(@target()), load_kn: Kn.units(@load) }
+    @departures.push(if @hold.is_empty() { :load_off_target(off) } else { :pressure_drift(off) })
     @hold = []
     if not @is_loading() and @load < @target() { @unload_below(@load + @tolerance()) }
   }
@@ -122,18 +172,36 @@ pub type Move =
   | stop
 
 pub fn Model.make(edit self, move: Move, at: Int) {
+  (due, reached_before) = (@reading_due(), @limits_reached())
   @now = max(@now, at)
+  @departures = []
   match move {
     :reading(pressure, sunk) => @read(pressure, sunk)
-    :reset(gauge, sunk) => @sunk[gauge] = sunk
+    :reset(gauge, sunk) => {
+      @sunk[gauge] = sunk
+      @departures.push(:gauge_reset(OneGauge { gauge }))
+    }
     :drop(gauge) => {
       @sunk.retain((name, _) => name != gauge)
-      if @sunk.size == 1 and @is_loading() { @stop() }
+      @departures.push(:gauge_dropped(OneGauge { gauge }))
+      if @sunk.size == 1 and @is_loading() { @stop(:too_few_gauges) }
     }
-    :stop => @stop()
+    :stop => @stop(:by_hand)
   }
 
-  if @is_at_limit() and not @is_stopped { @stop() }
+  for limit in @limits_reached() {
+    if not reached_before.has(limit) { @departures.push(:limit_reached(Reached { limit })) }
+  }
+
+  if not @limits_reached().is_empty() and not @is_stopped { @stop(:stopping_limit) }
   if move is :reading(_, _) and @may_move_on() { @end_stage() }
   @after_actions.push(@sunk)
+
+  // The reading that was due has now been taken, or never will be.
+  if due is some(due_at)
+      and @now > due_at + @grace()
+      and (move is :reading(_, _) or @hold.is_empty()) {
+    overdue = Overdue { due_at: Moment.from_ms(due_at), seconds_late: (@now - due_at) / 1_000 }
+    @departures.insert(0, :reading_overdue(overdue))
+  }
 }

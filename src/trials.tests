@@ -1,6 +1,7 @@
 // Runs random sessions beside the plain model, and compares the two after every action.
+import json
 import random
-import ./events { Action, Dials, Drop, Reading, Reset, Stop, Zero }
+import ./events { Action, Departure, Dials, Drop, Reading, Reset, Stop, Zero }
 import ./model { Model, Move, Sunk, average }
 import ./plan { Plan }
 import ./report
@@ -10,7 +11,13 @@ import ./site { Site }
 import ./units { Bar, Dial, Mm }
 
 // The real session and the model, with the dials that connect them.
-data Trial { site: Site, model: Model, zeros: Map<Text, Int>, rng: random.Rng }
+data Trial {
+  site: Site,
+  model: Model,
+  zeros: Map<Text, Int>,
+  rng: random.Rng,
+  departures: List<Departure> = [],
+}
 
 fn Trial.pick(edit self, choices: [Int]) -> Int { samples.pick(edit @rng, choices) }
 
@@ -76,6 +83,11 @@ fn Trial.pick_time(edit self) -> Int {
     return max(first.at + @model.minimum_hold() - @pick([0, 1]), now)
   }
 
+  if @model.reading_due() is some(due) and @rng.below(3) == 0 {
+    grace = @model.grace()
+    return due + @pick([-grace - 1, -grace, 0, grace, grace + 1])
+  }
+
   now + @pick([-60_000, 0, 1, 1_000, 120_000, window - 1, window, window, 2 * window, 1_800_000])
 }
 
@@ -104,8 +116,10 @@ fn Trial.action_for(edit self, move: Move) -> Action {
 fn Trial.step(edit self) {
   (at, move) = (@pick_time(), @pick_move())
   action = @action_for(move)
-  _ = @site.act(Moment.from_ms(at) - @site.now, action)
+  departures = @site.act(Moment.from_ms(at) - @site.now, action)
   @model.make(move, at)
+  expect departures == @model.departures
+  @departures.extend(departures)
 }
 
 fn Trial.check_report(self) {
@@ -121,8 +135,8 @@ fn Trial.check_report(self) {
   }
 }
 
-// Returns the model as it ended.
-fn run_trial(plan: Plan, seed: u64) -> Model {
+// Returns the trial as it ended.
+fn run_trial(plan: Plan, seed: u64) -> Trial {
   site = Site { session: Session(plan), now: Moment.epoch() }
   var trial = Trial { site, model: Model.started(plan), zeros: Map(), rng: random.new(seed) }
   for gauge in plan.gauges { trial.move_dial(gauge) }
@@ -137,10 +151,10 @@ fn run_trial(plan: Plan, seed: u64) -> Model {
     if model.is_finished() { break }
   }
 
-  trial.model
+  trial
 }
 
-fn run_random_plan(seed: u64) -> Model {
+fn run_random_plan(seed: u64) -> Trial {
   var rng = random.new(seed)
   plan = samples.random_plan(edit rng)
   run_trial(plan, rng.next())
@@ -152,14 +166,18 @@ test "a session of the sample plan agrees with the model" (seed: u64) {
 
 test "a session of any plan agrees with the model" (seed: u64) { _ = run_random_plan(seed) }
 
-test "the trials reach the end, both with a stop and without one" {
+test "the trials meet all ten kinds of departure, and finish both with a stop and without one" {
   is_sample = each(true, false)
-  var stopped = 0, completed = 0
+  var stopped = 0, completed = 0, kinds = Set<Text>()
   for seed in u64(0)..300 {
-    model = if is_sample { run_trial(samples.plan(), seed) } else { run_random_plan(seed) }
-    if not model.is_finished() { continue }
-    if model.is_stopped { stopped += 1 } else { completed += 1 }
+    trial = if is_sample { run_trial(samples.plan(), seed) } else { run_random_plan(seed) }
+    for departure in trial.departures {
+      kinds.add(json.parse(json.encode(departure)).at("kind").text())
+    }
+
+    if not trial.model.is_finished() { continue }
+    if trial.model.is_stopped { stopped += 1 } else { completed += 1 }
   }
 
-  expect stopped >= 50 and completed >= 50
+  expect stopped >= 50 and completed >= 50 and kinds.size == 10
 }
