@@ -2,10 +2,14 @@
 // code. It counts in milliseconds, tenths of a kN and microns, keeps the pile's true movement, and
 // knows nothing of dials.
 import ./events {
-  Departure, Gauges, Limit, Missed, OffTarget, OneGauge, Overdue, Reached, StopCause, Stopped,
+  Departure, Dials, Gauges, Limit, Missed, OffTarget, OneGauge, Overdue, Reached, StopCause,
+  Stopped,
 }
 import ./plan { Plan, Stage }
-import ./units { Kn }
+import ./prompt { GaugeStatus, Prompt, Target, Task }
+import ./report { Report, Row }
+import ./session { Obstacle, Phase }
+import ./units { Bar, Kn, Mm, MmPerHour }
 
 pub type Sunk = Map<Text, Int>  // by gauge
 
@@ -21,7 +25,8 @@ pub data Model {
   load: Int = 0,
   is_stopped: Bool = false,
   hold: List<Seen> = [],
-  at_stage_ends: List<Sunk> = [],
+  drifted_in: Int? = none,  // the latest stage to lose a hold
+  stage_ends: List<(Row, Sunk)> = [],
   departures: List<Departure> = [],  // at the latest action
 }
 
@@ -37,6 +42,10 @@ pub fn Model.minimum_hold(self) -> Int { @stages[@stage].min_hold_seconds * 1_00
 pub fn Model.tolerance(self) -> Int { @plan.limits.load_tolerance_kn.units }
 pub fn Model.window(self) -> Int { @plan.limits.rate_window_seconds * 1_000 }
 
+fn Model.phase(self) -> Phase {
+  if @is_loading() { :loading } else if @is_finished() { :finished } else { :unloading }
+}
+
 fn Model.is_on_target(self) -> Bool { (@load - @target()).abs() <= @tolerance() }
 
 // Leaves out the gauges that have been dropped since.
@@ -49,7 +58,7 @@ fn Model.agree(self, depths: [Int]) -> Bool {
 }
 
 // The gauges that are out of tolerance with the most others.
-pub fn Model.suspects(self) -> List<Text> {
+fn Model.suspects(self) -> List<Text> {
   depths = @sunk.values()
   for count in reverse 1..depths.size {
     found = @sunk.filter((_, one) => depths.count(other => not @agree([one, other])) == count)
@@ -60,31 +69,27 @@ pub fn Model.suspects(self) -> List<Text> {
 }
 
 // To the nearest micron, and a tie goes to the even one.
-pub fn average(depths: [Int]) -> Int {
+fn average(depths: [Int]) -> Mm {
   below = depths.sum().floor_div(depths.size)
   past_half = 2 * depths.sum().floor_mod(depths.size) - depths.size
-  if past_half > 0 or (past_half == 0 and below % 2 != 0) { below + 1 } else { below }
+  Mm.units(if past_half > 0 or (past_half == 0 and below % 2 != 0) { below + 1 } else { below })
 }
 
-pub fn Model.rows(self) -> List<Int> { @at_stage_ends.map(sunk => average(@in_use(sunk))) }
-
-pub fn Model.deepest(self) -> Int {
-  agreed = @after_actions.map(sunk => @in_use(sunk)).filter(depths => @agree(depths))
-  (@rows() + agreed.map(depths => average(depths))).max() else panic("the zero reading agrees")
-}
-
-fn Model.has_slowed(self) -> Bool {
+// As of the hold's last reading, rounded down.
+fn Model.rate(self) -> MmPerHour? {
+  latest = try @hold.last()
+  var fastest = 0
   for seen in reverse @hold {
-    age = @now - seen.at
-    allowed = @plan.limits.settled_mm_per_hour.units * max(age, @window())
-    for name, sunk in @sunk {
-      if (sunk - (seen.sunk.get(name) else 0)).abs() * 3_600_000 >= allowed { return false }
+    age = latest.at - seen.at
+    for name, _ in @sunk {
+      moved = (latest.sunk.get(name) else 0) - (seen.sunk.get(name) else 0)
+      fastest = max(fastest, moved.abs() * 3_600_000 / max(age, @window()))
     }
 
-    if age >= @window() { return true }
+    if age >= @window() { return MmPerHour.units(fastest) }
   }
 
-  false
+  none
 }
 
 pub fn Model.grace(self) -> Int { @plan.readings.grace_seconds * 1_000 }
@@ -106,8 +111,20 @@ pub fn Model.reading_due(self) -> Int? {
   if last_read < hold_ends < due { hold_ends } else { due }
 }
 
-fn Model.end_stage(edit self) {
-  @at_stage_ends.push(@sunk)
+fn Model.end_stage(edit self, is_cut_short: Bool) {
+  row = Row {
+    stage: @stage + 1,
+    phase: @phase(),
+    target_kn: Kn.units(@target()),
+    load_kn: Kn.units(@load),
+    settlement_mm: average(@sunk.values()),
+    rate_mm_per_hour: @rate(),
+    held_seconds: (@now - (@hold.first()?.at else @now)) / 1_000,
+    ended_at: Moment.from_ms(@now),
+    is_cut_short,
+  }
+
+  @stage_ends.push((row, @sunk))
   @hold = []
   @stage += 1
 }
@@ -118,7 +135,7 @@ fn Model.unload_below(edit self, ceiling: Int) {
   last = @stages.size - 1
   if @stage == last { return }
   @departures.push(:stage_cut_short(@missed()))
-  @end_stage()
+  @end_stage(is_cut_short: true)
   while @stage < last and (@is_loading() or @target() >= ceiling) {
     @departures.push(:stage_skipped(@missed()))
     @stage += 1
@@ -150,6 +167,7 @@ fn Model.read(edit self, pressure: Int, sunk: Sunk) {
   if not @is_on_target() {
     off = OffTarget { target_kn: Kn.units(@target()), load_kn: Kn.units(@load) }
     @departures.push(if @hold.is_empty() { :load_off_target(off) } else { :pressure_drift(off) })
+    if not @hold.is_empty() { @drifted_in = @stage }
     @hold = []
     if not @is_loading() and @load < @target() { @unload_below(@load + @tolerance()) }
   }
@@ -157,11 +175,14 @@ fn Model.read(edit self, pressure: Int, sunk: Sunk) {
   if @is_on_target() { @hold.push(Seen { at: @now, sunk }) }
 }
 
-fn Model.may_move_on(self) -> Bool {
-  first = @hold.first() else return false
-  @now - first.at >= @minimum_hold()
-    and (not @is_loading() or @agree(@sunk.values()))
-    and (@is_stopped or @has_slowed())
+fn Model.waiting_for(self) -> List<Obstacle> {
+  (some(first), some(last)) = (@hold.first(), @hold.last()) else return []
+  has_slowed = @rate() is some(rate) and rate < @plan.limits.settled_mm_per_hour
+  Obstacle.all.filter(obstacle => match obstacle {
+    :minimum_hold => last.at - first.at < @minimum_hold()
+    :gauge_agreement => @is_loading() and not @agree(@sunk.values())
+    :slower_movement => not @is_stopped and not has_slowed
+  })
 }
 
 // Pressure is in tenths of a bar.
@@ -194,7 +215,10 @@ pub fn Model.make(edit self, move: Move, at: Int) {
   }
 
   if not @limits_reached().is_empty() and not @is_stopped { @stop(:stopping_limit) }
-  if move is :reading(_, _) and @may_move_on() { @end_stage() }
+  if move is :reading(_, _) and not @hold.is_empty() and @waiting_for().is_empty() {
+    @end_stage(is_cut_short: false)
+  }
+
   @after_actions.push(@sunk)
 
   // The reading that was due has now been taken, or never will be.
@@ -203,5 +227,65 @@ pub fn Model.make(edit self, move: Move, at: Int) {
       and (move is :reading(_, _) or @hold.is_empty()) {
     overdue = Overdue { due_at: Moment.from_ms(due_at), seconds_late: (@now - due_at) / 1_000 }
     @departures.insert(0, :reading_overdue(overdue))
+  }
+}
+
+fn Model.task(self, now: Int) -> Task {
+  if @is_finished() { return :done }
+  if not @is_on_target() and @load > @target() { return :release_load }
+  if @is_loading() and not @agree(@sunk.values()) { return :check_gauges }
+  if not @is_on_target() {
+    return if @drifted_in == @stage { :restore_pressure } else { :add_load }
+  }
+
+  if now < (@reading_due() else now) { :hold } else { :read_gauges }
+}
+
+fn Model.target_shown(self) -> Target? {
+  if @is_finished() { return none }
+  jack = @plan.jack_kn_per_bar.units
+  pressure_bar = Bar.units((2_000 * @target() + jack) / (2 * jack))
+  Target { stage: @stage + 1, load_kn: Kn.units(@target()), pressure_bar }
+}
+
+// All of the prompt but its message, if the gauges show these dials.
+pub fn Model.prompt(self, now: Int, dials: Dials) -> Prompt {
+  due = @reading_due()
+  Prompt {
+    task: @task(now),
+    message: "",
+    phase: @phase(),
+    is_stopped: @is_stopped,
+    target: @target_shown(),
+    hold_began_at: @hold.first().map(first => Moment.from_ms(first.at)),
+    reading_due_at: due.map(at => Moment.from_ms(at)),
+    is_overdue: now > (due else now) + @grace(),
+    waiting_for: @waiting_for(),
+    load_kn: Kn.units(@load),
+    settlement_mm: average(@sunk.values()),
+    rate_mm_per_hour: @rate(),
+    gauges: @sunk.map((name, depth) => GaugeStatus {
+      name,
+      dial_mm: dials.get(name) else panic("every gauge has a dial"),
+      settlement_mm: Mm.units(depth),
+      disagrees: @suspects().has(name),
+    }),
+  }
+}
+
+pub fn Model.report(self) -> Report {
+  rows = @stage_ends.map(((row, sunk)) => Row { ..row, settlement_mm: average(@in_use(sunk)) })
+  agreed = @after_actions.map(sunk => @in_use(sunk)).filter(depths => @agree(depths))
+  deepest = (rows.map(row => row.settlement_mm) + agreed.map(depths => average(depths))).max()
+    else panic("the zero reading agrees")
+  residual: Mm? = if @is_finished() { average(@sunk.values()) } else { none }
+  Report {
+    phase: @phase(),
+    is_stopped: @is_stopped,
+    gauges: @sunk.keys(),
+    rows,
+    max_settlement_mm: deepest,
+    residual_settlement_mm: residual,
+    rebound_mm: residual.map(left => deepest - left),
   }
 }

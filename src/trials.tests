@@ -2,8 +2,9 @@
 import json
 import random
 import ./events { Action, Departure, Dials, Drop, Reading, Reset, Stop, Zero }
-import ./model { Model, Move, Sunk, average }
+import ./model { Model, Move, Sunk }
 import ./plan { Plan }
+import ./prompt { Prompt }
 import ./report
 import ./samples
 import ./session { Session }
@@ -122,17 +123,24 @@ fn Trial.step(edit self) {
   @departures.extend(departures)
 }
 
-fn Trial.check_report(self) {
-  shown = report.for_session(@site.session, @site.actions)
-  expect shown.rows.map(row => row.settlement_mm.units) == @model.rows()
-  expect shown.max_settlement_mm?.units == @model.deepest()
-  if @model.is_finished() {
-    residual = average(@model.sunk.values())
-    expect shown.residual_settlement_mm?.units == residual
-    expect shown.rebound_mm?.units == @model.deepest() - residual
-  } else {
-    expect shown.residual_settlement_mm is none and shown.rebound_mm is none
+fn Trial.check_prompt(self, now: Int) {
+  shown = prompt.for_session(@site.session, Moment.from_ms(now))
+  expect Prompt { ..shown, message: "" } == @model.prompt(now, @dials(@model.sunk))
+
+  load = shown.target.map(target => "{target.pressure_bar} bar ({target.load_kn} kN)") else ""
+  suspects = shown.gauges.filter(gauge => gauge.disagrees).map(gauge => gauge.name).join(", ")
+  instruction: Text = match shown.task {
+    :zero_gauges => "read every gauge"
+    :add_load => "Pump up to {load}"
+    :restore_pressure => "Restore {load}"
+    :release_load => "Let the jack down to {load}"
+    :check_gauges => "Add no load. Check {suspects},"
+    :hold => "Hold {load} until"
+    :read_gauges => "Hold {load}, and take a reading"
+    :done => "finished"
   }
+
+  expect shown.message.contains(instruction)
 }
 
 // Returns the trial as it ended.
@@ -144,10 +152,11 @@ fn run_trial(plan: Plan, seed: u64) -> Trial {
 
   for _ in 0..300 {
     trial.step()
+    later = max(trial.pick_time(), trial.model.now)
     (session, model) = (trial.site.session, trial.model)
-    expect session.stage == model.stage and session.is_stopped == model.is_stopped
-    expect Map.of(session.gauges, gauge => (gauge.name, gauge.settlement.units)) == model.sunk
-    trial.check_report()
+    expect session.stage == model.stage
+    for now in [model.now, later] { trial.check_prompt(now) }
+    expect report.for_session(session, trial.site.actions) == model.report()
     if model.is_finished() { break }
   }
 
