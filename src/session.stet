@@ -148,6 +148,7 @@ fn check_dials(dials: Dials, names: [Text]) -> Refusal? {
 // Takes an action, and returns the departures from the plan that it shows or causes.
 pub fn Session.apply(edit self, action: Action, now: Moment) -> List<Departure> {
   claim @plan == old @plan and @stage >= old @stage
+  claim succeeds == terms.is_expected(old self, action)
   claim if fails { identical(self, old self) }
   claim if succeeds { @clock == max(old @clock, now) }
 
@@ -158,7 +159,8 @@ pub fn Session.apply(edit self, action: Action, now: Moment) -> List<Departure> 
 
   claim if succeeds { terms.keeps_true_hold(old self, self, action) }
 
-  // Settlement follows the dials, and a reset adds nothing to it and takes nothing away.
+  // Settlement follows the dials, and a reset adds nothing to it and takes nothing away. The only
+  // gauge to be lost is one that a drop names.
   claim if succeeds { terms.follows_dials(old self, self, action) }
 
   // At a stopping limit, the session is stopped. No reading that could show one is refused.
@@ -167,9 +169,10 @@ pub fn Session.apply(edit self, action: Action, now: Moment) -> List<Departure> 
   }
 
   claim if succeeds and @phase() is :loading { not @is_full() }
-  claim if action is :reading(reading) and terms.is_expected(old self, reading) {
-    succeeds and @load == @plan.load_at(reading.pressure_bar)
-  }
+  claim if succeeds and action is :reading(reading) { @load == @plan.load_at(reading.pressure_bar) }
+
+  // A stop by hand is obeyed, and no stop is ever undone.
+  claim if old @is_stopped or (succeeds and action is :stop(_)) { @is_stopped }
 
   // Unloading only goes down, and never to a target that would have to be pumped up to.
   claim if (old self).phase() is :unloading { not terms.adds_load(old self, self) }

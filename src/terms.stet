@@ -1,6 +1,6 @@
 // The terms in which the claims state the rules. None of this is built into the program, and it
 // shares no arithmetic with the code that it judges.
-import ./events { Action, Reading }
+import ./events { Action }
 import ./gauge { Gauge, Sample }
 import ./session { Session }
 import ./units { Mm, MmPerHour }
@@ -91,9 +91,12 @@ pub spec fn traces_reading(before: Session, after: Session, is_new_hold: Bool) -
 
 pub spec fn follows_dials(before: Session, after: Session, action: Action) -> Bool {
   match action {
-    :start(zero) => every gauge in after.gauges {
-      gauge.settlement == 0 and zero.dials_mm.get(gauge.name) == gauge.dial
-    }
+    :start(zero) => after.gauges.size == before.plan.gauges.size
+      and every i, gauge in after.gauges {
+        gauge.name == before.plan.gauges[i]
+          and gauge.settlement == 0
+          and zero.dials_mm.get(gauge.name) == gauge.dial
+      }
     :reading(reading) => after.gauges.size == before.gauges.size and every i, was in before.gauges {
       reading.dials_mm.get(was.name) is some(dial)
         and has_moved(was, after.gauges[i], dial.units, dial.units)
@@ -106,9 +109,8 @@ pub spec fn follows_dials(before: Session, after: Session, action: Action) -> Bo
         is_unmoved(was, after.gauges[i])
       }
     }
-    :drop(_) | :stop(_) => every gauge in after.gauges {
-      any was in before.gauges { is_unmoved(was, gauge) }
-    }
+    :drop(drop) => after.gauges == before.gauges.filter(gauge => gauge.name != drop.gauge)
+    :stop(_) => after.gauges == before.gauges
   }
 }
 
@@ -126,12 +128,24 @@ spec fn is_unmoved(was: Gauge, now: Gauge) -> Bool {
     and now.trace == was.trace
 }
 
-// The test is under way and has room, and the reading has a dial for just the gauges in use.
-pub spec fn is_expected(session: Session, reading: Reading) -> Bool {
-  session.is_running()
-    and not session.is_full()
-    and reading.dials_mm.size == session.gauges.size
-    and every gauge in session.gauges { reading.dials_mm.has(gauge.name) }
+// The record has room, the action is in its turn, and it names the right gauges.
+pub spec fn is_expected(session: Session, action: Action) -> Bool {
+  if session.actions >= 10_000 { return false }
+  (plan, gauges) = (session.plan, session.gauges)
+  is_running = session.is_started and session.stage < plan.loading.size + plan.unloading.size
+  match action {
+    :start(zero) => not session.is_started
+      and zero.dials_mm.size == plan.gauges.size
+      and every name in plan.gauges { zero.dials_mm.has(name) }
+    :reading(reading) => is_running
+      and reading.dials_mm.size == gauges.size
+      and every gauge in gauges { reading.dials_mm.has(gauge.name) }
+    :reset(reset) => is_running and any gauge in gauges { gauge.name == reset.gauge }
+    :drop(drop) => is_running
+      and gauges.size > 1
+      and any gauge in gauges { gauge.name == drop.gauge }
+    :stop(_) => is_running
+  }
 }
 
 // If the session is unloading, the last load that was read is within tolerance of its target, or
