@@ -1,11 +1,13 @@
 // One run of a plan. Every decision to hold, add load or unload is made here, by `Session.apply`.
 import server/store
+import ./departing { lists, occurred }
 import ./events {
   Action, Departure, Dials, Drop, Gauges, Limit, Missed, OffTarget, OneGauge, Overdue, Reached,
   Reading, Reset, StopCause, Stopped, Zero,
 }
 import ./gauge { Gauge, disagreeing, fastest_rate, have_sunk_to, mean }
 import ./plan { Plan, Stage }
+import ./steps
 import ./terms
 import ./units { Dial, Kn, Mm, MmPerHour }
 
@@ -95,6 +97,12 @@ pub fn Session.suspect_gauges(self) -> List<Text> {
 
 // A reading is also due as the minimum hold ends, since that may end the stage.
 pub fn Session.reading_due(self) -> Moment? {
+  claim if @hold is some(hold) {
+    result is some(due) and due >= hold.last_read
+  } else {
+    result is none
+  }
+
   hold = try @hold
   (elapsed, minimum) = (hold.last_read - hold.since, @target().min_hold_seconds * 1s)
   next = @plan.readings.next_after(elapsed)
@@ -116,6 +124,8 @@ pub fn Session.obstacles(self, hold: Hold) -> List<Obstacle> {
 }
 
 fn Session.limits_reached(self) -> List<Limit> {
+  claim every limit: Limit { result.has(limit) == terms.has_reached(self, limit) }
+
   var reached = List<Limit>()
   if have_sunk_to(@gauges, @plan.limits.stop_at_settlement_mm) { reached.push(:settlement) }
   if @load >= @plan.limits.stop_at_load_kn { reached.push(:load) }
@@ -154,7 +164,10 @@ pub fn Session.apply(edit self, action: Action, now: Moment) -> List<Departure> 
 
   // Load is only added by a reading that completes the stage.
   claim if terms.adds_load(old self, self) {
-    action is :reading(_) and @stage == old @stage + 1 and terms.completes_stage(old self, self)
+    action is :reading(_)
+      and @stage == old @stage + 1
+      and @phase() is :loading
+      and terms.completes_stage(old self, self)
   }
 
   claim if succeeds { terms.keeps_true_hold(old self, self, action) }
@@ -178,6 +191,13 @@ pub fn Session.apply(edit self, action: Action, now: Moment) -> List<Departure> 
   claim if (old self).phase() is :unloading { not terms.adds_load(old self, self) }
   claim if terms.needs_no_pumping(old self) { terms.needs_no_pumping(self) }
 
+  // It returns every departure that the action shows or causes, and no others.
+  claim if succeeds {
+    every each: Departure {
+      lists(result, each) == occurred(each, old self, self, action)
+    }
+  }
+
   if @refusal(action) is some(reason) { fail reason }
 
   // The machine's clock can be set back, but a session's never goes back.
@@ -193,6 +213,8 @@ pub fn Session.apply(edit self, action: Action, now: Moment) -> List<Departure> 
     :drop(drop) => @drop_gauge(drop.gauge, edit departures)
     :stop(_) => @stop(:by_hand, edit departures)
   }
+
+  prove steps.lists_own(departures, old self, self, action)
 
   // This follows every action, and comes before the only step that can add load.
   @enforce_limits(reached_before, edit departures)
@@ -223,6 +245,12 @@ pub fn dial_of(dials: Dials, name: Str) -> Dial {
 
 fn Session.read(edit self, reading: Reading, edit departures: List<Departure>) {
   claim terms.follows_dials(old self, self, :reading(reading))
+  claim @load == @plan.load_at(reading.pressure_bar)
+  claim if @is_started { steps.follows_load(old self, self) }
+  claim if (old departures).is_empty() {
+    steps.lists_own(departures, old self, self, :reading(reading))
+  }
+
   claim if @hold is some(hold) {
     hold.last_read == @clock and terms.keeps_true_hold(old self, self, :reading(reading))
   }
@@ -270,8 +298,19 @@ fn Session.drop_gauge(edit self, name: Str, edit departures: List<Departure>) {
 }
 
 fn Session.enforce_limits(edit self, reached_before: [Limit], edit departures: List<Departure>) {
+  claim steps.obeys_limits(old self, self)
+  claim steps.adds_limits(old departures, departures, reached_before, old self, self)
+
   reached = @limits_reached()
-  for limit in reached {
+  for at, limit in reached {
+    invariant every each: Departure {
+      lists(departures, each)
+        == (lists(old departures, each)
+          or (each is :limit_reached(new)
+            and reached[..at].has(new.limit)
+            and not reached_before.has(new.limit)))
+    }
+
     if not reached_before.has(limit) { departures.push(:limit_reached(Reached { limit })) }
   }
 
@@ -288,12 +327,18 @@ fn Session.stop(edit self, cause: StopCause, edit departures: List<Departure>) {
 
 // Cuts this stage short for the next unloading stage that's below the ceiling, or else the last.
 fn Session.unload_below(edit self, ceiling: Kn, edit departures: List<Departure>) {
+  claim steps.adds_jump(old departures, departures, @plan, old @stage, @stage)
+  claim steps.unloads(old self, self, ceiling.units)
+  claim if @stage == old @stage { @hold == old @hold } else { @hold is none }
+
   last = @plan.stage_count() - 1
   if @stage == last { return }
 
   departures.push(:stage_cut_short(@missed(@stage)))
   var next = @stage + 1
   while next < last and (next < @plan.loading.size or @plan.stage(next).load_kn >= ceiling) {
+    invariant next > @stage and steps.adds_jump(old departures, departures, @plan, @stage, next)
+
     departures.push(:stage_skipped(@missed(next)))
     next += 1
   }

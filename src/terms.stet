@@ -1,7 +1,8 @@
 // The terms in which the claims state the rules. None of this is built into the program, and it
 // shares no arithmetic with the code that it judges.
-import ./events { Action }
+import ./events { Action, Limit }
 import ./gauge { Gauge, Sample }
+import ./plan { Plan, Stage }
 import ./session { Session }
 import ./units { Mm, MmPerHour }
 
@@ -38,37 +39,51 @@ pub spec fn is_as_deep_as(gauges: [Gauge], depth: Mm) -> Bool {
       or 2 * gauges.count(gauge => gauge.settlement >= depth) >= gauges.size)
 }
 
-pub spec fn is_at_limit(session: Session) -> Bool {
-  session.load >= session.plan.limits.stop_at_load_kn
-    or is_as_deep_as(session.gauges, session.plan.limits.stop_at_settlement_mm)
+pub spec fn has_reached(session: Session, limit: Limit) -> Bool {
+  match limit {
+    :settlement => is_as_deep_as(session.gauges, session.plan.limits.stop_at_settlement_mm)
+    :load => session.load >= session.plan.limits.stop_at_load_kn
+  }
 }
 
-// The load that the session calls for, in tenths of a kN.
-spec fn target(session: Session) -> Int {
-  (loading, unloading) = (session.plan.loading, session.plan.unloading)
-  if session.stage < loading.size { return loading[session.stage].load_kn.units }
-  unloading.get(session.stage - loading.size)?.load_kn.units else 0
+pub spec fn is_at_limit(session: Session) -> Bool {
+  has_reached(session, :load) or has_reached(session, :settlement)
 }
+
+// Stages are counted from 0, through the loading ones and then the unloading ones.
+spec fn stage_at(plan: Plan, index: Int) -> Stage? {
+  if 0 <= index < plan.loading.size { return plan.loading[index] }
+  past_top = index - plan.loading.size
+  if 0 <= past_top < plan.unloading.size { plan.unloading[past_top] } else { none }
+}
+
+// In tenths of a kN.
+pub spec fn load_of_stage(plan: Plan, index: Int) -> Int {
+  stage_at(plan, index)?.load_kn.units else 0
+}
+
+pub spec fn target(session: Session) -> Int { load_of_stage(session.plan, session.stage) }
 
 pub spec fn adds_load(before: Session, after: Session) -> Bool { target(after) > target(before) }
 
-spec fn is_near(load: Int, session: Session) -> Bool {
+pub spec fn is_near(load: Int, session: Session) -> Bool {
   (load - target(session)).abs() <= session.plan.limits.load_tolerance_kn.units
 }
 
-// The reading that led from `before` to `after` was at the stage's load, came at least the minimum
-// hold after the hold began, and had every gauge agreeing and slow.
+// The reading that led from `before` to `after` was at the stage's load, and came at least the
+// minimum hold after the hold began. While loading, it had every gauge agreeing and slow. While
+// unloading they needn't agree, and after a stop they needn't be slow.
 pub spec fn completes_stage(before: Session, after: Session) -> Bool {
   hold = before.hold else return false
-  stage = before.plan.loading.get(before.stage) else return false
-  limits = before.plan.limits
+  stage = stage_at(before.plan, before.stage) else return false
+  (limits, is_unloading) = (before.plan.limits, before.stage >= before.plan.loading.size)
   is_near(after.load.units, before)
     and after.clock.micros() - hold.since.micros() >= stage.min_hold_seconds * 1_000_000
-    and all_agree(after.gauges, limits.gauge_tolerance_mm)
+    and (is_unloading or all_agree(after.gauges, limits.gauge_tolerance_mm))
     and traces_reading(before, after, is_new_hold: false)
-    and every gauge in after.gauges {
+    and ((is_unloading and after.is_stopped) or every gauge in after.gauges {
       has_slowed(gauge.trace, limits.rate_window_seconds, limits.settled_mm_per_hour)
-    }
+    })
 }
 
 // A hold begins at a reading that's on target, and outlasts neither its stage nor a reading that

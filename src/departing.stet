@@ -1,0 +1,102 @@
+// What counts as a departure from the plan, in terms of the session before and after an action.
+// Only claims use this.
+import ./events { Action, Departure, Missed, OffTarget, Overdue, StopCause }
+import ./plan { Plan }
+import ./session { Session }
+import ./terms {
+  all_agree, completes_stage, has_reached, is_at_limit, is_near, load_of_stage, target,
+}
+
+pub spec fn occurred(
+  departure: Departure,
+  before: Session,
+  after: Session,
+  action: Action,
+) -> Bool {
+  match departure {
+    :reading_overdue(overdue) =>
+      is_overdue(overdue, before, after.clock) and (action is :reading(_) or after.hold is none)
+    :load_off_target(off) => is_off_target(off, before, after, action) and before.hold is none
+    :pressure_drift(off) => is_off_target(off, before, after, action) and before.hold is not none
+    :gauges_disagree(_) =>
+      action is :reading(_) and not all_agree(after.gauges, before.plan.limits.gauge_tolerance_mm)
+    :gauge_reset(one) => action is :reset(reset) and reset.gauge == one.gauge
+    :gauge_dropped(one) => action is :drop(drop) and drop.gauge == one.gauge
+    :limit_reached(reached) =>
+      has_reached(after, reached.limit) and not has_reached(before, reached.limit)
+    :stopped(stopped) => stop_cause(before, after, action) == stopped.cause
+    :stage_cut_short(missed) =>
+      is_missed(missed, before, after, action) and has_new_row(missed, before, after)
+    :stage_skipped(missed) =>
+      is_missed(missed, before, after, action) and not has_new_row(missed, before, after)
+  }
+}
+
+// Like `has`, but it doesn't look at which gauges are said to disagree.
+pub spec fn lists(departures: [Departure], departure: Departure) -> Bool {
+  any each in departures {
+    each == departure or (each is :gauges_disagree(_) and departure is :gauges_disagree(_))
+  }
+}
+
+spec fn is_overdue(overdue: Overdue, session: Session, now: Moment) -> Bool {
+  late = now.micros() - overdue.due_at.micros()
+  session.reading_due() == overdue.due_at
+    and late > session.plan.readings.grace_seconds * 1_000_000
+    and overdue.seconds_late == late / 1_000_000
+}
+
+spec fn is_off_target(off: OffTarget, before: Session, after: Session, action: Action) -> Bool {
+  action is :reading(_)
+    and not is_near(after.load.units, before)
+    and off.target_kn.units == target(before)
+    and off.load_kn == after.load
+}
+
+spec fn stop_cause(before: Session, after: Session, action: Action) -> StopCause? {
+  own_cause(before, after, action) else forced_cause(before, after)
+}
+
+// Why the action itself stops the test.
+pub spec fn own_cause(before: Session, after: Session, action: Action) -> StopCause? {
+  match action {
+    :stop(_) => :by_hand
+    :drop(_) if after.gauges.size < 2 and before.stage < before.plan.loading.size => :too_few_gauges
+    else => none
+  }
+}
+
+// Why the test has to stop, whatever the action was.
+pub spec fn forced_cause(before: Session, after: Session) -> StopCause? {
+  if before.is_stopped { return none }
+  if is_at_limit(after) { return :stopping_limit }
+  if after.actions >= 5_000 { :long_record } else { none }
+}
+
+// The session went past this stage, and not because a reading finished its hold.
+spec fn is_missed(missed: Missed, before: Session, after: Session, action: Action) -> Bool {
+  before.stage < missed.stage <= after.stage
+    and is_in_plan(missed, before.plan)
+    and not finishes_hold(before, after, action)
+}
+
+// A stop cuts any stage short but the last.
+spec fn finishes_hold(before: Session, after: Session, action: Action) -> Bool {
+  is_last = before.stage + 1 == before.plan.loading.size + before.plan.unloading.size
+  action is :reading(_)
+    and (is_last or stop_cause(before, after, action) is none)
+    and completes_stage(before, after)
+}
+
+pub spec fn is_in_plan(missed: Missed, plan: Plan) -> Bool {
+  missed.target_kn.units == load_of_stage(plan, missed.stage - 1)
+}
+
+spec fn has_new_row(missed: Missed, before: Session, after: Session) -> Bool {
+  rows_for(after, missed.stage) > rows_for(before, missed.stage)
+}
+
+// How many rows the table has for a stage, which is counted from 1.
+pub spec fn rows_for(session: Session, stage: Int) -> Int {
+  session.ended.count(end => end.stage + 1 == stage)
+}

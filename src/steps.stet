@@ -1,0 +1,96 @@
+// What each step of `Session.apply` does. Its claims are proved from these, which aren't rules in
+// themselves. Those about the departures are opaque, or they'd swamp the other proofs.
+import ./departing { forced_cause, is_in_plan, lists, occurred, own_cause, rows_for }
+import ./events { Action, Departure, Limit }
+import ./plan { Plan }
+import ./session { Session }
+import ./terms { has_reached, is_near, target }
+
+spec fn stays(was: Session, now: Session) -> Bool {
+  now.stage == was.stage and identical(now.ended, was.ended)
+}
+
+pub spec fn unloads(was: Session, now: Session, ceiling: Int) -> Bool {
+  last = was.plan.loading.size + was.plan.unloading.size - 1
+  if was.stage == last { return stays(was, now) }
+  max(was.stage + 1, was.plan.loading.size) <= now.stage <= last
+    and (now.stage == last or target(now) < ceiling)
+    and every stage: Int {
+      rows_for(now, stage) == rows_for(was, stage) + if stage == was.stage + 1 { 1 } else { 0 }
+    }
+}
+
+pub spec fn follows_load(was: Session, now: Session) -> Bool {
+  if is_near(now.load.units, was) {
+    return stays(was, now) and now.hold?.since == (was.hold?.since else now.clock)
+  }
+
+  if now.hold is some(hold) and hold.since != now.clock { return false }
+  if was.stage < was.plan.loading.size or now.load.units > target(was) { return stays(was, now) }
+  unloads(was, now, now.load.units + was.plan.limits.load_tolerance_kn.units)
+}
+
+pub spec fn obeys_limits(was: Session, now: Session) -> Bool {
+  if forced_cause(was, was) is none { return identical(now, was) }
+  ceiling = min(target(was), was.load.units - was.plan.limits.load_tolerance_kn.units)
+  now.is_stopped
+    and unloads(was, now, ceiling)
+    and if now.stage == was.stage { now.hold == was.hold } else { now.hold is none }
+}
+
+// The departures of the action itself, before the limits are enforced.
+pub spec fn lists_own(departures: [Departure], was: Session, now: Session, action: Action) -> Bool {
+  opaque
+
+  every each: Departure {
+    lists(departures, each) == match each {
+      :reading_overdue(_) | :limit_reached(_) => false
+      :stopped(stopped) => own_cause(was, now, action) == stopped.cause
+      :stage_cut_short(_) | :stage_skipped(_) => is_jumped(each, was.plan, was.stage, now.stage)
+      else => occurred(each, was, now, action)
+    }
+  }
+}
+
+pub spec fn adds_limits(
+  earlier: [Departure],
+  later: [Departure],
+  reached_before: [Limit],
+  was: Session,
+  now: Session,
+) -> Bool {
+  opaque
+
+  every each: Departure {
+    is_added = match each {
+      :limit_reached(new) => has_reached(was, new.limit) and not reached_before.has(new.limit)
+      :stopped(stopped) => forced_cause(was, was) == stopped.cause
+      else => is_jumped(each, was.plan, was.stage, now.stage)
+    }
+
+    lists(later, each) == (lists(earlier, each) or is_added)
+  }
+}
+
+pub spec fn adds_jump(
+  earlier: [Departure],
+  later: [Departure],
+  plan: Plan,
+  from: Int,
+  to: Int,
+) -> Bool {
+  opaque
+
+  every each: Departure {
+    lists(later, each) == (lists(earlier, each) or is_jumped(each, plan, from, to))
+  }
+}
+
+// `from` and `to` are counted from 0, and a departure's stage from 1.
+spec fn is_jumped(departure: Departure, plan: Plan, from: Int, to: Int) -> Bool {
+  match departure {
+    :stage_cut_short(missed) => from < to and missed.stage == from + 1 and is_in_plan(missed, plan)
+    :stage_skipped(missed) => from + 1 < missed.stage <= to and is_in_plan(missed, plan)
+    else => false
+  }
+}
