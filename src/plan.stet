@@ -1,5 +1,6 @@
 // What the engineer decides before a test: its load stages, reading times and limits.
 import json { Json }
+import ./terms
 import ./units { Bar, Kn, KnPerBar, Mm, MmPerHour, Pressure, Seconds }
 
 pub type GaugeName = Text where 1 <= it.size <= 40
@@ -27,6 +28,10 @@ fn is_spaced(times: [Seconds], gap: Int) -> Bool {
 
 // The time of the next reading, after one that was taken this far into a hold.
 pub fn Schedule.next_after(self, elapsed: Duration) -> Duration {
+  claim if 0 <= elapsed.micros() <= terms.far_future {
+    terms.is_next_time(self, elapsed.micros(), result.micros())
+  }
+
   covered = elapsed + @grace_seconds * 1s
   if @at_seconds.first_where(time => time * 1s > covered) is some(time) { return time * 1s }
   (last, step) = ((@at_seconds.last() else 0) * 1s, @then_every_seconds * 1s)

@@ -62,6 +62,15 @@ pub fn next_task(session: Session, now: Moment) -> Task {
 }
 
 pub fn for_session(session: Session, now: Moment) -> Prompt {
+  // The crew is shown the task and the load that the other claims are about.
+  claim result.task == next_task(session, now)
+  claim if result.target is some(shown) {
+    shown.load_kn.units == terms.target(session)
+      and shown.pressure_bar == session.plan.pressure_for(session.target().load_kn)
+  } else {
+    not session.is_running()
+  }
+
   (task, due, suspects) = (next_task(session, now), session.reading_due(), session.suspect_gauges())
   Prompt {
     task,

@@ -103,6 +103,11 @@ pub fn Session.reading_due(self) -> Moment? {
     result is none
   }
 
+  claim if @hold is some(hold)
+      and 0 <= hold.since.micros() <= hold.last_read.micros() <= terms.far_future {
+    result is some(due) and terms.is_due(self, hold, due)
+  }
+
   hold = try @hold
   (elapsed, minimum) = (hold.last_read - hold.since, @target().min_hold_seconds * 1s)
   next = @plan.readings.next_after(elapsed)
@@ -171,6 +176,9 @@ pub fn Session.apply(edit self, action: Action, now: Moment) -> List<Departure> 
   }
 
   claim if succeeds { terms.keeps_true_hold(old self, self, action) }
+  claim if succeeds and @hold is some(hold) {
+    if action is :reading(_) { hold.last_read == @clock } else { hold == old @hold }
+  }
 
   // Settlement follows the dials, and a reset adds nothing to it and takes nothing away. The only
   // gauge to be lost is one that a drop names.
