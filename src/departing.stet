@@ -7,6 +7,17 @@ import ./terms {
   all_agree, completes_stage, has_reached, is_at_limit, is_near, load_of_stage, target,
 }
 
+pub spec fn are_all_that_occurred(
+  departures: [Departure],
+  before: Session,
+  after: Session,
+  action: Action,
+) -> Bool {
+  every each: Departure {
+    lists(departures, each) == occurred(each, before, after, action)
+  }
+}
+
 pub spec fn occurred(
   departure: Departure,
   before: Session,

@@ -3,12 +3,15 @@ import error
 import json { Json }
 import server/http { Request, Response, SignedIn }
 import server/private_rows { Private }
+import server/saved_state { Tx }
 import server/verbs { Verbs }
 import ./access
 import ./events { Action, Departure, Drop, Entry, Reading, Reset, Stop, Zero }
 import ./prompt { Prompt }
-import ./session { Refusal }
-import ./state { database }
+import ./session { Refusal, Session }
+import ./state { database, State }
+import ./rows
+import ./terms
 
 pub fn add_routes(edit router: http.Router<Text>) {
   router.read("GET /tests/:id/prompt", show_prompt)
@@ -49,34 +52,71 @@ fn stop(caller: SignedIn<Text>, request: Request, id: Str, why: Stop) -> Respons
 
 data ActionResponse is Json { prompt: Prompt, departures: List<Departure> }
 
-// The session and its record are saved in one change, so neither can get ahead of the other.
 fn act(caller: SignedIn<Text>, request: Request, id: Str, action: Action) -> Response {
   database.write(request, caller, (state, tx) => {
-    pass = access.to_write(state, tx, id)
-    var pile_test = pass.pile_test(state)
-    edit session = pile_test.session
-
-    (stage, was_stopped) = (session.stage_number(), session.is_stopped)
-    departures = session.apply(action, tx.now) catch reason { fail explain(reason) }
-
-    // A store that's short of room mustn't keep a pile under load.
-    if session.is_stopped and not was_stopped { tx.allow_when_full() }
-
-    entry = Entry {
-      at: session.clock,
-      by: access.name_in(tx),
-      stage,
-      action,
-      load_kn: session.load,
-      settlement_mm: session.settlement(),
-      departures,
-    }
-
-    response = ActionResponse { prompt: prompt.for_session(session, session.clock), departures }
-    state.record.insert((id, state.record.count_under(id)), Private(pass.engineer(), entry))
-    state.tests.put(id, Private(pass.engineer(), pile_test))
-    http.json_of(200, response)
+    http.json_of(200, save_action(edit state, edit tx, id, action))
   })
+}
+
+// The session and its record are saved in one change, so neither can get ahead of the other.
+fn save_action(edit state: State, edit tx: Tx, id: Str, action: Action) -> ActionResponse {
+  // Any of the crew may take any action that the session expects.
+  claim succeeds
+    == (rows.is_crew(old state, id, tx.user_id)
+      and rows.test_in(old state, id) is some(was)
+      and terms.is_expected(was.session, action))
+
+  // That action goes on the record under their name, and they're told what was saved.
+  claim if succeeds {
+    rows.new_entry(old state, state, id, rows.record_size(old state, id)) is some(entry)
+      and identical(entry.action, action)
+      and (old tx).members.get(tx.user_id)?.name == entry.by
+      and (rows.test_in(old state, id), rows.test_in(state, id)) is (some(was), some(now))
+      and rows.is_applied(was.session, now.session, entry, tx.now)
+      and rows.is_sound_step(was.session, now.session, entry, tx.now)
+      and result.departures == entry.departures
+      and result.prompt == prompt.for_session(now.session, now.session.clock)
+  }
+
+  pass = access.to_write(state, tx, id)
+  var pile_test = pass.pile_test(state)
+  edit session = pile_test.session
+
+  was_stopped = session.is_stopped
+  entry = take_step(edit session, action, tx.now, access.name_in(tx)) catch reason {
+    fail explain(reason)
+  }
+
+  // A store that's short of room mustn't keep a pile under load.
+  if session.is_stopped and not was_stopped { tx.allow_when_full() }
+
+  response = ActionResponse {
+    prompt: prompt.for_session(session, session.clock),
+    departures: entry.departures,
+  }
+
+  state.record.insert((id, state.record.count_under(id)), Private(pass.engineer(), entry))
+  state.tests.put(id, Private(pass.engineer(), pile_test))
+  response
+}
+
+fn take_step(edit session: Session, action: Action, now: Moment, by: Str) -> Entry {
+  claim if succeeds { rows.is_applied(old session, session, result, now) }
+  claim if succeeds { rows.is_sound_step(old session, session, result, now) }
+  claim if succeeds { identical(result.action, action) and result.by == by }
+  claim succeeds == terms.is_expected(old session, action)
+
+  stage = session.stage_number()
+  departures = session.apply(action, now)
+  Entry {
+    at: session.clock,
+    by,
+    stage,
+    action,
+    load_kn: session.load,
+    settlement_mm: session.settlement(),
+    departures,
+  }
 }
 
 fn explain(reason: Refusal) -> error.Error {

@@ -162,19 +162,13 @@ fn check_dials(dials: Dials, names: [Text]) -> Refusal? {
 
 // Takes an action, and returns the departures from the plan that it shows or causes.
 pub fn Session.apply(edit self, action: Action, now: Moment) -> List<Departure> {
-  claim @plan == old @plan and @stage >= old @stage
+  claim terms.goes_forward(old self, self)
   claim succeeds == terms.is_expected(old self, action)
   claim if fails { identical(self, old self) }
   claim if succeeds { @clock == max(old @clock, now) }
 
   // Load is only added by a reading that completes the stage.
-  claim if terms.adds_load(old self, self) {
-    action is :reading(_)
-      and @stage == old @stage + 1
-      and @phase() is :loading
-      and terms.completes_stage(old self, self)
-  }
-
+  claim terms.loads_safely(old self, self, action)
   claim if succeeds { terms.keeps_true_hold(old self, self, action) }
   claim if succeeds and @hold is some(hold) {
     if action is :reading(_) { hold.last_read == @clock } else { hold == old @hold }
@@ -185,25 +179,19 @@ pub fn Session.apply(edit self, action: Action, now: Moment) -> List<Departure> 
   claim if succeeds { terms.follows_dials(old self, self, action) }
 
   // At a stopping limit, the session is stopped. No reading that could show one is refused.
-  claim if succeeds and terms.is_at_limit(self) {
-    @is_stopped and not terms.adds_load(old self, self)
-  }
-
+  claim if succeeds { terms.stops_at_limit(old self, self) }
   claim if succeeds and @phase() is :loading { not @is_full() }
-  claim if succeeds and action is :reading(reading) { @load == @plan.load_at(reading.pressure_bar) }
+  claim if succeeds { terms.follows_pressure(old self, self, action) }
 
-  // A stop by hand is obeyed, and no stop is ever undone.
-  claim if old @is_stopped or (succeeds and action is :stop(_)) { @is_stopped }
+  // A stop by hand is obeyed.
+  claim if succeeds and action is :stop(_) { @is_stopped }
 
   // Unloading only goes down, and never to a target that would have to be pumped up to.
-  claim if (old self).phase() is :unloading { not terms.adds_load(old self, self) }
-  claim if terms.needs_no_pumping(old self) { terms.needs_no_pumping(self) }
+  claim terms.unloads_steadily(old self, self)
 
   // It returns every departure that the action shows or causes, and no others.
   claim if succeeds {
-    every each: Departure {
-      lists(result, each) == occurred(each, old self, self, action)
-    }
+    departing.are_all_that_occurred(result, old self, self, action)
   }
 
   if @refusal(action) is some(reason) { fail reason }

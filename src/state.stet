@@ -4,6 +4,7 @@ import server/saved_state { Tx }
 import server/store
 import ./events { Entry }
 import ./session { Session }
+import ./rows
 
 pub type Title = Text where 1 <= it.size <= 200
 
@@ -86,6 +87,13 @@ pub State is saved_state.Stored {
 
     kept_recorded = tx.keeps_rule("every change to a test is on its record", is_recorded)
     proved require kept_recorded
+
+    // These carry the claims on `Session.apply` over to what's saved. They're only proved, since
+    // checking them here would take each step twice.
+    proved require every id: Text { rows.changes_by_entries(before, after, id) }
+    proved require every id: Text {
+      every position: Int { rows.is_true_entry(before, after, id, position, tx.now) }
+    }
 
     few_tests = tests.count_by(it => it.engineer, tx.user_id) <= 200
     tx.guard_rule(

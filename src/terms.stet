@@ -64,10 +64,43 @@ pub spec fn load_of_stage(plan: Plan, index: Int) -> Int {
 
 pub spec fn target(session: Session) -> Int { load_of_stage(session.plan, session.stage) }
 
-pub spec fn adds_load(before: Session, after: Session) -> Bool { target(after) > target(before) }
+spec fn adds_load(before: Session, after: Session) -> Bool { target(after) > target(before) }
 
 pub spec fn is_near(load: Int, session: Session) -> Bool {
   (load - target(session)).abs() <= session.plan.limits.load_tolerance_kn.units
+}
+
+// The plan is fixed, and neither a stage nor a stop is ever undone.
+pub spec fn goes_forward(before: Session, after: Session) -> Bool {
+  after.plan == before.plan
+    and after.stage >= before.stage
+    and (after.is_stopped or not before.is_stopped)
+}
+
+pub spec fn loads_safely(before: Session, after: Session, action: Action) -> Bool {
+  if not adds_load(before, after) { return true }
+  action is :reading(_)
+    and after.stage == before.stage + 1
+    and after.stage < before.plan.loading.size
+    and completes_stage(before, after)
+}
+
+pub spec fn stops_at_limit(before: Session, after: Session) -> Bool {
+  if not is_at_limit(after) { return true }
+  after.is_stopped and after.stage >= before.plan.loading.size and not adds_load(before, after)
+}
+
+pub spec fn unloads_steadily(before: Session, after: Session) -> Bool {
+  (before.stage < before.plan.loading.size or not adds_load(before, after))
+    and (needs_no_pumping(after) or not needs_no_pumping(before))
+}
+
+// Only a reading changes the load, which is its pressure times the calibration, to 0.1 kN.
+pub spec fn follows_pressure(before: Session, after: Session, action: Action) -> Bool {
+  :reading(reading) = action else return after.load == before.load
+  -500
+    < after.load.units * 1_000 - reading.pressure_bar.units * before.plan.jack_kn_per_bar.units
+    <= 500
 }
 
 // The reading that led from `before` to `after` was at the stage's load, and came at least the

@@ -1,0 +1,83 @@
+// The terms in which the claims speak of stored rows. Only claims use this.
+import server/private_rows { Private }
+import ./departing
+import ./events { Action, Departure, Entry }
+import ./session { Session }
+import ./state { PileTest, State }
+import ./terms
+
+pub spec fn test_in(state: State, id: Str) -> PileTest? {
+  row = try state.tests.row(id)
+  row.read(private_rows.read_as(row.owner))
+}
+
+pub spec fn entry_in(state: State, id: Str, position: Int) -> Entry? {
+  row = try state.record.row((id, position))
+  row.read(private_rows.read_as(row.owner))
+}
+
+pub spec fn record_size(state: State, id: Str) -> Int { state.record.count_in(:under(id)) }
+
+pub spec fn new_entry(before: State, after: State, id: Str, position: Int) -> Entry? {
+  if before.record.row((id, position)) is none { entry_in(after, id, position) } else { none }
+}
+
+pub spec fn is_crew(state: State, id: Str, member: Str) -> Bool {
+  state.crew.row((id, member)) is not none
+}
+
+// A claim can't call `apply` itself, since that edits the session.
+fn applied(session: Session, action: Action, now: Moment) -> (Session, List<Departure>)? {
+  var next = copy session
+  departures = next.apply(action, now) catch _ { return none }
+  (next, departures)
+}
+
+// The session and the entry's departures are just what `Session.apply` makes of the entry's action.
+pub spec fn is_applied(before: Session, after: Session, entry: Entry, now: Moment) -> Bool {
+  opaque
+
+  (next, departures) = applied(before, entry.action, now) else return false
+  identical(after, next) and entry.departures == departures
+}
+
+// The step keeps the rules of NOTES.md, and the entry is a true account of it. `State.rules` asks
+// for this and not for `is_applied`, which the prover can't follow there.
+pub spec fn is_sound_step(before: Session, after: Session, entry: Entry, now: Moment) -> Bool {
+  opaque
+
+  total = after.gauges.sum(gauge => gauge.settlement.units)
+  terms.goes_forward(before, after)
+    and terms.loads_safely(before, after, entry.action)
+    and terms.keeps_true_hold(before, after, entry.action)
+    and terms.follows_dials(before, after, entry.action)
+    and terms.follows_pressure(before, after, entry.action)
+    and terms.stops_at_limit(before, after)
+    and terms.unloads_steadily(before, after)
+    and departing.are_all_that_occurred(entry.departures, before, after, entry.action)
+    and after.clock == max(before.clock, now)
+    and entry.at == after.clock
+    and (entry.stage else 0) == (if before.is_started { before.stage + 1 } else { 0 })
+    and entry.load_kn == after.load
+    and entry.settlement_mm.units == terms.rounded_mean(total, after.gauges.size)
+}
+
+// A test begins as just its plan, and only changes along with a new entry.
+pub spec fn changes_by_entries(before: State, after: State, id: Str) -> Bool {
+  now = test_in(after, id) else return true
+  was = test_in(before, id) else return identical(now.session, Session(now.session.plan))
+  identical(now, was) or new_entry(before, after, id, record_size(before, id)) is not none
+}
+
+// A new entry comes last on its record, and is the step that its test took in this change.
+pub spec fn is_true_entry(
+  before: State,
+  after: State,
+  id: Str,
+  position: Int,
+  time: Moment,
+) -> Bool {
+  entry = new_entry(before, after, id, position) else return true
+  (some(was), some(now)) = (test_in(before, id), test_in(after, id)) else return false
+  position == record_size(before, id) and is_sound_step(was.session, now.session, entry, time)
+}
