@@ -14,12 +14,44 @@ import ./rows
 import ./terms
 
 pub fn add_routes(edit router: http.Router<Text>) {
+  // Each route that writes answers with the reply to its own kind of action.
+  claim before http.answers(by, _, answer) {
+    if by is :route(route) and route.writes and answer is :passed(sent) {
+      any act(_, _, _, action) returned reply {
+        route.text == route_for(action) and identical(sent, reply)
+      }
+    }
+  }
+
   router.read("GET /tests/:id/prompt", show_prompt)
   router.write("POST /tests/:id/start", start)
   router.write("POST /tests/:id/readings", add_reading)
   router.write("POST /tests/:id/gauge-resets", reset_gauge)
   router.write("POST /tests/:id/gauge-drops", drop_gauge)
   router.write("POST /tests/:id/stop", stop)
+}
+
+spec fn route_for(action: Action) -> Str {
+  match action {
+    :start(_) => "POST /tests/:id/start"
+    :reading(_) => "POST /tests/:id/readings"
+    :reset(_) => "POST /tests/:id/gauge-resets"
+    :drop(_) => "POST /tests/:id/gauge-drops"
+    :stop(_) => "POST /tests/:id/stop"
+  }
+}
+
+pub spec fn was_asked_for(id: Str, action: Action) -> Bool {
+  (any http.has_read<Text>(_, name, value) returned _ { name == "id" and value == id })
+    and match action {
+      :start(zero) => any http.has_read<Zero>(_, _, body) returned _ { identical(body, zero) }
+      :reading(reading) => any http.has_read<Reading>(_, _, body) returned _ {
+        identical(body, reading)
+      }
+      :reset(reset) => any http.has_read<Reset>(_, _, body) returned _ { body == reset }
+      :drop(drop) => any http.has_read<Drop>(_, _, body) returned _ { body == drop }
+      :stop(why) => any http.has_read<Stop>(_, _, body) returned _ { body == why }
+    }
 }
 
 fn show_prompt(caller: SignedIn<Text>, request: Request, id: Str) -> Prompt {
@@ -54,6 +86,12 @@ data ActionResponse is Json { prompt: Prompt, departures: List<Departure> }
 
 fn act(caller: SignedIn<Text>, request: Request, id: Str, action: Action) -> Response {
   database.write(request, caller, (state, tx) => {
+    claim if succeeds {
+      any save_action(_, _, _, saved) returned response {
+        identical(saved, action) and identical(result, http.json_of(200, response))
+      }
+    }
+
     http.json_of(200, save_action(edit state, edit tx, id, action))
   })
 }

@@ -21,6 +21,11 @@ import ./state { database }
 // A stored test or entry can only be read with a pass from src/access.stet.
 claim never uses private_rows.read_as except [access.to_read, access.to_write]
 
+// An action is only saved on the test that the request's path names, and as its body gave it.
+claim before field.save_action(_, _, id, action) inside http.run_route {
+  field.was_asked_for(id, action)
+}
+
 fn add_routes(edit router: http.Router<Text>) {
   accounts.add_routes(edit router)
   planning.add_routes(edit router)
