@@ -3,24 +3,26 @@ import error
 import server/http
 import server/private_rows { Private, Reader }
 import server/saved_state { Tx }
-import ./state { PileTest, State }
+import server/store { Page }
+import ./events { Action, Entry }
+import ./rows { entry_in, is_crew, is_on_record, record_size, seat_in, test_in }
+import ./state { PileTest, Seat, State }
 
-// Someone's right to use one test.
+// Someone's right to use one test. Its reader would open the engineer's other tests too, so its
+// methods find the rows themselves.
 pub check Pass { pub readonly id: Text, reader: Reader }
 
 pub fn to_read(state: State, caller: http.SignedIn<Text>, id: Str) -> Pass {
-  claim if succeeds {
-    result.id == id and state.crew.row((id, caller.id)) is not none
-  }
+  claim succeeds == is_crew(state, id, caller.id)
+  claim if succeeds { result.id == id }
 
   admit(state, caller.id, id)
 }
 
 // Any of the crew may take readings, see to the gauges and stop the test.
 pub fn to_write(state: State, tx: Tx, id: Str) -> Pass {
-  claim if succeeds {
-    result.id == id and state.crew.row((id, tx.user_id)) is not none
-  }
+  claim succeeds == is_crew(state, id, tx.user_id)
+  claim if succeeds { result.id == id }
 
   admit(state, tx.user_id, id)
 }
@@ -48,10 +50,48 @@ fn admit(state: State, member: Str, id: Str) -> Pass {
 pub fn Pass.engineer(self) -> Str { @reader.owner }
 
 pub fn Pass.pile_test(self, state: State) -> PileTest {
+  claim identical(test_in(state, @id), some(result))
+
   @open(state.tests.get(@id) else panic("a pass is only made for a stored test"))
 }
 
-pub fn Pass.open<T: Copy + Owned>(self, stored: Private<T>) -> T {
+// Each member's id and seat.
+pub fn Pass.seats(self, state: State) -> List<(Text, Seat)> {
+  claim every (member, seat) in result { seat_in(state, @id, member) == seat }
+
+  state.crew.all().under(@id).to_list().map((((_, member), stored)) => (member, @open(stored)))
+}
+
+// Every action on the record, oldest first.
+pub fn Pass.actions(self, state: State) -> List<Action> {
+  claim result.size == record_size(state, @id)
+  claim every action in result {
+    any key: (Text, Int) {
+      key.0 == @id and entry_in(state, key) is some(entry) and identical(entry.action, action)
+    }
+  }
+
+  state.record.all().under(@id).map(row => @open(row.value()).action)
+}
+
+pub fn Pass.entries(
+  self,
+  state: State,
+  from: Str,
+  limit: Int,
+  only_departures: Bool,
+) -> Page<Entry> {
+  claim every entry in result.items { is_on_record(state, @id, entry) }
+
+  page = state.record.all().under(@id).page<Private<Entry>>(from, limit, (_, stored) => {
+    is_as_planned = stored.read(@reader) is some(entry) and entry.departures.is_empty()
+    if only_departures and is_as_planned { none } else { stored }
+  })
+
+  Page { items: page.items.map(stored => @open(stored)), next: page.next }
+}
+
+fn Pass.open<T: Copy + Owned>(self, stored: Private<T>) -> T {
   stored.read(@reader) else panic("all of a test's rows belong to its engineer")
 }
 

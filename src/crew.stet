@@ -22,9 +22,9 @@ fn show(caller: SignedIn<Text>, request: Request, id: Str) -> CrewResponse {
   database.read(request, state => {
     pass = access.to_read(state, caller, id)
     var crew = List<Person>()
-    for ((_, member), seat) in state.crew.all().under(id).to_list() {
+    for (member, seat) in pass.seats(state) {
       role: Role = if member == pass.engineer() { :engineer } else { :technician }
-      crew.push(Person { name: pass.open(seat).name, role })
+      crew.push(Person { name: seat.name, role })
     }
 
     CrewResponse { crew }

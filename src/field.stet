@@ -104,14 +104,15 @@ fn save_action(edit state: State, edit tx: Tx, id: Str, action: Action) -> Actio
       and rows.test_in(old state, id) is some(was)
       and terms.is_expected(was.session, action))
 
-  // That action goes on the record under their name, and they're told what was saved.
+  // That action goes on the record under their name, the session takes it at the change's time,
+  // and they're told what was saved.
   claim if succeeds {
     rows.new_entry(old state, state, id, rows.record_size(old state, id)) is some(entry)
       and identical(entry.action, action)
-      and (old tx).members.get(tx.user_id)?.name == entry.by
+      and (old tx).members.get(old tx.user_id)?.name == entry.by
       and (rows.test_in(old state, id), rows.test_in(state, id)) is (some(was), some(now))
-      and rows.is_applied(was.session, now.session, entry, tx.now)
-      and rows.is_sound_step(was.session, now.session, entry, tx.now)
+      and rows.is_applied(was.session, now.session, entry, old tx.now)
+      and rows.is_sound_step(was.session, now.session, entry, old tx.now)
       and result.departures == entry.departures
       and result.prompt == prompt.for_session(now.session, now.session.clock)
   }

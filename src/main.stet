@@ -18,8 +18,16 @@ import ./planning
 import ./results
 import ./state { database }
 
-// A stored test or entry can only be read with a pass from src/access.stet.
+// A stored test or entry can only be read with a pass from src/access.stet, and by a method that's
+// proved to return rows of the pass's own test.
 claim never uses private_rows.read_as except [access.to_read, access.to_write]
+
+claim never uses private_rows.Private.read except [
+  access.Pass.pile_test,
+  access.Pass.seats,
+  access.Pass.actions,
+  access.Pass.entries,
+]
 
 // An action is only saved on the test that the request's path names, and as its body gave it.
 claim before field.save_action(_, _, id, action) inside http.run_route {

@@ -16,8 +16,7 @@ pub fn add_routes(edit router: http.Router<Text>) {
 fn show_report(caller: SignedIn<Text>, request: Request, id: Str) -> Report {
   database.read(request, state => {
     pass = access.to_read(state, caller, id)
-    actions = state.record.all().under(id).map(row => pass.open(row.value()).action)
-    report.for_session(pass.pile_test(state).session, actions)
+    report.for_session(pass.pile_test(state).session, pass.actions(state))
   })
 }
 
@@ -44,11 +43,7 @@ fn page_of_entries(
 ) -> EntryPage {
   database.read(request, state => {
     pass = access.to_read(state, caller, id)
-    page = state.record.all().under(id).page<Entry>(paging.from, paging.limit, (_, stored) => {
-      entry = pass.open(stored)
-      if only_departures and entry.departures.is_empty() { none } else { entry }
-    })
-
+    page = pass.entries(state, paging.from, paging.limit, only_departures)
     EntryPage { entries: page.items, next: page.next }
   })
 }
