@@ -4,6 +4,7 @@ import tasks
 import server/access_test { Customer }
 import server/request_search
 import server/scenarios { Reply, TestClient, anonymous, as_user, kill, power_loss, start, wait }
+import server/two_worlds
 import ./samples
 
 fn with_server(scenario: fn()) { scenarios.run(main, scenario) }
@@ -388,4 +389,26 @@ test "each route keeps crews apart" with scenarios {
 
 test "no sequence of requests breaks a rule" (seed: request_search.Seed) with scenarios {
   request_search.run(with_server, seed, set_up_customer)
+}
+
+test "only its crew can tell that a test exists" with scenarios {
+  set_time_limit(5m)
+  two_worlds.run(with_server, worlds => {
+    (ann, bob, eve) = (sign_up("ann"), sign_up("bob"), sign_up("eve"))
+
+    // Bob works on two of Ann's other tests, whose rows lie on each side of the secret one's.
+    shared_path = start_test(ann)
+    _ = ann.post("{shared_path}/crew", `{"name":"bob"}`)
+    secret = worlds.secretly(owner: ann, outsiders: [bob, eve, anonymous()], () => {
+      path = start_test(ann)
+      _ = read(ann, path, 90, "26")
+      ann.get(path)
+    })
+
+    _ = ann.post("{start_test(ann)}/crew", `{"name":"bob"}`)
+    _ = read(bob, shared_path, 90, "1")
+    for outsider in [bob, eve] { _ = outsider.delete("/tests/" + secret.text_at("id")) }
+    _ = start_test(eve)
+    worlds.also_get(["/tests?limit=1", "{shared_path}/record?limit=2"])
+  })
 }
