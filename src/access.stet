@@ -5,8 +5,8 @@ import server/private_rows { Private, Reader }
 import server/saved_state { Tx }
 import server/store { Page }
 import ./events { Action, Entry }
-import ./rows { entry_in, is_crew, is_on_record, record_size, seat_in, test_in }
-import ./state { PileTest, Seat, State }
+import ./rows { entry_in, is_crew, is_on_record, seat_in, test_in }
+import ./state { Crews, PileTest, Records, Seat, State }
 
 // Someone's right to use one test. Its reader would open the engineer's other tests too, so its
 // methods find the rows themselves.
@@ -56,34 +56,34 @@ pub fn Pass.pile_test(self, state: State) -> PileTest {
 }
 
 // Each member's id and seat.
-pub fn Pass.seats(self, state: State) -> List<(Text, Seat)> {
-  claim every (member, seat) in result { seat_in(state, @id, member) == seat }
+pub fn Pass.seats(self, crews: Crews) -> List<(Text, Seat)> {
+  claim every (member, seat) in result { seat_in(crews, @id, member) == seat }
 
-  state.crew.all().under(@id).to_list().map((((_, member), stored)) => (member, @open(stored)))
+  crews.all().under(@id).to_list().map((((_, member), stored)) => (member, @open(stored)))
 }
 
 // Every action on the record, oldest first.
-pub fn Pass.actions(self, state: State) -> List<Action> {
-  claim result.size == record_size(state, @id)
+pub fn Pass.actions(self, records: Records) -> List<Action> {
+  claim result.size == records.count_in(:under(@id))
   claim every action in result {
     any key: (Text, Int) {
-      key.0 == @id and entry_in(state, key) is some(entry) and identical(entry.action, action)
+      key.0 == @id and entry_in(records, key) is some(entry) and identical(entry.action, action)
     }
   }
 
-  state.record.all().under(@id).map(row => @open(row.value()).action)
+  records.all().under(@id).map(row => @open(row.value()).action)
 }
 
 pub fn Pass.entries(
   self,
-  state: State,
+  records: Records,
   from: Str,
   limit: Int,
   only_departures: Bool,
 ) -> Page<Entry> {
-  claim every entry in result.items { is_on_record(state, @id, entry) }
+  claim every entry in result.items { is_on_record(records, @id, entry) }
 
-  page = state.record.all().under(@id).page<Private<Entry>>(from, limit, (_, stored) => {
+  page = records.all().under(@id).page<Private<Entry>>(from, limit, (_, stored) => {
     is_as_planned = stored.read(@reader) is some(entry) and entry.departures.is_empty()
     if only_departures and is_as_planned { none } else { stored }
   })

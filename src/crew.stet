@@ -3,9 +3,10 @@ import error
 import json { Json }
 import server/http { Request, Response, SignedIn }
 import server/private_rows { Private }
+import server/saved_state { Tx }
 import server/verbs { Verbs }
 import ./access
-import ./state { database, Seat }
+import ./state { database, Seat, State }
 
 pub fn add_routes(edit router: http.Router<Text>) {
   router.read("GET /tests/:id/crew", show)
@@ -13,45 +14,50 @@ pub fn add_routes(edit router: http.Router<Text>) {
   router.write("DELETE /tests/:id/crew/:name", remove)
 }
 
-type Role = engineer | technician
-data Person { name: Text, role: Role }
-data CrewResponse is Json { crew: List<Person> }
+pub type Role = engineer | technician
+pub data Person { name: Text, role: Role }
+pub data CrewResponse is Json { crew: List<Person> }
 data Technician is Json { name: Text }
 
 fn show(caller: SignedIn<Text>, request: Request, id: Str) -> CrewResponse {
-  database.read(request, state => {
-    pass = access.to_read(state, caller, id)
-    var crew = List<Person>()
-    for (member, seat) in pass.seats(state) {
-      role: Role = if member == pass.engineer() { :engineer } else { :technician }
-      crew.push(Person { name: seat.name, role })
-    }
+  database.read(request, state => crew_of(state, caller, id))
+}
 
-    CrewResponse { crew }
+pub fn crew_of(state: State, caller: SignedIn<Text>, id: Str) -> CrewResponse {
+  pass = access.to_read(state, caller, id)
+  crew = pass.seats(state.crew).map(((member, seat)) => Person {
+    name: seat.name,
+    role: if member == pass.engineer() { :engineer } else { :technician },
   })
+
+  CrewResponse { crew }
 }
 
 fn add(caller: SignedIn<Text>, request: Request, id: Str, new: Technician) -> Response {
-  database.write(request, caller, (state, tx) => {
-    pass = access.to_manage(state, tx, id)
-    member = tx.members.by_name(new.name)
-      else fail error.bad_request("nobody has that name", code: "unknown_member")
-    state.crew.put((id, member.id), Private(pass.engineer(), Seat { name: member.name }))
-    http.empty(204)
-  })
+  database.write(request, caller, (state, tx) => add_to_crew(edit state, tx, id, new.name))
+}
+
+pub fn add_to_crew(edit state: State, tx: Tx, id: Str, name: Str) -> Response {
+  pass = access.to_manage(state, tx, id)
+  member = tx.members.by_name(name)
+    else fail error.bad_request("nobody has that name", code: "unknown_member")
+  state.crew.put((id, member.id), Private(pass.engineer(), Seat { name: member.name }))
+  http.empty(204)
 }
 
 fn remove(caller: SignedIn<Text>, request: Request, id: Str, name: Str) -> Response {
-  database.write(request, caller, (state, tx) => {
-    pass = access.to_manage(state, tx, id)
-    member = error.found(tx.members.by_name(name))
-    if not state.crew.has((id, member.id)) { fail error.not_found() }
-    if member.id == pass.engineer() {
-      fail error.conflict("the engineer can't be removed", code: "is_engineer")
-    }
+  database.write(request, caller, (state, tx) => remove_from_crew(edit state, edit tx, id, name))
+}
 
-    state.crew.remove((id, member.id))
-    tx.withhold_stored_responses(member.id)
-    http.empty(204)
-  })
+pub fn remove_from_crew(edit state: State, edit tx: Tx, id: Str, name: Str) -> Response {
+  pass = access.to_manage(state, tx, id)
+  member = error.found(tx.members.by_name(name))
+  if not state.crew.has((id, member.id)) { fail error.not_found() }
+  if member.id == pass.engineer() {
+    fail error.conflict("the engineer can't be removed", code: "is_engineer")
+  }
+
+  state.crew.remove((id, member.id))
+  tx.withhold_stored_responses(member.id)
+  http.empty(204)
 }

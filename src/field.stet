@@ -56,10 +56,12 @@ pub spec fn was_asked_for(id: Str, action: Action) -> Bool {
 
 fn show_prompt(caller: SignedIn<Text>, request: Request, id: Str) -> Prompt {
   now = Clock.now()
-  database.read(request, state => {
-    session = access.to_read(state, caller, id).pile_test(state).session
-    prompt.for_session(session, max(now, session.clock))
-  })
+  database.read(request, state => prompt_of(state, caller, id, now))
+}
+
+pub fn prompt_of(state: State, caller: SignedIn<Text>, id: Str, now: Moment) -> Prompt {
+  session = access.to_read(state, caller, id).pile_test(state).session
+  prompt.for_session(session, max(now, session.clock))
 }
 
 fn start(caller: SignedIn<Text>, request: Request, id: Str, zero: Zero) -> Response {
@@ -82,7 +84,7 @@ fn stop(caller: SignedIn<Text>, request: Request, id: Str, why: Stop) -> Respons
   act(caller, request, id, :stop(why))
 }
 
-data ActionResponse is Json { prompt: Prompt, departures: List<Departure> }
+pub data ActionResponse is Json { prompt: Prompt, departures: List<Departure> }
 
 fn act(caller: SignedIn<Text>, request: Request, id: Str, action: Action) -> Response {
   database.write(request, caller, (state, tx) => {
@@ -97,7 +99,7 @@ fn act(caller: SignedIn<Text>, request: Request, id: Str, action: Action) -> Res
 }
 
 // The session and its record are saved in one change, so neither can get ahead of the other.
-fn save_action(edit state: State, edit tx: Tx, id: Str, action: Action) -> ActionResponse {
+pub fn save_action(edit state: State, edit tx: Tx, id: Str, action: Action) -> ActionResponse {
   // Any of the crew may take any action that the session expects.
   claim succeeds
     == (rows.is_crew(old state, id, tx.user_id)
@@ -121,6 +123,7 @@ fn save_action(edit state: State, edit tx: Tx, id: Str, action: Action) -> Actio
   var pile_test = pass.pile_test(state)
   edit session = pile_test.session
 
+  spec found = session
   was_stopped = session.is_stopped
   entry = take_step(edit session, action, tx.now, access.name_in(tx)) catch reason {
     fail explain(reason)
@@ -134,8 +137,18 @@ fn save_action(edit state: State, edit tx: Tx, id: Str, action: Action) -> Actio
     departures: entry.departures,
   }
 
+  spec stepped = session
+  spec recorded = entry
   state.record.insert((id, state.record.count_under(id)), Private(pass.engineer(), entry))
   state.tests.put(id, Private(pass.engineer(), pile_test))
+
+  // Without these, the claim above takes a long search.
+  prove rows.test_in(old state, id) is some(was) and identical(was.session, found)
+  prove rows.test_in(state, id) is some(now) and identical(now.session, stepped)
+  prove identical(
+    rows.new_entry(old state, state, id, rows.record_size(old state, id)),
+    some(recorded),
+  )
   response
 }
 

@@ -15,6 +15,7 @@ import ./accounts
 import ./crew
 import ./field
 import ./planning
+import ./privacy
 import ./results
 import ./state { database }
 

@@ -3,11 +3,13 @@ import error
 import json { Json }
 import server/http { Created, Request, Response, SignedIn }
 import server/private_rows { Private }
+import server/saved_state { Tx }
 import server/verbs { Verbs }
 import ./access
 import ./plan { Plan }
+import ./rows
 import ./session { Phase, Session }
-import ./state { database, PileTest, Seat, Title }
+import ./state { database, PileTest, Seat, State, Title }
 
 pub fn add_routes(edit router: http.Router<Text>) {
   router.write("POST /tests", create)
@@ -17,7 +19,7 @@ pub fn add_routes(edit router: http.Router<Text>) {
 }
 
 data NewTest is Json { title: Title, plan: Plan }
-data TestResponse is Json { id: Text, title: Text, plan: Plan }
+pub data TestResponse is Json { id: Text, title: Text, plan: Plan }
 
 fn create(caller: SignedIn<Text>, request: Request, new: NewTest) -> Response {
   database.write(request, caller, (state, tx) => {
@@ -33,41 +35,52 @@ fn create(caller: SignedIn<Text>, request: Request, new: NewTest) -> Response {
 }
 
 fn show(caller: SignedIn<Text>, request: Request, id: Str) -> TestResponse {
-  database.read(request, state => {
-    found = access.to_read(state, caller, id).pile_test(state)
-    TestResponse { id, title: found.title, plan: found.session.plan }
-  })
+  database.read(request, state => plan_of(state, caller, id))
+}
+
+pub fn plan_of(state: State, caller: SignedIn<Text>, id: Str) -> TestResponse {
+  found = access.to_read(state, caller, id).pile_test(state)
+  TestResponse { id, title: found.title, plan: found.session.plan }
 }
 
 type PageSize = Int where 1 <= it <= 200
-data Paging is http.Query { from: Text = "", limit: PageSize = 50 }
+pub data Paging is http.Query { from: Text = "", limit: PageSize = 50 }
 
-data Summary { id: Text, title: Text, phase: Phase }
-data TestPage { tests: List<Summary>, next: Text? }
+pub data Summary { id: Text, title: Text, phase: Phase }
+pub data TestPage { tests: List<Summary>, next: Text? }
 TestPage is Json { writes_null = true }
 
 fn list(caller: SignedIn<Text>, request: Request, paging: Paging) -> TestPage {
-  database.read(request, state => {
-    seats = state.crew.all_with_key(it => it.member, caller.id)
-    page = seats.page(paging.from, paging.limit, ((id, _), _) => {
-      found = access.to_read(state, caller, id).pile_test(state)
-      Summary { id, title: found.title, phase: found.session.phase() }
-    })
+  database.read(request, state => tests_of(state, caller, paging))
+}
 
-    TestPage { tests: page.items, next: page.next }
-  })
+pub fn tests_of(state: State, caller: SignedIn<Text>, paging: Paging) -> TestPage {
+  claim if succeeds {
+    every listed in result.tests { rows.is_crew(state, listed.id, caller.id) }
+  }
+
+  seats = state.crew.all_with_key(it => it.member, caller.id)
+  page = seats.page<Text>(paging.from, paging.limit, ((id, _), _) => id)
+  TestPage { tests: page.items.map(id => summary_of(state, caller, id)), next: page.next }
+}
+
+fn summary_of(state: State, caller: SignedIn<Text>, id: Str) -> Summary {
+  found = access.to_read(state, caller, id).pile_test(state)
+  Summary { id, title: found.title, phase: found.session.phase() }
 }
 
 fn delete(caller: SignedIn<Text>, request: Request, id: Str) -> Response {
-  database.write(request, caller, (state, tx) => {
-    session = access.to_manage(state, tx, id).pile_test(state).session
-    if session.is_running() and not session.is_full() {
-      fail error.conflict("finish unloading the pile first", code: "running")
-    }
+  database.write(request, caller, (state, tx) => delete_test(edit state, tx, id))
+}
 
-    state.tests.remove(id)
-    _ = state.record.remove_range(:under(id))
-    _ = state.crew.remove_range(:under(id))
-    http.empty(204)
-  })
+pub fn delete_test(edit state: State, tx: Tx, id: Str) -> Response {
+  session = access.to_manage(state, tx, id).pile_test(state).session
+  if session.is_running() and not session.is_full() {
+    fail error.conflict("finish unloading the pile first", code: "running")
+  }
+
+  state.tests.remove(id)
+  _ = state.record.remove_range(:under(id))
+  _ = state.crew.remove_range(:under(id))
+  http.empty(204)
 }

@@ -3,7 +3,7 @@ import server/private_rows { Private }
 import ./departing
 import ./events { Action, Departure, Entry }
 import ./session { Session }
-import ./state { PileTest, Seat, State }
+import ./state { Crews, PileTest, Records, Seat, State }
 import ./terms
 
 pub spec fn test_in(state: State, id: Str) -> PileTest? {
@@ -11,29 +11,33 @@ pub spec fn test_in(state: State, id: Str) -> PileTest? {
   row.read(private_rows.read_as(row.owner))
 }
 
-pub spec fn entry_in(state: State, key: (Text, Int)) -> Entry? {
-  row = try state.record.row(key)
+pub spec fn entry_in(records: Records, key: (Text, Int)) -> Entry? {
+  row = try records.row(key)
   row.read(private_rows.read_as(row.owner))
 }
 
-pub spec fn is_on_record(state: State, id: Str, entry: Entry) -> Bool {
+pub spec fn is_on_record(records: Records, id: Str, entry: Entry) -> Bool {
   any key: (Text, Int) {
-    state.record.contents().get(key) is some(row)
+    records.contents().get(key) is some(row)
       and key.0 == id
       and row.read(private_rows.read_as(row.owner)) is some(saved)
       and identical(saved, entry)
   }
 }
 
-pub spec fn seat_in(state: State, id: Str, member: Str) -> Seat? {
-  row = try state.crew.row((id, member))
+pub spec fn seat_in(crews: Crews, id: Str, member: Str) -> Seat? {
+  row = try crews.row((id, member))
   row.read(private_rows.read_as(row.owner))
 }
 
 pub spec fn record_size(state: State, id: Str) -> Int { state.record.count_in(:under(id)) }
 
 pub spec fn new_entry(before: State, after: State, id: Str, position: Int) -> Entry? {
-  if before.record.row((id, position)) is none { entry_in(after, (id, position)) } else { none }
+  if before.record.row((id, position)) is none {
+    entry_in(after.record, (id, position))
+  } else {
+    none
+  }
 }
 
 pub spec fn is_crew(state: State, id: Str, member: Str) -> Bool {

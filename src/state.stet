@@ -36,6 +36,10 @@ pub type State {
 
 pub State is store.Tables
 
+// For functions that take one table. State spells these out, as its recorded layout does.
+pub type Records = store.Table<(Text, Int), Private<Entry>>
+pub type Crews = store.Table<(Text, Text), Private<Seat>, store.InMemory, CrewIndexes>
+
 fn State.engineer(self, id: Str) -> Text? { @tests.get(id)?.owner }
 
 pub const database = saved_state.Database<State>.new()
