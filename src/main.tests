@@ -344,6 +344,19 @@ test "a technician works on a test until the engineer removes them" with scenari
   })
 }
 
+test "a removed technician can't get an old reply again by repeating its key" with scenarios {
+  with_server(() => {
+    (ann, bob) = (sign_up("ann"), sign_up("bob").with_header("idempotency-key", "k"))
+    path = start_test(ann)
+    _ = ann.post("{path}/crew", `{"name":"bob"}`)
+    for _ in 0..2 { expect read(bob, path, 100, "1.234").contains("1.234") }
+
+    _ = ann.delete("{path}/crew/bob")
+    repeated = read(bob, path, 100, "1.234")
+    expect repeated.status() == 409 and not repeated.contains("1.234")
+  })
+}
+
 test "a test can't be deleted until its pile is unloaded" with scenarios {
   with_server(() => {
     ann = sign_up("ann")
