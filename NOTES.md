@@ -1,7 +1,11 @@
 # Notes
 
 ## Open questions
-None.
+- Does rule 3 have to hold when the store has run out of memory? Today an action then gets 507 and
+  changes nothing, unless it's the one that stops a test and is small enough for the store's reserve.
+  A reading of four gauges with short names is, and one of eight with 40-character names isn't. The
+  unloading that follows can't be recorded either. Keeping the record on disk would make a full store
+  much less likely, but changes how it's saved.
 
 ## What must always hold
 1. Load is never increased before the minimum hold has passed and settlement has slowed below the
@@ -39,10 +43,12 @@ None.
   window old. Movement since any later reading counts too, spread over one window. A rate that
   equals the set rate hasn't slowed.
 - Gauges disagree when two differ in accumulated settlement by more than the tolerance. That holds
-  up loading until they agree again or one is dropped, but never holds up unloading.
+  up loading until they agree again or one is dropped, but never holds up unloading. It's only
+  recorded as a departure at a reading, since a reset updates one gauge alone.
 - Reading times count from the start of each hold, and a reading is also due as the minimum hold
   ends. One that's within the grace, early or late, is on time. A late one is accepted, and is one
-  departure however many times were missed.
+  departure however many times were missed. That's recorded when it's taken, or when a stop ends the
+  hold without it. No reading is due, and so none is late, until a hold begins.
 - A stop goes to the first unloading stage that's below the stage's target, and below the last load
   read by more than the tolerance, or else to the last stage. That one is always held for its time.
 - A limit that's first reached during planned unloading stops the test too.

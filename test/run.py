@@ -1,9 +1,10 @@
 #!/usr/bin/env python3
-"""Takes the built server through a short test in real time, and then through the largest plan.
+"""Takes the built server through a short test in real time, the largest plan, and a full store.
 
 With --full, that plan takes readings until its record is full.
 """
 import http.client
+import itertools
 import json
 import os
 import subprocess
@@ -20,9 +21,10 @@ class Server:
         self.token = None
         self.start()
 
-    def start(self):
+    def start(self, **settings):
         self.process = subprocess.Popen(
-            [os.environ["PROGRAM"]], stdout=subprocess.PIPE, stderr=subprocess.DEVNULL)
+            [os.environ["PROGRAM"]], env={**os.environ, **settings},
+            stdout=subprocess.PIPE, stderr=subprocess.DEVNULL)
         assert self.process.stdout.readline(), "the server didn't start"
         self.connection = http.client.HTTPConnection("127.0.0.1", int(os.environ["PORT"]))
 
@@ -30,14 +32,17 @@ class Server:
         self.process.kill()
         self.process.wait()
 
-    def call(self, method, path, body=None, status=200):
+    def send(self, method, path, body):
         headers = {"content-type": "application/json"}
         if self.token:
             headers["authorization"] = "Bearer " + self.token
         self.connection.request(method, path, body and json.dumps(body), headers)
         reply = self.connection.getresponse()
-        text = reply.read()
-        assert reply.status == status, (method, path, reply.status, text)
+        return reply.status, reply.read()
+
+    def call(self, method, path, body=None, status=200):
+        replied, text = self.send(method, path, body)
+        assert replied == status, (method, path, replied, text)
         return json.loads(text) if text else None
 
 
@@ -45,9 +50,9 @@ def stages(loads, seconds):
     return [{"load_kn": load, "min_hold_seconds": seconds} for load in loads]
 
 
-def start_test(server, loading, unloading, window):
+def start_test(server, loading, unloading, window, gauges=GAUGES):
     plan = {
-        "gauges": GAUGES,
+        "gauges": gauges,
         "jack_kn_per_bar": 100,
         "loading": loading,
         "unloading": unloading,
@@ -62,12 +67,12 @@ def start_test(server, loading, unloading, window):
         },
     }
     path = "/tests/" + server.call("POST", "/tests", {"title": "t" * 200, "plan": plan}, 201)["id"]
-    server.call("POST", path + "/start", {"dials_mm": dict.fromkeys(GAUGES, 0)})
+    server.call("POST", path + "/start", {"dials_mm": dict.fromkeys(gauges, 0)})
     return path
 
 
-def read(server, path, bar, mm, status=200):
-    reading = {"pressure_bar": bar, "dials_mm": dict.fromkeys(GAUGES, mm)}
+def read(server, path, bar, mm, status=200, gauges=GAUGES):
+    reading = {"pressure_bar": bar, "dials_mm": dict.fromkeys(gauges, mm)}
     return server.call("POST", path + "/readings", reading, status)
 
 
@@ -114,12 +119,36 @@ def run_the_largest_plan(server, entries):
     server.call("DELETE", path, status=204 if is_full else 409)
 
 
+def stop_when_short_of_room(server):
+    compass = ["north", "east", "south", "west"]
+    plan = (stages([1000, 2000], MONTH), stages([0], 1), 1)
+    usual, large = start_test(server, *plan, compass), start_test(server, *plan)
+    fillers = [start_test(server, *plan) for _ in range(10)]
+    server.kill()
+    server.start(STET_MEMORY="32M")
+
+    off_target = {"pressure_bar": 5, "dials_mm": dict.fromkeys(GAUGES, 1)}
+    for path in itertools.cycle(fillers):
+        status, _ = server.send("POST", path + "/readings", off_target)
+        if status != 200:
+            break
+    assert status == 507, status
+
+    assert read(server, usual, 10, 10_000, gauges=compass)["prompt"]["phase"] == "unloading"
+
+    # This one is too large for the store's reserve: see the open question in NOTES.md.
+    read(server, large, 10, 10_000, status=507)
+    assert count_entries(server, large + "/record") == 1
+    assert server.call("POST", large + "/stop", {"reason": "it sank"})["prompt"]["is_stopped"]
+
+
 server = Server()
 try:
     login = {"name": "ann", "password": "a long password"}
     server.token = server.call("POST", "/join", login)["token"]
     follow_the_prompts(server)
     run_the_largest_plan(server, MAX_ENTRIES if "--full" in sys.argv else 1_000)
+    stop_when_short_of_room(server)
     server.process.terminate()
     assert server.process.wait(30) == 0, "the server didn't stop cleanly"
 finally:
