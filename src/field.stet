@@ -8,9 +8,9 @@ import server/verbs { Verbs }
 import ./access
 import ./events { Action, Departure, Drop, Entry, Reading, Reset, Stop, Zero }
 import ./prompt { Prompt }
+import ./rows
 import ./session { Refusal, Session }
 import ./state { database, State }
-import ./rows
 import ./terms
 
 pub fn add_routes(edit router: http.Router<Text>) {

@@ -59,15 +59,18 @@ pub spec fn is_applied(before: Session, after: Session, entry: Entry, now: Momen
   identical(after, next) and entry.departures == departures
 }
 
-// The step keeps the rules of NOTES.md, and the entry is a true account of it. `State.rules` asks
-// for this and not for `is_applied`, which the prover can't follow there.
+// The step keeps the rules about a session, and the entry is a true account of it. `State.rules`
+// asks for this and not for `is_applied`, which the prover can't follow there.
 pub spec fn is_sound_step(before: Session, after: Session, entry: Entry, now: Moment) -> Bool {
   opaque
 
   total = after.gauges.sum(gauge => gauge.settlement.units)
-  terms.goes_forward(before, after)
+  terms.is_expected(before, entry.action)
+    and after.is_started
+    and terms.goes_forward(before, after)
     and terms.loads_safely(before, after, entry.action)
     and terms.keeps_true_hold(before, after, entry.action)
+    and terms.tracks_hold(before, after, entry.action)
     and terms.follows_dials(before, after, entry.action)
     and terms.follows_pressure(before, after, entry.action)
     and terms.stops_at_limit(before, after)

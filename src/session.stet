@@ -165,14 +165,14 @@ pub fn Session.apply(edit self, action: Action, now: Moment) -> List<Departure> 
   claim terms.goes_forward(old self, self)
   claim succeeds == terms.is_expected(old self, action)
   claim if fails { identical(self, old self) }
-  claim if succeeds { @clock == max(old @clock, now) }
+  claim if succeeds {
+    @is_started and @actions == old @actions + 1 and @clock == max(old @clock, now)
+  }
 
   // Load is only added by a reading that completes the stage.
   claim terms.loads_safely(old self, self, action)
   claim if succeeds { terms.keeps_true_hold(old self, self, action) }
-  claim if succeeds and @hold is some(hold) {
-    if action is :reading(_) { hold.last_read == @clock } else { hold == old @hold }
-  }
+  claim if succeeds { terms.tracks_hold(old self, self, action) }
 
   // Settlement follows the dials, and a reset adds nothing to it and takes nothing away. The only
   // gauge to be lost is one that a drop names.

@@ -130,6 +130,18 @@ pub spec fn keeps_true_hold(before: Session, after: Session, action: Action) -> 
       or (hold.since == after.clock and traces_reading(before, after, is_new_hold: true)))
 }
 
+// Within a stage, a reading that's on target starts a hold or extends it, and only one that isn't
+// ends it. Otherwise a late reading or a drift could go unnoticed.
+pub spec fn tracks_hold(before: Session, after: Session, action: Action) -> Bool {
+  if after.stage != before.stage {
+    return (after.hold?.last_read else after.clock) == after.clock
+  }
+
+  if action is not :reading(_) { return after.hold == before.hold }
+  hold = after.hold else return not is_near(after.load.units, before)
+  hold.since == (before.hold?.since else after.clock) and hold.last_read == after.clock
+}
+
 pub spec fn traces_reading(before: Session, after: Session, is_new_hold: Bool) -> Bool {
   after.gauges.size == before.gauges.size and every i, gauge in after.gauges {
     latest = Sample { at: after.clock, settlement: gauge.settlement }
