@@ -74,37 +74,71 @@ tie goes to the even digit.
 
 ## What's proved
 
-The first four hold for every plan and every action that a session handles. They're claims on
-`Session.apply` in src/session.stet, in the terms of src/terms.stet.
+The proofs rely on the library's sign-in, request parsing and store. They say nothing of a request
+that panics or that the store refuses, which saves nothing.
+
+**Each action,** for every plan. These are claims in src/session.stet and src/prompt.stet, in the
+terms of src/terms.stet and src/departing.stet.
 
 - The target load only rises to the next stage, at a reading that's on target, that comes at least
   the minimum hold after the hold began, and at which all the gauges agree and each has slowed below
-  the set rate. A reading that's off target ends the hold.
+  the set rate. Within a stage, a reading that's on target starts or extends a hold, and one that's
+  off target ends it.
 - A gauge's settlement changes by exactly what its dial moved. A reset counts what the dial moved up
-  to `before_mm`, adds nothing for the jump to `after_mm`, and leaves the other gauges alone.
+  to `before_mm`, adds nothing for the jump to `after_mm`, and leaves the other gauges alone. A test
+  starts with the plan's gauges, a drop removes just the one that it names, and a stop changes none.
 - After any action that leaves the load or the settlement at a stopping limit, the session is
-  stopped and past its loading stages, and the target hasn't risen. While it's loading, a session
-  accepts every reading that has the right gauges.
-- Once unloading begins, the target never rises. The prompt's task is never to pump while unloading,
-  or while the gauges disagree.
-- The report's maximum is never less than any row's settlement, nor than the mean after any action
-  at which the gauges still in use agreed, and it's always one of those. A finished test's rebound
-  is exactly that maximum less its residual settlement, which is the last row's, and is never
-  negative. These are claims on `for_session` in src/report.stet. That the rows are right, and that
-  the route gives it the test's whole record, is only tested.
-- Only a test's crew can change it, and only its engineer can choose the crew or delete it. Each
-  change to a test adds an entry to its record, and an entry only changes by being deleted with its
-  test. These rely on the library's sign-in and store.
+  stopped and past its loading stages, and the target hasn't risen. A stop by hand stops it too, and
+  no stop is undone.
+- Once unloading begins, the target never rises. The prompt shows that target, and its task is never
+  to pump while unloading, or while the gauges disagree.
+- An action yields every departure that it shows or causes, of all ten kinds and with their figures,
+  and no others. A stage that ends without its full hold is one of them. Lateness is measured from
+  the plan's next reading time, or the end of the minimum hold if that's sooner, for any date from
+  1970 to 9999. The departures' order, that none is listed twice, and which gauges are said to
+  disagree, are only tested.
+
+**What's saved.** These are in src/state.stet, src/field.stet and src/main.stet, in the terms of
+src/rows.stet.
+
+- Whichever route makes a change, a test begins as just its plan, and only changes by one action at
+  a time, which keeps the rules above about load, gauges, limits and departures at the server's time.
+  That adds one entry to its record, with the action, its departures, and the session's time, stage,
+  load and settlement. No entry is added in any other way, and one only changes by being deleted with
+  its test.
+- Each of the five routes at the pile gives the session its own kind of action, as the body gave it,
+  for the test in the path. It saves just what the session returns, under the caller's name, and
+  replies with those departures and the saved session's prompt.
+- Any of the crew has an action accepted if it's in its turn, names the right gauges, doesn't drop
+  the last one and fits on the record. The record is never full while a test is loading.
+- Only a test's crew can change it, and only its engineer can choose the crew or delete it.
+
+**Who sees what.** These are in src/access.stet and src/privacy.stet.
+
+- No route can look inside a test, its entries or its crew's names, except for one of that test's
+  crew. Being on another of the same engineer's tests isn't enough.
+- An outsider gets the same 404 from every route under `/tests/:id`, whether or not the test exists.
+  It's never in their list, and its title, plan and session make no difference to that list or to
+  what they read of other tests. These cover the functions that the handlers call, which
+  src/privacy.stet lists by hand.
+- That the number of a hidden test's entries or crew makes no difference to other replies is only
+  tested, by running the server with and without the test. So is that a removed technician can't
+  replay an old reply. Nothing checks how long a reply takes.
+
+**The report.** These are claims on `for_session` in src/report.stet.
+
+- The maximum is never less than any row's settlement, nor than the mean after any action at which
+  the gauges still in use agreed, and it's always one of those. A finished test's rebound is exactly
+  that maximum less its residual settlement, which is the last row's, and is never negative. That
+  the rows are right, and that the route gives it the whole record in order, is only tested.
 
 ## What's only tested
 
-- That a stage does end once it may, and which unloading stage a stop goes to. Random sessions are
-  compared with a plain model.
-- Reading times, which departures are recorded, the prompt's wording and figures, and the table's
-  rows.
-- That a test is only shown to its crew. Reading one takes a pass that's proved to go only to its
-  crew, but that each route shows nothing else is tested.
-- That the routes give a session the right action and time, and save the result. That includes
-  requests that race, crashes, power cuts and a failing disk.
+- That a stage does end once it may, which unloading stage a stop goes to, the rest of the prompt,
+  and the table's rows. src/trials.tests runs random sessions of random plans beside a plain model,
+  and after each action compares the departures, every figure of the prompt and the whole report.
+- Paging, the wording of refusals, and that a test under way can't be deleted.
+- Requests that race or are retried, crashes, power cuts, a failing disk and a store that's short of
+  memory. For that last, see the open question in NOTES.md.
 
 A plan's validity and the quotas are checked as the server runs.
