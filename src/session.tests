@@ -1,6 +1,6 @@
 import ./events { Stop }
 import ./samples
-import ./site { at_stage, dials, started }
+import ./site { Site, at_stage, dials, started }
 
 test "a test that goes to plan loads, unloads and finishes" {
   expect Session(samples.plan()).phase() == :planned
@@ -126,6 +126,22 @@ test "letting off too much moves on, and letting off too little doesn't" {
   expect site.session.stage == 3
   expect site.read(0s, 0, 2).has(:stage_cut_short(Missed { stage: 4, target_kn: 750 }))
   expect site.session.stage == 4 and site.session.hold is not none
+}
+
+test "letting off too much doesn't skip a stage that the load is still on target for" {
+  unloading = [1000, 500, 0].map(kn => Stage { load_kn: Kn(kn), min_hold_seconds: 600 })
+  var site = Site { session: Session(Plan { ..samples.plan(), unloading }), now: Moment.epoch() }
+  _ = site.act(0s, :start(Zero { dials_mm: dials(0, 0, 0) }))
+  for _ in 0..3 { site.complete_stage(1) }
+
+  var just_outside = copy site
+  expect just_outside.read(0s, 95.9, 1).has(:stage_skipped(Missed { stage: 5, target_kn: 500 }))
+
+  expect site.read(0s, 96, 1) == [
+    :load_off_target(OffTarget { target_kn: 1000, load_kn: 480 }),
+    :stage_cut_short(Missed { stage: 4, target_kn: 1000 }),
+  ]
+  expect site.session.target().load_kn == 500 and site.session.hold is not none
 }
 
 test "each stop by hand takes the load down a stage, but the last stage is still held" {
