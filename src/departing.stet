@@ -91,6 +91,18 @@ spec fn is_missed(missed: Missed, before: Session, after: Session, action: Actio
     and not finishes_hold(before, after, action)
 }
 
+// Short of a stop, a finished hold ends just its own stage, and any other stage is only passed
+// while unloading, once the load has fallen too low to be on target for it.
+pub spec fn passes_no_stage_needlessly(before: Session, after: Session, action: Action) -> Bool {
+  if stop_cause(before, after, action) is not none { return true }
+  if finishes_hold(before, after, action) { return after.stage <= before.stage + 1 }
+  plan = before.plan
+  every stage in before.stage..after.stage {
+    stage >= plan.loading.size
+      and load_of_stage(plan, stage) - after.load.units > plan.limits.load_tolerance_kn.units
+  }
+}
+
 // A stop cuts any stage short but the last.
 spec fn finishes_hold(before: Session, after: Session, action: Action) -> Bool {
   is_last = before.stage + 1 == before.plan.loading.size + before.plan.unloading.size

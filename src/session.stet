@@ -189,6 +189,9 @@ pub fn Session.apply(edit self, action: Action, now: Moment) -> List<Departure> 
   // Unloading only goes down, and never to a target that would have to be pumped up to.
   claim terms.unloads_steadily(old self, self)
 
+  // No stage is lost from the table without cause.
+  claim if succeeds { departing.passes_no_stage_needlessly(old self, self, action) }
+
   // It returns every departure that the action shows or causes, and no others.
   claim if succeeds {
     departing.are_all_that_occurred(result, old self, self, action)

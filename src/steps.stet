@@ -4,7 +4,7 @@ import ./departing { forced_cause, is_in_plan, lists, occurred, own_cause, rows_
 import ./events { Action, Departure, Limit }
 import ./plan { Plan }
 import ./session { Session }
-import ./terms { has_reached, is_near, target }
+import ./terms { has_reached, is_near, load_of_stage, target }
 
 spec fn stays(was: Session, now: Session) -> Bool {
   now.stage == was.stage and identical(now.ended, was.ended)
@@ -15,6 +15,9 @@ pub spec fn unloads(was: Session, now: Session, ceiling: Int) -> Bool {
   if was.stage == last { return stays(was, now) }
   max(was.stage + 1, was.plan.loading.size) <= now.stage <= last
     and (now.stage == last or target(now) < ceiling)
+    and (every stage in was.stage + 1..now.stage {
+      stage < was.plan.loading.size or load_of_stage(was.plan, stage) >= ceiling
+    })
     and every stage: Int {
       rows_for(now, stage) == rows_for(was, stage) + if stage == was.stage + 1 { 1 } else { 0 }
     }
