@@ -131,12 +131,12 @@ fn Model.end_stage(edit self, is_cut_short: Bool) {
 
 fn Model.missed(self) -> Missed { Missed { stage: @stage + 1, target_kn: Kn.units(@target()) } }
 
-fn Model.unload_below(edit self, ceiling: Int) {
+fn Model.unload_until(edit self, is_low_enough: fn(Int) -> Bool) {
   last = @stages.size - 1
   if @stage == last { return }
   @departures.push(:stage_cut_short(@missed()))
   @end_stage(is_cut_short: true)
-  while @stage < last and (@is_loading() or @target() >= ceiling) {
+  while @stage < last and (@is_loading() or not is_low_enough(@target())) {
     @departures.push(:stage_skipped(@missed()))
     @stage += 1
   }
@@ -145,7 +145,8 @@ fn Model.unload_below(edit self, ceiling: Int) {
 fn Model.stop(edit self, cause: StopCause) {
   @departures.push(:stopped(Stopped { cause }))
   @is_stopped = true
-  @unload_below(min(@target(), @load - @tolerance()))
+  ceiling = min(@target(), @load - @tolerance())
+  @unload_until(target => target < ceiling)
 }
 
 fn Model.limits_reached(self) -> List<Limit> {
@@ -169,7 +170,10 @@ fn Model.read(edit self, pressure: Int, sunk: Sunk) {
     @departures.push(if @hold.is_empty() { :load_off_target(off) } else { :pressure_drift(off) })
     if not @hold.is_empty() { @drifted_in = @stage }
     @hold = []
-    if not @is_loading() and @load < @target() { @unload_below(@load + @tolerance()) }
+    if not @is_loading() and @load < @target() {
+      (load, tolerance) = (@load, @tolerance())
+      @unload_until(target => target - load <= tolerance)
+    }
   }
 
   if @is_on_target() { @hold.push(Seen { at: @now, sunk }) }

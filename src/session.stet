@@ -274,7 +274,8 @@ fn Session.leave_target(edit self, edit departures: List<Departure>) {
 
   // A pile that's being unloaded is never pumped back up to a stage that it has fallen below.
   if @phase() is :unloading and @load < off.target_kn {
-    @unload_below(@load + @plan.limits.load_tolerance_kn, edit departures)
+    out_of_reach = @load + @plan.limits.load_tolerance_kn + 0.1
+    @unload_below(out_of_reach, edit departures)
   }
 }
 

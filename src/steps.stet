@@ -30,7 +30,7 @@ pub spec fn follows_load(was: Session, now: Session) -> Bool {
 
   if now.hold is some(hold) and hold.since != now.clock { return false }
   if was.stage < was.plan.loading.size or now.load.units > target(was) { return stays(was, now) }
-  unloads(was, now, now.load.units + was.plan.limits.load_tolerance_kn.units)
+  unloads(was, now, now.load.units + was.plan.limits.load_tolerance_kn.units + 1)
 }
 
 pub spec fn obeys_limits(was: Session, now: Session) -> Bool {
