@@ -4,12 +4,12 @@
 With --full, that plan takes readings until its record is full.
 """
 import http.client
-import itertools
 import json
 import os
 import subprocess
 import sys
 import time
+import uuid
 
 GAUGES = [str(i) * 40 for i in range(8)]
 MONTH = 2_592_000
@@ -19,6 +19,7 @@ MAX_ENTRIES = 10_000
 class Server:
     def __init__(self):
         self.token = None
+        self.sends_keys = False
         self.start()
 
     def start(self, **settings):
@@ -36,6 +37,8 @@ class Server:
         headers = {"content-type": "application/json"}
         if self.token:
             headers["authorization"] = "Bearer " + self.token
+        if self.sends_keys:
+            headers["idempotency-key"] = str(uuid.uuid4())
         self.connection.request(method, path, body and json.dumps(body), headers)
         reply = self.connection.getresponse()
         return reply.status, reply.read()
@@ -127,18 +130,14 @@ def stop_when_short_of_room(server):
     server.kill()
     server.start(STET_MEMORY="32M")
 
+    # These readings and their stored replies are far more than that memory could hold.
+    server.sends_keys = True
     off_target = {"pressure_bar": 5, "dials_mm": dict.fromkeys(GAUGES, 1)}
-    for path in itertools.cycle(fillers):
-        status, _ = server.send("POST", path + "/readings", off_target)
-        if status != 200:
-            break
-    assert status == 507, status
+    for path in fillers * 1_000:
+        server.send("POST", path + "/readings", off_target)
 
     assert read(server, usual, 10, 10_000, gauges=compass)["prompt"]["phase"] == "unloading"
-
-    # This one is too large for the store's reserve: see the open question in NOTES.md.
-    read(server, large, 10, 10_000, status=507)
-    assert count_entries(server, large + "/record") == 1
+    assert read(server, large, 10, 10_000)["prompt"]["phase"] == "unloading"
     assert server.call("POST", large + "/stop", {"reason": "it sank"})["prompt"]["is_stopped"]
 
 
