@@ -1,9 +1,10 @@
 #!/usr/bin/env python3
-"""Takes the built server through a short test in real time, the largest plan, and a full store.
+"""Takes the built server through a short test in real time, the largest plan, and little memory.
 
-With --full, that plan takes readings until its record is full.
+With --full, that plan takes readings until its record is full, and memory is filled too.
 """
 import http.client
+import itertools
 import json
 import os
 import subprocess
@@ -12,6 +13,8 @@ import time
 import uuid
 
 GAUGES = [str(i) * 40 for i in range(8)]
+COMPASS = ["north", "east", "south", "west"]
+LEAST_MEMORY = "32M"
 MONTH = 2_592_000
 MAX_ENTRIES = 10_000
 
@@ -33,6 +36,13 @@ class Server:
         self.process.kill()
         self.process.wait()
 
+    def restart(self, **settings):
+        self.kill()
+        self.start(**settings)
+
+    def join(self, name):
+        return self.call("POST", "/join", {"name": name, "password": "a long password"})["token"]
+
     def send(self, method, path, body):
         headers = {"content-type": "application/json"}
         if self.token:
@@ -53,7 +63,12 @@ def stages(loads, seconds):
     return [{"load_kn": load, "min_hold_seconds": seconds} for load in loads]
 
 
-def start_test(server, loading, unloading, window, gauges=GAUGES):
+def staircase(size, seconds):
+    loads = range(0, 10_000 * (size + 1), 10_000)
+    return stages(loads[1:], seconds), stages(loads[-2::-1], seconds)
+
+
+def new_test(loading, unloading, window, gauges):
     plan = {
         "gauges": gauges,
         "jack_kn_per_bar": 100,
@@ -69,7 +84,12 @@ def start_test(server, loading, unloading, window, gauges=GAUGES):
             "stop_at_load_kn": 1_000_000,
         },
     }
-    path = "/tests/" + server.call("POST", "/tests", {"title": "t" * 200, "plan": plan}, 201)["id"]
+    return {"title": "t" * 200, "plan": plan}
+
+
+def start_test(server, loading, unloading, window, gauges=GAUGES):
+    body = new_test(loading, unloading, window, gauges)
+    path = "/tests/" + server.call("POST", "/tests", body, 201)["id"]
     server.call("POST", path + "/start", {"dials_mm": dict.fromkeys(gauges, 0)})
     return path
 
@@ -101,8 +121,7 @@ def follow_the_prompts(server):
 
 
 def run_the_largest_plan(server, entries):
-    loads = range(0, 510_000, 10_000)
-    path = start_test(server, stages(loads[1:], MONTH), stages(loads[-2::-1], MONTH), MONTH)
+    path = start_test(server, *staircase(50, MONTH), MONTH)
     prompt = server.call("GET", path + "/prompt")
     for mm in range(1, entries - 1):
         prompt = read(server, path, prompt["target"]["pressure_bar"], mm)["prompt"]
@@ -114,40 +133,69 @@ def run_the_largest_plan(server, entries):
     if is_full:
         assert read(server, path, 0, 0, status=409)["error"] == "record_full"
 
-    server.kill()
-    server.start()
+    server.restart()
     assert count_entries(server, path + "/record") == entries
     assert count_entries(server, path + "/departures") >= 1
     assert server.call("GET", path + "/report")["rows"][0]["is_cut_short"]
     server.call("DELETE", path, status=204 if is_full else 409)
 
 
-def stop_when_short_of_room(server):
-    compass = ["north", "east", "south", "west"]
-    plan = (stages([1000, 2000], MONTH), stages([0], 1), 1)
-    usual, large = start_test(server, *plan, compass), start_test(server, *plan)
-    fillers = [start_test(server, *plan) for _ in range(10)]
-    server.kill()
-    server.start(STET_MEMORY="32M")
-
-    # These readings and their stored replies are far more than that memory could hold.
+def outgrow_memory(server):
+    """Saves far more readings and stored replies than memory could hold."""
+    paths = [start_test(server, *staircase(2, MONTH), 1) for _ in range(10)]
+    server.restart(STET_MEMORY=LEAST_MEMORY)
     server.sends_keys = True
-    off_target = {"pressure_bar": 5, "dials_mm": dict.fromkeys(GAUGES, 1)}
-    for path in fillers * 1_000:
-        server.send("POST", path + "/readings", off_target)
+    for path in paths * 1_000:
+        read(server, path, 5, 1)
 
-    assert read(server, usual, 10, 10_000, gauges=compass)["prompt"]["phase"] == "unloading"
-    assert read(server, large, 10, 10_000)["prompt"]["phase"] == "unloading"
-    assert server.call("POST", large + "/stop", {"reason": "it sank"})["prompt"]["is_stopped"]
+
+def fill_memory(server):
+    """Has other engineers plan tests with full crews, until the store refuses."""
+    owner, names = server.token, [f"{i:060}" for i in range(50)]
+    tokens = [server.join(name) for name in names]
+    server.restart(STET_MEMORY=LEAST_MEMORY)
+    for token in tokens * 200:
+        server.token = token
+        status, text = server.send("POST", "/tests", new_test(*staircase(2, MONTH), 1, GAUGES))
+        if status != 201:
+            break
+        for name in names:
+            server.send("POST", f"/tests/{json.loads(text)['id']}/crew", {"name": name})
+    assert status == 507, (status, text)
+    server.token = owner
+
+
+def stop_when_short_of_room(server, use_up_room):
+    shapes = [(COMPASS, 2), (GAUGES, 2), (GAUGES, 50)]
+    cases = list(itertools.product(shapes, ["settlement", "load", "by_hand"], [False, True]))
+    paths = [start_test(server, *staircase(size, 1), 1, gauges) for (gauges, size), _, _ in cases]
+    use_up_room(server)
+
+    for path, ((gauges, _), cause, has_key) in zip(paths, cases):
+        server.sends_keys = has_key
+        if cause == "by_hand":
+            server.call("POST", path + "/stop", {"reason": "x" * 500})
+        else:
+            bar, mm = (10_000, 1) if cause == "load" else (100, 10_000)
+            read(server, path, bar, mm, gauges=gauges)
+        assert server.call("GET", path + "/prompt")["phase"] == "unloading"
+        read(server, path, 0, 1, gauges=gauges)
+
+    time.sleep(1.1)
+    for path, ((gauges, _), _, has_key) in zip(paths, cases):
+        server.sends_keys = has_key
+        assert read(server, path, 0, 1, gauges=gauges)["prompt"]["task"] == "done"
+        server.call("DELETE", path, status=204)
 
 
 server = Server()
 try:
-    login = {"name": "ann", "password": "a long password"}
-    server.token = server.call("POST", "/join", login)["token"]
+    server.token = server.join("ann")
     follow_the_prompts(server)
     run_the_largest_plan(server, MAX_ENTRIES if "--full" in sys.argv else 1_000)
-    stop_when_short_of_room(server)
+    stop_when_short_of_room(server, outgrow_memory)
+    if "--full" in sys.argv:
+        stop_when_short_of_room(server, fill_memory)
     server.process.terminate()
     assert server.process.wait(30) == 0, "the server didn't stop cleanly"
 finally:
