@@ -3,9 +3,8 @@ import error
 import server/http
 import server/private_rows { Private, Reader }
 import server/saved_state { Tx }
-import server/store { Page }
 import ./events { Action, Entry }
-import ./rows { entry_in, is_crew, is_on_record, seat_in, test_in }
+import ./rows { entry_in, is_crew, seat_in, test_in }
 import ./state { Crews, PileTest, Records, Seat, State }
 
 // Someone's right to use one test. Its reader would open the engineer's other tests too, so its
@@ -15,6 +14,10 @@ pub check Pass { pub readonly id: Text, reader: Reader }
 pub fn to_read(state: State, caller: http.SignedIn<Text>, id: Str) -> Pass {
   claim succeeds == is_crew(state, id, caller.id)
   claim if succeeds { result.id == id }
+  claim if succeeds {
+    state.tests.row(id) is some(stored)
+      and identical(result.reader, private_rows.read_as(stored.owner))
+  }
 
   admit(state, caller.id, id)
 }
@@ -64,31 +67,27 @@ pub fn Pass.seats(self, crews: Crews) -> List<(Text, Seat)> {
 
 // Every action on the record, oldest first.
 pub fn Pass.actions(self, records: Records) -> List<Action> {
+  claim identical(result[..], rows.actions_in(records, @id))
   claim result.size == records.count_in(:under(@id))
-  claim every action in result {
-    any key: (Text, Int) {
-      key.0 == @id and entry_in(records, key) is some(entry) and identical(entry.action, action)
-    }
+  claim every position, action in result {
+    entry_in(records, (@id, position)) is some(entry) and identical(entry.action, action)
   }
 
-  records.all().under(@id).map(row => @open(row.value()).action)
+  var actions = List<Action>()
+  for position in 0..records.count_under(@id) {
+    invariant identical(actions[..], rows.first_actions(records, @id, position))
+
+    actions.push(@entry(records, position).action)
+  }
+
+  actions
 }
 
-pub fn Pass.entries(
-  self,
-  records: Records,
-  from: Str,
-  limit: Int,
-  only_departures: Bool,
-) -> Page<Entry> {
-  claim every entry in result.items { is_on_record(records, @id, entry) }
+// Positions on a record are counted from 0.
+pub fn Pass.entry(self, records: Records, position: Int) -> Entry {
+  claim identical(entry_in(records, (@id, position)), some(result))
 
-  page = records.all().under(@id).page<Private<Entry>>(from, limit, (_, stored) => {
-    is_as_planned = stored.read(@reader) is some(entry) and entry.departures.is_empty()
-    if only_departures and is_as_planned { none } else { stored }
-  })
-
-  Page { items: page.items.map(stored => @open(stored)), next: page.next }
+  @open(records.get((@id, position)) else panic("a record has no gaps"))
 }
 
 fn Pass.open<T: Copy + Owned>(self, stored: Private<T>) -> T {

@@ -60,6 +60,11 @@ fn show_prompt(caller: SignedIn<Text>, request: Request, id: Str) -> Prompt {
 }
 
 pub fn prompt_of(state: State, caller: SignedIn<Text>, id: Str, now: Moment) -> Prompt {
+  claim if succeeds {
+    rows.test_in(state, id) is some(saved)
+      and identical(result, prompt.for_session(saved.session, max(now, saved.session.clock)))
+  }
+
   session = access.to_read(state, caller, id).pile_test(state).session
   prompt.for_session(session, max(now, session.clock))
 }

@@ -26,8 +26,7 @@ claim never uses private_rows.read_as except [access.to_read, access.to_write]
 claim never uses private_rows.Private.read except [
   access.Pass.pile_test,
   access.Pass.seats,
-  access.Pass.actions,
-  access.Pass.entries,
+  access.Pass.entry,
 ]
 
 // An action is only saved on the test that the request's path names, and as its body gave it.

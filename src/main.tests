@@ -76,6 +76,36 @@ test "readings and departures are on the record, and a hold outlasts a power cut
   })
 }
 
+test "pages of any size give each entry once, in order" with scenarios {
+  with_server(() => {
+    ann = sign_up("ann")
+    path = start_test(ann)
+    for i, bar in [90, 100, 100, 90, 90, 100] { _ = read(ann, path, bar, "{i + 1}") }
+
+    for (list, expected) in [("record", "0123456"), ("departures", "145")] {
+      for limit in 1..=8 {
+        var seen = "", cursor = "", pages = 0
+        loop {
+          page = ann.get("{path}/{list}?limit={limit}&from={cursor}")
+          pages += 1
+          for i in 0..page.int_at("entries.size") {
+            seen.add(page.json_at("entries.{i}.settlement_mm").trim_suffix(".000"))
+          }
+
+          if page.json_at("next") == "null" { break }
+          cursor = page.text_at("next")
+        }
+
+        expect seen == expected and pages == expected.size.ceil_div(limit)
+      }
+
+      for odd in ["x", "-1", "8", "99999999999999999999"] {
+        expect ann.get("{path}/{list}?from={odd}").body == ann.get("{path}/{list}").body
+      }
+    }
+  })
+}
+
 test "a refused action says why, and leaves no entry" with scenarios {
   with_server(() => {
     ann = sign_up("ann")

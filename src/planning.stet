@@ -4,12 +4,13 @@ import json { Json }
 import server/http { Created, Request, Response, SignedIn }
 import server/private_rows { Private }
 import server/saved_state { Tx }
+import server/store { Page }
 import server/verbs { Verbs }
 import ./access
 import ./plan { Plan }
 import ./rows
 import ./session { Phase, Session }
-import ./state { database, PileTest, Seat, State, Title }
+import ./state { Crews, database, PileTest, Seat, State, Title }
 
 pub fn add_routes(edit router: http.Router<Text>) {
   router.write("POST /tests", create)
@@ -59,12 +60,35 @@ pub fn tests_of(state: State, caller: SignedIn<Text>, paging: Paging) -> TestPag
     every listed in result.tests { rows.is_crew(state, listed.id, caller.id) }
   }
 
-  seats = state.crew.all_with_key(it => it.member, caller.id)
-  page = seats.page<Text>(paging.from, paging.limit, ((id, _), _) => id)
+  claim succeeds == every id in ids_on_page(state.crew, caller.id, paging).items {
+    rows.is_crew(state, id, caller.id)
+  }
+
+  claim if succeeds {
+    ids = ids_on_page(state.crew, caller.id, paging)
+    result.next == ids.next
+      and result.tests.size == ids.items.size
+      and every i, listed in result.tests { is_summary(listed, state, ids.items[i]) }
+  }
+
+  page = ids_on_page(state.crew, caller.id, paging)
   TestPage { tests: page.items.map(id => summary_of(state, caller, id)), next: page.next }
 }
 
+fn ids_on_page(crews: Crews, member: Str, paging: Paging) -> Page<Text> {
+  seats = crews.all_with_key(it => it.member, member)
+  seats.page<Text>(paging.from, paging.limit, ((id, _), _) => id)
+}
+
+spec fn is_summary(summary: Summary, state: State, id: Str) -> Bool {
+  saved = rows.test_in(state, id) else return false
+  summary == Summary { id, title: saved.title, phase: saved.session.phase() }
+}
+
 fn summary_of(state: State, caller: SignedIn<Text>, id: Str) -> Summary {
+  claim succeeds == rows.is_crew(state, id, caller.id)
+  claim if succeeds { is_summary(result, state, id) }
+
   found = access.to_read(state, caller, id).pile_test(state)
   Summary { id, title: found.title, phase: found.session.phase() }
 }

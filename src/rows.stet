@@ -16,13 +16,18 @@ pub spec fn entry_in(records: Records, key: (Text, Int)) -> Entry? {
   row.read(private_rows.read_as(row.owner))
 }
 
-pub spec fn is_on_record(records: Records, id: Str, entry: Entry) -> Bool {
-  any key: (Text, Int) {
-    records.contents().get(key) is some(row)
-      and key.0 == id
-      and row.read(private_rows.read_as(row.owner)) is some(saved)
-      and identical(saved, entry)
-  }
+pub spec fn departs(records: Records, id: Str, position: Int) -> Bool {
+  entry_in(records, (id, position)) is some(entry) and not entry.departures.is_empty()
+}
+
+pub spec fn actions_in(records: Records, id: Str) -> [Action] {
+  first_actions(records, id, records.count_in(:under(id)))
+}
+
+pub spec fn first_actions(records: Records, id: Str, count: Int) -> [Action] {
+  if count <= 0 { return [] }
+  latest = entry_in(records, (id, count - 1)) else return []
+  first_actions(records, id, count - 1) + [latest.action]
 }
 
 pub spec fn seat_in(crews: Crews, id: Str, member: Str) -> Seat? {
