@@ -1,11 +1,9 @@
 # Notes
 
 ## Open questions
-- Does rule 3 have to hold when the store has run out of memory? Today an action then gets 507 and
-  changes nothing, unless it's the one that stops a test and is small enough for the store's reserve.
-  A reading of four gauges with short names is, and one of eight with 40-character names isn't. The
-  unloading that follows can't be recorded either. Keeping the record on disk would make a full store
-  much less likely, but changes how it's saved.
+- What should a reading at a stopping limit get when the disk is full or failing? Today it's refused
+  like any other write, and the prompt doesn't change, so rule 3 waits on the disk. The refusal could
+  tell the crew to unload anyway, with nothing on the record.
 
 ## What must always hold
 1. Load is never increased before the minimum hold has passed and settlement has slowed below the

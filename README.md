@@ -11,8 +11,12 @@ the plan. NOTES.md has the rules in detail.
     stet build
     tmp/main
 
-It listens on `HOST`:`PORT` (127.0.0.1:8080), and keeps its data in the folder `DATA` (data). In
-another shell, sign up, plan a test, zero the gauges and take a reading:
+It listens on `HOST`:`PORT` (127.0.0.1:8080), and keeps its data in the folder `DATA` (data). It
+needs at least 32 MB of memory. Tests and their records are in Stet's disk tables, which are
+experimental. Data from a build that kept them in memory is moved at startup, and that build can't
+open it again, so back it up first.
+
+In another shell, sign up, plan a test, zero the gauges and take a reading:
 
     field() { python3 -c "import json, sys; print(json.load(sys.stdin)['$1'])"; }
     token=$(curl -s 127.0.0.1:8080/join --json '{"name": "ann", "password": "a long password"}' | field token)
@@ -138,7 +142,7 @@ src/rows.stet.
   and the table's rows. src/trials.tests runs random sessions of random plans beside a plain model,
   and after each action compares the departures, every figure of the prompt and the whole report.
 - Paging, the wording of refusals, and that a test under way can't be deleted.
-- Requests that race or are retried, crashes, power cuts, a failing disk and a store that's short of
-  memory. For that last, see the open question in NOTES.md.
+- Requests that race or are retried, crashes, power cuts, a failing disk, and that a test can be
+  stopped and unloaded when memory is full. For a full disk, see the open question in NOTES.md.
 
 A plan's validity and the quotas are checked as the server runs.

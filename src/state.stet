@@ -23,12 +23,13 @@ pub CrewIndexes is store.Indexes<(Text, Text), Private<Seat>> {
   fn add_keys(edit self, key: (Text, Text), _seat: Private<Seat>) { @member.add(key.1) }
 }
 
+// The tables that an action writes are on disk, so that a stop isn't refused when memory is full.
 pub type State {
   // By id. A row's owner is the test's engineer.
-  pub tests: store.Table<Text, Private<PileTest>, store.InMemory, TestIndexes> = store.Table(),
+  pub tests: store.Table<Text, Private<PileTest>, store.OnDisk, TestIndexes> = store.Table(),
 
   // By test and position, with the same owner as the test.
-  pub record: store.Table<(Text, Int), Private<Entry>> = store.Table(),
+  pub record: store.Table<(Text, Int), Private<Entry>, store.OnDisk> = store.Table(),
 
   // By test and member, with the same owner as the test. The engineer has a seat too.
   pub crew: store.Table<(Text, Text), Private<Seat>, store.InMemory, CrewIndexes> = store.Table(),
@@ -37,7 +38,7 @@ pub type State {
 pub State is store.Tables
 
 // For functions that take one table. State spells these out, as its recorded layout does.
-pub type Records = store.Table<(Text, Int), Private<Entry>>
+pub type Records = store.Table<(Text, Int), Private<Entry>, store.OnDisk>
 pub type Crews = store.Table<(Text, Text), Private<Seat>, store.InMemory, CrewIndexes>
 
 fn State.engineer(self, id: Str) -> Text? { @tests.get(id)?.owner }
