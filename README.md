@@ -93,9 +93,13 @@ terms of src/terms.stet and src/departing.stet.
   starts with the plan's gauges, a drop removes just the one that it names, and a stop changes none.
 - After any action that leaves the load or the settlement at a stopping limit, the session is
   stopped and past its loading stages, and the target hasn't risen. A stop by hand stops it too, and
-  no stop is undone.
+  no stop is undone. Every stop calls for no load, or for less than both the old target and the last
+  load read.
+- Short of a stop, a finished hold ends just its own stage. Any other stage is only passed while
+  unloading, once the load is too low to be on target for it.
 - Once unloading begins, the target never rises. The prompt shows that target, and its task is never
-  to pump while unloading, or while the gauges disagree.
+  to pump while unloading, or while the gauges disagree. It's to let the jack down whenever the last
+  load read is above the target by more than the tolerance.
 - An action yields every departure that it shows or causes, of all ten kinds and with their figures,
   and no others. A stage that ends without its full hold is one of them. Lateness is measured from
   the plan's next reading time, or the end of the minimum hold if that's sooner, for any date from
@@ -106,10 +110,10 @@ terms of src/terms.stet and src/departing.stet.
 src/rows.stet.
 
 - Whichever route makes a change, a test begins as just its plan, and only changes by one action at
-  a time, which keeps the rules above about load, gauges, limits and departures at the server's time.
-  That adds one entry to its record, with the action, its departures, and the session's time, stage,
-  load and settlement. No entry is added in any other way, and one only changes by being deleted with
-  its test.
+  a time, which keeps the rules above about load, stages, gauges, stops and departures at the
+  server's time. That adds one entry to its record, with the action, its departures, and the
+  session's time, stage, load and settlement. No entry is added in any other way, and one only
+  changes by being deleted with its test.
 - Each of the five routes at the pile gives the session its own kind of action, as the body gave it,
   for the test in the path. It saves just what the session returns, under the caller's name, and
   replies with those departures and the saved session's prompt.
@@ -129,12 +133,12 @@ src/rows.stet.
   tested, by running the server with and without the test. So is that a removed technician can't
   replay an old reply. Nothing checks how long a reply takes.
 
-**The report.** These are claims on `for_session` in src/report.stet.
+**The report.** These are claims in src/report.stet and src/results.stet.
 
 - The maximum is never less than any row's settlement, nor than the mean after any action at which
   the gauges still in use agreed, and it's always one of those. A finished test's rebound is exactly
-  that maximum less its residual settlement, which is the last row's, and is never negative. That
-  the rows are right, and that the route gives it the whole record in order, is only tested.
+  that maximum less its residual settlement, which is the last row's, and is never negative. It's
+  worked out from the test's whole record, in order. That the rows are right is only tested.
 
 ## What's only tested
 

@@ -103,6 +103,14 @@ pub spec fn passes_no_stage_needlessly(before: Session, after: Session, action: 
   }
 }
 
+// A stop of any cause calls for no load, or for less than both the old target and the last reading.
+pub spec fn stop_takes_load_off(before: Session, after: Session, action: Action) -> Bool {
+  if stop_cause(before, after, action) is none { return true }
+  is_lower =
+    target(after) < min(target(before), after.load.units) and not is_near(after.load.units, after)
+  after.is_stopped and (target(after) == 0 or is_lower)
+}
+
 // A stop cuts any stage short but the last.
 spec fn finishes_hold(before: Session, after: Session, action: Action) -> Bool {
   is_last = before.stage + 1 == before.plan.loading.size + before.plan.unloading.size

@@ -42,6 +42,12 @@ pub fn next_task(session: Session, now: Moment) -> Task {
       and terms.all_agree(session.gauges, session.plan.limits.gauge_tolerance_mm)
   }
 
+  // A crew is always told to let off a load that's above its target, as it is after a stop.
+  claim (result is :release_load)
+    == (session.is_running()
+      and session.load.units > terms.target(session)
+      and not terms.is_near(session.load.units, session))
+
   match session.phase() {
     :planned => return :zero_gauges
     :finished => return :done

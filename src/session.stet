@@ -178,13 +178,14 @@ pub fn Session.apply(edit self, action: Action, now: Moment) -> List<Departure> 
   // gauge to be lost is one that a drop names.
   claim if succeeds { terms.follows_dials(old self, self, action) }
 
-  // At a stopping limit, the session is stopped. No reading that could show one is refused.
+  // At a stopping limit, the session is stopped. While loading, the record has room for that.
   claim if succeeds { terms.stops_at_limit(old self, self) }
   claim if succeeds and @phase() is :loading { not @is_full() }
   claim if succeeds { terms.follows_pressure(old self, self, action) }
 
-  // A stop by hand is obeyed.
+  // A stop by hand is obeyed, and every stop takes load off.
   claim if succeeds and action is :stop(_) { @is_stopped }
+  claim if succeeds { departing.stop_takes_load_off(old self, self, action) }
 
   // Unloading only goes down, and never to a target that would have to be pumped up to.
   claim terms.unloads_steadily(old self, self)
