@@ -1,9 +1,25 @@
 # Notes
 
 ## Open questions
+- Should the call for the next load be withdrawn if the pile starts moving again before it's applied?
+  Today a finished stage stays finished. A further reading at the old load that shows 8 mm more is
+  recorded as off target, and the prompt still says to pump up. The stage could be reopened instead.
+- Should a limit that's first reached after a stop take more load off? Today it's recorded, and the
+  crew holds the unloading stage that they're on for its minimum time. It could go down a stage, as
+  it does in planned unloading.
+- Should the last stage wait for the gauges to agree? Today, after a stop, one mistyped dial (220 for
+  22) finishes the test, and sets its residual, maximum and rebound for good. The pile has no load by
+  then, so it could wait, or a gauge could be dropped after the finish.
 - What should a reading at a stopping limit get when the disk is full or failing? Today it's refused
   like any other write, and the prompt doesn't change, so rule 3 waits on the disk. The refusal could
   tell the crew to unload anyway, with nothing on the record.
+- Should a reading that lacks a gauge still stop the test if it shows a limit? Today it's refused, so
+  the crew has to drop the lost gauge and read again, or stop by hand.
+- Should a long wait outside a hold, or gauges that disagree at a reset, be a departure? Today neither
+  is, though the second makes the prompt say to check the gauges. The first needs a time in the plan.
+- Should sign-up be closed, or joining a crew need consent? Today a stranger can store gigabytes with
+  each account, and can put anyone on a crew that they can't leave. Removing them again makes their
+  retries of earlier writes get 409 `already_done`, on any test.
 
 ## What must always hold
 1. Load is never increased before the minimum hold has passed and settlement has slowed below the
@@ -50,7 +66,9 @@
 - A stop goes to the first unloading stage that's below the stage's target, and below the last load
   read by more than the tolerance, or else to the last stage. That one is always held for its time.
 - A limit that's first reached during planned unloading stops the test too.
-- Letting off too much while unloading cuts the stage short, rather than pumping back up to it.
+- Letting off too much while unloading cuts the stage short, rather than pumping back up to it. The
+  test goes on at the first stage that needs no pumping. If the same reading stops the test, that
+  stage is cut short too, and gets a row.
 - Dropping all but one gauge while loading stops the test. The last gauge can't be dropped.
 - The table's settlement is the mean of the gauges still in use, in every row. The residual
   settlement is the last row's. A row's time held is that of the hold that was unbroken when the
@@ -60,3 +78,5 @@
 - A test is stopped at its 5,000th entry, and takes none after its 10,000th. It can then be deleted
   even if it's unfinished. An engineer has at most 200 tests, and a crew at most 50 members.
 - Anyone may sign up, and an engineer may add any member to a crew. Accounts can't be deleted.
+- For a day, a retry under the same idempotency key gets its first reply, even if the test has since
+  been deleted.
