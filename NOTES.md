@@ -10,16 +10,6 @@
 - Should the last stage wait for the gauges to agree? Today, after a stop, one mistyped dial (220 for
   22) finishes the test, and sets its residual, maximum and rebound for good. The pile has no load by
   then, so it could wait, or a gauge could be dropped after the finish.
-- What should a reading at a stopping limit get when the disk is full or failing? Today it's refused
-  like any other write, and the prompt doesn't change, so rule 3 waits on the disk. The refusal could
-  tell the crew to unload anyway, with nothing on the record.
-- Should a reading that lacks a gauge still stop the test if it shows a limit? Today it's refused, so
-  the crew has to drop the lost gauge and read again, or stop by hand.
-- Should a long wait outside a hold, or gauges that disagree at a reset, be a departure? Today neither
-  is, though the second makes the prompt say to check the gauges. The first needs a time in the plan.
-- Should sign-up be closed, or joining a crew need consent? Today a stranger can store gigabytes with
-  each account, and can put anyone on a crew that they can't leave. Removing them again makes their
-  retries of earlier writes get 409 `already_done`, on any test.
 
 ## What must always hold
 1. Load is never increased before the minimum hold has passed and settlement has slowed below the
@@ -40,6 +30,8 @@
   Settlement has reached its limit when the mean of the gauges has, or when at least half of the
   gauges have. So a stuck gauge can't hide a failing pile, and one bad gauge in three or more ends a
   test only if it carries the mean with it.
+- A reading that lacks a gauge is refused, even if it shows a limit. The message says that a lost
+  gauge can be dropped, or the test stopped by hand.
 - Drifting pressure restarts the hold. Only unbroken time at the stage's load counts, and it's
   counted from the first reading that's back on target.
 - Planned unloading waits for movement to slow. After a stop, each stage waits only for its minimum
@@ -63,6 +55,7 @@
   ends. One that's within the grace, early or late, is on time. A late one is accepted, and is one
   departure however many times were missed. That's recorded when it's taken, or when a stop ends the
   hold without it. No reading is due, and so none is late, until a hold begins.
+- A wait outside a hold isn't a departure, however long it is.
 - A stop goes to the first unloading stage that's below the stage's target, and below the last load
   read by more than the tolerance, or else to the last stage. That one is always held for its time.
 - A limit that's first reached during planned unloading stops the test too.

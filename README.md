@@ -16,6 +16,13 @@ needs at least 32 MB of memory. Tests and their records are in Stet's disk table
 experimental. Data from a build that kept them in memory is moved at startup, and that build can't
 open it again, so back it up first.
 
+**Run it on a trusted network.** Anyone who can reach it can sign up, use up its disk, and put any
+member on a crew.
+
+**A write that the disk can't take is refused,** even a reading at a stopping limit, and the prompt
+then doesn't change. While that lasts, the crew must watch the limits themselves, and unload at one
+without waiting for the service.
+
 In another shell, sign up, plan a test, zero the gauges and take a reading:
 
     field() { python3 -c "import json, sys; print(json.load(sys.stdin)['$1'])"; }
@@ -147,6 +154,6 @@ src/rows.stet.
   and after each action compares the departures, every figure of the prompt and the whole report.
 - Paging, the wording of refusals, and that a test under way can't be deleted.
 - Requests that race or are retried, crashes, power cuts, a failing disk, and that a test can be
-  stopped and unloaded when memory is full. For a full disk, see the open question in NOTES.md.
+  stopped and unloaded when memory is full.
 
 A plan's validity and the quotas are checked as the server runs.
