@@ -131,7 +131,7 @@ pub fn save_action(edit state: State, edit tx: Tx, id: Str, action: Action) -> A
   spec found = session
   was_stopped = session.is_stopped
   entry = take_step(edit session, action, tx.now, access.name_in(tx)) catch reason {
-    fail explain(reason)
+    fail explain(reason, action)
   }
 
   // A store that's short of room mustn't keep a pile under load.
@@ -176,11 +176,15 @@ fn take_step(edit session: Session, action: Action, now: Moment, by: Str) -> Ent
   }
 }
 
-fn explain(reason: Refusal) -> error.Error {
+fn explain(reason: Refusal, action: Action) -> error.Error {
   match reason {
     :not_started => error.conflict("the test hasn't started", code: "not_started")
     :already_started => error.conflict("the test has already started", code: "already_started")
     :finished => error.conflict("the test has finished", code: "finished")
+    :wrong_gauges if action is :reading(_) => error.bad_request(
+      "give a dial for each gauge in use, and no other. A lost gauge can be dropped, or the test stopped by hand",
+      code: "wrong_gauges",
+    )
     :wrong_gauges =>
       error.bad_request("give a dial for each gauge in use, and no other", code: "wrong_gauges")
     :unknown_gauge => error.bad_request("no gauge in use has that name", code: "unknown_gauge")

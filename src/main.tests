@@ -354,6 +354,21 @@ test "a sound pile's maximum is null, then 0, and then its deepest row" with sce
   })
 }
 
+test "a reading that lacks a gauge is refused at a limit, and says what to do" with scenarios {
+  with_server(() => {
+    pile = QuickTest.planned()
+    not_zeroed = pile.engineer.post("{pile.path}/start", `{"dials_mm":{}}`)
+    expect not_zeroed.text_at("message") == "give a dial for each gauge in use, and no other"
+
+    pile.zero()
+    body = `{"pressure_bar":100,"dials_mm":{"east":30,"south":30,"west":30}}`
+    refused = pile.engineer.post("{pile.path}/readings", body)
+    expect refused.status() == 400 and refused.text_at("error") == "wrong_gauges"
+    expect refused.text_at("message").contains("gauge can be dropped, or the test stopped by hand")
+    expect pile.engineer.get("{pile.path}/record").int_at("entries.size") == 1
+  })
+}
+
 test "a technician works on a test until the engineer removes them" with scenarios {
   with_server(() => {
     (ann, bob) = (sign_up("ann"), sign_up("bob"))
