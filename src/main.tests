@@ -209,8 +209,8 @@ const example_plan: [u8] = embed "../example-plan.json"
 // A test of the example plan, with each minimum hold and the rate window cut to a second.
 data QuickTest { engineer: TestClient, path: Text }
 
-fn QuickTest.planned() -> QuickTest {
-  var plan = example_plan.utf8_lossy()
+fn QuickTest.planned(set_rate: Str = "0.25") -> QuickTest {
+  var plan = example_plan.utf8_lossy().replace("0.25", set_rate)
   for field in [`"min_hold_seconds": `, `"rate_window_seconds": `] {
     for seconds in [600, 1800, 3600, 21600] { plan = plan.replace("{field}{seconds}", "{field}1") }
   }
@@ -219,8 +219,8 @@ fn QuickTest.planned() -> QuickTest {
   QuickTest { engineer, path: "/tests/" + engineer.post("/tests", plan).text_at("id") }
 }
 
-fn QuickTest.started() -> QuickTest {
-  pile = QuickTest.planned()
+fn QuickTest.started(set_rate: Str = "0.25") -> QuickTest {
+  pile = QuickTest.planned(set_rate)
   pile.zero()
   pile
 }
@@ -252,6 +252,21 @@ fn QuickTest.hold(self, bar: Int, mm: Str, north: Str? = none) {
 
 fn QuickTest.drop_north(self) {
   @act("gauge-drops", `{"gauge":"north","reason":"it's faulty"}`)
+}
+
+fn QuickTest.prompt(self) -> Reply { @engineer.get("{@path}/prompt") }
+fn QuickTest.task(self) -> Text { @prompt().text_at("task") }
+fn QuickTest.stage(self) -> Int { @prompt().int_at("target.stage") }
+
+// The latest action's departures, as JSON.
+fn QuickTest.departures(self) -> List<Text> {
+  record = @engineer.get("{@path}/record")
+  list = "entries.{record.int_at("entries.size") - 1}.departures"
+  List.filled_by(record.int_at("{list}.size"), i => record.json_at("{list}.{i}"))
+}
+
+fn QuickTest.departure_kinds(self) -> List<Text> {
+  @departures().map(departure => json.parse(departure).at("kind").text())
 }
 
 fn QuickTest.report(self) -> Reply { @engineer.get("{@path}/report") }
@@ -351,6 +366,75 @@ test "a sound pile's maximum is null, then 0, and then its deepest row" with sce
     }
 
     expect pile.maximum() == "7.000" and pile.rebound() == "4.500"
+  })
+}
+
+test "a pile that moves before anyone pumps is held again" with scenarios {
+  with_server(() => {
+    pile = QuickTest.started()
+    pile.hold(100, "1")
+    pile.read(100, "9")
+    expect pile.task() == "hold" and pile.stage() == 1 and pile.rows().is_empty()
+    expect pile.departures() == [`{"kind":"stage_reopened","stage":1,"target_kn":500.0}`]
+
+    kill()
+    start([])
+    expect pile.task() == "hold" and pile.stage() == 1 and pile.rows().is_empty()
+
+    wait(1.1s)
+    pile.read(100, "9")
+    expect pile.task() == "add_load" and pile.stage() == 2 and pile.rows() == ["9.000"]
+  })
+}
+
+test "a pile that moves and sheds load before anyone pumps has drifted" with scenarios {
+  with_server(() => {
+    pile = QuickTest.started()
+    pile.hold(100, "1")
+    pile.read(80, "9")
+    expect pile.departure_kinds() == ["stage_reopened", "pressure_drift"]
+    expect pile.task() == "restore_pressure" and pile.stage() == 1
+  })
+}
+
+test "a stage is reopened at exactly the set rate, but not just below it" with scenarios {
+  is_slower = each(true, false)
+  with_server(() => {
+    pile = QuickTest.started(set_rate: "36")
+    pile.hold(100, "1")
+    pile.read(100, if is_slower { "1.009" } else { "1.010" })
+    if is_slower {
+      expect pile.departure_kinds() == ["load_off_target"]
+      expect pile.task() == "add_load" and pile.stage() == 2
+    } else {
+      expect pile.departure_kinds() == ["stage_reopened"] and pile.stage() == 1
+    }
+  })
+}
+
+test "no stage is reopened once pumping has begun, even after a restart" with scenarios {
+  with_server(() => {
+    pile = QuickTest.started()
+    pile.hold(100, "1")
+    pile.read(150, "2")
+    for mm in ["9", "15"] {
+      pile.read(100, mm)
+      expect pile.departure_kinds() == ["load_off_target"]
+      expect pile.task() == "add_load" and pile.stage() == 2
+      kill()
+      start([])
+    }
+  })
+}
+
+test "a reading at a limit stops the test, and reopens nothing" with scenarios {
+  with_server(() => {
+    pile = QuickTest.started()
+    pile.hold(100, "1")
+    pile.read(100, "25")
+    expect pile.task() == "release_load" and pile.rows() == ["1.000", "25.000"]
+    expect pile.departure_kinds().has("stopped")
+      and not pile.departure_kinds().has("stage_reopened")
   })
 }
 
