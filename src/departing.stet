@@ -40,6 +40,7 @@ pub spec fn occurred(
       is_missed(missed, before, after, action) and has_new_row(missed, before, after)
     :stage_skipped(missed) =>
       is_missed(missed, before, after, action) and not has_new_row(missed, before, after)
+    :stage_reopened(_) => false
   }
 }
 

@@ -38,6 +38,7 @@ pub type Departure =
   | stopped(Stopped)
   | stage_cut_short(Missed)
   | stage_skipped(Missed)
+  | stage_reopened(Missed)  // The pile moved again before anyone pumped.
 
 pub Departure is Json { tag = :member("kind") }
 

@@ -25,7 +25,8 @@ pub data Model {
   load: Int = 0,
   is_stopped: Bool = false,
   hold: List<Seen> = [],
-  drifted_in: Int? = none,  // the latest stage to lose a hold
+  before_pumping: List<Seen> = [],  // the finished hold's readings and those since, until pumping
+  drifted_in: Int? = none,          // the stage, if it has lost a hold since it was called for
   stage_ends: List<(Row, Sunk)> = [],
   departures: List<Departure> = [],  // at the latest action
 }
@@ -75,11 +76,11 @@ fn average(depths: [Int]) -> Mm {
   Mm.units(if past_half > 0 or (past_half == 0 and below % 2 != 0) { below + 1 } else { below })
 }
 
-// As of the hold's last reading, rounded down.
-fn Model.rate(self) -> MmPerHour? {
-  latest = try @hold.last()
+// As of the last of these readings, rounded down.
+fn Model.rate(self, readings: [Seen]) -> MmPerHour? {
+  latest = try readings.last()
   var fastest = 0
-  for seen in reverse @hold {
+  for seen in reverse readings {
     age = latest.at - seen.at
     for name, _ in @sunk {
       moved = (latest.sunk.get(name) else 0) - (seen.sunk.get(name) else 0)
@@ -90,6 +91,10 @@ fn Model.rate(self) -> MmPerHour? {
   }
 
   none
+}
+
+fn Model.has_slowed(self, readings: [Seen]) -> Bool {
+  @rate(readings) is some(rate) and rate < @plan.limits.settled_mm_per_hour
 }
 
 pub fn Model.grace(self) -> Int { @plan.readings.grace_seconds * 1_000 }
@@ -118,15 +123,34 @@ fn Model.end_stage(edit self, is_cut_short: Bool) {
     target_kn: Kn.units(@target()),
     load_kn: Kn.units(@load),
     settlement_mm: average(@sunk.values()),
-    rate_mm_per_hour: @rate(),
+    rate_mm_per_hour: @rate(@hold),
     held_seconds: (@now - (@hold.first()?.at else @now)) / 1_000,
     ended_at: Moment.from_ms(@now),
     is_cut_short,
   }
 
   @stage_ends.push((row, @sunk))
-  @hold = []
   @stage += 1
+  @drifted_in = none
+  @before_pumping = if @is_loading() and not is_cut_short { @hold } else { [] }
+  @hold = []
+}
+
+// Returns whether the reading reopens the stage that has just finished.
+fn Model.watch_finished_stage(edit self) -> Bool {
+  if @before_pumping.is_empty() { return false }
+  if @load - @stages[@stage - 1].load_kn.units > @tolerance() {
+    @before_pumping = []
+    return false
+  }
+
+  @before_pumping.push(Seen { at: @now, sunk: @sunk })
+  if @has_slowed(@before_pumping) or not @limits_reached().is_empty() { return false }
+  @before_pumping = []
+  @stage -= 1
+  _ = @stage_ends.pop()
+  @departures.push(:stage_reopened(@missed()))
+  true
 }
 
 fn Model.missed(self) -> Missed { Missed { stage: @stage + 1, target_kn: Kn.units(@target()) } }
@@ -165,10 +189,11 @@ fn Model.read(edit self, pressure: Int, sunk: Sunk) {
     @departures.push(:gauges_disagree(Gauges { gauges: @suspects() }))
   }
 
+  was_held = @watch_finished_stage() or not @hold.is_empty()
   if not @is_on_target() {
     off = OffTarget { target_kn: Kn.units(@target()), load_kn: Kn.units(@load) }
-    @departures.push(if @hold.is_empty() { :load_off_target(off) } else { :pressure_drift(off) })
-    if not @hold.is_empty() { @drifted_in = @stage }
+    @departures.push(if was_held { :pressure_drift(off) } else { :load_off_target(off) })
+    if was_held { @drifted_in = @stage }
     @hold = []
     if not @is_loading() and @load < @target() {
       (load, tolerance) = (@load, @tolerance())
@@ -181,11 +206,10 @@ fn Model.read(edit self, pressure: Int, sunk: Sunk) {
 
 fn Model.waiting_for(self) -> List<Obstacle> {
   (some(first), some(last)) = (@hold.first(), @hold.last()) else return []
-  has_slowed = @rate() is some(rate) and rate < @plan.limits.settled_mm_per_hour
   Obstacle.all.filter(obstacle => match obstacle {
     :minimum_hold => last.at - first.at < @minimum_hold()
     :gauge_agreement => @is_loading() and not @agree(@sunk.values())
-    :slower_movement => not @is_stopped and not has_slowed
+    :slower_movement => not @is_stopped and not @has_slowed(@hold)
   })
 }
 
@@ -267,7 +291,7 @@ pub fn Model.prompt(self, now: Int, dials: Dials) -> Prompt {
     waiting_for: @waiting_for(),
     load_kn: Kn.units(@load),
     settlement_mm: average(@sunk.values()),
-    rate_mm_per_hour: @rate(),
+    rate_mm_per_hour: @rate(@hold),
     gauges: @sunk.map((name, depth) => GaugeStatus {
       name,
       dial_mm: dials.get(name) else panic("every gauge has a dial"),

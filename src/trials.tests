@@ -24,9 +24,13 @@ fn Trial.pick(edit self, choices: [Int]) -> Int { samples.pick(edit @rng, choice
 
 fn Trial.pick_gauge(edit self) -> Text { @model.sunk.keys()[@rng.below(@model.sunk.size)] }
 
-// Usually on target, and often right at the edge of the tolerance or at the stopping load.
+// Usually on target, and often right at the edge of the tolerance or at the stopping load. While
+// loading, the crew often reads again before they pump, and now and then slips back afterward.
 fn Trial.pick_pressure(edit self) -> Int {
-  (target, tolerance) = (@model.target() * 1_000, @model.tolerance() * 1_000)
+  odds = if @model.before_pumping.is_empty() { 40 } else { 2 }
+  is_behind = @model.is_loading() and @model.stage > 0 and @rng.below(odds) == 0
+  aim = @model.stages[@model.stage - if is_behind { 1 } else { 0 }].load_kn
+  (target, tolerance) = (aim.units * 1_000, @model.tolerance() * 1_000)
   jack = @model.plan.jack_kn_per_bar.units
   (lowest, highest) = ((target - tolerance).ceil_div(jack), (target + tolerance) / jack)
   if @rng.below(8) > 0 {
@@ -175,7 +179,7 @@ test "a session of the sample plan agrees with the model" (seed: u64) {
 
 test "a session of any plan agrees with the model" (seed: u64) { _ = run_random_plan(seed) }
 
-test "the trials meet all ten kinds of departure, and finish both with a stop and without one" {
+test "the trials meet all eleven kinds of departure, and finish both with a stop and without one" {
   is_sample = each(true, false)
   var stopped = 0, completed = 0, kinds = Set<Text>()
   for seed in u64(0)..300 {
@@ -188,5 +192,5 @@ test "the trials meet all ten kinds of departure, and finish both with a stop an
     if trial.model.is_stopped { stopped += 1 } else { completed += 1 }
   }
 
-  expect stopped >= 50 and completed >= 50 and kinds.size == 10
+  expect stopped >= 50 and completed >= 50 and kinds.size == 11
 }
