@@ -1,9 +1,6 @@
 # Notes
 
 ## Open questions
-- Should the call for the next load be withdrawn if the pile starts moving again before it's applied?
-  Today a finished stage stays finished. A further reading at the old load that shows 8 mm more is
-  recorded as off target, and the prompt still says to pump up. The stage could be reopened instead.
 - Should a limit that's first reached after a stop take more load off? Today it's recorded, and the
   crew holds the unloading stage that they're on for its minimum time. It could go down a stage, as
   it does in planned unloading.
@@ -24,6 +21,8 @@
    gauges still in use agreed, and it's a settlement that was really measured.
 9. A finished test's rebound is exactly its maximum less its residual settlement, and is never
    negative.
+10. Until pumping begins, the next load is never called for unless the latest reading's rate is below
+    the set rate.
 
 ## Other rules
 - There are two stopping limits, load and settlement, and reaching one counts as crossing it.
@@ -48,6 +47,15 @@
 - The rate is that of the fastest gauge, up or down, since the hold's last reading that's at least a
   window old. Movement since any later reading counts too, spread over one window. A rate that
   equals the set rate hasn't slowed.
+- Pumping has begun once a reading is above the finished stage's load by more than the tolerance.
+  Until then, each reading's rate is judged over the finished hold's readings and those since. If it
+  hasn't slowed, and the reading isn't at a stopping limit, the finished stage is reopened. Only a
+  reading does that, and never once unloading has been called for.
+- A reopened stage has no row until it ends again, and the reading is judged against it. On target,
+  that begins a fresh hold with the full minimum, and below target it's drifting pressure. The
+  reading's entry has the stage that was called for, and its departure has the reopened one.
+- A test that an older build left between stages is watched from its next reading, unless its last
+  load or a hold shows that pumping had begun. Its other readings since the stage ended don't count.
 - Gauges disagree when two differ in accumulated settlement by more than the tolerance. That holds
   up loading until they agree again or one is dropped, but never holds up unloading. It's only
   recorded as a departure at a reading, since a reset updates one gauge alone.

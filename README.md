@@ -62,7 +62,8 @@ That ends with "Hold 100.0 bar (500.0 kN) until the next reading is due."
 - A prompt's `task` is `zero_gauges`, `add_load`, `restore_pressure`, `release_load`,
   `check_gauges`, `hold`, `read_gauges` or `done`.
 - A departure's `kind` is `reading_overdue`, `load_off_target`, `pressure_drift`, `gauges_disagree`,
-  `gauge_reset`, `gauge_dropped`, `limit_reached`, `stopped`, `stage_cut_short` or `stage_skipped`.
+  `gauge_reset`, `gauge_dropped`, `limit_reached`, `stopped`, `stage_cut_short`, `stage_skipped` or
+  `stage_reopened`.
 - Send an `Idempotency-Key` header with a write, and it's safe to retry when the signal drops.
 - Lists come in pages: pass a page's `next` as `?from=`. An error has an `error` code and a `message`.
 
@@ -95,6 +96,10 @@ terms of src/terms.stet and src/departing.stet.
   the minimum hold after the hold began, and at which all the gauges agree and each has slowed below
   the set rate. Within a stage, a reading that's on target starts or extends a hold, and one that's
   off target ends it.
+- From when the next load is called for until a reading shows pumping, it's only called for while
+  the latest reading's rate is below the set rate, over the finished hold's readings and those since.
+  A reading that isn't so slow reopens the finished stage, or stops the test if it's at a limit, and
+  nothing else takes a test back a stage. Any hold that it begins is a fresh one.
 - A gauge's settlement changes by exactly what its dial moved. A reset counts what the dial moved up
   to `before_mm`, adds nothing for the jump to `after_mm`, and leaves the other gauges alone. A test
   starts with the plan's gauges, a drop removes just the one that it names, and a stop changes none.
@@ -107,8 +112,8 @@ terms of src/terms.stet and src/departing.stet.
 - Once unloading begins, the target never rises. The prompt shows that target, and its task is never
   to pump while unloading, or while the gauges disagree. It's to let the jack down whenever the last
   load read is above the target by more than the tolerance.
-- An action yields every departure that it shows or causes, of all ten kinds and with their figures,
-  and no others. A stage that ends without its full hold is one of them. Lateness is measured from
+- An action yields every departure that it shows or causes, of all eleven kinds and with their
+  figures, and no others. A stage that ends without its full hold is one of them. Lateness is measured from
   the plan's next reading time, or the end of the minimum hold if that's sooner, for any date from
   1970 to 9999. The departures' order, that none is listed twice, and which gauges are said to
   disagree, are only tested.

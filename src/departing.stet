@@ -4,7 +4,8 @@ import ./events { Action, Departure, Missed, OffTarget, Overdue, StopCause }
 import ./plan { Plan }
 import ./session { Session }
 import ./terms {
-  all_agree, completes_stage, has_reached, is_at_limit, is_near, load_of_stage, target,
+  all_agree, completes_stage, has_reached, is_at_limit, is_near, is_near_stage, judged_stage,
+  load_of_stage, reopens, target,
 }
 
 pub spec fn are_all_that_occurred(
@@ -27,8 +28,10 @@ pub spec fn occurred(
   match departure {
     :reading_overdue(overdue) =>
       is_overdue(overdue, before, after.clock) and (action is :reading(_) or after.hold is none)
-    :load_off_target(off) => is_off_target(off, before, after, action) and before.hold is none
-    :pressure_drift(off) => is_off_target(off, before, after, action) and before.hold is not none
+    :load_off_target(off) =>
+      is_off_target(off, before, after, action) and not was_held(before, after, action)
+    :pressure_drift(off) =>
+      is_off_target(off, before, after, action) and was_held(before, after, action)
     :gauges_disagree(_) =>
       action is :reading(_) and not all_agree(after.gauges, before.plan.limits.gauge_tolerance_mm)
     :gauge_reset(one) => action is :reset(reset) and reset.gauge == one.gauge
@@ -40,7 +43,9 @@ pub spec fn occurred(
       is_missed(missed, before, after, action) and has_new_row(missed, before, after)
     :stage_skipped(missed) =>
       is_missed(missed, before, after, action) and not has_new_row(missed, before, after)
-    :stage_reopened(_) => false
+    :stage_reopened(missed) => reopens(before, after, action)
+      and missed.stage == before.stage
+      and is_in_plan(missed, before.plan)
   }
 }
 
@@ -59,10 +64,15 @@ spec fn is_overdue(overdue: Overdue, session: Session, now: Moment) -> Bool {
 }
 
 spec fn is_off_target(off: OffTarget, before: Session, after: Session, action: Action) -> Bool {
+  stage = judged_stage(before, after, action)
   action is :reading(_)
-    and not is_near(after.load.units, before)
-    and off.target_kn.units == target(before)
+    and not is_near_stage(after.load.units, before.plan, stage)
+    and off.target_kn.units == load_of_stage(before.plan, stage)
     and off.load_kn == after.load
+}
+
+spec fn was_held(before: Session, after: Session, action: Action) -> Bool {
+  before.hold is not none or reopens(before, after, action)
 }
 
 spec fn stop_cause(before: Session, after: Session, action: Action) -> StopCause? {
@@ -87,7 +97,7 @@ pub spec fn forced_cause(before: Session, after: Session) -> StopCause? {
 
 // The session went past this stage, and not because a reading finished its hold.
 spec fn is_missed(missed: Missed, before: Session, after: Session, action: Action) -> Bool {
-  before.stage < missed.stage <= after.stage
+  judged_stage(before, after, action) < missed.stage <= after.stage
     and is_in_plan(missed, before.plan)
     and not finishes_hold(before, after, action)
 }
@@ -98,7 +108,7 @@ pub spec fn passes_no_stage_needlessly(before: Session, after: Session, action: 
   if stop_cause(before, after, action) is not none { return true }
   if finishes_hold(before, after, action) { return after.stage <= before.stage + 1 }
   plan = before.plan
-  every stage in before.stage..after.stage {
+  every stage in judged_stage(before, after, action)..after.stage {
     stage >= plan.loading.size
       and load_of_stage(plan, stage) - after.load.units > plan.limits.load_tolerance_kn.units
   }
@@ -124,8 +134,10 @@ pub spec fn is_in_plan(missed: Missed, plan: Plan) -> Bool {
   missed.target_kn.units == load_of_stage(plan, missed.stage - 1)
 }
 
+// A stage that was reopened has lost its old row.
 spec fn has_new_row(missed: Missed, before: Session, after: Session) -> Bool {
-  rows_for(after, missed.stage) > rows_for(before, missed.stage)
+  kept = if missed.stage == before.stage { 0 } else { rows_for(before, missed.stage) }
+  rows_for(after, missed.stage) > kept
 }
 
 // How many rows the table has for a stage, which is counted from 1.

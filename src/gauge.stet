@@ -12,7 +12,7 @@ pub type Gauge {
   pub readonly name: Text,
   pub readonly dial: Dial,
   pub readonly settlement: Mm = 0,        // since the zero reading, across every reset
-  pub readonly trace: List<Sample> = [],  // the latest hold's readings, oldest first
+  pub readonly trace: List<Sample> = [],  // the latest hold's readings, then any before pumping
 }
 
 pub Gauge is store.Row
@@ -47,7 +47,7 @@ pub fn Gauge.clear_trace(edit self) { @trace.clear() }
 // later reading counts too, spread over one window, so a long quiet gap can't dilute a sudden drop.
 pub fn Gauge.rate(self, window: Seconds) -> MmPerHour? {
   claim every limit: RateLimit {
-    if result is some(rate) and rate < limit { has_slowed(@trace, window, limit) }
+    (result is some(rate) and rate < limit) == has_slowed(@trace, window, limit)
   }
 
   latest = try @trace.last()
@@ -68,9 +68,8 @@ fn rate_between(earlier: Sample, later: Sample, window: Seconds) -> MmPerHour {
 // The rate of the fastest gauge. A mean would let a stuck gauge make the pile look slower.
 pub fn fastest_rate(gauges: [Gauge], window: Seconds) -> MmPerHour? {
   claim every limit: RateLimit {
-    if result is some(rate) and rate < limit {
-      every gauge in gauges { has_slowed(gauge.trace, window, limit) }
-    }
+    (result is some(rate) and rate < limit)
+      == every gauge in gauges { has_slowed(gauge.trace, window, limit) }
   }
 
   var fastest: MmPerHour = 0

@@ -72,8 +72,9 @@ pub spec fn is_sound_step(before: Session, after: Session, entry: Entry, now: Mo
   total = after.gauges.sum(gauge => gauge.settlement.units)
   terms.is_expected(before, entry.action)
     and after.is_started
-    and terms.goes_forward(before, after)
+    and terms.goes_forward(before, after, entry.action)
     and terms.loads_safely(before, after, entry.action)
+    and terms.calls_for_load_safely(before, after, entry.action)
     and terms.keeps_true_hold(before, after, entry.action)
     and terms.tracks_hold(before, after, entry.action)
     and terms.follows_dials(before, after, entry.action)

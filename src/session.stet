@@ -50,7 +50,8 @@ pub type Session {
   pub readonly is_stopped: Bool = false,  // The plan was given up, to get the load off.
   pub readonly stage: Size = 0,           // Past the plan's last stage, the test is finished.
   pub readonly gauges: List<Gauge> = [],
-  pub readonly load: Kn = 0,  // at the last reading
+  pub readonly load: Kn = 0,          // at the last reading
+  pub readonly earlier_peak: Kn = 0,  // the most that was read before that, since a stage ended
   pub readonly hold: Hold? = none,
   pub readonly has_drifted: Bool = false,  // A hold was lost in this stage.
   pub readonly ended: List<StageEnd> = [],
@@ -91,6 +92,21 @@ pub fn Session.rate(self) -> MmPerHour? {
   if @hold is none { none } else { fastest_rate(@gauges, @plan.limits.rate_window_seconds) }
 }
 
+fn Session.has_slowed(self) -> Bool {
+  fastest_rate(@gauges, @plan.limits.rate_window_seconds) is some(rate)
+    and rate < @plan.limits.settled_mm_per_hour
+}
+
+// Whether a stage has finished and the next load is called for, but no reading has yet shown
+// pumping. A stage that has had a hold is past that, even if it was reopened.
+pub fn Session.awaits_pumping(self) -> Bool {
+  0 < @stage < @plan.loading.size
+    and @hold is none
+    and not @has_drifted
+    and max(@earlier_peak, @load)
+      <= @plan.stage(@stage - 1).load_kn + @plan.limits.load_tolerance_kn
+}
+
 pub fn Session.suspect_gauges(self) -> List<Text> {
   disagreeing(@gauges, @plan.limits.gauge_tolerance_mm)
 }
@@ -123,8 +139,7 @@ pub fn Session.obstacles(self, hold: Hold) -> List<Obstacle> {
   if @phase() is :loading and not @suspect_gauges().is_empty() { found.push(:gauge_agreement) }
 
   // A failing pile may never slow, so after a stop that isn't waited for.
-  has_slowed = @rate() is some(rate) and rate < @plan.limits.settled_mm_per_hour
-  if not has_slowed and not @is_stopped { found.push(:slower_movement) }
+  if not @has_slowed() and not @is_stopped { found.push(:slower_movement) }
   found
 }
 
@@ -162,7 +177,7 @@ fn check_dials(dials: Dials, names: [Text]) -> Refusal? {
 
 // Takes an action, and returns the departures from the plan that it shows or causes.
 pub fn Session.apply(edit self, action: Action, now: Moment) -> List<Departure> {
-  claim terms.goes_forward(old self, self)
+  claim terms.goes_forward(old self, self, action)
   claim succeeds == terms.is_expected(old self, action)
   claim if fails { identical(self, old self) }
   claim if succeeds {
@@ -173,6 +188,9 @@ pub fn Session.apply(edit self, action: Action, now: Moment) -> List<Departure> 
   claim terms.loads_safely(old self, self, action)
   claim if succeeds { terms.keeps_true_hold(old self, self, action) }
   claim if succeeds { terms.tracks_hold(old self, self, action) }
+
+  // Until pumping begins, the next load is only called for while the pile is slow.
+  claim if succeeds { terms.calls_for_load_safely(old self, self, action) }
 
   // Settlement follows the dials, and a reset adds nothing to it and takes nothing away. The only
   // gauge to be lost is one that a drop names.
@@ -246,31 +264,97 @@ pub fn dial_of(dials: Dials, name: Str) -> Dial {
 fn Session.read(edit self, reading: Reading, edit departures: List<Departure>) {
   claim terms.follows_dials(old self, self, :reading(reading))
   claim @load == @plan.load_at(reading.pressure_bar)
-  claim if @is_started { steps.follows_load(old self, self) }
-  claim if (old departures).is_empty() {
+  claim if @is_started { steps.follows_reading(old self, self, :reading(reading)) }
+  claim if @is_started and not terms.is_at_limit(self) {
+    terms.calls_for_load_safely(old self, self, :reading(reading))
+  }
+
+  claim if @is_started and (old departures).is_empty() {
     steps.lists_own(departures, old self, self, :reading(reading))
   }
 
-  claim if @hold is some(hold) {
+  claim if @is_started and @hold is some(hold) {
     hold.last_read == @clock and terms.keeps_true_hold(old self, self, :reading(reading))
   }
 
-  @load = @plan.load_at(reading.pressure_bar)
-  for edit gauge in @gauges { gauge.observe(dial_of(reading.dials_mm, gauge.name)) }
-
+  @observe(reading)
   suspects = @suspect_gauges()
   if not suspects.is_empty() {
     departures.push(:gauges_disagree(Gauges { gauges: suspects }))
   }
 
-  if not @is_on_target() { @leave_target(edit departures) }
+  spec observed = self
+  is_reopened = @watch_finished_stage(edit departures)
+  @judge_load(edit departures, was_held: is_reopened or @hold is not none)
+  prove steps.keeps_positions(observed, self)
+  prove terms.is_at_limit(self) == terms.is_at_limit(observed)
+  prove terms.stays_slow(old self, self) == terms.stays_slow(observed, observed)
+  prove is_reopened == terms.reopens(old self, self, :reading(reading))
+  prove terms.all_agree(@gauges, @plan.limits.gauge_tolerance_mm)
+    == terms.all_agree(observed.gauges, @plan.limits.gauge_tolerance_mm)
+}
+
+fn Session.observe(edit self, reading: Reading) {
+  claim terms.follows_dials(old self, self, :reading(reading))
+  claim every i, gauge in @gauges { gauge.trace == old @gauges[i].trace }
+
+  @earlier_peak = max(@earlier_peak, @load)
+  @load = @plan.load_at(reading.pressure_bar)
+  for edit gauge in @gauges { gauge.observe(dial_of(reading.dials_mm, gauge.name)) }
+}
+
+// Until pumping begins, a reading's rate is judged along with the finished hold's readings. Returns
+// whether it reopens that stage.
+fn Session.watch_finished_stage(edit self, edit departures: List<Departure>) -> Bool {
+  claim steps.keeps_positions(old self, self)
+  claim result
+    == ((old self).awaits_pumping()
+      and not terms.is_at_limit(old self)
+      and not terms.stays_slow(old self, old self))
+  claim if (old self).awaits_pumping() {
+    terms.traces_reading(old self, self, is_new_hold: false)
+  } else {
+    identical(self, old self)
+  }
+
+  claim if result { steps.takes_back(old self, self) } else { steps.stays(old self, self) }
+
+  if not @awaits_pumping() { return false }
+  @trace_reading(is_new_hold: false)
+  prove terms.is_at_limit(self) == terms.is_at_limit(old self)
+  if @has_slowed() or not @limits_reached().is_empty() { return false }
+
+  finished = @stage - 1
+  @stage = finished
+  @ended.retain(end => end.stage != finished)
+  departures.push(:stage_reopened(@missed(finished)))
+  true
+}
+
+fn Session.judge_load(edit self, edit departures: List<Departure>, was_held: Bool) {
+  claim steps.keeps_positions(old self, self)
+  claim if @is_started { steps.follows_load(old self, self) }
+  claim steps.adds_load_departures(old departures, departures, old self, self, was_held)
+  claim if @hold is some(hold) {
+    hold.last_read == @clock
+      and terms.is_near(@load.units, self)
+      and terms.traces_reading(
+        old self,
+        self,
+        is_new_hold: old @hold is none or @stage != old @stage,
+      )
+  } else {
+    identical(@gauges, old @gauges) and not terms.is_near(@load.units, self)
+  }
+
+  if not @is_on_target() { @leave_target(edit departures, was_held) }
   if @is_on_target() { @extend_hold() }
 }
 
-fn Session.leave_target(edit self, edit departures: List<Departure>) {
+fn Session.leave_target(edit self, edit departures: List<Departure>, was_held: Bool) {
   off = OffTarget { target_kn: @target().load_kn, load_kn: @load }
-  departures.push(if @hold is none { :load_off_target(off) } else { :pressure_drift(off) })
-  @has_drifted = @has_drifted or @hold is not none
+  departures.push(if was_held { :pressure_drift(off) } else { :load_off_target(off) })
+  @has_drifted = @has_drifted or was_held
   @hold = none
 
   // A pile that's being unloaded is never pumped back up to a stage that it has fallen below.
@@ -354,18 +438,18 @@ fn Session.missed(self, stage: Size) -> Missed {
 fn Session.is_on_target(self) -> Bool { @plan.limits.is_on_target(@load, @target().load_kn) }
 
 fn Session.extend_hold(edit self) {
-  claim terms.traces_reading(old self, self, is_new_hold: old @hold is none)
-  claim every i, gauge in @gauges {
-    was = old @gauges[i]
-    gauge.name == was.name and gauge.dial == was.dial and gauge.settlement == was.settlement
-  }
+  @trace_reading(is_new_hold: @hold is none)
+  @hold = Hold { since: @hold?.since else @clock, last_read: @clock }
+}
+
+fn Session.trace_reading(edit self, is_new_hold: Bool) {
+  claim terms.traces_reading(old self, self, is_new_hold)
+  claim steps.keeps_positions(old self, self)
 
   for edit gauge in @gauges {
-    if @hold is none { gauge.clear_trace() }
+    if is_new_hold { gauge.clear_trace() }
     gauge.add_to_trace(@clock)
   }
-
-  @hold = Hold { since: @hold?.since else @clock, last_read: @clock }
 }
 
 fn Session.end_stage(edit self, next: Size, is_cut_short: Bool) {
@@ -384,4 +468,5 @@ fn Session.end_stage(edit self, next: Size, is_cut_short: Bool) {
   @hold = none
   @stage = next
   @has_drifted = false
+  @earlier_peak = 0
 }

@@ -235,3 +235,42 @@ test "a test that goes on too long is stopped while there's room to record its u
   while site.session.actions < 10_000 { _ = site.act(0s, reset("a", 2, 2)) }
   expect site.read(0s, 150, 2) fails :record_full
 }
+
+test "readings before pumping are judged along with the finished hold's, whatever their load" {
+  var site = at_stage(1)
+  _ = site.read(5m, 50, 1.03)
+  _ = site.read(5m, 104, 0.991)
+  expect site.session.stage == 1
+
+  // This is within 0.04 mm of the hold, but not of the first reading since.
+  expect site.read(1m, 104, 0.985) == [:stage_reopened(Missed { stage: 1, target_kn: 500 })]
+  _ = site.read(30m - 1ms, 100, 0.985)
+  expect site.session.stage == 0
+  _ = site.read(1ms, 100, 0.985)
+  expect site.session.stage == 1
+}
+
+test "only the stage that has just finished is reopened, and only by a reading" {
+  var site = at_stage(2)
+  _ = site.act(0s, reset("a", 2.5, 2))
+  expect site.session.stage == 2
+  for dial in [Dial(2), 5, 9] {
+    _ = site.read(0s, 100, dial)
+    expect site.session.stage == 1 and site.session.ended.size == 1
+  }
+
+  site = at_stage(3)
+  _ = site.read(0s, 300, 9)
+  expect site.session.stage == 3
+}
+
+test "a stage that's reopened by the 5,000th entry is then cut short" {
+  var site = at_stage(1)
+  while site.session.actions < 4_999 { _ = site.act(0s, reset("a", 1, 1)) }
+  expect site.read(0s, 100, 9)[..3] == [
+    :stage_reopened(Missed { stage: 1, target_kn: 500 }),
+    :stopped(Stopped { cause: :long_record }),
+    :stage_cut_short(Missed { stage: 1, target_kn: 500 }),
+  ]
+  expect site.session.ended.size == 1 and site.session.phase() == :unloading
+}

@@ -4,9 +4,9 @@ import ./departing { forced_cause, is_in_plan, lists, occurred, own_cause, rows_
 import ./events { Action, Departure, Limit }
 import ./plan { Plan }
 import ./session { Session }
-import ./terms { has_reached, is_near, load_of_stage, target }
+import ./terms { has_reached, is_near, load_of_stage, reopens, target }
 
-spec fn stays(was: Session, now: Session) -> Bool {
+pub spec fn stays(was: Session, now: Session) -> Bool {
   now.stage == was.stage and identical(now.ended, was.ended)
 }
 
@@ -21,6 +21,28 @@ pub spec fn unloads(was: Session, now: Session, ceiling: Int) -> Bool {
     and every stage: Int {
       rows_for(now, stage) == rows_for(was, stage) + if stage == was.stage + 1 { 1 } else { 0 }
     }
+}
+
+pub spec fn keeps_positions(was: Session, now: Session) -> Bool {
+  now.gauges.size == was.gauges.size and every i, gauge in now.gauges {
+    earlier = was.gauges[i]
+    gauge.name == earlier.name
+      and gauge.dial == earlier.dial
+      and gauge.settlement == earlier.settlement
+  }
+}
+
+pub spec fn takes_back(was: Session, now: Session) -> Bool {
+  now.stage == was.stage - 1 and every stage: Int {
+    rows_for(now, stage) == if stage == was.stage { 0 } else { rows_for(was, stage) }
+  }
+}
+
+pub spec fn follows_reading(was: Session, now: Session, action: Action) -> Bool {
+  if not reopens(was, now, action) { return follows_load(was, now) }
+  takes_back(was, now)
+    and (now.hold is not none) == is_near(now.load.units, now)
+    and (now.hold?.since else now.clock) == now.clock
 }
 
 pub spec fn follows_load(was: Session, now: Session) -> Bool {
@@ -52,6 +74,28 @@ pub spec fn lists_own(departures: [Departure], was: Session, now: Session, actio
       :stage_cut_short(_) | :stage_skipped(_) => is_jumped(each, was.plan, was.stage, now.stage)
       else => occurred(each, was, now, action)
     }
+  }
+}
+
+pub spec fn adds_load_departures(
+  earlier: [Departure],
+  later: [Departure],
+  was: Session,
+  now: Session,
+  was_held: Bool,
+) -> Bool {
+  opaque
+
+  every each: Departure {
+    is_added = match each {
+      :load_off_target(off) | :pressure_drift(off) => (each is :pressure_drift(_)) == was_held
+        and not is_near(was.load.units, was)
+        and off.target_kn.units == target(was)
+        and off.load_kn == was.load
+      else => is_jumped(each, was.plan, was.stage, now.stage)
+    }
+
+    lists(later, each) == (lists(earlier, each) or is_added)
   }
 }
 

@@ -67,14 +67,66 @@ pub spec fn target(session: Session) -> Int { load_of_stage(session.plan, sessio
 spec fn adds_load(before: Session, after: Session) -> Bool { target(after) > target(before) }
 
 pub spec fn is_near(load: Int, session: Session) -> Bool {
-  (load - target(session)).abs() <= session.plan.limits.load_tolerance_kn.units
+  is_near_stage(load, session.plan, session.stage)
 }
 
-// The plan is fixed, and neither a stage nor a stop is ever undone.
-pub spec fn goes_forward(before: Session, after: Session) -> Bool {
+pub spec fn is_near_stage(load: Int, plan: Plan, index: Int) -> Bool {
+  (load - load_of_stage(plan, index)).abs() <= plan.limits.load_tolerance_kn.units
+}
+
+// The plan is fixed, no stop is ever undone, and nor is a stage unless the action reopens it.
+pub spec fn goes_forward(before: Session, after: Session, action: Action) -> Bool {
   after.plan == before.plan
-    and after.stage >= before.stage
+    and after.stage >= judged_stage(before, after, action)
     and (after.is_stopped or not before.is_stopped)
+}
+
+// The stage that the action is judged against.
+pub spec fn judged_stage(before: Session, after: Session, action: Action) -> Int {
+  if reopens(before, after, action) { before.stage - 1 } else { before.stage }
+}
+
+// A reading before pumping shows that the pile is no longer slow, but isn't at a limit.
+pub spec fn reopens(before: Session, after: Session, action: Action) -> Bool {
+  action is :reading(_)
+    and is_before_pumping(before, after)
+    and not is_at_limit(after)
+    and not stays_slow(before, after)
+}
+
+pub spec fn is_before_pumping(before: Session, after: Session) -> Bool {
+  before.awaits_pumping()
+    and after.load.units - load_of_stage(before.plan, before.stage - 1)
+      <= before.plan.limits.load_tolerance_kn.units
+}
+
+// Every gauge is slow, over the readings that were traced before and the one that led to `after`.
+pub spec fn stays_slow(before: Session, after: Session) -> Bool {
+  opaque
+
+  limits = before.plan.limits
+  after.gauges.size == before.gauges.size and every i, gauge in after.gauges {
+    trace = before.gauges[i].trace + [Sample { at: after.clock, settlement: gauge.settlement }]
+    has_slowed(trace, limits.rate_window_seconds, limits.settled_mm_per_hour)
+  }
+}
+
+// Pumping is awaited from when the next load is called for until a reading is above the finished
+// stage's. All that time, each reading is added to the finished hold's, and the latest is slow.
+pub spec fn calls_for_load_safely(before: Session, after: Session, action: Action) -> Bool {
+  is_awaited = if after.stage == before.stage {
+    is_before_pumping(before, after)
+  } else {
+    before.stage < after.stage < before.plan.loading.size
+  }
+
+  limits = before.plan.limits
+  after.awaits_pumping() == is_awaited
+    and if is_awaited and action is :reading(_) {
+      traces_reading(before, after, is_new_hold: false) and every gauge in after.gauges {
+        has_slowed(gauge.trace, limits.rate_window_seconds, limits.settled_mm_per_hour)
+      }
+    }
 }
 
 pub spec fn loads_safely(before: Session, after: Session, action: Action) -> Bool {
@@ -133,12 +185,12 @@ pub spec fn keeps_true_hold(before: Session, after: Session, action: Action) -> 
 // Within a stage, a reading that's on target starts a hold or extends it, and only one that isn't
 // ends it. Otherwise a late reading or a drift could go unnoticed.
 pub spec fn tracks_hold(before: Session, after: Session, action: Action) -> Bool {
-  if after.stage != before.stage {
+  if after.stage != judged_stage(before, after, action) {
     return (after.hold?.last_read else after.clock) == after.clock
   }
 
   if action is not :reading(_) { return after.hold == before.hold }
-  hold = after.hold else return not is_near(after.load.units, before)
+  hold = after.hold else return not is_near(after.load.units, after)
   hold.since == (before.hold?.since else after.clock) and hold.last_read == after.clock
 }
 
