@@ -254,6 +254,8 @@ fn QuickTest.drop_north(self) {
   @act("gauge-drops", `{"gauge":"north","reason":"it's faulty"}`)
 }
 
+fn QuickTest.stop(self) { @act("stop", `{"reason":"the beam lifts"}`) }
+
 fn QuickTest.prompt(self) -> Reply { @engineer.get("{@path}/prompt") }
 fn QuickTest.task(self) -> Text { @prompt().text_at("task") }
 fn QuickTest.stage(self) -> Int { @prompt().int_at("target.stage") }
@@ -435,6 +437,23 @@ test "a reading at a limit stops the test, and reopens nothing" with scenarios {
     expect pile.task() == "release_load" and pile.rows() == ["1.000", "25.000"]
     expect pile.departure_kinds().has("stopped")
       and not pile.departure_kinds().has("stage_reopened")
+  })
+}
+
+test "a limit that's reached after a stop takes more load off" with scenarios {
+  with_server(() => {
+    pile = QuickTest.started()
+    pile.hold(100, "1")
+    pile.hold(200, "3")
+    pile.stop()
+    pile.read(150, "20")
+    pile.read(150, "26")
+    expect pile.task() == "release_load" and pile.prompt().json_at("target.load_kn") == "0.0"
+    expect pile.departures() == [
+      `{"kind":"limit_reached","limit":"settlement"}`,
+      `{"kind":"stage_cut_short","stage":4,"target_kn":750.0}`,
+    ]
+    expect pile.rows() == ["1.000", "3.000", "3.000", "26.000"]
   })
 }
 
