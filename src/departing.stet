@@ -1,6 +1,6 @@
 // What counts as a departure from the plan, in terms of the session before and after an action.
 // Only claims use this.
-import ./events { Action, Departure, Missed, OffTarget, Overdue, StopCause }
+import ./events { Action, Departure, Limit, Missed, OffTarget, Overdue, StopCause }
 import ./plan { Plan }
 import ./session { Session }
 import ./terms {
@@ -79,6 +79,14 @@ spec fn stop_cause(before: Session, after: Session, action: Action) -> StopCause
   own_cause(before, after, action) else forced_cause(before, after)
 }
 
+spec fn must_go_down(before: Session, after: Session, action: Action) -> Bool {
+  stop_cause(before, after, action) is not none or reaches_new_limit(before, after)
+}
+
+pub spec fn reaches_new_limit(before: Session, after: Session) -> Bool {
+  any limit: Limit { has_reached(after, limit) and not has_reached(before, limit) }
+}
+
 // Why the action itself stops the test.
 pub spec fn own_cause(before: Session, after: Session, action: Action) -> StopCause? {
   match action {
@@ -114,9 +122,10 @@ pub spec fn passes_no_stage_needlessly(before: Session, after: Session, action: 
   }
 }
 
-// A stop of any cause calls for no load, or for less than both the old target and the last reading.
+// A stop of any cause, or a limit that's newly reached, calls for no load, or for less than both
+// the old target and the last reading.
 pub spec fn stop_takes_load_off(before: Session, after: Session, action: Action) -> Bool {
-  if stop_cause(before, after, action) is none { return true }
+  if not must_go_down(before, after, action) { return true }
   is_lower =
     target(after) < min(target(before), after.load.units) and not is_near(after.load.units, after)
   after.is_stopped and (target(after) == 0 or is_lower)

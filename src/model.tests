@@ -169,6 +169,10 @@ fn Model.unload_until(edit self, is_low_enough: fn(Int) -> Bool) {
 fn Model.stop(edit self, cause: StopCause) {
   @departures.push(:stopped(Stopped { cause }))
   @is_stopped = true
+  @go_down()
+}
+
+fn Model.go_down(edit self) {
   ceiling = min(@target(), @load - @tolerance())
   @unload_until(target => target < ceiling)
 }
@@ -221,7 +225,7 @@ pub type Move =
   | stop
 
 pub fn Model.make(edit self, move: Move, at: Int) {
-  (due, reached_before) = (@reading_due(), @limits_reached())
+  (due, reached_before, was_stopped) = (@reading_due(), @limits_reached(), @is_stopped)
   @now = max(@now, at)
   @departures = []
   match move {
@@ -242,6 +246,7 @@ pub fn Model.make(edit self, move: Move, at: Int) {
     if not reached_before.has(limit) { @departures.push(:limit_reached(Reached { limit })) }
   }
 
+  if was_stopped and @departures.any(each => each is :limit_reached(_)) { @go_down() }
   if not @limits_reached().is_empty() and not @is_stopped { @stop(:stopping_limit) }
   if move is :reading(_, _) and not @hold.is_empty() and @waiting_for().is_empty() {
     @end_stage(is_cut_short: false)

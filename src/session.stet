@@ -201,7 +201,7 @@ pub fn Session.apply(edit self, action: Action, now: Moment) -> List<Departure> 
   claim if succeeds and @phase() is :loading { not @is_full() }
   claim if succeeds { terms.follows_pressure(old self, self, action) }
 
-  // A stop by hand is obeyed, and every stop takes load off.
+  // A stop by hand is obeyed, and every stop takes load off. So does newly reaching a limit.
   claim if succeeds and action is :stop(_) { @is_stopped }
   claim if succeeds { departing.stop_takes_load_off(old self, self, action) }
 
