@@ -1,9 +1,6 @@
 # Notes
 
 ## Open questions
-- Should a limit that's first reached after a stop take more load off? Today it's recorded, and the
-  crew holds the unloading stage that they're on for its minimum time. It could go down a stage, as
-  it does in planned unloading.
 - Should the last stage wait for the gauges to agree? Today, after a stop, one mistyped dial (220 for
   22) finishes the test, and sets its residual, maximum and rebound for good. The pile has no load by
   then, so it could wait, or a gauge could be dropped after the finish.
@@ -23,6 +20,7 @@
    negative.
 10. Until pumping begins, the next load is never called for unless the latest reading's rate is below
     the set rate.
+11. Newly reaching a limit always lowers the target, unless it's already no load.
 
 ## Other rules
 - There are two stopping limits, load and settlement, and reaching one counts as crossing it.
@@ -66,7 +64,9 @@
 - A wait outside a hold isn't a departure, however long it is.
 - A stop goes to the first unloading stage that's below the stage's target, and below the last load
   read by more than the tolerance, or else to the last stage. That one is always held for its time.
-- A limit that's first reached during planned unloading stops the test too.
+- A limit that's first reached during planned unloading stops the test too. Once it's stopped, each
+  action that records `limit_reached` goes down as a further stop would, with no second `stopped`.
+  That includes a limit that was left and is reached again. Two limits at once go down once.
 - Letting off too much while unloading cuts the stage short, rather than pumping back up to it. The
   test goes on at the first stage that needs no pumping. If the same reading stops the test, that
   stage is cut short too, and gets a row.

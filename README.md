@@ -105,10 +105,10 @@ terms of src/terms.stet and src/departing.stet.
   starts with the plan's gauges, a drop removes just the one that it names, and a stop changes none.
 - After any action that leaves the load or the settlement at a stopping limit, the session is
   stopped and past its loading stages, and the target hasn't risen. A stop by hand stops it too, and
-  no stop is undone. Every stop calls for no load, or for less than both the old target and the last
-  load read.
-- Short of a stop, a finished hold ends just its own stage. Any other stage is only passed while
-  unloading, once the load is too low to be on target for it.
+  no stop is undone. Every stop, and every limit that's newly reached, even after a stop, calls for
+  no load, or for less than both the old target and the last load read.
+- Short of one of those, a finished hold ends just its own stage. Any other stage is only passed
+  while unloading, once the load is too low to be on target for it.
 - Once unloading begins, the target never rises. The prompt shows that target, and its task is never
   to pump while unloading, or while the gauges disagree. It's to let the jack down whenever the last
   load read is above the target by more than the tolerance.
@@ -154,9 +154,10 @@ src/rows.stet.
 
 ## What's only tested
 
-- That a stage does end once it may, which unloading stage a stop goes to, the rest of the prompt,
-  and the table's rows. src/trials.tests runs random sessions of random plans beside a plain model,
-  and after each action compares the departures, every figure of the prompt and the whole report.
+- That a stage does end once it may, which unloading stage a stop or a later limit goes to, the rest
+  of the prompt, and the table's rows. src/trials.tests runs random sessions of random plans beside a
+  plain model, and after each action compares the departures, every figure of the prompt and the
+  whole report.
 - Paging, the wording of refusals, and that a test under way can't be deleted.
 - Requests that race or are retried, crashes, power cuts, a failing disk, and that a test can be
   stopped and unloaded when memory is full.

@@ -79,12 +79,9 @@ spec fn stop_cause(before: Session, after: Session, action: Action) -> StopCause
   own_cause(before, after, action) else forced_cause(before, after)
 }
 
-spec fn must_go_down(before: Session, after: Session, action: Action) -> Bool {
-  stop_cause(before, after, action) is not none or reaches_new_limit(before, after)
-}
-
-pub spec fn reaches_new_limit(before: Session, after: Session) -> Bool {
-  any limit: Limit { has_reached(after, limit) and not has_reached(before, limit) }
+pub spec fn must_go_down(before: Session, after: Session, action: Action) -> Bool {
+  stop_cause(before, after, action) is not none
+    or any limit: Limit { has_reached(after, limit) and not has_reached(before, limit) }
 }
 
 // Why the action itself stops the test.
@@ -110,10 +107,10 @@ spec fn is_missed(missed: Missed, before: Session, after: Session, action: Actio
     and not finishes_hold(before, after, action)
 }
 
-// Short of a stop, a finished hold ends just its own stage, and any other stage is only passed
-// while unloading, once the load has fallen too low to be on target for it.
+// Short of a stop or a new limit, a finished hold ends just its own stage, and any other stage is
+// only passed while unloading, once the load has fallen too low to be on target for it.
 pub spec fn passes_no_stage_needlessly(before: Session, after: Session, action: Action) -> Bool {
-  if stop_cause(before, after, action) is not none { return true }
+  if must_go_down(before, after, action) { return true }
   if finishes_hold(before, after, action) { return after.stage <= before.stage + 1 }
   plan = before.plan
   every stage in judged_stage(before, after, action)..after.stage {
@@ -131,11 +128,11 @@ pub spec fn stop_takes_load_off(before: Session, after: Session, action: Action)
   after.is_stopped and (target(after) == 0 or is_lower)
 }
 
-// A stop cuts any stage short but the last.
-spec fn finishes_hold(before: Session, after: Session, action: Action) -> Bool {
+// A stop or a new limit cuts any stage short but the last.
+pub spec fn finishes_hold(before: Session, after: Session, action: Action) -> Bool {
   is_last = before.stage + 1 == before.plan.loading.size + before.plan.unloading.size
   action is :reading(_)
-    and (is_last or stop_cause(before, after, action) is none)
+    and (is_last or not must_go_down(before, after, action))
     and completes_stage(before, after)
 }
 

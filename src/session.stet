@@ -132,6 +132,8 @@ pub fn Session.reading_due(self) -> Moment? {
 
 // Why the stage goes on, as of the hold's last reading.
 pub fn Session.obstacles(self, hold: Hold) -> List<Obstacle> {
+  claim if @is_running() { result.is_empty() == steps.may_end(self, hold) }
+
   var found = List<Obstacle>()
   if hold.last_read - hold.since < @target().min_hold_seconds * 1s { found.push(:minimum_hold) }
 
@@ -224,22 +226,44 @@ pub fn Session.apply(edit self, action: Action, now: Moment) -> List<Departure> 
 
   var departures = List<Departure>()
   (reached_before, hold_before, due) = (@limits_reached(), @hold, @reading_due())
-  match action {
-    :start(zero) => @start(zero)
-    :reading(reading) => @read(reading, edit departures)
-    :reset(reset) => @reset_gauge(reset, edit departures)
-    :drop(drop) => @drop_gauge(drop.gauge, edit departures)
-    :stop(_) => @stop(:by_hand, edit departures)
-  }
-
+  @perform(action, edit departures)
+  spec acted = self
   prove steps.lists_own(departures, old self, self, action)
+  prove steps.performs(old self, self, action)
+  prove @stage >= terms.judged_stage(old self, self, action)
+  prove every limit: Limit {
+    reached_before.has(limit) == terms.has_reached(old self, limit)
+  }
 
   // This follows every action, and comes before the only step that can add load.
   @enforce_limits(reached_before, edit departures)
+  spec limited = self
+  prove every limit: Limit {
+    terms.has_reached(self, limit) == terms.has_reached(acted, limit)
+  }
+
+  prove terms.reopens(old self, self, action) == terms.reopens(old self, acted, action)
+  prove if departing.must_go_down(old self, self, action) {
+    @is_stopped
+  } else {
+    identical(self, acted)
+  }
 
   if action is :reading(_) and @hold is some(hold) and @obstacles(hold).is_empty() {
+    prove hold.since != @clock
+    prove @stage == old @stage and not terms.reopens(old self, self, action)
+    prove terms.completes_stage(old self, self)
+    prove departing.finishes_hold(old self, self, action)
     @end_stage(@stage + 1, is_cut_short: false)
   }
+
+  prove every limit: Limit {
+    terms.has_reached(self, limit) == terms.has_reached(acted, limit)
+  }
+
+  prove terms.reopens(old self, self, action) == terms.reopens(old self, acted, action)
+  prove if @stage != limited.stage { departing.finishes_hold(old self, self, action) }
+  prove if limited.stage != old @stage { not departing.finishes_hold(old self, self, action) }
 
   // A wait for a reading ends with that reading, or with the hold.
   if @hold != hold_before and due is some(due_at) and @plan.readings.is_late(due_at, @clock) {
@@ -250,6 +274,26 @@ pub fn Session.apply(edit self, action: Action, now: Moment) -> List<Departure> 
   }
 
   departures
+}
+
+fn Session.perform(edit self, action: Action, edit departures: List<Departure>) {
+  claim terms.follows_dials(old self, self, action)
+  claim terms.follows_pressure(old self, self, action)
+  claim if old @is_started or action is :start(_) {
+    @is_started and steps.performs(old self, self, action)
+  }
+
+  claim if (old @is_started or action is :start(_)) and (old departures).is_empty() {
+    steps.lists_own(departures, old self, self, action)
+  }
+
+  match action {
+    :start(zero) => @start(zero)
+    :reading(reading) => @read(reading, edit departures)
+    :reset(reset) => @reset_gauge(reset, edit departures)
+    :drop(drop) => @drop_gauge(drop.gauge, edit departures)
+    :stop(_) => @stop(:by_hand, edit departures)
+  }
 }
 
 fn Session.start(edit self, zero: Zero) {
@@ -383,7 +427,7 @@ fn Session.drop_gauge(edit self, name: Str, edit departures: List<Departure>) {
 }
 
 fn Session.enforce_limits(edit self, reached_before: [Limit], edit departures: List<Departure>) {
-  claim steps.obeys_limits(old self, self)
+  claim steps.obeys_limits(old self, self, reached_before)
   claim steps.adds_limits(old departures, departures, reached_before, old self, self)
 
   reached = @limits_reached()
@@ -399,15 +443,23 @@ fn Session.enforce_limits(edit self, reached_before: [Limit], edit departures: L
     if not reached_before.has(limit) { departures.push(:limit_reached(Reached { limit })) }
   }
 
-  if @is_stopped { return }
+  if @is_stopped {
+    if reached.any(limit => not reached_before.has(limit)) { @step_down(edit departures) }
+    return
+  }
+
   if not reached.is_empty() { return @stop(:stopping_limit, edit departures) }
   if @actions >= actions_before_stop { @stop(:long_record, edit departures) }
 }
 
 fn Session.stop(edit self, cause: StopCause, edit departures: List<Departure>) {
   departures.push(:stopped(Stopped { cause }))
-  @unload_below(min(@target().load_kn, @load - @plan.limits.load_tolerance_kn), edit departures)
+  @step_down(edit departures)
   @is_stopped = true
+}
+
+fn Session.step_down(edit self, edit departures: List<Departure>) {
+  @unload_below(min(@target().load_kn, @load - @plan.limits.load_tolerance_kn), edit departures)
 }
 
 // Cuts this stage short for the next unloading stage that's below the ceiling, or else the last.

@@ -1,6 +1,7 @@
 import ./events { Stop }
 import ./samples
 import ./site { Site, at_stage, dials, started }
+import ./units { Pressure }
 
 test "a test that goes to plan loads, unloads and finishes" {
   expect Session(samples.plan()).phase() == :planned
@@ -129,11 +130,7 @@ test "letting off too much moves on, and letting off too little doesn't" {
 }
 
 test "letting off too much doesn't skip a stage that the load is still on target for" {
-  unloading = [1000, 500, 0].map(kn => Stage { load_kn: Kn(kn), min_hold_seconds: 600 })
-  var site = Site { session: Session(Plan { ..samples.plan(), unloading }), now: Moment.epoch() }
-  _ = site.act(0s, :start(Zero { dials_mm: dials(0, 0, 0) }))
-  for _ in 0..3 { site.complete_stage(1) }
-
+  var site = about_to_unload([1000, 500, 0])
   var just_outside = copy site
   expect just_outside.read(0s, 95.9, 1).has(:stage_skipped(Missed { stage: 5, target_kn: 500 }))
 
@@ -150,6 +147,38 @@ test "each stop by hand takes the load down a stage, but the last stage is still
     expect site.act(0s, :stop(Stop { reason: "flood" })).has(:stopped(Stopped { cause: :by_hand }))
     expect site.session.stage == stage
   }
+}
+
+// A test that has finished loading, and is to unload by these stages.
+fn about_to_unload(loads: [Int]) -> Site {
+  unloading = loads.map(kn => Stage { load_kn: Kn(kn), min_hold_seconds: 600 })
+  var site = Site { session: Session(Plan { ..samples.plan(), unloading }), now: Moment.epoch() }
+  _ = site.act(0s, :start(Zero { dials_mm: dials(0, 0, 0) }))
+  for _ in 0..3 { site.complete_stage(1) }
+  site
+}
+
+test "after a stop, each action that newly reaches a limit takes the load down one stage" {
+  var site = about_to_unload([1200, 900, 600, 300, 0])
+  _ = site.act(0s, :stop(Stop { reason: "flood" }))
+  expect site.session.target().load_kn == 900
+
+  // Both limits at once, then neither anew, and then one of them again.
+  for (bar, dial, target) in [(320, 25, 600), (320, 26, 600), (120, 24, 600), (120, 25, 300)] {
+    departures = site.read(0s, Pressure(bar), Dial(dial))
+    expect site.session.target().load_kn == Kn(target)
+    expect not departures.any(each => each is :stopped(_))
+  }
+}
+
+test "a limit that's reached in the last stage neither ends its hold nor restarts it" {
+  var site = started()
+  _ = site.act(0s, :stop(Stop { reason: "flood" }))
+  _ = site.read(0s, 0, 1)
+  expect site.read(2m, 0, 25) == [:limit_reached(Reached { limit: :settlement })]
+  expect site.session.phase() == :unloading
+  _ = site.read(18m, 0, 25)
+  expect site.session.phase() == :finished
 }
 
 fn reset(gauge: Str, before_mm: Dial, after_mm: Dial) -> Action {

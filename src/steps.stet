@@ -3,7 +3,7 @@
 import ./departing { forced_cause, is_in_plan, lists, occurred, own_cause, rows_for }
 import ./events { Action, Departure, Limit }
 import ./plan { Plan }
-import ./session { Session }
+import ./session { Hold, Session }
 import ./terms { has_reached, is_near, load_of_stage, reopens, target }
 
 pub spec fn stays(was: Session, now: Session) -> Bool {
@@ -38,6 +38,31 @@ pub spec fn takes_back(was: Session, now: Session) -> Bool {
   }
 }
 
+pub spec fn performs(was: Session, now: Session, action: Action) -> Bool {
+  if action is :reading(_) {
+    return now.is_stopped == was.is_stopped
+      and follows_reading(was, now, action)
+      and (terms.is_at_limit(now) or terms.calls_for_load_safely(was, now, action))
+      and terms.keeps_true_hold(was, now, action)
+      and (now.hold?.last_read else now.clock) == now.clock
+  }
+
+  if own_cause(was, now, action) is not none { return now.is_stopped and goes_down(was, now) }
+  stays(was, now)
+    and now.is_stopped == was.is_stopped
+    and now.hold == was.hold
+    and now.awaits_pumping() == was.awaits_pumping()
+}
+
+pub spec fn may_end(session: Session, hold: Hold) -> Bool {
+  (limits, is_loading) = (session.plan.limits, session.stage < session.plan.loading.size)
+  hold.last_read.micros() - hold.since.micros() >= session.target().min_hold_seconds * 1_000_000
+    and (not is_loading or terms.all_agree(session.gauges, limits.gauge_tolerance_mm))
+    and (session.is_stopped or every gauge in session.gauges {
+      terms.has_slowed(gauge.trace, limits.rate_window_seconds, limits.settled_mm_per_hour)
+    })
+}
+
 pub spec fn follows_reading(was: Session, now: Session, action: Action) -> Bool {
   if not reopens(was, now, action) { return follows_load(was, now) }
   takes_back(was, now)
@@ -55,11 +80,15 @@ pub spec fn follows_load(was: Session, now: Session) -> Bool {
   unloads(was, now, now.load.units + was.plan.limits.load_tolerance_kn.units + 1)
 }
 
-pub spec fn obeys_limits(was: Session, now: Session) -> Bool {
-  if forced_cause(was, was) is none { return identical(now, was) }
+pub spec fn obeys_limits(was: Session, now: Session, reached_before: [Limit]) -> Bool {
+  is_new = any limit: Limit { has_reached(was, limit) and not reached_before.has(limit) }
+  if forced_cause(was, was) is none and not is_new { return identical(now, was) }
+  now.is_stopped and goes_down(was, now)
+}
+
+spec fn goes_down(was: Session, now: Session) -> Bool {
   ceiling = min(target(was), was.load.units - was.plan.limits.load_tolerance_kn.units)
-  now.is_stopped
-    and unloads(was, now, ceiling)
+  unloads(was, now, ceiling)
     and if now.stage == was.stage { now.hold == was.hold } else { now.hold is none }
 }
 

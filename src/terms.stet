@@ -9,6 +9,8 @@ import ./units { Mm, MmPerHour }
 // The trace goes back a whole window, and the gauge has moved slower than the limit since the last
 // reading that's so old, and since each one after that.
 pub spec fn has_slowed(trace: [Sample], window: Int, limit: MmPerHour) -> Bool {
+  opaque
+
   latest = trace.last() else return false
   any start in 0..trace.size {
     ms_apart(trace[start], latest) >= window * 1_000
@@ -34,6 +36,8 @@ pub spec fn all_agree(gauges: [Gauge], tolerance: Mm) -> Bool {
 
 // The mean of the gauges has reached this depth, or half of them have.
 pub spec fn is_as_deep_as(gauges: [Gauge], depth: Mm) -> Bool {
+  opaque
+
   gauges.size > 0
     and (gauges.sum(gauge => gauge.settlement.units) >= depth.units * gauges.size
       or 2 * gauges.count(gauge => gauge.settlement >= depth) >= gauges.size)
