@@ -457,6 +457,40 @@ test "a limit that's reached after a stop takes more load off" with scenarios {
   })
 }
 
+test "a mistyped dial at the last reading doesn't finish the test" with scenarios {
+  with_server(() => {
+    pile = QuickTest.started()
+    pile.read(100, "25")
+    pile.read(0, "22")
+    wait(1.1s)
+    pile.read(0, "22", north: "220")
+    expect pile.task() == "check_gauges"
+    expect pile.prompt().json_at("waiting_for") == `["gauge_agreement"]`
+
+    pile.read(0, "22")
+    expect pile.task() == "done"
+    expect pile.maximum() == "25.000" and pile.residual() == "22.000" and pile.rebound() == "3.000"
+  })
+}
+
+test "a pile that has tilted finishes once a reading confirms it" with scenarios {
+  is_confirmed = each(true, false)
+  with_server(() => {
+    pile = QuickTest.started()
+    pile.read(100, "25")
+    pile.read(0, "22", north: "20")
+    expect pile.task() == "check_gauges"
+
+    wait(1.1s)
+    pile.read(0, "22", north: if is_confirmed { "19" } else { "18.999" })
+    if is_confirmed {
+      expect pile.task() == "done" and pile.residual() == "21.250" and pile.rebound() == "3.750"
+    } else {
+      expect pile.task() == "check_gauges" and pile.residual() == "null"
+    }
+  })
+}
+
 test "a reading that lacks a gauge is refused at a limit, and says what to do" with scenarios {
   with_server(() => {
     pile = QuickTest.planned()
