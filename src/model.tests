@@ -208,11 +208,23 @@ fn Model.read(edit self, pressure: Int, sunk: Sunk) {
   if @is_on_target() { @hold.push(Seen { at: @now, sunk }) }
 }
 
+// Whether the last stage's hold ends with a reading that needs confirming, and isn't confirmed.
+fn Model.is_unconfirmed(self) -> Bool {
+  latest = @in_use(@hold.last()?.sunk else return false)
+  if @stage != @stages.size - 1 or @agree(latest) { return false }
+  previous = @in_use(@hold.get(@hold.size - 2)?.sunk else return true)
+  any i in 0..latest.size { not @agree([latest[i], previous[i]]) }
+}
+
+fn Model.waits_for_gauges(self) -> Bool {
+  (@is_loading() or @is_unconfirmed()) and not @agree(@sunk.values())
+}
+
 fn Model.waiting_for(self) -> List<Obstacle> {
   (some(first), some(last)) = (@hold.first(), @hold.last()) else return []
   Obstacle.all.filter(obstacle => match obstacle {
     :minimum_hold => last.at - first.at < @minimum_hold()
-    :gauge_agreement => @is_loading() and not @agree(@sunk.values())
+    :gauge_agreement => @waits_for_gauges()
     :slower_movement => not @is_stopped and not @has_slowed(@hold)
   })
 }
@@ -266,7 +278,7 @@ pub fn Model.make(edit self, move: Move, at: Int) {
 fn Model.task(self, now: Int) -> Task {
   if @is_finished() { return :done }
   if not @is_on_target() and @load > @target() { return :release_load }
-  if @is_loading() and not @agree(@sunk.values()) { return :check_gauges }
+  if @waits_for_gauges() { return :check_gauges }
   if not @is_on_target() {
     return if @drifted_in == @stage { :restore_pressure } else { :add_load }
   }

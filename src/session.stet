@@ -210,6 +210,9 @@ pub fn Session.apply(edit self, action: Action, now: Moment) -> List<Departure> 
   // Unloading only goes down, and never to a target that would have to be pumped up to.
   claim terms.unloads_steadily(old self, self)
 
+  // A test never finishes on a reading whose gauges disagree, unless the one before confirms it.
+  claim terms.finishes_soundly(old self, self, action)
+
   // No stage is lost from the table without cause.
   claim if succeeds { departing.passes_no_stage_needlessly(old self, self, action) }
 
