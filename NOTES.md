@@ -1,9 +1,9 @@
 # Notes
 
 ## Open questions
-- Should the last stage wait for the gauges to agree? Today, after a stop, one mistyped dial (220 for
-  22) finishes the test, and sets its residual, maximum and rebound for good. The pile has no load by
-  then, so it could wait, or a gauge could be dropped after the finish.
+- Should a row count toward the maximum if its gauges disagreed? Today it does (rule 8), and only the
+  last stage waits for confirming. So 220 typed for 22 in an earlier unloading stage reaches the limit,
+  ends that stage, and sets the maximum and the rebound, unless that gauge is dropped before the finish.
 
 ## What must always hold
 1. Load is never increased before the minimum hold has passed and settlement has slowed below the
@@ -21,6 +21,7 @@
 10. Until pumping begins, the next load is never called for unless the latest reading's rate is below
     the set rate.
 11. Newly reaching a limit always lowers the target, unless it's already no load.
+12. A test never finishes on an unconfirmed, disagreeing reading.
 
 ## Other rules
 - There are two stopping limits, load and settlement, and reaching one counts as crossing it.
@@ -55,8 +56,11 @@
 - A test that an older build left between stages is watched from its next reading, unless its last
   load or a hold shows that pumping had begun. Its other readings since the stage ended don't count.
 - Gauges disagree when two differ in accumulated settlement by more than the tolerance. That holds
-  up loading until they agree again or one is dropped, but never holds up unloading. It's only
-  recorded as a departure at a reading, since a reset updates one gauge alone.
+  up loading until they agree again or one is dropped, but never an unloading stage before the last.
+  It's only recorded as a departure at a reading, since a reset updates one gauge alone.
+- Whether the last stage's latest reading disagreed, and whether it's confirmed, is judged by the
+  gauges that are in use now. So a drop can end the wait, though it takes another reading to finish.
+  A hold's first reading has nothing to confirm it.
 - Reading times count from the start of each hold, and a reading is also due as the minimum hold
   ends. One that's within the grace, early or late, is on time. A late one is accepted, and is one
   departure however many times were missed. That's recorded when it's taken, or when a stop ends the

@@ -84,6 +84,16 @@ tie goes to the even digit.
 
 `rebound_mm` is the maximum less `residual_settlement_mm`. Both are null until the test has finished.
 
+## Confirming the last reading
+
+In a test's last stage, a reading at which the gauges disagree needs confirming. It's confirmed if
+each gauge in use is within the gauge tolerance of its own settlement at that hold's previous
+reading, so a pile that has really tilted can finish. An unconfirmed reading is recorded, but can't
+finish the test. While it's the hold's latest and the gauges still disagree, the task is
+`check_gauges`, and `waiting_for` includes `gauge_agreement`.
+
+**A slip that's repeated, or that's within the tolerance, is believed.**
+
 ## What's proved
 
 The proofs rely on the library's sign-in, request parsing and store. They say nothing of a request
@@ -112,6 +122,8 @@ terms of src/terms.stet and src/departing.stet.
 - Once unloading begins, the target never rises. The prompt shows that target, and its task is never
   to pump while unloading, or while the gauges disagree. It's to let the jack down whenever the last
   load read is above the target by more than the tolerance.
+- A test only finishes at a reading that completes its last stage, and at which the gauges agree or
+  are confirmed. That the prompt otherwise asks for them to be checked is only tested.
 - An action yields every departure that it shows or causes, of all eleven kinds and with their
   figures, and no others. A stage that ends without its full hold is one of them. Lateness is measured from
   the plan's next reading time, or the end of the minimum hold if that's sooner, for any date from

@@ -1,6 +1,7 @@
 // The settlement gauges: what each has measured, how fast it's moving, and whether they agree.
 import server/store
 import ./plan { RateLimit }
+import ./steps
 import ./terms { all_agree, has_slowed, is_as_deep_as, is_slow, rounded_mean }
 import ./units { Dial, Mm, MmPerHour, Seconds }
 
@@ -91,6 +92,25 @@ pub fn disagreeing(gauges: [Gauge], tolerance: Mm) -> List<Text> {
 
 fn dissent(gauge: Gauge, gauges: [Gauge], tolerance: Mm) -> Int {
   gauges.count(other => (other.settlement - gauge.settlement).abs() > tolerance)
+}
+
+// Whether the gauges disagreed at the hold's latest reading, and its previous one doesn't confirm
+// that. A pile that has really tilted reads the same twice, and a mistyped dial doesn't.
+pub fn is_unconfirmed(gauges: [Gauge], tolerance: Mm) -> Bool {
+  claim result != steps.traces_confirm(gauges, tolerance)
+
+  gauges.any(one => gauges.any(other => one.read_deeper_than(other, tolerance)))
+    and not gauges.all(gauge => gauge.read_alike_twice(tolerance))
+}
+
+fn Gauge.read_deeper_than(self, other: Gauge, tolerance: Mm) -> Bool {
+  (some(own), some(others)) = (@trace.last(), other.trace.last()) else return false
+  own.settlement - others.settlement > tolerance
+}
+
+fn Gauge.read_alike_twice(self, tolerance: Mm) -> Bool {
+  [previous, latest] = @trace.last_items(2) else return false
+  (latest.settlement - previous.settlement).abs() <= tolerance
 }
 
 pub fn mean(settlements: [Mm]) -> Mm {

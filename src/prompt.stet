@@ -56,10 +56,7 @@ pub fn next_task(session: Session, now: Moment) -> Task {
 
   (target, tolerance) = (session.target().load_kn, session.plan.limits.load_tolerance_kn)
   if session.load > target + tolerance { return :release_load }
-  if session.phase() is :loading and not session.suspect_gauges().is_empty() {
-    return :check_gauges
-  }
-
+  if session.waits_for_gauges() { return :check_gauges }
   if session.load < target - tolerance {
     return if session.has_drifted { :restore_pressure } else { :add_load }
   }

@@ -1,3 +1,4 @@
+import ./events { Drop, Reset }
 import ./samples
 import ./site { Site, at_stage, dials, started }
 
@@ -42,4 +43,25 @@ test "after the last loading stage, the load comes off" {
   expect task(at_stage(3)) == :release_load
   done = at_stage(5)
   expect for_session(done.session, done.now).task == :done
+}
+
+test "in the last stage, the gauges are only checked while an unconfirmed reading still matters" {
+  var site = at_stage(4)
+  _ = site.read(0s, 0, 4)
+
+  // The latest reading agreed, so it needs no confirming.
+  _ = site.act(0s, :reset(Reset { gauge: "a", before_mm: 6, after_mm: 6 }))
+  expect task(site) == :hold
+
+  _ = site.read_each(0s, 0, dials(6, 4, 4))
+  expect task(site) == :check_gauges
+
+  var dropped = copy site, mended = copy site
+  _ = dropped.act(0s, :drop(Drop { gauge: "a", reason: "it was kicked" }))
+  _ = mended.act(0s, :reset(Reset { gauge: "a", before_mm: 4, after_mm: 4 }))
+  _ = site.read_each(0s, 0, dials(6, 4, 4))
+  for after in [dropped, mended, site] {
+    expect task(after) == :hold
+    expect not for_session(after.session, after.now).waiting_for.has(:gauge_agreement)
+  }
 }

@@ -5,7 +5,7 @@ import ./events {
   Action, Departure, Dials, Drop, Gauges, Limit, Missed, OffTarget, OneGauge, Overdue, Reached,
   Reading, Reset, StopCause, Stopped, Zero,
 }
-import ./gauge { Gauge, disagreeing, fastest_rate, have_sunk_to, mean }
+import ./gauge { Gauge, disagreeing, fastest_rate, have_sunk_to, is_unconfirmed, mean }
 import ./plan { Plan, Stage }
 import ./steps
 import ./terms
@@ -111,6 +111,15 @@ pub fn Session.suspect_gauges(self) -> List<Text> {
   disagreeing(@gauges, @plan.limits.gauge_tolerance_mm)
 }
 
+// A faulty gauge is no reason to keep a pile under load, so of the unloading stages only the last
+// waits, and only for a reading to be confirmed.
+pub fn Session.waits_for_gauges(self) -> Bool {
+  if @suspect_gauges().is_empty() { return false }
+  is_last_hold = @stage == @plan.stage_count() - 1 and @hold is not none
+  @phase() is :loading
+    or (is_last_hold and is_unconfirmed(@gauges, @plan.limits.gauge_tolerance_mm))
+}
+
 // A reading is also due as the minimum hold ends, since that may end the stage.
 pub fn Session.reading_due(self) -> Moment? {
   claim if @hold is some(hold) {
@@ -136,9 +145,7 @@ pub fn Session.obstacles(self, hold: Hold) -> List<Obstacle> {
 
   var found = List<Obstacle>()
   if hold.last_read - hold.since < @target().min_hold_seconds * 1s { found.push(:minimum_hold) }
-
-  // A faulty gauge is no reason to keep a pile under load.
-  if @phase() is :loading and not @suspect_gauges().is_empty() { found.push(:gauge_agreement) }
+  if @waits_for_gauges() { found.push(:gauge_agreement) }
 
   // A failing pile may never slow, so after a stop that isn't waited for.
   if not @has_slowed() and not @is_stopped { found.push(:slower_movement) }
@@ -257,6 +264,12 @@ pub fn Session.apply(edit self, action: Action, now: Moment) -> List<Departure> 
     prove @stage == old @stage and not terms.reopens(old self, self, action)
     prove terms.completes_stage(old self, self)
     prove departing.finishes_hold(old self, self, action)
+    prove if @stage + 1 == @plan.stage_count() {
+      terms.is_believed(old @gauges, @gauges, @plan.limits.gauge_tolerance_mm)
+    } by {
+      steps.believes(old self, self, @plan.limits.gauge_tolerance_mm)
+    }
+
     @end_stage(@stage + 1, is_cut_short: false)
   }
 

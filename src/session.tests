@@ -41,7 +41,7 @@ test "drifting pressure starts the hold again" {
   expect site.session.stage == 1
 }
 
-test "a disagreeing gauge holds up loading, but not unloading" {
+test "a disagreeing gauge holds up loading, but not an unloading stage that has load" {
   var site = started()
   departures = site.read_each(0s, 100, dials(2, 0, 2))
   expect departures == [:gauges_disagree(Gauges { gauges: ["b"] })]
@@ -302,4 +302,13 @@ test "a stage that's reopened by the 5,000th entry is then cut short" {
     :stage_cut_short(Missed { stage: 1, target_kn: 500 }),
   ]
   expect site.session.ended.size == 1 and site.session.phase() == :unloading
+}
+
+test "a test that went to plan doesn't finish on an unconfirmed reading, however slow it is" {
+  var site = at_stage(4)
+  _ = site.read(0s, 0, 4)
+  _ = site.read_each(30h, 0, dials(4, 5.001, 4))
+  expect site.session.hold is some(hold) and site.session.obstacles(hold) == [:gauge_agreement]
+  _ = site.read_each(0s, 0, dials(4, 5.001, 4))
+  expect site.session.phase() == :finished
 }

@@ -2,9 +2,11 @@
 // themselves. Those about the departures are opaque, or they'd swamp the other proofs.
 import ./departing { forced_cause, is_in_plan, lists, occurred, own_cause, rows_for }
 import ./events { Action, Departure, Limit }
+import ./gauge { Gauge }
 import ./plan { Plan }
 import ./session { Hold, Session }
 import ./terms { has_reached, is_near, load_of_stage, reopens, target }
+import ./units { Mm }
 
 pub spec fn stays(was: Session, now: Session) -> Bool {
   now.stage == was.stage and identical(now.ended, was.ended)
@@ -58,9 +60,40 @@ pub spec fn may_end(session: Session, hold: Hold) -> Bool {
   (limits, is_loading) = (session.plan.limits, session.stage < session.plan.loading.size)
   hold.last_read.micros() - hold.since.micros() >= session.target().min_hold_seconds * 1_000_000
     and (not is_loading or terms.all_agree(session.gauges, limits.gauge_tolerance_mm))
+    and (session.stage + 1 < session.plan.stage_count()
+      or session.hold is none
+      or terms.all_agree(session.gauges, limits.gauge_tolerance_mm)
+      or traces_confirm(session.gauges, limits.gauge_tolerance_mm))
     and (session.is_stopped or every gauge in session.gauges {
       terms.has_slowed(gauge.trace, limits.rate_window_seconds, limits.settled_mm_per_hour)
     })
+}
+
+// Whether the latest traced reading's gauges agreed, or the reading before it confirms them.
+pub spec fn traces_confirm(gauges: [Gauge], tolerance: Mm) -> Bool {
+  opaque
+
+  (every one in gauges {
+    every other in gauges {
+      if (one.trace.last(), other.trace.last()) is (some(deep), some(shallow)) {
+        deep.settlement.units - shallow.settlement.units <= tolerance.units
+      }
+    }
+  })
+    or every gauge in gauges {
+      (trace, size) = (gauge.trace, gauge.trace.size)
+      size >= 2
+        and (trace[size - 1].settlement.units - trace[size - 2].settlement.units).abs()
+          <= tolerance.units
+    }
+}
+
+pub proof fn believes(was: Session, now: Session, tolerance: Mm) {
+  require terms.traces_reading(was, now, is_new_hold: false)
+  require terms.all_agree(now.gauges, tolerance) or traces_confirm(now.gauges, tolerance)
+  claim terms.is_believed(was.gauges, now.gauges, tolerance)
+
+  prove every gauge in now.gauges { gauge.trace.last()?.settlement == gauge.settlement }
 }
 
 pub spec fn follows_reading(was: Session, now: Session, action: Action) -> Bool {

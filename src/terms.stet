@@ -175,18 +175,24 @@ pub spec fn completes_stage(before: Session, after: Session) -> Bool {
     })
 }
 
-// Only a reading that completes the last stage finishes a test. Its gauges agree, or each is within
-// the tolerance of where it was at the hold's previous reading.
+// Only a reading that completes the last stage finishes a test, and only if it can be believed.
 pub spec fn finishes_soundly(before: Session, after: Session, action: Action) -> Bool {
   if not (before.stage < before.plan.loading.size + before.plan.unloading.size <= after.stage) {
     return true
   }
 
-  tolerance = before.plan.limits.gauge_tolerance_mm
   action is :reading(_)
     and completes_stage(before, after)
-    and (all_agree(after.gauges, tolerance) or every i, gauge in after.gauges {
-      before.gauges[i].trace.last() is some(previous)
+    and is_believed(before.gauges, after.gauges, before.plan.limits.gauge_tolerance_mm)
+}
+
+// The gauges agree, or each is within the tolerance of where it was at the hold's previous reading.
+pub spec fn is_believed(before: [Gauge], after: [Gauge], tolerance: Mm) -> Bool {
+  opaque
+
+  all_agree(after, tolerance)
+    or (before.size == after.size and every i, gauge in after {
+      before[i].trace.last() is some(previous)
         and (gauge.settlement.units - previous.settlement.units).abs() <= tolerance.units
     })
 }
