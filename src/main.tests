@@ -3,7 +3,9 @@ import json
 import tasks
 import server/access_test { Customer }
 import server/request_search
-import server/scenarios { Reply, TestClient, anonymous, as_user, kill, power_loss, start, wait }
+import server/scenarios {
+  Reply, TestClient, anonymous, as_user, kill, main_host, power_loss, start, wait,
+}
 import server/two_worlds
 import ./samples
 
@@ -225,8 +227,8 @@ fn QuickTest.started(set_rate: Str = "0.25") -> QuickTest {
   pile
 }
 
-fn QuickTest.act(self, route: Str, body: Str) {
-  expect @engineer.post("{@path}/{route}", body).status() == 200
+fn QuickTest.act(self, route: Str, body: Str, status: Int = 200) {
+  expect @engineer.post("{@path}/{route}", body).status() == status
 }
 
 fn compass_dials(north: Str, others: Str) -> Text {
@@ -237,11 +239,9 @@ fn QuickTest.zero(self) {
   @act("start", `{"dials_mm":` + compass_dials("0", "0") + "}")
 }
 
-fn QuickTest.read(self, bar: Int, mm: Str, north: Str? = none) {
-  @act(
-    "readings",
-    `{"dials_mm":` + compass_dials(north else mm, mm) + `,"pressure_bar":` + "{bar}}",
-  )
+fn QuickTest.read(self, bar: Int, mm: Str, north: Str? = none, status: Int = 200) {
+  body = `{"dials_mm":` + compass_dials(north else mm, mm) + `,"pressure_bar":` + "{bar}}"
+  @act("readings", body, status)
 }
 
 fn QuickTest.hold(self, bar: Int, mm: Str, north: Str? = none) {
@@ -488,6 +488,40 @@ test "a pile that has tilted finishes once a reading confirms it" with scenarios
     } else {
       expect pile.task() == "check_gauges" and pile.residual() == "null"
     }
+  })
+}
+
+// The store's own reserve is then the only room that's left.
+fn nearly_fill_disk() {
+  main_host().edit_disk(disk => { disk.free_bytes = 0 })
+}
+
+type Emergency = by_hand | settlement_limit | load_limit | limit_at_reset
+
+test "a nearly full disk refuses a plain reading, but saves a stop or a new limit" with scenarios {
+  (emergency, was_stopped) = (each(Emergency.all), each(false, true))
+  with_server(() => {
+    pile = QuickTest.started()
+    pile.hold(100, "1")
+    pile.read(200, "24.9")
+    if was_stopped { pile.stop() }
+
+    nearly_fill_disk()
+    pile.read(200, "24.9", status: 507)
+    match emergency {
+      :by_hand => pile.stop()
+      :settlement_limit => pile.read(200, "25")
+      :load_limit => pile.read(320, "24.9")
+      :limit_at_reset => pile.act("gauge-resets", `{"gauge":"north","before_mm":25.3,"after_mm":0}`)
+    }
+
+    // The reserve isn't spent on anything less.
+    pile.read(200, "24.9", status: 507)
+
+    main_host().edit_disk(disk => { disk.free_bytes = 1_000_000_000 })
+    power_loss()
+    start([])
+    expect pile.task() == "release_load" and pile.stage() == if was_stopped { 5 } else { 4 }
   })
 }
 
