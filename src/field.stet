@@ -6,6 +6,7 @@ import server/private_rows { Private }
 import server/saved_state { Tx }
 import server/verbs { Verbs }
 import ./access
+import ./departing
 import ./events { Action, Departure, Drop, Entry, Reading, Reset, Stop, Zero }
 import ./prompt { Prompt }
 import ./rows
@@ -122,6 +123,13 @@ pub fn save_action(edit state: State, edit tx: Tx, id: Str, action: Action) -> A
       and rows.is_sound_step(was.session, now.session, entry, old tx.now)
       and result.departures == entry.departures
       and result.prompt == prompt.for_session(now.session, now.session.clock)
+  }
+
+  // Every stop, and every limit that's newly reached, may use the store's reserve.
+  claim if succeeds
+      and (rows.test_in(old state, id), rows.test_in(state, id)) is (some(was), some(now))
+      and departing.must_go_down(was.session, now.session, action) {
+    Tx.allow_when_full called
   }
 
   pass = access.to_write(state, tx, id)
