@@ -19,9 +19,10 @@ open it again, so back it up first.
 **Run it on a trusted network.** Anyone who can reach it can sign up, use up its disk, and put any
 member on a crew.
 
-**A write that the disk can't take is refused,** even a reading at a stopping limit, and the prompt
-then doesn't change. While that lasts, the crew must watch the limits themselves, and unload at one
-without waiting for the service.
+**A write that the disk can't take is refused,** and the prompt then doesn't change. When the disk is
+nearly full, a stop or a newly reached limit is still saved from a small reserve, but other readings
+aren't, and nothing is once that's gone or the disk fails. Whenever writes are refused, the crew must
+watch the limits themselves, and unload at one without waiting for the service.
 
 In another shell, sign up, plan a test, zero the gauges and take a reading:
 
@@ -141,6 +142,8 @@ src/rows.stet.
 - Each of the five routes at the pile gives the session its own kind of action, as the body gave it,
   for the test in the path. It saves just what the session returns, under the caller's name, and
   replies with those departures and the saved session's prompt.
+- Every stop, and every action that newly reaches a limit, asks to use the store's reserve of room.
+  That the store then saves it is only tested.
 - Any of the crew has an action accepted if it's in its turn, names the right gauges, doesn't drop
   the last one and fits on the record. The record is never full while a test is loading.
 - Only a test's crew can change it, and only its engineer can choose the crew or delete it.
@@ -173,5 +176,7 @@ src/rows.stet.
 - Paging, the wording of refusals, and that a test under way can't be deleted.
 - Requests that race or are retried, crashes, power cuts, a failing disk, and that a test can be
   stopped and unloaded when memory is full.
+- That a stop by hand, or either limit, is saved on a nearly full disk, even after an earlier
+  stop. That disk is a simulated one.
 
 A plan's validity and the quotas are checked as the server runs.

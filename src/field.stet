@@ -12,6 +12,7 @@ import ./prompt { Prompt }
 import ./rows
 import ./session { Refusal, Session }
 import ./state { database, State }
+import ./steps
 import ./terms
 
 pub fn add_routes(edit router: http.Router<Text>) {
@@ -137,13 +138,12 @@ pub fn save_action(edit state: State, edit tx: Tx, id: Str, action: Action) -> A
   edit session = pile_test.session
 
   spec found = session
-  was_stopped = session.is_stopped
   entry = take_step(edit session, action, tx.now, access.name_in(tx)) catch reason {
     fail explain(reason, action)
   }
 
   // A store that's short of room mustn't keep a pile under load.
-  if session.is_stopped and not was_stopped { tx.allow_when_full() }
+  if calls_for_unloading(entry) { tx.allow_when_full() }
 
   response = ActionResponse {
     prompt: prompt.for_session(session, session.clock),
@@ -165,14 +165,22 @@ pub fn save_action(edit state: State, edit tx: Tx, id: Str, action: Action) -> A
   response
 }
 
+fn calls_for_unloading(entry: Entry) -> Bool {
+  entry.departures.any(departure => departure is :stopped(_) | :limit_reached(_))
+}
+
 fn take_step(edit session: Session, action: Action, now: Moment, by: Str) -> Entry {
   claim if succeeds { rows.is_applied(old session, session, result, now) }
   claim if succeeds { rows.is_sound_step(old session, session, result, now) }
   claim if succeeds { identical(result.action, action) and result.by == by }
   claim succeeds == terms.is_expected(old session, action)
+  claim if succeeds and departing.must_go_down(old session, session, action) {
+    calls_for_unloading(result)
+  }
 
   stage = session.stage_number()
   departures = session.apply(action, now)
+  proof steps.lists_cause(departures, old session, session, action)
   Entry {
     at: session.clock,
     by,

@@ -1,7 +1,7 @@
 // What each step of `Session.apply` does. Its claims are proved from these, which aren't rules in
 // themselves. Those about the departures are opaque, or they'd swamp the other proofs.
 import ./departing { forced_cause, is_in_plan, lists, occurred, own_cause, rows_for }
-import ./events { Action, Departure, Limit }
+import ./events { Action, Departure, Limit, Reached, StopCause, Stopped }
 import ./gauge { Gauge }
 import ./plan { Plan }
 import ./session { Hold, Session }
@@ -136,6 +136,23 @@ pub spec fn lists_own(departures: [Departure], was: Session, now: Session, actio
       :stage_cut_short(_) | :stage_skipped(_) => is_jumped(each, was.plan, was.stage, now.stage)
       else => occurred(each, was, now, action)
     }
+  }
+}
+
+pub proof fn lists_cause(departures: [Departure], was: Session, now: Session, action: Action) {
+  require departing.are_all_that_occurred(departures, was, now, action)
+  claim if departing.must_go_down(was, now, action) {
+    any each in departures { each is :stopped(_) | :limit_reached(_) }
+  }
+
+  prove every cause: StopCause {
+    each: Departure = :stopped(Stopped { cause })
+    lists(departures, each) == occurred(each, was, now, action)
+  }
+
+  prove every limit: Limit {
+    each: Departure = :limit_reached(Reached { limit })
+    lists(departures, each) == occurred(each, was, now, action)
   }
 }
 
