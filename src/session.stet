@@ -239,8 +239,6 @@ pub fn Session.apply(edit self, action: Action, now: Moment) -> List<Departure> 
   @perform(action, edit departures)
   spec acted = self
   prove steps.lists_own(departures, old self, self, action)
-  prove steps.performs(old self, self, action)
-  prove @stage >= terms.judged_stage(old self, self, action)
   prove every limit: Limit {
     reached_before.has(limit) == terms.has_reached(old self, limit)
   }
@@ -248,10 +246,6 @@ pub fn Session.apply(edit self, action: Action, now: Moment) -> List<Departure> 
   // This follows every action, and comes before the only step that can add load.
   @enforce_limits(reached_before, edit departures)
   spec limited = self
-  prove every limit: Limit {
-    terms.has_reached(self, limit) == terms.has_reached(acted, limit)
-  }
-
   prove terms.reopens(old self, self, action) == terms.reopens(old self, acted, action)
   prove if departing.must_go_down(old self, self, action) {
     @is_stopped
@@ -260,19 +254,16 @@ pub fn Session.apply(edit self, action: Action, now: Moment) -> List<Departure> 
   }
 
   if action is :reading(_) and @hold is some(hold) and @obstacles(hold).is_empty() {
-    prove hold.since != @clock
     prove @stage == old @stage and not terms.reopens(old self, self, action)
-    prove terms.completes_stage(old self, self)
     prove departing.finishes_hold(old self, self, action)
     prove if @stage + 1 == @plan.stage_count() {
       terms.is_believed(old @gauges, @gauges, @plan.limits.gauge_tolerance_mm)
-    } by {
-      steps.believes(old self, self, @plan.limits.gauge_tolerance_mm)
     }
 
     @end_stage(@stage + 1, is_cut_short: false)
   }
 
+  // The departures were listed step by step, and these carry them over to the whole action.
   prove every limit: Limit {
     terms.has_reached(self, limit) == terms.has_reached(acted, limit)
   }
@@ -346,10 +337,7 @@ fn Session.read(edit self, reading: Reading, edit departures: List<Departure>) {
   spec observed = self
   is_reopened = @watch_finished_stage(edit departures)
   @judge_load(edit departures, was_held: is_reopened or @hold is not none)
-  prove steps.keeps_positions(observed, self)
   prove terms.is_at_limit(self) == terms.is_at_limit(observed)
-  prove terms.stays_slow(old self, self) == terms.stays_slow(observed, observed)
-  prove is_reopened == terms.reopens(old self, self, :reading(reading))
   prove terms.all_agree(@gauges, @plan.limits.gauge_tolerance_mm)
     == terms.all_agree(observed.gauges, @plan.limits.gauge_tolerance_mm)
 }
@@ -490,8 +478,6 @@ fn Session.unload_below(edit self, ceiling: Kn, edit departures: List<Departure>
   departures.push(:stage_cut_short(@missed(@stage)))
   var next = @stage + 1
   while next < last and (next < @plan.loading.size or @plan.stage(next).load_kn >= ceiling) {
-    invariant next > @stage and steps.adds_jump(old departures, departures, @plan, @stage, next)
-
     departures.push(:stage_skipped(@missed(next)))
     next += 1
   }

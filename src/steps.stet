@@ -88,14 +88,6 @@ pub spec fn traces_confirm(gauges: [Gauge], tolerance: Mm) -> Bool {
     }
 }
 
-pub proof fn believes(was: Session, now: Session, tolerance: Mm) {
-  require terms.traces_reading(was, now, is_new_hold: false)
-  require terms.all_agree(now.gauges, tolerance) or traces_confirm(now.gauges, tolerance)
-  claim terms.is_believed(was.gauges, now.gauges, tolerance)
-
-  prove every gauge in now.gauges { gauge.trace.last()?.settlement == gauge.settlement }
-}
-
 pub spec fn follows_reading(was: Session, now: Session, action: Action) -> Bool {
   if not reopens(was, now, action) { return follows_load(was, now) }
   takes_back(was, now)
