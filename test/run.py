@@ -140,6 +140,18 @@ def run_the_largest_plan(server, entries):
     server.call("DELETE", path, status=204 if is_full else 409)
 
 
+def reopen_after_many_readings(server, entries):
+    """Reopens a stage at the last entry before a long record would stop the test."""
+    path = start_test(server, *staircase(50, 1), window=1)
+    read(server, path, 100, 1)
+    time.sleep(1.1)
+    for _ in range(entries // 2 - 4):
+        assert read(server, path, 100, 1)["prompt"]["target"]["stage"] == 2
+    reply = read(server, path, 100, 9)
+    assert [each["kind"] for each in reply["departures"]] == ["stage_reopened"], reply
+    assert server.call("GET", path + "/report")["rows"] == []
+
+
 def outgrow_memory(server):
     """Saves far more readings and stored replies than memory could hold."""
     paths = [start_test(server, *staircase(2, MONTH), 1) for _ in range(10)]
@@ -192,7 +204,9 @@ server = Server()
 try:
     server.token = server.join("ann")
     follow_the_prompts(server)
-    run_the_largest_plan(server, MAX_ENTRIES if "--full" in sys.argv else 1_000)
+    entries = MAX_ENTRIES if "--full" in sys.argv else 1_000
+    run_the_largest_plan(server, entries)
+    reopen_after_many_readings(server, entries)
     stop_when_short_of_room(server, outgrow_memory)
     if "--full" in sys.argv:
         stop_when_short_of_room(server, fill_memory)
