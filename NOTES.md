@@ -1,9 +1,10 @@
 # Notes
 
 ## Open questions
-- Should a row count toward the maximum if its gauges disagreed? Today it does (rule 8), and only the
-  last stage waits for confirming. So 220 typed for 22 in an earlier unloading stage reaches the limit,
-  ends that stage, and sets the maximum and the rebound, unless that gauge is dropped before the finish.
+- Should a row count toward the maximum if its gauges disagreed? Today it does (rule 8), and only
+  the last stage waits for confirming. So 220 typed for 22 in an earlier stage reaches the limit,
+  ends that stage, and sets the maximum and the rebound, unless that gauge is dropped before the
+  finish. That's so after a stop too, where a new limit cuts the stage short.
 
 ## What must always hold
 1. Load is never increased before the minimum hold has passed and settlement has slowed below the
@@ -72,8 +73,8 @@
   action that records `limit_reached` goes down as a further stop would, with no second `stopped`.
   That includes a limit that was left and is reached again. Two limits at once go down once.
 - Letting off too much while unloading cuts the stage short, rather than pumping back up to it. The
-  test goes on at the first stage that needs no pumping. If the same reading stops the test, that
-  stage is cut short too, and gets a row.
+  test goes on at the first stage that needs no pumping. If the same reading stops the test or
+  reaches a new limit, that stage is cut short too, and gets a row.
 - Dropping all but one gauge while loading stops the test. The last gauge can't be dropped.
 - The table's settlement is the mean of the gauges still in use, in every row. The residual
   settlement is the last row's. A row's time held is that of the hold that was unbroken when the

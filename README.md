@@ -13,8 +13,8 @@ the plan. NOTES.md has the rules in detail.
 
 It listens on `HOST`:`PORT` (127.0.0.1:8080), and keeps its data in the folder `DATA` (data). It
 needs at least 32 MB of memory. Tests and their records are in Stet's disk tables, which are
-experimental. Data from a build that kept them in memory is moved at startup, and that build can't
-open it again, so back it up first.
+experimental. It opens the data of any earlier build, but that build may not open it again, so back
+it up before an upgrade.
 
 **Run it on a trusted network.** Anyone who can reach it can sign up, use up its disk, and put any
 member on a crew.
@@ -170,9 +170,9 @@ src/rows.stet.
 ## What's only tested
 
 - That a stage does end once it may, which unloading stage a stop or a later limit goes to, the rest
-  of the prompt, and the table's rows. src/trials.tests runs random sessions of random plans beside a
-  plain model, and after each action compares the departures, every figure of the prompt and the
-  whole report.
+  of the prompt, and the table's rows, including that a reopened stage has none. src/trials.tests
+  runs random sessions of random plans beside a plain model, and after each action compares the
+  departures, every figure of the prompt and the whole report.
 - Paging, the wording of refusals, and that a test under way can't be deleted.
 - Requests that race or are retried, crashes, power cuts, a failing disk, and that a test can be
   stopped and unloaded when memory is full.
