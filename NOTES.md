@@ -1,17 +1,15 @@
 # Notes
 
 ## Open questions
-- Should a row count toward the maximum if its gauges disagreed? Today it does (rule 8), and only
-  the last stage waits for confirming. So 220 typed for 22 in an earlier stage reaches the limit,
-  ends that stage, and sets the maximum and the rebound, unless that gauge is dropped before the
-  finish. That's so after a stop too, where a new limit cuts the stage short.
+None.
 
 ## What must always hold
 1. Load is never increased before the minimum hold has passed and settlement has slowed below the
    set rate.
 2. Resetting a gauge preserves accumulated settlement exactly.
 3. Crossing a stopping limit always switches the session to unloading.
-4. Once unloading has begun, nobody is told to add load again.
+4. Once unloading has begun, nobody is told to add load until that cycle's rest ends, and after a stop
+   nobody ever is.
 5. The next load is never called for while the pressure is off target or a gauge disagrees.
 6. Every departure from the plan is on the record, and nothing on the record is ever rewritten.
 7. Only a test's crew can see it or change it.
@@ -23,6 +21,10 @@
     the set rate.
 11. Newly reaching a limit always lowers the target, unless it's already no load.
 12. A test never finishes on an unconfirmed, disagreeing reading.
+13. A pile is never reloaded until it has rested at no load for the minimum hold, with its movement
+    slowed and its gauges agreeing.
+14. A stopped test never begins another cycle, and every stage that it gave up is on the record.
+15. Each cycle's rebound is exactly its maximum less its residual, and is never negative.
 
 ## Other rules
 - There are two stopping limits, load and settlement, and reaching one counts as crossing it.
@@ -35,12 +37,16 @@
   counted from the first reading that's back on target.
 - Planned unloading waits for movement to slow. After a stop, each stage waits only for its minimum
   hold, since a failing pile may never slow.
-- A test can't unload and then load again. Each cycle is a test of its own.
+- Settlement and its limit count from the test's one zero reading, through every cycle. Resets and
+  drops carry over.
+- A cycle's no-load stage is a rest while another cycle is still to come. It ends as a loading stage
+  does, so confirming a reading isn't enough.
 - The server's clock times a hold, so readings can't be entered afterward. If that clock is set
   forward during a test, a hold is shortened by as much.
-- A plan can't be edited. It has 2 to 8 gauges, and 1 to 50 stages each of loading and unloading.
-  Loads rise and then fall to 0, by more than twice the load tolerance each time, and stay more than
-  that tolerance below the stopping load. Reading times are more than twice the grace apart.
+- A plan can't be edited. It has 2 to 8 gauges, 1 to 10 cycles, and at most 100 stages in all. A
+  cycle has 1 to 50 stages each of loading and unloading. Its loads rise from 0 and then fall to 0, by
+  more than twice the load tolerance each time, and stay more than that tolerance below the stopping
+  load. Reading times are more than twice the grace apart.
 - Load is pressure times the jack's calibration, to the nearest 0.1 kN. A load or a gauge that's
   exactly at its tolerance is within it.
 - A hold begins at the first reading that's on target. Only a reading completes a stage.
@@ -50,15 +56,15 @@
 - Pumping has begun once a reading is above the finished stage's load by more than the tolerance.
   Until then, each reading's rate is judged over the finished hold's readings and those since. If it
   hasn't slowed, and the reading isn't at a stopping limit, the finished stage is reopened. Only a
-  reading does that, and never once unloading has been called for.
+  reading does that, and only while a loading stage is called for, so a rest can be reopened too.
 - A reopened stage has no row until it ends again, and the reading is judged against it. On target,
   that begins a fresh hold with the full minimum, and below target it's drifting pressure. The
   reading's entry has the stage that was called for, and its departure has the reopened one.
 - A test that an older build left between stages is watched from its next reading, unless its last
   load or a hold shows that pumping had begun. Its other readings since the stage ended don't count.
 - Gauges disagree when two differ in accumulated settlement by more than the tolerance. That holds
-  up loading until they agree again or one is dropped, but never an unloading stage before the last.
-  It's only recorded as a departure at a reading, since a reset updates one gauge alone.
+  up loading and rests until they agree again or one is dropped, but never an unloading stage that has
+  load. It's only recorded as a departure at a reading, since a reset updates one gauge alone.
 - Whether the last stage's latest reading disagreed, and whether it's confirmed, is judged by the
   gauges that are in use now. So a drop can end the wait, though it takes another reading to finish.
   A hold's first reading has nothing to confirm it.
@@ -67,15 +73,23 @@
   departure however many times were missed. That's recorded when it's taken, or when a stop ends the
   hold without it. No reading is due, and so none is late, until a hold begins.
 - A wait outside a hold isn't a departure, however long it is.
-- A stop goes to the first unloading stage that's below the stage's target, and below the last load
-  read by more than the tolerance, or else to the last stage. That one is always held for its time.
+- A stop stays in the cycle whose stage is called for, and makes that cycle's no-load stage the test's
+  last. It goes to the first unloading stage that's below the stage's target, and below the last load
+  read by more than the tolerance, or else to the last stage. That one is always held for its time,
+  and a stop during a rest keeps its hold.
+- Once a rest has ended, the next cycle is the one called for, even if nobody has pumped. So a stop
+  then holds that cycle's no-load stage too, and the report lists the cycle.
+- The action that first stops a test records each stage of the later cycles as skipped, after the
+  stages that the stop passes in its own cycle.
 - A limit that's first reached during planned unloading stops the test too. Once it's stopped, each
   action that records `limit_reached` goes down as a further stop would, with no second `stopped`.
   That includes a limit that was left and is reached again. Two limits at once go down once.
 - Letting off too much while unloading cuts the stage short, rather than pumping back up to it. The
-  test goes on at the first stage that needs no pumping. If the same reading stops the test or
-  reaches a new limit, that stage is cut short too, and gets a row.
-- Dropping all but one gauge while loading stops the test. The last gauge can't be dropped.
+  test goes on at the first stage that needs no pumping, so it never passes a rest. If the same
+  reading stops the test or reaches a new limit, that stage is cut short too, and gets a row, unless
+  it's at no load.
+- Dropping all but one gauge stops the test if any loading is still to come. The last gauge can't be
+  dropped.
 - The table's settlement is the mean of the gauges still in use, in every row. The residual
   settlement is the last row's. A row's time held is that of the hold that was unbroken when the
   stage ended, so it's 0 if the last reading was off target.

@@ -79,6 +79,10 @@ A report's `max_settlement_mm` is null until the test starts. From then on it's 
 That keeps one mistyped dial in the middle of a stage from becoming the maximum, but it also means
 that **a peak between rows is left out if the gauges disagreed at it.**
 
+A row counts even if its gauges disagreed, since a failing pile may tilt. So **a mistyped dial in a
+row can set the maximum and the rebound,** as when 220 for 22 reaches the limit and ends a stage.
+Dropping that gauge before the test finishes takes it out of both.
+
 As in the table, only the gauges still in use count, both for the mean and for whether they agreed,
 so dropping a gauge can raise or lower the maximum. A mean is rounded to the nearest 0.001 mm, and a
 tie goes to the even digit.
