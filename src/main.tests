@@ -208,15 +208,21 @@ test "a whole test ends in a table and a rebound" with scenarios {
 
 const example_plan: [u8] = embed "../example-plan.json"
 
-// A test of the example plan, with each minimum hold and the rate window cut to a second.
-data QuickTest { engineer: TestClient, path: Text }
-
-fn QuickTest.planned(set_rate: Str = "0.25") -> QuickTest {
+// The example plan, with each minimum hold and the rate window cut to a second.
+fn quick_plan(set_rate: Str = "0.25") -> Text {
   var plan = example_plan.utf8_lossy().replace("0.25", set_rate)
   for field in [`"min_hold_seconds": `, `"rate_window_seconds": `] {
     for seconds in [600, 1800, 3600, 21600] { plan = plan.replace("{field}{seconds}", "{field}1") }
   }
 
+  plan
+}
+
+data QuickTest { engineer: TestClient, path: Text }
+
+fn QuickTest.planned(set_rate: Str = "0.25") -> QuickTest { QuickTest.of(quick_plan(set_rate)) }
+
+fn QuickTest.of(plan: Str) -> QuickTest {
   engineer = sign_up("ann")
   QuickTest { engineer, path: "/tests/" + engineer.post("/tests", plan).text_at("id") }
 }
@@ -491,6 +497,84 @@ test "a pile that has tilted finishes once a reading confirms it" with scenarios
   })
 }
 
+// The quick plan, with a first cycle of 500, 1,000, 500 and 0 kN, and then these.
+fn cyclic_plan(further: [Text]) -> Text {
+  plan = quick_plan()
+  (head, _) = plan.cut_text(`"loading"`)
+  (_, some(tail)) = plan.cut_text(`"readings"`) else panic("a plan has reading times")
+  first = samples.cycle_fields([500, 1000], [500, 0])
+  head + first + `,"further_cycles":[` + further.join(",") + `],"readings"` + tail
+}
+
+// A test of two cycles, whose first stages have each been held.
+fn QuickTest.through(stage: Size, second_cycle: Text? = none) -> QuickTest {
+  pile = QuickTest.of(cyclic_plan([second_cycle else samples.cycle_json([1000, 1500], [750, 0])]))
+  pile.zero()
+  for (bar, mm) in [(100, "1"), (200, "3"), (100, "2.5"), (0, "1")][..stage] { pile.hold(bar, mm) }
+  pile
+}
+
+fn QuickTest.phase(self) -> Text { @prompt().text_at("phase") }
+
+test "a second cycle follows the first, with its stages numbered straight through" with scenarios {
+  with_server(() => {
+    pile = QuickTest.through(4)
+    for _ in 0..2 {
+      expect pile.task() == "add_load" and pile.stage() == 5 and pile.phase() == "loading"
+      expect pile.prompt().int_at("target.cycle") == 2
+      expect pile.residual() == "null" and pile.rebound() == "null"
+      kill()
+      start([])
+    }
+
+    for (bar, mm) in [(200, "3.5"), (300, "8"), (150, "6.5"), (0, "2.5")] { pile.hold(bar, mm) }
+    report = pile.report()
+    expect pile.task() == "done" and report.int_at("rows.size") == 8
+    for i in 0..8 {
+      expect report.int_at("rows.{i}.cycle") == 1 + i / 4
+      expect report.text_at("rows.{i}.phase") == if i % 4 < 2 { "loading" } else { "unloading" }
+    }
+
+    expect pile.engineer.get("{pile.path}/departures").int_at("entries.size") == 0
+    expect pile.maximum() == "8.000" and pile.residual() == "2.500" and pile.rebound() == "5.500"
+  })
+}
+
+// A cycle of this many loading stages, which then unloads at once.
+fn long_cycle(loading: Size) -> Text {
+  samples.cycle_json(List.filled_by(loading, i => 41 * (i + 1)), [0])
+}
+
+test "further cycles obey the rules for stages, and are limited in number" with scenarios {
+  with_server(() => {
+    ann = sign_up("ann")
+    refusals: List<(List<Text>, Text)> = [
+      ([samples.cycle_json([1000], [500])], "no load"),
+      ([samples.cycle_json([40, 1000], [0])], "raise the load"),
+      ([long_cycle(1), samples.cycle_json([1000, 1580], [0])], "below the stopping load"),
+      ([samples.cycle_json([500], [750, 0])], "lower the load"),
+      ([samples.cycle_json([], [0])], "1 to 50 stages"),
+      (List.filled(10, long_cycle(1)), "at most 9 cycles"),
+      ([long_cycle(31), long_cycle(31), long_cycle(32)], "at most 100 stages"),
+    ]
+
+    for (further, reason) in refusals {
+      refused = ann.post("/tests", cyclic_plan(further))
+      expect refused.status() == 400 and refused.text_at("error") == "bad_request"
+      expect refused.contains(reason)
+    }
+
+    for further in [List.filled(9, long_cycle(1)), List.filled(3, long_cycle(31))] {
+      id = ann.post("/tests", cyclic_plan(further)).text_at("id")
+      expect ann.get("/tests/{id}").int_at("plan.further_cycles.size") == further.size
+    }
+
+    without = cyclic_plan([]).replace(`"further_cycles":[],`, "")
+    expect ann.post("/tests", cyclic_plan([])).json_at("plan")
+      == ann.post("/tests", without).json_at("plan")
+  })
+}
+
 // The store's own reserve is then the only room that's left.
 fn nearly_fill_disk() {
   main_host().edit_disk(disk => { disk.free_bytes = 0 })
@@ -602,6 +686,8 @@ fn set_up_customer(name: Str) -> Customer {
   _ = engineer.post("{start_test(engineer)}/gauge-drops", `{"gauge":"c","reason":"it sticks"}`)
   unwanted = engineer.post("/tests", new_test("{name}'s spare pile")).text_at("id")
   _ = engineer.delete("/tests/{unwanted}")
+  cyclic = cyclic_plan([long_cycle(1)]).replace("River bridge", "{name}'s bridge")
+  _ = engineer.post("/tests", cyclic)
   Customer {
     people: [engineer, technician],
     refused: [(technician, "POST DELETE /tests/:id/crew/*"), (technician, "DELETE /tests/:id")],

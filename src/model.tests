@@ -5,7 +5,7 @@ import ./events {
   Departure, Dials, Gauges, Limit, Missed, OffTarget, OneGauge, Overdue, Reached, StopCause,
   Stopped,
 }
-import ./plan { Plan, Stage }
+import ./plan { Cycle, Plan, Stage }
 import ./prompt { GaugeStatus, Prompt, Target, Task }
 import ./report { Report, Row }
 import ./session { Obstacle, Phase }
@@ -15,9 +15,12 @@ pub type Sunk = Map<Text, Int>  // by gauge
 
 pub data Seen { at: Int, sunk: Sunk }
 
+pub data Place { cycle: Int, phase: Phase }
+
 pub data Model {
   plan: Plan,
   stages: List<Stage>,
+  places: List<Place>,  // by stage
   sunk: Sunk,
   after_actions: List<Sunk>,
   now: Int = 0,
@@ -33,10 +36,18 @@ pub data Model {
 
 pub fn Model.started(plan: Plan) -> Model {
   sunk = Map.of(plan.gauges, name => (Text(name), 0))
-  Model { plan, stages: plan.loading + plan.unloading, sunk, after_actions: [sunk] }
+  first = Cycle { loading: plan.loading, unloading: plan.unloading }
+  var stages = List<Stage>(), places = List<Place>()
+  for i, cycle in [first] + plan.further_cycles {
+    stages += cycle.loading + cycle.unloading
+    places.grow_by(cycle.loading.size, Place { cycle: i + 1, phase: :loading })
+    places.grow_by(cycle.unloading.size, Place { cycle: i + 1, phase: :unloading })
+  }
+
+  Model { plan, stages, places, sunk, after_actions: [sunk] }
 }
 
-pub fn Model.is_loading(self) -> Bool { @stage < @plan.loading.size }
+pub fn Model.is_loading(self) -> Bool { @phase() is :loading }
 pub fn Model.is_finished(self) -> Bool { @stage == @stages.size }
 pub fn Model.target(self) -> Int { @stages[@stage].load_kn.units }
 pub fn Model.minimum_hold(self) -> Int { @stages[@stage].min_hold_seconds * 1_000 }
@@ -44,8 +55,10 @@ pub fn Model.tolerance(self) -> Int { @plan.limits.load_tolerance_kn.units }
 pub fn Model.window(self) -> Int { @plan.limits.rate_window_seconds * 1_000 }
 
 fn Model.phase(self) -> Phase {
-  if @is_loading() { :loading } else if @is_finished() { :finished } else { :unloading }
+  if @is_finished() { :finished } else { @places[@stage].phase }
 }
+
+fn Model.cycle(self) -> Int { @places[@stage].cycle }
 
 fn Model.is_on_target(self) -> Bool { (@load - @target()).abs() <= @tolerance() }
 
@@ -119,6 +132,7 @@ pub fn Model.reading_due(self) -> Int? {
 fn Model.end_stage(edit self, is_cut_short: Bool) {
   row = Row {
     stage: @stage + 1,
+    cycle: @cycle(),
     phase: @phase(),
     target_kn: Kn.units(@target()),
     load_kn: Kn.units(@load),
@@ -290,7 +304,7 @@ fn Model.target_shown(self) -> Target? {
   if @is_finished() { return none }
   jack = @plan.jack_kn_per_bar.units
   pressure_bar = Bar.units((2_000 * @target() + jack) / (2 * jack))
-  Target { stage: @stage + 1, load_kn: Kn.units(@target()), pressure_bar }
+  Target { stage: @stage + 1, cycle: @cycle(), load_kn: Kn.units(@target()), pressure_bar }
 }
 
 // All of the prompt but its message, if the gauges show these dials.

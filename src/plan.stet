@@ -51,36 +51,65 @@ pub data Limits {
 
 type GaugeNames = List<GaugeName> where 2 <= it.size <= 8, "must have 2 to 8 names"
 type Stages = List<Stage> where 1 <= it.size <= 50, "must have 1 to 50 stages"
+type FurtherCycles = List<Cycle> where it.size <= 9, "can list at most 9 cycles"
 
+// One loading of the pile, from no load and back to none.
+pub data Cycle { loading: Stages, unloading: Stages }
+
+// `loading` and `unloading` are the first cycle.
 pub data Plan {
   gauges: GaugeNames,
   jack_kn_per_bar: Calibration,
   loading: Stages,
   unloading: Stages,
+  further_cycles: FurtherCycles = [],
   readings: Schedule,
   limits: Limits,
 }
   where Set.of(gauges).size == gauges.size, "must give each gauge a name of its own",
-    every i in 0..loading.size {
-      are_apart(if i == 0 { 0 } else { loading[i - 1].load_kn }, loading[i].load_kn, limits)
-    }, "must raise the load by more than twice its tolerance at each loading stage",
-    every i in 0..unloading.size {
-      are_apart(
-        unloading[i].load_kn,
-        if i == 0 { loading[loading.size - 1].load_kn } else { unloading[i - 1].load_kn },
-        limits,
-      )
-    }, "must lower the load by more than twice its tolerance at each unloading stage",
-    unloading[unloading.size - 1].load_kn == 0, "must end with a stage at no load",
-    every stage in loading {
-      stage.load_kn + limits.load_tolerance_kn < limits.stop_at_load_kn
-    }, "must keep each stage, with its tolerance, below the stopping load",
+    count_stages(loading, unloading, further_cycles) <= 100, "must have at most 100 stages in all",
+    rises(loading, limits) and every cycle in further_cycles { rises(cycle.loading, limits) },
+    "must raise the load by more than twice its tolerance at each loading stage",
+    falls(loading, unloading, limits)
+      and every cycle in further_cycles { falls(cycle.loading, cycle.unloading, limits) },
+    "must lower the load by more than twice its tolerance at each unloading stage",
+    ends_unloaded(unloading) and every cycle in further_cycles { ends_unloaded(cycle.unloading) },
+    "must end with a stage at no load",
+    stays_below_stop(loading, limits)
+      and every cycle in further_cycles { stays_below_stop(cycle.loading, limits) },
+    "must keep each stage, with its tolerance, below the stopping load",
     load_from(10_000, jack_kn_per_bar) >= limits.stop_at_load_kn,
     "must have a jack that reaches the stopping load by 10,000 bar",
     load_from(0.1, jack_kn_per_bar) < limits.load_tolerance_kn,
     "must have a load tolerance that's more than 0.1 bar on the jack"
 
 pub Plan is Json
+
+fn count_stages(loading: Stages, unloading: Stages, further: FurtherCycles) -> Size {
+  loading.size + unloading.size + further.sum(cycle => cycle.loading.size + cycle.unloading.size)
+}
+
+fn rises(loading: Stages, limits: Limits) -> Bool {
+  every i in 0..loading.size {
+    are_apart(if i == 0 { 0 } else { loading[i - 1].load_kn }, loading[i].load_kn, limits)
+  }
+}
+
+fn falls(loading: Stages, unloading: Stages, limits: Limits) -> Bool {
+  every i in 0..unloading.size {
+    are_apart(
+      unloading[i].load_kn,
+      if i == 0 { loading[loading.size - 1].load_kn } else { unloading[i - 1].load_kn },
+      limits,
+    )
+  }
+}
+
+fn ends_unloaded(unloading: Stages) -> Bool { unloading[unloading.size - 1].load_kn == 0 }
+
+fn stays_below_stop(loading: Stages, limits: Limits) -> Bool {
+  loading.all(stage => stage.load_kn + limits.load_tolerance_kn < limits.stop_at_load_kn)
+}
 
 // Whether no reading could be on target for both loads.
 fn are_apart(lower: Load, higher: Load, limits: Limits) -> Bool {
@@ -110,11 +139,32 @@ pub fn Limits.is_on_target(self, load: Kn, target: Load) -> Bool {
   target - @load_tolerance_kn <= load <= target + @load_tolerance_kn
 }
 
-pub fn Plan.stage_count(self) -> Size { @loading.size + @unloading.size }
+pub fn Plan.stage_count(self) -> Size { count_stages(@loading, @unloading, @further_cycles) }
 
-// Stages are counted from 0, through the loading ones and then the unloading ones.
+// Stages are counted from 0, through each cycle's loading ones and then its unloading ones.
+fn Plan.stages(self) -> List<Stage> {
+  var stages = @loading + @unloading
+  for cycle in @further_cycles {
+    stages.extend(cycle.loading)
+    stages.extend(cycle.unloading)
+  }
+
+  stages
+}
+
 pub fn Plan.stage(self, index: Size) -> Stage {
   require index < @stage_count()
 
-  if index < @loading.size { @loading[index] } else { @unloading[index - @loading.size] }
+  @stages()[index]
+}
+
+pub fn Plan.is_loading(self, index: Size) -> Bool {
+  index == 0 or (index < @stage_count() and @stage(index).load_kn > @stage(index - 1).load_kn)
+}
+
+// The cycle that a stage is in, counted from 1. Only a cycle's last stage is at no load.
+pub fn Plan.cycle_of(self, index: Size) -> Int {
+  require index < @stage_count()
+
+  1 + @stages()[..index].count(stage => stage.load_kn == 0)
 }

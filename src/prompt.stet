@@ -14,7 +14,7 @@ pub type Task =
   | read_gauges
   | done
 
-pub data Target { stage: Int, load_kn: Kn, pressure_bar: Bar }
+pub data Target { stage: Int, cycle: Int, load_kn: Kn, pressure_bar: Bar }
 pub data GaugeStatus { name: Text, dial_mm: Dial, settlement_mm: Mm, disagrees: Bool }
 
 pub data Prompt {
@@ -81,8 +81,8 @@ pub fn for_session(session: Session, now: Moment) -> Prompt {
     phase: session.phase(),
     is_stopped: session.is_stopped,
     target: session.stage_number().map(stage => {
-      load_kn = session.target().load_kn
-      Target { stage, load_kn, pressure_bar: session.plan.pressure_for(load_kn) }
+      (cycle, load_kn) = (session.plan.cycle_of(session.stage), session.target().load_kn)
+      Target { stage, cycle, load_kn, pressure_bar: session.plan.pressure_for(load_kn) }
     }),
     hold_began_at: session.hold?.since,
     reading_due_at: due,

@@ -8,6 +8,7 @@ import ./units { Kn, Mm, MmPerHour }
 
 pub data Row {
   stage: Int,
+  cycle: Int,
   phase: Phase,
   target_kn: Kn,
   load_kn: Kn,
@@ -146,7 +147,8 @@ fn row_for(session: Session, end: StageEnd) -> Row {
 
   Row {
     stage: end.stage + 1,
-    phase: if end.stage < session.plan.loading.size { :loading } else { :unloading },
+    cycle: session.plan.cycle_of(end.stage),
+    phase: if session.plan.is_loading(end.stage) { :loading } else { :unloading },
     target_kn: session.plan.stage(end.stage).load_kn,
     load_kn: end.load,
     settlement_mm: mean(settlements),

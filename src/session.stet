@@ -71,7 +71,7 @@ pub fn Session.new(take plan: Plan) -> Session {
 
 pub fn Session.phase(self) -> Phase {
   if not @is_started { return :planned }
-  if @stage < @plan.loading.size { return :loading }
+  if @plan.is_loading(@stage) { return :loading }
   if @stage < @plan.stage_count() { :unloading } else { :finished }
 }
 
@@ -477,7 +477,7 @@ fn Session.unload_below(edit self, ceiling: Kn, edit departures: List<Departure>
 
   departures.push(:stage_cut_short(@missed(@stage)))
   var next = @stage + 1
-  while next < last and (next < @plan.loading.size or @plan.stage(next).load_kn >= ceiling) {
+  while next < last and (@plan.is_loading(next) or @plan.stage(next).load_kn >= ceiling) {
     departures.push(:stage_skipped(@missed(next)))
     next += 1
   }
