@@ -540,6 +540,42 @@ test "a second cycle follows the first, with its stages numbered straight throug
   })
 }
 
+test "a rest waits for the gauges to agree, and confirming isn't enough" with scenarios {
+  with_server(() => {
+    pile = QuickTest.through(3)
+    pile.hold(0, "1", north: "2.2")
+    expect pile.task() == "check_gauges" and pile.stage() == 4
+    expect pile.prompt().json_at("waiting_for") == `["gauge_agreement"]`
+
+    pile.drop_north()
+    pile.act("readings", `{"pressure_bar":0,"dials_mm":{"east":1,"south":1,"west":1}}`)
+    expect pile.task() == "add_load" and pile.stage() == 5
+  })
+}
+
+test "a rest waits for movement to slow" with scenarios {
+  with_server(() => {
+    pile = QuickTest.through(3)
+    pile.read(0, "1.5")
+    wait(1.1s)
+    pile.read(0, "1")
+    expect pile.task() == "hold" and pile.prompt().json_at("waiting_for") == `["slower_movement"]`
+  })
+}
+
+test "a pile that moves after its rest, before anyone pumps, rests again" with scenarios {
+  with_server(() => {
+    pile = QuickTest.through(4)
+    pile.read(0, "0.5")
+    expect pile.departures() == [`{"kind":"stage_reopened","stage":4,"target_kn":0.0}`]
+    expect pile.task() == "hold" and pile.phase() == "unloading" and pile.rows().size == 3
+
+    wait(1.1s)
+    pile.read(0, "0.5")
+    expect pile.task() == "add_load" and pile.stage() == 5
+  })
+}
+
 // A cycle of this many loading stages, which then unloads at once.
 fn long_cycle(loading: Size) -> Text {
   samples.cycle_json(List.filled_by(loading, i => 41 * (i + 1)), [0])

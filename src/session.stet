@@ -100,7 +100,8 @@ fn Session.has_slowed(self) -> Bool {
 // Whether a stage has finished and the next load is called for, but no reading has yet shown
 // pumping. A stage that has had a hold is past that, even if it was reopened.
 pub fn Session.awaits_pumping(self) -> Bool {
-  0 < @stage < @plan.loading.size
+  @stage > 0
+    and @plan.is_loading(@stage)
     and @hold is none
     and not @has_drifted
     and max(@earlier_peak, @load)
@@ -111,13 +112,19 @@ pub fn Session.suspect_gauges(self) -> List<Text> {
   disagreeing(@gauges, @plan.limits.gauge_tolerance_mm)
 }
 
-// A faulty gauge is no reason to keep a pile under load, so of the unloading stages only the last
-// waits, and only for a reading to be confirmed.
+// Whether this is a cycle's no-load stage, and another cycle is still to come.
+fn Session.is_resting(self) -> Bool {
+  not @is_stopped and @stage + 1 < @plan.stage_count() and @target().load_kn == 0
+}
+
+// A faulty gauge is no reason to keep a pile under load, so of the unloading stages only those at
+// no load wait. Load follows a rest, but the test's last stage only needs a reading to be
+// confirmed.
 pub fn Session.waits_for_gauges(self) -> Bool {
   if @suspect_gauges().is_empty() { return false }
-  is_last_hold = @stage == @plan.stage_count() - 1 and @hold is not none
-  @phase() is :loading
-    or (is_last_hold and is_unconfirmed(@gauges, @plan.limits.gauge_tolerance_mm))
+  if @phase() is :loading or @is_resting() { return true }
+  is_last_hold = @is_running() and @target().load_kn == 0 and @hold is not none
+  is_last_hold and is_unconfirmed(@gauges, @plan.limits.gauge_tolerance_mm)
 }
 
 // A reading is also due as the minimum hold ends, since that may end the stage.
