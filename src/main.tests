@@ -256,9 +256,11 @@ fn QuickTest.hold(self, bar: Int, mm: Str, north: Str? = none) {
   @read(bar, mm, north)
 }
 
-fn QuickTest.drop_north(self) {
-  @act("gauge-drops", `{"gauge":"north","reason":"it's faulty"}`)
+fn QuickTest.drop_gauge(self, gauge: Str) {
+  @act("gauge-drops", `{"gauge":"#","reason":"it's faulty"}`.replace("#", gauge))
 }
+
+fn QuickTest.drop_north(self) { @drop_gauge("north") }
 
 fn QuickTest.stop(self) { @act("stop", `{"reason":"the beam lifts"}`) }
 
@@ -573,6 +575,102 @@ test "a pile that moves after its rest, before anyone pumps, rests again" with s
     wait(1.1s)
     pile.read(0, "0.5")
     expect pile.task() == "add_load" and pile.stage() == 5
+  })
+}
+
+// The latest action's departures, each as its kind and any stage or cause.
+fn QuickTest.outline(self) -> List<Text> {
+  @departures().map(departure => {
+    fields = json.parse(departure)
+    kind = fields.at("kind").text()
+    if fields.at("stage").opt_int() is some(stage) { return "{kind} {stage}" }
+    if fields.at("cause").opt_text() is some(cause) { "{kind} {cause}" } else { kind }
+  })
+}
+
+const second_cycle_skipped: List<Text> = List.filled_by(4, i => "stage_skipped {5 + i}")
+
+test "a limit in the first cycle gives up the second" with scenarios {
+  with_server(() => {
+    pile = QuickTest.through(1)
+    pile.read(200, "25")
+    expect pile.outline()[..3] == ["limit_reached", "stopped stopping_limit", "stage_cut_short 2"]
+    expect pile.outline()[3..] == second_cycle_skipped
+    expect pile.task() == "release_load" and pile.stage() == 3
+
+    pile.hold(100, "24")
+    pile.hold(0, "22")
+    expect pile.task() == "done" and pile.rows().size == 4
+  })
+}
+
+test "the limit counts from the zero reading, through cycles and resets" with scenarios {
+  with_server(() => {
+    pile = QuickTest.through(4)
+    for gauge in ["north", "east", "south", "west"] {
+      pile.act("gauge-resets", `{"gauge":"#","before_mm":1,"after_mm":0}`.replace("#", gauge))
+    }
+
+    pile.read(200, "24")
+    expect pile.prompt().json_at("settlement_mm") == "25.000"
+    expect pile.outline()
+      == ["limit_reached", "stopped stopping_limit", "stage_cut_short 5", "stage_skipped 6"]
+    expect pile.task() == "release_load" and pile.prompt().json_at("target.load_kn") == "750.0"
+  })
+}
+
+test "a stop during a rest keeps its hold, and gives up the later cycles once" with scenarios {
+  with_server(() => {
+    pile = QuickTest.through(3)
+    pile.read(0, "1")
+    pile.stop()
+    expect pile.outline()[0] == "stopped by_hand" and pile.outline()[1..] == second_cycle_skipped
+    pile.stop()
+    expect pile.outline() == ["stopped by_hand"]
+
+    wait(1.1s)
+    pile.read(0, "1")
+    expect pile.task() == "done" and pile.rebound() == "2.000"
+  })
+}
+
+test "a rest that's stopped becomes the last stage, so confirming is then enough" with scenarios {
+  with_server(() => {
+    pile = QuickTest.through(3)
+    pile.hold(0, "1", north: "2.2")
+    pile.stop()
+    pile.read(0, "1", north: "4")
+    expect pile.task() == "check_gauges"
+    pile.read(0, "1", north: "4")
+    expect pile.task() == "done"
+  })
+}
+
+test "dropping all but one gauge stops a test that has another cycle to come" with scenarios {
+  with_server(() => {
+    pile = QuickTest.through(2)
+    for gauge in ["north", "east", "south"] { pile.drop_gauge(gauge) }
+    expect pile.outline()[..3] == ["gauge_dropped", "stopped too_few_gauges", "stage_cut_short 3"]
+    expect pile.outline()[3..] == second_cycle_skipped
+    expect pile.task() == "release_load" and pile.stage() == 4
+  })
+}
+
+test "whether a stop or the end of a rest comes first, nobody is told to reload" with scenarios {
+  with_server(() => {
+    pile = QuickTest.through(3)
+    pile.read(0, "1")
+    wait(1.1s)
+    _ = simulate(only: [], () => tasks.map_index(2, i => {
+      if i == 0 { pile.read(0, "1") } else { pile.stop() }
+    }))
+
+    expect pile.prompt().json_at("is_stopped") == "true"
+    if pile.rows()[3..] == ["1.000"] {
+      expect pile.task() == "done"
+    } else {
+      expect pile.task() == "read_gauges" and pile.stage() == 8
+    }
   })
 }
 

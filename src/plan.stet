@@ -168,3 +168,11 @@ pub fn Plan.cycle_of(self, index: Size) -> Int {
 
   1 + @stages()[..index].count(stage => stage.load_kn == 0)
 }
+
+// The no-load stage that ends this stage's cycle.
+pub fn Plan.cycle_end(self, index: Size) -> Size {
+  require index < @stage_count()
+
+  ahead = @stages()[index..].find_where(stage => stage.load_kn == 0)
+  index + (ahead else panic("every cycle ends at no load"))
+}

@@ -58,7 +58,7 @@ pub type Session {
   pub readonly actions: Size = 0,
   pub readonly clock: Moment = Moment.epoch(),  // the time of the last action
 }
-  claim if @is_stopped { @stage >= @plan.loading.size }
+  claim if @is_stopped { not @plan.is_loading(@stage) }
 
 pub Session is store.Row
 pub Session is Equal
@@ -267,7 +267,7 @@ pub fn Session.apply(edit self, action: Action, now: Moment) -> List<Departure> 
       terms.is_believed(old @gauges, @gauges, @plan.limits.gauge_tolerance_mm)
     }
 
-    @end_stage(@stage + 1, is_cut_short: false)
+    @end_stage(@next_stage(), is_cut_short: false)
   }
 
   // The departures were listed step by step, and these carry them over to the whole action.
@@ -434,7 +434,11 @@ fn Session.drop_gauge(edit self, name: Str, edit departures: List<Departure>) {
   departures.push(:gauge_dropped(OneGauge { gauge: name }))
 
   // Nothing would notice if a lone gauge were wrong.
-  if @gauges.size < 2 and @phase() is :loading { @stop(:too_few_gauges, edit departures) }
+  if @gauges.size < 2 and @has_loading_to_come() { @stop(:too_few_gauges, edit departures) }
+}
+
+fn Session.has_loading_to_come(self) -> Bool {
+  @phase() is :loading or (not @is_stopped and @plan.cycle_end(@stage) + 1 < @plan.stage_count())
 }
 
 fn Session.enforce_limits(edit self, reached_before: [Limit], edit departures: List<Departure>) {
@@ -466,20 +470,27 @@ fn Session.enforce_limits(edit self, reached_before: [Limit], edit departures: L
 fn Session.stop(edit self, cause: StopCause, edit departures: List<Departure>) {
   departures.push(:stopped(Stopped { cause }))
   @step_down(edit departures)
+  if not @is_stopped { @skip_later_cycles(edit departures) }
   @is_stopped = true
+}
+
+fn Session.skip_later_cycles(self, edit departures: List<Departure>) {
+  for later in @plan.cycle_end(@stage) + 1..@plan.stage_count() {
+    departures.push(:stage_skipped(@missed(later)))
+  }
 }
 
 fn Session.step_down(edit self, edit departures: List<Departure>) {
   @unload_below(min(@target().load_kn, @load - @plan.limits.load_tolerance_kn), edit departures)
 }
 
-// Cuts this stage short for the next unloading stage that's below the ceiling, or else the last.
+// Cuts this stage short for its cycle's next unloading stage below the ceiling, or else its last.
 fn Session.unload_below(edit self, ceiling: Kn, edit departures: List<Departure>) {
   claim steps.adds_jump(old departures, departures, @plan, old @stage, @stage)
   claim steps.unloads(old self, self, ceiling.units)
   claim if @stage == old @stage { @hold == old @hold } else { @hold is none }
 
-  last = @plan.stage_count() - 1
+  last = @plan.cycle_end(@stage)
   if @stage == last { return }
 
   departures.push(:stage_cut_short(@missed(@stage)))
@@ -511,6 +522,11 @@ fn Session.trace_reading(edit self, is_new_hold: Bool) {
     if is_new_hold { gauge.clear_trace() }
     gauge.add_to_trace(@clock)
   }
+}
+
+// A stopped test finishes with the cycle that it's in.
+fn Session.next_stage(self) -> Size {
+  if @is_stopped and @target().load_kn == 0 { @plan.stage_count() } else { @stage + 1 }
 }
 
 fn Session.end_stage(edit self, next: Size, is_cut_short: Bool) {

@@ -1,4 +1,5 @@
 import ./events { Stop }
+import ./plan { Cycle }
 import ./samples
 import ./site { Site, at_stage, dials, started }
 import ./units { Pressure }
@@ -311,4 +312,23 @@ test "a test that went to plan doesn't finish on an unconfirmed reading, however
   expect site.session.hold is some(hold) and site.session.obstacles(hold) == [:gauge_agreement]
   _ = site.read_each(0s, 0, dials(4, 5.001, 4))
   expect site.session.phase() == :finished
+}
+
+test "a rest that's reopened by the 5,000th entry becomes the last stage" {
+  one = samples.plan()
+  plan = Plan { ..one, further_cycles: [Cycle { loading: one.loading, unloading: one.unloading }] }
+  var site = Site { session: Session(plan), now: Moment.epoch() }
+  _ = site.act(0s, :start(Zero { dials_mm: dials(0, 0, 0) }))
+  for _ in 0..5 { site.complete_stage(1) }
+  while site.session.actions < 4_999 { _ = site.act(0s, reset("a", 1, 1)) }
+
+  departures = site.read(0s, 0, 0.5)
+  expect departures.size == 7
+    and departures[..3] == [
+      :stage_reopened(Missed { stage: 5, target_kn: 0 }),
+      :stopped(Stopped { cause: :long_record }),
+      :stage_skipped(Missed { stage: 6, target_kn: 500 }),
+    ]
+  _ = site.read(20m, 0, 0.1)
+  expect site.session.phase() == :finished and site.session.ended.size == 5
 }
