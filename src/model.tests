@@ -60,6 +60,20 @@ fn Model.phase(self) -> Phase {
 
 fn Model.cycle(self) -> Int { @places[@stage].cycle }
 
+// A stop gives up the later cycles.
+fn Model.last_stage(self) -> Int {
+  @places.find_last_where(place => not @is_stopped or place.cycle == @cycle())
+    else panic("a cycle has stages")
+}
+
+fn Model.is_resting(self) -> Bool {
+  @stage < @last_stage() and @places[@stage + 1].cycle != @cycle()
+}
+
+fn Model.has_loading_to_come(self) -> Bool {
+  @places[@stage..@last_stage() + 1].any(place => place.phase is :loading)
+}
+
 fn Model.is_on_target(self) -> Bool { (@load - @target()).abs() <= @tolerance() }
 
 // Leaves out the gauges that have been dropped since.
@@ -144,7 +158,7 @@ fn Model.end_stage(edit self, is_cut_short: Bool) {
   }
 
   @stage_ends.push((row, @sunk))
-  @stage += 1
+  @stage = if @stage == @last_stage() { @stages.size } else { @stage + 1 }
   @drifted_in = none
   @before_pumping = if @is_loading() and not is_cut_short { @hold } else { [] }
   @hold = []
@@ -170,7 +184,7 @@ fn Model.watch_finished_stage(edit self) -> Bool {
 fn Model.missed(self) -> Missed { Missed { stage: @stage + 1, target_kn: Kn.units(@target()) } }
 
 fn Model.unload_until(edit self, is_low_enough: fn(Int) -> Bool) {
-  last = @stages.size - 1
+  last = @last_stage()
   if @stage == last { return }
   @departures.push(:stage_cut_short(@missed()))
   @end_stage(is_cut_short: true)
@@ -182,8 +196,12 @@ fn Model.unload_until(edit self, is_low_enough: fn(Int) -> Bool) {
 
 fn Model.stop(edit self, cause: StopCause) {
   @departures.push(:stopped(Stopped { cause }))
+  planned_last = @last_stage()
   @is_stopped = true
   @go_down()
+  for stage in @last_stage() + 1..=planned_last {
+    @departures.push(:stage_skipped(Missed { stage: stage + 1, target_kn: @stages[stage].load_kn }))
+  }
 }
 
 fn Model.go_down(edit self) {
@@ -225,13 +243,13 @@ fn Model.read(edit self, pressure: Int, sunk: Sunk) {
 // Whether the last stage's hold ends with a reading that needs confirming, and isn't confirmed.
 fn Model.is_unconfirmed(self) -> Bool {
   latest = @in_use(@hold.last()?.sunk else return false)
-  if @stage != @stages.size - 1 or @agree(latest) { return false }
+  if @stage != @last_stage() or @agree(latest) { return false }
   previous = @in_use(@hold.get(@hold.size - 2)?.sunk else return true)
   any i in 0..latest.size { not @agree([latest[i], previous[i]]) }
 }
 
 fn Model.waits_for_gauges(self) -> Bool {
-  (@is_loading() or @is_unconfirmed()) and not @agree(@sunk.values())
+  (@is_loading() or @is_resting() or @is_unconfirmed()) and not @agree(@sunk.values())
 }
 
 fn Model.waiting_for(self) -> List<Obstacle> {
@@ -263,7 +281,7 @@ pub fn Model.make(edit self, move: Move, at: Int) {
     :drop(gauge) => {
       @sunk.retain((name, _) => name != gauge)
       @departures.push(:gauge_dropped(OneGauge { gauge }))
-      if @sunk.size == 1 and @is_loading() { @stop(:too_few_gauges) }
+      if @sunk.size == 1 and @has_loading_to_come() { @stop(:too_few_gauges) }
     }
     :stop => @stop(:by_hand)
   }

@@ -1,7 +1,7 @@
 // Plans for tests.
 import json
 import random
-import ./plan { Limits, Plan, Schedule, Stage }
+import ./plan { Cycle, Limits, Plan, Schedule, Stage }
 import ./units { Kn, KnPerBar, Mm, MmPerHour, Seconds }
 
 // The plan that most tests use. With 5 kN to the bar, its stages are at 100, 200 and 300 bar.
@@ -50,28 +50,24 @@ fn quick_stages(loads: [Int]) -> Text {
 pub fn pick(edit rng: random.Rng, choices: [Int]) -> Int { choices[rng.below(choices.size)] }
 
 // Any shape of plan, often with its stages, reading times and limits as close as they may be.
-pub fn random_plan(edit rng: random.Rng) -> Plan {
+pub fn random_plan(edit rng: random.Rng, cycle_count: Size) -> Plan {
   jack = pick(edit rng, [500, 1_000, 2_865, 37_001])
   tolerance = jack / 1_000 + 2 + pick(edit rng, [0, jack / 25])  // Loads are in tenths of a kN.
 
-  var loading = List<Stage>(), unloading = List<Stage>(), load = 0
-  for _ in 0..if rng.below(20) == 0 { 50 } else { rng.between(1, 5) } {
-    load += random_step(edit rng, jack, tolerance)
-    loading.push(random_stage(edit rng, load))
-  }
-
-  stopping_load = load + tolerance + pick(edit rng, [1, jack / 5])
-  while load > 0 {
-    load -= random_step(edit rng, jack, tolerance)
-    if load <= 2 * tolerance or unloading.size == 49 { load = 0 }
-    unloading.push(random_stage(edit rng, load))
-  }
+  cycles = List.filled_by(
+    cycle_count,
+    _ => random_cycle(edit rng, jack, tolerance, most: 50 / cycle_count),
+  )
+  peak = cycles.flat_map(cycle => cycle.loading).map(stage => stage.load_kn.units).max()
+    else panic("a cycle has stages")
+  stopping_load = peak + tolerance + pick(edit rng, [1, jack / 5])
 
   Plan {
     gauges: List.filled_by(rng.between(2, 8), i => "g{i}"),
     jack_kn_per_bar: KnPerBar.units(jack),
-    loading,
-    unloading,
+    loading: cycles[0].loading,
+    unloading: cycles[0].unloading,
+    further_cycles: cycles[1..],
     readings: random_schedule(edit rng),
     limits: Limits {
       settled_mm_per_hour: MmPerHour.units(pick(edit rng, [1, 240, 250, 3_600])),
@@ -82,6 +78,23 @@ pub fn random_plan(edit rng: random.Rng) -> Plan {
       stop_at_load_kn: Kn.units(stopping_load),
     },
   }
+}
+
+// It has up to `most` stages each of loading and unloading.
+fn random_cycle(edit rng: random.Rng, jack: Int, tolerance: Int, most: Int) -> Cycle {
+  var loading = List<Stage>(), unloading = List<Stage>(), load = 0
+  for _ in 0..if rng.below(20) == 0 { most } else { rng.between(1, most.ceil_div(10)) } {
+    load += random_step(edit rng, jack, tolerance)
+    loading.push(random_stage(edit rng, load))
+  }
+
+  while load > 0 {
+    load -= random_step(edit rng, jack, tolerance)
+    if load <= 2 * tolerance or unloading.size == most - 1 { load = 0 }
+    unloading.push(random_stage(edit rng, load))
+  }
+
+  Cycle { loading, unloading }
 }
 
 // The least that two stages may differ by, or up to 100 bar more.

@@ -24,6 +24,11 @@ fn Trial.pick(edit self, choices: [Int]) -> Int { samples.pick(edit @rng, choice
 
 fn Trial.pick_gauge(edit self) -> Text { @model.sunk.keys()[@rng.below(@model.sunk.size)] }
 
+// What would stop a test is rarer in one of more cycles, or the later ones would seldom be reached.
+fn Trial.has_mishap(edit self, odds: Int) -> Bool {
+  @rng.below(odds * (1 + 2 * @model.plan.further_cycles.size)) == 0
+}
+
 // Usually on target, and often right at the edge of the tolerance or at the stopping load. While
 // loading, the crew often reads again before they pump, and now and then slips back afterward.
 fn Trial.pick_pressure(edit self) -> Int {
@@ -38,7 +43,7 @@ fn Trial.pick_pressure(edit self) -> Int {
   }
 
   stopping = (@model.plan.limits.stop_at_load_kn.units * 1_000).ceil_div(jack)
-  if @rng.below(12) == 0 { return @pick([stopping - 1, stopping]) }
+  if @has_mishap(12) { return @pick([stopping - 1, stopping]) }
 
   other = @model.stages[@rng.below(@model.stages.size)].load_kn.units * 1_000
   near_other = (other + @pick([-tolerance, 0, tolerance])) / jack + @pick([0, 1])
@@ -51,7 +56,7 @@ fn Trial.pick_movement(edit self) -> Sunk {
   (limit, tolerance) = (limits.stop_at_settlement_mm.units, limits.gauge_tolerance_mm.units)
   creep = limits.settled_mm_per_hour.units * limits.rate_window_seconds / 3_600
   leading = @model.sunk.values()[0]
-  moved = if @rng.below(50) == 0 {
+  moved = if @has_mishap(50) {
     @pick([limit / 2, limit - leading - 1, limit - leading])
   } else {
     @pick([0, 0, 0, 1, creep / 2, creep - 1, creep, -creep, 500])
@@ -74,8 +79,8 @@ fn Trial.pick_movement(edit self) -> Sunk {
 fn Trial.pick_move(edit self) -> Move {
   gauge = @pick_gauge()
   match @rng.below(100) {
-    0 => :stop
-    1 | 2 if @model.sunk.size > 1 => :drop(gauge)
+    0 if @has_mishap(1) => :stop
+    1 | 2 if @model.sunk.size > 1 and @has_mishap(1) => :drop(gauge)
     3..=15 => :reset(gauge, (@model.sunk.get(gauge) else 0) + @pick([0, 0, 45]))
     else => :reading(@pick_pressure(), @pick_movement())
   }
@@ -154,7 +159,7 @@ fn run_trial(plan: Plan, seed: u64) -> Trial {
   for gauge in plan.gauges { trial.move_dial(gauge) }
   _ = trial.site.act(0s, :start(Zero { dials_mm: trial.dials(trial.model.sunk) }))
 
-  for _ in 0..300 {
+  for _ in 0..300 + 30 * plan.further_cycles.size {
     trial.step()
     later = max(trial.pick_time(), trial.model.now)
     (session, model) = (trial.site.session, trial.model)
@@ -167,9 +172,9 @@ fn run_trial(plan: Plan, seed: u64) -> Trial {
   trial
 }
 
-fn run_random_plan(seed: u64) -> Trial {
+fn run_random_plan(seed: u64, cycles: Size = 1) -> Trial {
   var rng = random.new(seed)
-  plan = samples.random_plan(edit rng)
+  plan = samples.random_plan(edit rng, cycles)
   run_trial(plan, rng.next())
 }
 
@@ -178,6 +183,12 @@ test "a session of the sample plan agrees with the model" (seed: u64) {
 }
 
 test "a session of any plan agrees with the model" (seed: u64) { _ = run_random_plan(seed) }
+
+type SeveralCycles = Int where 2 <= it <= 10
+
+test "a session of several cycles agrees with the model" (seed: u64, cycles: SeveralCycles) {
+  _ = run_random_plan(seed, cycles)
+}
 
 test "the trials meet all eleven kinds of departure, and finish both with a stop and without one" {
   is_sample = each(true, false)
@@ -193,4 +204,21 @@ test "the trials meet all eleven kinds of departure, and finish both with a stop
   }
 
   expect stopped >= 50 and completed >= 50 and kinds.size == 11
+}
+
+test "the trials reopen rests, give up cycles, and finish tests of several cycles" {
+  var reopened = 0, given_up = 0, completed = 0
+  for seed in u64(0)..200 {
+    trial = run_random_plan(seed, cycles: 3)
+    reopened += trial.departures.count(
+      each => each is :stage_reopened(rest) and rest.target_kn == 0
+    )
+    if not trial.model.is_finished() { continue }
+
+    cycles = trial.model.report().rows.count(row => row.target_kn == 0)
+    if cycles <= trial.model.plan.further_cycles.size { given_up += 1 }
+    if cycles > 1 and not trial.model.is_stopped { completed += 1 }
+  }
+
+  expect reopened >= 20 and given_up >= 20 and completed >= 20
 }
