@@ -518,12 +518,25 @@ fn QuickTest.through(stage: Size, second_cycle: Text? = none) -> QuickTest {
 
 fn QuickTest.phase(self) -> Text { @prompt().text_at("phase") }
 
+// Each cycle's number, greatest load, maximum, residual, rebound and added residual.
+fn QuickTest.cycles(self) -> List<Text> {
+  report = @report()
+  fields = [
+    "cycle", "max_load_kn", "max_settlement_mm", "residual_settlement_mm", "rebound_mm",
+    "added_residual_mm",
+  ]
+  List.filled_by(report.int_at("cycles.size"), i => {
+    fields.map(field => report.json_at("cycles.{i}.{field}")).join(" ")
+  })
+}
+
 test "a second cycle follows the first, with its stages numbered straight through" with scenarios {
   with_server(() => {
     pile = QuickTest.through(4)
     for _ in 0..2 {
       expect pile.task() == "add_load" and pile.stage() == 5 and pile.phase() == "loading"
       expect pile.prompt().int_at("target.cycle") == 2
+      expect pile.cycles() == ["1 1000.0 3.000 1.000 2.000 1.000"]
       expect pile.residual() == "null" and pile.rebound() == "null"
       kill()
       start([])
@@ -538,6 +551,7 @@ test "a second cycle follows the first, with its stages numbered straight throug
     }
 
     expect pile.engineer.get("{pile.path}/departures").int_at("entries.size") == 0
+    expect pile.cycles() == ["1 1000.0 3.000 1.000 2.000 1.000", "2 1500.0 8.000 2.500 5.500 1.500"]
     expect pile.maximum() == "8.000" and pile.residual() == "2.500" and pile.rebound() == "5.500"
   })
 }
@@ -571,10 +585,12 @@ test "a pile that moves after its rest, before anyone pumps, rests again" with s
     pile.read(0, "0.5")
     expect pile.departures() == [`{"kind":"stage_reopened","stage":4,"target_kn":0.0}`]
     expect pile.task() == "hold" and pile.phase() == "unloading" and pile.rows().size == 3
+    expect pile.cycles().is_empty()
 
     wait(1.1s)
     pile.read(0, "0.5")
     expect pile.task() == "add_load" and pile.stage() == 5
+    expect pile.cycles() == ["1 1000.0 3.000 0.500 2.500 0.500"]
   })
 }
 
@@ -601,6 +617,7 @@ test "a limit in the first cycle gives up the second" with scenarios {
     pile.hold(100, "24")
     pile.hold(0, "22")
     expect pile.task() == "done" and pile.rows().size == 4
+    expect pile.cycles() == ["1 1000.0 25.000 22.000 3.000 22.000"]
   })
 }
 
@@ -671,6 +688,34 @@ test "whether a stop or the end of a rest comes first, nobody is told to reload"
     } else {
       expect pile.task() == "read_gauges" and pile.stage() == 8
     }
+  })
+}
+
+test "letting off too much doesn't pass a rest, and a later cycle may peak lower" with scenarios {
+  with_server(() => {
+    pile = QuickTest.through(2, second_cycle: samples.cycle_json([500], [0]))
+    pile.read(0, "1")
+    expect pile.outline() == ["load_off_target", "stage_cut_short 3"]
+    expect pile.task() == "hold" and pile.stage() == 4
+    wait(1.1s)
+    pile.read(0, "1")
+    expect pile.stage() == 5
+
+    pile.hold(100, "2")
+    pile.hold(0, "0.9")
+    expect pile.cycles() == ["1 1000.0 3.000 1.000 2.000 1.000", "2 500.0 2.000 0.900 1.100 -0.100"]
+    expect pile.maximum() == "3.000" and pile.residual() == "0.900" and pile.rebound() == "2.100"
+  })
+}
+
+test "a gauge that's dropped in a later cycle is left out of the earlier ones" with scenarios {
+  with_server(() => {
+    pile = QuickTest.through(3)
+    pile.hold(0, "1", north: "1.8")
+    expect pile.cycles() == ["1 1000.0 3.000 1.200 1.800 1.200"]
+    pile.read(200, "4")
+    pile.drop_north()
+    expect pile.cycles() == ["1 1000.0 3.000 1.000 2.000 1.000"]
   })
 }
 

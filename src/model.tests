@@ -7,7 +7,7 @@ import ./events {
 }
 import ./plan { Cycle, Plan, Stage }
 import ./prompt { GaugeStatus, Prompt, Target, Task }
-import ./report { Report, Row }
+import ./report { CycleResult, Report, Row }
 import ./session { Obstacle, Phase }
 import ./units { Bar, Kn, Mm, MmPerHour }
 
@@ -17,12 +17,15 @@ pub data Seen { at: Int, sunk: Sunk }
 
 pub data Place { cycle: Int, phase: Phase }
 
+// An action, with any load that it read and where it left the pile.
+pub data Taken { cycle: Int, load: Int?, sunk: Sunk }
+
 pub data Model {
   plan: Plan,
   stages: List<Stage>,
   places: List<Place>,  // by stage
   sunk: Sunk,
-  after_actions: List<Sunk>,
+  after_actions: List<Taken>,
   now: Int = 0,
   stage: Int = 0,
   load: Int = 0,
@@ -44,7 +47,7 @@ pub fn Model.started(plan: Plan) -> Model {
     places.grow_by(cycle.unloading.size, Place { cycle: i + 1, phase: :unloading })
   }
 
-  Model { plan, stages, places, sunk, after_actions: [sunk] }
+  Model { plan, stages, places, sunk, after_actions: [Taken { cycle: 1, load: none, sunk }] }
 }
 
 pub fn Model.is_loading(self) -> Bool { @phase() is :loading }
@@ -177,6 +180,10 @@ fn Model.watch_finished_stage(edit self) -> Bool {
   @before_pumping = []
   @stage -= 1
   _ = @stage_ends.pop()
+
+  // A reopened rest takes back the actions since it ended.
+  cycle = @cycle()
+  for edit taken in @after_actions { taken.cycle = min(taken.cycle, cycle) }
   @departures.push(:stage_reopened(@missed()))
   true
 }
@@ -292,11 +299,11 @@ pub fn Model.make(edit self, move: Move, at: Int) {
 
   if was_stopped and @departures.any(each => each is :limit_reached(_)) { @go_down() }
   if not @limits_reached().is_empty() and not @is_stopped { @stop(:stopping_limit) }
+  load: Int? = if move is :reading(_, _) { @load } else { none }
+  @after_actions.push(Taken { cycle: @cycle(), load, sunk: @sunk })
   if move is :reading(_, _) and not @hold.is_empty() and @waiting_for().is_empty() {
     @end_stage(is_cut_short: false)
   }
-
-  @after_actions.push(@sunk)
 
   // The reading that was due has now been taken, or never will be.
   if due is some(due_at)
@@ -350,17 +357,46 @@ pub fn Model.prompt(self, now: Int, dials: Dials) -> Prompt {
   }
 }
 
+fn Model.deepest(self, rows: [Row], actions: [Taken]) -> Mm {
+  agreed = actions.map(taken => @in_use(taken.sunk)).filter(depths => @agree(depths))
+  (rows.map(row => row.settlement_mm) + agreed.map(depths => average(depths))).max()
+    else panic("there's a row, or the zero reading")
+}
+
+fn Model.cycle_results(self, rows: [Row]) -> List<CycleResult> {
+  var results = List<CycleResult>(), previous: Mm = 0
+  for cycle in 1..=1 + @plan.further_cycles.size {
+    last_stage = @places.count(place => place.cycle <= cycle)
+    residual = rows.first_where(row => row.stage == last_stage)?.settlement_mm else continue
+    actions = @after_actions.filter(taken => taken.cycle == cycle)
+    deepest = @deepest(rows.filter(row => row.cycle == cycle), actions)
+    results.push(CycleResult {
+      cycle,
+      max_load_kn: Kn.units(
+        actions.filter_map(taken => taken.load).max() else panic("it was read")
+      ),
+      max_settlement_mm: deepest,
+      residual_settlement_mm: residual,
+      rebound_mm: deepest - residual,
+      added_residual_mm: residual - previous,
+    })
+
+    previous = residual
+  }
+
+  results
+}
+
 pub fn Model.report(self) -> Report {
   rows = @stage_ends.map(((row, sunk)) => Row { ..row, settlement_mm: average(@in_use(sunk)) })
-  agreed = @after_actions.map(sunk => @in_use(sunk)).filter(depths => @agree(depths))
-  deepest = (rows.map(row => row.settlement_mm) + agreed.map(depths => average(depths))).max()
-    else panic("the zero reading agrees")
+  deepest = @deepest(rows, @after_actions)
   residual: Mm? = if @is_finished() { average(@sunk.values()) } else { none }
   Report {
     phase: @phase(),
     is_stopped: @is_stopped,
     gauges: @sunk.keys(),
     rows,
+    cycles: @cycle_results(rows),
     max_settlement_mm: deepest,
     residual_settlement_mm: residual,
     rebound_mm: residual.map(left => deepest - left),

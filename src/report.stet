@@ -2,6 +2,7 @@
 import json { Json }
 import ./events { Action }
 import ./gauge { Gauge, disagreeing, mean }
+import ./plan { Plan }
 import ./session { Phase, Session, StageEnd, dial_of }
 import ./terms { agreed_after, all_agree, mean_after, measured, position_after }
 import ./units { Kn, Mm, MmPerHour }
@@ -21,11 +22,21 @@ pub data Row {
 
 Row is Json { writes_null = true }
 
+pub data CycleResult {
+  cycle: Int,
+  max_load_kn: Kn,
+  max_settlement_mm: Mm,
+  residual_settlement_mm: Mm,
+  rebound_mm: Mm,
+  added_residual_mm: Mm,
+}
+
 pub data Report {
   phase: Phase,
   is_stopped: Bool,
   gauges: List<Text>,
   rows: List<Row>,
+  cycles: List<CycleResult>,  // those whose no-load stage has a row
   max_settlement_mm: Mm?,
   residual_settlement_mm: Mm?,  // This and the rebound are only known once the test has finished.
   rebound_mm: Mm?,
@@ -63,26 +74,70 @@ pub fn for_session(session: Session, actions: [Action]) -> Report {
   }
 
   rows = session.ended.map(end => row_for(session, end))
-  deepest = (rows.map(row => row.settlement_mm) + agreed_settlements(session, actions)).max()
+  agreed = agreed_settlements(session, actions)
+  deepest = max_settlement(rows, agreed)
+  cycles = cycle_results(session, actions, rows, agreed)
   residual: Mm? = if session.phase() is :finished { rows.last()?.settlement_mm } else { none }
   Report {
     phase: session.phase(),
     is_stopped: session.is_stopped,
     gauges: session.gauges.map(gauge => gauge.name),
     rows,
+    cycles,
     max_settlement_mm: deepest,
     residual_settlement_mm: residual,
     rebound_mm: if (deepest, residual) is (some(most), some(left)) { most - left } else { none },
   }
 }
 
-// The mean settlement after each action at which the gauges that are still in use agreed. Dropping
-// a gauge changes both the earlier means and which of them count, so neither a running maximum nor
-// the settlement in each entry of the record would do.
-fn agreed_settlements(session: Session, actions: [Action]) -> List<Mm> {
+fn max_settlement(rows: [Row], agreed: [Mm?]) -> Mm? {
+  (rows.map(row => row.settlement_mm) + agreed.filter_map(each => each)).max()
+}
+
+fn cycle_results(
+  session: Session,
+  actions: [Action],
+  rows: [Row],
+  agreed: [Mm?],
+) -> List<CycleResult> {
+  var cycles = List<CycleResult>(), from = 0
+  for at, last in rows {
+    if last.target_kn != 0 { continue }
+
+    // A no-load stage that was saved without its count finished its test.
+    to = session.ended[at].actions else actions.size
+    deepest = max_settlement(rows.filter(row => row.cycle == last.cycle), agreed[from..to])
+      else panic("the no-load row is one of its cycle's")
+    cycles.push(CycleResult {
+      cycle: last.cycle,
+      max_load_kn: max_load(session.plan, actions[from..to]),
+      max_settlement_mm: deepest,
+      residual_settlement_mm: last.settlement_mm,
+      rebound_mm: deepest - last.settlement_mm,
+      added_residual_mm: last.settlement_mm - (cycles.last()?.residual_settlement_mm else 0),
+    })
+
+    from = to
+  }
+
+  cycles
+}
+
+fn max_load(plan: Plan, actions: [Action]) -> Kn {
+  loads = actions.filter_map(action => {
+    if action is :reading(reading) { plan.load_at(reading.pressure_bar) } else { none }
+  })
+
+  loads.max() else panic("only a reading ends a cycle")
+}
+
+// The mean settlement after each action, or none if the gauges that are still in use disagreed.
+// Dropping a gauge changes both the earlier means and which of them count, so neither a running
+// maximum nor the settlement in each entry of the record would do.
+fn agreed_settlements(session: Session, actions: [Action]) -> List<Mm?> {
   claim are_agreed_means(result, session, actions, actions.size)
 
-  var gauges = session.gauges.map(gauge => Gauge(gauge.name, 0)), agreed = List<Mm>()
+  var gauges = session.gauges.map(gauge => Gauge(gauge.name, 0)), agreed = List<Mm?>()
   for at, action in actions {
     invariant gauges.size == session.gauges.size
       and every i, gauge in gauges { is_replayed(gauge, session.gauges[i].name, actions[..at]) }
@@ -100,7 +155,9 @@ fn agreed_settlements(session: Session, actions: [Action]) -> List<Mm> {
     prove all_agree(gauges, session.plan.limits.gauge_tolerance_mm) == agreed_after(session, done)
     if disagreeing(gauges, session.plan.limits.gauge_tolerance_mm).is_empty() {
       agreed.push(mean(gauges.map(gauge => gauge.settlement)))
-      prove agreed[agreed.size - 1].units == mean_after(session, done)
+      prove agreed[at]?.units == mean_after(session, done)
+    } else {
+      agreed.push(none)
     }
   }
 
@@ -114,19 +171,16 @@ spec fn is_replayed(gauge: Gauge, name: Text, actions: [Action]) -> Bool {
     and gauge.settlement.units == position.sunk
 }
 
-// These are just the means at which the gauges agreed, in the first `count` actions.
-spec fn are_agreed_means(means: [Mm], session: Session, actions: [Action], count: Int) -> Bool {
-  count <= actions.size
-    and (every n in 1..=count {
-      if agreed_after(session, actions[..n]) {
-        any found in means { found.units == mean_after(session, actions[..n]) }
-      }
-    })
-    and every found in means {
-      any n in 1..=count {
-        agreed_after(session, actions[..n]) and found.units == mean_after(session, actions[..n])
-      }
+// There's one for each of the first `count` actions: the mean after it, if the gauges agreed.
+spec fn are_agreed_means(means: [Mm?], session: Session, actions: [Action], count: Int) -> Bool {
+  means.size == count and count <= actions.size and every i, found in means {
+    done = actions[..i + 1]
+    if found is some(agreed) {
+      agreed_after(session, done) and agreed.units == mean_after(session, done)
+    } else {
+      not agreed_after(session, done)
     }
+  }
 }
 
 fn replay(edit gauge: Gauge, action: Action) {

@@ -39,6 +39,7 @@ pub data StageEnd {
   rate: MmPerHour?,
   held: Duration,
   is_cut_short: Bool,
+  actions: Size? = none,  // through the one that ended it. Builds without cycles didn't save this.
 }
 
 // What keeps a hold from ending.
@@ -540,6 +541,7 @@ fn Session.end_stage(edit self, next: Size, is_cut_short: Bool) {
     rate: @rate(),
     held: if @hold is some(hold) { @clock - hold.since } else { 0s },
     is_cut_short,
+    actions: @actions,
   })
 
   @hold = none
