@@ -1,7 +1,7 @@
 #!/usr/bin/env python3
-"""Takes the built server through a short test in real time, the largest plan, and little memory.
+"""Takes the built server through a short test in real time, the largest plans, and little memory.
 
-With --full, that plan takes readings until its record is full, and memory is filled too.
+With --full, those plans take readings until their records are full, and memory is filled too.
 """
 import http.client
 import itertools
@@ -68,12 +68,13 @@ def staircase(size, seconds):
     return stages(loads[1:], seconds), stages(loads[-2::-1], seconds)
 
 
-def new_test(loading, unloading, window, gauges):
+def new_test(loading, unloading, window, gauges, **more):
     plan = {
         "gauges": gauges,
         "jack_kn_per_bar": 100,
         "loading": loading,
         "unloading": unloading,
+        **more,
         "readings": {"at_seconds": list(range(1, 101)), "then_every_seconds": 1, "grace_seconds": 0},
         "limits": {
             "settled_mm_per_hour": 0.25,
@@ -87,8 +88,8 @@ def new_test(loading, unloading, window, gauges):
     return {"title": "t" * 200, "plan": plan}
 
 
-def start_test(server, loading, unloading, window, gauges=GAUGES):
-    body = new_test(loading, unloading, window, gauges)
+def start_test(server, loading, unloading, window, gauges=GAUGES, **more):
+    body = new_test(loading, unloading, window, gauges, **more)
     path = "/tests/" + server.call("POST", "/tests", body, 201)["id"]
     server.call("POST", path + "/start", {"dials_mm": dict.fromkeys(gauges, 0)})
     return path
@@ -152,6 +153,33 @@ def reopen_after_many_readings(server, entries):
     assert server.call("GET", path + "/report")["rows"] == []
 
 
+def run_ten_cycles(server, entries):
+    """Gives up nine of ten cycles in one test, and finishes all ten in another."""
+    def start(size):
+        loading, unloading = staircase(size, 1)
+        further = [{"loading": loading, "unloading": unloading}] * 9
+        return start_test(server, loading, unloading, window=1, further_cycles=further)
+
+    departures = server.call("POST", start(5) + "/stop", {"reason": "x" * 500})["departures"]
+    skipped = [each["stage"] for each in departures if each["kind"] == "stage_skipped"]
+    assert skipped == [*range(2, 10), *range(11, 101)], skipped
+
+    path = start(1)
+    for cycle in range(1, 11):
+        for bar, mm in [(100, cycle + 5), (0, cycle)]:
+            if (cycle, bar) == (10, 0):
+                for _ in range(entries - 41):
+                    read(server, path, 50, mm)
+            read(server, path, bar, mm)
+            time.sleep(1.1)
+            read(server, path, bar, mm)
+
+    report = server.call("GET", path + "/report")
+    assert report["phase"] == "finished" and count_entries(server, path + "/record") == entries
+    figures = [list(each.values()) for each in report["cycles"]]
+    assert figures == [[n, 10_000, n + 5, n, 5, 1] for n in range(1, 11)], figures
+
+
 def outgrow_memory(server):
     """Saves far more readings and stored replies than memory could hold."""
     paths = [start_test(server, *staircase(2, MONTH), 1) for _ in range(10)]
@@ -207,6 +235,7 @@ try:
     entries = MAX_ENTRIES if "--full" in sys.argv else 1_000
     run_the_largest_plan(server, entries)
     reopen_after_many_readings(server, entries)
+    run_ten_cycles(server, entries)
     stop_when_short_of_room(server, outgrow_memory)
     if "--full" in sys.argv:
         stop_when_short_of_room(server, fill_memory)
