@@ -142,20 +142,22 @@ pub fn Limits.is_on_target(self, load: Kn, target: Load) -> Bool {
 pub fn Plan.stage_count(self) -> Size { count_stages(@loading, @unloading, @further_cycles) }
 
 // Stages are counted from 0, through each cycle's loading ones and then its unloading ones.
-fn Plan.stages(self) -> List<Stage> {
-  var stages = @loading + @unloading
-  for cycle in @further_cycles {
-    stages.extend(cycle.loading)
-    stages.extend(cycle.unloading)
-  }
-
-  stages
-}
-
 pub fn Plan.stage(self, index: Size) -> Stage {
   require index < @stage_count()
 
-  @stages()[index]
+  var left = index - @loading.size - @unloading.size
+  if left < 0 { return stage_of(@loading, @unloading, index) }
+  for cycle in @further_cycles {
+    size = cycle.loading.size + cycle.unloading.size
+    if left < size { return stage_of(cycle.loading, cycle.unloading, left) }
+    left -= size
+  }
+
+  panic("every stage is in a cycle")
+}
+
+fn stage_of(loading: Stages, unloading: Stages, index: Size) -> Stage {
+  if index < loading.size { loading[index] } else { unloading[index - loading.size] }
 }
 
 pub fn Plan.is_loading(self, index: Size) -> Bool {
@@ -166,13 +168,19 @@ pub fn Plan.is_loading(self, index: Size) -> Bool {
 pub fn Plan.cycle_of(self, index: Size) -> Int {
   require index < @stage_count()
 
-  1 + @stages()[..index].count(stage => stage.load_kn == 0)
+  var cycle = 1
+  for earlier in 0..index {
+    if @stage(earlier).load_kn == 0 { cycle += 1 }
+  }
+
+  cycle
 }
 
 // The no-load stage that ends this stage's cycle.
 pub fn Plan.cycle_end(self, index: Size) -> Size {
   require index < @stage_count()
 
-  ahead = @stages()[index..].find_where(stage => stage.load_kn == 0)
-  index + (ahead else panic("every cycle ends at no load"))
+  var end = index
+  while @stage(end).load_kn > 0 { end += 1 }
+  end
 }
