@@ -3,9 +3,10 @@
 import ./events { Action, Departure, Limit, Missed, OffTarget, Overdue, StopCause }
 import ./plan { Plan }
 import ./session { Session }
+import ./staging { cycle_end, is_loading, load_of_stage, stage_count }
 import ./terms {
   all_agree, completes_stage, has_reached, is_at_limit, is_near, is_near_stage, judged_stage,
-  load_of_stage, reopens, target,
+  reopens, target,
 }
 
 pub spec fn are_all_that_occurred(
@@ -41,8 +42,8 @@ pub spec fn occurred(
     :stopped(stopped) => stop_cause(before, after, action) == stopped.cause
     :stage_cut_short(missed) =>
       is_missed(missed, before, after, action) and has_new_row(missed, before, after)
-    :stage_skipped(missed) =>
-      is_missed(missed, before, after, action) and not has_new_row(missed, before, after)
+    :stage_skipped(missed) => is_given_up(missed, before, after, action)
+      or (is_missed(missed, before, after, action) and not has_new_row(missed, before, after))
     :stage_reopened(missed) => reopens(before, after, action)
       and missed.stage == before.stage
       and is_in_plan(missed, before.plan)
@@ -88,9 +89,15 @@ pub spec fn must_go_down(before: Session, after: Session, action: Action) -> Boo
 pub spec fn own_cause(before: Session, after: Session, action: Action) -> StopCause? {
   match action {
     :stop(_) => :by_hand
-    :drop(_) if after.gauges.size < 2 and before.stage < before.plan.loading.size => :too_few_gauges
+    :drop(_) if after.gauges.size < 2 and has_loading_to_come(before) => :too_few_gauges
     else => none
   }
+}
+
+spec fn has_loading_to_come(session: Session) -> Bool {
+  (plan, stage) = (session.plan, session.stage)
+  not session.is_stopped
+    and (is_loading(plan, stage) or cycle_end(plan, stage) + 1 < stage_count(plan))
 }
 
 // Why the test has to stop, whatever the action was.
@@ -107,14 +114,30 @@ spec fn is_missed(missed: Missed, before: Session, after: Session, action: Actio
     and not finishes_hold(before, after, action)
 }
 
+// The action first stopped the test, and this stage is in a later cycle.
+spec fn is_given_up(missed: Missed, before: Session, after: Session, action: Action) -> Bool {
+  after.is_stopped
+    and not before.is_stopped
+    and is_in_later_cycle(missed, before.plan, judged_stage(before, after, action))
+}
+
+pub spec fn is_in_later_cycle(missed: Missed, plan: Plan, stage: Int) -> Bool {
+  cycle_end(plan, stage) + 1 < missed.stage <= stage_count(plan) and is_in_plan(missed, plan)
+}
+
 // Short of a stop or a new limit, a finished hold ends just its own stage, and any other stage is
-// only passed while unloading, once the load has fallen too low to be on target for it.
+// only passed while unloading, once the load has fallen too low to be on target for it. A stopped
+// test finishes past the cycles that it gave up.
 pub spec fn passes_no_stage_needlessly(before: Session, after: Session, action: Action) -> Bool {
   if must_go_down(before, after, action) { return true }
-  if finishes_hold(before, after, action) { return after.stage <= before.stage + 1 }
   plan = before.plan
+  if finishes_hold(before, after, action) {
+    return after.stage <= before.stage + 1
+      or (before.is_stopped and target(before) == 0 and after.stage == stage_count(plan))
+  }
+
   every stage in judged_stage(before, after, action)..after.stage {
-    stage >= plan.loading.size
+    not is_loading(plan, stage)
       and load_of_stage(plan, stage) - after.load.units > plan.limits.load_tolerance_kn.units
   }
 }
@@ -128,11 +151,10 @@ pub spec fn stop_takes_load_off(before: Session, after: Session, action: Action)
   after.is_stopped and (target(after) == 0 or is_lower)
 }
 
-// A stop or a new limit cuts any stage short but the last.
+// A stop or a new limit cuts any stage short that has load.
 pub spec fn finishes_hold(before: Session, after: Session, action: Action) -> Bool {
-  is_last = before.stage + 1 == before.plan.loading.size + before.plan.unloading.size
   action is :reading(_)
-    and (is_last or not must_go_down(before, after, action))
+    and (target(before) == 0 or not must_go_down(before, after, action))
     and completes_stage(before, after)
 }
 

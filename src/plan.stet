@@ -1,5 +1,6 @@
 // What the engineer decides before a test: its load stages, reading times and limits.
 import json { Json }
+import ./staging
 import ./terms
 import ./units { Bar, Kn, KnPerBar, Mm, MmPerHour, Pressure, Seconds }
 
@@ -139,15 +140,23 @@ pub fn Limits.is_on_target(self, load: Kn, target: Load) -> Bool {
   target - @load_tolerance_kn <= load <= target + @load_tolerance_kn
 }
 
-pub fn Plan.stage_count(self) -> Size { count_stages(@loading, @unloading, @further_cycles) }
+pub fn Plan.stage_count(self) -> Size {
+  claim result == staging.stage_count(self)
+
+  count_stages(@loading, @unloading, @further_cycles)
+}
 
 // Stages are counted from 0, through each cycle's loading ones and then its unloading ones.
 pub fn Plan.stage(self, index: Size) -> Stage {
   require index < @stage_count()
+  claim staging.stage_at(self, index) == result
 
   var left = index - @loading.size - @unloading.size
   if left < 0 { return stage_of(@loading, @unloading, index) }
-  for cycle in @further_cycles {
+  for at, cycle in @further_cycles {
+    invariant left >= 0
+    invariant staging.stage_at(self, index) == staging.stage_in(@further_cycles[at..], left)
+
     size = cycle.loading.size + cycle.unloading.size
     if left < size { return stage_of(cycle.loading, cycle.unloading, left) }
     left -= size
@@ -161,6 +170,8 @@ fn stage_of(loading: Stages, unloading: Stages, index: Size) -> Stage {
 }
 
 pub fn Plan.is_loading(self, index: Size) -> Bool {
+  claim result == staging.is_loading(self, index)
+
   index == 0 or (index < @stage_count() and @stage(index).load_kn > @stage(index - 1).load_kn)
 }
 
@@ -179,6 +190,7 @@ pub fn Plan.cycle_of(self, index: Size) -> Int {
 // The no-load stage that ends this stage's cycle.
 pub fn Plan.cycle_end(self, index: Size) -> Size {
   require index < @stage_count()
+  claim result == staging.cycle_end(self, index)
 
   var end = index
   while @stage(end).load_kn > 0 { end += 1 }

@@ -48,6 +48,13 @@ pub fn next_task(session: Session, now: Moment) -> Task {
       and session.load.units > terms.target(session)
       and not terms.is_near(session.load.units, session))
 
+  // While the gauges disagree in a rest, they're to be checked, once the load is off.
+  claim if session.is_running()
+      and terms.is_rest(session, session)
+      and not terms.all_agree(session.gauges, session.plan.limits.gauge_tolerance_mm) {
+    result is :check_gauges | :release_load
+  }
+
   match session.phase() {
     :planned => return :zero_gauges
     :finished => return :done

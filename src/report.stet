@@ -73,9 +73,18 @@ pub fn for_session(session: Session, actions: [Action]) -> Report {
     result.residual_settlement_mm is none and result.rebound_mm is none
   }
 
+  // Each cycle's rebound is exactly its maximum less its residual, and is never negative.
+  claim fit_rows(result.cycles, result.rows)
+
   rows = session.ended.map(end => row_for(session, end))
   agreed = agreed_settlements(session, actions)
   deepest = max_settlement(rows, agreed)
+  prove every n in 1..=actions.size {
+    if agreed_after(session, actions[..n]) {
+      agreed[n - 1] is some(depth) and depth.units == mean_after(session, actions[..n])
+    }
+  }
+
   cycles = cycle_results(session, actions, rows, agreed)
   residual: Mm? = if session.phase() is :finished { rows.last()?.settlement_mm } else { none }
   Report {
@@ -91,6 +100,15 @@ pub fn for_session(session: Session, actions: [Action]) -> Report {
 }
 
 fn max_settlement(rows: [Row], agreed: [Mm?]) -> Mm? {
+  claim every row in rows { result is some(most) and most >= row.settlement_mm }
+  claim every each in agreed {
+    if each is some(depth) { result is some(most) and most >= depth }
+  }
+
+  claim if result is some(most) {
+    rows.any(row => row.settlement_mm == most) or any each in agreed { each == most }
+  }
+
   (rows.map(row => row.settlement_mm) + agreed.filter_map(each => each)).max()
 }
 
@@ -100,8 +118,12 @@ fn cycle_results(
   rows: [Row],
   agreed: [Mm?],
 ) -> List<CycleResult> {
+  claim fit_rows(result, rows)
+
   var cycles = List<CycleResult>(), from = 0
   for at, last in rows {
+    invariant fit_ends(cycles, rows[..at].filter(row => row.target_kn == 0), rows)
+
     if last.target_kn != 0 { continue }
 
     // A no-load stage that was saved without its count finished its test.
@@ -121,6 +143,25 @@ fn cycle_results(
   }
 
   cycles
+}
+
+// There's a cycle for each no-load row, in order, and its residual is that row's settlement.
+spec fn fit_rows(cycles: [CycleResult], rows: [Row]) -> Bool {
+  fit_ends(cycles, rows.filter(row => row.target_kn == 0), rows)
+}
+
+spec fn fit_ends(cycles: [CycleResult], ends: [Row], rows: [Row]) -> Bool {
+  cycles.size == ends.size and every i, each in cycles {
+    earlier = if i == 0 { 0 } else { ends[i - 1].settlement_mm.units }
+    each.cycle == ends[i].cycle
+      and each.residual_settlement_mm == ends[i].settlement_mm
+      and each.added_residual_mm.units == each.residual_settlement_mm.units - earlier
+      and each.rebound_mm.units == each.max_settlement_mm.units - each.residual_settlement_mm.units
+      and each.rebound_mm >= 0
+      and every row in rows {
+        row.cycle != each.cycle or row.settlement_mm <= each.max_settlement_mm
+      }
+  }
 }
 
 fn max_load(plan: Plan, actions: [Action]) -> Kn {

@@ -7,6 +7,7 @@ import ./events {
 }
 import ./gauge { Gauge, disagreeing, fastest_rate, have_sunk_to, is_unconfirmed, mean }
 import ./plan { Plan, Stage }
+import ./staging
 import ./steps
 import ./terms
 import ./units { Dial, Kn, Mm, MmPerHour }
@@ -101,6 +102,8 @@ fn Session.has_slowed(self) -> Bool {
 // Whether a stage has finished and the next load is called for, but no reading has yet shown
 // pumping. A stage that has had a hold is past that, even if it was reopened.
 pub fn Session.awaits_pumping(self) -> Bool {
+  claim result == terms.awaits_pumping(self)
+
   @stage > 0
     and @plan.is_loading(@stage)
     and @hold is none
@@ -222,8 +225,11 @@ pub fn Session.apply(edit self, action: Action, now: Moment) -> List<Departure> 
   claim if succeeds and action is :stop(_) { @is_stopped }
   claim if succeeds { departing.stop_takes_load_off(old self, self, action) }
 
-  // Unloading only goes down, and never to a target that would have to be pumped up to.
+  // Until a rest ends, unloading only goes down, and never to a target that needs pumping.
   claim terms.unloads_steadily(old self, self)
+
+  // Another cycle only begins after a full rest, and never after a stop.
+  claim terms.rests_before_reloading(old self, self, action)
 
   // A test never finishes on a reading whose gauges disagree, unless the one before confirms it.
   claim terms.finishes_soundly(old self, self, action)
@@ -264,7 +270,8 @@ pub fn Session.apply(edit self, action: Action, now: Moment) -> List<Departure> 
   if action is :reading(_) and @hold is some(hold) and @obstacles(hold).is_empty() {
     prove @stage == old @stage and not terms.reopens(old self, self, action)
     prove departing.finishes_hold(old self, self, action)
-    prove if @stage + 1 == @plan.stage_count() {
+    proof staging.plan_falls_to_no_load(@plan, @stage)
+    prove if terms.target(self) == 0 and not terms.is_rest(self, self) {
       terms.is_believed(old @gauges, @gauges, @plan.limits.gauge_tolerance_mm)
     }
 
@@ -345,6 +352,8 @@ fn Session.read(edit self, reading: Reading, edit departures: List<Departure>) {
   spec observed = self
   is_reopened = @watch_finished_stage(edit departures)
   @judge_load(edit departures, was_held: is_reopened or @hold is not none)
+  prove terms.awaits_pumping(observed) == terms.is_before_pumping(old self, self)
+  proof staging.rises_past_tolerance(@plan, old @stage)
   prove terms.is_at_limit(self) == terms.is_at_limit(observed)
   prove terms.all_agree(@gauges, @plan.limits.gauge_tolerance_mm)
     == terms.all_agree(observed.gauges, @plan.limits.gauge_tolerance_mm)
@@ -476,6 +485,8 @@ fn Session.stop(edit self, cause: StopCause, edit departures: List<Departure>) {
 }
 
 fn Session.skip_later_cycles(self, edit departures: List<Departure>) {
+  claim steps.adds_later_cycles(old departures, departures, self)
+
   for later in @plan.cycle_end(@stage) + 1..@plan.stage_count() {
     departures.push(:stage_skipped(@missed(later)))
   }
@@ -532,6 +543,7 @@ fn Session.next_stage(self) -> Size {
 
 fn Session.end_stage(edit self, next: Size, is_cut_short: Bool) {
   require next > @stage
+  proved require if @is_stopped { not @plan.is_loading(next) }
 
   @ended.push(StageEnd {
     stage: @stage,

@@ -1,11 +1,14 @@
 // What each step of `Session.apply` does. Its claims are proved from these, which aren't rules in
 // themselves. Those about the departures are opaque, or they'd swamp the other proofs.
-import ./departing { forced_cause, is_in_plan, lists, occurred, own_cause, rows_for }
+import ./departing {
+  forced_cause, is_in_later_cycle, is_in_plan, lists, occurred, own_cause, rows_for,
+}
 import ./events { Action, Departure, Limit, Reached, StopCause, Stopped }
 import ./gauge { Gauge }
 import ./plan { Plan }
 import ./session { Hold, Session }
-import ./terms { has_reached, is_near, load_of_stage, reopens, target }
+import ./staging { cycle_end, is_loading, load_of_stage }
+import ./terms { has_reached, is_near, reopens, target }
 import ./units { Mm }
 
 pub spec fn stays(was: Session, now: Session) -> Bool {
@@ -13,12 +16,14 @@ pub spec fn stays(was: Session, now: Session) -> Bool {
 }
 
 pub spec fn unloads(was: Session, now: Session, ceiling: Int) -> Bool {
-  last = was.plan.loading.size + was.plan.unloading.size - 1
+  last = cycle_end(was.plan, was.stage)
   if was.stage == last { return stays(was, now) }
-  max(was.stage + 1, was.plan.loading.size) <= now.stage <= last
+  was.stage < now.stage <= last
+    and cycle_end(was.plan, now.stage) == last
+    and not is_loading(was.plan, now.stage)
     and (now.stage == last or target(now) < ceiling)
     and (every stage in was.stage + 1..now.stage {
-      stage < was.plan.loading.size or load_of_stage(was.plan, stage) >= ceiling
+      is_loading(was.plan, stage) or load_of_stage(was.plan, stage) >= ceiling
     })
     and every stage: Int {
       rows_for(now, stage) == rows_for(was, stage) + if stage == was.stage + 1 { 1 } else { 0 }
@@ -53,14 +58,15 @@ pub spec fn performs(was: Session, now: Session, action: Action) -> Bool {
   stays(was, now)
     and now.is_stopped == was.is_stopped
     and now.hold == was.hold
-    and now.awaits_pumping() == was.awaits_pumping()
+    and terms.awaits_pumping(now) == terms.awaits_pumping(was)
 }
 
 pub spec fn may_end(session: Session, hold: Hold) -> Bool {
-  (limits, is_loading) = (session.plan.limits, session.stage < session.plan.loading.size)
+  limits = session.plan.limits
+  must_agree = is_loading(session.plan, session.stage) or terms.is_rest(session, session)
   hold.last_read.micros() - hold.since.micros() >= session.target().min_hold_seconds * 1_000_000
-    and (not is_loading or terms.all_agree(session.gauges, limits.gauge_tolerance_mm))
-    and (session.stage + 1 < session.plan.stage_count()
+    and (not must_agree or terms.all_agree(session.gauges, limits.gauge_tolerance_mm))
+    and (target(session) > 0
       or session.hold is none
       or terms.all_agree(session.gauges, limits.gauge_tolerance_mm)
       or traces_confirm(session.gauges, limits.gauge_tolerance_mm))
@@ -101,7 +107,7 @@ pub spec fn follows_load(was: Session, now: Session) -> Bool {
   }
 
   if now.hold is some(hold) and hold.since != now.clock { return false }
-  if was.stage < was.plan.loading.size or now.load.units > target(was) { return stays(was, now) }
+  if is_loading(was.plan, was.stage) or now.load.units > target(was) { return stays(was, now) }
   unloads(was, now, now.load.units + was.plan.limits.load_tolerance_kn.units + 1)
 }
 
@@ -125,7 +131,7 @@ pub spec fn lists_own(departures: [Departure], was: Session, now: Session, actio
     lists(departures, each) == match each {
       :reading_overdue(_) | :limit_reached(_) => false
       :stopped(stopped) => own_cause(was, now, action) == stopped.cause
-      :stage_cut_short(_) | :stage_skipped(_) => is_jumped(each, was.plan, was.stage, now.stage)
+      :stage_cut_short(_) | :stage_skipped(_) => is_left_out(each, was, now)
       else => occurred(each, was, now, action)
     }
   }
@@ -183,7 +189,7 @@ pub spec fn adds_limits(
     is_added = match each {
       :limit_reached(new) => has_reached(was, new.limit) and not reached_before.has(new.limit)
       :stopped(stopped) => forced_cause(was, was) == stopped.cause
-      else => is_jumped(each, was.plan, was.stage, now.stage)
+      else => is_left_out(each, was, now)
     }
 
     lists(later, each) == (lists(earlier, each) or is_added)
@@ -202,6 +208,23 @@ pub spec fn adds_jump(
   every each: Departure {
     lists(later, each) == (lists(earlier, each) or is_jumped(each, plan, from, to))
   }
+}
+
+pub spec fn adds_later_cycles(earlier: [Departure], later: [Departure], session: Session) -> Bool {
+  opaque
+
+  every each: Departure {
+    lists(later, each) == (lists(earlier, each) or skips_later_cycle(each, session))
+  }
+}
+
+spec fn skips_later_cycle(departure: Departure, session: Session) -> Bool {
+  departure is :stage_skipped(missed) and is_in_later_cycle(missed, session.plan, session.stage)
+}
+
+spec fn is_left_out(departure: Departure, was: Session, now: Session) -> Bool {
+  is_jumped(departure, was.plan, was.stage, now.stage)
+    or (now.is_stopped and not was.is_stopped and skips_later_cycle(departure, was))
 }
 
 // `from` and `to` are counted from 0, and a departure's stage from 1.

@@ -2,8 +2,9 @@
 // shares no arithmetic with the code that it judges.
 import ./events { Action, Limit }
 import ./gauge { Gauge, Sample }
-import ./plan { Plan, Schedule, Stage }
+import ./plan { Plan, Schedule }
 import ./session { Hold, Session }
+import ./staging { cycle_end, is_loading, load_of_stage, stage_at, stage_count }
 import ./units { Mm, MmPerHour }
 
 // The trace goes back a whole window, and the gauge has moved slower than the limit since the last
@@ -54,18 +55,6 @@ pub spec fn is_at_limit(session: Session) -> Bool {
   has_reached(session, :load) or has_reached(session, :settlement)
 }
 
-// Stages are counted from 0, through the loading ones and then the unloading ones.
-spec fn stage_at(plan: Plan, index: Int) -> Stage? {
-  if 0 <= index < plan.loading.size { return plan.loading[index] }
-  past_top = index - plan.loading.size
-  if 0 <= past_top < plan.unloading.size { plan.unloading[past_top] } else { none }
-}
-
-// In tenths of a kN.
-pub spec fn load_of_stage(plan: Plan, index: Int) -> Int {
-  stage_at(plan, index)?.load_kn.units else 0
-}
-
 pub spec fn target(session: Session) -> Int { load_of_stage(session.plan, session.stage) }
 
 spec fn adds_load(before: Session, after: Session) -> Bool { target(after) > target(before) }
@@ -98,8 +87,19 @@ pub spec fn reopens(before: Session, after: Session, action: Action) -> Bool {
     and not stays_slow(before, after)
 }
 
+// How a session shows that pumping is awaited. `calls_for_load_safely` says when it has to.
+pub spec fn awaits_pumping(session: Session) -> Bool {
+  (plan, stage) = (session.plan, session.stage)
+  stage > 0
+    and is_loading(plan, stage)
+    and session.hold is none
+    and not session.has_drifted
+    and max(session.earlier_peak.units, session.load.units) - load_of_stage(plan, stage - 1)
+      <= plan.limits.load_tolerance_kn.units
+}
+
 pub spec fn is_before_pumping(before: Session, after: Session) -> Bool {
-  before.awaits_pumping()
+  awaits_pumping(before)
     and after.load.units - load_of_stage(before.plan, before.stage - 1)
       <= before.plan.limits.load_tolerance_kn.units
 }
@@ -121,11 +121,11 @@ pub spec fn calls_for_load_safely(before: Session, after: Session, action: Actio
   is_awaited = if after.stage == before.stage {
     is_before_pumping(before, after)
   } else {
-    before.stage < after.stage < before.plan.loading.size
+    before.stage < after.stage and is_loading(before.plan, after.stage)
   }
 
   limits = before.plan.limits
-  after.awaits_pumping() == is_awaited
+  awaits_pumping(after) == is_awaited
     and if is_awaited and action is :reading(_) {
       traces_reading(before, after, is_new_hold: false) and every gauge in after.gauges {
         has_slowed(gauge.trace, limits.rate_window_seconds, limits.settled_mm_per_hour)
@@ -137,17 +137,39 @@ pub spec fn loads_safely(before: Session, after: Session, action: Action) -> Boo
   if not adds_load(before, after) { return true }
   action is :reading(_)
     and after.stage == before.stage + 1
-    and after.stage < before.plan.loading.size
+    and is_loading(before.plan, after.stage)
     and completes_stage(before, after)
 }
 
 pub spec fn stops_at_limit(before: Session, after: Session) -> Bool {
   if not is_at_limit(after) { return true }
-  after.is_stopped and after.stage >= before.plan.loading.size and not adds_load(before, after)
+  after.is_stopped and not is_loading(before.plan, after.stage) and not adds_load(before, after)
+}
+
+// The action was taken in a no-load stage, and another cycle is still to come.
+pub spec fn is_rest(before: Session, after: Session) -> Bool {
+  target(before) == 0 and before.stage + 1 < stage_count(before.plan) and not after.is_stopped
+}
+
+// Short of finishing, a test only leaves its cycle if it isn't stopped, and the pile has been at no
+// load for the minimum hold, with its gauges agreeing and slow.
+pub spec fn rests_before_reloading(before: Session, after: Session, action: Action) -> Bool {
+  (plan, limits) = (before.plan, before.plan.limits)
+  if not (cycle_end(plan, before.stage) < after.stage < stage_count(plan)) { return true }
+  (some(hold), some(rest)) = (before.hold, stage_at(plan, before.stage)) else return false
+  action is :reading(_)
+    and not after.is_stopped
+    and rest.load_kn == 0
+    and after.load <= limits.load_tolerance_kn
+    and after.clock.micros() - hold.since.micros() >= rest.min_hold_seconds * 1_000_000
+    and all_agree(after.gauges, limits.gauge_tolerance_mm)
+    and every gauge in after.gauges {
+      has_slowed(gauge.trace, limits.rate_window_seconds, limits.settled_mm_per_hour)
+    }
 }
 
 pub spec fn unloads_steadily(before: Session, after: Session) -> Bool {
-  (before.stage < before.plan.loading.size or not adds_load(before, after))
+  (is_loading(before.plan, before.stage) or is_rest(before, after) or not adds_load(before, after))
     and (needs_no_pumping(after) or not needs_no_pumping(before))
 }
 
@@ -160,12 +182,13 @@ pub spec fn follows_pressure(before: Session, after: Session, action: Action) ->
 }
 
 // The reading that led from `before` to `after` was at the stage's load, and came at least the
-// minimum hold after the hold began. While loading, it had every gauge agreeing and slow. While
-// unloading they needn't agree, and after a stop they needn't be slow.
+// minimum hold after the hold began. While loading or resting, it had every gauge agreeing and
+// slow. Otherwise they needn't agree, and after a stop they needn't be slow.
 pub spec fn completes_stage(before: Session, after: Session) -> Bool {
   hold = before.hold else return false
   stage = stage_at(before.plan, before.stage) else return false
-  (limits, is_unloading) = (before.plan.limits, before.stage >= before.plan.loading.size)
+  limits = before.plan.limits
+  is_unloading = not is_loading(before.plan, before.stage) and not is_rest(before, after)
   is_near(after.load.units, before)
     and after.clock.micros() - hold.since.micros() >= stage.min_hold_seconds * 1_000_000
     and (is_unloading or all_agree(after.gauges, limits.gauge_tolerance_mm))
@@ -177,11 +200,11 @@ pub spec fn completes_stage(before: Session, after: Session) -> Bool {
 
 // Only a reading that completes the last stage finishes a test, and only if it can be believed.
 pub spec fn finishes_soundly(before: Session, after: Session, action: Action) -> Bool {
-  if not (before.stage < before.plan.loading.size + before.plan.unloading.size <= after.stage) {
-    return true
-  }
+  if not (before.stage < stage_count(before.plan) <= after.stage) { return true }
 
   action is :reading(_)
+    and target(before) == 0
+    and not is_rest(before, after)
     and completes_stage(before, after)
     and is_believed(before.gauges, after.gauges, before.plan.limits.gauge_tolerance_mm)
 }
@@ -304,7 +327,7 @@ spec fn is_unmoved(was: Gauge, now: Gauge) -> Bool {
 pub spec fn is_expected(session: Session, action: Action) -> Bool {
   if session.actions >= 10_000 { return false }
   (plan, gauges) = (session.plan, session.gauges)
-  is_running = session.is_started and session.stage < plan.loading.size + plan.unloading.size
+  is_running = session.is_started and session.stage < stage_count(plan)
   match action {
     :start(zero) => not session.is_started
       and zero.dials_mm.size == plan.gauges.size
@@ -324,7 +347,7 @@ pub spec fn is_expected(session: Session, action: Action) -> Bool {
 // above it.
 pub spec fn needs_no_pumping(session: Session) -> Bool {
   session.load >= 0
-    and (session.stage < session.plan.loading.size
+    and (is_loading(session.plan, session.stage)
       or session.load.units >= target(session) - session.plan.limits.load_tolerance_kn.units)
 }
 
