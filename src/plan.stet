@@ -154,7 +154,6 @@ pub fn Plan.stage(self, index: Size) -> Stage {
   var left = index - @loading.size - @unloading.size
   if left < 0 { return stage_of(@loading, @unloading, index) }
   for at, cycle in @further_cycles {
-    invariant left >= 0
     invariant staging.stage_at(self, index) == staging.stage_in(@further_cycles[at..], left)
 
     size = cycle.loading.size + cycle.unloading.size

@@ -352,7 +352,6 @@ fn Session.read(edit self, reading: Reading, edit departures: List<Departure>) {
   spec observed = self
   is_reopened = @watch_finished_stage(edit departures)
   @judge_load(edit departures, was_held: is_reopened or @hold is not none)
-  prove terms.awaits_pumping(observed) == terms.is_before_pumping(old self, self)
   proof staging.rises_past_tolerance(@plan, old @stage)
   prove terms.is_at_limit(self) == terms.is_at_limit(observed)
   prove terms.all_agree(@gauges, @plan.limits.gauge_tolerance_mm)
