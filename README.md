@@ -54,7 +54,7 @@ That ends with "Hold 100.0 bar (500.0 kN) until the next reading is due."
 | `POST /tests/:id/gauge-resets` | `gauge`, `before_mm`, `after_mm` | Records what a dial showed just before and after it was reset |
 | `POST /tests/:id/gauge-drops` | `gauge`, `reason` | Gives up on a faulty gauge |
 | `POST /tests/:id/stop` | `reason` | Starts unloading, or takes it down another stage |
-| `GET /tests/:id/report` | | Load against settlement for each stage, the maximum settlement and the rebound |
+| `GET /tests/:id/report` | | Load against settlement for each stage, the maximum settlement and the rebound, and each cycle's figures |
 | `GET /tests/:id/record` | | Every action, with who took it and when |
 | `GET /tests/:id/departures` | | Just the entries of the record that depart from the plan |
 
@@ -89,6 +89,39 @@ tie goes to the even digit.
 
 `rebound_mm` is the maximum less `residual_settlement_mm`. Both are null until the test has finished.
 
+## Load cycles
+
+A plan's `loading` and `unloading` are cycle 1. It may list up to nine more, with at most 100 stages
+in all. Each rises from no load and ends at none, and may peak lower than an earlier one.
+
+    "further_cycles": [
+      {
+        "loading": [{"load_kn": 1000, "min_hold_seconds": 1800}],
+        "unloading": [{"load_kn": 0, "min_hold_seconds": 3600}]
+      }
+    ]
+
+Stages are numbered straight through, and each row and the prompt's `target` have a `cycle`.
+Settlement and its limit count from the test's one zero reading.
+
+A cycle's no-load stage is a rest while another cycle is still to come. It ends and is reopened by
+the same rules as a loading stage. **A stop of any cause gives up every later cycle,** and the no-load
+stage of the cycle that's called for becomes the test's last.
+
+A report's `cycles` lists each cycle whose no-load stage has a row. A cycle's actions are those after
+the previous cycle last ended, through the one that ends it.
+
+| Field | What it is |
+|-|-|
+| `cycle` | Its number, from 1 |
+| `max_load_kn` | The greatest load read in its actions |
+| `max_settlement_mm` | As above, over just its rows and actions |
+| `residual_settlement_mm` | That of its no-load row |
+| `rebound_mm` | Its maximum less its residual |
+| `added_residual_mm` | Its residual less the previous cycle's, or less 0 for cycle 1. It may be negative |
+
+These use the gauges still in use, so a later drop can change them.
+
 ## Confirming the last reading
 
 In a test's last stage, a reading at which the gauges disagree needs confirming. It's confirmed if
@@ -105,12 +138,15 @@ The proofs rely on the library's sign-in, request parsing and store. They say no
 that panics or that the store refuses, which saves nothing.
 
 **Each action,** for every plan. These are claims in src/session.stet and src/prompt.stet, in the
-terms of src/terms.stet and src/departing.stet.
+terms of src/terms.stet, src/departing.stet and src/staging.stet. To them, a loading stage is one
+with more load than the stage before, and a cycle ends at a stage with none.
 
 - The target load only rises to the next stage, at a reading that's on target, that comes at least
   the minimum hold after the hold began, and at which all the gauges agree and each has slowed below
   the set rate. Within a stage, a reading that's on target starts or extends a hold, and one that's
   off target ends it.
+- Another cycle only begins once the pile has rested at no load for the minimum hold, with its gauges
+  agreeing and slow, and never after a stop.
 - From when the next load is called for until a reading shows pumping, it's only called for while
   the latest reading's rate is below the set rate, over the finished hold's readings and those since.
   A reading that isn't so slow reopens the finished stage, or stops the test if it's at a limit, and
@@ -119,18 +155,20 @@ terms of src/terms.stet and src/departing.stet.
   to `before_mm`, adds nothing for the jump to `after_mm`, and leaves the other gauges alone. A test
   starts with the plan's gauges, a drop removes just the one that it names, and a stop changes none.
 - After any action that leaves the load or the settlement at a stopping limit, the session is
-  stopped and past its loading stages, and the target hasn't risen. A stop by hand stops it too, and
+  stopped and out of any loading stage, and the target hasn't risen. A stop by hand stops it too, and
   no stop is undone. Every stop, and every limit that's newly reached, even after a stop, calls for
   no load, or for less than both the old target and the last load read.
-- Short of one of those, a finished hold ends just its own stage. Any other stage is only passed
-  while unloading, once the load is too low to be on target for it.
-- Once unloading begins, the target never rises. The prompt shows that target, and its task is never
-  to pump while unloading, or while the gauges disagree. It's to let the jack down whenever the last
-  load read is above the target by more than the tolerance.
+- Short of one of those, a finished hold ends just its own stage, or at no load finishes a stopped
+  test. Any other stage is only passed while unloading, once the load is too low to be on target for it.
+- Once unloading begins, the target doesn't rise until that cycle's rest ends, and after a stop it
+  never does. The prompt shows that target, and its task is never to pump while unloading, or while
+  the gauges disagree. It's to let the jack down whenever the last load read is above the target by
+  more than the tolerance, and otherwise to check the gauges whenever they disagree in a rest.
 - A test only finishes at a reading that completes its last stage, and at which the gauges agree or
   are confirmed. That the prompt otherwise asks for them to be checked is only tested.
 - An action yields every departure that it shows or causes, of all eleven kinds and with their
-  figures, and no others. A stage that ends without its full hold is one of them. Lateness is measured from
+  figures, and no others. A stage that ends without its full hold is one of them, and so is each
+  stage of a later cycle, at just the action that first stops the test. Lateness is measured from
   the plan's next reading time, or the end of the minimum hold if that's sooner, for any date from
   1970 to 9999. The departures' order, that none is listed twice, and which gauges are said to
   disagree, are only tested.
@@ -170,13 +208,17 @@ src/rows.stet.
   the gauges still in use agreed, and it's always one of those. A finished test's rebound is exactly
   that maximum less its residual settlement, which is the last row's, and is never negative. It's
   worked out from the test's whole record, in order. That the rows are right is only tested.
+- There's a cycle for each no-load row, in order. Its residual is that row's settlement, and its
+  added residual is that less the previous one's. Its rebound is exactly its maximum less its
+  residual, and is never negative, and its maximum is at least each of its rows'. The rest of the
+  rule for that maximum, its greatest load, and which actions and rows are its own, are only tested.
 
 ## What's only tested
 
 - That a stage does end once it may, which unloading stage a stop or a later limit goes to, the rest
   of the prompt, and the table's rows, including that a reopened stage has none. src/trials.tests
-  runs random sessions of random plans beside a plain model, and after each action compares the
-  departures, every figure of the prompt and the whole report.
+  runs random sessions of random plans, of one to ten cycles, beside a plain model. After each action
+  it compares the departures, every figure of the prompt and the whole report.
 - Paging, the wording of refusals, and that a test under way can't be deleted.
 - Requests that race or are retried, crashes, power cuts, a failing disk, and that a test can be
   stopped and unloaded when memory is full.
