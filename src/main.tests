@@ -673,7 +673,7 @@ test "dropping all but one gauge stops a test that has another cycle to come" wi
   })
 }
 
-test "whether a stop or the end of a rest comes first, nobody is told to reload" with scenarios {
+test "whether a stop or the end of a rest comes first, the stop wins" with scenarios {
   with_server(() => {
     pile = QuickTest.through(3)
     pile.read(0, "1")
