@@ -25,12 +25,21 @@ None.
     slowed and its gauges agreeing.
 14. A stopped test never begins another cycle, and every stage that it gave up is on the record.
 15. Each cycle's rebound is exactly its maximum less its residual, and is never negative.
+16. Only a test's engineer can change its settlement limit.
+17. The settlement limit in force is always that of the last change on the record, or the plan's if
+    there's none.
 
 ## Other rules
 - There are two stopping limits, load and settlement, and reaching one counts as crossing it.
   Settlement has reached its limit when the mean of the gauges has, or when at least half of the
   gauges have. So a stuck gauge can't hide a failing pile, and one bad gauge in three or more ends a
   test only if it carries the mean with it.
+- A changed settlement limit is judged at once, against where the pile is now and not an earlier peak.
+  If the pile has newly reached it, the change records `limit_changed` and then `limit_reached`, and
+  stops the test, or takes a stopped one further down. A pile that had reached both the old limit and
+  the new one hasn't newly reached it.
+- Raising the settlement limit never undoes a stop, nor brings back a cycle that was given up. If the
+  pile is then short of the limit, it can newly reach it again.
 - A reading that lacks a gauge is refused, even if it shows a limit. The message says that a lost
   gauge can be dropped, or the test stopped by hand.
 - Drifting pressure restarts the hold. Only unbroken time at the stage's load counts, and it's
