@@ -754,6 +754,26 @@ test "further cycles obey the rules for stages, and are limited in number" with 
   })
 }
 
+// The prompt and the report have to agree on it.
+fn QuickTest.limit(self) -> Text {
+  shown = @prompt().json_at("stop_at_settlement_mm")
+  expect @report().json_at("stop_at_settlement_mm") == shown
+  shown
+}
+
+test "the prompt and the report show the plan's settlement limit, from first to last"
+    with scenarios {
+  with_server(() => {
+    pile = QuickTest.planned()
+    expect pile.limit() == "25.000"
+    pile.zero()
+    expect pile.limit() == "25.000"
+    pile.stop()
+    pile.hold(0, "0")
+    expect pile.task() == "done" and pile.limit() == "25.000"
+  })
+}
+
 // The store's own reserve is then the only room that's left.
 fn nearly_fill_disk() {
   main_host().edit_disk(disk => { disk.free_bytes = 0 })

@@ -26,6 +26,7 @@ pub data Model {
   places: List<Place>,  // by stage
   sunk: Sunk,
   after_actions: List<Taken>,
+  settlement_limit: Int,
   now: Int = 0,
   stage: Int = 0,
   load: Int = 0,
@@ -47,7 +48,14 @@ pub fn Model.started(plan: Plan) -> Model {
     places.grow_by(cycle.unloading.size, Place { cycle: i + 1, phase: :unloading })
   }
 
-  Model { plan, stages, places, sunk, after_actions: [Taken { cycle: 1, load: none, sunk }] }
+  Model {
+    plan,
+    stages,
+    places,
+    sunk,
+    after_actions: [Taken { cycle: 1, load: none, sunk }],
+    settlement_limit: plan.limits.stop_at_settlement_mm.units,
+  }
 }
 
 pub fn Model.is_loading(self) -> Bool { @phase() is :loading }
@@ -217,7 +225,7 @@ fn Model.go_down(edit self) {
 }
 
 fn Model.limits_reached(self) -> List<Limit> {
-  (depths, deepest) = (@sunk.values(), @plan.limits.stop_at_settlement_mm.units)
+  (depths, deepest) = (@sunk.values(), @settlement_limit)
   Limit.all.filter(limit => match limit {
     :settlement => depths.sum() >= deepest * depths.size
       or depths.count(depth => depth >= deepest) * 2 >= depths.size
@@ -347,6 +355,7 @@ pub fn Model.prompt(self, now: Int, dials: Dials) -> Prompt {
     waiting_for: @waiting_for(),
     load_kn: Kn.units(@load),
     settlement_mm: average(@sunk.values()),
+    stop_at_settlement_mm: Mm.units(@settlement_limit),
     rate_mm_per_hour: @rate(@hold),
     gauges: @sunk.map((name, depth) => GaugeStatus {
       name,
@@ -394,6 +403,7 @@ pub fn Model.report(self) -> Report {
   Report {
     phase: @phase(),
     is_stopped: @is_stopped,
+    stop_at_settlement_mm: Mm.units(@settlement_limit),
     gauges: @sunk.keys(),
     rows,
     cycles: @cycle_results(rows),

@@ -29,6 +29,7 @@ pub data Prompt {
   waiting_for: List<Obstacle>,
   load_kn: Kn,
   settlement_mm: Mm,
+  stop_at_settlement_mm: Mm,
   rate_mm_per_hour: MmPerHour?,
   gauges: List<GaugeStatus>,
 }
@@ -97,6 +98,7 @@ pub fn for_session(session: Session, now: Moment) -> Prompt {
     waiting_for: if session.hold is some(hold) { session.obstacles(hold) } else { [] },
     load_kn: session.load,
     settlement_mm: session.settlement(),
+    stop_at_settlement_mm: session.settlement_limit(),
     rate_mm_per_hour: session.rate(),
     gauges: session.gauges.map(gauge => GaugeStatus {
       name: gauge.name,

@@ -34,6 +34,7 @@ pub data CycleResult {
 pub data Report {
   phase: Phase,
   is_stopped: Bool,
+  stop_at_settlement_mm: Mm,
   gauges: List<Text>,
   rows: List<Row>,
   cycles: List<CycleResult>,  // those whose no-load stage has a row
@@ -90,6 +91,7 @@ pub fn for_session(session: Session, actions: [Action]) -> Report {
   Report {
     phase: session.phase(),
     is_stopped: session.is_stopped,
+    stop_at_settlement_mm: session.settlement_limit(),
     gauges: session.gauges.map(gauge => gauge.name),
     rows,
     cycles,

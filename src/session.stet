@@ -163,11 +163,13 @@ pub fn Session.obstacles(self, hold: Hold) -> List<Obstacle> {
   found
 }
 
+pub fn Session.settlement_limit(self) -> Mm { @plan.limits.stop_at_settlement_mm }
+
 fn Session.limits_reached(self) -> List<Limit> {
   claim every limit: Limit { result.has(limit) == terms.has_reached(self, limit) }
 
   var reached = List<Limit>()
-  if have_sunk_to(@gauges, @plan.limits.stop_at_settlement_mm) { reached.push(:settlement) }
+  if have_sunk_to(@gauges, @settlement_limit()) { reached.push(:settlement) }
   if @load >= @plan.limits.stop_at_load_kn { reached.push(:load) }
   reached
 }
