@@ -22,7 +22,6 @@ pub fn to_read(state: State, caller: http.SignedIn<Text>, id: Str) -> Pass {
   admit(state, caller.id, id)
 }
 
-// Any of the crew may take readings, see to the gauges and stop the test.
 pub fn to_write(state: State, tx: Tx, id: Str) -> Pass {
   claim succeeds == is_crew(state, id, tx.user_id)
   claim if succeeds { result.id == id }
@@ -41,6 +40,11 @@ pub fn to_manage(state: State, tx: Tx, id: Str) -> Pass {
   }
 
   pass
+}
+
+// Any of the crew may take readings, see to the gauges and stop the test.
+pub fn to_act(state: State, tx: Tx, id: Str, action: Action) -> Pass {
+  if action is :limit_change(_) { to_manage(state, tx, id) } else { to_write(state, tx, id) }
 }
 
 // Another crew's test gets 404, as if it didn't exist.

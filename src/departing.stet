@@ -6,7 +6,7 @@ import ./session { Session }
 import ./staging { cycle_end, is_loading, load_of_stage, stage_count }
 import ./terms {
   all_agree, completes_stage, has_reached, is_at_limit, is_near, is_near_stage, judged_stage,
-  reopens, target,
+  limit_in_force, reopens, target,
 }
 
 pub spec fn are_all_that_occurred(
@@ -47,6 +47,9 @@ pub spec fn occurred(
     :stage_reopened(missed) => reopens(before, after, action)
       and missed.stage == before.stage
       and is_in_plan(missed, before.plan)
+    :limit_changed(changed) => action is :limit_change(change)
+      and changed.from_mm == limit_in_force(before)
+      and changed.to_mm == change.stop_at_settlement_mm
   }
 }
 

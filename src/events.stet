@@ -1,6 +1,6 @@
 // What a crew does during a test, and the ways in which a test can depart from its plan.
 import json { Json }
-import ./plan { GaugeName }
+import ./plan { Distance, GaugeName }
 import ./units { Dial, Kn, Mm, Pressure }
 
 pub type Dials = Map<GaugeName, Dial>
@@ -12,8 +12,16 @@ pub data Reading is Json { pressure_bar: Pressure, dials_mm: Dials }
 pub data Reset is Json { gauge: GaugeName, before_mm: Dial, after_mm: Dial }
 pub data Drop is Json { gauge: GaugeName, reason: Reason }
 pub data Stop is Json { reason: Reason }
+pub data LimitChange is Json { stop_at_settlement_mm: Distance, reason: Reason }
 
-pub type Action = start(Zero) | reading(Reading) | reset(Reset) | drop(Drop) | stop(Stop)
+pub type Action =
+  | start(Zero)
+  | reading(Reading)
+  | reset(Reset)
+  | drop(Drop)
+  | stop(Stop)
+  | limit_change(LimitChange)
+
 pub Action is Json { tag = :member("kind") }
 
 pub type Limit = settlement | load
@@ -26,6 +34,7 @@ pub data OneGauge { gauge: Text }
 pub data Reached { limit: Limit }
 pub data Stopped { cause: StopCause }
 pub data Missed { stage: Int, target_kn: Kn }
+pub data Changed { from_mm: Mm, to_mm: Mm }
 
 pub type Departure =
   | reading_overdue(Overdue)
@@ -39,6 +48,7 @@ pub type Departure =
   | stage_cut_short(Missed)
   | stage_skipped(Missed)
   | stage_reopened(Missed)  // The pile moved again before anyone pumped.
+  | limit_changed(Changed)
 
 pub Departure is Json { tag = :member("kind") }
 

@@ -7,7 +7,7 @@ import server/saved_state { Tx }
 import server/verbs { Verbs }
 import ./access
 import ./departing
-import ./events { Action, Departure, Drop, Entry, Reading, Reset, Stop, Zero }
+import ./events { Action, Departure, Drop, Entry, LimitChange, Reading, Reset, Stop, Zero }
 import ./prompt { Prompt }
 import ./rows
 import ./session { Refusal, Session }
@@ -31,6 +31,15 @@ pub fn add_routes(edit router: http.Router<Text>) {
   router.write("POST /tests/:id/gauge-resets", reset_gauge)
   router.write("POST /tests/:id/gauge-drops", drop_gauge)
   router.write("POST /tests/:id/stop", stop)
+  router.with_errors(unknown_field_as_bad_request, group => {
+    group.write("POST /tests/:id/settlement-limit", change_limit)
+  })
+}
+
+// Every bad change of limit is a `bad_request`, even one that names another of the plan's limits.
+fn unknown_field_as_bad_request(request: Request, failure: error.Error) -> Response {
+  if failure.client_code() != "unknown_name" { fail failure }
+  http.coded_errors(request, error.with_code(failure, "bad_request"))
 }
 
 spec fn route_for(action: Action) -> Str {
@@ -40,6 +49,7 @@ spec fn route_for(action: Action) -> Str {
     :reset(_) => "POST /tests/:id/gauge-resets"
     :drop(_) => "POST /tests/:id/gauge-drops"
     :stop(_) => "POST /tests/:id/stop"
+    :limit_change(_) => "POST /tests/:id/settlement-limit"
   }
 }
 
@@ -53,6 +63,9 @@ pub spec fn was_asked_for(id: Str, action: Action) -> Bool {
       :reset(reset) => any http.has_read<Reset>(_, _, body) returned _ { body == reset }
       :drop(drop) => any http.has_read<Drop>(_, _, body) returned _ { body == drop }
       :stop(why) => any http.has_read<Stop>(_, _, body) returned _ { body == why }
+      :limit_change(change) => any http.has_read<LimitChange>(_, _, body) returned _ {
+        body == change
+      }
     }
 }
 
@@ -91,6 +104,15 @@ fn stop(caller: SignedIn<Text>, request: Request, id: Str, why: Stop) -> Respons
   act(caller, request, id, :stop(why))
 }
 
+fn change_limit(
+  caller: SignedIn<Text>,
+  request: Request,
+  id: Str,
+  change: LimitChange,
+) -> Response {
+  act(caller, request, id, :limit_change(change))
+}
+
 pub data ActionResponse is Json { prompt: Prompt, departures: List<Departure> }
 
 fn act(caller: SignedIn<Text>, request: Request, id: Str, action: Action) -> Response {
@@ -107,9 +129,11 @@ fn act(caller: SignedIn<Text>, request: Request, id: Str, action: Action) -> Res
 
 // The session and its record are saved in one change, so neither can get ahead of the other.
 pub fn save_action(edit state: State, edit tx: Tx, id: Str, action: Action) -> ActionResponse {
-  // Any of the crew may take any action that the session expects.
+  // Any of the crew may take any action that the session expects, but only the engineer may change
+  // the limit.
   claim succeeds
     == (rows.is_crew(old state, id, tx.user_id)
+      and (action is not :limit_change(_) or rows.is_engineer(old state, id, tx.user_id))
       and rows.test_in(old state, id) is some(was)
       and terms.is_expected(was.session, action))
 
@@ -133,7 +157,7 @@ pub fn save_action(edit state: State, edit tx: Tx, id: Str, action: Action) -> A
     Tx.allow_when_full called
   }
 
-  pass = access.to_write(state, tx, id)
+  pass = access.to_act(state, tx, id, action)
   var pile_test = pass.pile_test(state)
   edit session = pile_test.session
 

@@ -508,12 +508,20 @@ fn cyclic_plan(further: [Text]) -> Text {
   head + first + `,"further_cycles":[` + further.join(",") + `],"readings"` + tail
 }
 
+fn QuickTest.of_two_cycles(second_cycle: Text? = none) -> QuickTest {
+  QuickTest.of(cyclic_plan([second_cycle else samples.cycle_json([1000, 1500], [750, 0])]))
+}
+
 // A test of two cycles, whose first stages have each been held.
 fn QuickTest.through(stage: Size, second_cycle: Text? = none) -> QuickTest {
-  pile = QuickTest.of(cyclic_plan([second_cycle else samples.cycle_json([1000, 1500], [750, 0])]))
+  pile = QuickTest.of_two_cycles(second_cycle)
   pile.zero()
-  for (bar, mm) in [(100, "1"), (200, "3"), (100, "2.5"), (0, "1")][..stage] { pile.hold(bar, mm) }
+  pile.go_through(stage)
   pile
+}
+
+fn QuickTest.go_through(self, stage: Size) {
+  for (bar, mm) in [(100, "1"), (200, "3"), (100, "2.5"), (0, "1")][..stage] { @hold(bar, mm) }
 }
 
 fn QuickTest.phase(self) -> Text { @prompt().text_at("phase") }
@@ -774,6 +782,150 @@ test "the prompt and the report show the plan's settlement limit, from first to 
   })
 }
 
+fn limit_body(mm: Str, reason: Str = "the designer says so") -> Text {
+  `{"stop_at_settlement_mm":` + mm + `,"reason":` + json.quote(reason) + "}"
+}
+
+fn QuickTest.change_limit(self, mm: Str, status: Int = 200) {
+  @act("settlement-limit", limit_body(mm), status)
+}
+
+const stopped_in_stage_2: List<Text> =
+  ["limit_reached", "stopped stopping_limit", "stage_cut_short 2"] + second_cycle_skipped
+
+test "a raised limit replaces the plan's, even after a restart" with scenarios {
+  with_server(() => {
+    pile = QuickTest.through(1)
+    pile.change_limit("40")
+    for _ in 0..2 {
+      expect pile.departures() == [`{"kind":"limit_changed","from_mm":25.000,"to_mm":40.000}`]
+      expect pile.task() == "add_load" and pile.stage() == 2 and pile.limit() == "40.000"
+      expect pile.engineer.get(pile.path).json_at("plan.limits.stop_at_settlement_mm") == "25.000"
+      kill()
+      start([])
+    }
+
+    for mm in ["25", "39.999"] {
+      pile.read(200, mm)
+      expect pile.departures().is_empty() and pile.task() == "hold"
+    }
+
+    pile.read(200, "40")
+    expect pile.outline() == stopped_in_stage_2
+    expect pile.task() == "release_load" and pile.stage() == 3
+  })
+}
+
+test "a lowered limit stops the test sooner" with scenarios {
+  with_server(() => {
+    pile = QuickTest.through(1)
+    pile.change_limit("10")
+    pile.read(200, "9.999")
+    expect pile.departures().is_empty()
+    pile.read(200, "10")
+    expect pile.outline() == stopped_in_stage_2
+    expect pile.task() == "release_load" and pile.stage() == 3
+  })
+}
+
+test "a change of limit neither restarts a hold nor completes one" with scenarios {
+  with_server(() => {
+    pile = QuickTest.through(0)
+    pile.read(100, "1")
+    before = pile.prompt()
+    wait(1.1s)
+    pile.change_limit("30")
+    expect pile.stage() == 1 and pile.rows().is_empty()
+    for field in ["hold_began_at", "reading_due_at"] {
+      expect pile.prompt().text_at(field) == before.text_at(field)
+    }
+
+    pile.read(100, "1")
+    expect pile.task() == "add_load" and pile.stage() == 2
+  })
+}
+
+test "a changed limit lasts through the cycles, until it's changed again" with scenarios {
+  with_server(() => {
+    pile = QuickTest.through(0)
+    pile.change_limit("40")
+    pile.go_through(4)
+    expect pile.limit() == "40.000"
+    pile.change_limit("30")
+    expect pile.departures() == [`{"kind":"limit_changed","from_mm":40.000,"to_mm":30.000}`]
+
+    pile.read(200, "29.999")
+    expect pile.departures().is_empty()
+    pile.read(200, "30")
+    expect pile.outline()
+      == ["limit_reached", "stopped stopping_limit", "stage_cut_short 5", "stage_skipped 6"]
+    expect pile.task() == "release_load" and pile.prompt().json_at("target.load_kn") == "750.0"
+  })
+}
+
+test "a change to the same limit is recorded, and only once for its key" with scenarios {
+  with_server(() => {
+    pile = QuickTest.through(0)
+    ann = pile.engineer.with_header("idempotency-key", "k")
+    departures = `[{"kind":"limit_changed","from_mm":25.000,"to_mm":25.000}]`
+    body = limit_body("25", "confirmed by the designer")
+    for _ in 0..2 {
+      reply = ann.post("{pile.path}/settlement-limit", body)
+      expect reply.json_at("departures") == departures
+      expect reply.json_at("prompt") == pile.prompt().body
+    }
+
+    record = pile.engineer.get("{pile.path}/record")
+    expect record.int_at("entries.size") == 2 and record.text_at("entries.1.by") == "ann"
+    expect record.json_at("entries.1.action")
+      == `{"kind":"limit_change","stop_at_settlement_mm":25.000,"reason":"confirmed by the designer"}`
+    expect record.json_at("entries.1.departures") == departures
+  })
+}
+
+// Asks for a change of limit that has to leave no trace, and returns the status and the error.
+fn QuickTest.refusal(self, client: TestClient, body: Str) -> Text {
+  record = @engineer.get("{@path}/record").body
+  reply = client.post("{@path}/settlement-limit", body)
+  expect @engineer.get("{@path}/record").body == record and @limit() == "25.000"
+  "{reply.status()} {reply.text_at("error")}"
+}
+
+test "only the engineer changes the limit, and only while the test is under way" with scenarios {
+  with_server(() => {
+    (pile, bob, eve) = (QuickTest.of_two_cycles(), sign_up("bob"), sign_up("eve"))
+    pile.act("crew", `{"name":"bob"}`, status: 204)
+    expect pile.refusal(pile.engineer, limit_body("40")) == "409 not_started"
+
+    pile.zero()
+    expect pile.refusal(bob, limit_body("40")) == "403 not_engineer"
+    expect pile.refusal(eve, limit_body("40")) == "404 not_found"
+
+    pile.stop()
+    pile.hold(0, "0")
+    expect pile.refusal(pile.engineer, limit_body("40")) == "409 finished"
+  })
+}
+
+test "a change of limit needs a reason, and a figure that a plan could have" with scenarios {
+  with_server(() => {
+    pile = QuickTest.through(0)
+    var bodies = ["10000.001", "40.0001", "0", "-1", "null"].map(mm => limit_body(mm))
+    for size in [0, 501] { bodies.push(limit_body("40", "x".repeat(size))) }
+    bodies.push(`{"stop_at_settlement_mm":40}`)
+    bodies.push(`{"reason":"why not"}`)
+    bodies.push(`{"stop_at_settlement_mm":40,"stop_at_load_kn":2000,"reason":"why not"}`)
+    for body in bodies {
+      expect pile.refusal(pile.engineer, body) == "400 bad_request"
+    }
+
+    for mm in ["10000.000", "0.001"] {
+      pile.change_limit(mm)
+      expect pile.limit() == mm
+    }
+  })
+}
+
 // The store's own reserve is then the only room that's left.
 fn nearly_fill_disk() {
   main_host().edit_disk(disk => { disk.free_bytes = 0 })
@@ -882,6 +1034,7 @@ fn set_up_customer(name: Str) -> Customer {
 
   _ = read(technician, path, 100, "1")
   _ = technician.post("{path}/gauge-resets", `{"gauge":"a","before_mm":1,"after_mm":0}`)
+  _ = engineer.post("{path}/settlement-limit", limit_body("40", "{name}'s designer says so"))
   _ = engineer.post("{start_test(engineer)}/gauge-drops", `{"gauge":"c","reason":"it sticks"}`)
   unwanted = engineer.post("/tests", new_test("{name}'s spare pile")).text_at("id")
   _ = engineer.delete("/tests/{unwanted}")
@@ -889,7 +1042,11 @@ fn set_up_customer(name: Str) -> Customer {
   _ = engineer.post("/tests", cyclic)
   Customer {
     people: [engineer, technician],
-    refused: [(technician, "POST DELETE /tests/:id/crew/*"), (technician, "DELETE /tests/:id")],
+    refused: [
+      (technician, "POST DELETE /tests/:id/crew/*"),
+      (technician, "DELETE /tests/:id"),
+      (technician, "POST /tests/:id/settlement-limit"),
+    ],
     leavers: [(spare, engineer.new_request("DELETE", "{path}/crew/{spare.name}", ""))],
   }
 }

@@ -8,7 +8,7 @@ pub type GaugeName = Text where 1 <= it.size <= 40
 pub type Load = Kn where 0 <= it <= 1_000_000
 pub type Calibration = KnPerBar where 0 < it <= 1_000
 type LoadTolerance = Kn where 0 < it <= 1_000_000
-type Distance = Mm where 0 < it <= 10_000
+pub type Distance = Mm where 0 < it <= 10_000
 pub type RateLimit = MmPerHour where 0 < it <= 10_000
 type Grace = Int where 0 <= it <= 3_600
 

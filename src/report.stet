@@ -231,7 +231,7 @@ fn replay(edit gauge: Gauge, action: Action) {
     :start(zero) => gauge = Gauge(gauge.name, dial_of(zero.dials_mm, gauge.name))
     :reading(reading) => gauge.observe(dial_of(reading.dials_mm, gauge.name))
     :reset(reset) => if gauge.name == reset.gauge { gauge.reset(reset.before_mm, reset.after_mm) }
-    :drop(_) | :stop(_) => {}
+    :drop(_) | :stop(_) | :limit_change(_) => {}
   }
 }
 

@@ -49,6 +49,10 @@ pub spec fn is_crew(state: State, id: Str, member: Str) -> Bool {
   state.crew.row((id, member)) is not none
 }
 
+pub spec fn is_engineer(state: State, id: Str, member: Str) -> Bool {
+  state.tests.row(id) is some(stored) and stored.owner == member
+}
+
 // A claim can't call `apply` itself, since that edits the session.
 fn applied(session: Session, action: Action, now: Moment) -> (Session, List<Departure>)? {
   var next = copy session

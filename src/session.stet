@@ -2,11 +2,11 @@
 import server/store
 import ./departing { lists, occurred }
 import ./events {
-  Action, Departure, Dials, Drop, Gauges, Limit, Missed, OffTarget, OneGauge, Overdue, Reached,
-  Reading, Reset, StopCause, Stopped, Zero,
+  Action, Changed, Departure, Dials, Drop, Gauges, Limit, Missed, OffTarget, OneGauge, Overdue,
+  Reached, Reading, Reset, StopCause, Stopped, Zero,
 }
 import ./gauge { Gauge, disagreeing, fastest_rate, have_sunk_to, is_unconfirmed, mean }
-import ./plan { Plan, Stage }
+import ./plan { Distance, Plan, Stage }
 import ./staging
 import ./steps
 import ./terms
@@ -58,7 +58,8 @@ pub type Session {
   pub readonly has_drifted: Bool = false,  // A hold was lost in this stage.
   pub readonly ended: List<StageEnd> = [],
   pub readonly actions: Size = 0,
-  pub readonly clock: Moment = Moment.epoch(),  // the time of the last action
+  pub readonly clock: Moment = Moment.epoch(),   // the time of the last action
+  pub readonly changed_limit: Distance? = none,  // for settlement, in place of the plan's
 }
   claim if @is_stopped { not @plan.is_loading(@stage) }
 
@@ -163,7 +164,9 @@ pub fn Session.obstacles(self, hold: Hold) -> List<Obstacle> {
   found
 }
 
-pub fn Session.settlement_limit(self) -> Mm { @plan.limits.stop_at_settlement_mm }
+pub fn Session.settlement_limit(self) -> Mm {
+  @changed_limit else @plan.limits.stop_at_settlement_mm
+}
 
 fn Session.limits_reached(self) -> List<Limit> {
   claim every limit: Limit { result.has(limit) == terms.has_reached(self, limit) }
@@ -187,7 +190,7 @@ fn Session.refusal(self, action: Action) -> Refusal? {
     :reset(Reset { gauge, .. }) | :drop(Drop { gauge, .. }) if not @uses_gauge(gauge) =>
       :unknown_gauge
     :drop(_) if @gauges.size == 1 => :last_gauge
-    :reset(_) | :drop(_) | :stop(_) => none
+    :reset(_) | :drop(_) | :stop(_) | :limit_change(_) => none
   }
 }
 
@@ -317,6 +320,7 @@ fn Session.perform(edit self, action: Action, edit departures: List<Departure>) 
     :reset(reset) => @reset_gauge(reset, edit departures)
     :drop(drop) => @drop_gauge(drop.gauge, edit departures)
     :stop(_) => @stop(:by_hand, edit departures)
+    :limit_change(change) => @change_limit(change.stop_at_settlement_mm, edit departures)
   }
 }
 
@@ -450,6 +454,11 @@ fn Session.drop_gauge(edit self, name: Str, edit departures: List<Departure>) {
 
 fn Session.has_loading_to_come(self) -> Bool {
   @phase() is :loading or (not @is_stopped and @plan.cycle_end(@stage) + 1 < @plan.stage_count())
+}
+
+fn Session.change_limit(edit self, to_mm: Distance, edit departures: List<Departure>) {
+  departures.push(:limit_changed(Changed { from_mm: @settlement_limit(), to_mm }))
+  @changed_limit = to_mm
 }
 
 fn Session.enforce_limits(edit self, reached_before: [Limit], edit departures: List<Departure>) {

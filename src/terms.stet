@@ -44,9 +44,13 @@ pub spec fn is_as_deep_as(gauges: [Gauge], depth: Mm) -> Bool {
       or 2 * gauges.count(gauge => gauge.settlement >= depth) >= gauges.size)
 }
 
+pub spec fn limit_in_force(session: Session) -> Mm {
+  session.changed_limit else session.plan.limits.stop_at_settlement_mm
+}
+
 pub spec fn has_reached(session: Session, limit: Limit) -> Bool {
   match limit {
-    :settlement => is_as_deep_as(session.gauges, session.plan.limits.stop_at_settlement_mm)
+    :settlement => is_as_deep_as(session.gauges, limit_in_force(session))
     :load => session.load >= session.plan.limits.stop_at_load_kn
   }
 }
@@ -305,7 +309,7 @@ pub spec fn follows_dials(before: Session, after: Session, action: Action) -> Bo
       }
     }
     :drop(drop) => after.gauges == before.gauges.filter(gauge => gauge.name != drop.gauge)
-    :stop(_) => after.gauges == before.gauges
+    :stop(_) | :limit_change(_) => after.gauges == before.gauges
   }
 }
 
@@ -339,7 +343,7 @@ pub spec fn is_expected(session: Session, action: Action) -> Bool {
     :drop(drop) => is_running
       and gauges.size > 1
       and any gauge in gauges { gauge.name == drop.gauge }
-    :stop(_) => is_running
+    :stop(_) | :limit_change(_) => is_running
   }
 }
 
