@@ -883,6 +883,66 @@ test "a change to the same limit is recorded, and only once for its key" with sc
   })
 }
 
+test "lowering the limit to where the pile already is stops the test at once" with scenarios {
+  with_server(() => {
+    pile = QuickTest.through(1)
+    pile.read(200, "10")
+    pile.change_limit("10.001")
+    expect pile.outline() == ["limit_changed"] and pile.task() == "hold"
+
+    pile.change_limit("10")
+    expect pile.outline()[0] == "limit_changed" and pile.outline()[1..] == stopped_in_stage_2
+    expect pile.task() == "release_load" and pile.stage() == 3
+  })
+}
+
+test "raising the limit undoes no stop, and brings back no cycle" with scenarios {
+  with_server(() => {
+    pile = QuickTest.through(1)
+    pile.read(200, "25")
+    pile.change_limit("40")
+    expect pile.outline() == ["limit_changed"]
+    expect pile.task() == "release_load" and pile.stage() == 3
+
+    pile.hold(100, "24")
+    pile.hold(0, "22")
+    expect pile.task() == "done" and pile.limit() == "40.000"
+  })
+}
+
+test "a lowered limit is judged by where the pile is now, and keeps a rest's hold" with scenarios {
+  with_server(() => {
+    pile = QuickTest.through(3)
+    pile.read(0, "1")
+    pile.change_limit("2")
+    expect pile.maximum() == "3.000" and pile.outline() == ["limit_changed"]
+
+    wait(1.1s)
+    pile.change_limit("1")
+    expect pile.outline()[..3] == ["limit_changed", "limit_reached", "stopped stopping_limit"]
+    expect pile.outline()[3..] == second_cycle_skipped and pile.stage() == 4
+    pile.read(0, "1")
+    expect pile.task() == "done"
+  })
+}
+
+test "a reading that races changes of limit is judged by the last one before it" with scenarios {
+  with_server(() => {
+    pile = QuickTest.through(1)
+    _ = simulate(only: [], () => tasks.map_index(3, i => {
+      if i == 2 { pile.read(200, "30") } else { pile.change_limit(["35", "40"][i]) }
+    }))
+
+    record = pile.engineer.get("{pile.path}/record?from=3")
+    kinds = List.filled_by(3, i => record.text_at("entries.{i}.action.kind"))
+    expect record.int_at("entries.size") == 3 and kinds.count(kind => kind == "reading") == 1
+    expect pile.task() == if kinds[0] == "reading" { "release_load" } else { "hold" }
+
+    last_change = if kinds[2] == "reading" { 1 } else { 2 }
+    expect pile.limit() == record.json_at("entries.{last_change}.action.stop_at_settlement_mm")
+  })
+}
+
 // Asks for a change of limit that has to leave no trace, and returns the status and the error.
 fn QuickTest.refusal(self, client: TestClient, body: Str) -> Text {
   record = @engineer.get("{@path}/record").body
@@ -931,7 +991,7 @@ fn nearly_fill_disk() {
   main_host().edit_disk(disk => { disk.free_bytes = 0 })
 }
 
-type Emergency = by_hand | settlement_limit | load_limit | limit_at_reset
+type Emergency = by_hand | settlement_limit | load_limit | limit_at_reset | lowered_limit
 
 test "a nearly full disk refuses a plain reading, but saves a stop or a new limit" with scenarios {
   (emergency, was_stopped) = (each(Emergency.all), each(false, true))
@@ -948,6 +1008,7 @@ test "a nearly full disk refuses a plain reading, but saves a stop or a new limi
       :settlement_limit => pile.read(200, "25")
       :load_limit => pile.read(320, "24.9")
       :limit_at_reset => pile.act("gauge-resets", `{"gauge":"north","before_mm":25.3,"after_mm":0}`)
+      :lowered_limit => pile.change_limit("24.9")
     }
 
     // The reserve isn't spent on anything less.

@@ -1,4 +1,4 @@
-import ./events { Stop }
+import ./events { LimitChange, Stop }
 import ./plan { Cycle }
 import ./samples
 import ./site { Site, at_stage, dials, started }
@@ -331,4 +331,42 @@ test "a rest that's reopened by the 5,000th entry becomes the last stage" {
     ]
   _ = site.read(20m, 0, 0.1)
   expect site.session.phase() == :finished and site.session.ended.size == 5
+}
+
+fn limit_change(stop_at_settlement_mm: Distance) -> Action {
+  :limit_change(LimitChange { stop_at_settlement_mm, reason: "the designer says so" })
+}
+
+test "after a stop, a change of limit only takes load off if the pile has newly reached it" {
+  var site = about_to_unload([1200, 900, 600, 300, 0])
+  _ = site.read(0s, 240, 25)
+  expect site.session.target().load_kn == 900
+
+  // The pile stays at its limit, is left short of it, and then reaches it again.
+  for (limit, target) in [(25, 900), (20, 900), (30, 900), (25, 600), (30, 600)] {
+    departures = site.act(0s, limit_change(Distance(limit)))
+    expect site.session.target().load_kn == Kn(target)
+    expect not departures.any(each => each is :stopped(_))
+  }
+
+  _ = site.read(0s, 120, 30)
+  expect site.session.target().load_kn == 300
+}
+
+test "a stage can still be reopened after a change of limit, even past the plan's" {
+  var site = at_stage(1)
+  _ = site.act(0s, limit_change(40))
+  expect site.read(0s, 100, 30) == [:stage_reopened(Missed { stage: 1, target_kn: 500 })]
+}
+
+test "a change of limit only leaves a due reading untaken if it ends the hold" {
+  var site = started()
+  due_at = site.now + 120s
+  _ = site.read(0s, 100, 1)
+  expect site.act(3m, limit_change(2)) == [:limit_changed(Changed { from_mm: 25, to_mm: 2 })]
+  expect site.act(0s, limit_change(1))[..3] == [
+    :reading_overdue(Overdue { due_at, seconds_late: 60 }),
+    :limit_changed(Changed { from_mm: 2, to_mm: 1 }),
+    :limit_reached(Reached { limit: :settlement }),
+  ]
 }
