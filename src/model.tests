@@ -2,8 +2,8 @@
 // code. It counts in milliseconds, tenths of a kN and microns, keeps the pile's true movement, and
 // knows nothing of dials.
 import ./events {
-  Departure, Dials, Gauges, Limit, Missed, OffTarget, OneGauge, Overdue, Reached, StopCause,
-  Stopped,
+  Changed, Departure, Dials, Gauges, Limit, Missed, OffTarget, OneGauge, Overdue, Reached,
+  StopCause, Stopped,
 }
 import ./plan { Cycle, Plan, Stage }
 import ./prompt { GaugeStatus, Prompt, Target, Task }
@@ -282,6 +282,7 @@ pub type Move =
   | reset(gauge: Text, sunk: Int)
   | drop(Text)
   | stop
+  | limit_change(Int)
 
 pub fn Model.make(edit self, move: Move, at: Int) {
   (due, reached_before, was_stopped) = (@reading_due(), @limits_reached(), @is_stopped)
@@ -299,6 +300,11 @@ pub fn Model.make(edit self, move: Move, at: Int) {
       if @sunk.size == 1 and @has_loading_to_come() { @stop(:too_few_gauges) }
     }
     :stop => @stop(:by_hand)
+    :limit_change(limit) => {
+      changed = Changed { from_mm: Mm.units(@settlement_limit), to_mm: Mm.units(limit) }
+      @departures.push(:limit_changed(changed))
+      @settlement_limit = limit
+    }
   }
 
   for limit in @limits_reached() {

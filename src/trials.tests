@@ -1,7 +1,7 @@
 // Runs random sessions beside the plain model, and compares the two after every action.
 import json
 import random
-import ./events { Action, Departure, Dials, Drop, Reading, Reset, Stop, Zero }
+import ./events { Action, Departure, Dials, Drop, LimitChange, Reading, Reset, Stop, Zero }
 import ./model { Model, Move, Sunk }
 import ./plan { Plan }
 import ./prompt { Prompt }
@@ -53,11 +53,11 @@ fn Trial.pick_pressure(edit self) -> Int {
 // The pile mostly creeps at about the set rate. Now and then it plunges, or a gauge strays.
 fn Trial.pick_movement(edit self) -> Sunk {
   limits = @model.plan.limits
-  (limit, tolerance) = (limits.stop_at_settlement_mm.units, limits.gauge_tolerance_mm.units)
+  (limit, tolerance) = (@model.settlement_limit, limits.gauge_tolerance_mm.units)
   creep = limits.settled_mm_per_hour.units * limits.rate_window_seconds / 3_600
   leading = @model.sunk.values()[0]
   moved = if @has_mishap(50) {
-    @pick([limit / 2, limit - leading - 1, limit - leading])
+    @pick([limits.stop_at_settlement_mm.units / 2, limit - leading - 1, limit - leading])
   } else {
     @pick([0, 0, 0, 1, creep / 2, creep - 1, creep, -creep, 500])
   }
@@ -76,12 +76,23 @@ fn Trial.pick_movement(edit self) -> Sunk {
   sunk
 }
 
+// Usually about the plan's. Now and then, and often after a stop, it's right where the pile is.
+fn Trial.pick_limit(edit self) -> Int {
+  (planned, depths) = (@model.plan.limits.stop_at_settlement_mm.units, @model.sunk.values())
+  if @has_mishap(8) or (@model.is_stopped and @rng.below(2) == 0) {
+    return max(@pick(depths + [depths.sum() / depths.size]) + @pick([-1, 0, 1]), 1)
+  }
+
+  @pick([planned * 3 / 4, planned, 2 * planned, @model.settlement_limit])
+}
+
 fn Trial.pick_move(edit self) -> Move {
   gauge = @pick_gauge()
   match @rng.below(100) {
     0 if @has_mishap(1) => :stop
     1 | 2 if @model.sunk.size > 1 and @has_mishap(1) => :drop(gauge)
     3..=15 => :reset(gauge, (@model.sunk.get(gauge) else 0) + @pick([0, 0, 45]))
+    16..=18 => :limit_change(@pick_limit())
     else => :reading(@pick_pressure(), @pick_movement())
   }
 }
@@ -120,6 +131,8 @@ fn Trial.action_for(edit self, move: Move) -> Action {
     }
     :drop(gauge) => :drop(Drop { gauge, reason: "it sticks" })
     :stop => :stop(Stop { reason: "rain" })
+    :limit_change(limit) =>
+      :limit_change(LimitChange { stop_at_settlement_mm: Mm.units(limit), reason: "new advice" })
   }
 }
 
@@ -190,7 +203,7 @@ test "a session of several cycles agrees with the model" (seed: u64, cycles: Sev
   _ = run_random_plan(seed, cycles)
 }
 
-test "the trials meet all eleven kinds of departure, and finish both with a stop and without one" {
+test "the trials meet all twelve kinds of departure, and finish both with a stop and without one" {
   is_sample = each(true, false)
   var stopped = 0, completed = 0, kinds = Set<Text>()
   for seed in u64(0)..300 {
@@ -203,7 +216,7 @@ test "the trials meet all eleven kinds of departure, and finish both with a stop
     if trial.model.is_stopped { stopped += 1 } else { completed += 1 }
   }
 
-  expect stopped >= 50 and completed >= 50 and kinds.size == 11
+  expect stopped >= 50 and completed >= 50 and kinds.size == 12
 }
 
 test "the trials reopen rests, give up cycles, and finish tests of several cycles" {
@@ -221,4 +234,20 @@ test "the trials reopen rests, give up cycles, and finish tests of several cycle
   }
 
   expect reopened >= 20 and given_up >= 20 and completed >= 20
+}
+
+test "the trials have changes of limit that stop a test, and that take a stopped one down" {
+  var stopped = 0, taken_down = 0
+  for seed in u64(0)..300 {
+    departures = run_random_plan(seed).departures
+    for at in 0..departures.size {
+      match departures[at..] {
+        [:limit_changed(_), :limit_reached(_), :stopped(_), ..] => stopped += 1
+        [:limit_changed(_), :limit_reached(_), :stage_cut_short(_), ..] => taken_down += 1
+        else => {}
+      }
+    }
+  }
+
+  expect stopped >= 15 and taken_down >= 5
 }
