@@ -4,7 +4,7 @@ import server/http
 import server/private_rows { Private, Reader }
 import server/saved_state { Tx }
 import ./events { Action, Entry }
-import ./rows { entry_in, is_crew, seat_in, test_in }
+import ./rows { entry_in, is_crew, is_engineer, seat_in, test_in }
 import ./state { Crews, PileTest, Records, Seat, State }
 
 // Someone's right to use one test. Its reader would open the engineer's other tests too, so its
@@ -44,6 +44,11 @@ pub fn to_manage(state: State, tx: Tx, id: Str) -> Pass {
 
 // Any of the crew may take readings, see to the gauges and stop the test.
 pub fn to_act(state: State, tx: Tx, id: Str, action: Action) -> Pass {
+  claim succeeds
+    == (is_crew(state, id, tx.user_id)
+      and (action is not :limit_change(_) or is_engineer(state, id, tx.user_id)))
+  claim if succeeds { result.id == id }
+
   if action is :limit_change(_) { to_manage(state, tx, id) } else { to_write(state, tx, id) }
 }
 

@@ -154,6 +154,16 @@ pub spec fn stop_takes_load_off(before: Session, after: Session, action: Action)
   after.is_stopped and (target(after) == 0 or is_lower)
 }
 
+// Short of a stop or a newly reached limit, a change of limit leaves the stage, its hold and the
+// table as they were.
+pub spec fn changes_only_limit(before: Session, after: Session, action: Action) -> Bool {
+  if action is not :limit_change(_) or must_go_down(before, after, action) { return true }
+  after.stage == before.stage
+    and after.hold == before.hold
+    and after.is_stopped == before.is_stopped
+    and identical(after.ended, before.ended)
+}
+
 // A stop or a new limit cuts any stage short that has load.
 pub spec fn finishes_hold(before: Session, after: Session, action: Action) -> Bool {
   action is :reading(_)

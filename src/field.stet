@@ -150,6 +150,13 @@ pub fn save_action(edit state: State, edit tx: Tx, id: Str, action: Action) -> A
       and result.prompt == prompt.for_session(now.session, now.session.clock)
   }
 
+  claim if succeeds {
+    every each: Text {
+      rows.record_size(state, each)
+        == rows.record_size(old state, each) + if each == id { 1 } else { 0 }
+    }
+  }
+
   // Every stop, and every limit that's newly reached, may use the store's reserve.
   claim if succeeds
       and (rows.test_in(old state, id), rows.test_in(state, id)) is (some(was), some(now))

@@ -73,7 +73,7 @@ pub fn next_task(session: Session, now: Moment) -> Task {
 }
 
 pub fn for_session(session: Session, now: Moment) -> Prompt {
-  // The crew is shown the task and the load that the other claims are about.
+  // The crew is shown the task, the load and the limit that the other claims are about.
   claim result.task == next_task(session, now)
   claim if result.target is some(shown) {
     shown.load_kn.units == terms.target(session)
@@ -81,6 +81,8 @@ pub fn for_session(session: Session, now: Moment) -> Prompt {
   } else {
     not session.is_running()
   }
+
+  claim result.stop_at_settlement_mm == terms.limit_in_force(session)
 
   (task, due, suspects) = (next_task(session, now), session.reading_due(), session.suspect_gauges())
   Prompt {

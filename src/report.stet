@@ -77,6 +77,8 @@ pub fn for_session(session: Session, actions: [Action]) -> Report {
   // Each cycle's rebound is exactly its maximum less its residual, and is never negative.
   claim fit_rows(result.cycles, result.rows)
 
+  claim result.stop_at_settlement_mm == terms.limit_in_force(session)
+
   rows = session.ended.map(end => row_for(session, end))
   agreed = agreed_settlements(session, actions)
   deepest = max_settlement(rows, agreed)

@@ -83,10 +83,12 @@ pub spec fn is_sound_step(before: Session, after: Session, entry: Entry, now: Mo
     and terms.tracks_hold(before, after, entry.action)
     and terms.follows_dials(before, after, entry.action)
     and terms.follows_pressure(before, after, entry.action)
+    and terms.follows_limit_changes(before, after, entry.action)
     and terms.stops_at_limit(before, after)
     and terms.unloads_steadily(before, after)
     and terms.rests_before_reloading(before, after, entry.action)
     and terms.finishes_soundly(before, after, entry.action)
+    and departing.changes_only_limit(before, after, entry.action)
     and departing.stop_takes_load_off(before, after, entry.action)
     and departing.passes_no_stage_needlessly(before, after, entry.action)
     and departing.are_all_that_occurred(entry.departures, before, after, entry.action)

@@ -226,6 +226,10 @@ pub fn Session.apply(edit self, action: Action, now: Moment) -> List<Departure> 
   claim if succeeds and @phase() is :loading { not @is_full() }
   claim if succeeds { terms.follows_pressure(old self, self, action) }
 
+  // Only a change of limit moves the settlement limit, and it's no reading.
+  claim if succeeds { terms.follows_limit_changes(old self, self, action) }
+  claim if succeeds { departing.changes_only_limit(old self, self, action) }
+
   // A stop by hand is obeyed, and every stop takes load off. So does newly reaching a limit.
   claim if succeeds and action is :stop(_) { @is_stopped }
   claim if succeeds { departing.stop_takes_load_off(old self, self, action) }

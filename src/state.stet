@@ -3,6 +3,7 @@ import server/private_rows { Private }
 import server/saved_state { Tx }
 import server/store
 import ./events { Entry }
+import ./limiting
 import ./session { Session }
 import ./rows
 
@@ -99,6 +100,10 @@ pub State is saved_state.Stored {
     proved require every id: Text {
       every position: Int { rows.is_true_entry(before, after, id, position, tx.now) }
     }
+
+    // So are these, since a rule that runs can't look inside a test.
+    proved require every id: Text { limiting.is_left_to_engineer(before, after, id, tx.user_id) }
+    proved require every id: Text { limiting.moves_as_recorded(before, after, id) }
 
     few_tests = tests.count_by(it => it.engineer, tx.user_id) <= 200
     tx.guard_rule(

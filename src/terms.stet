@@ -48,6 +48,12 @@ pub spec fn limit_in_force(session: Session) -> Mm {
   session.changed_limit else session.plan.limits.stop_at_settlement_mm
 }
 
+// A change sets the settlement limit to its figure, and any other action leaves it alone.
+pub spec fn follows_limit_changes(before: Session, after: Session, action: Action) -> Bool {
+  :limit_change(change) = action else return limit_in_force(after) == limit_in_force(before)
+  limit_in_force(after) == change.stop_at_settlement_mm
+}
+
 pub spec fn has_reached(session: Session, limit: Limit) -> Bool {
   match limit {
     :settlement => is_as_deep_as(session.gauges, limit_in_force(session))
