@@ -59,15 +59,4 @@ pub proof fn starts_as_recorded(id: Text) { claim is_as_recorded(State {}, id) }
 pub proof fn stays_as_recorded(before: State, after: State, id: Text) {
   require is_as_recorded(before, id) and moves_as_recorded(before, after, id)
   claim is_as_recorded(after, id)
-
-  if test_in(before, id) is not none and test_in(after, id) is not none {
-    keeps_last_set(before, after, id, record_size(before, id))
-  }
-}
-
-proof fn keeps_last_set(before: State, after: State, id: Text, count: Int) {
-  require begin_alike(before, after, id, count)
-  claim last_set(after, id, count) == last_set(before, id, count)
-
-  if count > 0 { keeps_last_set(before, after, id, count - 1) }
 }
