@@ -1,5 +1,5 @@
 #!/usr/bin/env python3
-"""Takes the built server through a short test in real time, the largest plans, and little memory.
+"""Takes the built server through a test in real time, old data, the largest plans and little memory.
 
 With --full, those plans take readings until their records are full, and memory is filled too.
 """
@@ -9,6 +9,7 @@ import json
 import os
 import subprocess
 import sys
+import tarfile
 import time
 import uuid
 
@@ -17,6 +18,7 @@ COMPASS = ["north", "east", "south", "west"]
 LEAST_MEMORY = "32M"
 MONTH = 2_592_000
 MAX_ENTRIES = 10_000
+PASSWORD = "a long password"
 
 
 class Server:
@@ -41,7 +43,7 @@ class Server:
         self.start(**settings)
 
     def join(self, name):
-        return self.call("POST", "/join", {"name": name, "password": "a long password"})["token"]
+        return self.call("POST", "/join", {"name": name, "password": PASSWORD})["token"]
 
     def send(self, method, path, body):
         headers = {"content-type": "application/json"}
@@ -100,6 +102,15 @@ def read(server, path, bar, mm, status=200, gauges=GAUGES):
     return server.call("POST", path + "/readings", reading, status)
 
 
+def change_limit(server, path, mm, status=200):
+    change = {"stop_at_settlement_mm": mm, "reason": "x" * 500}
+    return server.call("POST", path + "/settlement-limit", change, status)
+
+
+def kinds(reply):
+    return [each["kind"] for each in reply["departures"]]
+
+
 def count_entries(server, path):
     count, cursor = 0, ""
     while cursor is not None:
@@ -119,6 +130,44 @@ def follow_the_prompts(server):
         assert prompt["target"] != target, prompt
     assert prompt["task"] == "done"
     assert server.call("GET", path + "/report")["rebound_mm"] == 3.25
+
+
+def go_on_from_old_data(server):
+    """old-data.tar.gz is from the last build that couldn't change a limit. It has one test of two
+    cycles, which has been through stage 1."""
+    os.makedirs("old-data/store")
+    with tarfile.open(os.path.join(os.path.dirname(__file__), "old-data.tar.gz")) as archive:
+        for member in archive:
+            with open("old-data/" + member.name, "wb") as file:
+                file.write(archive.extractfile(member).read())
+    server.restart(DATA="old-data")
+    server.token = server.call("POST", "/login", {"name": "ann", "password": PASSWORD})["token"]
+    path = "/tests/" + server.call("GET", "/tests")["tests"][0]["id"]
+
+    def limits():
+        shown = [server.call("GET", path + route) for route in ["/prompt", "/report"]]
+        shown.append(server.call("GET", path)["plan"]["limits"])
+        return [each["stop_at_settlement_mm"] for each in shown]
+
+    def task(reply):
+        return reply["prompt"]["task"], reply["prompt"]["target"]["stage"]
+
+    assert limits() == [25, 25, 25]
+    reply = change_limit(server, path, 40)
+    assert reply["departures"] == [{"kind": "limit_changed", "from_mm": 25, "to_mm": 40}]
+    assert task(reply) == ("add_load", 2)
+    server.restart(DATA="old-data")
+    assert limits() == [40, 40, 25]
+
+    for mm in [25, 39.999]:
+        reply = read(server, path, 200, mm, gauges=COMPASS)
+        assert kinds(reply) == [] and task(reply) == ("hold", 2), reply
+    reply = read(server, path, 200, 40, gauges=COMPASS)
+    assert kinds(reply) == ["limit_reached", "stopped", "stage_cut_short"] + ["stage_skipped"] * 4
+    assert [each["stage"] for each in reply["departures"][2:]] == [2, 5, 6, 7, 8]
+    assert task(reply) == ("release_load", 3)
+    server.token = None
+    server.restart()
 
 
 def run_the_largest_plan(server, entries):
@@ -149,7 +198,7 @@ def reopen_after_many_readings(server, entries):
     for _ in range(entries // 2 - 4):
         assert read(server, path, 100, 1)["prompt"]["target"]["stage"] == 2
     reply = read(server, path, 100, 9)
-    assert [each["kind"] for each in reply["departures"]] == ["stage_reopened"], reply
+    assert kinds(reply) == ["stage_reopened"], reply
     assert server.call("GET", path + "/report")["rows"] == []
 
 
@@ -178,6 +227,20 @@ def run_ten_cycles(server, entries):
     assert report["phase"] == "finished" and count_entries(server, path + "/record") == entries
     figures = [list(each.values()) for each in report["cycles"]]
     assert figures == [[n, 10_000, n + 5, n, 5, 1] for n in range(1, 11)], figures
+
+
+def change_the_limit_at_every_entry(server, entries):
+    path = start_test(server, *staircase(50, MONTH), MONTH)
+    read(server, path, 100, 1)
+    for mm in range(entries - 2, 1, -1):
+        assert change_limit(server, path, mm)["prompt"]["stop_at_settlement_mm"] == mm
+    assert kinds(change_limit(server, path, 1)).count("limit_reached") == 1
+    if entries == MAX_ENTRIES:
+        assert change_limit(server, path, 2, status=409)["error"] == "record_full"
+
+    report = server.call("GET", path + "/report")
+    assert report["is_stopped"] and report["stop_at_settlement_mm"] == 1
+    assert count_entries(server, path + "/departures") == entries - 2
 
 
 def outgrow_memory(server):
@@ -230,12 +293,14 @@ def stop_when_short_of_room(server, use_up_room):
 
 server = Server()
 try:
+    go_on_from_old_data(server)
     server.token = server.join("ann")
     follow_the_prompts(server)
     entries = MAX_ENTRIES if "--full" in sys.argv else 1_000
     run_the_largest_plan(server, entries)
     reopen_after_many_readings(server, entries)
     run_ten_cycles(server, entries)
+    change_the_limit_at_every_entry(server, entries)
     stop_when_short_of_room(server, outgrow_memory)
     if "--full" in sys.argv:
         stop_when_short_of_room(server, fill_memory)
