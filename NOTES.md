@@ -40,6 +40,8 @@ None.
   the new one hasn't newly reached it.
 - Raising the settlement limit never undoes a stop, nor brings back a cycle that was given up. If the
   pile is then short of the limit, it can newly reach it again.
+- A change of limit whose body has an unknown field gets 400 `bad_request`, where other routes say
+  `unknown_name`.
 - A reading that lacks a gauge is refused, even if it shows a limit. The message says that a lost
   gauge can be dropped, or the test stopped by hand.
 - Drifting pressure restarts the hold. Only unbroken time at the stage's load counts, and it's

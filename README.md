@@ -21,8 +21,8 @@ member on a crew.
 
 **A write that the disk can't take is refused,** and the prompt then doesn't change. When the disk is
 nearly full, a stop or a newly reached limit is still saved from a small reserve, but other readings
-aren't, and nothing is once that's gone or the disk fails. Whenever writes are refused, the crew must
-watch the limits themselves, and unload at one without waiting for the service.
+and changes of limit aren't, and nothing is once that's gone or the disk fails. Whenever writes are
+refused, the crew must watch the limits themselves, and unload at one without waiting for the service.
 
 In another shell, sign up, plan a test, zero the gauges and take a reading:
 
@@ -54,6 +54,7 @@ That ends with "Hold 100.0 bar (500.0 kN) until the next reading is due."
 | `POST /tests/:id/gauge-resets` | `gauge`, `before_mm`, `after_mm` | Records what a dial showed just before and after it was reset |
 | `POST /tests/:id/gauge-drops` | `gauge`, `reason` | Gives up on a faulty gauge |
 | `POST /tests/:id/stop` | `reason` | Starts unloading, or takes it down another stage |
+| `POST /tests/:id/settlement-limit` | `stop_at_settlement_mm`, `reason` | Changes the settlement limit of a test that's under way (engineer only) |
 | `GET /tests/:id/report` | | Load against settlement for each stage, the maximum settlement and the rebound, and each cycle's figures |
 | `GET /tests/:id/record` | | Every action, with who took it and when |
 | `GET /tests/:id/departures` | | Just the entries of the record that depart from the plan |
@@ -63,8 +64,8 @@ That ends with "Hold 100.0 bar (500.0 kN) until the next reading is due."
 - A prompt's `task` is `zero_gauges`, `add_load`, `restore_pressure`, `release_load`,
   `check_gauges`, `hold`, `read_gauges` or `done`.
 - A departure's `kind` is `reading_overdue`, `load_off_target`, `pressure_drift`, `gauges_disagree`,
-  `gauge_reset`, `gauge_dropped`, `limit_reached`, `stopped`, `stage_cut_short`, `stage_skipped` or
-  `stage_reopened`.
+  `gauge_reset`, `gauge_dropped`, `limit_reached`, `stopped`, `stage_cut_short`, `stage_skipped`,
+  `stage_reopened` or `limit_changed`.
 - Send an `Idempotency-Key` header with a write, and it's safe to retry when the signal drops.
 - Lists come in pages: pass a page's `next` as `?from=`. An error has an `error` code and a `message`.
 
@@ -122,6 +123,18 @@ the previous cycle last ended, through the one that ends it.
 
 These use the gauges still in use, so a later drop can change them.
 
+## Changing the settlement limit
+
+While a test is under way, its engineer may set any settlement limit that a plan could have. It's in
+force at once, through every cycle, until it's changed again. The prompt and the report show it as
+`stop_at_settlement_mm`, and the plan still reads as it was written.
+
+A change goes on the record as a `limit_change` action, with a `limit_changed` departure that has
+`from_mm` and `to_mm`. It isn't a reading, so it neither restarts a hold nor completes one.
+
+**Lowering the limit to where the pile already is, or less, stops the test at once.** Raising it
+never undoes a stop, so more has to be allowed before the pile reaches the old limit.
+
 ## Confirming the last reading
 
 In a test's last stage, a reading at which the gauges disagree needs confirming. It's confirmed if
@@ -160,13 +173,16 @@ with more load than the stage before, and a cycle ends at a stage with none.
   no load, or for less than both the old target and the last load read.
 - Short of one of those, a finished hold ends just its own stage, or at no load finishes a stopped
   test. Any other stage is only passed while unloading, once the load is too low to be on target for it.
+- A change of limit sets the settlement limit to its figure, and no other action moves it. That's the
+  limit which stops a test, and which the prompt and the report show. Unless the change stops the test
+  or newly reaches the limit, it leaves the stage, the hold, the gauges and the rows as they were.
 - Once unloading begins, the target doesn't rise until that cycle's rest ends, and after a stop it
   never does. The prompt shows that target, and its task is never to pump while unloading, or while
   the gauges disagree. It's to let the jack down whenever the last load read is above the target by
   more than the tolerance, and otherwise to check the gauges whenever they disagree in a rest.
 - A test only finishes at a reading that completes its last stage, and at which the gauges agree or
   are confirmed. That the prompt otherwise asks for them to be checked is only tested.
-- An action yields every departure that it shows or causes, of all eleven kinds and with their
+- An action yields every departure that it shows or causes, of all twelve kinds and with their
   figures, and no others. A stage that ends without its full hold is one of them, and so is each
   stage of a later cycle, at just the action that first stops the test. Lateness is measured from
   the plan's next reading time, or the end of the minimum hold if that's sooner, for any date from
@@ -174,21 +190,26 @@ with more load than the stage before, and a cycle ends at a stage with none.
   disagree, are only tested.
 
 **What's saved.** These are in src/state.stet, src/field.stet and src/main.stet, in the terms of
-src/rows.stet.
+src/rows.stet and src/limiting.stet.
 
 - Whichever route makes a change, a test begins as just its plan, and only changes by one action at
   a time, which keeps the rules above about load, stages, gauges, stops and departures at the
   server's time. That adds one entry to its record, with the action, its departures, and the
   session's time, stage, load and settlement. No entry is added in any other way, and one only
   changes by being deleted with its test.
-- Each of the five routes at the pile gives the session its own kind of action, as the body gave it,
+- Each of the six routes at the pile gives the session its own kind of action, as the body gave it,
   for the test in the path. It saves just what the session returns, under the caller's name, and
   replies with those departures and the saved session's prompt.
 - Every stop, and every action that newly reaches a limit, asks to use the store's reserve of room.
   That the store then saves it is only tested.
 - Any of the crew has an action accepted if it's in its turn, names the right gauges, doesn't drop
-  the last one and fits on the record. The record is never full while a test is loading.
-- Only a test's crew can change it, and only its engineer can choose the crew or delete it.
+  the last one and fits on the record, except that a change of limit has to be the engineer's. The
+  record is never full while a test is loading.
+- Only a test's crew can change it, and only its engineer can change its settlement limit, choose the
+  crew or delete it.
+- The settlement limit in force is that of the last change on the record, or the plan's if there's
+  none. That's true of an empty store, and every write keeps it true. That a test saved by an older
+  build opens with its plan's limit is only tested.
 
 **Who sees what.** These are in src/access.stet and src/privacy.stet.
 
