@@ -147,8 +147,14 @@ finish the test. While it's the hold's latest and the gauges still disagree, the
 
 ## What's proved
 
-The proofs rely on the library's sign-in, request parsing and store. They say nothing of a request
-that panics or that the store refuses, which saves nothing.
+The proofs rely on the server's clock, and on the library's sign-in, request parsing and store. All
+the rules below share these gaps:
+
+- A request that panics, or is refused for lack of memory or disk, saves nothing, even if it's a stop.
+- The prompt's `task` and target load are proved. Its `message`, which people read, is only tested.
+- The rules go by the saved plan, crew and engineer. It's only tested that the plan is saved as it
+  was sent, that adding or removing a technician takes effect, and that the engineer never changes.
+- That each `GET` route sends the answer that was worked out for it is only tested.
 
 **Each action,** for every plan. These are claims in src/session.stet and src/prompt.stet, in the
 terms of src/terms.stet, src/departing.stet and src/staging.stet. To them, a loading stage is one
@@ -160,19 +166,21 @@ with more load than the stage before, and a cycle ends at a stage with none.
   off target ends it.
 - Another cycle only begins once the pile has rested at no load for the minimum hold, with its gauges
   agreeing and slow, and never after a stop.
-- From when the next load is called for until a reading shows pumping, it's only called for while
-  the latest reading's rate is below the set rate, over the finished hold's readings and those since.
-  A reading that isn't so slow reopens the finished stage, or stops the test if it's at a limit, and
-  nothing else takes a test back a stage. Any hold that it begins is a fresh one.
+- Until a reading shows that pumping has begun, the next load is only called for while the latest
+  reading's rate is below the set rate. A reading that isn't so slow reopens the finished stage, whose
+  hold has to start afresh, or stops the test if it's at a limit. Nothing else takes a test back a
+  stage, not even movement that a reset shows. A test that an older build left between stages is
+  only covered from its next reading.
 - A gauge's settlement changes by exactly what its dial moved. A reset counts what the dial moved up
   to `before_mm`, adds nothing for the jump to `after_mm`, and leaves the other gauges alone. A test
   starts with the plan's gauges, a drop removes just the one that it names, and a stop changes none.
-- After any action that leaves the load or the settlement at a stopping limit, the session is
-  stopped and out of any loading stage, and the target hasn't risen. A stop by hand stops it too, and
-  no stop is undone. Every stop, and every limit that's newly reached, even after a stop, calls for
-  no load, or for less than both the old target and the last load read.
-- Short of one of those, a finished hold ends just its own stage, or at no load finishes a stopped
-  test. Any other stage is only passed while unloading, once the load is too low to be on target for it.
+- After any action that leaves the load or the settlement at or past a stopping limit, the test is
+  stopped and out of any loading stage, and the target hasn't risen. Settlement is at its limit when
+  the mean of the gauges is, or at least half of them are. A stop by hand stops a test too, and no stop
+  is undone. Every stop, and every limit that's newly reached, even after a stop, sets the target to
+  no load, or to less than both the old target and the last load read.
+- Apart from a stop or a newly reached limit, a stage is only cut short or skipped while unloading,
+  once the load has fallen too low to be on target for it.
 - A change of limit sets the settlement limit to its figure, and no other action moves it. That's the
   limit which stops a test, and which the prompt and the report show. Unless the change stops the test
   or newly reaches the limit, it leaves the stage, the hold, the gauges and the rows as they were.
@@ -181,7 +189,8 @@ with more load than the stage before, and a cycle ends at a stage with none.
   the gauges disagree. It's to let the jack down whenever the last load read is above the target by
   more than the tolerance, and otherwise to check the gauges whenever they disagree in a rest.
 - A test only finishes at a reading that completes its last stage, and at which the gauges agree or
-  are confirmed. That the prompt otherwise asks for them to be checked is only tested.
+  are confirmed. A lone gauge always counts as agreeing. That the prompt asks for unconfirmed gauges
+  to be checked is only tested.
 - An action yields every departure that it shows or causes, of all twelve kinds and with their
   figures, and no others. A stage that ends without its full hold is one of them, and so is each
   stage of a later cycle, at just the action that first stops the test. Lateness is measured from
@@ -192,19 +201,16 @@ with more load than the stage before, and a cycle ends at a stage with none.
 **What's saved.** These are in src/state.stet, src/field.stet and src/main.stet, in the terms of
 src/rows.stet and src/limiting.stet.
 
-- Whichever route makes a change, a test begins as just its plan, and only changes by one action at
-  a time, which keeps the rules above about load, stages, gauges, stops and departures at the
-  server's time. That adds one entry to its record, with the action, its departures, and the
-  session's time, stage, load and settlement. No entry is added in any other way, and one only
-  changes by being deleted with its test.
-- Each of the six routes at the pile gives the session its own kind of action, as the body gave it,
-  for the test in the path. It saves just what the session returns, under the caller's name, and
-  replies with those departures and the saved session's prompt.
+- A saved test only changes by one action at a time, and each keeps the rules above.
+- Each action adds one entry to the record, with its departures, time, stage, load and settlement.
+  No entry is added in any other way or rewritten, and one is only deleted with its test.
+- Each of the six routes at the pile saves the action that it was sent, on the test in the path and
+  under the caller's name. It replies with the departures and the prompt for what was saved.
 - Every stop, and every action that newly reaches a limit, asks to use the store's reserve of room.
-  That the store then saves it is only tested.
-- Any of the crew has an action accepted if it's in its turn, names the right gauges, doesn't drop
-  the last one and fits on the record, except that a change of limit has to be the engineer's. The
-  record is never full while a test is loading.
+  That doesn't prove that it's saved: see what's only tested, below.
+- While a test is under way, any of the crew may read, reset or drop its gauges, or stop it, and the
+  engineer may change the limit. They have to name the right gauges, and can't drop the last one. A
+  record of 10,000 entries takes no more actions, but it's never that long while a test is loading.
 - Only a test's crew can change it, and only its engineer can change its settlement limit, choose the
   crew or delete it.
 - The settlement limit in force is that of the last change on the record, or the plan's if there's
@@ -215,10 +221,10 @@ src/rows.stet and src/limiting.stet.
 
 - No route can look inside a test, its entries or its crew's names, except for one of that test's
   crew. Being on another of the same engineer's tests isn't enough.
-- An outsider gets the same 404 from every route under `/tests/:id`, whether or not the test exists.
-  It's never in their list, and its title, plan and session make no difference to that list or to
-  what they read of other tests. These cover the functions that the handlers call, which
-  src/privacy.stet lists by hand.
+- An outsider's well-formed request gets the same 404 from every route under `/tests/:id`, whether or
+  not the test exists. It's never in their list, and its title, plan and session make no difference
+  to that list or to what they read of other tests. These cover the functions that the handlers
+  call, which src/privacy.stet lists by hand.
 - That the number of a hidden test's entries or crew makes no difference to other replies is only
   tested, by running the server with and without the test. So is that a removed technician can't
   replay an old reply. Nothing checks how long a reply takes.
@@ -227,8 +233,8 @@ src/rows.stet and src/limiting.stet.
 
 - The maximum is never less than any row's settlement, nor than the mean after any action at which
   the gauges still in use agreed, and it's always one of those. A finished test's rebound is exactly
-  that maximum less its residual settlement, which is the last row's, and is never negative. It's
-  worked out from the test's whole record, in order. That the rows are right is only tested.
+  that maximum less its residual settlement, which is the last row's, and is never negative. The
+  report is worked out from the whole record, in order. That the rows are right is only tested.
 - There's a cycle for each no-load row, in order. Its residual is that row's settlement, and its
   added residual is that less the previous one's. Its rebound is exactly its maximum less its
   residual, and is never negative, and its maximum is at least each of its rows'. The rest of the
@@ -241,8 +247,10 @@ src/rows.stet and src/limiting.stet.
   runs random sessions of random plans, of one to ten cycles, beside a plain model. After each action
   it compares the departures, every figure of the prompt and the whole report.
 - Paging, the wording of refusals, and that a test under way can't be deleted.
-- Requests that race or are retried, crashes, power cuts, a failing disk, and that a test can be
-  stopped and unloaded when memory is full.
+- Requests that race or are retried, crashes, power cuts and a failing disk.
+- That a newly started test can be stopped and unloaded when memory is full. **One in a long hold may
+  not be:** at 32 MB, stops have been refused after about 1,100 readings of four gauges, or 700 of
+  eight. See REVIEWS.md.
 - That a stop by hand, or either limit, is saved on a nearly full disk, even after an earlier
   stop. That disk is a simulated one.
 
