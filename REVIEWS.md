@@ -71,3 +71,66 @@ These look deliberate, but could hurt. They use TICKET.md's plan and terms.
 10. **Should a stranger be able to spoil a retry?** Anyone can add a member to a crew and remove them.
     That member's retry on their own test then gets 409 `already_done`, and not the first reply that
     NOTES.md promises. Nothing is saved twice.
+
+## 2027-01-08, a second review, at fcdd0f1
+
+**No new bug was found.** The code hasn't changed, so the three above are still open.
+
+Tried on the built server:
+
+- 600 random plans at the edges of calibration, tolerance and stopping load. The 315 valid ones
+  finished with no departure at the pressures that the prompt gave, and the rest were refused.
+- Odd gauge names, keys and cursors, repeated JSON fields, removing technicians with odd names, logging
+  out, both quotas, a delete that races a start, and 60 additions to a crew at once.
+- A record of 10,000 entries, nearly all departures: paging it, deleting it, and stopping another test
+  while 60 callers read it. No reading took over 0.04 seconds, and the data stayed near 125 MB.
+- Data files cut short, altered, missing, linked or replaced while in use, a second server on the same
+  folder, and a limit on file size. Only question 18's case lost a write that had been acknowledged.
+
+Tried only in simulation: a changed clock, and a nearly full disk. That disk still saved stops after a
+restart and in ten long holds, and took a login, a removal and a deletion.
+
+### For the owner to decide
+
+These follow a written rule or look deliberate, but could hurt. They use TICKET.md's plan and terms,
+unless they name the example plan, and are numbered on from those above.
+
+11. **Should a retry say to pump after a stop?** A technician's keyed reading completes stage 1, and
+    its reply is lost. The engineer stops the test. The retry gets 200, "Pump up to 200.0 bar", with
+    `is_stopped` false. Only the header `x-already-done`, which README.md doesn't mention, shows that
+    it's old. NOTES.md promises the first reply, but its rule 4 says that nobody is told to add load
+    after a stop. Both can't hold here. `GET /tests/:id/prompt` is right.
+12. **Should a jump in the clock end a hold?** In the example plan, read 100 bar, 1 mm. Two minutes
+    later, set the clock forward an hour, and read 1.2 mm. The task is `add_load`, though the hold is
+    28 minutes short and the pile is sinking 6 mm an hour, against a set rate of 0.25. The row says
+    3,720 seconds and 0.193 mm an hour. NOTES.md warns of the shorter hold, but not of the lower rate.
+13. **Should a session say that its time is standing still?** Read once with the clock ten days fast,
+    and then correct it. Three hours later, the example plan's 30-minute hold still waits, with no
+    reading due and no warning. A stop works, but the test can't finish or be deleted until the clock
+    catches up, and each entry gets the same wrong time.
+14. **Should a plunging pile be pumped back up?** Go through stage 1, and read 200 bar, 3 mm, and then
+    150 bar, 20 mm. The task is to restore 200 bar, as it would be for a leaking jack.
+15. **Should a reading that arrives after a reset be believed?** Go through stage 1, and read 200 bar,
+    5 mm. A second such reading never arrives, every gauge is reset from 5 to 0, and that reading is
+    then retried under its key, which README.md calls safe. It counts as 10 mm, with no departure.
+    The next reading is 5 mm again, but the maximum stays at 10. At 13 mm, the same thing stops the test.
+16. **Should a finished test let a gauge be dropped?** Go through stage 1, and read 200 bar, 25 mm, and
+    100 bar, 24 mm. Give that again with north at 240, and then 0 bar, 22 mm, held. The slip is recorded
+    as `gauges_disagree`, but its prompt only says to let the jack down. The rebound is 56 mm and not 3,
+    for good, since a drop then gets 409 `finished`. A gauge that sticks in the last stage confirms
+    itself too: north at 25 and the others at 22, held, finish with a rebound of 2.25.
+17. **Should two stops at once go down two stages?** Go through stage 1, and read 200 bar, 3 mm. The
+    engineer and a technician stop together. One is told 100 bar and the other 0, and the 500 kN stage
+    is cut short before anyone has touched the jack.
+18. **Should the crew be told when a restart loses writes?** Stop a test at 30 mm, kill the server, and
+    cut 100 bytes off the journal's last write, as a bad copy might. It starts, and the prompt is back
+    to "Hold 100.0 bar". Only the log says so. After a clean shutdown, it refuses such a file.
+19. **Should a refused reading leave the call for load standing?** Go through stage 1, and nearly fill
+    the disk. 100 bar, 20 mm gets 507, and the task is still `add_load`. README.md tells the crew to
+    watch the limits then, but not the rate.
+20. **Should a small fault in the body keep a test from stopping?** 100.05 bar at 30 mm gets 400, and
+    so does a stop whose reason is 167 Chinese characters, which is over 500 bytes.
+21. **Should a reading just before the minimum hold ends count as on time?** In the example plan, read
+    10 seconds early at 29:50, with the pile still moving, and next at 40:00. The record says that a
+    reading was 600 seconds late. The prompt did ask again for 30:00, but NOTES.md says that a reading
+    within the grace, early or late, is on time.
