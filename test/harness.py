@@ -1,4 +1,5 @@
 """What the scripts share: the built server, and plans and readings to send it."""
+import copy
 import http.client
 import json
 import os
@@ -23,7 +24,17 @@ class Server:
             [os.environ["PROGRAM"]], env={**os.environ, **settings},
             stdout=subprocess.PIPE, stderr=subprocess.DEVNULL)
         assert self.process.stdout.readline(), "the server didn't start"
+        self.connect()
+
+    def connect(self):
         self.connection = http.client.HTTPConnection("127.0.0.1", int(os.environ["PORT"]))
+
+    def client(self, token=None):
+        """Another connection, for a thread or a member of its own."""
+        other = copy.copy(self)
+        other.token = token or self.token
+        other.connect()
+        return other
 
     def kill(self):
         self.process.kill()
