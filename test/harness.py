@@ -26,14 +26,14 @@ class Server:
         assert self.process.stdout.readline(), "the server didn't start"
         self.connect()
 
-    def connect(self):
-        self.connection = http.client.HTTPConnection("127.0.0.1", int(os.environ["PORT"]))
+    def connect(self, address="127.0.0.1"):
+        self.connection = http.client.HTTPConnection(
+            "127.0.0.1", int(os.environ["PORT"]), source_address=(address, 0))
 
-    def client(self, token=None):
-        """Another connection, for a thread or a member of its own."""
+    def client(self, address="127.0.0.1"):
+        """Another connection, for a thread of its own."""
         other = copy.copy(self)
-        other.token = token or self.token
-        other.connect()
+        other.connect(address)
         return other
 
     def kill(self):
