@@ -28,6 +28,7 @@ None.
 16. Only a test's engineer can change its settlement limit.
 17. The settlement limit in force is always that of the last change on the record, or the plan's if
     there's none.
+18. Full memory never keeps a test from being stopped, at the least memory that README.md gives.
 
 ## Other rules
 - There are two stopping limits, load and settlement, and reaching one counts as crossing it.
@@ -108,6 +109,7 @@ None.
 - If the server's clock is set back, a session's time stands still until the clock catches up.
 - A test is stopped at its 5,000th entry, and takes none after its 10,000th. It can then be deleted
   even if it's unfinished. An engineer has at most 200 tests, and a crew at most 50 members.
+- Reads take turns: one runs at a time with 128 MB of memory, and one more for each further 100 MB.
 - Anyone may sign up, and an engineer may add any member to a crew. Accounts can't be deleted.
 - For a day, a retry under the same idempotency key gets its first reply, even if the test has since
   been deleted.

@@ -12,12 +12,20 @@ the plan. NOTES.md has the rules in detail.
     tmp/main
 
 It listens on `HOST`:`PORT` (127.0.0.1:8080), and keeps its data in the folder `DATA` (data). It
-needs at least 32 MB of memory. Tests and their records are in Stet's disk tables, which are
+needs at least 128 MB of memory. Tests and their records are in Stet's disk tables, which are
 experimental. It opens the data of any earlier build, but that build may not open it again, so back
 it up before an upgrade.
 
 **Run it on a trusted network.** Anyone who can reach it can sign up, use up its disk, and put any
 member on a crew.
+
+**It keeps enough memory free to stop the largest test.** So 128 MB holds 1,000 members, and 80,000
+seats on crews, of which each test's engineer has one. Each further MB holds 20 more members and 1,000
+more seats. Past that, a sign-up, a new test or a new technician gets 507. `STET_MEMORY` sets the
+limit, which is otherwise the container's or the machine's. If an earlier build has stored more than
+that, raise the limit to fit it.
+
+**Sign in beforehand.** A login needs several MB, and may be refused while memory is short.
 
 **A write that the disk can't take is refused,** and the prompt then doesn't change. When the disk is
 nearly full, a stop or a newly reached limit is still saved from a small reserve, but other readings
@@ -248,9 +256,8 @@ src/rows.stet and src/limiting.stet.
   it compares the departures, every figure of the prompt and the whole report.
 - Paging, the wording of refusals, and that a test under way can't be deleted.
 - Requests that race or are retried, crashes, power cuts and a failing disk.
-- That a newly started test can be stopped and unloaded when memory is full. **One in a long hold may
-  not be:** at 32 MB, stops have been refused after about 1,100 readings of four gauges, or 700 of
-  eight. See REVIEWS.md.
+- That a test can be stopped, unloaded and finished when 128 MB is full. slow/full-memory.sh does
+  that to the largest tests allowed, in their longest holds, while others read them.
 - That a stop by hand, or either limit, is saved on a nearly full disk, even after an earlier
   stop. That disk is a simulated one.
 

@@ -6,6 +6,7 @@ import server/private_rows { Private }
 import server/saved_state { Tx }
 import server/verbs { Verbs }
 import ./access
+import ./room
 import ./state { database, Seat, State }
 
 pub fn add_routes(edit router: http.Router<Text>) {
@@ -20,7 +21,7 @@ pub data CrewResponse is Json { crew: List<Person> }
 data Technician is Json { name: Text }
 
 fn show(caller: SignedIn<Text>, request: Request, id: Str) -> CrewResponse {
-  database.read(request, state => crew_of(state, caller, id))
+  room.read(request, state => crew_of(state, caller, id))
 }
 
 pub fn crew_of(state: State, caller: SignedIn<Text>, id: Str) -> CrewResponse {
@@ -34,13 +35,19 @@ pub fn crew_of(state: State, caller: SignedIn<Text>, id: Str) -> CrewResponse {
 }
 
 fn add(caller: SignedIn<Text>, request: Request, id: Str, new: Technician) -> Response {
-  database.write(request, caller, (state, tx) => add_to_crew(edit state, tx, id, new.name))
+  max_seats = room.max_seats()
+  database.write(
+    request,
+    caller,
+    (state, tx) => add_to_crew(edit state, tx, id, new.name, max_seats),
+  )
 }
 
-pub fn add_to_crew(edit state: State, tx: Tx, id: Str, name: Str) -> Response {
+pub fn add_to_crew(edit state: State, tx: Tx, id: Str, name: Str, max_seats: Int) -> Response {
   pass = access.to_manage(state, tx, id)
   member = tx.members.by_name(name)
     else fail error.bad_request("nobody has that name", code: "unknown_member")
+  if not state.crew.has((id, member.id)) { room.check_for_seat(state.crew, max_seats) }
   state.crew.put((id, member.id), Private(pass.engineer(), Seat { name: member.name }))
   http.empty(204)
 }

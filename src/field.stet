@@ -9,6 +9,7 @@ import ./access
 import ./departing
 import ./events { Action, Departure, Drop, Entry, LimitChange, Reading, Reset, Stop, Zero }
 import ./prompt { Prompt }
+import ./room
 import ./rows
 import ./session { Refusal, Session }
 import ./state { database, State }
@@ -71,7 +72,7 @@ pub spec fn was_asked_for(id: Str, action: Action) -> Bool {
 
 fn show_prompt(caller: SignedIn<Text>, request: Request, id: Str) -> Prompt {
   now = Clock.now()
-  database.read(request, state => prompt_of(state, caller, id, now))
+  room.read(request, state => prompt_of(state, caller, id, now))
 }
 
 pub fn prompt_of(state: State, caller: SignedIn<Text>, id: Str, now: Moment) -> Prompt {

@@ -2,6 +2,7 @@
 // hold.
 
 import cores
+import semaphore
 import settings
 import system
 import server/auth
@@ -18,6 +19,7 @@ import ./field
 import ./planning
 import ./privacy
 import ./results
+import ./room
 import ./state { database }
 
 // A stored test or entry can only be read with a pass from src/access.stet, and by a method that's
@@ -61,7 +63,9 @@ fn main() {
 
   // Check the settings first, since opening the data may upgrade it, and that can't be undone.
   http_config.validate(host)
-  with saved_state.Store = saved_state_disk.open(database) {
+  options = saved_state.Options { members: members.Options { max_members: room.max_members() } }
+  with saved_state.Store = saved_state_disk.open(database, options),
+      room.Reads = semaphore.Semaphore.new(room.max_reads()) {
     cores.each(config.core_count(port), _ => {
       http.serve(
         host,

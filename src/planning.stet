@@ -8,6 +8,7 @@ import server/store { Page }
 import server/verbs { Verbs }
 import ./access
 import ./plan { Plan }
+import ./room
 import ./rows
 import ./session { Phase, Session }
 import ./state { Crews, database, PileTest, Seat, State, Title }
@@ -23,7 +24,9 @@ data NewTest is Json { title: Title, plan: Plan }
 pub data TestResponse is Json { id: Text, title: Text, plan: Plan }
 
 fn create(caller: SignedIn<Text>, request: Request, new: NewTest) -> Response {
+  max_seats = room.max_seats()
   database.write(request, caller, (state, tx) => {
+    room.check_for_seat(state.crew, max_seats)
     id = tx.new_id()
     state.tests.insert(id, Private(tx.user_id, PileTest {
       title: new.title,
@@ -36,7 +39,7 @@ fn create(caller: SignedIn<Text>, request: Request, new: NewTest) -> Response {
 }
 
 fn show(caller: SignedIn<Text>, request: Request, id: Str) -> TestResponse {
-  database.read(request, state => plan_of(state, caller, id))
+  room.read(request, state => plan_of(state, caller, id))
 }
 
 pub fn plan_of(state: State, caller: SignedIn<Text>, id: Str) -> TestResponse {
@@ -52,7 +55,7 @@ pub data TestPage { tests: List<Summary>, next: Text? }
 TestPage is Json { writes_null = true }
 
 fn list(caller: SignedIn<Text>, request: Request, paging: Paging) -> TestPage {
-  database.read(request, state => tests_of(state, caller, paging))
+  room.read(request, state => tests_of(state, caller, paging))
 }
 
 pub fn tests_of(state: State, caller: SignedIn<Text>, paging: Paging) -> TestPage {

@@ -19,7 +19,11 @@ pub type Read =
   | report
   | entries(paging: results.Paging, only_departures: Bool)
 
-pub type Write = act(Action) | add_to_crew(Text) | remove_from_crew(Text) | delete
+pub type Write =
+  | act(Action)
+  | add_to_crew(name: Text, max_seats: Int)
+  | remove_from_crew(Text)
+  | delete
 
 type Outcome = replied(Response) | refused(error.Error)
 
@@ -41,7 +45,7 @@ fn outcome_of_read(state: State, caller: SignedIn<Text>, id: Str, asked: Read) -
 fn outcome_of_write(edit state: State, edit tx: Tx, id: Str, asked: Write) -> Outcome {
   response = match asked {
     :act(action) => http.json_of(200, field.save_action(edit state, edit tx, id, action))
-    :add_to_crew(name) => crew.add_to_crew(edit state, tx, id, name)
+    :add_to_crew(name, max_seats) => crew.add_to_crew(edit state, tx, id, name, max_seats)
     :remove_from_crew(name) => crew.remove_from_crew(edit state, edit tx, id, name)
     :delete => planning.delete_test(edit state, tx, id)
   } catch refusal {

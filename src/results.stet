@@ -5,6 +5,7 @@ import server/verbs { Verbs }
 import ./access
 import ./events { Entry }
 import ./report { Report }
+import ./room
 import ./rows
 import ./state { database, Records, State }
 
@@ -15,7 +16,7 @@ pub fn add_routes(edit router: http.Router<Text>) {
 }
 
 fn show_report(caller: SignedIn<Text>, request: Request, id: Str) -> Report {
-  database.read(request, state => report_of(state, caller, id))
+  room.read(request, state => report_of(state, caller, id))
 }
 
 pub fn report_of(state: State, caller: SignedIn<Text>, id: Str) -> Report {
@@ -35,11 +36,11 @@ pub data EntryPage { entries: List<Entry>, next: Text? }
 EntryPage is Json { writes_null = true }
 
 fn show_record(caller: SignedIn<Text>, request: Request, id: Str, paging: Paging) -> EntryPage {
-  database.read(request, state => entries_of(state, caller, id, paging, only_departures: false))
+  room.read(request, state => entries_of(state, caller, id, paging, only_departures: false))
 }
 
 fn show_departures(caller: SignedIn<Text>, request: Request, id: Str, paging: Paging) -> EntryPage {
-  database.read(request, state => entries_of(state, caller, id, paging, only_departures: true))
+  room.read(request, state => entries_of(state, caller, id, paging, only_departures: true))
 }
 
 pub fn entries_of(

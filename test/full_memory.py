@@ -15,7 +15,7 @@ from harness import (
     COMPASS, GAUGES, MAX_ENTRIES, MONTH, PASSWORD, Server, kinds, read, stages, staircase,
     start_test)
 
-LEAST_MEMORY = "32M"
+LEAST_MEMORY = "128M"
 NAMES = [f"{i:060}" for i in range(50)]
 
 
@@ -73,12 +73,28 @@ def stop_long_holds(server, tokens):
     server.restart(STET_MEMORY=LEAST_MEMORY)
     fill_with_crews(server, tokens)
 
+    server.call("POST", "/login", {"name": "ann", "password": PASSWORD})
     assert task(read(server, tests[0][0], 100, 30, gauges=COMPASS)) == ("release_load", 0)
     for path, _ in tests[1:]:
         assert task(server.call("POST", path + "/stop", {"reason": "rain"})) == ("release_load", 0)
     for path, gauges in tests:
         reply = read(server, path, 0, 1, gauges=gauges)
         assert task(reply) == ("hold", 0) and reply["prompt"]["hold_began_at"]
+
+
+def refuse_only_new_seats(server):
+    """Memory is full of crews when this begins."""
+    server.restart(STET_MEMORY="129M")
+    path = "/tests/" + server.call("POST", "/tests", example_plan(), 201)["id"]
+    for name in NAMES[:2]:
+        server.call("POST", path + "/crew", {"name": name}, 204)
+
+    server.restart(STET_MEMORY=LEAST_MEMORY)
+    assert server.call("POST", "/tests", example_plan(), 507)["error"] == "memory"
+    assert server.call("POST", path + "/crew", {"name": NAMES[2]}, 507)["error"] == "memory"
+    server.call("POST", path + "/crew", {"name": NAMES[0]}, 204)
+    server.call("POST", path + "/crew", {"name": "nobody"}, 400)
+    server.call("DELETE", path, status=204)
 
 
 def largest_loading_hold(client):
@@ -195,5 +211,6 @@ try:
     server.token = server.join("ann")
     stop = stop_the_largest_holds if "--full" in sys.argv else stop_long_holds
     stop(server, [server.join(name) for name in NAMES])
+    refuse_only_new_seats(server)
 finally:
     server.kill()

@@ -14,7 +14,8 @@ from harness import (
     COMPASS, GAUGES, MAX_ENTRIES, MONTH, PASSWORD, Server, kinds, new_test, read, stages, staircase,
     start_test)
 
-LEAST_MEMORY = "32M"
+# Less than README.md asks for, so that records outgrow it sooner. It's enough for short holds.
+LITTLE_MEMORY = "32M"
 
 
 def change_limit(server, path, mm, status=200):
@@ -157,7 +158,7 @@ def change_the_limit_at_every_entry(server, entries):
 def outgrow_memory(server):
     """Saves far more readings and stored replies than memory could hold."""
     paths = [start_test(server, *staircase(2, MONTH), 1) for _ in range(10)]
-    server.restart(STET_MEMORY=LEAST_MEMORY)
+    server.restart(STET_MEMORY=LITTLE_MEMORY)
     server.sends_keys = True
     for path in paths * 1_000:
         read(server, path, 5, 1)
@@ -167,7 +168,7 @@ def fill_memory(server):
     """Has other engineers plan tests with full crews, until the store refuses."""
     owner, names = server.token, [f"{i:060}" for i in range(50)]
     tokens = [server.join(name) for name in names]
-    server.restart(STET_MEMORY=LEAST_MEMORY)
+    server.restart(STET_MEMORY=LITTLE_MEMORY)
     for token in tokens * 200:
         server.token = token
         status, text = server.send("POST", "/tests", new_test(*staircase(2, MONTH), 1, GAUGES))
