@@ -245,9 +245,12 @@ fn QuickTest.zero(self) {
   @act("start", `{"dials_mm":` + compass_dials("0", "0") + "}")
 }
 
+fn reading_body(bar: Int, mm: Str, north: Str? = none) -> Text {
+  `{"dials_mm":` + compass_dials(north else mm, mm) + `,"pressure_bar":` + "{bar}}"
+}
+
 fn QuickTest.read(self, bar: Int, mm: Str, north: Str? = none, status: Int = 200) {
-  body = `{"dials_mm":` + compass_dials(north else mm, mm) + `,"pressure_bar":` + "{bar}}"
-  @act("readings", body, status)
+  @act("readings", reading_body(bar, mm, north), status)
 }
 
 fn QuickTest.hold(self, bar: Int, mm: Str, north: Str? = none) {
@@ -1033,6 +1036,55 @@ test "a reading that lacks a gauge is refused at a limit, and says what to do" w
     expect refused.status() == 400 and refused.text_at("error") == "wrong_gauges"
     expect refused.text_at("message").contains("gauge can be dropped, or the test stopped by hand")
     expect pile.engineer.get("{pile.path}/record").int_at("entries.size") == 1
+  })
+}
+
+// Has a technician complete stage 1 under a key, and returns the client that retries it.
+fn QuickTest.complete_stage_under_key(self) -> TestClient {
+  bob = sign_up("bob").with_header("idempotency-key", "k")
+  @act("crew", `{"name":"bob"}`, status: 204)
+  @read(100, "1")
+  wait(1.1s)
+  expect @retry(bob).text_at("prompt.task") == "add_load"
+  bob
+}
+
+fn QuickTest.retry(self, client: TestClient) -> Reply {
+  client.post("{@path}/readings", reading_body(100, "1"))
+}
+
+test "a retry after a stop says to unload, and is refused once the test is deleted" with scenarios {
+  with_server(() => {
+    pile = QuickTest.through(0)
+    bob = pile.complete_stage_under_key()
+    pile.stop()
+    for _ in 0..2 {
+      retried = pile.retry(bob)
+      expect retried.status() == 200 and retried.text_at("prompt.task") == "release_load"
+      expect retried.json_at("prompt.is_stopped") == "true"
+      expect retried.json_at("prompt.target.load_kn") == "0.0"
+      expect retried.json_at("departures") == "[]" and retried.header("x-already-done") == "1"
+      kill()
+      start([])
+    }
+
+    expect pile.engineer.get("{pile.path}/record").int_at("entries.size") == 4
+    pile.hold(0, "1")
+    expect pile.engineer.delete(pile.path).status() == 204
+    refused = pile.retry(bob)
+    expect refused.status() == 409 and refused.text_at("error") == "already_done"
+    expect refused.header("x-already-done") == "1"
+  })
+}
+
+test "a retry after its stage has been reopened shows that stage" with scenarios {
+  with_server(() => {
+    pile = QuickTest.through(0)
+    bob = pile.complete_stage_under_key()
+    pile.read(100, "9")
+    retried = pile.retry(bob)
+    expect retried.json_at("departures") == "[]" and retried.int_at("prompt.target.stage") == 1
+    expect retried.json_at("prompt.settlement_mm") == "9.000"
   })
 }
 
