@@ -1,5 +1,6 @@
 // These tests run the real server on a simulated network, disk and clock.
 import json
+import random
 import tasks
 import server/access_test { Customer }
 import server/request_search
@@ -1085,6 +1086,62 @@ test "a retry after its stage has been reopened shows that stage" with scenarios
     retried = pile.retry(bob)
     expect retried.json_at("departures") == "[]" and retried.int_at("prompt.target.stage") == 1
     expect retried.json_at("prompt.settlement_mm") == "9.000"
+  })
+}
+
+// A route at the pile, and a body for it. Readings are often on target, so that stages end.
+fn QuickTest.pick_action(self, edit rng: random.Rng) -> (Text, Text) {
+  mm = "{samples.pick(edit rng, [1, 1, 1, 1, 9, 30])}"
+  match rng.below(12) {
+    0 => ("stop", `{"reason":"rain"}`)
+    1 => ("gauge-resets", `{"gauge":"north","before_mm":#,"after_mm":1}`.replace("#", mm))
+    2 => ("gauge-drops", `{"gauge":"north","reason":"it sticks"}`)
+    3 => ("settlement-limit", limit_body(mm))
+    else => {
+      bars = [100, 200, 100, 0, 200, 300, 150, 0]
+      bar = if @task() == "done" or rng.below(5) == 0 { 90 } else { bars[@stage() - 1] }
+      ("readings", reading_body(bar, mm))
+    }
+  }
+}
+
+test "any action's retry has its first departures and the prompt of the moment, and saves nothing"
+    with scenarios {
+  seed = u64(each(0..12))
+  with_server(() => {
+    pile = QuickTest.of_two_cycles()
+    var rng = random.new(seed), taken = List<(TestClient, Text, Text, Text)>()
+    for i in 0..12 {
+      zeroing: (Text, Text) = ("start", `{"dials_mm":` + compass_dials("0", "0") + "}")
+      (route, body) = if i == 0 { zeroing } else { pile.pick_action(edit rng) }
+      ann = pile.engineer.with_header("idempotency-key", "key-{i}")
+      first = ann.post("{pile.path}/{route}", body)
+      if first.status() == 200 { taken.push((ann, route, body, first.json_at("departures"))) }
+
+      // No reading falls due, or overdue, close to these times.
+      wait(samples.pick(edit rng, [1_100, 1_100, 200_000]) * 1ms)
+      for (client, its_route, its_body, departures) in taken {
+        retried = client.post("{pile.path}/{its_route}", its_body)
+        expect retried.json_at("prompt") == pile.prompt().body
+        expect retried.json_at("departures") == departures
+      }
+
+      expect pile.engineer.get("{pile.path}/record").int_at("entries.size") == taken.size
+    }
+  })
+}
+
+test "a retry that races a stop never says to pump once the stop is answered" with scenarios {
+  with_server(() => {
+    pile = QuickTest.through(0)
+    bob = pile.complete_stage_under_key()
+    tasks_shown = simulate(only: [], () => tasks.map_index(3, i => {
+      if i == 0 { pile.stop() }
+      pile.retry(bob).text_at("prompt.task")
+    }))
+
+    expect tasks_shown[0] == "release_load"
+    expect pile.engineer.get("{pile.path}/record").int_at("entries.size") == 4
   })
 }
 
