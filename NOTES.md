@@ -9,7 +9,7 @@ None.
 2. Resetting a gauge preserves accumulated settlement exactly.
 3. Crossing a stopping limit always switches the session to unloading.
 4. Once unloading has begun, nobody is told to add load until that cycle's rest ends, and after a stop
-   nobody ever is.
+   nobody ever is, even by the reply to a retry.
 5. The next load is never called for while the pressure is off target or a gauge disagrees.
 6. Every departure from the plan is on the record, and nothing on the record is ever rewritten.
 7. Only a test's crew can see it or change it.
@@ -111,5 +111,8 @@ None.
   even if it's unfinished. An engineer has at most 200 tests, and a crew at most 50 members.
 - Reads take turns: one runs at a time with 128 MB of memory, and one more for each further 100 MB.
 - Anyone may sign up, and an engineer may add any member to a crew. Accounts can't be deleted.
-- For a day, a retry under the same idempotency key gets its first reply, even if the test has since
-  been deleted.
+- For a day, a retry under the same idempotency key saves nothing. That of an action at the pile gets
+  its first departures and the prompt as it is now, or 409 `already_done` if the test has been
+  deleted. Any other gets its first reply, even then.
+- A retry also gets 409 `already_done` if the caller has since been removed from any crew, or if its
+  first reply was over 2,000 bytes while memory or the disk was short.

@@ -74,7 +74,9 @@ That ends with "Hold 100.0 bar (500.0 kN) until the next reading is due."
 - A departure's `kind` is `reading_overdue`, `load_off_target`, `pressure_drift`, `gauges_disagree`,
   `gauge_reset`, `gauge_dropped`, `limit_reached`, `stopped`, `stage_cut_short`, `stage_skipped`,
   `stage_reopened` or `limit_changed`.
-- Send an `Idempotency-Key` header with a write, and it's safe to retry when the signal drops.
+- Send an `Idempotency-Key` header with a write, and it's safe to retry when the signal drops. A
+  retried action returns its first `departures`, with the `prompt` as it is now, or 409 `already_done`
+  if the test has been deleted.
 - Lists come in pages: pass a page's `next` as `?from=`. An error has an `error` code and a `message`.
 
 ## The maximum settlement and the rebound
@@ -213,7 +215,8 @@ src/rows.stet and src/limiting.stet.
 - Each action adds one entry to the record, with its departures, time, stage, load and settlement.
   No entry is added in any other way or rewritten, and one is only deleted with its test.
 - Each of the six routes at the pile saves the action that it was sent, on the test in the path and
-  under the caller's name. It replies with the departures and the prompt for what was saved.
+  under the caller's name. The reply that it makes then has the departures and the prompt for what
+  was saved. What a retry is sent is only tested.
 - Every stop, and every action that newly reaches a limit, asks to use the store's reserve of room.
   That doesn't prove that it's saved: see what's only tested, below.
 - While a test is under way, any of the crew may read, reset or drop its gauges, or stop it, and the
@@ -255,7 +258,8 @@ src/rows.stet and src/limiting.stet.
   runs random sessions of random plans, of one to ten cycles, beside a plain model. After each action
   it compares the departures, every figure of the prompt and the whole report.
 - Paging, the wording of refusals, and that a test under way can't be deleted.
-- Requests that race or are retried, crashes, power cuts and a failing disk.
+- That a retry saves nothing, and has its first departures and the current prompt.
+- Requests that race, crashes, power cuts and a failing disk.
 - That a test can be stopped, unloaded and finished when 128 MB is full. slow/full-memory.sh does
   that to the largest tests allowed, in their longest holds, while others read them.
 - That a stop by hand, or either limit, is saved on a nearly full disk, even after an earlier

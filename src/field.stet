@@ -117,7 +117,7 @@ fn change_limit(
 pub data ActionResponse is Json { prompt: Prompt, departures: List<Departure> }
 
 fn act(caller: SignedIn<Text>, request: Request, id: Str, action: Action) -> Response {
-  database.write(request, caller, (state, tx) => {
+  response = database.write(request, caller, (state, tx) => {
     claim if succeeds {
       any save_action(_, _, _, saved) returned response {
         identical(saved, action) and identical(result, http.json_of(200, response))
@@ -126,6 +126,21 @@ fn act(caller: SignedIn<Text>, request: Request, id: Str, action: Action) -> Res
 
     http.json_of(200, save_action(edit state, edit tx, id, action))
   })
+
+  if response.is_repeat { answer_retry(caller, request, id, response) } else { response }
+}
+
+data FirstResponse is Json { departures: List<Departure> }
+
+// The stored response's prompt may no longer be safe to follow, so only its departures are kept.
+fn answer_retry(caller: SignedIn<Text>, request: Request, id: Str, stored: Response) -> Response {
+  first = json.decode<FirstResponse>(stored.bytes() else panic("an action's reply has no secret"))
+  current = show_prompt(caller, request, id) catch error.Error { status: 404, .. } {
+    gone = error.conflict("this was already done, on a test that's now gone", code: "already_done")
+    return http.coded_errors(request, gone).header("x-already-done", "1")
+  }
+
+  http.json_of(200, ActionResponse { prompt: current, departures: first.departures }).as_repeat()
 }
 
 // The session and its record are saved in one change, so neither can get ahead of the other.
