@@ -260,6 +260,12 @@ fn QuickTest.hold(self, bar: Int, mm: Str, north: Str? = none) {
   @read(bar, mm, north)
 }
 
+const compass: List<Text> = ["north", "east", "south", "west"]
+
+fn QuickTest.reset_to_zero(self, gauge: Str, before_mm: Str) {
+  @act("gauge-resets", `{"gauge":"` + gauge + `","before_mm":` + before_mm + `,"after_mm":0}`)
+}
+
 fn QuickTest.drop_gauge(self, gauge: Str) {
   @act("gauge-drops", `{"gauge":"#","reason":"it's faulty"}`.replace("#", gauge))
 }
@@ -606,6 +612,68 @@ test "a pile that moves after its rest, before anyone pumps, rests again" with s
   })
 }
 
+test "a pile that resets show to be sinking is read before any more load" with scenarios {
+  with_server(() => {
+    pile = QuickTest.through(1)
+    for gauge in compass {
+      pile.reset_to_zero(gauge, "9")
+      expect pile.departure_kinds() == ["gauge_reset"]
+      expect pile.task() == if gauge == "west" { "read_gauges" } else { "check_gauges" }
+    }
+
+    kill()
+    start([])
+    expect pile.task() == "read_gauges" and pile.stage() == 2 and pile.rows() == ["1.000"]
+    expect pile.prompt().text_at("message")
+      == "A gauge has moved since its last reading. Add no load until a reading is taken."
+
+    pile.read(100, "0")
+    expect pile.departure_kinds() == ["stage_reopened"]
+    expect pile.task() == "hold" and pile.stage() == 1
+    wait(1.1s)
+    pile.read(100, "0")
+    expect pile.task() == "add_load" and pile.stage() == 2 and pile.rows() == ["9.000"]
+  })
+}
+
+test "a reset asks for a reading if it shows any movement in a gauge that's in use" with scenarios {
+  with_server(() => {
+    pile = QuickTest.through(1)
+    pile.reset_to_zero("north", "1")
+    expect pile.task() == "add_load"
+    pile.reset_to_zero("east", "1.001")
+    expect pile.task() == "read_gauges"
+    pile.drop_gauge("east")
+    expect pile.task() == "add_load"
+  })
+}
+
+test "a reset that shows the pile rising after a rest asks for a reading" with scenarios {
+  with_server(() => {
+    pile = QuickTest.through(4)
+    pile.reset_to_zero("north", "0.5")
+    expect pile.task() == "read_gauges" and pile.stage() == 5
+  })
+}
+
+test "a crew that pumps after such a reset has its reading judged as ever" with scenarios {
+  with_server(() => {
+    pile = QuickTest.through(1)
+    for gauge in compass { pile.reset_to_zero(gauge, "1.5") }
+    pile.read(200, "1")
+    expect pile.departures().is_empty() and pile.task() == "hold" and pile.stage() == 2
+  })
+}
+
+test "a reset asks for no reading once pumping has begun" with scenarios {
+  with_server(() => {
+    pile = QuickTest.through(1)
+    pile.read(150, "2")
+    pile.reset_to_zero("north", "2.5")
+    expect pile.task() == "add_load"
+  })
+}
+
 // The latest action's departures, each as its kind and any stage or cause.
 fn QuickTest.outline(self) -> List<Text> {
   @departures().map(departure => {
@@ -636,10 +704,7 @@ test "a limit in the first cycle gives up the second" with scenarios {
 test "the limit counts from the zero reading, through cycles and resets" with scenarios {
   with_server(() => {
     pile = QuickTest.through(4)
-    for gauge in ["north", "east", "south", "west"] {
-      pile.act("gauge-resets", `{"gauge":"#","before_mm":1,"after_mm":0}`.replace("#", gauge))
-    }
-
+    for gauge in compass { pile.reset_to_zero(gauge, "1") }
     pile.read(200, "24")
     expect pile.prompt().json_at("settlement_mm") == "25.000"
     expect pile.outline()
