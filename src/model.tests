@@ -328,10 +328,17 @@ pub fn Model.make(edit self, move: Move, at: Int) {
   }
 }
 
+// A stage could still be reopened, and a reset has left a gauge where no reading saw it.
+pub fn Model.has_unread_movement(self) -> Bool {
+  last_read = @after_actions.last_where(taken => taken.load is not none) else return false
+  not @before_pumping.is_empty() and @in_use(last_read.sunk) != @sunk.values()
+}
+
 fn Model.task(self, now: Int) -> Task {
   if @is_finished() { return :done }
   if not @is_on_target() and @load > @target() { return :release_load }
   if @waits_for_gauges() { return :check_gauges }
+  if @has_unread_movement() { return :read_gauges }
   if not @is_on_target() {
     return if @drifted_in == @stage { :restore_pressure } else { :add_load }
   }

@@ -1,6 +1,7 @@
 // What the technician should do next, and the figures behind that.
 import json { Json }
 import ./session { Obstacle, Phase, Session }
+import ./staging
 import ./terms
 import ./units { Bar, Dial, Kn, Mm, MmPerHour }
 
@@ -56,6 +57,20 @@ pub fn next_task(session: Session, now: Moment) -> Task {
     result is :check_gauges | :release_load
   }
 
+  // Until pumping begins, the next load is called for just when the gauges agree, and show no
+  // movement that a reading hasn't checked.
+  claim if session.is_running() and terms.awaits_pumping(session) {
+    result
+      == if not terms.all_agree(session.gauges, session.plan.limits.gauge_tolerance_mm) {
+        :check_gauges
+      } else if terms.are_as_judged(session.gauges) {
+        :add_load
+      } else {
+        :read_gauges
+      }
+  }
+
+  proof staging.rises_past_tolerance(session.plan, session.stage)
   match session.phase() {
     :planned => return :zero_gauges
     :finished => return :done

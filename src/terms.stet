@@ -114,6 +114,13 @@ pub spec fn is_before_pumping(before: Session, after: Session) -> Bool {
       <= before.plan.limits.load_tolerance_kn.units
 }
 
+// Each gauge is where the latest reading whose rate was judged left it.
+pub spec fn are_as_judged(gauges: [Gauge]) -> Bool {
+  every gauge in gauges {
+    gauge.trace.last() is some(judged) and judged.settlement.units == gauge.settlement.units
+  }
+}
+
 // Every gauge is slow, over the readings that were traced before and the one that led to `after`.
 pub spec fn stays_slow(before: Session, after: Session) -> Bool {
   opaque

@@ -158,11 +158,13 @@ fn Trial.check_prompt(self, now: Int) {
     :release_load => "Let the jack down to {load}"
     :check_gauges => "Add no load. Check {suspects},"
     :hold => "Hold {load} until"
+    :read_gauges if @model.has_unread_movement() => "Add no load until a reading is taken"
     :read_gauges => "Hold {load}, and take a reading"
     :done => "finished"
   }
 
   expect shown.message.contains(instruction)
+  if @model.has_unread_movement() { expect not shown.message.contains(" bar") }
 }
 
 // Returns the trial as it ended.
