@@ -1,7 +1,8 @@
 # Notes
 
 ## Open questions
-None.
+- Should a reset that shows movement before the very first load ask for a reading too? The rule only
+  names a finished stage or rest, so after the zero reading the task stays `add_load`.
 
 ## What must always hold
 1. Load is never increased before the minimum hold has passed and settlement has slowed below the
@@ -29,6 +30,8 @@ None.
 17. The settlement limit in force is always that of the last change on the record, or the plan's if
     there's none.
 18. Full memory never keeps a test from being stopped, at the least memory that README.md gives.
+19. Until pumping begins, nobody is told to add load while a reset shows movement that no reading has
+    checked.
 
 ## Other rules
 - There are two stopping limits, load and settlement, and reaching one counts as crossing it.
@@ -69,11 +72,15 @@ None.
   Until then, each reading's rate is judged over the finished hold's readings and those since. If it
   hasn't slowed, and the reading isn't at a stopping limit, the finished stage is reopened. Only a
   reading does that, and only while a loading stage is called for, so a rest can be reopened too.
+- While a finished stage or rest can still be reopened, and a reset has left any gauge in use at a
+  settlement other than its last reading's, the task is `read_gauges` in place of `add_load`. The
+  message gives no pressure, though the prompt's `target` is still the next stage.
 - A reopened stage has no row until it ends again, and the reading is judged against it. On target,
   that begins a fresh hold with the full minimum, and below target it's drifting pressure. The
   reading's entry has the stage that was called for, and its departure has the reopened one.
 - A test that an older build left between stages is watched from its next reading, unless its last
-  load or a hold shows that pumping had begun. Its other readings since the stage ended don't count.
+  load or a hold shows that pumping had begun. Its other readings since the stage ended don't count,
+  so movement that they showed asks for a reading too.
 - Gauges disagree when two differ in accumulated settlement by more than the tolerance. That holds
   up loading and rests until they agree again or one is dropped, but never an unloading stage that has
   load. It's only recorded as a departure at a reading, since a reset updates one gauge alone.

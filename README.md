@@ -71,6 +71,8 @@ That ends with "Hold 100.0 bar (500.0 kN) until the next reading is due."
 - Each action at the pile returns the next `prompt`, and the `departures` that it showed or caused.
 - A prompt's `task` is `zero_gauges`, `add_load`, `restore_pressure`, `release_load`,
   `check_gauges`, `hold`, `read_gauges` or `done`.
+- If a reset shows movement after a stage has finished and before anyone pumps, the task is
+  `read_gauges` until a reading has checked it.
 - A departure's `kind` is `reading_overdue`, `load_off_target`, `pressure_drift`, `gauges_disagree`,
   `gauge_reset`, `gauge_dropped`, `limit_reached`, `stopped`, `stage_cut_short`, `stage_skipped`,
   `stage_reopened` or `limit_changed`.
@@ -181,6 +183,9 @@ with more load than the stage before, and a cycle ends at a stage with none.
   hold has to start afresh, or stops the test if it's at a limit. Nothing else takes a test back a
   stage, not even movement that a reset shows. A test that an older build left between stages is
   only covered from its next reading.
+- Until pumping begins, the task after a finished stage or rest is to add load just when the gauges
+  agree and each is where the latest reading left it. If they agree but a reset has shown one to have
+  moved, it's to read them.
 - A gauge's settlement changes by exactly what its dial moved. A reset counts what the dial moved up
   to `before_mm`, adds nothing for the jump to `after_mm`, and leaves the other gauges alone. A test
   starts with the plan's gauges, a drop removes just the one that it names, and a stop changes none.

@@ -80,6 +80,7 @@ pub fn next_task(session: Session, now: Moment) -> Task {
   (target, tolerance) = (session.target().load_kn, session.plan.limits.load_tolerance_kn)
   if session.load > target + tolerance { return :release_load }
   if session.waits_for_gauges() { return :check_gauges }
+  if session.has_unread_movement() { return :read_gauges }
   if session.load < target - tolerance {
     return if session.has_drifted { :restore_pressure } else { :add_load }
   }
@@ -138,6 +139,8 @@ fn describe(task: Task, session: Session) -> Text {
       "The gauges disagree. Add no load. Check {names}, then read again or drop the faulty gauge."
     }
     :hold => "Hold {target_text(session)} until the next reading is due."
+    :read_gauges if session.has_unread_movement() =>
+      "A gauge has moved since its last reading. Add no load until a reading is taken."
     :read_gauges => "Hold {target_text(session)}, and take a reading now."
     :done => "The test is finished."
   }

@@ -113,6 +113,11 @@ pub fn Session.awaits_pumping(self) -> Bool {
       <= @plan.stage(@stage - 1).load_kn + @plan.limits.load_tolerance_kn
 }
 
+// Every reading is traced until pumping begins, so any other movement was shown by a reset.
+pub fn Session.has_unread_movement(self) -> Bool {
+  @awaits_pumping() and @gauges.any(gauge => gauge.has_left_trace())
+}
+
 pub fn Session.suspect_gauges(self) -> List<Text> {
   disagreeing(@gauges, @plan.limits.gauge_tolerance_mm)
 }
