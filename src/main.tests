@@ -701,6 +701,72 @@ test "a limit in the first cycle gives up the second" with scenarios {
   })
 }
 
+fn QuickTest.stopped_at_limit() -> QuickTest {
+  pile = QuickTest.through(1)
+  pile.read(200, "25")
+  pile
+}
+
+fn QuickTest.is_let_down_to_no_load(self) -> Bool {
+  @task() == "release_load" and @prompt().json_at("target.load_kn") == "0.0"
+}
+
+test "a stopped pile that goes on plunging has more load taken off" with scenarios {
+  with_server(() => {
+    pile = QuickTest.stopped_at_limit()
+    pile.read(100, "100")
+    expect pile.departures() == [
+      `{"kind":"limit_reached","limit":"settlement"}`,
+      `{"kind":"stage_cut_short","stage":3,"target_kn":500.0}`,
+    ]
+    expect pile.is_let_down_to_no_load() and pile.rows() == ["1.000", "25.000", "100.000"]
+  })
+}
+
+test "a plunge is more than the gauge tolerance since the last row, under load" with scenarios {
+  with_server(() => {
+    pile = QuickTest.stopped_at_limit()
+    pile.read(100, "26")
+    expect pile.departures().is_empty() and pile.task() == "hold"
+    pile.read(100, "26.001")
+    expect pile.outline() == ["limit_reached", "stage_cut_short 3"]
+    expect pile.is_let_down_to_no_load()
+
+    for mm in ["30", "40"] {
+      pile.read(0, mm)
+      expect pile.departures().is_empty()
+      wait(1.1s)
+    }
+
+    expect pile.task() == "done"
+  })
+}
+
+test "a plunge has to be read on target, and by half of the gauges" with scenarios {
+  with_server(() => {
+    pile = QuickTest.stopped_at_limit()
+    pile.read(200, "30")
+    expect pile.outline() == ["load_off_target"] and pile.stage() == 3
+    pile.read(100, "25", north: "250")
+    expect pile.outline() == ["gauges_disagree"] and pile.task() == "hold"
+
+    dials_mm = `{"north":25,"east":25,"south":27,"west":27}`
+    pile.act("readings", `{"pressure_bar":100,"dials_mm":` + dials_mm + "}")
+    expect pile.outline() == ["gauges_disagree", "limit_reached", "stage_cut_short 3"]
+    expect pile.is_let_down_to_no_load()
+  })
+}
+
+test "a stopped pile that sinks but is short of the limit is held" with scenarios {
+  with_server(() => {
+    pile = QuickTest.through(1)
+    pile.read(200, "3")
+    pile.stop()
+    pile.read(100, "20")
+    expect pile.departures().is_empty() and pile.task() == "hold"
+  })
+}
+
 test "the limit counts from the zero reading, through cycles and resets" with scenarios {
   with_server(() => {
     pile = QuickTest.through(4)
