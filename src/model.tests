@@ -233,6 +233,20 @@ fn Model.limits_reached(self) -> List<Limit> {
   })
 }
 
+// Whether a stopped pile is read on target for a stage that has load, and half of its gauges are
+// deeper than at the last row by more than their tolerance.
+fn Model.is_plunging(self) -> Bool {
+  if not @is_stopped or @target() == 0 or not @is_on_target() { return false }
+  (_, at_row) = @stage_ends.last() else panic("the stop cut a stage short")
+  (was, now) = (@in_use(at_row), @sunk.values())
+  var deeper = 0
+  for i in 0..now.size {
+    if now[i] > was[i] + @plan.limits.gauge_tolerance_mm.units { deeper += 1 }
+  }
+
+  deeper >= now.size - deeper
+}
+
 fn Model.read(edit self, pressure: Int, sunk: Sunk) {
   @load = (pressure * @plan.jack_kn_per_bar.units + 500) / 1_000
   @sunk = sunk
@@ -286,6 +300,7 @@ pub type Move =
 
 pub fn Model.make(edit self, move: Move, at: Int) {
   (due, reached_before, was_stopped) = (@reading_due(), @limits_reached(), @is_stopped)
+  called_for = @stage
   @now = max(@now, at)
   @departures = []
   match move {
@@ -307,8 +322,10 @@ pub fn Model.make(edit self, move: Move, at: Int) {
     }
   }
 
+  plunges = move is :reading(_, _) and @stage == called_for and @is_plunging()
   for limit in @limits_reached() {
-    if not reached_before.has(limit) { @departures.push(:limit_reached(Reached { limit })) }
+    is_new = not reached_before.has(limit) or (limit is :settlement and plunges)
+    if is_new { @departures.push(:limit_reached(Reached { limit })) }
   }
 
   if was_stopped and @departures.any(each => each is :limit_reached(_)) { @go_down() }

@@ -239,6 +239,11 @@ pub fn Session.apply(edit self, action: Action, now: Moment) -> List<Departure> 
   claim if succeeds and action is :stop(_) { @is_stopped }
   claim if succeeds { departing.stop_takes_load_off(old self, self, action) }
 
+  // No reading keeps a pile at its load while it's past its limit and still going down.
+  claim if succeeds and action is :reading(_) and @stage == old @stage {
+    not terms.holds_plunging_pile(self)
+  }
+
   // Until a rest ends, unloading only goes down, and never to a target that needs pumping.
   claim terms.unloads_steadily(old self, self)
 

@@ -3,7 +3,7 @@
 import ./events { Action, Limit }
 import ./gauge { Gauge, Sample }
 import ./plan { Plan, Schedule }
-import ./session { Hold, Session }
+import ./session { Hold, Session, StageEnd }
 import ./staging { cycle_end, is_loading, load_of_stage, stage_at, stage_count }
 import ./units { Mm, MmPerHour }
 
@@ -161,6 +161,26 @@ pub spec fn loads_safely(before: Session, after: Session, action: Action) -> Boo
 pub spec fn stops_at_limit(before: Session, after: Session) -> Bool {
   if not is_at_limit(after) { return true }
   after.is_stopped and not is_loading(before.plan, after.stage) and not adds_load(before, after)
+}
+
+// At least half of the gauges are deeper than they were at the last row, by more than the
+// tolerance.
+pub spec fn are_past_last_row(gauges: [Gauge], rows: [StageEnd], tolerance: Mm) -> Bool {
+  opaque
+
+  row = rows.last() else return false
+  2 * gauges.count(gauge => {
+    row.settlements.get(gauge.name) is some(was)
+      and gauge.settlement.units - was.units > tolerance.units
+  }) >= gauges.size
+}
+
+// A hold under load, on a pile that's past its settlement limit and still going down.
+pub spec fn holds_plunging_pile(session: Session) -> Bool {
+  session.hold is not none
+    and target(session) > 0
+    and has_reached(session, :settlement)
+    and are_past_last_row(session.gauges, session.ended, session.plan.limits.gauge_tolerance_mm)
 }
 
 // The action was taken in a no-load stage, and another cycle is still to come.

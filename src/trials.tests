@@ -62,10 +62,14 @@ fn Trial.pick_movement(edit self) -> Sunk {
     @pick([0, 0, 0, 1, creep / 2, creep - 1, creep, -creep, 500])
   }
 
+  // After a stop, it often goes on sinking by about the gauge tolerance.
+  sinks_on = @model.is_stopped and @rng.below(4) == 0
+  further = if sinks_on { @pick([tolerance / 2, tolerance, tolerance + 1]) } else { 0 }
+
   do_level = @rng.below(20) == 0
   var sunk = @model.sunk
   for _, edit depth in sunk {
-    depth = moved + if do_level { leading } else { depth }
+    depth = moved + further + if do_level { leading } else { depth }
   }
 
   if @rng.below(10) == 0 {
