@@ -103,6 +103,9 @@
 - A limit that's first reached during planned unloading stops the test too. Once it's stopped, each
   action that records `limit_reached` goes down as a further stop would, with no second `stopped`.
   That includes a limit that was left and is reached again. Two limits at once go down once.
+- In a stopped test, a reading also newly reaches the settlement limit if it's at that limit, it's on
+  target for the stage that was called for, that stage has load, and at least half of the gauges in
+  use are each deeper than at the table's last row by more than the gauge tolerance.
 - Letting off too much while unloading cuts the stage short, rather than pumping back up to it. The
   test goes on at the first stage that needs no pumping, so it never passes a rest. If the same
   reading stops the test or reaches a new limit, that stage is cut short too, and gets a row, unless

@@ -147,6 +147,12 @@ A change goes on the record as a `limit_change` action, with a `limit_changed` d
 **Lowering the limit to where the pile already is, or less, stops the test at once.** Raising it
 never undoes a stop, so more has to be allowed before the pile reaches the old limit.
 
+## A pile that goes on plunging
+
+After a stop, a pile that's past its settlement limit isn't held under load while it goes on sinking.
+If a reading is on target, and at least half of the gauges are deeper than at the table's last row by
+more than the gauge tolerance, it records `limit_reached` again, and more load comes off.
+
 ## Confirming the last reading
 
 In a test's last stage, a reading at which the gauges disagree needs confirming. It's confirmed if
@@ -194,6 +200,9 @@ with more load than the stage before, and a cycle ends at a stage with none.
   the mean of the gauges is, or at least half of them are. A stop by hand stops a test too, and no stop
   is undone. Every stop, and every limit that's newly reached, even after a stop, sets the target to
   no load, or to less than both the old target and the last load read.
+- In a stopped test, a reading that's on target for a stage with load newly reaches the settlement
+  limit if it's at that limit, and at least half of the gauges are deeper than at the table's last row
+  by more than the gauge tolerance. No reading leaves such a pile holding that stage.
 - Apart from a stop or a newly reached limit, a stage is only cut short or skipped while unloading,
   once the load has fallen too low to be on target for it.
 - A change of limit sets the settlement limit to its figure, and no other action moves it. That's the

@@ -5,8 +5,8 @@ import ./plan { Plan }
 import ./session { Session }
 import ./staging { cycle_end, is_loading, load_of_stage, stage_count }
 import ./terms {
-  all_agree, completes_stage, has_reached, is_at_limit, is_near, is_near_stage, judged_stage,
-  limit_in_force, reopens, target,
+  all_agree, are_past_last_row, completes_stage, has_reached, is_at_limit, is_near, is_near_stage,
+  judged_stage, limit_in_force, reopens, target,
 }
 
 pub spec fn are_all_that_occurred(
@@ -37,8 +37,7 @@ pub spec fn occurred(
       action is :reading(_) and not all_agree(after.gauges, before.plan.limits.gauge_tolerance_mm)
     :gauge_reset(one) => action is :reset(reset) and reset.gauge == one.gauge
     :gauge_dropped(one) => action is :drop(drop) and drop.gauge == one.gauge
-    :limit_reached(reached) =>
-      has_reached(after, reached.limit) and not has_reached(before, reached.limit)
+    :limit_reached(reached) => newly_reaches(before, after, action, reached.limit)
     :stopped(stopped) => stop_cause(before, after, action) == stopped.cause
     :stage_cut_short(missed) =>
       is_missed(missed, before, after, action) and has_new_row(missed, before, after)
@@ -85,7 +84,22 @@ spec fn stop_cause(before: Session, after: Session, action: Action) -> StopCause
 
 pub spec fn must_go_down(before: Session, after: Session, action: Action) -> Bool {
   stop_cause(before, after, action) is not none
-    or any limit: Limit { has_reached(after, limit) and not has_reached(before, limit) }
+    or any limit: Limit { newly_reaches(before, after, action, limit) }
+}
+
+pub spec fn newly_reaches(before: Session, after: Session, action: Action, limit: Limit) -> Bool {
+  has_reached(after, limit)
+    and (not has_reached(before, limit)
+      or (limit is :settlement and plunges(before, after, action)))
+}
+
+// A stopped test's reading is on target for a stage that has load, and deeper than the last row.
+spec fn plunges(before: Session, after: Session, action: Action) -> Bool {
+  action is :reading(_)
+    and before.is_stopped
+    and target(before) > 0
+    and is_near(after.load.units, before)
+    and are_past_last_row(after.gauges, before.ended, before.plan.limits.gauge_tolerance_mm)
 }
 
 // Why the action itself stops the test.

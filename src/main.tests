@@ -323,11 +323,25 @@ test "the maximum counts a peak in the middle of a hold" with scenarios {
     pile = QuickTest.started()
     pile.hold(100, "2")
     pile.read(200, "25")
+    pile.read(150, "26")
+    wait(1.1s)
+    pile.read(150, "25.5")
+    pile.hold(0, "21")
+    expect pile.rows() == ["2.000", "25.000", "25.500", "21.000"]
+    expect pile.maximum() == "26.000" and pile.rebound() == "5.000"
+  })
+}
+
+test "a plunge ends its stage, so it's a row as well as the maximum" with scenarios {
+  with_server(() => {
+    pile = QuickTest.started()
+    pile.hold(100, "2")
+    pile.read(200, "25")
     pile.read(150, "31")
     wait(1.1s)
     pile.read(150, "30.5")
     pile.hold(0, "26")
-    expect pile.rows() == ["2.000", "25.000", "30.500", "26.000"]
+    expect pile.rows() == ["2.000", "25.000", "31.000", "26.000"]
     expect pile.maximum() == "31.000" and pile.rebound() == "5.000"
   })
 }
@@ -1153,6 +1167,16 @@ test "a nearly full disk refuses a plain reading, but saves a stop or a new limi
     power_loss()
     start([])
     expect pile.task() == "release_load" and pile.stage() == if was_stopped { 5 } else { 4 }
+  })
+}
+
+test "a nearly full disk saves a plunge" with scenarios {
+  with_server(() => {
+    pile = QuickTest.stopped_at_limit()
+    nearly_fill_disk()
+    pile.read(100, "26", status: 507)
+    pile.read(100, "100")
+    expect pile.is_let_down_to_no_load()
   })
 }
 

@@ -182,6 +182,23 @@ fn Session.limits_reached(self) -> List<Limit> {
   reached
 }
 
+// Whether a stopped pile is held under load, and has gone on sinking since the table's last row.
+fn Session.is_plunging(self) -> Bool {
+  @is_stopped and @hold is not none and @target().load_kn > 0 and @has_sunk_since_last_row()
+}
+
+fn Session.has_sunk_since_last_row(self) -> Bool {
+  claim result == terms.are_past_last_row(@gauges, @ended, @plan.limits.gauge_tolerance_mm)
+
+  row = @ended.last() else return false
+  deeper = @gauges.count(gauge => {
+    row.settlements.get(gauge.name) is some(was)
+      and gauge.settlement - was > @plan.limits.gauge_tolerance_mm
+  })
+
+  2 * deeper >= @gauges.size
+}
+
 pub fn Session.is_full(self) -> Bool { @actions >= max_actions }
 
 fn Session.refusal(self, action: Action) -> Refusal? {
@@ -268,12 +285,20 @@ pub fn Session.apply(edit self, action: Action, now: Moment) -> List<Departure> 
   @actions += 1
 
   var departures = List<Departure>()
-  (reached_before, hold_before, due) = (@limits_reached(), @hold, @reading_due())
+  var reached_before = @limits_reached()
+  (stage_before, hold_before, due) = (@stage, @hold, @reading_due())
   @perform(action, edit departures)
   spec acted = self
   prove steps.lists_own(departures, old self, self, action)
+
+  // A stopped pile that goes on plunging counts as reaching the settlement limit anew.
+  if action is :reading(_) and @stage == stage_before and @is_plunging() {
+    reached_before.retain(limit => limit is not :settlement)
+  }
+
   prove every limit: Limit {
-    reached_before.has(limit) == terms.has_reached(old self, limit)
+    (terms.has_reached(self, limit) and not reached_before.has(limit))
+      == departing.newly_reaches(old self, self, action, limit)
   }
 
   // This follows every action, and comes before the only step that can add load.
@@ -300,6 +325,8 @@ pub fn Session.apply(edit self, action: Action, now: Moment) -> List<Departure> 
   // The departures were listed step by step, and these carry them over to the whole action.
   prove every limit: Limit {
     terms.has_reached(self, limit) == terms.has_reached(acted, limit)
+      and departing.newly_reaches(old self, self, action, limit)
+        == departing.newly_reaches(old self, acted, action, limit)
   }
 
   prove terms.reopens(old self, self, action) == terms.reopens(old self, acted, action)

@@ -111,8 +111,8 @@ test "planned unloading waits for movement to slow, but unloading after a stop d
 
   site = at_stage(2)
   _ = site.read(0s, 300, 26)
-  expect site.read(0s, 150, 27).is_empty()
-  _ = site.read(10m, 150, 28)
+  expect site.read(0s, 150, 26.5).is_empty()
+  expect not site.read(10m, 150, 27).any(each => each is :stage_cut_short(_))
   expect site.session.stage == 4
 }
 
@@ -169,6 +169,18 @@ test "after a stop, each action that newly reaches a limit takes the load down o
     departures = site.read(0s, Pressure(bar), Dial(dial))
     expect site.session.target().load_kn == Kn(target)
     expect not departures.any(each => each is :stopped(_))
+  }
+}
+
+test "each plunge takes the load down one stage, and only a reading shows one" {
+  var site = about_to_unload([1200, 900, 600, 300, 0])
+  _ = site.read(0s, 240, 25)
+  expect site.read(0s, 180, 25).is_empty() and site.session.target().load_kn == 900
+  for gauge in ["a", "b", "c"] { expect site.act(0s, reset(gauge, 30, 30)).size == 1 }
+
+  for (bar, dial, target) in [(180, 30, 600), (120, 31, 600), (120, 32, 300), (60, 34, 0)] {
+    _ = site.read(0s, Pressure(bar), Dial(dial))
+    expect site.session.target().load_kn == Kn(target)
   }
 }
 
