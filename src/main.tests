@@ -13,7 +13,8 @@ import ./samples
 fn with_server(scenario: fn()) { scenarios.run(main, scenario) }
 
 fn sign_up(name: Str) -> TestClient {
-  as_user(name).with_login(anonymous().post("/join", "name={name}&password={name}+password", :form))
+  login = json.object().put("name", name).put("password", "{name} password").finish()
+  as_user(name).with_login(anonymous().post("/join", login))
 }
 
 fn new_test(title: Str) -> Text { `{"title":"` + title + `","plan":` + samples.plan_json + "}" }
@@ -1317,6 +1318,22 @@ test "a technician works on a test until the engineer removes them" with scenari
     expect ann.delete("{path}/crew/bob").status() == 204
     expect bob.get("{path}/record").status() == 404 and bob.get("/tests").int_at("tests.size") == 0
     expect ann.get("{path}/record").text_at("entries.1.by") == "bob"
+  })
+}
+
+test "a member is put on a crew and taken off it by name, even an email address" with scenarios {
+  name = each("bob@example.com", "bob@site", "Bob+pile@müller.de", "a?b#c@d.e", "@bob", "Bob Smith")
+  with_server(() => {
+    (ann, bob) = (sign_up("ann"), sign_up(name))
+    path = start_test(ann)
+    expect ann.post("{path}/crew", json.object().put("name", name).finish()).status() == 204
+    expect bob.get("{path}/crew").text_at("crew.1.name") == name
+    expect read(bob, path, 100, "1").status() == 200
+
+    expect ann.delete("{path}/crew/{name.percent_encode()}").status() == 204
+    expect bob.get(path).status() == 404
+    refused = ann.post("{path}/crew", `{"name":"nobody@example.com"}`)
+    expect refused.status() == 400 and refused.text_at("error") == "unknown_member"
   })
 }
 
