@@ -17,7 +17,8 @@ experimental. It opens the data of any earlier build, but that build may not ope
 it up before an upgrade.
 
 **Run it on a trusted network.** Anyone who can reach it can sign up, use up its disk, and put any
-member on a crew.
+member on a crew. **Nobody checks who owns a name, even an email address,** so before you add someone
+to a crew, ask them what name they signed up with.
 
 **It keeps enough memory free to stop the largest test.** So 128 MB holds 1,000 members, and 80,000
 seats on crews, of which each test's engineer has one. Each further MB holds 20 more members and 1,000

@@ -43,9 +43,10 @@ fn add(caller: SignedIn<Text>, request: Request, id: Str, new: Technician) -> Re
   )
 }
 
+// No address is ever confirmed here, so `by_name` wouldn't find a member who signed up with one.
 pub fn add_to_crew(edit state: State, tx: Tx, id: Str, name: Str, max_seats: Int) -> Response {
   pass = access.to_manage(state, tx, id)
-  member = tx.members.by_name(name)
+  member = tx.members.any_by_name(name)
     else fail error.bad_request("nobody has that name", code: "unknown_member")
   if not state.crew.has((id, member.id)) { room.check_for_seat(state.crew, max_seats) }
   state.crew.put((id, member.id), Private(pass.engineer(), Seat { name: member.name }))
@@ -58,7 +59,7 @@ fn remove(caller: SignedIn<Text>, request: Request, id: Str, name: Str) -> Respo
 
 pub fn remove_from_crew(edit state: State, edit tx: Tx, id: Str, name: Str) -> Response {
   pass = access.to_manage(state, tx, id)
-  member = error.found(tx.members.by_name(name))
+  member = error.found(tx.members.any_by_name(name))
   if not state.crew.has((id, member.id)) { fail error.not_found() }
   if member.id == pass.engineer() {
     fail error.conflict("the engineer can't be removed", code: "is_engineer")
