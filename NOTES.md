@@ -3,6 +3,8 @@
 ## Open questions
 - Should a reset that shows movement before the very first load ask for a reading too? The rule only
   names a finished stage or rest, so after the zero reading the task stays `add_load`.
+- Is it enough that 128 MB holds 1,000 members and 80,000 seats on crews? No ticket gives those
+  figures. They're what leaves room for rule 18, and they grow with the memory limit.
 
 ## What must always hold
 1. Load is never increased before the minimum hold has passed and settlement has slowed below the

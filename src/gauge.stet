@@ -42,6 +42,7 @@ pub fn Gauge.add_to_trace(edit self, at: Moment) {
 
 pub fn Gauge.clear_trace(edit self) { @trace.clear() }
 
+// Whether the gauge is anywhere but at its trace's latest reading.
 pub fn Gauge.has_left_trace(self) -> Bool { @trace.last()?.settlement != @settlement }
 
 // How fast the gauge is moving, up or down, or none until the trace covers a whole window.

@@ -22,7 +22,7 @@ pub fn max_seats() -> Int { 80_000 + 1_000 * further_mb() }
 pub fn max_members() -> Int { 1_000 + 20 * further_mb() }
 pub fn max_reads() -> Int { 1 + further_mb() / 100 }
 
-// The runtime only knows no limit in a scene.
+// A server always has a limit, except in a scene.
 fn further_mb() -> Int {
   bytes = runtime.read(:memory_limit) else return 0
   max((bytes >> 20) - least_memory_mb, 0)
