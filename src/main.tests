@@ -9,6 +9,7 @@ import server/scenarios {
 }
 import server/two_worlds
 import ./samples
+import ./scenes/plans { Draft, DraftCycle, cycle, cyclic, long_cycle }
 
 fn with_server(scenario: fn()) { scenarios.run(main, scenario) }
 
@@ -208,29 +209,15 @@ test "a whole test ends in a table and a rebound" with scenarios {
   })
 }
 
-const example_plan: [u8] = embed "../example-plan.json"
-
-// The example plan, with each minimum hold and the rate window cut to a second.
-fn quick_plan(set_rate: Str = "0.25") -> Text {
-  var plan = example_plan.utf8_lossy().replace("0.25", set_rate)
-  for field in [`"min_hold_seconds": `, `"rate_window_seconds": `] {
-    for seconds in [600, 1800, 3600, 21600] { plan = plan.replace("{field}{seconds}", "{field}1") }
-  }
-
-  plan
-}
-
 data QuickTest { engineer: TestClient, path: Text }
 
-fn QuickTest.planned(set_rate: Str = "0.25") -> QuickTest { QuickTest.of(quick_plan(set_rate)) }
-
-fn QuickTest.of(plan: Str) -> QuickTest {
+fn QuickTest.planned(plan: Draft = plans.quick()) -> QuickTest {
   engineer = sign_up("ann")
-  QuickTest { engineer, path: "/tests/" + engineer.post("/tests", plan).text_at("id") }
+  QuickTest { engineer, path: "/tests/" + engineer.post("/tests", plan.body()).text_at("id") }
 }
 
-fn QuickTest.started(set_rate: Str = "0.25") -> QuickTest {
-  pile = QuickTest.planned(set_rate)
+fn QuickTest.started(plan: Draft = plans.quick()) -> QuickTest {
+  pile = QuickTest.planned(plan)
   pile.zero()
   pile
 }
@@ -435,7 +422,7 @@ test "a pile that moves and sheds load before anyone pumps has drifted" with sce
 test "a stage is reopened at exactly the set rate, but not just below it" with scenarios {
   is_slower = each(true, false)
   with_server(() => {
-    pile = QuickTest.started(set_rate: "36")
+    pile = QuickTest.started(plans.quick(set_rate: 36))
     pile.hold(100, "1")
     pile.read(100, if is_slower { "1.009" } else { "1.010" })
     if is_slower {
@@ -524,23 +511,9 @@ test "a pile that has tilted finishes once a reading confirms it" with scenarios
   })
 }
 
-// The quick plan, with a first cycle of 500, 1,000, 500 and 0 kN, and then these.
-fn cyclic_plan(further: [Text]) -> Text {
-  plan = quick_plan()
-  (head, _) = plan.cut_text(`"loading"`)
-  (_, some(tail)) = plan.cut_text(`"readings"`) else panic("a plan has reading times")
-  first = samples.cycle_fields([500, 1000], [500, 0])
-  head + first + `,"further_cycles":[` + further.join(",") + `],"readings"` + tail
-}
-
-fn QuickTest.of_two_cycles(second_cycle: Text? = none) -> QuickTest {
-  QuickTest.of(cyclic_plan([second_cycle else samples.cycle_json([1000, 1500], [750, 0])]))
-}
-
 // A test of two cycles, whose first stages have each been held.
-fn QuickTest.through(stage: Size, second_cycle: Text? = none) -> QuickTest {
-  pile = QuickTest.of_two_cycles(second_cycle)
-  pile.zero()
+fn QuickTest.through(stage: Size, plan: Draft = plans.two_cycles()) -> QuickTest {
+  pile = QuickTest.started(plan)
   pile.go_through(stage)
   pile
 }
@@ -851,7 +824,7 @@ test "whether a stop or the end of a rest comes first, the stop wins" with scena
 
 test "letting off too much doesn't pass a rest, and a later cycle may peak lower" with scenarios {
   with_server(() => {
-    pile = QuickTest.through(2, second_cycle: samples.cycle_json([500], [0]))
+    pile = QuickTest.through(2, cyclic([cycle([500], [0])]))
     pile.read(0, "1")
     expect pile.outline() == ["load_off_target", "stage_cut_short 3"]
     expect pile.task() == "hold" and pile.stage() == 4
@@ -877,38 +850,32 @@ test "a gauge that's dropped in a later cycle is left out of the earlier ones" w
   })
 }
 
-// A cycle of this many loading stages, which then unloads at once.
-fn long_cycle(loading: Size) -> Text {
-  samples.cycle_json(List.filled_by(loading, i => 41 * (i + 1)), [0])
-}
-
 test "further cycles obey the rules for stages, and are limited in number" with scenarios {
   with_server(() => {
     ann = sign_up("ann")
-    refusals: List<(List<Text>, Text)> = [
-      ([samples.cycle_json([1000], [500])], "no load"),
-      ([samples.cycle_json([40, 1000], [0])], "raise the load"),
-      ([long_cycle(1), samples.cycle_json([1000, 1580], [0])], "below the stopping load"),
-      ([samples.cycle_json([500], [750, 0])], "lower the load"),
-      ([samples.cycle_json([], [0])], "1 to 50 stages"),
+    refusals: List<(List<DraftCycle>, Text)> = [
+      ([cycle([1000], [500])], "no load"),
+      ([cycle([40, 1000], [0])], "raise the load"),
+      ([long_cycle(1), cycle([1000, 1580], [0])], "below the stopping load"),
+      ([cycle([500], [750, 0])], "lower the load"),
+      ([cycle([], [0])], "1 to 50 stages"),
       (List.filled(10, long_cycle(1)), "at most 9 cycles"),
       ([long_cycle(31), long_cycle(31), long_cycle(32)], "at most 100 stages"),
     ]
 
     for (further, reason) in refusals {
-      refused = ann.post("/tests", cyclic_plan(further))
+      refused = ann.post("/tests", cyclic(further).body())
       expect refused.status() == 400 and refused.text_at("error") == "bad_request"
       expect refused.contains(reason)
     }
 
     for further in [List.filled(9, long_cycle(1)), List.filled(3, long_cycle(31))] {
-      id = ann.post("/tests", cyclic_plan(further)).text_at("id")
+      id = ann.post("/tests", cyclic(further).body()).text_at("id")
       expect ann.get("/tests/{id}").int_at("plan.further_cycles.size") == further.size
     }
 
-    without = cyclic_plan([]).replace(`"further_cycles":[],`, "")
-    expect ann.post("/tests", cyclic_plan([])).json_at("plan")
-      == ann.post("/tests", without).json_at("plan")
+    expect ann.post("/tests", cyclic([]).body()).json_at("plan")
+      == ann.post("/tests", cyclic(none).body()).json_at("plan")
   })
 }
 
@@ -1103,7 +1070,7 @@ fn QuickTest.refusal(self, client: TestClient, body: Str) -> Text {
 
 test "only the engineer changes the limit, and only while the test is under way" with scenarios {
   with_server(() => {
-    (pile, bob, eve) = (QuickTest.of_two_cycles(), sign_up("bob"), sign_up("eve"))
+    (pile, bob, eve) = (QuickTest.planned(plans.two_cycles()), sign_up("bob"), sign_up("eve"))
     pile.act("crew", `{"name":"bob"}`, status: 204)
     expect pile.refusal(pile.engineer, limit_body("40")) == "409 not_started"
 
@@ -1265,7 +1232,7 @@ test "any action's retry has its first departures and the prompt of the moment, 
     with scenarios {
   seed = u64(each(0..12))
   with_server(() => {
-    pile = QuickTest.of_two_cycles()
+    pile = QuickTest.planned(plans.two_cycles())
     var rng = random.new(seed), taken = List<(TestClient, Text, Text, Text)>()
     for i in 0..12 {
       zeroing: (Text, Text) = ("start", `{"dials_mm":` + compass_dials("0", "0") + "}")
@@ -1380,8 +1347,7 @@ fn set_up_customer(name: Str) -> Customer {
   _ = engineer.post("{start_test(engineer)}/gauge-drops", `{"gauge":"c","reason":"it sticks"}`)
   unwanted = engineer.post("/tests", new_test("{name}'s spare pile")).text_at("id")
   _ = engineer.delete("/tests/{unwanted}")
-  cyclic = cyclic_plan([long_cycle(1)]).replace("River bridge", "{name}'s bridge")
-  _ = engineer.post("/tests", cyclic)
+  _ = engineer.post("/tests", cyclic([long_cycle(1)]).body("{name}'s bridge"))
   Customer {
     people: [engineer, technician],
     refused: [

@@ -34,19 +34,6 @@ pub fn plan() -> Plan {
   json.try_decode<Plan>(plan_json) else panic("the sample plan is valid")
 }
 
-// A cycle's two fields, as JSON, with each stage held for a second.
-pub fn cycle_fields(loading: [Int], unloading: [Int]) -> Text {
-  `"loading":` + quick_stages(loading) + `,"unloading":` + quick_stages(unloading)
-}
-
-pub fn cycle_json(loading: [Int], unloading: [Int]) -> Text {
-  "\{{cycle_fields(loading, unloading)}}"
-}
-
-fn quick_stages(loads: [Int]) -> Text {
-  json.encode(loads.map(kn => Stage { load_kn: Kn(kn), min_hold_seconds: 1 }))
-}
-
 pub fn pick(edit rng: random.Rng, choices: [Int]) -> Int { choices[rng.below(choices.size)] }
 
 // Any shape of plan, often with its stages, reading times and limits as close as they may be.
