@@ -9,14 +9,10 @@ import server/scenarios {
 }
 import server/two_worlds
 import ./samples
-import ./scenes/plans { Draft, DraftCycle, cycle, cyclic, long_cycle }
-
-fn with_server(scenario: fn()) { scenarios.run(main, scenario) }
-
-fn sign_up(name: Str) -> TestClient {
-  login = json.object().put("name", name).put("password", "{name} password").finish()
-  as_user(name).with_login(anonymous().post("/join", login))
+import ./scenes/kit {
+  Pile, Sent, crash_and_restart, limit_body, reset_body, second_cycle_skipped, sign_up, with_server,
 }
+import ./scenes/plans { Draft, DraftCycle, cycle, cyclic, long_cycle }
 
 fn new_test(title: Str) -> Text { `{"title":"` + title + `","plan":` + samples.plan_json + "}" }
 
@@ -37,8 +33,7 @@ test "a test is saved once for each idempotency key, even across a crash" with s
   with_server(() => {
     ann = sign_up("ann").with_header("idempotency-key", "k")
     id = ann.post("/tests", new_test("P1")).text_at("id")
-    kill()
-    start([])
+    crash_and_restart()
     expect ann.post("/tests", new_test("P1")).text_at("id") == id
     expect anonymous().post("/tests", new_test("P1")).status() == 401
   })
@@ -209,88 +204,9 @@ test "a whole test ends in a table and a rebound" with scenarios {
   })
 }
 
-data QuickTest { engineer: TestClient, path: Text }
-
-fn QuickTest.planned(plan: Draft = plans.quick()) -> QuickTest {
-  engineer = sign_up("ann")
-  QuickTest { engineer, path: "/tests/" + engineer.post("/tests", plan.body()).text_at("id") }
-}
-
-fn QuickTest.started(plan: Draft = plans.quick()) -> QuickTest {
-  pile = QuickTest.planned(plan)
-  pile.zero()
-  pile
-}
-
-fn QuickTest.act(self, route: Str, body: Str, status: Int = 200) {
-  expect @engineer.post("{@path}/{route}", body).status() == status
-}
-
-fn compass_dials(north: Str, others: Str) -> Text {
-  `{"north":` + north + `,"east":#,"south":#,"west":#}`.replace("#", others)
-}
-
-fn QuickTest.zero(self) {
-  @act("start", `{"dials_mm":` + compass_dials("0", "0") + "}")
-}
-
-fn reading_body(bar: Int, mm: Str, north: Str? = none) -> Text {
-  `{"dials_mm":` + compass_dials(north else mm, mm) + `,"pressure_bar":` + "{bar}}"
-}
-
-fn QuickTest.read(self, bar: Int, mm: Str, north: Str? = none, status: Int = 200) {
-  @act("readings", reading_body(bar, mm, north), status)
-}
-
-fn QuickTest.hold(self, bar: Int, mm: Str, north: Str? = none) {
-  @read(bar, mm, north)
-  wait(1.1s)
-  @read(bar, mm, north)
-}
-
-const compass: List<Text> = ["north", "east", "south", "west"]
-
-fn QuickTest.reset_to_zero(self, gauge: Str, before_mm: Str) {
-  @act("gauge-resets", `{"gauge":"` + gauge + `","before_mm":` + before_mm + `,"after_mm":0}`)
-}
-
-fn QuickTest.drop_gauge(self, gauge: Str) {
-  @act("gauge-drops", `{"gauge":"#","reason":"it's faulty"}`.replace("#", gauge))
-}
-
-fn QuickTest.drop_north(self) { @drop_gauge("north") }
-
-fn QuickTest.stop(self) { @act("stop", `{"reason":"the beam lifts"}`) }
-
-fn QuickTest.prompt(self) -> Reply { @engineer.get("{@path}/prompt") }
-fn QuickTest.task(self) -> Text { @prompt().text_at("task") }
-fn QuickTest.stage(self) -> Int { @prompt().int_at("target.stage") }
-
-// The latest action's departures, as JSON.
-fn QuickTest.departures(self) -> List<Text> {
-  record = @engineer.get("{@path}/record")
-  list = "entries.{record.int_at("entries.size") - 1}.departures"
-  List.filled_by(record.int_at("{list}.size"), i => record.json_at("{list}.{i}"))
-}
-
-fn QuickTest.departure_kinds(self) -> List<Text> {
-  @departures().map(departure => json.parse(departure).at("kind").text())
-}
-
-fn QuickTest.report(self) -> Reply { @engineer.get("{@path}/report") }
-
-fn QuickTest.rows(self) -> List<Text> {
-  report = @report()
-  List.filled_by(report.int_at("rows.size"), i => report.json_at("rows.{i}.settlement_mm"))
-}
-
-fn QuickTest.maximum(self) -> Text { @report().json_at("max_settlement_mm") }
-fn QuickTest.residual(self) -> Text { @report().json_at("residual_settlement_mm") }
-fn QuickTest.rebound(self) -> Text { @report().json_at("rebound_mm") }
-
 test "the maximum counts a pile that sinks as the jack is let down" with scenarios {
   with_server(() => {
-    pile = QuickTest.started()
+    pile = Pile.started()
     pile.read(100, "25")
     pile.read(80, "33")
     expect pile.maximum() == "33.000" and pile.residual() == "null" and pile.rebound() == "null"
@@ -300,15 +216,14 @@ test "the maximum counts a pile that sinks as the jack is let down" with scenari
     expect pile.maximum() == "33.000" and pile.residual() == "29.000" and pile.rebound() == "4.000"
 
     before = pile.report().body
-    kill()
-    start([])
+    crash_and_restart()
     expect pile.report().body == before
   })
 }
 
 test "the maximum counts a peak in the middle of a hold" with scenarios {
   with_server(() => {
-    pile = QuickTest.started()
+    pile = Pile.started()
     pile.hold(100, "2")
     pile.read(200, "25")
     pile.read(150, "26")
@@ -322,7 +237,7 @@ test "the maximum counts a peak in the middle of a hold" with scenarios {
 
 test "a plunge ends its stage, so it's a row as well as the maximum" with scenarios {
   with_server(() => {
-    pile = QuickTest.started()
+    pile = Pile.started()
     pile.hold(100, "2")
     pile.read(200, "25")
     pile.read(150, "31")
@@ -336,29 +251,29 @@ test "a plunge ends its stage, so it's a row as well as the maximum" with scenar
 
 test "dropping a gauge that read deep lowers the maximum" with scenarios {
   with_server(() => {
-    pile = QuickTest.started()
+    pile = Pile.started()
     pile.read(100, "25")
     pile.read(80, "33", north: "33.8")
     expect pile.maximum() == "33.200"
-    pile.drop_north()
+    pile.drop_gauge("north")
     expect pile.maximum() == "33.000"
   })
 }
 
 test "dropping a stuck gauge raises the maximum" with scenarios {
   with_server(() => {
-    pile = QuickTest.started()
+    pile = Pile.started()
     pile.read(100, "25")
     pile.read(80, "33", north: "25")
     expect pile.maximum() == "25.000"
-    pile.drop_north()
+    pile.drop_gauge("north")
     expect pile.maximum() == "33.000"
   })
 }
 
 test "a mistyped dial in the middle of a stage isn't the maximum" with scenarios {
   with_server(() => {
-    pile = QuickTest.started()
+    pile = Pile.started()
     pile.read(100, "1")
     pile.read(100, "1", north: "11")
     expect pile.rows().is_empty() and pile.maximum() == "1.000"
@@ -367,9 +282,9 @@ test "a mistyped dial in the middle of a stage isn't the maximum" with scenarios
 
 test "the maximum counts what a dial showed just before it was reset" with scenarios {
   with_server(() => {
-    pile = QuickTest.started()
+    pile = Pile.started()
     pile.read(100, "25")
-    pile.act("gauge-resets", `{"gauge":"north","before_mm":25.8,"after_mm":0}`)
+    pile.reset("north", from: "25.8", to: "0")
     pile.hold(0, "22", north: "-3.8")
     expect pile.rows() == ["25.000", "22.000"]
     expect pile.maximum() == "25.200" and pile.rebound() == "3.200"
@@ -378,7 +293,7 @@ test "the maximum counts what a dial showed just before it was reset" with scena
 
 test "a sound pile's maximum is null, then 0, and then its deepest row" with scenarios {
   with_server(() => {
-    pile = QuickTest.planned()
+    pile = Pile.planned()
     expect pile.maximum() == "null"
     pile.zero()
     expect pile.maximum() == "0.000"
@@ -393,14 +308,13 @@ test "a sound pile's maximum is null, then 0, and then its deepest row" with sce
 
 test "a pile that moves before anyone pumps is held again" with scenarios {
   with_server(() => {
-    pile = QuickTest.started()
+    pile = Pile.started()
     pile.hold(100, "1")
     pile.read(100, "9")
     expect pile.task() == "hold" and pile.stage() == 1 and pile.rows().is_empty()
     expect pile.departures() == [`{"kind":"stage_reopened","stage":1,"target_kn":500.0}`]
 
-    kill()
-    start([])
+    crash_and_restart()
     expect pile.task() == "hold" and pile.stage() == 1 and pile.rows().is_empty()
 
     wait(1.1s)
@@ -411,7 +325,7 @@ test "a pile that moves before anyone pumps is held again" with scenarios {
 
 test "a pile that moves and sheds load before anyone pumps has drifted" with scenarios {
   with_server(() => {
-    pile = QuickTest.started()
+    pile = Pile.started()
     pile.hold(100, "1")
     pile.read(80, "9")
     expect pile.departure_kinds() == ["stage_reopened", "pressure_drift"]
@@ -422,7 +336,7 @@ test "a pile that moves and sheds load before anyone pumps has drifted" with sce
 test "a stage is reopened at exactly the set rate, but not just below it" with scenarios {
   is_slower = each(true, false)
   with_server(() => {
-    pile = QuickTest.started(plans.quick(set_rate: 36))
+    pile = Pile.started(plans.quick(set_rate: 36))
     pile.hold(100, "1")
     pile.read(100, if is_slower { "1.009" } else { "1.010" })
     if is_slower {
@@ -436,22 +350,21 @@ test "a stage is reopened at exactly the set rate, but not just below it" with s
 
 test "no stage is reopened once pumping has begun, even after a restart" with scenarios {
   with_server(() => {
-    pile = QuickTest.started()
+    pile = Pile.started()
     pile.hold(100, "1")
     pile.read(150, "2")
     for mm in ["9", "15"] {
       pile.read(100, mm)
       expect pile.departure_kinds() == ["load_off_target"]
       expect pile.task() == "add_load" and pile.stage() == 2
-      kill()
-      start([])
+      crash_and_restart()
     }
   })
 }
 
 test "a reading at a limit stops the test, and reopens nothing" with scenarios {
   with_server(() => {
-    pile = QuickTest.started()
+    pile = Pile.started()
     pile.hold(100, "1")
     pile.read(100, "25")
     expect pile.task() == "release_load" and pile.rows() == ["1.000", "25.000"]
@@ -462,7 +375,7 @@ test "a reading at a limit stops the test, and reopens nothing" with scenarios {
 
 test "a limit that's reached after a stop takes more load off" with scenarios {
   with_server(() => {
-    pile = QuickTest.started()
+    pile = Pile.started()
     pile.hold(100, "1")
     pile.hold(200, "3")
     pile.stop()
@@ -479,7 +392,7 @@ test "a limit that's reached after a stop takes more load off" with scenarios {
 
 test "a mistyped dial at the last reading doesn't finish the test" with scenarios {
   with_server(() => {
-    pile = QuickTest.started()
+    pile = Pile.started()
     pile.read(100, "25")
     pile.read(0, "22")
     wait(1.1s)
@@ -496,7 +409,7 @@ test "a mistyped dial at the last reading doesn't finish the test" with scenario
 test "a pile that has tilted finishes once a reading confirms it" with scenarios {
   is_confirmed = each(true, false)
   with_server(() => {
-    pile = QuickTest.started()
+    pile = Pile.started()
     pile.read(100, "25")
     pile.read(0, "22", north: "20")
     expect pile.task() == "check_gauges"
@@ -511,41 +424,15 @@ test "a pile that has tilted finishes once a reading confirms it" with scenarios
   })
 }
 
-// A test of two cycles, whose first stages have each been held.
-fn QuickTest.through(stage: Size, plan: Draft = plans.two_cycles()) -> QuickTest {
-  pile = QuickTest.started(plan)
-  pile.go_through(stage)
-  pile
-}
-
-fn QuickTest.go_through(self, stage: Size) {
-  for (bar, mm) in [(100, "1"), (200, "3"), (100, "2.5"), (0, "1")][..stage] { @hold(bar, mm) }
-}
-
-fn QuickTest.phase(self) -> Text { @prompt().text_at("phase") }
-
-// Each cycle's number, greatest load, maximum, residual, rebound and added residual.
-fn QuickTest.cycles(self) -> List<Text> {
-  report = @report()
-  fields = [
-    "cycle", "max_load_kn", "max_settlement_mm", "residual_settlement_mm", "rebound_mm",
-    "added_residual_mm",
-  ]
-  List.filled_by(report.int_at("cycles.size"), i => {
-    fields.map(field => report.json_at("cycles.{i}.{field}")).join(" ")
-  })
-}
-
 test "a second cycle follows the first, with its stages numbered straight through" with scenarios {
   with_server(() => {
-    pile = QuickTest.through(4)
+    pile = Pile.through(4)
     for _ in 0..2 {
       expect pile.task() == "add_load" and pile.stage() == 5 and pile.phase() == "loading"
       expect pile.prompt().int_at("target.cycle") == 2
       expect pile.cycles() == ["1 1000.0 3.000 1.000 2.000 1.000"]
       expect pile.residual() == "null" and pile.rebound() == "null"
-      kill()
-      start([])
+      crash_and_restart()
     }
 
     for (bar, mm) in [(200, "3.5"), (300, "8"), (150, "6.5"), (0, "2.5")] { pile.hold(bar, mm) }
@@ -556,7 +443,7 @@ test "a second cycle follows the first, with its stages numbered straight throug
       expect report.text_at("rows.{i}.phase") == if i % 4 < 2 { "loading" } else { "unloading" }
     }
 
-    expect pile.engineer.get("{pile.path}/departures").int_at("entries.size") == 0
+    expect pile.get("departures").int_at("entries.size") == 0
     expect pile.cycles() == ["1 1000.0 3.000 1.000 2.000 1.000", "2 1500.0 8.000 2.500 5.500 1.500"]
     expect pile.maximum() == "8.000" and pile.residual() == "2.500" and pile.rebound() == "5.500"
   })
@@ -564,12 +451,12 @@ test "a second cycle follows the first, with its stages numbered straight throug
 
 test "a rest waits for the gauges to agree, and confirming isn't enough" with scenarios {
   with_server(() => {
-    pile = QuickTest.through(3)
+    pile = Pile.through(3)
     pile.hold(0, "1", north: "2.2")
     expect pile.task() == "check_gauges" and pile.stage() == 4
     expect pile.prompt().json_at("waiting_for") == `["gauge_agreement"]`
 
-    pile.drop_north()
+    pile.drop_gauge("north")
     pile.act("readings", `{"pressure_bar":0,"dials_mm":{"east":1,"south":1,"west":1}}`)
     expect pile.task() == "add_load" and pile.stage() == 5
   })
@@ -577,7 +464,7 @@ test "a rest waits for the gauges to agree, and confirming isn't enough" with sc
 
 test "a rest waits for movement to slow" with scenarios {
   with_server(() => {
-    pile = QuickTest.through(3)
+    pile = Pile.through(3)
     pile.read(0, "1.5")
     wait(1.1s)
     pile.read(0, "1")
@@ -587,7 +474,7 @@ test "a rest waits for movement to slow" with scenarios {
 
 test "a pile that moves after its rest, before anyone pumps, rests again" with scenarios {
   with_server(() => {
-    pile = QuickTest.through(4)
+    pile = Pile.through(4)
     pile.read(0, "0.5")
     expect pile.departures() == [`{"kind":"stage_reopened","stage":4,"target_kn":0.0}`]
     expect pile.task() == "hold" and pile.phase() == "unloading" and pile.rows().size == 3
@@ -602,15 +489,14 @@ test "a pile that moves after its rest, before anyone pumps, rests again" with s
 
 test "a pile that resets show to be sinking is read before any more load" with scenarios {
   with_server(() => {
-    pile = QuickTest.through(1)
-    for gauge in compass {
-      pile.reset_to_zero(gauge, "9")
+    pile = Pile.through(1)
+    for gauge in pile.gauges {
+      pile.reset(gauge, from: "9", to: "0")
       expect pile.departure_kinds() == ["gauge_reset"]
       expect pile.task() == if gauge == "west" { "read_gauges" } else { "check_gauges" }
     }
 
-    kill()
-    start([])
+    crash_and_restart()
     expect pile.task() == "read_gauges" and pile.stage() == 2 and pile.rows() == ["1.000"]
     expect pile.prompt().text_at("message")
       == "A gauge has moved since its last reading. Add no load until a reading is taken."
@@ -626,10 +512,10 @@ test "a pile that resets show to be sinking is read before any more load" with s
 
 test "a reset asks for a reading if it shows any movement in a gauge that's in use" with scenarios {
   with_server(() => {
-    pile = QuickTest.through(1)
-    pile.reset_to_zero("north", "1")
+    pile = Pile.through(1)
+    pile.reset("north", from: "1", to: "0")
     expect pile.task() == "add_load"
-    pile.reset_to_zero("east", "1.001")
+    pile.reset("east", from: "1.001", to: "0")
     expect pile.task() == "read_gauges"
     pile.drop_gauge("east")
     expect pile.task() == "add_load"
@@ -638,16 +524,16 @@ test "a reset asks for a reading if it shows any movement in a gauge that's in u
 
 test "a reset that shows the pile rising after a rest asks for a reading" with scenarios {
   with_server(() => {
-    pile = QuickTest.through(4)
-    pile.reset_to_zero("north", "0.5")
+    pile = Pile.through(4)
+    pile.reset("north", from: "0.5", to: "0")
     expect pile.task() == "read_gauges" and pile.stage() == 5
   })
 }
 
 test "a crew that pumps after such a reset has its reading judged as ever" with scenarios {
   with_server(() => {
-    pile = QuickTest.through(1)
-    for gauge in compass { pile.reset_to_zero(gauge, "1.5") }
+    pile = Pile.through(1)
+    for gauge in pile.gauges { pile.reset(gauge, from: "1.5", to: "0") }
     pile.read(200, "1")
     expect pile.departures().is_empty() and pile.task() == "hold" and pile.stage() == 2
   })
@@ -655,28 +541,16 @@ test "a crew that pumps after such a reset has its reading judged as ever" with 
 
 test "a reset asks for no reading once pumping has begun" with scenarios {
   with_server(() => {
-    pile = QuickTest.through(1)
+    pile = Pile.through(1)
     pile.read(150, "2")
-    pile.reset_to_zero("north", "2.5")
+    pile.reset("north", from: "2.5", to: "0")
     expect pile.task() == "add_load"
   })
 }
 
-// The latest action's departures, each as its kind and any stage or cause.
-fn QuickTest.outline(self) -> List<Text> {
-  @departures().map(departure => {
-    fields = json.parse(departure)
-    kind = fields.at("kind").text()
-    if fields.at("stage").opt_int() is some(stage) { return "{kind} {stage}" }
-    if fields.at("cause").opt_text() is some(cause) { "{kind} {cause}" } else { kind }
-  })
-}
-
-const second_cycle_skipped: List<Text> = List.filled_by(4, i => "stage_skipped {5 + i}")
-
 test "a limit in the first cycle gives up the second" with scenarios {
   with_server(() => {
-    pile = QuickTest.through(1)
+    pile = Pile.through(1)
     pile.read(200, "25")
     expect pile.outline()[..3] == ["limit_reached", "stopped stopping_limit", "stage_cut_short 2"]
     expect pile.outline()[3..] == second_cycle_skipped
@@ -689,19 +563,9 @@ test "a limit in the first cycle gives up the second" with scenarios {
   })
 }
 
-fn QuickTest.stopped_at_limit() -> QuickTest {
-  pile = QuickTest.through(1)
-  pile.read(200, "25")
-  pile
-}
-
-fn QuickTest.is_let_down_to_no_load(self) -> Bool {
-  @task() == "release_load" and @prompt().json_at("target.load_kn") == "0.0"
-}
-
 test "a stopped pile that goes on plunging has more load taken off" with scenarios {
   with_server(() => {
-    pile = QuickTest.stopped_at_limit()
+    pile = Pile.stopped_at_limit()
     pile.read(100, "100")
     expect pile.departures() == [
       `{"kind":"limit_reached","limit":"settlement"}`,
@@ -713,7 +577,7 @@ test "a stopped pile that goes on plunging has more load taken off" with scenari
 
 test "a plunge is more than the gauge tolerance since the last row, under load" with scenarios {
   with_server(() => {
-    pile = QuickTest.stopped_at_limit()
+    pile = Pile.stopped_at_limit()
     pile.read(100, "26")
     expect pile.departures().is_empty() and pile.task() == "hold"
     pile.read(100, "26.001")
@@ -732,7 +596,7 @@ test "a plunge is more than the gauge tolerance since the last row, under load" 
 
 test "a plunge has to be read on target, and by half of the gauges" with scenarios {
   with_server(() => {
-    pile = QuickTest.stopped_at_limit()
+    pile = Pile.stopped_at_limit()
     pile.read(200, "30")
     expect pile.outline() == ["load_off_target"] and pile.stage() == 3
     pile.read(100, "25", north: "250")
@@ -747,7 +611,7 @@ test "a plunge has to be read on target, and by half of the gauges" with scenari
 
 test "a stopped pile that sinks but is short of the limit is held" with scenarios {
   with_server(() => {
-    pile = QuickTest.through(1)
+    pile = Pile.through(1)
     pile.read(200, "3")
     pile.stop()
     pile.read(100, "20")
@@ -757,8 +621,8 @@ test "a stopped pile that sinks but is short of the limit is held" with scenario
 
 test "the limit counts from the zero reading, through cycles and resets" with scenarios {
   with_server(() => {
-    pile = QuickTest.through(4)
-    for gauge in compass { pile.reset_to_zero(gauge, "1") }
+    pile = Pile.through(4)
+    for gauge in pile.gauges { pile.reset(gauge, from: "1", to: "0") }
     pile.read(200, "24")
     expect pile.prompt().json_at("settlement_mm") == "25.000"
     expect pile.outline()
@@ -769,7 +633,7 @@ test "the limit counts from the zero reading, through cycles and resets" with sc
 
 test "a stop during a rest keeps its hold, and gives up the later cycles once" with scenarios {
   with_server(() => {
-    pile = QuickTest.through(3)
+    pile = Pile.through(3)
     pile.read(0, "1")
     pile.stop()
     expect pile.outline()[0] == "stopped by_hand" and pile.outline()[1..] == second_cycle_skipped
@@ -784,7 +648,7 @@ test "a stop during a rest keeps its hold, and gives up the later cycles once" w
 
 test "a rest that's stopped becomes the last stage, so confirming is then enough" with scenarios {
   with_server(() => {
-    pile = QuickTest.through(3)
+    pile = Pile.through(3)
     pile.hold(0, "1", north: "2.2")
     pile.stop()
     pile.read(0, "1", north: "4")
@@ -796,7 +660,7 @@ test "a rest that's stopped becomes the last stage, so confirming is then enough
 
 test "dropping all but one gauge stops a test that has another cycle to come" with scenarios {
   with_server(() => {
-    pile = QuickTest.through(2)
+    pile = Pile.through(2)
     for gauge in ["north", "east", "south"] { pile.drop_gauge(gauge) }
     expect pile.outline()[..3] == ["gauge_dropped", "stopped too_few_gauges", "stage_cut_short 3"]
     expect pile.outline()[3..] == second_cycle_skipped
@@ -806,7 +670,7 @@ test "dropping all but one gauge stops a test that has another cycle to come" wi
 
 test "whether a stop or the end of a rest comes first, the stop wins" with scenarios {
   with_server(() => {
-    pile = QuickTest.through(3)
+    pile = Pile.through(3)
     pile.read(0, "1")
     wait(1.1s)
     _ = simulate(only: [], () => tasks.map_index(2, i => {
@@ -824,7 +688,7 @@ test "whether a stop or the end of a rest comes first, the stop wins" with scena
 
 test "letting off too much doesn't pass a rest, and a later cycle may peak lower" with scenarios {
   with_server(() => {
-    pile = QuickTest.through(2, cyclic([cycle([500], [0])]))
+    pile = Pile.through(2, cyclic([cycle([500], [0])]))
     pile.read(0, "1")
     expect pile.outline() == ["load_off_target", "stage_cut_short 3"]
     expect pile.task() == "hold" and pile.stage() == 4
@@ -841,11 +705,11 @@ test "letting off too much doesn't pass a rest, and a later cycle may peak lower
 
 test "a gauge that's dropped in a later cycle is left out of the earlier ones" with scenarios {
   with_server(() => {
-    pile = QuickTest.through(3)
+    pile = Pile.through(3)
     pile.hold(0, "1", north: "1.8")
     expect pile.cycles() == ["1 1000.0 3.000 1.200 1.800 1.200"]
     pile.read(200, "4")
-    pile.drop_north()
+    pile.drop_gauge("north")
     expect pile.cycles() == ["1 1000.0 3.000 1.000 2.000 1.000"]
   })
 }
@@ -879,17 +743,10 @@ test "further cycles obey the rules for stages, and are limited in number" with 
   })
 }
 
-// The prompt and the report have to agree on it.
-fn QuickTest.limit(self) -> Text {
-  shown = @prompt().json_at("stop_at_settlement_mm")
-  expect @report().json_at("stop_at_settlement_mm") == shown
-  shown
-}
-
 test "the prompt and the report show the plan's settlement limit, from first to last"
     with scenarios {
   with_server(() => {
-    pile = QuickTest.planned()
+    pile = Pile.planned()
     expect pile.limit() == "25.000"
     pile.zero()
     expect pile.limit() == "25.000"
@@ -899,27 +756,18 @@ test "the prompt and the report show the plan's settlement limit, from first to 
   })
 }
 
-fn limit_body(mm: Str, reason: Str = "the designer says so") -> Text {
-  `{"stop_at_settlement_mm":` + mm + `,"reason":` + json.quote(reason) + "}"
-}
-
-fn QuickTest.change_limit(self, mm: Str, status: Int = 200) {
-  @act("settlement-limit", limit_body(mm), status)
-}
-
 const stopped_in_stage_2: List<Text> =
   ["limit_reached", "stopped stopping_limit", "stage_cut_short 2"] + second_cycle_skipped
 
 test "a raised limit replaces the plan's, even after a restart" with scenarios {
   with_server(() => {
-    pile = QuickTest.through(1)
+    pile = Pile.through(1)
     pile.change_limit("40")
     for _ in 0..2 {
       expect pile.departures() == [`{"kind":"limit_changed","from_mm":25.000,"to_mm":40.000}`]
       expect pile.task() == "add_load" and pile.stage() == 2 and pile.limit() == "40.000"
-      expect pile.engineer.get(pile.path).json_at("plan.limits.stop_at_settlement_mm") == "25.000"
-      kill()
-      start([])
+      expect pile.plan().json_at("plan.limits.stop_at_settlement_mm") == "25.000"
+      crash_and_restart()
     }
 
     for mm in ["25", "39.999"] {
@@ -935,7 +783,7 @@ test "a raised limit replaces the plan's, even after a restart" with scenarios {
 
 test "a lowered limit stops the test sooner" with scenarios {
   with_server(() => {
-    pile = QuickTest.through(1)
+    pile = Pile.through(1)
     pile.change_limit("10")
     pile.read(200, "9.999")
     expect pile.departures().is_empty()
@@ -947,7 +795,7 @@ test "a lowered limit stops the test sooner" with scenarios {
 
 test "a change of limit neither restarts a hold nor completes one" with scenarios {
   with_server(() => {
-    pile = QuickTest.through(0)
+    pile = Pile.through(0)
     pile.read(100, "1")
     before = pile.prompt()
     wait(1.1s)
@@ -964,7 +812,7 @@ test "a change of limit neither restarts a hold nor completes one" with scenario
 
 test "a changed limit lasts through the cycles, until it's changed again" with scenarios {
   with_server(() => {
-    pile = QuickTest.through(0)
+    pile = Pile.through(0)
     pile.change_limit("40")
     pile.go_through(4)
     expect pile.limit() == "40.000"
@@ -982,17 +830,16 @@ test "a changed limit lasts through the cycles, until it's changed again" with s
 
 test "a change to the same limit is recorded, and only once for its key" with scenarios {
   with_server(() => {
-    pile = QuickTest.through(0)
-    ann = pile.engineer.with_header("idempotency-key", "k")
+    pile = Pile.through(0)
     departures = `[{"kind":"limit_changed","from_mm":25.000,"to_mm":25.000}]`
     body = limit_body("25", "confirmed by the designer")
     for _ in 0..2 {
-      reply = ann.post("{pile.path}/settlement-limit", body)
+      reply = pile.with_key("k").post("settlement-limit", body)
       expect reply.json_at("departures") == departures
       expect reply.json_at("prompt") == pile.prompt().body
     }
 
-    record = pile.engineer.get("{pile.path}/record")
+    record = pile.record()
     expect record.int_at("entries.size") == 2 and record.text_at("entries.1.by") == "ann"
     expect record.json_at("entries.1.action")
       == `{"kind":"limit_change","stop_at_settlement_mm":25.000,"reason":"confirmed by the designer"}`
@@ -1002,7 +849,7 @@ test "a change to the same limit is recorded, and only once for its key" with sc
 
 test "lowering the limit to where the pile already is stops the test at once" with scenarios {
   with_server(() => {
-    pile = QuickTest.through(1)
+    pile = Pile.through(1)
     pile.read(200, "10")
     pile.change_limit("10.001")
     expect pile.outline() == ["limit_changed"] and pile.task() == "hold"
@@ -1015,7 +862,7 @@ test "lowering the limit to where the pile already is stops the test at once" wi
 
 test "raising the limit undoes no stop, and brings back no cycle" with scenarios {
   with_server(() => {
-    pile = QuickTest.through(1)
+    pile = Pile.through(1)
     pile.read(200, "25")
     pile.change_limit("40")
     expect pile.outline() == ["limit_changed"]
@@ -1029,7 +876,7 @@ test "raising the limit undoes no stop, and brings back no cycle" with scenarios
 
 test "a lowered limit is judged by where the pile is now, and keeps a rest's hold" with scenarios {
   with_server(() => {
-    pile = QuickTest.through(3)
+    pile = Pile.through(3)
     pile.read(0, "1")
     pile.change_limit("2")
     expect pile.maximum() == "3.000" and pile.outline() == ["limit_changed"]
@@ -1045,12 +892,12 @@ test "a lowered limit is judged by where the pile is now, and keeps a rest's hol
 
 test "a reading that races changes of limit is judged by the last one before it" with scenarios {
   with_server(() => {
-    pile = QuickTest.through(1)
+    pile = Pile.through(1)
     _ = simulate(only: [], () => tasks.map_index(3, i => {
       if i == 2 { pile.read(200, "30") } else { pile.change_limit(["35", "40"][i]) }
     }))
 
-    record = pile.engineer.get("{pile.path}/record?from=3")
+    record = pile.get("record?from=3")
     kinds = List.filled_by(3, i => record.text_at("entries.{i}.action.kind"))
     expect record.int_at("entries.size") == 3 and kinds.count(kind => kind == "reading") == 1
     expect pile.task() == if kinds[0] == "reading" { "release_load" } else { "hold" }
@@ -1061,40 +908,38 @@ test "a reading that races changes of limit is judged by the last one before it"
 }
 
 // Asks for a change of limit that has to leave no trace, and returns the status and the error.
-fn QuickTest.refusal(self, client: TestClient, body: Str) -> Text {
-  record = @engineer.get("{@path}/record").body
-  reply = client.post("{@path}/settlement-limit", body)
-  expect @engineer.get("{@path}/record").body == record and @limit() == "25.000"
+fn refusal(pile: Pile, client: TestClient, body: Str) -> Text {
+  record = pile.record().body
+  reply = pile.used_by(client).post("settlement-limit", body)
+  expect pile.record().body == record and pile.limit() == "25.000"
   "{reply.status()} {reply.text_at("error")}"
 }
 
 test "only the engineer changes the limit, and only while the test is under way" with scenarios {
   with_server(() => {
-    (pile, bob, eve) = (QuickTest.planned(plans.two_cycles()), sign_up("bob"), sign_up("eve"))
-    pile.act("crew", `{"name":"bob"}`, status: 204)
-    expect pile.refusal(pile.engineer, limit_body("40")) == "409 not_started"
+    (pile, bob, eve) = (Pile.planned(plans.two_cycles()), sign_up("bob"), sign_up("eve"))
+    pile.add_to_crew("bob")
+    expect refusal(pile, pile.client, limit_body("40")) == "409 not_started"
 
     pile.zero()
-    expect pile.refusal(bob, limit_body("40")) == "403 not_engineer"
-    expect pile.refusal(eve, limit_body("40")) == "404 not_found"
+    expect refusal(pile, bob, limit_body("40")) == "403 not_engineer"
+    expect refusal(pile, eve, limit_body("40")) == "404 not_found"
 
     pile.stop()
     pile.hold(0, "0")
-    expect pile.refusal(pile.engineer, limit_body("40")) == "409 finished"
+    expect refusal(pile, pile.client, limit_body("40")) == "409 finished"
   })
 }
 
 test "a change of limit needs a reason, and a figure that a plan could have" with scenarios {
   with_server(() => {
-    pile = QuickTest.through(0)
+    pile = Pile.through(0)
     var bodies = ["10000.001", "40.0001", "0", "-1", "null"].map(mm => limit_body(mm))
     for size in [0, 501] { bodies.push(limit_body("40", "x".repeat(size))) }
     bodies.push(`{"stop_at_settlement_mm":40}`)
     bodies.push(`{"reason":"why not"}`)
     bodies.push(`{"stop_at_settlement_mm":40,"stop_at_load_kn":2000,"reason":"why not"}`)
-    for body in bodies {
-      expect pile.refusal(pile.engineer, body) == "400 bad_request"
-    }
+    for body in bodies { expect refusal(pile, pile.client, body) == "400 bad_request" }
 
     for mm in ["10000.000", "0.001"] {
       pile.change_limit(mm)
@@ -1113,7 +958,7 @@ type Emergency = by_hand | settlement_limit | load_limit | limit_at_reset | lowe
 test "a nearly full disk refuses a plain reading, but saves a stop or a new limit" with scenarios {
   (emergency, was_stopped) = (each(Emergency.all), each(false, true))
   with_server(() => {
-    pile = QuickTest.started()
+    pile = Pile.started()
     pile.hold(100, "1")
     pile.read(200, "24.9")
     if was_stopped { pile.stop() }
@@ -1124,7 +969,7 @@ test "a nearly full disk refuses a plain reading, but saves a stop or a new limi
       :by_hand => pile.stop()
       :settlement_limit => pile.read(200, "25")
       :load_limit => pile.read(320, "24.9")
-      :limit_at_reset => pile.act("gauge-resets", `{"gauge":"north","before_mm":25.3,"after_mm":0}`)
+      :limit_at_reset => pile.reset("north", from: "25.3", to: "0")
       :lowered_limit => pile.change_limit("24.9")
     }
 
@@ -1140,7 +985,7 @@ test "a nearly full disk refuses a plain reading, but saves a stop or a new limi
 
 test "a nearly full disk saves a plunge" with scenarios {
   with_server(() => {
-    pile = QuickTest.stopped_at_limit()
+    pile = Pile.stopped_at_limit()
     nearly_fill_disk()
     pile.read(100, "26", status: 507)
     pile.read(100, "100")
@@ -1150,52 +995,48 @@ test "a nearly full disk saves a plunge" with scenarios {
 
 test "a reading that lacks a gauge is refused at a limit, and says what to do" with scenarios {
   with_server(() => {
-    pile = QuickTest.planned()
-    not_zeroed = pile.engineer.post("{pile.path}/start", `{"dials_mm":{}}`)
+    pile = Pile.planned()
+    not_zeroed = pile.post("start", `{"dials_mm":{}}`)
     expect not_zeroed.text_at("message") == "give a dial for each gauge in use, and no other"
 
     pile.zero()
     body = `{"pressure_bar":100,"dials_mm":{"east":30,"south":30,"west":30}}`
-    refused = pile.engineer.post("{pile.path}/readings", body)
+    refused = pile.post("readings", body)
     expect refused.status() == 400 and refused.text_at("error") == "wrong_gauges"
     expect refused.text_at("message").contains("gauge can be dropped, or the test stopped by hand")
-    expect pile.engineer.get("{pile.path}/record").int_at("entries.size") == 1
+    expect pile.entry_count() == 1
   })
 }
 
-// Has a technician complete stage 1 under a key, and returns the client that retries it.
-fn QuickTest.complete_stage_under_key(self) -> TestClient {
-  bob = sign_up("bob").with_header("idempotency-key", "k")
-  @act("crew", `{"name":"bob"}`, status: 204)
-  @read(100, "1")
+// Has a technician complete stage 1 under a key.
+fn complete_stage_under_key(pile: Pile) -> Sent {
+  bob = pile.used_by(sign_up("bob"))
+  pile.add_to_crew("bob")
+  pile.read(100, "1")
   wait(1.1s)
-  expect @retry(bob).text_at("prompt.task") == "add_load"
-  bob
-}
-
-fn QuickTest.retry(self, client: TestClient) -> Reply {
-  client.post("{@path}/readings", reading_body(100, "1"))
+  reading = bob.send_under_key("k", "readings", pile.reading_body(100, "1"))
+  expect reading.first_reply.text_at("prompt.task") == "add_load"
+  reading
 }
 
 test "a retry after a stop says to unload, and is refused once the test is deleted" with scenarios {
   with_server(() => {
-    pile = QuickTest.through(0)
-    bob = pile.complete_stage_under_key()
+    pile = Pile.through(0)
+    reading = complete_stage_under_key(pile)
     pile.stop()
     for _ in 0..2 {
-      retried = pile.retry(bob)
+      retried = reading.retry()
       expect retried.status() == 200 and retried.text_at("prompt.task") == "release_load"
       expect retried.json_at("prompt.is_stopped") == "true"
       expect retried.json_at("prompt.target.load_kn") == "0.0"
       expect retried.json_at("departures") == "[]" and retried.header("x-already-done") == "1"
-      kill()
-      start([])
+      crash_and_restart()
     }
 
-    expect pile.engineer.get("{pile.path}/record").int_at("entries.size") == 4
+    expect pile.entry_count() == 4
     pile.hold(0, "1")
-    expect pile.engineer.delete(pile.path).status() == 204
-    refused = pile.retry(bob)
+    expect pile.delete().status() == 204
+    refused = reading.retry()
     expect refused.status() == 409 and refused.text_at("error") == "already_done"
     expect refused.header("x-already-done") == "1"
   })
@@ -1203,27 +1044,27 @@ test "a retry after a stop says to unload, and is refused once the test is delet
 
 test "a retry after its stage has been reopened shows that stage" with scenarios {
   with_server(() => {
-    pile = QuickTest.through(0)
-    bob = pile.complete_stage_under_key()
+    pile = Pile.through(0)
+    reading = complete_stage_under_key(pile)
     pile.read(100, "9")
-    retried = pile.retry(bob)
+    retried = reading.retry()
     expect retried.json_at("departures") == "[]" and retried.int_at("prompt.target.stage") == 1
     expect retried.json_at("prompt.settlement_mm") == "9.000"
   })
 }
 
 // A route at the pile, and a body for it. Readings are often on target, so that stages end.
-fn QuickTest.pick_action(self, edit rng: random.Rng) -> (Text, Text) {
+fn pick_action(pile: Pile, edit rng: random.Rng) -> (Text, Text) {
   mm = "{samples.pick(edit rng, [1, 1, 1, 1, 9, 30])}"
   match rng.below(12) {
     0 => ("stop", `{"reason":"rain"}`)
-    1 => ("gauge-resets", `{"gauge":"north","before_mm":#,"after_mm":1}`.replace("#", mm))
+    1 => ("gauge-resets", reset_body("north", mm, "1"))
     2 => ("gauge-drops", `{"gauge":"north","reason":"it sticks"}`)
     3 => ("settlement-limit", limit_body(mm))
     else => {
       bars = [100, 200, 100, 0, 200, 300, 150, 0]
-      bar = if @task() == "done" or rng.below(5) == 0 { 90 } else { bars[@stage() - 1] }
-      ("readings", reading_body(bar, mm))
+      bar = if pile.task() == "done" or rng.below(5) == 0 { 90 } else { bars[pile.stage() - 1] }
+      ("readings", pile.reading_body(bar, mm))
     }
   }
 }
@@ -1232,39 +1073,38 @@ test "any action's retry has its first departures and the prompt of the moment, 
     with scenarios {
   seed = u64(each(0..12))
   with_server(() => {
-    pile = QuickTest.planned(plans.two_cycles())
-    var rng = random.new(seed), taken = List<(TestClient, Text, Text, Text)>()
+    pile = Pile.planned(plans.two_cycles())
+    var rng = random.new(seed), taken = List<Sent>()
     for i in 0..12 {
-      zeroing: (Text, Text) = ("start", `{"dials_mm":` + compass_dials("0", "0") + "}")
-      (route, body) = if i == 0 { zeroing } else { pile.pick_action(edit rng) }
-      ann = pile.engineer.with_header("idempotency-key", "key-{i}")
-      first = ann.post("{pile.path}/{route}", body)
-      if first.status() == 200 { taken.push((ann, route, body, first.json_at("departures"))) }
+      zeroing: (Text, Text) = ("start", pile.zero_body())
+      (route, body) = if i == 0 { zeroing } else { pick_action(pile, edit rng) }
+      sent = pile.send_under_key("key-{i}", route, body)
+      if sent.first_reply.status() == 200 { taken.push(sent) }
 
       // No reading falls due, or overdue, close to these times.
       wait(samples.pick(edit rng, [1_100, 1_100, 200_000]) * 1ms)
-      for (client, its_route, its_body, departures) in taken {
-        retried = client.post("{pile.path}/{its_route}", its_body)
+      for earlier in taken {
+        retried = earlier.retry()
         expect retried.json_at("prompt") == pile.prompt().body
-        expect retried.json_at("departures") == departures
+        expect retried.json_at("departures") == earlier.first_reply.json_at("departures")
       }
 
-      expect pile.engineer.get("{pile.path}/record").int_at("entries.size") == taken.size
+      expect pile.entry_count() == taken.size
     }
   })
 }
 
 test "a retry that races a stop never says to pump once the stop is answered" with scenarios {
   with_server(() => {
-    pile = QuickTest.through(0)
-    bob = pile.complete_stage_under_key()
+    pile = Pile.through(0)
+    reading = complete_stage_under_key(pile)
     tasks_shown = simulate(only: [], () => tasks.map_index(3, i => {
       if i == 0 { pile.stop() }
-      pile.retry(bob).text_at("prompt.task")
+      reading.retry().text_at("prompt.task")
     }))
 
     expect tasks_shown[0] == "release_load"
-    expect pile.engineer.get("{pile.path}/record").int_at("entries.size") == 4
+    expect pile.entry_count() == 4
   })
 }
 
