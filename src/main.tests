@@ -1,5 +1,4 @@
 // These tests run the real server on a simulated network, disk and clock.
-import json
 import random
 import tasks
 import server/access_test { Customer }
@@ -14,79 +13,64 @@ import ./scenes/kit {
 }
 import ./scenes/plans { Draft, DraftCycle, cycle, cyclic, long_cycle }
 
-fn new_test(title: Str) -> Text { `{"title":"` + title + `","plan":` + samples.plan_json + "}" }
-
-fn dials(mm: Str) -> Text { `{"a":#,"b":#,"c":#}`.replace("#", mm) }
-
-// Plans a test and zeroes its gauges, and returns its path.
-fn start_test(engineer: TestClient) -> Text {
-  id = engineer.post("/tests", new_test("{engineer.name}'s pile")).text_at("id")
-  expect engineer.post("/tests/{id}/start", `{"dials_mm":` + dials("0") + "}").status() == 200
-  "/tests/{id}"
-}
-
-fn read(client: TestClient, path: Str, bar: Int, mm: Str) -> Reply {
-  client.post("{path}/readings", `{"dials_mm":` + dials(mm) + `,"pressure_bar":` + "{bar}}")
-}
-
 test "a test is saved once for each idempotency key, even across a crash" with scenarios {
   with_server(() => {
-    ann = sign_up("ann").with_header("idempotency-key", "k")
-    id = ann.post("/tests", new_test("P1")).text_at("id")
+    (ann, body) = (sign_up("ann").with_header("idempotency-key", "k"), plans.sample().body())
+    id = ann.post("/tests", body).text_at("id")
     crash_and_restart()
-    expect ann.post("/tests", new_test("P1")).text_at("id") == id
-    expect anonymous().post("/tests", new_test("P1")).status() == 401
+    expect ann.post("/tests", body).text_at("id") == id
+    expect anonymous().post("/tests", body).status() == 401
   })
 }
 
 test "a plan is checked, and only its engineer can read it back" with scenarios {
   with_server(() => {
     ann = sign_up("ann")
-    refused = ann.post("/tests", new_test("P1").replace("1600", "1400"))
+    var overloaded = plans.sample()
+    overloaded.limits.stop_at_load_kn = 1400
+    refused = ann.post("/tests", overloaded.body())
     expect refused.status() == 400 and refused.contains("below the stopping load")
 
-    id = ann.post("/tests", new_test("P1")).text_at("id")
-    expect ann.get("/tests/{id}").json_at("plan.loading.2.load_kn") == "1500.0"
-    expect sign_up("bo").get("/tests/{id}").status() == 404
+    pile = Pile.planned(plans.sample(), by: ann)
+    expect pile.plan().json_at("plan.loading.2.load_kn") == "1500.0"
+    expect pile.used_by(sign_up("bo")).plan().status() == 404
   })
 }
 
 test "readings and departures are on the record, and a hold outlasts a power cut" with scenarios {
   with_server(() => {
-    ann = sign_up("ann")
-    path = start_test(ann)
-    expect read(ann, path, 90, "0.9").text_at("departures.0.kind") == "load_off_target"
-    expect read(ann, path, 100, "1").int_at("departures.size") == 0
+    pile = Pile.started(plans.sample())
+    expect pile.send_reading(90, "0.9").text_at("departures.0.kind") == "load_off_target"
+    expect pile.send_reading(100, "1").int_at("departures.size") == 0
     power_loss()
     start([])
     wait(30m)
-    _ = read(ann, path, 100, "1.01")
-    _ = read(ann, path, 200, "2")
+    pile.read(100, "1.01")
+    pile.read(200, "2")
 
-    record = ann.get("{path}/record")
+    record = pile.record()
     expect record.int_at("entries.size") == 5 and record.text_at("entries.4.by") == "ann"
     expect record.int_at("entries.3.stage") == 1 and record.int_at("entries.4.stage") == 2
     expect record.json_at("entries.3.settlement_mm") == "1.010"
-    departures = ann.get("{path}/departures")
+    departures = pile.get("departures")
     expect departures.json_at("entries.0.load_kn") == "450.0"
     expect departures.text_at("entries.1.departures.0.kind") == "reading_overdue"
 
-    next = ann.get("{path}/record?limit=3").text_at("next")
-    expect ann.get("{path}/record?from={next}").int_at("entries.size") == 2
+    next = pile.get("record?limit=3").text_at("next")
+    expect pile.get("record?from={next}").int_at("entries.size") == 2
   })
 }
 
 test "pages of any size give each entry once, in order" with scenarios {
   with_server(() => {
-    ann = sign_up("ann")
-    path = start_test(ann)
-    for i, bar in [90, 100, 100, 90, 90, 100] { _ = read(ann, path, bar, "{i + 1}") }
+    pile = Pile.started(plans.sample())
+    for i, bar in [90, 100, 100, 90, 90, 100] { pile.read(bar, "{i + 1}") }
 
     for (list, expected) in [("record", "0123456"), ("departures", "145")] {
       for limit in 1..=8 {
         var seen = "", cursor = "", pages = 0
         loop {
-          page = ann.get("{path}/{list}?limit={limit}&from={cursor}")
+          page = pile.get("{list}?limit={limit}&from={cursor}")
           pages += 1
           for i in 0..page.int_at("entries.size") {
             seen.add(page.json_at("entries.{i}.settlement_mm").trim_suffix(".000"))
@@ -100,7 +84,7 @@ test "pages of any size give each entry once, in order" with scenarios {
       }
 
       for odd in ["x", "-1", "8", "99999999999999999999"] {
-        expect ann.get("{path}/{list}?from={odd}").body == ann.get("{path}/{list}").body
+        expect pile.get("{list}?from={odd}").body == pile.get("{list}").body
       }
     }
   })
@@ -108,99 +92,91 @@ test "pages of any size give each entry once, in order" with scenarios {
 
 test "a refused action says why, and leaves no entry" with scenarios {
   with_server(() => {
-    ann = sign_up("ann")
-    path = start_test(ann)
-    again = ann.post("{path}/start", `{"dials_mm":{}}`)
+    pile = Pile.started(plans.sample())
+    again = pile.post("start", `{"dials_mm":{}}`)
     expect again.status() == 409 and again.text_at("error") == "already_started"
-    no_dials = ann.post("{path}/readings", `{"pressure_bar":100,"dials_mm":{}}`)
+    no_dials = pile.post("readings", `{"pressure_bar":100,"dials_mm":{}}`)
     expect no_dials.status() == 400 and no_dials.text_at("error") == "wrong_gauges"
-    expect read(ann, path, -1, "0").status() == 400
-    expect read(ann, path, 100, "0.0001").status() == 400
-    expect ann.get("{path}/record").int_at("entries.size") == 1
+    expect pile.send_reading(-1, "0").status() == 400
+    expect pile.send_reading(100, "0.0001").status() == 400
+    expect pile.entry_count() == 1
   })
 }
 
 test "whatever fails, an acknowledged reading is kept and a retry doesn't save it twice"
     with scenarios {
   with_server(() => {
-    ann = sign_up("ann")
-    path = start_test(ann)
-    clients = [0, 1, 2].map(i => ann.with_header("idempotency-key", "key-{i}"))
-    replies = simulate(() => tasks.map_index(3, i => read(clients[i], path, 100, "1.11{i}")))
+    pile = Pile.started(plans.sample())
+    keyed = [0, 1, 2].map(i => pile.with_key("key-{i}"))
+    replies = simulate(() => tasks.map_index(3, i => keyed[i].send_reading(100, "1.11{i}")))
 
-    saved = ann.get("{path}/record")
+    saved = pile.record()
     for i, reply in replies {
       if reply.end is :status(200) { expect saved.contains(`"settlement_mm":1.11` + "{i}") }
     }
 
-    for i, client in clients { expect read(client, path, 100, "1.11{i}").status() == 200 }
-    expect ann.get("{path}/record").int_at("entries.size") == 4
+    for i, retrying in keyed { retrying.read(100, "1.11{i}") }
+    expect pile.entry_count() == 4
   })
 }
 
 test "whichever of several requests comes first, a stopping limit wins" with scenarios {
   with_server(() => {
-    ann = sign_up("ann")
-    path = start_test(ann)
-    _ = read(ann, path, 100, "1")
+    pile = Pile.started(plans.sample())
+    pile.read(100, "1")
     wait(30m)
     shown = ["1", "25", "1"]
-    replies = simulate(only: [], () => tasks.map_index(3, i => read(ann, path, 100, shown[i])))
+    replies = simulate(only: [], () => tasks.map_index(3, i => pile.send_reading(100, shown[i])))
     expect replies[1].text_at("prompt.phase") == "unloading"
-    expect read(ann, path, 100, "1").text_at("prompt.phase") == "unloading"
+    expect pile.send_reading(100, "1").text_at("prompt.phase") == "unloading"
   })
 }
 
 test "a test can be stopped by hand, and the reason is kept" with scenarios {
   with_server(() => {
-    ann = sign_up("ann")
-    path = start_test(ann)
-    expect ann.post("{path}/stop", `{"reason":"the beam lifts"}`).text_at("prompt.phase")
-      == "unloading"
-    expect ann.get("{path}/departures").text_at("entries.0.action.reason") == "the beam lifts"
+    pile = Pile.started(plans.sample())
+    expect pile.post("stop", `{"reason":"the beam lifts"}`).text_at("prompt.phase") == "unloading"
+    expect pile.get("departures").text_at("entries.0.action.reason") == "the beam lifts"
   })
 }
 
 test "a gauge is reset, and another is dropped" with scenarios {
   with_server(() => {
-    ann = sign_up("ann")
-    path = start_test(ann)
-    _ = read(ann, path, 100, "9")
-    _ = ann.post("{path}/gauge-resets", `{"gauge":"a","before_mm":9.001,"after_mm":-3}`)
-    _ = ann.post("{path}/gauge-drops", `{"gauge":"c","reason":"it was kicked"}`)
-    _ = ann.post("{path}/readings", `{"pressure_bar":100,"dials_mm":{"a":-2.901,"b":9.1}}`)
-    expect ann.get("{path}/record").json_at("entries.4.settlement_mm") == "9.100"
-    expect ann.get("{path}/departures").int_at("entries.size") == 2
+    pile = Pile.started(plans.sample())
+    pile.read(100, "9")
+    pile.reset("a", from: "9.001", to: "-3")
+    pile.drop_gauge("c")
+    pile.act("readings", `{"pressure_bar":100,"dials_mm":{"a":-2.901,"b":9.1}}`)
+    expect pile.record().json_at("entries.4.settlement_mm") == "9.100"
+    expect pile.get("departures").int_at("entries.size") == 2
   })
 }
 
 test "the prompt asks for a reading when one falls due" with scenarios {
   with_server(() => {
-    ann = sign_up("ann")
-    path = start_test(ann)
-    expect ann.get("{path}/prompt").json_at("target.pressure_bar") == "100.0"
-    expect read(ann, path, 100, "1").text_at("prompt.task") == "hold"
+    pile = Pile.started(plans.sample())
+    expect pile.prompt().json_at("target.pressure_bar") == "100.0"
+    expect pile.send_reading(100, "1").text_at("prompt.task") == "hold"
     wait(2m)
-    expect ann.get("{path}/prompt").text_at("task") == "read_gauges"
+    expect pile.task() == "read_gauges"
   })
 }
 
 test "a whole test ends in a table and a rebound" with scenarios {
   with_server(() => {
-    ann = sign_up("ann")
-    path = start_test(ann)
+    pile = Pile.started(plans.sample())
     for (bar, mm) in [(100, "1.2"), (200, "3.4"), (300, "7.8"), (150, "6.1"), (0, "2.05")] {
-      _ = read(ann, path, bar, mm)
+      pile.read(bar, mm)
       wait(1h)
-      _ = read(ann, path, bar, mm)
+      pile.read(bar, mm)
     }
 
-    report = ann.get("{path}/report")
+    report = pile.report()
     expect report.text_at("phase") == "finished" and report.int_at("rows.size") == 5
     expect report.json_at("rows.2.load_kn") == "1500.0"
     expect report.json_at("rows.2.settlement_mm") == "7.800"
     expect report.json_at("rebound_mm") == "5.750"
-    expect read(ann, path, 0, "2").text_at("error") == "finished"
+    expect pile.send_reading(0, "2").text_at("error") == "finished"
   })
 }
 
@@ -1110,82 +1086,80 @@ test "a retry that races a stop never says to pump once the stop is answered" wi
 
 test "a technician works on a test until the engineer removes them" with scenarios {
   with_server(() => {
-    (ann, bob) = (sign_up("ann"), sign_up("bob"))
-    path = start_test(ann)
-    expect read(bob, path, 100, "1").status() == 404
-    expect ann.post("{path}/crew", `{"name":"nobody"}`).status() == 400
-    expect ann.post("{path}/crew", `{"name":"bob"}`).status() == 204
+    (pile, bob) = (Pile.started(plans.sample()), sign_up("bob"))
+    as_bob = pile.used_by(bob)
+    as_bob.read(100, "1", status: 404)
+    pile.add_to_crew("nobody", status: 400)
+    pile.add_to_crew("bob")
 
     expect bob.get("/tests").text_at("tests.0.phase") == "loading"
-    expect bob.get("{path}/crew").contains(`"name":"bob","role":"technician"`)
-    expect read(bob, path, 100, "1").status() == 200
-    expect bob.delete("{path}/crew/ann").status() == 403
-    expect ann.delete("{path}/crew/ann").status() == 409
+    expect as_bob.get("crew").contains(`"name":"bob","role":"technician"`)
+    as_bob.read(100, "1")
+    as_bob.remove_from_crew("ann", status: 403)
+    pile.remove_from_crew("ann", status: 409)
 
-    expect ann.delete("{path}/crew/bob").status() == 204
-    expect bob.get("{path}/record").status() == 404 and bob.get("/tests").int_at("tests.size") == 0
-    expect ann.get("{path}/record").text_at("entries.1.by") == "bob"
+    pile.remove_from_crew("bob")
+    expect as_bob.record().status() == 404 and bob.get("/tests").int_at("tests.size") == 0
+    expect pile.record().text_at("entries.1.by") == "bob"
   })
 }
 
 test "a member is put on a crew and taken off it by name, even an email address" with scenarios {
   name = each("bob@example.com", "bob@site", "Bob+pile@müller.de", "a?b#c@d.e", "@bob", "Bob Smith")
   with_server(() => {
-    (ann, bob) = (sign_up("ann"), sign_up(name))
-    path = start_test(ann)
-    expect ann.post("{path}/crew", json.object().put("name", name).finish()).status() == 204
-    expect bob.get("{path}/crew").text_at("crew.1.name") == name
-    expect read(bob, path, 100, "1").status() == 200
+    pile = Pile.started(plans.sample())
+    as_bob = pile.used_by(sign_up(name))
+    pile.add_to_crew(name)
+    expect as_bob.get("crew").text_at("crew.1.name") == name
+    as_bob.read(100, "1")
 
-    expect ann.delete("{path}/crew/{name.percent_encode()}").status() == 204
-    expect bob.get(path).status() == 404
-    refused = ann.post("{path}/crew", `{"name":"nobody@example.com"}`)
+    pile.remove_from_crew(name)
+    expect as_bob.plan().status() == 404
+    refused = pile.post("crew", `{"name":"nobody@example.com"}`)
     expect refused.status() == 400 and refused.text_at("error") == "unknown_member"
   })
 }
 
 test "a removed technician can't get an old reply again by repeating its key" with scenarios {
   with_server(() => {
-    (ann, bob) = (sign_up("ann"), sign_up("bob").with_header("idempotency-key", "k"))
-    path = start_test(ann)
-    _ = ann.post("{path}/crew", `{"name":"bob"}`)
-    for _ in 0..2 { expect read(bob, path, 100, "1.234").contains("1.234") }
+    pile = Pile.started(plans.sample())
+    as_bob = pile.used_by(sign_up("bob")).with_key("k")
+    pile.add_to_crew("bob")
+    for _ in 0..2 { expect as_bob.send_reading(100, "1.234").contains("1.234") }
 
-    _ = ann.delete("{path}/crew/bob")
-    repeated = read(bob, path, 100, "1.234")
+    pile.remove_from_crew("bob")
+    repeated = as_bob.send_reading(100, "1.234")
     expect repeated.status() == 409 and not repeated.contains("1.234")
   })
 }
 
 test "a test can't be deleted until its pile is unloaded" with scenarios {
   with_server(() => {
-    ann = sign_up("ann")
-    path = start_test(ann)
-    expect ann.delete(path).status() == 409
-    _ = ann.post("{path}/stop", `{"reason":"the wrong pile"}`)
-    expect ann.delete(path).status() == 409
+    pile = Pile.started(plans.sample())
+    expect pile.delete().status() == 409
+    pile.stop()
+    expect pile.delete().status() == 409
 
-    _ = read(ann, path, 0, "0")
+    pile.read(0, "0")
     wait(20m)
-    _ = read(ann, path, 0, "0")
-    expect ann.delete(path).status() == 204
-    expect ann.get(path).status() == 404 and ann.get("/tests").int_at("tests.size") == 0
+    pile.read(0, "0")
+    expect pile.delete().status() == 204
+    expect pile.plan().status() == 404 and pile.client.get("/tests").int_at("tests.size") == 0
   })
 }
 
 // An engineer and a technician, who have sent a request to each route that's hard to guess.
 fn set_up_customer(name: Str) -> Customer {
   (engineer, technician, spare) = (sign_up(name), sign_up("{name}-tech"), sign_up("{name}-spare"))
-  path = start_test(engineer)
-  for person in [technician, spare] {
-    _ = engineer.post("{path}/crew", json.object().put("name", person.name).finish())
-  }
+  plan = plans.sample()
+  pile = Pile.started(plan, by: engineer)
+  for person in [technician, spare] { pile.add_to_crew(person.name) }
 
-  _ = read(technician, path, 100, "1")
-  _ = technician.post("{path}/gauge-resets", `{"gauge":"a","before_mm":1,"after_mm":0}`)
-  _ = engineer.post("{path}/settlement-limit", limit_body("40", "{name}'s designer says so"))
-  _ = engineer.post("{start_test(engineer)}/gauge-drops", `{"gauge":"c","reason":"it sticks"}`)
-  unwanted = engineer.post("/tests", new_test("{name}'s spare pile")).text_at("id")
+  pile.used_by(technician).read(100, "1")
+  pile.used_by(technician).reset("a", from: "1", to: "0")
+  pile.act("settlement-limit", limit_body("40", "{name}'s designer says so"))
+  Pile.started(plan, by: engineer).drop_gauge("c")
+  unwanted = engineer.post("/tests", plan.body("{name}'s spare pile")).text_at("id")
   _ = engineer.delete("/tests/{unwanted}")
   _ = engineer.post("/tests", cyclic([long_cycle(1)]).body("{name}'s bridge"))
   Customer {
@@ -1195,7 +1169,7 @@ fn set_up_customer(name: Str) -> Customer {
       (technician, "DELETE /tests/:id"),
       (technician, "POST /tests/:id/settlement-limit"),
     ],
-    leavers: [(spare, engineer.new_request("DELETE", "{path}/crew/{spare.name}", ""))],
+    leavers: [(spare, engineer.new_request("DELETE", "{pile.path}/crew/{spare.name}", ""))],
   }
 }
 
@@ -1214,20 +1188,21 @@ test "only its crew can tell that a test exists" with scenarios {
   set_time_limit(5m)
   two_worlds.run(with_server, worlds => {
     (ann, bob, eve) = (sign_up("ann"), sign_up("bob"), sign_up("eve"))
+    plan = plans.sample()
 
     // Bob works on two of Ann's other tests, whose rows lie on each side of the secret one's.
-    shared_path = start_test(ann)
-    _ = ann.post("{shared_path}/crew", `{"name":"bob"}`)
+    shared_pile = Pile.started(plan, by: ann)
+    shared_pile.add_to_crew("bob")
     secret = worlds.secretly(owner: ann, outsiders: [bob, eve, anonymous()], () => {
-      path = start_test(ann)
-      _ = read(ann, path, 90, "26")
-      ann.get(path)
+      pile = Pile.started(plan, by: ann)
+      pile.read(90, "26")
+      pile.plan()
     })
 
-    _ = ann.post("{start_test(ann)}/crew", `{"name":"bob"}`)
-    _ = read(bob, shared_path, 90, "1")
+    Pile.started(plan, by: ann).add_to_crew("bob")
+    shared_pile.used_by(bob).read(90, "1")
     for outsider in [bob, eve] { _ = outsider.delete("/tests/" + secret.text_at("id")) }
-    _ = start_test(eve)
-    worlds.also_get(["/tests?limit=1", "{shared_path}/record?limit=2"])
+    _ = Pile.started(plan, by: eve)
+    worlds.also_get(["/tests?limit=1", "{shared_pile.path}/record?limit=2"])
   })
 }

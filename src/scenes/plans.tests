@@ -1,6 +1,7 @@
 // The plans that scenes send.
 import json { Json }
 import ../plan { Limits, Schedule, Stage }
+import ../samples
 import ../units { Kn, KnPerBar, MmPerHour }
 
 // A plan as it's sent. Unlike a Plan, it may break the rules for stages.
@@ -22,6 +23,11 @@ data NewTest is Json { title: Text, plan: Draft }
 
 // The body for `POST /tests`.
 pub fn Draft.body(self, title: Str = "P1") -> Text { json.encode(NewTest { title, plan: self }) }
+
+// The plan of src/samples.tests. Its gauges are a, b and c, and its holds take up to an hour.
+pub fn sample() -> Draft {
+  json.try_decode<Draft>(samples.plan_json) else panic("the sample plan can be read")
+}
 
 const example_json: [u8] = embed "../../example-plan.json"
 
