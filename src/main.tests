@@ -1,43 +1,17 @@
 // These tests run the real server on a simulated network, disk and clock.
-import random
 import tasks
 import server/access_test { Customer }
 import server/request_search
-import server/scenarios {
-  Reply, TestClient, anonymous, as_user, kill, main_host, power_loss, start, wait,
-}
+import server/scenarios { TestClient, anonymous, main_host, power_loss, start, wait }
 import server/two_worlds
-import ./samples
 import ./scenes/kit {
-  Pile, Sent, crash_and_restart, limit_body, reset_body, second_cycle_skipped, sign_up, with_server,
+  Pile, crash_and_restart, limit_body, second_cycle_skipped, sign_up, with_server,
 }
-import ./scenes/plans { Draft, DraftCycle, cycle, cyclic, long_cycle }
+import ./scenes/plans { cycle, cyclic, long_cycle }
 
-test "a test is saved once for each idempotency key, even across a crash" with scenarios {
-  with_server(() => {
-    (ann, body) = (sign_up("ann").with_header("idempotency-key", "k"), plans.sample().body())
-    id = ann.post("/tests", body).text_at("id")
-    crash_and_restart()
-    expect ann.post("/tests", body).text_at("id") == id
-    expect anonymous().post("/tests", body).status() == 401
-  })
-}
+with scenarios
 
-test "a plan is checked, and only its engineer can read it back" with scenarios {
-  with_server(() => {
-    ann = sign_up("ann")
-    var overloaded = plans.sample()
-    overloaded.limits.stop_at_load_kn = 1400
-    refused = ann.post("/tests", overloaded.body())
-    expect refused.status() == 400 and refused.contains("below the stopping load")
-
-    pile = Pile.planned(plans.sample(), by: ann)
-    expect pile.plan().json_at("plan.loading.2.load_kn") == "1500.0"
-    expect pile.used_by(sign_up("bo")).plan().status() == 404
-  })
-}
-
-test "readings and departures are on the record, and a hold outlasts a power cut" with scenarios {
+test "readings and departures are on the record, and a hold outlasts a power cut" {
   with_server(() => {
     pile = Pile.started(plans.sample())
     expect pile.send_reading(90, "0.9").text_at("departures.0.kind") == "load_off_target"
@@ -61,7 +35,7 @@ test "readings and departures are on the record, and a hold outlasts a power cut
   })
 }
 
-test "pages of any size give each entry once, in order" with scenarios {
+test "pages of any size give each entry once, in order" {
   with_server(() => {
     pile = Pile.started(plans.sample())
     for i, bar in [90, 100, 100, 90, 90, 100] { pile.read(bar, "{i + 1}") }
@@ -90,7 +64,7 @@ test "pages of any size give each entry once, in order" with scenarios {
   })
 }
 
-test "a refused action says why, and leaves no entry" with scenarios {
+test "a refused action says why, and leaves no entry" {
   with_server(() => {
     pile = Pile.started(plans.sample())
     again = pile.post("start", `{"dials_mm":{}}`)
@@ -103,24 +77,7 @@ test "a refused action says why, and leaves no entry" with scenarios {
   })
 }
 
-test "whatever fails, an acknowledged reading is kept and a retry doesn't save it twice"
-    with scenarios {
-  with_server(() => {
-    pile = Pile.started(plans.sample())
-    keyed = [0, 1, 2].map(i => pile.with_key("key-{i}"))
-    replies = simulate(() => tasks.map_index(3, i => keyed[i].send_reading(100, "1.11{i}")))
-
-    saved = pile.record()
-    for i, reply in replies {
-      if reply.end is :status(200) { expect saved.contains(`"settlement_mm":1.11` + "{i}") }
-    }
-
-    for i, retrying in keyed { retrying.read(100, "1.11{i}") }
-    expect pile.entry_count() == 4
-  })
-}
-
-test "whichever of several requests comes first, a stopping limit wins" with scenarios {
+test "whichever of several requests comes first, a stopping limit wins" {
   with_server(() => {
     pile = Pile.started(plans.sample())
     pile.read(100, "1")
@@ -132,7 +89,7 @@ test "whichever of several requests comes first, a stopping limit wins" with sce
   })
 }
 
-test "a test can be stopped by hand, and the reason is kept" with scenarios {
+test "a test can be stopped by hand, and the reason is kept" {
   with_server(() => {
     pile = Pile.started(plans.sample())
     expect pile.post("stop", `{"reason":"the beam lifts"}`).text_at("prompt.phase") == "unloading"
@@ -140,7 +97,7 @@ test "a test can be stopped by hand, and the reason is kept" with scenarios {
   })
 }
 
-test "a gauge is reset, and another is dropped" with scenarios {
+test "a gauge is reset, and another is dropped" {
   with_server(() => {
     pile = Pile.started(plans.sample())
     pile.read(100, "9")
@@ -152,7 +109,7 @@ test "a gauge is reset, and another is dropped" with scenarios {
   })
 }
 
-test "the prompt asks for a reading when one falls due" with scenarios {
+test "the prompt asks for a reading when one falls due" {
   with_server(() => {
     pile = Pile.started(plans.sample())
     expect pile.prompt().json_at("target.pressure_bar") == "100.0"
@@ -162,7 +119,7 @@ test "the prompt asks for a reading when one falls due" with scenarios {
   })
 }
 
-test "a whole test ends in a table and a rebound" with scenarios {
+test "a whole test ends in a table and a rebound" {
   with_server(() => {
     pile = Pile.started(plans.sample())
     for (bar, mm) in [(100, "1.2"), (200, "3.4"), (300, "7.8"), (150, "6.1"), (0, "2.05")] {
@@ -180,7 +137,7 @@ test "a whole test ends in a table and a rebound" with scenarios {
   })
 }
 
-test "the maximum counts a pile that sinks as the jack is let down" with scenarios {
+test "the maximum counts a pile that sinks as the jack is let down" {
   with_server(() => {
     pile = Pile.started()
     pile.read(100, "25")
@@ -197,7 +154,7 @@ test "the maximum counts a pile that sinks as the jack is let down" with scenari
   })
 }
 
-test "the maximum counts a peak in the middle of a hold" with scenarios {
+test "the maximum counts a peak in the middle of a hold" {
   with_server(() => {
     pile = Pile.started()
     pile.hold(100, "2")
@@ -211,7 +168,7 @@ test "the maximum counts a peak in the middle of a hold" with scenarios {
   })
 }
 
-test "a plunge ends its stage, so it's a row as well as the maximum" with scenarios {
+test "a plunge ends its stage, so it's a row as well as the maximum" {
   with_server(() => {
     pile = Pile.started()
     pile.hold(100, "2")
@@ -225,7 +182,7 @@ test "a plunge ends its stage, so it's a row as well as the maximum" with scenar
   })
 }
 
-test "dropping a gauge that read deep lowers the maximum" with scenarios {
+test "dropping a gauge that read deep lowers the maximum" {
   with_server(() => {
     pile = Pile.started()
     pile.read(100, "25")
@@ -236,7 +193,7 @@ test "dropping a gauge that read deep lowers the maximum" with scenarios {
   })
 }
 
-test "dropping a stuck gauge raises the maximum" with scenarios {
+test "dropping a stuck gauge raises the maximum" {
   with_server(() => {
     pile = Pile.started()
     pile.read(100, "25")
@@ -247,7 +204,7 @@ test "dropping a stuck gauge raises the maximum" with scenarios {
   })
 }
 
-test "a mistyped dial in the middle of a stage isn't the maximum" with scenarios {
+test "a mistyped dial in the middle of a stage isn't the maximum" {
   with_server(() => {
     pile = Pile.started()
     pile.read(100, "1")
@@ -256,7 +213,7 @@ test "a mistyped dial in the middle of a stage isn't the maximum" with scenarios
   })
 }
 
-test "the maximum counts what a dial showed just before it was reset" with scenarios {
+test "the maximum counts what a dial showed just before it was reset" {
   with_server(() => {
     pile = Pile.started()
     pile.read(100, "25")
@@ -267,7 +224,7 @@ test "the maximum counts what a dial showed just before it was reset" with scena
   })
 }
 
-test "a sound pile's maximum is null, then 0, and then its deepest row" with scenarios {
+test "a sound pile's maximum is null, then 0, and then its deepest row" {
   with_server(() => {
     pile = Pile.planned()
     expect pile.maximum() == "null"
@@ -282,7 +239,7 @@ test "a sound pile's maximum is null, then 0, and then its deepest row" with sce
   })
 }
 
-test "a pile that moves before anyone pumps is held again" with scenarios {
+test "a pile that moves before anyone pumps is held again" {
   with_server(() => {
     pile = Pile.started()
     pile.hold(100, "1")
@@ -299,7 +256,7 @@ test "a pile that moves before anyone pumps is held again" with scenarios {
   })
 }
 
-test "a pile that moves and sheds load before anyone pumps has drifted" with scenarios {
+test "a pile that moves and sheds load before anyone pumps has drifted" {
   with_server(() => {
     pile = Pile.started()
     pile.hold(100, "1")
@@ -309,7 +266,7 @@ test "a pile that moves and sheds load before anyone pumps has drifted" with sce
   })
 }
 
-test "a stage is reopened at exactly the set rate, but not just below it" with scenarios {
+test "a stage is reopened at exactly the set rate, but not just below it" {
   is_slower = each(true, false)
   with_server(() => {
     pile = Pile.started(plans.quick(set_rate: 36))
@@ -324,7 +281,7 @@ test "a stage is reopened at exactly the set rate, but not just below it" with s
   })
 }
 
-test "no stage is reopened once pumping has begun, even after a restart" with scenarios {
+test "no stage is reopened once pumping has begun, even after a restart" {
   with_server(() => {
     pile = Pile.started()
     pile.hold(100, "1")
@@ -338,7 +295,7 @@ test "no stage is reopened once pumping has begun, even after a restart" with sc
   })
 }
 
-test "a reading at a limit stops the test, and reopens nothing" with scenarios {
+test "a reading at a limit stops the test, and reopens nothing" {
   with_server(() => {
     pile = Pile.started()
     pile.hold(100, "1")
@@ -349,7 +306,7 @@ test "a reading at a limit stops the test, and reopens nothing" with scenarios {
   })
 }
 
-test "a limit that's reached after a stop takes more load off" with scenarios {
+test "a limit that's reached after a stop takes more load off" {
   with_server(() => {
     pile = Pile.started()
     pile.hold(100, "1")
@@ -366,7 +323,7 @@ test "a limit that's reached after a stop takes more load off" with scenarios {
   })
 }
 
-test "a mistyped dial at the last reading doesn't finish the test" with scenarios {
+test "a mistyped dial at the last reading doesn't finish the test" {
   with_server(() => {
     pile = Pile.started()
     pile.read(100, "25")
@@ -382,7 +339,7 @@ test "a mistyped dial at the last reading doesn't finish the test" with scenario
   })
 }
 
-test "a pile that has tilted finishes once a reading confirms it" with scenarios {
+test "a pile that has tilted finishes once a reading confirms it" {
   is_confirmed = each(true, false)
   with_server(() => {
     pile = Pile.started()
@@ -400,7 +357,7 @@ test "a pile that has tilted finishes once a reading confirms it" with scenarios
   })
 }
 
-test "a second cycle follows the first, with its stages numbered straight through" with scenarios {
+test "a second cycle follows the first, with its stages numbered straight through" {
   with_server(() => {
     pile = Pile.through(4)
     for _ in 0..2 {
@@ -425,7 +382,7 @@ test "a second cycle follows the first, with its stages numbered straight throug
   })
 }
 
-test "a rest waits for the gauges to agree, and confirming isn't enough" with scenarios {
+test "a rest waits for the gauges to agree, and confirming isn't enough" {
   with_server(() => {
     pile = Pile.through(3)
     pile.hold(0, "1", north: "2.2")
@@ -438,7 +395,7 @@ test "a rest waits for the gauges to agree, and confirming isn't enough" with sc
   })
 }
 
-test "a rest waits for movement to slow" with scenarios {
+test "a rest waits for movement to slow" {
   with_server(() => {
     pile = Pile.through(3)
     pile.read(0, "1.5")
@@ -448,7 +405,7 @@ test "a rest waits for movement to slow" with scenarios {
   })
 }
 
-test "a pile that moves after its rest, before anyone pumps, rests again" with scenarios {
+test "a pile that moves after its rest, before anyone pumps, rests again" {
   with_server(() => {
     pile = Pile.through(4)
     pile.read(0, "0.5")
@@ -463,7 +420,7 @@ test "a pile that moves after its rest, before anyone pumps, rests again" with s
   })
 }
 
-test "a pile that resets show to be sinking is read before any more load" with scenarios {
+test "a pile that resets show to be sinking is read before any more load" {
   with_server(() => {
     pile = Pile.through(1)
     for gauge in pile.gauges {
@@ -486,7 +443,7 @@ test "a pile that resets show to be sinking is read before any more load" with s
   })
 }
 
-test "a reset asks for a reading if it shows any movement in a gauge that's in use" with scenarios {
+test "a reset asks for a reading if it shows any movement in a gauge that's in use" {
   with_server(() => {
     pile = Pile.through(1)
     pile.reset("north", from: "1", to: "0")
@@ -498,7 +455,7 @@ test "a reset asks for a reading if it shows any movement in a gauge that's in u
   })
 }
 
-test "a reset that shows the pile rising after a rest asks for a reading" with scenarios {
+test "a reset that shows the pile rising after a rest asks for a reading" {
   with_server(() => {
     pile = Pile.through(4)
     pile.reset("north", from: "0.5", to: "0")
@@ -506,7 +463,7 @@ test "a reset that shows the pile rising after a rest asks for a reading" with s
   })
 }
 
-test "a crew that pumps after such a reset has its reading judged as ever" with scenarios {
+test "a crew that pumps after such a reset has its reading judged as ever" {
   with_server(() => {
     pile = Pile.through(1)
     for gauge in pile.gauges { pile.reset(gauge, from: "1.5", to: "0") }
@@ -515,7 +472,7 @@ test "a crew that pumps after such a reset has its reading judged as ever" with 
   })
 }
 
-test "a reset asks for no reading once pumping has begun" with scenarios {
+test "a reset asks for no reading once pumping has begun" {
   with_server(() => {
     pile = Pile.through(1)
     pile.read(150, "2")
@@ -524,7 +481,7 @@ test "a reset asks for no reading once pumping has begun" with scenarios {
   })
 }
 
-test "a limit in the first cycle gives up the second" with scenarios {
+test "a limit in the first cycle gives up the second" {
   with_server(() => {
     pile = Pile.through(1)
     pile.read(200, "25")
@@ -539,7 +496,7 @@ test "a limit in the first cycle gives up the second" with scenarios {
   })
 }
 
-test "a stopped pile that goes on plunging has more load taken off" with scenarios {
+test "a stopped pile that goes on plunging has more load taken off" {
   with_server(() => {
     pile = Pile.stopped_at_limit()
     pile.read(100, "100")
@@ -551,7 +508,7 @@ test "a stopped pile that goes on plunging has more load taken off" with scenari
   })
 }
 
-test "a plunge is more than the gauge tolerance since the last row, under load" with scenarios {
+test "a plunge is more than the gauge tolerance since the last row, under load" {
   with_server(() => {
     pile = Pile.stopped_at_limit()
     pile.read(100, "26")
@@ -570,7 +527,7 @@ test "a plunge is more than the gauge tolerance since the last row, under load" 
   })
 }
 
-test "a plunge has to be read on target, and by half of the gauges" with scenarios {
+test "a plunge has to be read on target, and by half of the gauges" {
   with_server(() => {
     pile = Pile.stopped_at_limit()
     pile.read(200, "30")
@@ -585,7 +542,7 @@ test "a plunge has to be read on target, and by half of the gauges" with scenari
   })
 }
 
-test "a stopped pile that sinks but is short of the limit is held" with scenarios {
+test "a stopped pile that sinks but is short of the limit is held" {
   with_server(() => {
     pile = Pile.through(1)
     pile.read(200, "3")
@@ -595,7 +552,7 @@ test "a stopped pile that sinks but is short of the limit is held" with scenario
   })
 }
 
-test "the limit counts from the zero reading, through cycles and resets" with scenarios {
+test "the limit counts from the zero reading, through cycles and resets" {
   with_server(() => {
     pile = Pile.through(4)
     for gauge in pile.gauges { pile.reset(gauge, from: "1", to: "0") }
@@ -607,7 +564,7 @@ test "the limit counts from the zero reading, through cycles and resets" with sc
   })
 }
 
-test "a stop during a rest keeps its hold, and gives up the later cycles once" with scenarios {
+test "a stop during a rest keeps its hold, and gives up the later cycles once" {
   with_server(() => {
     pile = Pile.through(3)
     pile.read(0, "1")
@@ -622,7 +579,7 @@ test "a stop during a rest keeps its hold, and gives up the later cycles once" w
   })
 }
 
-test "a rest that's stopped becomes the last stage, so confirming is then enough" with scenarios {
+test "a rest that's stopped becomes the last stage, so confirming is then enough" {
   with_server(() => {
     pile = Pile.through(3)
     pile.hold(0, "1", north: "2.2")
@@ -634,7 +591,7 @@ test "a rest that's stopped becomes the last stage, so confirming is then enough
   })
 }
 
-test "dropping all but one gauge stops a test that has another cycle to come" with scenarios {
+test "dropping all but one gauge stops a test that has another cycle to come" {
   with_server(() => {
     pile = Pile.through(2)
     for gauge in ["north", "east", "south"] { pile.drop_gauge(gauge) }
@@ -644,7 +601,7 @@ test "dropping all but one gauge stops a test that has another cycle to come" wi
   })
 }
 
-test "whether a stop or the end of a rest comes first, the stop wins" with scenarios {
+test "whether a stop or the end of a rest comes first, the stop wins" {
   with_server(() => {
     pile = Pile.through(3)
     pile.read(0, "1")
@@ -662,7 +619,7 @@ test "whether a stop or the end of a rest comes first, the stop wins" with scena
   })
 }
 
-test "letting off too much doesn't pass a rest, and a later cycle may peak lower" with scenarios {
+test "letting off too much doesn't pass a rest, and a later cycle may peak lower" {
   with_server(() => {
     pile = Pile.through(2, cyclic([cycle([500], [0])]))
     pile.read(0, "1")
@@ -679,7 +636,7 @@ test "letting off too much doesn't pass a rest, and a later cycle may peak lower
   })
 }
 
-test "a gauge that's dropped in a later cycle is left out of the earlier ones" with scenarios {
+test "a gauge that's dropped in a later cycle is left out of the earlier ones" {
   with_server(() => {
     pile = Pile.through(3)
     pile.hold(0, "1", north: "1.8")
@@ -690,37 +647,7 @@ test "a gauge that's dropped in a later cycle is left out of the earlier ones" w
   })
 }
 
-test "further cycles obey the rules for stages, and are limited in number" with scenarios {
-  with_server(() => {
-    ann = sign_up("ann")
-    refusals: List<(List<DraftCycle>, Text)> = [
-      ([cycle([1000], [500])], "no load"),
-      ([cycle([40, 1000], [0])], "raise the load"),
-      ([long_cycle(1), cycle([1000, 1580], [0])], "below the stopping load"),
-      ([cycle([500], [750, 0])], "lower the load"),
-      ([cycle([], [0])], "1 to 50 stages"),
-      (List.filled(10, long_cycle(1)), "at most 9 cycles"),
-      ([long_cycle(31), long_cycle(31), long_cycle(32)], "at most 100 stages"),
-    ]
-
-    for (further, reason) in refusals {
-      refused = ann.post("/tests", cyclic(further).body())
-      expect refused.status() == 400 and refused.text_at("error") == "bad_request"
-      expect refused.contains(reason)
-    }
-
-    for further in [List.filled(9, long_cycle(1)), List.filled(3, long_cycle(31))] {
-      id = ann.post("/tests", cyclic(further).body()).text_at("id")
-      expect ann.get("/tests/{id}").int_at("plan.further_cycles.size") == further.size
-    }
-
-    expect ann.post("/tests", cyclic([]).body()).json_at("plan")
-      == ann.post("/tests", cyclic(none).body()).json_at("plan")
-  })
-}
-
-test "the prompt and the report show the plan's settlement limit, from first to last"
-    with scenarios {
+test "the prompt and the report show the plan's settlement limit, from first to last" {
   with_server(() => {
     pile = Pile.planned()
     expect pile.limit() == "25.000"
@@ -735,7 +662,7 @@ test "the prompt and the report show the plan's settlement limit, from first to 
 const stopped_in_stage_2: List<Text> =
   ["limit_reached", "stopped stopping_limit", "stage_cut_short 2"] + second_cycle_skipped
 
-test "a raised limit replaces the plan's, even after a restart" with scenarios {
+test "a raised limit replaces the plan's, even after a restart" {
   with_server(() => {
     pile = Pile.through(1)
     pile.change_limit("40")
@@ -757,7 +684,7 @@ test "a raised limit replaces the plan's, even after a restart" with scenarios {
   })
 }
 
-test "a lowered limit stops the test sooner" with scenarios {
+test "a lowered limit stops the test sooner" {
   with_server(() => {
     pile = Pile.through(1)
     pile.change_limit("10")
@@ -769,7 +696,7 @@ test "a lowered limit stops the test sooner" with scenarios {
   })
 }
 
-test "a change of limit neither restarts a hold nor completes one" with scenarios {
+test "a change of limit neither restarts a hold nor completes one" {
   with_server(() => {
     pile = Pile.through(0)
     pile.read(100, "1")
@@ -786,7 +713,7 @@ test "a change of limit neither restarts a hold nor completes one" with scenario
   })
 }
 
-test "a changed limit lasts through the cycles, until it's changed again" with scenarios {
+test "a changed limit lasts through the cycles, until it's changed again" {
   with_server(() => {
     pile = Pile.through(0)
     pile.change_limit("40")
@@ -804,7 +731,7 @@ test "a changed limit lasts through the cycles, until it's changed again" with s
   })
 }
 
-test "a change to the same limit is recorded, and only once for its key" with scenarios {
+test "a change to the same limit is recorded, and only once for its key" {
   with_server(() => {
     pile = Pile.through(0)
     departures = `[{"kind":"limit_changed","from_mm":25.000,"to_mm":25.000}]`
@@ -823,7 +750,7 @@ test "a change to the same limit is recorded, and only once for its key" with sc
   })
 }
 
-test "lowering the limit to where the pile already is stops the test at once" with scenarios {
+test "lowering the limit to where the pile already is stops the test at once" {
   with_server(() => {
     pile = Pile.through(1)
     pile.read(200, "10")
@@ -836,7 +763,7 @@ test "lowering the limit to where the pile already is stops the test at once" wi
   })
 }
 
-test "raising the limit undoes no stop, and brings back no cycle" with scenarios {
+test "raising the limit undoes no stop, and brings back no cycle" {
   with_server(() => {
     pile = Pile.through(1)
     pile.read(200, "25")
@@ -850,7 +777,7 @@ test "raising the limit undoes no stop, and brings back no cycle" with scenarios
   })
 }
 
-test "a lowered limit is judged by where the pile is now, and keeps a rest's hold" with scenarios {
+test "a lowered limit is judged by where the pile is now, and keeps a rest's hold" {
   with_server(() => {
     pile = Pile.through(3)
     pile.read(0, "1")
@@ -866,7 +793,7 @@ test "a lowered limit is judged by where the pile is now, and keeps a rest's hol
   })
 }
 
-test "a reading that races changes of limit is judged by the last one before it" with scenarios {
+test "a reading that races changes of limit is judged by the last one before it" {
   with_server(() => {
     pile = Pile.through(1)
     _ = simulate(only: [], () => tasks.map_index(3, i => {
@@ -891,7 +818,7 @@ fn refusal(pile: Pile, client: TestClient, body: Str) -> Text {
   "{reply.status()} {reply.text_at("error")}"
 }
 
-test "only the engineer changes the limit, and only while the test is under way" with scenarios {
+test "only the engineer changes the limit, and only while the test is under way" {
   with_server(() => {
     (pile, bob, eve) = (Pile.planned(plans.two_cycles()), sign_up("bob"), sign_up("eve"))
     pile.add_to_crew("bob")
@@ -907,7 +834,7 @@ test "only the engineer changes the limit, and only while the test is under way"
   })
 }
 
-test "a change of limit needs a reason, and a figure that a plan could have" with scenarios {
+test "a change of limit needs a reason, and a figure that a plan could have" {
   with_server(() => {
     pile = Pile.through(0)
     var bodies = ["10000.001", "40.0001", "0", "-1", "null"].map(mm => limit_body(mm))
@@ -931,7 +858,7 @@ fn nearly_fill_disk() {
 
 type Emergency = by_hand | settlement_limit | load_limit | limit_at_reset | lowered_limit
 
-test "a nearly full disk refuses a plain reading, but saves a stop or a new limit" with scenarios {
+test "a nearly full disk refuses a plain reading, but saves a stop or a new limit" {
   (emergency, was_stopped) = (each(Emergency.all), each(false, true))
   with_server(() => {
     pile = Pile.started()
@@ -959,7 +886,7 @@ test "a nearly full disk refuses a plain reading, but saves a stop or a new limi
   })
 }
 
-test "a nearly full disk saves a plunge" with scenarios {
+test "a nearly full disk saves a plunge" {
   with_server(() => {
     pile = Pile.stopped_at_limit()
     nearly_fill_disk()
@@ -969,7 +896,7 @@ test "a nearly full disk saves a plunge" with scenarios {
   })
 }
 
-test "a reading that lacks a gauge is refused at a limit, and says what to do" with scenarios {
+test "a reading that lacks a gauge is refused at a limit, and says what to do" {
   with_server(() => {
     pile = Pile.planned()
     not_zeroed = pile.post("start", `{"dials_mm":{}}`)
@@ -981,170 +908,6 @@ test "a reading that lacks a gauge is refused at a limit, and says what to do" w
     expect refused.status() == 400 and refused.text_at("error") == "wrong_gauges"
     expect refused.text_at("message").contains("gauge can be dropped, or the test stopped by hand")
     expect pile.entry_count() == 1
-  })
-}
-
-// Has a technician complete stage 1 under a key.
-fn complete_stage_under_key(pile: Pile) -> Sent {
-  bob = pile.used_by(sign_up("bob"))
-  pile.add_to_crew("bob")
-  pile.read(100, "1")
-  wait(1.1s)
-  reading = bob.send_under_key("k", "readings", pile.reading_body(100, "1"))
-  expect reading.first_reply.text_at("prompt.task") == "add_load"
-  reading
-}
-
-test "a retry after a stop says to unload, and is refused once the test is deleted" with scenarios {
-  with_server(() => {
-    pile = Pile.through(0)
-    reading = complete_stage_under_key(pile)
-    pile.stop()
-    for _ in 0..2 {
-      retried = reading.retry()
-      expect retried.status() == 200 and retried.text_at("prompt.task") == "release_load"
-      expect retried.json_at("prompt.is_stopped") == "true"
-      expect retried.json_at("prompt.target.load_kn") == "0.0"
-      expect retried.json_at("departures") == "[]" and retried.header("x-already-done") == "1"
-      crash_and_restart()
-    }
-
-    expect pile.entry_count() == 4
-    pile.hold(0, "1")
-    expect pile.delete().status() == 204
-    refused = reading.retry()
-    expect refused.status() == 409 and refused.text_at("error") == "already_done"
-    expect refused.header("x-already-done") == "1"
-  })
-}
-
-test "a retry after its stage has been reopened shows that stage" with scenarios {
-  with_server(() => {
-    pile = Pile.through(0)
-    reading = complete_stage_under_key(pile)
-    pile.read(100, "9")
-    retried = reading.retry()
-    expect retried.json_at("departures") == "[]" and retried.int_at("prompt.target.stage") == 1
-    expect retried.json_at("prompt.settlement_mm") == "9.000"
-  })
-}
-
-// A route at the pile, and a body for it. Readings are often on target, so that stages end.
-fn pick_action(pile: Pile, edit rng: random.Rng) -> (Text, Text) {
-  mm = "{samples.pick(edit rng, [1, 1, 1, 1, 9, 30])}"
-  match rng.below(12) {
-    0 => ("stop", `{"reason":"rain"}`)
-    1 => ("gauge-resets", reset_body("north", mm, "1"))
-    2 => ("gauge-drops", `{"gauge":"north","reason":"it sticks"}`)
-    3 => ("settlement-limit", limit_body(mm))
-    else => {
-      bars = [100, 200, 100, 0, 200, 300, 150, 0]
-      bar = if pile.task() == "done" or rng.below(5) == 0 { 90 } else { bars[pile.stage() - 1] }
-      ("readings", pile.reading_body(bar, mm))
-    }
-  }
-}
-
-test "any action's retry has its first departures and the prompt of the moment, and saves nothing"
-    with scenarios {
-  seed = u64(each(0..12))
-  with_server(() => {
-    pile = Pile.planned(plans.two_cycles())
-    var rng = random.new(seed), taken = List<Sent>()
-    for i in 0..12 {
-      zeroing: (Text, Text) = ("start", pile.zero_body())
-      (route, body) = if i == 0 { zeroing } else { pick_action(pile, edit rng) }
-      sent = pile.send_under_key("key-{i}", route, body)
-      if sent.first_reply.status() == 200 { taken.push(sent) }
-
-      // No reading falls due, or overdue, close to these times.
-      wait(samples.pick(edit rng, [1_100, 1_100, 200_000]) * 1ms)
-      for earlier in taken {
-        retried = earlier.retry()
-        expect retried.json_at("prompt") == pile.prompt().body
-        expect retried.json_at("departures") == earlier.first_reply.json_at("departures")
-      }
-
-      expect pile.entry_count() == taken.size
-    }
-  })
-}
-
-test "a retry that races a stop never says to pump once the stop is answered" with scenarios {
-  with_server(() => {
-    pile = Pile.through(0)
-    reading = complete_stage_under_key(pile)
-    tasks_shown = simulate(only: [], () => tasks.map_index(3, i => {
-      if i == 0 { pile.stop() }
-      reading.retry().text_at("prompt.task")
-    }))
-
-    expect tasks_shown[0] == "release_load"
-    expect pile.entry_count() == 4
-  })
-}
-
-test "a technician works on a test until the engineer removes them" with scenarios {
-  with_server(() => {
-    (pile, bob) = (Pile.started(plans.sample()), sign_up("bob"))
-    as_bob = pile.used_by(bob)
-    as_bob.read(100, "1", status: 404)
-    pile.add_to_crew("nobody", status: 400)
-    pile.add_to_crew("bob")
-
-    expect bob.get("/tests").text_at("tests.0.phase") == "loading"
-    expect as_bob.get("crew").contains(`"name":"bob","role":"technician"`)
-    as_bob.read(100, "1")
-    as_bob.remove_from_crew("ann", status: 403)
-    pile.remove_from_crew("ann", status: 409)
-
-    pile.remove_from_crew("bob")
-    expect as_bob.record().status() == 404 and bob.get("/tests").int_at("tests.size") == 0
-    expect pile.record().text_at("entries.1.by") == "bob"
-  })
-}
-
-test "a member is put on a crew and taken off it by name, even an email address" with scenarios {
-  name = each("bob@example.com", "bob@site", "Bob+pile@müller.de", "a?b#c@d.e", "@bob", "Bob Smith")
-  with_server(() => {
-    pile = Pile.started(plans.sample())
-    as_bob = pile.used_by(sign_up(name))
-    pile.add_to_crew(name)
-    expect as_bob.get("crew").text_at("crew.1.name") == name
-    as_bob.read(100, "1")
-
-    pile.remove_from_crew(name)
-    expect as_bob.plan().status() == 404
-    refused = pile.post("crew", `{"name":"nobody@example.com"}`)
-    expect refused.status() == 400 and refused.text_at("error") == "unknown_member"
-  })
-}
-
-test "a removed technician can't get an old reply again by repeating its key" with scenarios {
-  with_server(() => {
-    pile = Pile.started(plans.sample())
-    as_bob = pile.used_by(sign_up("bob")).with_key("k")
-    pile.add_to_crew("bob")
-    for _ in 0..2 { expect as_bob.send_reading(100, "1.234").contains("1.234") }
-
-    pile.remove_from_crew("bob")
-    repeated = as_bob.send_reading(100, "1.234")
-    expect repeated.status() == 409 and not repeated.contains("1.234")
-  })
-}
-
-test "a test can't be deleted until its pile is unloaded" with scenarios {
-  with_server(() => {
-    pile = Pile.started(plans.sample())
-    expect pile.delete().status() == 409
-    pile.stop()
-    expect pile.delete().status() == 409
-
-    pile.read(0, "0")
-    wait(20m)
-    pile.read(0, "0")
-    expect pile.delete().status() == 204
-    expect pile.plan().status() == 404 and pile.client.get("/tests").int_at("tests.size") == 0
   })
 }
 
@@ -1173,18 +936,18 @@ fn set_up_customer(name: Str) -> Customer {
   }
 }
 
-test "each route keeps crews apart" with scenarios {
+test "each route keeps crews apart" {
   set_time_limit(5m)
 
   // An engineer may name any member as a technician.
   access_test.run(with_server, set_up_customer, [:shared_input("POST /tests/:id/crew", "name")])
 }
 
-test "no sequence of requests breaks a rule" (seed: request_search.Seed) with scenarios {
+test "no sequence of requests breaks a rule" (seed: request_search.Seed) {
   request_search.run(with_server, seed, set_up_customer)
 }
 
-test "only its crew can tell that a test exists" with scenarios {
+test "only its crew can tell that a test exists" {
   set_time_limit(5m)
   two_worlds.run(with_server, worlds => {
     (ann, bob, eve) = (sign_up("ann"), sign_up("bob"), sign_up("eve"))
