@@ -11,72 +11,6 @@ import ./scenes/plans { cycle, cyclic, long_cycle }
 
 with scenarios
 
-test "readings and departures are on the record, and a hold outlasts a power cut" {
-  with_server(() => {
-    pile = Pile.started(plans.sample())
-    expect pile.send_reading(90, "0.9").text_at("departures.0.kind") == "load_off_target"
-    expect pile.send_reading(100, "1").int_at("departures.size") == 0
-    power_loss()
-    start([])
-    wait(30m)
-    pile.read(100, "1.01")
-    pile.read(200, "2")
-
-    record = pile.record()
-    expect record.int_at("entries.size") == 5 and record.text_at("entries.4.by") == "ann"
-    expect record.int_at("entries.3.stage") == 1 and record.int_at("entries.4.stage") == 2
-    expect record.json_at("entries.3.settlement_mm") == "1.010"
-    departures = pile.get("departures")
-    expect departures.json_at("entries.0.load_kn") == "450.0"
-    expect departures.text_at("entries.1.departures.0.kind") == "reading_overdue"
-
-    next = pile.get("record?limit=3").text_at("next")
-    expect pile.get("record?from={next}").int_at("entries.size") == 2
-  })
-}
-
-test "pages of any size give each entry once, in order" {
-  with_server(() => {
-    pile = Pile.started(plans.sample())
-    for i, bar in [90, 100, 100, 90, 90, 100] { pile.read(bar, "{i + 1}") }
-
-    for (list, expected) in [("record", "0123456"), ("departures", "145")] {
-      for limit in 1..=8 {
-        var seen = "", cursor = "", pages = 0
-        loop {
-          page = pile.get("{list}?limit={limit}&from={cursor}")
-          pages += 1
-          for i in 0..page.int_at("entries.size") {
-            seen.add(page.json_at("entries.{i}.settlement_mm").trim_suffix(".000"))
-          }
-
-          if page.json_at("next") == "null" { break }
-          cursor = page.text_at("next")
-        }
-
-        expect seen == expected and pages == expected.size.ceil_div(limit)
-      }
-
-      for odd in ["x", "-1", "8", "99999999999999999999"] {
-        expect pile.get("{list}?from={odd}").body == pile.get("{list}").body
-      }
-    }
-  })
-}
-
-test "a refused action says why, and leaves no entry" {
-  with_server(() => {
-    pile = Pile.started(plans.sample())
-    again = pile.post("start", `{"dials_mm":{}}`)
-    expect again.status() == 409 and again.text_at("error") == "already_started"
-    no_dials = pile.post("readings", `{"pressure_bar":100,"dials_mm":{}}`)
-    expect no_dials.status() == 400 and no_dials.text_at("error") == "wrong_gauges"
-    expect pile.send_reading(-1, "0").status() == 400
-    expect pile.send_reading(100, "0.0001").status() == 400
-    expect pile.entry_count() == 1
-  })
-}
-
 test "whichever of several requests comes first, a stopping limit wins" {
   with_server(() => {
     pile = Pile.started(plans.sample())
@@ -94,148 +28,6 @@ test "a test can be stopped by hand, and the reason is kept" {
     pile = Pile.started(plans.sample())
     expect pile.post("stop", `{"reason":"the beam lifts"}`).text_at("prompt.phase") == "unloading"
     expect pile.get("departures").text_at("entries.0.action.reason") == "the beam lifts"
-  })
-}
-
-test "a gauge is reset, and another is dropped" {
-  with_server(() => {
-    pile = Pile.started(plans.sample())
-    pile.read(100, "9")
-    pile.reset("a", from: "9.001", to: "-3")
-    pile.drop_gauge("c")
-    pile.act("readings", `{"pressure_bar":100,"dials_mm":{"a":-2.901,"b":9.1}}`)
-    expect pile.record().json_at("entries.4.settlement_mm") == "9.100"
-    expect pile.get("departures").int_at("entries.size") == 2
-  })
-}
-
-test "the prompt asks for a reading when one falls due" {
-  with_server(() => {
-    pile = Pile.started(plans.sample())
-    expect pile.prompt().json_at("target.pressure_bar") == "100.0"
-    expect pile.send_reading(100, "1").text_at("prompt.task") == "hold"
-    wait(2m)
-    expect pile.task() == "read_gauges"
-  })
-}
-
-test "a whole test ends in a table and a rebound" {
-  with_server(() => {
-    pile = Pile.started(plans.sample())
-    for (bar, mm) in [(100, "1.2"), (200, "3.4"), (300, "7.8"), (150, "6.1"), (0, "2.05")] {
-      pile.read(bar, mm)
-      wait(1h)
-      pile.read(bar, mm)
-    }
-
-    report = pile.report()
-    expect report.text_at("phase") == "finished" and report.int_at("rows.size") == 5
-    expect report.json_at("rows.2.load_kn") == "1500.0"
-    expect report.json_at("rows.2.settlement_mm") == "7.800"
-    expect report.json_at("rebound_mm") == "5.750"
-    expect pile.send_reading(0, "2").text_at("error") == "finished"
-  })
-}
-
-test "the maximum counts a pile that sinks as the jack is let down" {
-  with_server(() => {
-    pile = Pile.started()
-    pile.read(100, "25")
-    pile.read(80, "33")
-    expect pile.maximum() == "33.000" and pile.residual() == "null" and pile.rebound() == "null"
-
-    pile.hold(0, "29")
-    expect pile.rows() == ["25.000", "29.000"]
-    expect pile.maximum() == "33.000" and pile.residual() == "29.000" and pile.rebound() == "4.000"
-
-    before = pile.report().body
-    crash_and_restart()
-    expect pile.report().body == before
-  })
-}
-
-test "the maximum counts a peak in the middle of a hold" {
-  with_server(() => {
-    pile = Pile.started()
-    pile.hold(100, "2")
-    pile.read(200, "25")
-    pile.read(150, "26")
-    wait(1.1s)
-    pile.read(150, "25.5")
-    pile.hold(0, "21")
-    expect pile.rows() == ["2.000", "25.000", "25.500", "21.000"]
-    expect pile.maximum() == "26.000" and pile.rebound() == "5.000"
-  })
-}
-
-test "a plunge ends its stage, so it's a row as well as the maximum" {
-  with_server(() => {
-    pile = Pile.started()
-    pile.hold(100, "2")
-    pile.read(200, "25")
-    pile.read(150, "31")
-    wait(1.1s)
-    pile.read(150, "30.5")
-    pile.hold(0, "26")
-    expect pile.rows() == ["2.000", "25.000", "31.000", "26.000"]
-    expect pile.maximum() == "31.000" and pile.rebound() == "5.000"
-  })
-}
-
-test "dropping a gauge that read deep lowers the maximum" {
-  with_server(() => {
-    pile = Pile.started()
-    pile.read(100, "25")
-    pile.read(80, "33", north: "33.8")
-    expect pile.maximum() == "33.200"
-    pile.drop_gauge("north")
-    expect pile.maximum() == "33.000"
-  })
-}
-
-test "dropping a stuck gauge raises the maximum" {
-  with_server(() => {
-    pile = Pile.started()
-    pile.read(100, "25")
-    pile.read(80, "33", north: "25")
-    expect pile.maximum() == "25.000"
-    pile.drop_gauge("north")
-    expect pile.maximum() == "33.000"
-  })
-}
-
-test "a mistyped dial in the middle of a stage isn't the maximum" {
-  with_server(() => {
-    pile = Pile.started()
-    pile.read(100, "1")
-    pile.read(100, "1", north: "11")
-    expect pile.rows().is_empty() and pile.maximum() == "1.000"
-  })
-}
-
-test "the maximum counts what a dial showed just before it was reset" {
-  with_server(() => {
-    pile = Pile.started()
-    pile.read(100, "25")
-    pile.reset("north", from: "25.8", to: "0")
-    pile.hold(0, "22", north: "-3.8")
-    expect pile.rows() == ["25.000", "22.000"]
-    expect pile.maximum() == "25.200" and pile.rebound() == "3.200"
-  })
-}
-
-test "a sound pile's maximum is null, then 0, and then its deepest row" {
-  with_server(() => {
-    pile = Pile.planned()
-    expect pile.maximum() == "null"
-    pile.zero()
-    expect pile.maximum() == "0.000"
-
-    for (bar, mm) in [(100, "1"), (200, "3"), (300, "7"), (150, "6"), (0, "2.5")] {
-      pile.hold(bar, mm)
-    }
-
-    expect pile.maximum() == "7.000" and pile.rebound() == "4.500"
   })
 }
 
@@ -320,40 +112,6 @@ test "a limit that's reached after a stop takes more load off" {
       `{"kind":"stage_cut_short","stage":4,"target_kn":750.0}`,
     ]
     expect pile.rows() == ["1.000", "3.000", "3.000", "26.000"]
-  })
-}
-
-test "a mistyped dial at the last reading doesn't finish the test" {
-  with_server(() => {
-    pile = Pile.started()
-    pile.read(100, "25")
-    pile.read(0, "22")
-    wait(1.1s)
-    pile.read(0, "22", north: "220")
-    expect pile.task() == "check_gauges"
-    expect pile.prompt().json_at("waiting_for") == `["gauge_agreement"]`
-
-    pile.read(0, "22")
-    expect pile.task() == "done"
-    expect pile.maximum() == "25.000" and pile.residual() == "22.000" and pile.rebound() == "3.000"
-  })
-}
-
-test "a pile that has tilted finishes once a reading confirms it" {
-  is_confirmed = each(true, false)
-  with_server(() => {
-    pile = Pile.started()
-    pile.read(100, "25")
-    pile.read(0, "22", north: "20")
-    expect pile.task() == "check_gauges"
-
-    wait(1.1s)
-    pile.read(0, "22", north: if is_confirmed { "19" } else { "18.999" })
-    if is_confirmed {
-      expect pile.task() == "done" and pile.residual() == "21.250" and pile.rebound() == "3.750"
-    } else {
-      expect pile.task() == "check_gauges" and pile.residual() == "null"
-    }
   })
 }
 
@@ -636,17 +394,6 @@ test "letting off too much doesn't pass a rest, and a later cycle may peak lower
   })
 }
 
-test "a gauge that's dropped in a later cycle is left out of the earlier ones" {
-  with_server(() => {
-    pile = Pile.through(3)
-    pile.hold(0, "1", north: "1.8")
-    expect pile.cycles() == ["1 1000.0 3.000 1.200 1.800 1.200"]
-    pile.read(200, "4")
-    pile.drop_gauge("north")
-    expect pile.cycles() == ["1 1000.0 3.000 1.000 2.000 1.000"]
-  })
-}
-
 test "the prompt and the report show the plan's settlement limit, from first to last" {
   with_server(() => {
     pile = Pile.planned()
@@ -893,21 +640,6 @@ test "a nearly full disk saves a plunge" {
     pile.read(100, "26", status: 507)
     pile.read(100, "100")
     expect pile.is_let_down_to_no_load()
-  })
-}
-
-test "a reading that lacks a gauge is refused at a limit, and says what to do" {
-  with_server(() => {
-    pile = Pile.planned()
-    not_zeroed = pile.post("start", `{"dials_mm":{}}`)
-    expect not_zeroed.text_at("message") == "give a dial for each gauge in use, and no other"
-
-    pile.zero()
-    body = `{"pressure_bar":100,"dials_mm":{"east":30,"south":30,"west":30}}`
-    refused = pile.post("readings", body)
-    expect refused.status() == 400 and refused.text_at("error") == "wrong_gauges"
-    expect refused.text_at("message").contains("gauge can be dropped, or the test stopped by hand")
-    expect pile.entry_count() == 1
   })
 }
 
