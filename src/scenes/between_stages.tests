@@ -147,3 +147,25 @@ test "a reset asks for no reading once pumping has begun" {
     expect pile.task() == "add_load"
   })
 }
+
+test "a reset before the very first load asks for no reading" {
+  with_server(() => {
+    pile = Pile.through(0)
+    for gauge in pile.gauges {
+      pile.reset(gauge, from: "0.5", to: "0")
+      expect pile.departure_kinds() == ["gauge_reset"]
+      expect pile.task() == "add_load" and pile.stage() == 1
+    }
+
+    expect pile.prompt().json_at("settlement_mm") == "0.500"
+  })
+}
+
+test "pressure that's lost after a stage has ended doesn't withdraw the next load" {
+  with_server(() => {
+    pile = Pile.through(1)
+    pile.read(0, "1")
+    expect pile.departure_kinds() == ["load_off_target"]
+    expect pile.task() == "add_load" and pile.stage() == 2
+  })
+}

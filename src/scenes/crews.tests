@@ -1,6 +1,6 @@
 // Accounts, and choosing a test's crew.
-import server/scenarios
-import ./kit { Pile, sign_up, with_server }
+import server/scenarios { anonymous, as_user }
+import ./kit { Pile, login_body, sign_up, with_server }
 import ./plans
 
 with scenarios
@@ -38,5 +38,32 @@ test "a member is put on a crew and taken off it by name, even an email address"
     expect as_bob.plan().status() == 404
     refused = pile.post("crew", `{"name":"nobody@example.com"}`)
     expect refused.status() == 400 and refused.text_at("error") == "unknown_member"
+  })
+}
+
+test "a crew has at most 50 members, and adding one again changes nothing" {
+  with_server(() => {
+    pile = Pile.planned(plans.two_cycles())
+    names = List.filled_by(50, i => sign_up("tech-{i}").name)
+    for name in names[..49] { pile.add_to_crew(name) }
+
+    refused = pile.post("crew", `{"name":"tech-49"}`)
+    expect refused.status() == 409 and refused.text_at("error") == "conflict"
+    expect refused.text_at("message") == "The crew is full."
+
+    pile.add_to_crew(names[0])
+    expect pile.get("crew").int_at("crew.size") == 50
+  })
+}
+
+test "logging out ends just that token, and the health check needs none" {
+  with_server(() => {
+    pile = Pile.planned(plans.two_cycles())
+    second = as_user("ann").with_login(anonymous().post("/login", login_body("ann")))
+    expect pile.used_by(second).prompt().status() == 200
+
+    expect second.post("/logout", "").status() == 204
+    expect pile.used_by(second).prompt().status() == 401 and pile.prompt().status() == 200
+    expect anonymous().get("/healthz").status() == 200
   })
 }

@@ -152,3 +152,19 @@ test "whether a stop or the end of a rest comes first, the stop wins" {
     }
   })
 }
+
+test "a stop after a rest holds the next cycle's no-load stage, and that cycle is listed" {
+  with_server(() => {
+    pile = Pile.through(4)
+    pile.stop()
+    expect pile.outline()
+      == ["stopped by_hand", "stage_cut_short 5", "stage_skipped 6", "stage_skipped 7"]
+    expect pile.task() == "read_gauges" and pile.stage() == 8
+
+    pile.hold(0, "1")
+    expect pile.task() == "done" and pile.rebound() == "2.000"
+    stages = List.filled_by(pile.rows().size, i => pile.report().int_at("rows.{i}.stage"))
+    expect stages == [1, 2, 3, 4, 5, 8]
+    expect pile.cycles()[1..] == ["2 0.0 1.000 1.000 0.000 0.000"]
+  })
+}

@@ -1,9 +1,13 @@
 // Planning a test, and deleting it.
-import server/scenarios { wait }
+import server/scenarios { Reply, wait }
 import ./kit { Pile, sign_up, with_server }
 import ./plans { DraftCycle, cycle, cyclic, long_cycle }
 
 with scenarios
+
+fn ids_on(page: Reply) -> List<Text> {
+  List.filled_by(page.int_at("tests.size"), i => page.text_at("tests.{i}.id"))
+}
 
 test "a plan is checked, and only its engineer can read it back" {
   with_server(() => {
@@ -48,6 +52,16 @@ test "further cycles obey the rules for stages, and are limited in number" {
   })
 }
 
+test "a plan is refused for the first rule that it breaks, whichever cycle breaks it" {
+  with_server(() => {
+    // The first cycle is too near the stopping load, and the second's step is too small.
+    var draft = cyclic([cycle([40], [0])])
+    draft.limits.stop_at_load_kn = 1000
+    refused = sign_up("ann").post("/tests", draft.body())
+    expect refused.contains("raise the load") and not refused.contains("stopping load")
+  })
+}
+
 test "a test can't be deleted until its pile is unloaded" {
   with_server(() => {
     pile = Pile.started(plans.sample())
@@ -60,5 +74,33 @@ test "a test can't be deleted until its pile is unloaded" {
     pile.read(0, "0")
     expect pile.delete().status() == 204
     expect pile.plan().status() == 404 and pile.client.get("/tests").int_at("tests.size") == 0
+  })
+}
+
+test "an engineer has at most 200 tests, which are listed in pages" {
+  with_server(() => {
+    (ann, body) = (sign_up("ann"), plans.two_cycles().body())
+    ids = List.filled_by(200, _ => ann.post("/tests", body).text_at("id"))
+    refused = ann.post("/tests", body)
+    expect refused.status() == 409 and refused.text_at("error") == "conflict"
+    expect refused.text_at("message") == "You have too many tests."
+
+    var listed = List<Text>(), cursor = ""
+    for number in 1..=4 {
+      page = ann.get("/tests?from={cursor}")
+      expect ids_on(page).size == 50 and (page.json_at("next") == "null") == (number == 4)
+      listed += ids_on(page)
+      if number < 4 { cursor = page.text_at("next") }
+    }
+
+    expect listed.sorted() == ids.sorted()
+    expect ids_on(ann.get("/tests?limit=200")) == listed
+    for limit in [0, 201] {
+      odd = ann.get("/tests?limit={limit}")
+      expect odd.status() == 400 and odd.text_at("error") == "bad_request"
+    }
+
+    expect ann.delete("/tests/{ids[0]}").status() == 204
+    expect ann.post("/tests", body).status() == 201
   })
 }

@@ -70,3 +70,26 @@ test "pages of any size give each entry once, in order" {
     }
   })
 }
+
+test "a reused key or an unknown field is refused, and leaves no entry" {
+  with_server(() => {
+    pile = Pile.through(0)
+    pile.with_key("k").read(100, "1")
+    reused = pile.with_key("k").send_reading(100, "2")
+    expect reused.status() == 409 and reused.text_at("error") == "key_reused"
+
+    for (route, body) in [
+      (
+        "readings",
+        `{"pressure_bar":100,"dials_mm":{"north":1,"east":1,"south":1,"west":1},"note":"x"}`,
+      ),
+      ("stop", `{"reason":"rain","note":"x"}`),
+    ] {
+      refused = pile.post(route, body)
+      expect refused.status() == 400 and refused.text_at("error") == "unknown_name"
+      expect refused.text_at("field") == "note"
+    }
+
+    expect pile.entry_count() == 2
+  })
+}

@@ -135,3 +135,14 @@ test "a gauge that's dropped in a later cycle is left out of the earlier ones" {
     expect pile.cycles() == ["1 1000.0 3.000 1.000 2.000 1.000"]
   })
 }
+
+test "a cycle's greatest load counts a reading that's off target" {
+  with_server(() => {
+    pile = Pile.through(1)
+    pile.read(300, "3")
+    expect pile.task() == "release_load" and pile.stage() == 2
+
+    for (bar, mm) in [(200, "3"), (100, "2.5"), (0, "1")] { pile.hold(bar, mm) }
+    expect pile.cycles() == ["1 1500.0 3.000 1.000 2.000 1.000"]
+  })
+}
