@@ -176,7 +176,7 @@ the rules below share these gaps:
 - That each `GET` route sends the answer that was worked out for it is only tested.
 
 **Each action,** for every plan. These are claims in src/session.stet and src/prompt.stet, in the
-terms of src/terms.stet, src/departing.stet and src/staging.stet. To them, a loading stage is one
+terms of src/terms.stet and src/terms/. To them, a loading stage is one
 with more load than the stage before, and a cycle ends at a stage with none.
 
 - The target load only rises to the next stage, at a reading that's on target, that comes at least
@@ -224,7 +224,7 @@ with more load than the stage before, and a cycle ends at a stage with none.
   disagree, are only tested.
 
 **What's saved.** These are in src/state.stet, src/field.stet and src/main.stet, in the terms of
-src/rows.stet and src/limiting.stet.
+src/terms/storage.stet and src/terms/limit_changes.stet.
 
 - A saved test only changes by one action at a time, and each keeps the rules above.
 - Each action adds one entry to the record, with its departures, time, stage, load and settlement.

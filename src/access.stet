@@ -4,8 +4,8 @@ import server/http
 import server/private_rows { Private, Reader }
 import server/saved_state { Tx }
 import ./events { Action, Entry }
-import ./rows { entry_in, is_crew, is_engineer, seat_in, test_in }
 import ./state { Crews, PileTest, Records, Seat, State }
+import ./terms/storage { entry_in, is_crew, is_engineer, seat_in, test_in }
 
 // Someone's right to use one test. Its reader would open the engineer's other tests too, so its
 // methods find the rows themselves.
@@ -76,7 +76,7 @@ pub fn Pass.seats(self, crews: Crews) -> List<(Text, Seat)> {
 
 // Every action on the record, oldest first.
 pub fn Pass.actions(self, records: Records) -> List<Action> {
-  claim identical(result[..], rows.actions_in(records, @id))
+  claim identical(result[..], storage.actions_in(records, @id))
   claim result.size == records.count_in(:under(@id))
   claim every position, action in result {
     entry_in(records, (@id, position)) is some(entry) and identical(entry.action, action)
@@ -84,7 +84,7 @@ pub fn Pass.actions(self, records: Records) -> List<Action> {
 
   var actions = List<Action>()
   for position in 0..records.count_under(@id) {
-    invariant identical(actions[..], rows.first_actions(records, @id, position))
+    invariant identical(actions[..], storage.first_actions(records, @id, position))
 
     actions.push(@entry(records, position).action)
   }

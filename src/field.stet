@@ -6,15 +6,15 @@ import server/private_rows { Private }
 import server/saved_state { Tx }
 import server/verbs { Verbs }
 import ./access
-import ./departing
 import ./events { Action, Departure, Drop, Entry, LimitChange, Reading, Reset, Stop, Zero }
 import ./prompt { Prompt }
 import ./room
-import ./rows
 import ./session { Refusal, Session }
 import ./state { database, State }
-import ./steps
 import ./terms
+import ./terms/departing
+import ./terms/steps
+import ./terms/storage
 
 pub fn add_routes(edit router: http.Router<Text>) {
   // Each route that writes answers with the reply to its own kind of action.
@@ -77,7 +77,7 @@ fn show_prompt(caller: SignedIn<Text>, request: Request, id: Str) -> Prompt {
 
 pub fn prompt_of(state: State, caller: SignedIn<Text>, id: Str, now: Moment) -> Prompt {
   claim if succeeds {
-    rows.test_in(state, id) is some(saved)
+    storage.test_in(state, id) is some(saved)
       and identical(result, prompt.for_session(saved.session, max(now, saved.session.clock)))
   }
 
@@ -148,34 +148,34 @@ pub fn save_action(edit state: State, edit tx: Tx, id: Str, action: Action) -> A
   // Any of the crew may take any action that the session expects, but only the engineer may change
   // the limit.
   claim succeeds
-    == (rows.is_crew(old state, id, tx.user_id)
-      and (action is not :limit_change(_) or rows.is_engineer(old state, id, tx.user_id))
-      and rows.test_in(old state, id) is some(was)
+    == (storage.is_crew(old state, id, tx.user_id)
+      and (action is not :limit_change(_) or storage.is_engineer(old state, id, tx.user_id))
+      and storage.test_in(old state, id) is some(was)
       and terms.is_expected(was.session, action))
 
   // That action goes on the record under their name, the session takes it at the change's time,
   // and they're told what was saved.
   claim if succeeds {
-    rows.new_entry(old state, state, id, rows.record_size(old state, id)) is some(entry)
+    storage.new_entry(old state, state, id, storage.record_size(old state, id)) is some(entry)
       and identical(entry.action, action)
       and (old tx).members.get(old tx.user_id)?.name == entry.by
-      and (rows.test_in(old state, id), rows.test_in(state, id)) is (some(was), some(now))
-      and rows.is_applied(was.session, now.session, entry, old tx.now)
-      and rows.is_sound_step(was.session, now.session, entry, old tx.now)
+      and (storage.test_in(old state, id), storage.test_in(state, id)) is (some(was), some(now))
+      and storage.is_applied(was.session, now.session, entry, old tx.now)
+      and storage.is_sound_step(was.session, now.session, entry, old tx.now)
       and result.departures == entry.departures
       and result.prompt == prompt.for_session(now.session, now.session.clock)
   }
 
   claim if succeeds {
     every each: Text {
-      rows.record_size(state, each)
-        == rows.record_size(old state, each) + if each == id { 1 } else { 0 }
+      storage.record_size(state, each)
+        == storage.record_size(old state, each) + if each == id { 1 } else { 0 }
     }
   }
 
   // Every stop, and every limit that's newly reached, may use the store's reserve.
   claim if succeeds
-      and (rows.test_in(old state, id), rows.test_in(state, id)) is (some(was), some(now))
+      and (storage.test_in(old state, id), storage.test_in(state, id)) is (some(was), some(now))
       and departing.must_go_down(was.session, now.session, action) {
     Tx.allow_when_full called
   }
@@ -203,10 +203,10 @@ pub fn save_action(edit state: State, edit tx: Tx, id: Str, action: Action) -> A
   state.tests.put(id, Private(pass.engineer(), pile_test))
 
   // Without these, the claim above takes a long search.
-  prove rows.test_in(old state, id) is some(was) and identical(was.session, found)
-  prove rows.test_in(state, id) is some(now) and identical(now.session, stepped)
+  prove storage.test_in(old state, id) is some(was) and identical(was.session, found)
+  prove storage.test_in(state, id) is some(now) and identical(now.session, stepped)
   prove identical(
-    rows.new_entry(old state, state, id, rows.record_size(old state, id)),
+    storage.new_entry(old state, state, id, storage.record_size(old state, id)),
     some(recorded),
   )
   response
@@ -217,8 +217,8 @@ fn calls_for_unloading(entry: Entry) -> Bool {
 }
 
 fn take_step(edit session: Session, action: Action, now: Moment, by: Str) -> Entry {
-  claim if succeeds { rows.is_applied(old session, session, result, now) }
-  claim if succeeds { rows.is_sound_step(old session, session, result, now) }
+  claim if succeeds { storage.is_applied(old session, session, result, now) }
+  claim if succeeds { storage.is_sound_step(old session, session, result, now) }
   claim if succeeds { identical(result.action, action) and result.by == by }
   claim succeeds == terms.is_expected(old session, action)
   claim if succeeds and departing.must_go_down(old session, session, action) {

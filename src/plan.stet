@@ -1,7 +1,7 @@
 // What the engineer decides before a test: its load stages, reading times and limits.
 import json { Json }
-import ./staging
 import ./terms
+import ./terms/staging
 import ./units { Bar, Kn, KnPerBar, Mm, MmPerHour, Pressure, Seconds }
 
 pub type GaugeName = Text where 1 <= it.size <= 40

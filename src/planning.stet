@@ -9,9 +9,9 @@ import server/verbs { Verbs }
 import ./access
 import ./plan { Plan }
 import ./room
-import ./rows
 import ./session { Phase, Session }
 import ./state { Crews, database, PileTest, Seat, State, Title }
+import ./terms/storage
 
 pub fn add_routes(edit router: http.Router<Text>) {
   router.write("POST /tests", create)
@@ -60,11 +60,11 @@ fn list(caller: SignedIn<Text>, request: Request, paging: Paging) -> TestPage {
 
 pub fn tests_of(state: State, caller: SignedIn<Text>, paging: Paging) -> TestPage {
   claim if succeeds {
-    every listed in result.tests { rows.is_crew(state, listed.id, caller.id) }
+    every listed in result.tests { storage.is_crew(state, listed.id, caller.id) }
   }
 
   claim succeeds == every id in ids_on_page(state.crew, caller.id, paging).items {
-    rows.is_crew(state, id, caller.id)
+    storage.is_crew(state, id, caller.id)
   }
 
   claim if succeeds {
@@ -84,12 +84,12 @@ fn ids_on_page(crews: Crews, member: Str, paging: Paging) -> Page<Text> {
 }
 
 spec fn is_summary(summary: Summary, state: State, id: Str) -> Bool {
-  saved = rows.test_in(state, id) else return false
+  saved = storage.test_in(state, id) else return false
   summary == Summary { id, title: saved.title, phase: saved.session.phase() }
 }
 
 fn summary_of(state: State, caller: SignedIn<Text>, id: Str) -> Summary {
-  claim succeeds == rows.is_crew(state, id, caller.id)
+  claim succeeds == storage.is_crew(state, id, caller.id)
   claim if succeeds { is_summary(result, state, id) }
 
   found = access.to_read(state, caller, id).pile_test(state)

@@ -1,8 +1,8 @@
 // What the technician should do next, and the figures behind that.
 import json { Json }
 import ./session { Obstacle, Phase, Session }
-import ./staging
 import ./terms
+import ./terms/staging
 import ./units { Bar, Dial, Kn, Mm, MmPerHour }
 
 pub type Task =

@@ -6,8 +6,8 @@ import ./access
 import ./events { Entry }
 import ./report { Report }
 import ./room
-import ./rows
 import ./state { database, Records, State }
+import ./terms/storage
 
 pub fn add_routes(edit router: http.Router<Text>) {
   router.read("GET /tests/:id/report", show_report)
@@ -21,8 +21,8 @@ fn show_report(caller: SignedIn<Text>, request: Request, id: Str) -> Report {
 
 pub fn report_of(state: State, caller: SignedIn<Text>, id: Str) -> Report {
   claim if succeeds {
-    rows.test_in(state, id) is some(saved)
-      and identical(result, report.for_session(saved.session, rows.actions_in(state.record, id)))
+    storage.test_in(state, id) is some(saved)
+      and identical(result, report.for_session(saved.session, storage.actions_in(state.record, id)))
   }
 
   pass = access.to_read(state, caller, id)
@@ -50,7 +50,7 @@ pub fn entries_of(
   paging: Paging,
   only_departures: Bool,
 ) -> EntryPage {
-  claim succeeds == rows.is_crew(state, id, caller.id)
+  claim succeeds == storage.is_crew(state, id, caller.id)
   claim if succeeds {
     positions = asked_for(state.record, id, paging.from, only_departures)
     is_page(result, state.record, id, positions, paging.limit)
@@ -68,14 +68,14 @@ spec fn is_page(page: EntryPage, records: Records, id: Str, positions: [Int], li
   page.entries.size == min(positions.size, limit)
     and page.next == cursor_at(positions, limit)
     and every i, entry in page.entries {
-      identical(rows.entry_in(records, (id, positions[i])), some(entry))
+      identical(storage.entry_in(records, (id, positions[i])), some(entry))
     }
 }
 
 spec fn asked_for(records: Records, id: Str, cursor: Str, only_departures: Bool) -> [Int] {
   positions = positions_from(cursor, records.count_in(:under(id)))
   if only_departures {
-    positions.filter(each => rows.departs(records, id, each))
+    positions.filter(each => storage.departs(records, id, each))
   } else {
     positions
   }
@@ -93,7 +93,7 @@ fn positions_to_list(
   if not only_departures { return positions }
   var departing = List<Int>()
   for done, position in positions {
-    invariant departing == positions[..done].filter(each => rows.departs(records, pass.id, each))
+    invariant departing == positions[..done].filter(each => storage.departs(records, pass.id, each))
 
     if not pass.entry(records, position).departures.is_empty() { departing.push(position) }
   }

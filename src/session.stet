@@ -1,15 +1,16 @@
 // One run of a plan. Every decision to hold, add load or unload is made here, by `Session.apply`.
 import server/store
-import ./departing { lists, occurred }
 import ./events {
   Action, Changed, Departure, Dials, Drop, Gauges, Limit, Missed, OffTarget, OneGauge, Overdue,
   Reached, Reading, Reset, StopCause, Stopped, Zero,
 }
 import ./gauge { Gauge, disagreeing, fastest_rate, have_sunk_to, is_unconfirmed, mean }
 import ./plan { Distance, Plan, Stage }
-import ./staging
-import ./steps
 import ./terms
+import ./terms/departing { lists }
+import ./terms/limit_changes
+import ./terms/staging
+import ./terms/steps
 import ./units { Dial, Kn, Mm, MmPerHour }
 
 // A test is stopped well before its record is full. Otherwise the reading that reaches a stopping
@@ -249,7 +250,7 @@ pub fn Session.apply(edit self, action: Action, now: Moment) -> List<Departure> 
   claim if succeeds { terms.follows_pressure(old self, self, action) }
 
   // Only a change of limit moves the settlement limit, and it's no reading.
-  claim if succeeds { terms.follows_limit_changes(old self, self, action) }
+  claim if succeeds { limit_changes.follows_limit_changes(old self, self, action) }
   claim if succeeds { departing.changes_only_limit(old self, self, action) }
 
   // A stop by hand is obeyed, and every stop takes load off. So does newly reaching a limit.

@@ -3,9 +3,9 @@ import server/private_rows { Private }
 import server/saved_state { Tx }
 import server/store
 import ./events { Entry }
-import ./limiting
 import ./session { Session }
-import ./rows
+import ./terms/limit_changes
+import ./terms/storage
 
 pub type Title = Text where 1 <= it.size <= 200
 
@@ -96,14 +96,17 @@ pub State is saved_state.Stored {
 
     // These carry the claims on `Session.apply` over to what's saved. They're only proved, since
     // checking them here would take each step twice.
-    proved require every id: Text { rows.changes_by_entries(before, after, id) }
+    proved require every id: Text { storage.changes_by_entries(before, after, id) }
     proved require every id: Text {
-      every position: Int { rows.is_true_entry(before, after, id, position, tx.now) }
+      every position: Int { storage.is_true_entry(before, after, id, position, tx.now) }
     }
 
     // So are these, since a rule that runs can't look inside a test.
-    proved require every id: Text { limiting.is_left_to_engineer(before, after, id, tx.user_id) }
-    proved require every id: Text { limiting.moves_as_recorded(before, after, id) }
+    proved require every id: Text {
+      limit_changes.is_left_to_engineer(before, after, id, tx.user_id)
+    }
+
+    proved require every id: Text { limit_changes.moves_as_recorded(before, after, id) }
 
     few_tests = tests.count_by(it => it.engineer, tx.user_id) <= 200
     tx.guard_rule(

@@ -4,7 +4,7 @@ import ./events { Action, Limit }
 import ./gauge { Gauge, Sample }
 import ./plan { Plan, Schedule }
 import ./session { Hold, Session, StageEnd }
-import ./staging { cycle_end, is_loading, load_of_stage, stage_at, stage_count }
+import ./terms/staging { cycle_end, is_loading, load_of_stage, stage_at, stage_count }
 import ./units { Mm, MmPerHour }
 
 // The trace goes back a whole window, and the gauge has moved slower than the limit since the last
@@ -46,12 +46,6 @@ pub spec fn is_as_deep_as(gauges: [Gauge], depth: Mm) -> Bool {
 
 pub spec fn limit_in_force(session: Session) -> Mm {
   session.changed_limit else session.plan.limits.stop_at_settlement_mm
-}
-
-// A change sets the settlement limit to its figure, and any other action leaves it alone.
-pub spec fn follows_limit_changes(before: Session, after: Session, action: Action) -> Bool {
-  :limit_change(change) = action else return limit_in_force(after) == limit_in_force(before)
-  limit_in_force(after) == change.stop_at_settlement_mm
 }
 
 pub spec fn has_reached(session: Session, limit: Limit) -> Bool {

@@ -1,5 +1,5 @@
 // The terms in which the claims speak of a plan's stages and cycles. Only claims use this.
-import ./plan { Cycle, Plan, Stage }
+import ../plan { Cycle, Plan, Stage }
 
 pub spec fn cycles_of(plan: Plan) -> [Cycle] {
   [Cycle { loading: plan.loading, unloading: plan.unloading }] + plan.further_cycles

@@ -1,15 +1,15 @@
 // What each step of `Session.apply` does. Its claims are proved from these, which aren't rules in
 // themselves. Those about the departures are opaque, or they'd swamp the other proofs.
+import ../events { Action, Departure, Limit, Reached, StopCause, Stopped }
+import ../gauge { Gauge }
+import ../plan { Plan }
+import ../session { Hold, Session }
+import ../terms { has_reached, is_near, reopens, target }
+import ../units { Mm }
 import ./departing {
   forced_cause, is_in_later_cycle, is_in_plan, lists, occurred, own_cause, rows_for,
 }
-import ./events { Action, Departure, Limit, Reached, StopCause, Stopped }
-import ./gauge { Gauge }
-import ./plan { Plan }
-import ./session { Hold, Session }
 import ./staging { cycle_end, is_loading, load_of_stage }
-import ./terms { has_reached, is_near, reopens, target }
-import ./units { Mm }
 
 pub spec fn stays(was: Session, now: Session) -> Bool {
   now.stage == was.stage and identical(now.ended, was.ended)

@@ -1,10 +1,11 @@
-// The terms in which the claims speak of stored rows. Only claims use this.
+// The terms in which the claims speak of what's stored. Only claims use this.
 import server/private_rows { Private }
+import ../events { Action, Departure, Entry }
+import ../session { Session }
+import ../state { Crews, PileTest, Records, Seat, State }
+import ../terms
 import ./departing
-import ./events { Action, Departure, Entry }
-import ./session { Session }
-import ./state { Crews, PileTest, Records, Seat, State }
-import ./terms
+import ./limit_changes
 
 pub spec fn test_in(state: State, id: Str) -> PileTest? {
   row = try state.tests.row(id)
@@ -83,7 +84,7 @@ pub spec fn is_sound_step(before: Session, after: Session, entry: Entry, now: Mo
     and terms.tracks_hold(before, after, entry.action)
     and terms.follows_dials(before, after, entry.action)
     and terms.follows_pressure(before, after, entry.action)
-    and terms.follows_limit_changes(before, after, entry.action)
+    and limit_changes.follows_limit_changes(before, after, entry.action)
     and terms.stops_at_limit(before, after)
     and terms.unloads_steadily(before, after)
     and terms.rests_before_reloading(before, after, entry.action)

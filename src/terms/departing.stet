@@ -1,13 +1,13 @@
 // What counts as a departure from the plan, in terms of the session before and after an action.
 // Only claims use this.
-import ./events { Action, Departure, Limit, Missed, OffTarget, Overdue, StopCause }
-import ./plan { Plan }
-import ./session { Session }
-import ./staging { cycle_end, is_loading, load_of_stage, stage_count }
-import ./terms {
+import ../events { Action, Departure, Limit, Missed, OffTarget, Overdue, StopCause }
+import ../plan { Plan }
+import ../session { Session }
+import ../terms {
   all_agree, are_past_last_row, completes_stage, has_reached, is_at_limit, is_near, is_near_stage,
   judged_stage, limit_in_force, reopens, target,
 }
+import ./staging { cycle_end, is_loading, load_of_stage, stage_count }
 
 pub spec fn are_all_that_occurred(
   departures: [Departure],

@@ -1,8 +1,16 @@
-// The terms in which the claims speak of a stored test's settlement limit. Only claims use this.
-import ./rows { entry_in, is_engineer, record_size, test_in }
-import ./state { State }
-import ./terms { limit_in_force }
-import ./units { Mm }
+// The terms in which the claims speak of changes to the settlement limit. Only claims use this.
+import ../events { Action }
+import ../session { Session }
+import ../state { State }
+import ../terms { limit_in_force }
+import ../units { Mm }
+import ./storage { entry_in, is_engineer, record_size, test_in }
+
+// A change sets the settlement limit to its figure, and any other action leaves it alone.
+pub spec fn follows_limit_changes(before: Session, after: Session, action: Action) -> Bool {
+  :limit_change(change) = action else return limit_in_force(after) == limit_in_force(before)
+  limit_in_force(after) == change.stop_at_settlement_mm
+}
 
 // Only a test's engineer moves its limit.
 pub spec fn is_left_to_engineer(before: State, after: State, id: Str, member: Str) -> Bool {
