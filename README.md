@@ -176,7 +176,7 @@ the rules below share these gaps:
 - That each `GET` route sends the answer that was worked out for it is only tested.
 
 **Each action,** for every plan. These are claims in src/session.stet and src/prompt.stet, in the
-terms of src/terms.stet and src/terms/. To them, a loading stage is one
+terms of src/terms/. To them, a loading stage is one
 with more load than the stage before, and a cycle ends at a stage with none.
 
 - The target load only rises to the next stage, at a reading that's on target, that comes at least

@@ -11,8 +11,8 @@ import ./prompt { Prompt }
 import ./room
 import ./session { Refusal, Session }
 import ./state { database, State }
-import ./terms
 import ./terms/departing
+import ./terms/rules
 import ./terms/steps
 import ./terms/storage
 
@@ -151,7 +151,7 @@ pub fn save_action(edit state: State, edit tx: Tx, id: Str, action: Action) -> A
     == (storage.is_crew(old state, id, tx.user_id)
       and (action is not :limit_change(_) or storage.is_engineer(old state, id, tx.user_id))
       and storage.test_in(old state, id) is some(was)
-      and terms.is_expected(was.session, action))
+      and rules.is_expected(was.session, action))
 
   // That action goes on the record under their name, the session takes it at the change's time,
   // and they're told what was saved.
@@ -220,7 +220,7 @@ fn take_step(edit session: Session, action: Action, now: Moment, by: Str) -> Ent
   claim if succeeds { storage.is_applied(old session, session, result, now) }
   claim if succeeds { storage.is_sound_step(old session, session, result, now) }
   claim if succeeds { identical(result.action, action) and result.by == by }
-  claim succeeds == terms.is_expected(old session, action)
+  claim succeeds == rules.is_expected(old session, action)
   claim if succeeds and departing.must_go_down(old session, session, action) {
     calls_for_unloading(result)
   }

@@ -1,8 +1,10 @@
 // The settlement gauges: what each has measured, how fast it's moving, and whether they agree.
 import server/store
 import ./plan { RateLimit }
-import ./terms { all_agree, has_slowed, is_as_deep_as, is_slow, rounded_mean }
+import ./terms/agreement { all_agree, rounded_mean }
+import ./terms/rates { has_slowed, is_slow }
 import ./terms/steps
+import ./terms/stopping { is_as_deep_as }
 import ./units { Dial, Mm, MmPerHour, Seconds }
 
 const ms_per_hour = 3_600_000

@@ -1,5 +1,8 @@
 // A field guide for the static load test of a foundation pile. NOTES.md lists what must always
 // hold.
+//
+// src/terms/ has the terms in which the claims state those rules. None of it is built into the
+// program, and it shares no arithmetic with the code that it judges.
 
 import cores
 import semaphore

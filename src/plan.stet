@@ -1,6 +1,6 @@
 // What the engineer decides before a test: its load stages, reading times and limits.
 import json { Json }
-import ./terms
+import ./terms/reading_times
 import ./terms/staging
 import ./units { Bar, Kn, KnPerBar, Mm, MmPerHour, Pressure, Seconds }
 
@@ -29,8 +29,8 @@ fn is_spaced(times: [Seconds], gap: Int) -> Bool {
 
 // The time of the next reading, after one that was taken this far into a hold.
 pub fn Schedule.next_after(self, elapsed: Duration) -> Duration {
-  claim if 0 <= elapsed.micros() <= terms.far_future {
-    terms.is_next_time(self, elapsed.micros(), result.micros())
+  claim if 0 <= elapsed.micros() <= reading_times.far_future {
+    reading_times.is_next_time(self, elapsed.micros(), result.micros())
   }
 
   covered = elapsed + @grace_seconds * 1s

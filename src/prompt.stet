@@ -1,8 +1,12 @@
 // What the technician should do next, and the figures behind that.
 import json { Json }
 import ./session { Obstacle, Phase, Session }
-import ./terms
+import ./terms/agreement
+import ./terms/holds
+import ./terms/loads
+import ./terms/reopening
 import ./terms/staging
+import ./terms/stopping
 import ./units { Bar, Dial, Kn, Mm, MmPerHour }
 
 pub type Task =
@@ -39,31 +43,31 @@ pub Prompt is Json { writes_null = true }
 
 pub fn next_task(session: Session, now: Moment) -> Task {
   // Nobody is told to pump while unloading, or while the gauges disagree.
-  claim if result is :add_load | :restore_pressure and terms.needs_no_pumping(session) {
+  claim if result is :add_load | :restore_pressure and loads.needs_no_pumping(session) {
     session.phase() is :loading
-      and terms.all_agree(session.gauges, session.plan.limits.gauge_tolerance_mm)
+      and agreement.all_agree(session.gauges, session.plan.limits.gauge_tolerance_mm)
   }
 
   // A crew is always told to let off a load that's above its target, as it is after a stop.
   claim (result is :release_load)
     == (session.is_running()
-      and session.load.units > terms.target(session)
-      and not terms.is_near(session.load.units, session))
+      and session.load.units > loads.target(session)
+      and not loads.is_near(session.load.units, session))
 
   // While the gauges disagree in a rest, they're to be checked, once the load is off.
   claim if session.is_running()
-      and terms.is_rest(session, session)
-      and not terms.all_agree(session.gauges, session.plan.limits.gauge_tolerance_mm) {
+      and holds.is_rest(session, session)
+      and not agreement.all_agree(session.gauges, session.plan.limits.gauge_tolerance_mm) {
     result is :check_gauges | :release_load
   }
 
   // Until pumping begins, the next load is called for just when the gauges agree, and show no
   // movement that a reading hasn't checked.
-  claim if session.is_running() and terms.awaits_pumping(session) {
+  claim if session.is_running() and reopening.awaits_pumping(session) {
     result
-      == if not terms.all_agree(session.gauges, session.plan.limits.gauge_tolerance_mm) {
+      == if not agreement.all_agree(session.gauges, session.plan.limits.gauge_tolerance_mm) {
         :check_gauges
-      } else if terms.are_as_judged(session.gauges) {
+      } else if reopening.are_as_judged(session.gauges) {
         :add_load
       } else {
         :read_gauges
@@ -92,13 +96,13 @@ pub fn for_session(session: Session, now: Moment) -> Prompt {
   // The crew is shown the task, the load and the limit that the other claims are about.
   claim result.task == next_task(session, now)
   claim if result.target is some(shown) {
-    shown.load_kn.units == terms.target(session)
+    shown.load_kn.units == loads.target(session)
       and shown.pressure_bar == session.plan.pressure_for(session.target().load_kn)
   } else {
     not session.is_running()
   }
 
-  claim result.stop_at_settlement_mm == terms.limit_in_force(session)
+  claim result.stop_at_settlement_mm == stopping.limit_in_force(session)
 
   (task, due, suspects) = (next_task(session, now), session.reading_due(), session.suspect_gauges())
   Prompt {

@@ -4,7 +4,9 @@ import ./events { Action }
 import ./gauge { Gauge, disagreeing, mean }
 import ./plan { Plan }
 import ./session { Phase, Session, StageEnd, dial_of }
-import ./terms { agreed_after, all_agree, mean_after, measured, position_after }
+import ./terms/agreement { all_agree }
+import ./terms/replay { agreed_after, mean_after, measured, position_after }
+import ./terms/stopping
 import ./units { Kn, Mm, MmPerHour }
 
 pub data Row {
@@ -77,7 +79,7 @@ pub fn for_session(session: Session, actions: [Action]) -> Report {
   // Each cycle's rebound is exactly its maximum less its residual, and is never negative.
   claim fit_rows(result.cycles, result.rows)
 
-  claim result.stop_at_settlement_mm == terms.limit_in_force(session)
+  claim result.stop_at_settlement_mm == stopping.limit_in_force(session)
 
   rows = session.ended.map(end => row_for(session, end))
   agreed = agreed_settlements(session, actions)

@@ -6,11 +6,19 @@ import ./events {
 }
 import ./gauge { Gauge, disagreeing, fastest_rate, have_sunk_to, is_unconfirmed, mean }
 import ./plan { Distance, Plan, Stage }
-import ./terms
+import ./terms/agreement
 import ./terms/departing { lists }
+import ./terms/dials
+import ./terms/holds
 import ./terms/limit_changes
+import ./terms/loads
+import ./terms/rates
+import ./terms/reading_times
+import ./terms/reopening
+import ./terms/rules
 import ./terms/staging
 import ./terms/steps
+import ./terms/stopping
 import ./units { Dial, Kn, Mm, MmPerHour }
 
 // A test is stopped well before its record is full. Otherwise the reading that reaches a stopping
@@ -68,7 +76,7 @@ pub Session is store.Row
 pub Session is Equal
 
 pub fn Session.new(take plan: Plan) -> Session {
-  claim terms.needs_no_pumping(result)
+  claim loads.needs_no_pumping(result)
 
   Session { plan }
 }
@@ -104,7 +112,7 @@ fn Session.has_slowed(self) -> Bool {
 // Whether a stage has finished and the next load is called for, but no reading has yet shown
 // pumping. A stage that has had a hold is past that, even if it was reopened.
 pub fn Session.awaits_pumping(self) -> Bool {
-  claim result == terms.awaits_pumping(self)
+  claim result == reopening.awaits_pumping(self)
 
   @stage > 0
     and @plan.is_loading(@stage)
@@ -147,8 +155,8 @@ pub fn Session.reading_due(self) -> Moment? {
   }
 
   claim if @hold is some(hold)
-      and 0 <= hold.since.micros() <= hold.last_read.micros() <= terms.far_future {
-    result is some(due) and terms.is_due(self, hold, due)
+      and 0 <= hold.since.micros() <= hold.last_read.micros() <= reading_times.far_future {
+    result is some(due) and reading_times.is_due(self, hold, due)
   }
 
   hold = try @hold
@@ -175,7 +183,7 @@ pub fn Session.settlement_limit(self) -> Mm {
 }
 
 fn Session.limits_reached(self) -> List<Limit> {
-  claim every limit: Limit { result.has(limit) == terms.has_reached(self, limit) }
+  claim every limit: Limit { result.has(limit) == stopping.has_reached(self, limit) }
 
   var reached = List<Limit>()
   if have_sunk_to(@gauges, @settlement_limit()) { reached.push(:settlement) }
@@ -189,7 +197,7 @@ fn Session.is_plunging(self) -> Bool {
 }
 
 fn Session.has_sunk_since_last_row(self) -> Bool {
-  claim result == terms.are_past_last_row(@gauges, @ended, @plan.limits.gauge_tolerance_mm)
+  claim result == stopping.are_past_last_row(@gauges, @ended, @plan.limits.gauge_tolerance_mm)
 
   row = @ended.last() else return false
   deeper = @gauges.count(gauge => {
@@ -225,29 +233,29 @@ fn check_dials(dials: Dials, names: [Text]) -> Refusal? {
 
 // Takes an action, and returns the departures from the plan that it shows or causes.
 pub fn Session.apply(edit self, action: Action, now: Moment) -> List<Departure> {
-  claim terms.goes_forward(old self, self, action)
-  claim succeeds == terms.is_expected(old self, action)
+  claim rules.goes_forward(old self, self, action)
+  claim succeeds == rules.is_expected(old self, action)
   claim if fails { identical(self, old self) }
   claim if succeeds {
     @is_started and @actions == old @actions + 1 and @clock == max(old @clock, now)
   }
 
   // Load is only added by a reading that completes the stage.
-  claim terms.loads_safely(old self, self, action)
-  claim if succeeds { terms.keeps_true_hold(old self, self, action) }
-  claim if succeeds { terms.tracks_hold(old self, self, action) }
+  claim loads.loads_safely(old self, self, action)
+  claim if succeeds { holds.keeps_true_hold(old self, self, action) }
+  claim if succeeds { holds.tracks_hold(old self, self, action) }
 
   // Until pumping begins, the next load is only called for while the pile is slow.
-  claim if succeeds { terms.calls_for_load_safely(old self, self, action) }
+  claim if succeeds { reopening.calls_for_load_safely(old self, self, action) }
 
   // Settlement follows the dials, and a reset adds nothing to it and takes nothing away. The only
   // gauge to be lost is one that a drop names.
-  claim if succeeds { terms.follows_dials(old self, self, action) }
+  claim if succeeds { dials.follows_dials(old self, self, action) }
 
   // At a stopping limit, the session is stopped. While loading, the record has room for that.
-  claim if succeeds { terms.stops_at_limit(old self, self) }
+  claim if succeeds { stopping.stops_at_limit(old self, self) }
   claim if succeeds and @phase() is :loading { not @is_full() }
-  claim if succeeds { terms.follows_pressure(old self, self, action) }
+  claim if succeeds { loads.follows_pressure(old self, self, action) }
 
   // Only a change of limit moves the settlement limit, and it's no reading.
   claim if succeeds { limit_changes.follows_limit_changes(old self, self, action) }
@@ -259,17 +267,17 @@ pub fn Session.apply(edit self, action: Action, now: Moment) -> List<Departure> 
 
   // No reading keeps a pile at its load while it's past its limit and still going down.
   claim if succeeds and action is :reading(_) and @stage == old @stage {
-    not terms.holds_plunging_pile(self)
+    not stopping.holds_plunging_pile(self)
   }
 
   // Until a rest ends, unloading only goes down, and never to a target that needs pumping.
-  claim terms.unloads_steadily(old self, self)
+  claim loads.unloads_steadily(old self, self)
 
   // Another cycle only begins after a full rest, and never after a stop.
-  claim terms.rests_before_reloading(old self, self, action)
+  claim holds.rests_before_reloading(old self, self, action)
 
   // A test never finishes on a reading whose gauges disagree, unless the one before confirms it.
-  claim terms.finishes_soundly(old self, self, action)
+  claim holds.finishes_soundly(old self, self, action)
 
   // No stage is lost from the table without cause.
   claim if succeeds { departing.passes_no_stage_needlessly(old self, self, action) }
@@ -298,14 +306,14 @@ pub fn Session.apply(edit self, action: Action, now: Moment) -> List<Departure> 
   }
 
   prove every limit: Limit {
-    (terms.has_reached(self, limit) and not reached_before.has(limit))
-      == departing.newly_reaches(old self, self, action, limit)
+    (stopping.has_reached(self, limit) and not reached_before.has(limit))
+      == stopping.newly_reaches(old self, self, action, limit)
   }
 
   // This follows every action, and comes before the only step that can add load.
   @enforce_limits(reached_before, edit departures)
   spec limited = self
-  prove terms.reopens(old self, self, action) == terms.reopens(old self, acted, action)
+  prove reopening.reopens(old self, self, action) == reopening.reopens(old self, acted, action)
   prove if departing.must_go_down(old self, self, action) {
     @is_stopped
   } else {
@@ -313,11 +321,11 @@ pub fn Session.apply(edit self, action: Action, now: Moment) -> List<Departure> 
   }
 
   if action is :reading(_) and @hold is some(hold) and @obstacles(hold).is_empty() {
-    prove @stage == old @stage and not terms.reopens(old self, self, action)
+    prove @stage == old @stage and not reopening.reopens(old self, self, action)
     prove departing.finishes_hold(old self, self, action)
     proof staging.plan_falls_to_no_load(@plan, @stage)
-    prove if terms.target(self) == 0 and not terms.is_rest(self, self) {
-      terms.is_believed(old @gauges, @gauges, @plan.limits.gauge_tolerance_mm)
+    prove if loads.target(self) == 0 and not holds.is_rest(self, self) {
+      agreement.is_believed(old @gauges, @gauges, @plan.limits.gauge_tolerance_mm)
     }
 
     @end_stage(@next_stage(), is_cut_short: false)
@@ -325,12 +333,12 @@ pub fn Session.apply(edit self, action: Action, now: Moment) -> List<Departure> 
 
   // The departures were listed step by step, and these carry them over to the whole action.
   prove every limit: Limit {
-    terms.has_reached(self, limit) == terms.has_reached(acted, limit)
-      and departing.newly_reaches(old self, self, action, limit)
-        == departing.newly_reaches(old self, acted, action, limit)
+    stopping.has_reached(self, limit) == stopping.has_reached(acted, limit)
+      and stopping.newly_reaches(old self, self, action, limit)
+        == stopping.newly_reaches(old self, acted, action, limit)
   }
 
-  prove terms.reopens(old self, self, action) == terms.reopens(old self, acted, action)
+  prove reopening.reopens(old self, self, action) == reopening.reopens(old self, acted, action)
   prove if @stage != limited.stage { departing.finishes_hold(old self, self, action) }
   prove if limited.stage != old @stage { not departing.finishes_hold(old self, self, action) }
 
@@ -346,8 +354,8 @@ pub fn Session.apply(edit self, action: Action, now: Moment) -> List<Departure> 
 }
 
 fn Session.perform(edit self, action: Action, edit departures: List<Departure>) {
-  claim terms.follows_dials(old self, self, action)
-  claim terms.follows_pressure(old self, self, action)
+  claim dials.follows_dials(old self, self, action)
+  claim loads.follows_pressure(old self, self, action)
   claim if old @is_started or action is :start(_) {
     @is_started and steps.performs(old self, self, action)
   }
@@ -376,11 +384,11 @@ pub fn dial_of(dials: Dials, name: Str) -> Dial {
 }
 
 fn Session.read(edit self, reading: Reading, edit departures: List<Departure>) {
-  claim terms.follows_dials(old self, self, :reading(reading))
+  claim dials.follows_dials(old self, self, :reading(reading))
   claim @load == @plan.load_at(reading.pressure_bar)
   claim if @is_started { steps.follows_reading(old self, self, :reading(reading)) }
-  claim if @is_started and not terms.is_at_limit(self) {
-    terms.calls_for_load_safely(old self, self, :reading(reading))
+  claim if @is_started and not stopping.is_at_limit(self) {
+    reopening.calls_for_load_safely(old self, self, :reading(reading))
   }
 
   claim if @is_started and (old departures).is_empty() {
@@ -388,7 +396,7 @@ fn Session.read(edit self, reading: Reading, edit departures: List<Departure>) {
   }
 
   claim if @is_started and @hold is some(hold) {
-    hold.last_read == @clock and terms.keeps_true_hold(old self, self, :reading(reading))
+    hold.last_read == @clock and holds.keeps_true_hold(old self, self, :reading(reading))
   }
 
   @observe(reading)
@@ -401,13 +409,13 @@ fn Session.read(edit self, reading: Reading, edit departures: List<Departure>) {
   is_reopened = @watch_finished_stage(edit departures)
   @judge_load(edit departures, was_held: is_reopened or @hold is not none)
   proof staging.rises_past_tolerance(@plan, old @stage)
-  prove terms.is_at_limit(self) == terms.is_at_limit(observed)
-  prove terms.all_agree(@gauges, @plan.limits.gauge_tolerance_mm)
-    == terms.all_agree(observed.gauges, @plan.limits.gauge_tolerance_mm)
+  prove stopping.is_at_limit(self) == stopping.is_at_limit(observed)
+  prove agreement.all_agree(@gauges, @plan.limits.gauge_tolerance_mm)
+    == agreement.all_agree(observed.gauges, @plan.limits.gauge_tolerance_mm)
 }
 
 fn Session.observe(edit self, reading: Reading) {
-  claim terms.follows_dials(old self, self, :reading(reading))
+  claim dials.follows_dials(old self, self, :reading(reading))
   claim every i, gauge in @gauges { gauge.trace == old @gauges[i].trace }
 
   @earlier_peak = max(@earlier_peak, @load)
@@ -421,10 +429,10 @@ fn Session.watch_finished_stage(edit self, edit departures: List<Departure>) -> 
   claim steps.keeps_positions(old self, self)
   claim result
     == ((old self).awaits_pumping()
-      and not terms.is_at_limit(old self)
-      and not terms.stays_slow(old self, old self))
+      and not stopping.is_at_limit(old self)
+      and not rates.stays_slow(old self, old self))
   claim if (old self).awaits_pumping() {
-    terms.traces_reading(old self, self, is_new_hold: false)
+    holds.traces_reading(old self, self, is_new_hold: false)
   } else {
     identical(self, old self)
   }
@@ -433,7 +441,7 @@ fn Session.watch_finished_stage(edit self, edit departures: List<Departure>) -> 
 
   if not @awaits_pumping() { return false }
   @trace_reading(is_new_hold: false)
-  prove terms.is_at_limit(self) == terms.is_at_limit(old self)
+  prove stopping.is_at_limit(self) == stopping.is_at_limit(old self)
   if @has_slowed() or not @limits_reached().is_empty() { return false }
 
   finished = @stage - 1
@@ -449,14 +457,14 @@ fn Session.judge_load(edit self, edit departures: List<Departure>, was_held: Boo
   claim steps.adds_load_departures(old departures, departures, old self, self, was_held)
   claim if @hold is some(hold) {
     hold.last_read == @clock
-      and terms.is_near(@load.units, self)
-      and terms.traces_reading(
+      and loads.is_near(@load.units, self)
+      and holds.traces_reading(
         old self,
         self,
         is_new_hold: old @hold is none or @stage != old @stage,
       )
   } else {
-    identical(@gauges, old @gauges) and not terms.is_near(@load.units, self)
+    identical(@gauges, old @gauges) and not loads.is_near(@load.units, self)
   }
 
   if not @is_on_target() { @leave_target(edit departures, was_held) }
@@ -477,7 +485,7 @@ fn Session.leave_target(edit self, edit departures: List<Departure>, was_held: B
 }
 
 fn Session.reset_gauge(edit self, reset: Reset, edit departures: List<Departure>) {
-  claim terms.follows_dials(old self, self, :reset(reset))
+  claim dials.follows_dials(old self, self, :reset(reset))
 
   for edit gauge in @gauges {
     if gauge.name == reset.gauge { gauge.reset(reset.before_mm, reset.after_mm) }
@@ -579,7 +587,7 @@ fn Session.extend_hold(edit self) {
 }
 
 fn Session.trace_reading(edit self, is_new_hold: Bool) {
-  claim terms.traces_reading(old self, self, is_new_hold)
+  claim holds.traces_reading(old self, self, is_new_hold)
   claim steps.keeps_positions(old self, self)
 
   for edit gauge in @gauges {

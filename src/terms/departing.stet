@@ -1,13 +1,13 @@
 // What counts as a departure from the plan, in terms of the session before and after an action.
-// Only claims use this.
 import ../events { Action, Departure, Limit, Missed, OffTarget, Overdue, StopCause }
 import ../plan { Plan }
 import ../session { Session }
-import ../terms {
-  all_agree, are_past_last_row, completes_stage, has_reached, is_at_limit, is_near, is_near_stage,
-  judged_stage, limit_in_force, reopens, target,
-}
+import ./agreement { all_agree }
+import ./holds { completes_stage }
+import ./loads { is_near, is_near_stage, target }
+import ./reopening { judged_stage, reopens }
 import ./staging { cycle_end, is_loading, load_of_stage, stage_count }
+import ./stopping { is_at_limit, limit_in_force, newly_reaches }
 
 pub spec fn are_all_that_occurred(
   departures: [Departure],
@@ -85,21 +85,6 @@ spec fn stop_cause(before: Session, after: Session, action: Action) -> StopCause
 pub spec fn must_go_down(before: Session, after: Session, action: Action) -> Bool {
   stop_cause(before, after, action) is not none
     or any limit: Limit { newly_reaches(before, after, action, limit) }
-}
-
-pub spec fn newly_reaches(before: Session, after: Session, action: Action, limit: Limit) -> Bool {
-  has_reached(after, limit)
-    and (not has_reached(before, limit)
-      or (limit is :settlement and plunges(before, after, action)))
-}
-
-// A stopped test's reading is on target for a stage that has load, and deeper than the last row.
-spec fn plunges(before: Session, after: Session, action: Action) -> Bool {
-  action is :reading(_)
-    and before.is_stopped
-    and target(before) > 0
-    and is_near(after.load.units, before)
-    and are_past_last_row(after.gauges, before.ended, before.plan.limits.gauge_tolerance_mm)
 }
 
 // Why the action itself stops the test.

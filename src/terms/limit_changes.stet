@@ -1,9 +1,9 @@
-// The terms in which the claims speak of changes to the settlement limit. Only claims use this.
+// Changes to the settlement limit: what makes one, who may, and that each is on the record.
 import ../events { Action }
 import ../session { Session }
 import ../state { State }
-import ../terms { limit_in_force }
 import ../units { Mm }
+import ./stopping { limit_in_force }
 import ./storage { entry_in, is_engineer, record_size, test_in }
 
 // A change sets the settlement limit to its figure, and any other action leaves it alone.

@@ -1,4 +1,4 @@
-// The terms in which the claims speak of a plan's stages and cycles. Only claims use this.
+// A plan's stages and cycles.
 import ../plan { Cycle, Plan, Stage }
 
 pub spec fn cycles_of(plan: Plan) -> [Cycle] {

@@ -4,12 +4,17 @@ import ../events { Action, Departure, Limit, Reached, StopCause, Stopped }
 import ../gauge { Gauge }
 import ../plan { Plan }
 import ../session { Hold, Session }
-import ../terms { has_reached, is_near, reopens, target }
 import ../units { Mm }
+import ./agreement { all_agree }
 import ./departing {
   forced_cause, is_in_later_cycle, is_in_plan, lists, occurred, own_cause, rows_for,
 }
+import ./holds { is_rest, keeps_true_hold }
+import ./loads { is_near, target }
+import ./rates { has_slowed }
+import ./reopening { awaits_pumping, calls_for_load_safely, reopens }
 import ./staging { cycle_end, is_loading, load_of_stage }
+import ./stopping { has_reached, is_at_limit }
 
 pub spec fn stays(was: Session, now: Session) -> Bool {
   now.stage == was.stage and identical(now.ended, was.ended)
@@ -49,8 +54,8 @@ pub spec fn performs(was: Session, now: Session, action: Action) -> Bool {
   if action is :reading(_) {
     return now.is_stopped == was.is_stopped
       and follows_reading(was, now, action)
-      and (terms.is_at_limit(now) or terms.calls_for_load_safely(was, now, action))
-      and terms.keeps_true_hold(was, now, action)
+      and (is_at_limit(now) or calls_for_load_safely(was, now, action))
+      and keeps_true_hold(was, now, action)
       and (now.hold?.last_read else now.clock) == now.clock
   }
 
@@ -58,20 +63,20 @@ pub spec fn performs(was: Session, now: Session, action: Action) -> Bool {
   stays(was, now)
     and now.is_stopped == was.is_stopped
     and now.hold == was.hold
-    and terms.awaits_pumping(now) == terms.awaits_pumping(was)
+    and awaits_pumping(now) == awaits_pumping(was)
 }
 
 pub spec fn may_end(session: Session, hold: Hold) -> Bool {
   limits = session.plan.limits
-  must_agree = is_loading(session.plan, session.stage) or terms.is_rest(session, session)
+  must_agree = is_loading(session.plan, session.stage) or is_rest(session, session)
   hold.last_read.micros() - hold.since.micros() >= session.target().min_hold_seconds * 1_000_000
-    and (not must_agree or terms.all_agree(session.gauges, limits.gauge_tolerance_mm))
+    and (not must_agree or all_agree(session.gauges, limits.gauge_tolerance_mm))
     and (target(session) > 0
       or session.hold is none
-      or terms.all_agree(session.gauges, limits.gauge_tolerance_mm)
+      or all_agree(session.gauges, limits.gauge_tolerance_mm)
       or traces_confirm(session.gauges, limits.gauge_tolerance_mm))
     and (session.is_stopped or every gauge in session.gauges {
-      terms.has_slowed(gauge.trace, limits.rate_window_seconds, limits.settled_mm_per_hour)
+      has_slowed(gauge.trace, limits.rate_window_seconds, limits.settled_mm_per_hour)
     })
 }
 

@@ -1,11 +1,17 @@
-// The terms in which the claims speak of what's stored. Only claims use this.
+// What's stored, and how a saved test and its record change together.
 import server/private_rows { Private }
 import ../events { Action, Departure, Entry }
 import ../session { Session }
 import ../state { Crews, PileTest, Records, Seat, State }
-import ../terms
+import ./agreement { rounded_mean }
 import ./departing
+import ./dials { follows_dials }
+import ./holds { finishes_soundly, keeps_true_hold, rests_before_reloading, tracks_hold }
 import ./limit_changes
+import ./loads { follows_pressure, loads_safely, unloads_steadily }
+import ./reopening { calls_for_load_safely }
+import ./rules { goes_forward, is_expected }
+import ./stopping { stops_at_limit }
 
 pub spec fn test_in(state: State, id: Str) -> PileTest? {
   row = try state.tests.row(id)
@@ -75,20 +81,20 @@ pub spec fn is_sound_step(before: Session, after: Session, entry: Entry, now: Mo
   opaque
 
   total = after.gauges.sum(gauge => gauge.settlement.units)
-  terms.is_expected(before, entry.action)
+  is_expected(before, entry.action)
     and after.is_started
-    and terms.goes_forward(before, after, entry.action)
-    and terms.loads_safely(before, after, entry.action)
-    and terms.calls_for_load_safely(before, after, entry.action)
-    and terms.keeps_true_hold(before, after, entry.action)
-    and terms.tracks_hold(before, after, entry.action)
-    and terms.follows_dials(before, after, entry.action)
-    and terms.follows_pressure(before, after, entry.action)
+    and goes_forward(before, after, entry.action)
+    and loads_safely(before, after, entry.action)
+    and calls_for_load_safely(before, after, entry.action)
+    and keeps_true_hold(before, after, entry.action)
+    and tracks_hold(before, after, entry.action)
+    and follows_dials(before, after, entry.action)
+    and follows_pressure(before, after, entry.action)
     and limit_changes.follows_limit_changes(before, after, entry.action)
-    and terms.stops_at_limit(before, after)
-    and terms.unloads_steadily(before, after)
-    and terms.rests_before_reloading(before, after, entry.action)
-    and terms.finishes_soundly(before, after, entry.action)
+    and stops_at_limit(before, after)
+    and unloads_steadily(before, after)
+    and rests_before_reloading(before, after, entry.action)
+    and finishes_soundly(before, after, entry.action)
     and departing.changes_only_limit(before, after, entry.action)
     and departing.stop_takes_load_off(before, after, entry.action)
     and departing.passes_no_stage_needlessly(before, after, entry.action)
@@ -97,7 +103,7 @@ pub spec fn is_sound_step(before: Session, after: Session, entry: Entry, now: Mo
     and entry.at == after.clock
     and (entry.stage else 0) == (if before.is_started { before.stage + 1 } else { 0 })
     and entry.load_kn == after.load
-    and entry.settlement_mm.units == terms.rounded_mean(total, after.gauges.size)
+    and entry.settlement_mm.units == rounded_mean(total, after.gauges.size)
 }
 
 // A test begins as just its plan, and only changes along with a new entry.
