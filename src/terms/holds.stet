@@ -4,7 +4,7 @@ import ../gauge { Sample }
 import ../session { Session }
 import ./agreement { all_agree, is_believed }
 import ./loads { is_near, target }
-import ./rates { has_slowed }
+import ./rates { all_have_slowed }
 import ./reopening { judged_stage }
 import ./staging { cycle_end, is_loading, stage_at, stage_count }
 
@@ -50,9 +50,7 @@ pub spec fn completes_stage(before: Session, after: Session) -> Bool {
     and after.clock.micros() - hold.since.micros() >= stage.min_hold_seconds * 1_000_000
     and (is_unloading or all_agree(after.gauges, limits.gauge_tolerance_mm))
     and traces_reading(before, after, is_new_hold: false)
-    and ((is_unloading and after.is_stopped) or every gauge in after.gauges {
-      has_slowed(gauge.trace, limits.rate_window_seconds, limits.settled_mm_per_hour)
-    })
+    and ((is_unloading and after.is_stopped) or all_have_slowed(after.gauges, limits))
 }
 
 // The action was taken in a no-load stage, and another cycle is still to come.
@@ -72,9 +70,7 @@ pub spec fn rests_before_reloading(before: Session, after: Session, action: Acti
     and after.load <= limits.load_tolerance_kn
     and after.clock.micros() - hold.since.micros() >= rest.min_hold_seconds * 1_000_000
     and all_agree(after.gauges, limits.gauge_tolerance_mm)
-    and every gauge in after.gauges {
-      has_slowed(gauge.trace, limits.rate_window_seconds, limits.settled_mm_per_hour)
-    }
+    and all_have_slowed(after.gauges, limits)
 }
 
 // Only a reading that completes the last stage finishes a test, and only if it can be believed.

@@ -1,7 +1,14 @@
 // When a gauge has slowed below the set rate.
-import ../gauge { Sample }
+import ../gauge { Gauge, Sample }
+import ../plan { Limits }
 import ../session { Session }
 import ../units { MmPerHour }
+
+pub spec fn all_have_slowed(gauges: [Gauge], limits: Limits) -> Bool {
+  every gauge in gauges {
+    has_slowed(gauge.trace, limits.rate_window_seconds, limits.settled_mm_per_hour)
+  }
+}
 
 // The trace goes back a whole window, and the gauge has moved slower than the limit since the last
 // reading that's so old, and since each one after that.

@@ -3,7 +3,7 @@ import ../events { Action }
 import ../gauge { Gauge }
 import ../session { Session }
 import ./holds { traces_reading }
-import ./rates { has_slowed, stays_slow }
+import ./rates { all_have_slowed, stays_slow }
 import ./staging { is_loading, load_of_stage }
 import ./stopping { is_at_limit }
 
@@ -33,12 +33,10 @@ pub spec fn calls_for_load_safely(before: Session, after: Session, action: Actio
     before.stage < after.stage and is_loading(before.plan, after.stage)
   }
 
-  limits = before.plan.limits
   awaits_pumping(after) == is_awaited
     and if is_awaited and action is :reading(_) {
-      traces_reading(before, after, is_new_hold: false) and every gauge in after.gauges {
-        has_slowed(gauge.trace, limits.rate_window_seconds, limits.settled_mm_per_hour)
-      }
+      traces_reading(before, after, is_new_hold: false)
+        and all_have_slowed(after.gauges, before.plan.limits)
     }
 }
 

@@ -11,7 +11,7 @@ import ./departing {
 }
 import ./holds { is_rest, keeps_true_hold }
 import ./loads { is_near, target }
-import ./rates { has_slowed }
+import ./rates { all_have_slowed }
 import ./reopening { awaits_pumping, calls_for_load_safely, reopens }
 import ./staging { cycle_end, is_loading, load_of_stage }
 import ./stopping { has_reached, is_at_limit }
@@ -75,9 +75,7 @@ pub spec fn may_end(session: Session, hold: Hold) -> Bool {
       or session.hold is none
       or all_agree(session.gauges, limits.gauge_tolerance_mm)
       or traces_confirm(session.gauges, limits.gauge_tolerance_mm))
-    and (session.is_stopped or every gauge in session.gauges {
-      has_slowed(gauge.trace, limits.rate_window_seconds, limits.settled_mm_per_hour)
-    })
+    and (session.is_stopped or all_have_slowed(session.gauges, limits))
 }
 
 // Whether the latest traced reading's gauges agreed, or the reading before it confirms them.
