@@ -11,9 +11,9 @@ import ./prompt { Prompt }
 import ./room
 import ./session { Refusal, Session }
 import ./state { database, State }
-import ./terms/departing
 import ./terms/rules
 import ./terms/steps
+import ./terms/stopping
 import ./terms/storage
 
 pub fn add_routes(edit router: http.Router<Text>) {
@@ -176,7 +176,7 @@ pub fn save_action(edit state: State, edit tx: Tx, id: Str, action: Action) -> A
   // Every stop, and every limit that's newly reached, may use the store's reserve.
   claim if succeeds
       and (storage.test_in(old state, id), storage.test_in(state, id)) is (some(was), some(now))
-      and departing.must_go_down(was.session, now.session, action) {
+      and stopping.must_go_down(was.session, now.session, action) {
     Tx.allow_when_full called
   }
 
@@ -221,7 +221,7 @@ fn take_step(edit session: Session, action: Action, now: Moment, by: Str) -> Ent
   claim if succeeds { storage.is_sound_step(old session, session, result, now) }
   claim if succeeds { identical(result.action, action) and result.by == by }
   claim succeeds == rules.is_expected(old session, action)
-  claim if succeeds and departing.must_go_down(old session, session, action) {
+  claim if succeeds and stopping.must_go_down(old session, session, action) {
     calls_for_unloading(result)
   }
 

@@ -10,7 +10,6 @@ import ./terms/agreement
 import ./terms/departing { lists }
 import ./terms/dials
 import ./terms/holds
-import ./terms/limit_changes
 import ./terms/loads
 import ./terms/rates
 import ./terms/reading_times
@@ -233,56 +232,16 @@ fn check_dials(dials: Dials, names: [Text]) -> Refusal? {
 
 // Takes an action, and returns the departures from the plan that it shows or causes.
 pub fn Session.apply(edit self, action: Action, now: Moment) -> List<Departure> {
-  claim rules.goes_forward(old self, self, action)
   claim succeeds == rules.is_expected(old self, action)
   claim if fails { identical(self, old self) }
-  claim if succeeds {
-    @is_started and @actions == old @actions + 1 and @clock == max(old @clock, now)
-  }
 
-  // Load is only added by a reading that completes the stage.
-  claim loads.loads_safely(old self, self, action)
-  claim if succeeds { holds.keeps_true_hold(old self, self, action) }
-  claim if succeeds { holds.tracks_hold(old self, self, action) }
-
-  // Until pumping begins, the next load is only called for while the pile is slow.
-  claim if succeeds { reopening.calls_for_load_safely(old self, self, action) }
-
-  // Settlement follows the dials, and a reset adds nothing to it and takes nothing away. The only
-  // gauge to be lost is one that a drop names.
-  claim if succeeds { dials.follows_dials(old self, self, action) }
-
-  // At a stopping limit, the session is stopped. While loading, the record has room for that.
-  claim if succeeds { stopping.stops_at_limit(old self, self) }
-  claim if succeeds and @phase() is :loading { not @is_full() }
-  claim if succeeds { loads.follows_pressure(old self, self, action) }
-
-  // Only a change of limit moves the settlement limit, and it's no reading.
-  claim if succeeds { limit_changes.follows_limit_changes(old self, self, action) }
-  claim if succeeds { departing.changes_only_limit(old self, self, action) }
-
-  // A stop by hand is obeyed, and every stop takes load off. So does newly reaching a limit.
-  claim if succeeds and action is :stop(_) { @is_stopped }
-  claim if succeeds { departing.stop_takes_load_off(old self, self, action) }
-
-  // No reading keeps a pile at its load while it's past its limit and still going down.
-  claim if succeeds and action is :reading(_) and @stage == old @stage {
-    not stopping.holds_plunging_pile(self)
-  }
-
-  // Until a rest ends, unloading only goes down, and never to a target that needs pumping.
-  claim loads.unloads_steadily(old self, self)
-
-  // Another cycle only begins after a full rest, and never after a stop.
-  claim holds.rests_before_reloading(old self, self, action)
-
-  // A test never finishes on a reading whose gauges disagree, unless the one before confirms it.
-  claim holds.finishes_soundly(old self, self, action)
-
-  // No stage is lost from the table without cause.
-  claim if succeeds { departing.passes_no_stage_needlessly(old self, self, action) }
-
-  // It returns every departure that the action shows or causes, and no others.
+  // Add a new rule to one of these groups. A claim of its own would only cover what's saved once
+  // it was added to `storage.is_sound_step` too.
+  claim if succeeds { rules.about_progress(old self, self, action, now) }
+  claim if succeeds { rules.about_measuring(old self, self, action) }
+  claim if succeeds { rules.about_loading(old self, self, action) }
+  claim if succeeds { rules.about_stopping(old self, self, action) }
+  claim if succeeds { rules.about_unloading(old self, self, action) }
   claim if succeeds {
     departing.are_all_that_occurred(result, old self, self, action)
   }
@@ -314,7 +273,7 @@ pub fn Session.apply(edit self, action: Action, now: Moment) -> List<Departure> 
   @enforce_limits(reached_before, edit departures)
   spec limited = self
   prove reopening.reopens(old self, self, action) == reopening.reopens(old self, acted, action)
-  prove if departing.must_go_down(old self, self, action) {
+  prove if stopping.must_go_down(old self, self, action) {
     @is_stopped
   } else {
     identical(self, acted)

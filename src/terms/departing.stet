@@ -1,13 +1,13 @@
 // What counts as a departure from the plan, in terms of the session before and after an action.
-import ../events { Action, Departure, Limit, Missed, OffTarget, Overdue, StopCause }
+import ../events { Action, Departure, Missed, OffTarget, Overdue }
 import ../plan { Plan }
 import ../session { Session }
 import ./agreement { all_agree }
 import ./holds { completes_stage }
-import ./loads { is_near, is_near_stage, target }
+import ./loads { is_near_stage, target }
 import ./reopening { judged_stage, reopens }
 import ./staging { cycle_end, is_loading, load_of_stage, stage_count }
-import ./stopping { is_at_limit, limit_in_force, newly_reaches }
+import ./stopping { limit_in_force, must_go_down, newly_reaches, stop_cause }
 
 pub spec fn are_all_that_occurred(
   departures: [Departure],
@@ -78,37 +78,6 @@ spec fn was_held(before: Session, after: Session, action: Action) -> Bool {
   before.hold is not none or reopens(before, after, action)
 }
 
-spec fn stop_cause(before: Session, after: Session, action: Action) -> StopCause? {
-  own_cause(before, after, action) else forced_cause(before, after)
-}
-
-pub spec fn must_go_down(before: Session, after: Session, action: Action) -> Bool {
-  stop_cause(before, after, action) is not none
-    or any limit: Limit { newly_reaches(before, after, action, limit) }
-}
-
-// Why the action itself stops the test.
-pub spec fn own_cause(before: Session, after: Session, action: Action) -> StopCause? {
-  match action {
-    :stop(_) => :by_hand
-    :drop(_) if after.gauges.size < 2 and has_loading_to_come(before) => :too_few_gauges
-    else => none
-  }
-}
-
-spec fn has_loading_to_come(session: Session) -> Bool {
-  (plan, stage) = (session.plan, session.stage)
-  not session.is_stopped
-    and (is_loading(plan, stage) or cycle_end(plan, stage) + 1 < stage_count(plan))
-}
-
-// Why the test has to stop, whatever the action was.
-pub spec fn forced_cause(before: Session, after: Session) -> StopCause? {
-  if before.is_stopped { return none }
-  if is_at_limit(after) { return :stopping_limit }
-  if after.actions >= 5_000 { :long_record } else { none }
-}
-
 // The session went past this stage, and not because a reading finished its hold.
 spec fn is_missed(missed: Missed, before: Session, after: Session, action: Action) -> Bool {
   judged_stage(before, after, action) < missed.stage <= after.stage
@@ -142,25 +111,6 @@ pub spec fn passes_no_stage_needlessly(before: Session, after: Session, action: 
     not is_loading(plan, stage)
       and load_of_stage(plan, stage) - after.load.units > plan.limits.load_tolerance_kn.units
   }
-}
-
-// A stop of any cause, or a limit that's newly reached, calls for no load, or for less than both
-// the old target and the last reading.
-pub spec fn stop_takes_load_off(before: Session, after: Session, action: Action) -> Bool {
-  if not must_go_down(before, after, action) { return true }
-  is_lower =
-    target(after) < min(target(before), after.load.units) and not is_near(after.load.units, after)
-  after.is_stopped and (target(after) == 0 or is_lower)
-}
-
-// Short of a stop or a newly reached limit, a change of limit leaves the stage, its hold and the
-// table as they were.
-pub spec fn changes_only_limit(before: Session, after: Session, action: Action) -> Bool {
-  if action is not :limit_change(_) or must_go_down(before, after, action) { return true }
-  after.stage == before.stage
-    and after.hold == before.hold
-    and after.is_stopped == before.is_stopped
-    and identical(after.ended, before.ended)
 }
 
 // A stop or a new limit cuts any stage short that has load.

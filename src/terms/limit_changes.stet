@@ -3,13 +3,23 @@ import ../events { Action }
 import ../session { Session }
 import ../state { State }
 import ../units { Mm }
-import ./stopping { limit_in_force }
+import ./stopping { limit_in_force, must_go_down }
 import ./storage { entry_in, is_engineer, record_size, test_in }
 
 // A change sets the settlement limit to its figure, and any other action leaves it alone.
 pub spec fn follows_limit_changes(before: Session, after: Session, action: Action) -> Bool {
   :limit_change(change) = action else return limit_in_force(after) == limit_in_force(before)
   limit_in_force(after) == change.stop_at_settlement_mm
+}
+
+// Short of a stop or a newly reached limit, a change of limit leaves the stage, its hold and the
+// table as they were.
+pub spec fn changes_only_limit(before: Session, after: Session, action: Action) -> Bool {
+  if action is not :limit_change(_) or must_go_down(before, after, action) { return true }
+  after.stage == before.stage
+    and after.hold == before.hold
+    and after.is_stopped == before.is_stopped
+    and identical(after.ended, before.ended)
 }
 
 // Only a test's engineer moves its limit.

@@ -7,14 +7,14 @@ import ../session { Hold, Session }
 import ../units { Mm }
 import ./agreement { all_agree }
 import ./departing {
-  forced_cause, is_in_later_cycle, is_in_plan, lists, occurred, own_cause, rows_for,
+  are_all_that_occurred, is_in_later_cycle, is_in_plan, lists, occurred, rows_for,
 }
 import ./holds { is_rest, keeps_true_hold }
 import ./loads { is_near, target }
 import ./rates { all_have_slowed }
 import ./reopening { awaits_pumping, calls_for_load_safely, reopens }
 import ./staging { cycle_end, is_loading, load_of_stage }
-import ./stopping { has_reached, is_at_limit }
+import ./stopping { forced_cause, has_reached, is_at_limit, must_go_down, own_cause }
 
 pub spec fn stays(was: Session, now: Session) -> Bool {
   now.stage == was.stage and identical(now.ended, was.ended)
@@ -141,8 +141,8 @@ pub spec fn lists_own(departures: [Departure], was: Session, now: Session, actio
 }
 
 pub proof fn lists_cause(departures: [Departure], was: Session, now: Session, action: Action) {
-  require departing.are_all_that_occurred(departures, was, now, action)
-  claim if departing.must_go_down(was, now, action) {
+  require are_all_that_occurred(departures, was, now, action)
+  claim if must_go_down(was, now, action) {
     any each in departures { each is :stopped(_) | :limit_reached(_) }
   }
 

@@ -1,10 +1,10 @@
-// The stopping limits, and a pile that plunges past one.
-import ../events { Action, Limit }
+// The stopping limits, a pile that plunges past one, and all else that stops a test.
+import ../events { Action, Limit, StopCause }
 import ../gauge { Gauge }
 import ../session { Session, StageEnd }
 import ../units { Mm }
 import ./loads { adds_load, is_near, target }
-import ./staging { is_loading }
+import ./staging { cycle_end, is_loading, stage_count }
 
 pub spec fn limit_in_force(session: Session) -> Mm {
   session.changed_limit else session.plan.limits.stop_at_settlement_mm
@@ -68,4 +68,44 @@ pub spec fn holds_plunging_pile(session: Session) -> Bool {
     and target(session) > 0
     and has_reached(session, :settlement)
     and are_past_last_row(session.gauges, session.ended, session.plan.limits.gauge_tolerance_mm)
+}
+
+pub spec fn stop_cause(before: Session, after: Session, action: Action) -> StopCause? {
+  own_cause(before, after, action) else forced_cause(before, after)
+}
+
+// Why the action itself stops the test.
+pub spec fn own_cause(before: Session, after: Session, action: Action) -> StopCause? {
+  match action {
+    :stop(_) => :by_hand
+    :drop(_) if after.gauges.size < 2 and has_loading_to_come(before) => :too_few_gauges
+    else => none
+  }
+}
+
+spec fn has_loading_to_come(session: Session) -> Bool {
+  (plan, stage) = (session.plan, session.stage)
+  not session.is_stopped
+    and (is_loading(plan, stage) or cycle_end(plan, stage) + 1 < stage_count(plan))
+}
+
+// Why the test has to stop, whatever the action was.
+pub spec fn forced_cause(before: Session, after: Session) -> StopCause? {
+  if before.is_stopped { return none }
+  if is_at_limit(after) { return :stopping_limit }
+  if after.actions >= 5_000 { :long_record } else { none }
+}
+
+pub spec fn must_go_down(before: Session, after: Session, action: Action) -> Bool {
+  stop_cause(before, after, action) is not none
+    or any limit: Limit { newly_reaches(before, after, action, limit) }
+}
+
+// A stop of any cause, or a limit that's newly reached, calls for no load, or for less than both
+// the old target and the last reading.
+pub spec fn stop_takes_load_off(before: Session, after: Session, action: Action) -> Bool {
+  if not must_go_down(before, after, action) { return true }
+  is_lower =
+    target(after) < min(target(before), after.load.units) and not is_near(after.load.units, after)
+  after.is_stopped and (target(after) == 0 or is_lower)
 }

@@ -5,13 +5,7 @@ import ../session { Session }
 import ../state { Crews, PileTest, Records, Seat, State }
 import ./agreement { rounded_mean }
 import ./departing
-import ./dials { follows_dials }
-import ./holds { finishes_soundly, keeps_true_hold, rests_before_reloading, tracks_hold }
-import ./limit_changes
-import ./loads { follows_pressure, loads_safely, unloads_steadily }
-import ./reopening { calls_for_load_safely }
-import ./rules { goes_forward, is_expected }
-import ./stopping { stops_at_limit }
+import ./rules
 
 pub spec fn test_in(state: State, id: Str) -> PileTest? {
   row = try state.tests.row(id)
@@ -81,25 +75,13 @@ pub spec fn is_sound_step(before: Session, after: Session, entry: Entry, now: Mo
   opaque
 
   total = after.gauges.sum(gauge => gauge.settlement.units)
-  is_expected(before, entry.action)
-    and after.is_started
-    and goes_forward(before, after, entry.action)
-    and loads_safely(before, after, entry.action)
-    and calls_for_load_safely(before, after, entry.action)
-    and keeps_true_hold(before, after, entry.action)
-    and tracks_hold(before, after, entry.action)
-    and follows_dials(before, after, entry.action)
-    and follows_pressure(before, after, entry.action)
-    and limit_changes.follows_limit_changes(before, after, entry.action)
-    and stops_at_limit(before, after)
-    and unloads_steadily(before, after)
-    and rests_before_reloading(before, after, entry.action)
-    and finishes_soundly(before, after, entry.action)
-    and departing.changes_only_limit(before, after, entry.action)
-    and departing.stop_takes_load_off(before, after, entry.action)
-    and departing.passes_no_stage_needlessly(before, after, entry.action)
+  rules.is_expected(before, entry.action)
+    and rules.about_progress(before, after, entry.action, now)
+    and rules.about_measuring(before, after, entry.action)
+    and rules.about_loading(before, after, entry.action)
+    and rules.about_stopping(before, after, entry.action)
+    and rules.about_unloading(before, after, entry.action)
     and departing.are_all_that_occurred(entry.departures, before, after, entry.action)
-    and after.clock == max(before.clock, now)
     and entry.at == after.clock
     and (entry.stage else 0) == (if before.is_started { before.stage + 1 } else { 0 })
     and entry.load_kn == after.load
