@@ -7,9 +7,10 @@ import ./events {
 import ./gauge { Gauge, disagreeing, fastest_rate, have_sunk_to, is_unconfirmed, mean }
 import ./plan { Distance, Plan, Stage }
 import ./terms/agreement
-import ./terms/departing { lists }
+import ./terms/departing
 import ./terms/dials
 import ./terms/holds
+import ./terms/limit_changes
 import ./terms/loads
 import ./terms/rates
 import ./terms/reading_times
@@ -190,22 +191,7 @@ fn Session.limits_reached(self) -> List<Limit> {
   reached
 }
 
-// Whether a stopped pile is held under load, and has gone on sinking since the table's last row.
-fn Session.is_plunging(self) -> Bool {
-  @is_stopped and @hold is not none and @target().load_kn > 0 and @has_sunk_since_last_row()
-}
-
-fn Session.has_sunk_since_last_row(self) -> Bool {
-  claim result == stopping.are_past_last_row(@gauges, @ended, @plan.limits.gauge_tolerance_mm)
-
-  row = @ended.last() else return false
-  deeper = @gauges.count(gauge => {
-    row.settlements.get(gauge.name) is some(was)
-      and gauge.settlement - was > @plan.limits.gauge_tolerance_mm
-  })
-
-  2 * deeper >= @gauges.size
-}
+fn Session.is_at_limit(self) -> Bool { not @limits_reached().is_empty() }
 
 pub fn Session.is_full(self) -> Bool { @actions >= max_actions }
 
@@ -252,69 +238,41 @@ pub fn Session.apply(edit self, action: Action, now: Moment) -> List<Departure> 
   @clock = max(@clock, now)
   @actions += 1
 
+  before = @snapshot()
   var departures = List<Departure>()
-  var reached_before = @limits_reached()
-  (stage_before, hold_before, due) = (@stage, @hold, @reading_due())
   @perform(action, edit departures)
   spec acted = self
-  prove steps.lists_own(departures, old self, self, action)
-
-  // A stopped pile that goes on plunging counts as reaching the settlement limit anew.
-  if action is :reading(_) and @stage == stage_before and @is_plunging() {
-    reached_before.retain(limit => limit is not :settlement)
-  }
-
-  prove every limit: Limit {
-    (stopping.has_reached(self, limit) and not reached_before.has(limit))
-      == stopping.newly_reaches(old self, self, action, limit)
-  }
 
   // This follows every action, and comes before the only step that can add load.
-  @enforce_limits(reached_before, edit departures)
+  new_limits = @newly_reached(before, action)
+  prove steps.after_acting(old self, self, action, departures, new_limits)
+  @enforce_limits(new_limits, edit departures)
   spec limited = self
-  prove reopening.reopens(old self, self, action) == reopening.reopens(old self, acted, action)
-  prove if stopping.must_go_down(old self, self, action) {
-    @is_stopped
-  } else {
-    identical(self, acted)
-  }
+  prove steps.after_limits(old self, acted, self, action)
 
-  if action is :reading(_) and @hold is some(hold) and @obstacles(hold).is_empty() {
-    prove @stage == old @stage and not reopening.reopens(old self, self, action)
-    prove departing.finishes_hold(old self, self, action)
-    proof staging.plan_falls_to_no_load(@plan, @stage)
-    prove if loads.target(self) == 0 and not holds.is_rest(self, self) {
-      agreement.is_believed(old @gauges, @gauges, @plan.limits.gauge_tolerance_mm)
-    }
+  if action is :reading(_) { @end_stage_if_complete() }
+  prove steps.after_stage_end(old self, acted, limited, self, action)
 
-    @end_stage(@next_stage(), is_cut_short: false)
-  }
-
-  // The departures were listed step by step, and these carry them over to the whole action.
-  prove every limit: Limit {
-    stopping.has_reached(self, limit) == stopping.has_reached(acted, limit)
-      and stopping.newly_reaches(old self, self, action, limit)
-        == stopping.newly_reaches(old self, acted, action, limit)
-  }
-
-  prove reopening.reopens(old self, self, action) == reopening.reopens(old self, acted, action)
-  prove if @stage != limited.stage { departing.finishes_hold(old self, self, action) }
-  prove if limited.stage != old @stage { not departing.finishes_hold(old self, self, action) }
-
-  // A wait for a reading ends with that reading, or with the hold.
-  if @hold != hold_before and due is some(due_at) and @plan.readings.is_late(due_at, @clock) {
-    departures.insert(0, :reading_overdue(Overdue {
-      due_at,
-      seconds_late: (@clock - due_at).seconds(),
-    }))
-  }
-
+  if @overdue_reading(before) is some(overdue) { departures.insert(0, :reading_overdue(overdue)) }
   departures
+}
+
+// What an action's later steps need to know of how things stood before it.
+data Snapshot { stage: Size, hold: Hold?, reading_due: Moment?, limits_reached: List<Limit> }
+
+fn Session.snapshot(self) -> Snapshot {
+  Snapshot {
+    stage: @stage,
+    hold: @hold,
+    reading_due: @reading_due(),
+    limits_reached: @limits_reached(),
+  }
 }
 
 fn Session.perform(edit self, action: Action, edit departures: List<Departure>) {
   claim dials.follows_dials(old self, self, action)
   claim loads.follows_pressure(old self, self, action)
+  claim limit_changes.follows_limit_changes(old self, self, action)
   claim if old @is_started or action is :start(_) {
     @is_started and steps.performs(old self, self, action)
   }
@@ -401,7 +359,7 @@ fn Session.watch_finished_stage(edit self, edit departures: List<Departure>) -> 
   if not @awaits_pumping() { return false }
   @trace_reading(is_new_hold: false)
   prove stopping.is_at_limit(self) == stopping.is_at_limit(old self)
-  if @has_slowed() or not @limits_reached().is_empty() { return false }
+  if @has_slowed() or @is_at_limit() { return false }
 
   finished = @stage - 1
   @stage = finished
@@ -470,30 +428,44 @@ fn Session.change_limit(edit self, to_mm: Distance, edit departures: List<Depart
   @changed_limit = to_mm
 }
 
-fn Session.enforce_limits(edit self, reached_before: [Limit], edit departures: List<Departure>) {
-  claim steps.obeys_limits(old self, self, reached_before)
-  claim steps.adds_limits(old departures, departures, reached_before, old self, self)
+// The limits that the action has newly reached. A reading of a plunging pile reaches the settlement
+// limit anew, even though the pile was already past it.
+fn Session.newly_reached(self, before: Snapshot, action: Action) -> List<Limit> {
+  is_plunge = action is :reading(_) and @stage == before.stage and @is_plunging()
+  @limits_reached().filter(limit => {
+    not before.limits_reached.has(limit) or (is_plunge and limit is :settlement)
+  })
+}
 
-  reached = @limits_reached()
-  for at, limit in reached {
-    invariant every each: Departure {
-      lists(departures, each)
-        == (lists(old departures, each)
-          or (each is :limit_reached(new)
-            and reached[..at].has(new.limit)
-            and not reached_before.has(new.limit)))
-    }
+// Whether a stopped pile is held under load, and has gone on sinking since the table's last row.
+fn Session.is_plunging(self) -> Bool {
+  @is_stopped and @hold is not none and @target().load_kn > 0 and @has_sunk_since_last_row()
+}
 
-    if not reached_before.has(limit) { departures.push(:limit_reached(Reached { limit })) }
-  }
+fn Session.has_sunk_since_last_row(self) -> Bool {
+  claim result == stopping.are_past_last_row(@gauges, @ended, @plan.limits.gauge_tolerance_mm)
 
+  row = @ended.last() else return false
+  deeper = @gauges.count(gauge => {
+    row.settlements.get(gauge.name) is some(was)
+      and gauge.settlement - was > @plan.limits.gauge_tolerance_mm
+  })
+
+  2 * deeper >= @gauges.size
+}
+
+fn Session.enforce_limits(edit self, new_limits: [Limit], edit departures: List<Departure>) {
+  claim steps.obeys_limits(old self, self, new_limits)
+  claim steps.adds_limits(old departures, departures, new_limits, old self, self)
+
+  departures += new_limits.map(limit => Departure.limit_reached(Reached { limit }))
   if @is_stopped {
-    if reached.any(limit => not reached_before.has(limit)) { @step_down(edit departures) }
-    return
+    if not new_limits.is_empty() { @step_down(edit departures) }
+  } else if @is_at_limit() {
+    @stop(:stopping_limit, edit departures)
+  } else if @actions >= actions_before_stop {
+    @stop(:long_record, edit departures)
   }
-
-  if not reached.is_empty() { return @stop(:stopping_limit, edit departures) }
-  if @actions >= actions_before_stop { @stop(:long_record, edit departures) }
 }
 
 fn Session.stop(edit self, cause: StopCause, edit departures: List<Departure>) {
@@ -555,6 +527,15 @@ fn Session.trace_reading(edit self, is_new_hold: Bool) {
   }
 }
 
+fn Session.end_stage_if_complete(edit self) {
+  claim if (old self).is_running() { steps.ends_if_complete(old self, self) }
+
+  if @hold is some(hold) and @obstacles(hold).is_empty() {
+    proof staging.plan_falls_to_no_load(@plan, @stage)
+    @end_stage(@next_stage(), is_cut_short: false)
+  }
+}
+
 // A stopped test finishes with the cycle that it's in.
 fn Session.next_stage(self) -> Size {
   if @is_stopped and @target().load_kn == 0 { @plan.stage_count() } else { @stage + 1 }
@@ -579,4 +560,11 @@ fn Session.end_stage(edit self, next: Size, is_cut_short: Bool) {
   @stage = next
   @has_drifted = false
   @earlier_peak = 0
+}
+
+// A wait for a reading ends with that reading, or with the hold.
+fn Session.overdue_reading(self, before: Snapshot) -> Overdue? {
+  due_at = try before.reading_due
+  if @hold == before.hold or not @plan.readings.is_late(due_at, @clock) { return none }
+  Overdue { due_at, seconds_late: (@clock - due_at).seconds() }
 }

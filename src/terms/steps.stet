@@ -5,16 +5,69 @@ import ../gauge { Gauge }
 import ../plan { Plan }
 import ../session { Hold, Session }
 import ../units { Mm }
-import ./agreement { all_agree }
+import ./agreement { all_agree, is_believed }
 import ./departing {
-  are_all_that_occurred, is_in_later_cycle, is_in_plan, lists, occurred, rows_for,
+  are_all_that_occurred, finishes_hold, is_in_later_cycle, is_in_plan, lists, occurred, rows_for,
 }
 import ./holds { is_rest, keeps_true_hold }
 import ./loads { is_near, target }
 import ./rates { all_have_slowed }
 import ./reopening { awaits_pumping, calls_for_load_safely, reopens }
-import ./staging { cycle_end, is_loading, load_of_stage }
-import ./stopping { forced_cause, has_reached, is_at_limit, must_go_down, own_cause }
+import ./staging { cycle_end, is_loading, load_of_stage, stage_count }
+import ./stopping { forced_cause, has_reached, is_at_limit, must_go_down, newly_reaches, own_cause }
+
+// What's known after each of its main steps. `acted` is the session once the action itself is done,
+// and `limited` once the limits have been enforced.
+pub spec fn after_acting(
+  was: Session,
+  acted: Session,
+  action: Action,
+  departures: [Departure],
+  new_limits: [Limit],
+) -> Bool {
+  lists_own(departures, was, acted, action) and every limit: Limit {
+    new_limits.has(limit) == newly_reaches(was, acted, action, limit)
+  }
+}
+
+pub spec fn after_limits(was: Session, acted: Session, limited: Session, action: Action) -> Bool {
+  reopens(was, limited, action) == reopens(was, acted, action)
+    and (if must_go_down(was, limited, action) {
+      limited.is_stopped
+    } else {
+      identical(limited, acted)
+    })
+    and if action is :reading(_) and is_complete(limited) {
+      completes_own_stage(was, limited, action)
+    }
+}
+
+spec fn completes_own_stage(was: Session, now: Session, action: Action) -> Bool {
+  now.stage == was.stage
+    and not reopens(was, now, action)
+    and finishes_hold(was, now, action)
+    and if target(now) == 0 and not is_rest(now, now) {
+      is_believed(was.gauges, now.gauges, now.plan.limits.gauge_tolerance_mm)
+    }
+}
+
+// The departures were listed step by step, and this carries them over to the whole action.
+pub spec fn after_stage_end(
+  was: Session,
+  acted: Session,
+  limited: Session,
+  now: Session,
+  action: Action,
+) -> Bool {
+  (every limit: Limit {
+    has_reached(now, limit) == has_reached(acted, limit)
+      and newly_reaches(was, now, action, limit) == newly_reaches(was, acted, action, limit)
+  })
+    and reopens(was, now, action) == reopens(was, acted, action)
+    and (identical(now, limited)
+      or (finishes_hold(was, now, action) and not reopens(was, now, action)))
+    and if limited.stage != was.stage { not finishes_hold(was, now, action) }
+}
 
 pub spec fn stays(was: Session, now: Session) -> Bool {
   now.stage == was.stage and identical(now.ended, was.ended)
@@ -66,6 +119,16 @@ pub spec fn performs(was: Session, now: Session, action: Action) -> Bool {
     and awaits_pumping(now) == awaits_pumping(was)
 }
 
+pub spec fn ends_if_complete(was: Session, now: Session) -> Bool {
+  if not is_complete(was) { return identical(now, was) }
+  next = if was.is_stopped and target(was) == 0 { stage_count(was.plan) } else { was.stage + 1 }
+  now.stage == next and now.hold is none and not now.has_drifted and now.earlier_peak == 0
+}
+
+spec fn is_complete(session: Session) -> Bool {
+  session.hold is some(hold) and may_end(session, hold)
+}
+
 pub spec fn may_end(session: Session, hold: Hold) -> Bool {
   limits = session.plan.limits
   must_agree = is_loading(session.plan, session.stage) or is_rest(session, session)
@@ -114,9 +177,9 @@ pub spec fn follows_load(was: Session, now: Session) -> Bool {
   unloads(was, now, now.load.units + was.plan.limits.load_tolerance_kn.units + 1)
 }
 
-pub spec fn obeys_limits(was: Session, now: Session, reached_before: [Limit]) -> Bool {
-  is_new = any limit: Limit { has_reached(was, limit) and not reached_before.has(limit) }
-  if forced_cause(was, was) is none and not is_new { return identical(now, was) }
+pub spec fn obeys_limits(was: Session, now: Session, new_limits: [Limit]) -> Bool {
+  goes_further = was.is_stopped and not new_limits.is_empty()
+  if forced_cause(was, was) is none and not goes_further { return identical(now, was) }
   now.is_stopped and goes_down(was, now)
 }
 
@@ -182,7 +245,7 @@ pub spec fn adds_load_departures(
 pub spec fn adds_limits(
   earlier: [Departure],
   later: [Departure],
-  reached_before: [Limit],
+  new_limits: [Limit],
   was: Session,
   now: Session,
 ) -> Bool {
@@ -190,7 +253,7 @@ pub spec fn adds_limits(
 
   every each: Departure {
     is_added = match each {
-      :limit_reached(new) => has_reached(was, new.limit) and not reached_before.has(new.limit)
+      :limit_reached(new) => new_limits.has(new.limit)
       :stopped(stopped) => forced_cause(was, was) == stopped.cause
       else => is_left_out(each, was, now)
     }
