@@ -68,16 +68,15 @@ pub data Plan {
   limits: Limits,
 }
   where Set.of(gauges).size == gauges.size, "must give each gauge a name of its own",
-    count_stages(loading, unloading, further_cycles) <= 100, "must have at most 100 stages in all",
-    rises(loading, limits) and every cycle in further_cycles { rises(cycle.loading, limits) },
+    Cycles(loading, unloading, further_cycles).stage_count() <= 100,
+    "must have at most 100 stages in all",
+    Cycles(loading, unloading, further_cycles).all(cycle => cycle.rises(limits)),
     "must raise the load by more than twice its tolerance at each loading stage",
-    falls(loading, unloading, limits)
-      and every cycle in further_cycles { falls(cycle.loading, cycle.unloading, limits) },
+    Cycles(loading, unloading, further_cycles).all(cycle => cycle.falls(limits)),
     "must lower the load by more than twice its tolerance at each unloading stage",
-    ends_unloaded(unloading) and every cycle in further_cycles { ends_unloaded(cycle.unloading) },
+    Cycles(loading, unloading, further_cycles).all(cycle => cycle.ends_unloaded()),
     "must end with a stage at no load",
-    stays_below_stop(loading, limits)
-      and every cycle in further_cycles { stays_below_stop(cycle.loading, limits) },
+    Cycles(loading, unloading, further_cycles).all(cycle => cycle.stays_below_stop(limits)),
     "must keep each stage, with its tolerance, below the stopping load",
     load_from(10_000, jack_kn_per_bar) >= limits.stop_at_load_kn,
     "must have a jack that reaches the stopping load by 10,000 bar",
@@ -86,30 +85,60 @@ pub data Plan {
 
 pub Plan is Json
 
-fn count_stages(loading: Stages, unloading: Stages, further: FurtherCycles) -> Size {
-  loading.size + unloading.size + further.sum(cycle => cycle.loading.size + cycle.unloading.size)
+// All of a plan's cycles in one shape, though its JSON and its saved form keep the first one apart.
+// These only borrow the stages, since a plan is checked each time that it's read from the store.
+data Cycles { first: CycleStages, further: read FurtherCycles }
+data CycleStages { loading: read Stages, unloading: read Stages }
+
+fn Cycles.new(loading: Stages, unloading: Stages, further: FurtherCycles) -> Cycles {
+  Cycles { first: CycleStages { loading, unloading }, further }
 }
 
-fn rises(loading: Stages, limits: Limits) -> Bool {
-  every i in 0..loading.size {
-    are_apart(if i == 0 { 0 } else { loading[i - 1].load_kn }, loading[i].load_kn, limits)
+fn Plan.cycles(self) -> Cycles { Cycles(@loading, @unloading, @further_cycles) }
+
+fn Cycles.count(self) -> Size { 1 + @further.size }
+
+fn Cycles.at(self, index: Size) -> CycleStages {
+  if index == 0 { return @first }
+  CycleStages { loading: @further[index - 1].loading, unloading: @further[index - 1].unloading }
+}
+
+fn Cycles.all(self, obeys: fn(CycleStages) -> Bool) -> Bool {
+  every i in 0..@count() { obeys(@at(i)) }
+}
+
+fn Cycles.stage_count(self) -> Size {
+  var total = 0
+  for i in 0..@count() { total += @at(i).count() }
+  total
+}
+
+fn CycleStages.count(self) -> Size { @loading.size + @unloading.size }
+
+fn CycleStages.at(self, index: Size) -> Stage {
+  if index < @loading.size { @loading[index] } else { @unloading[index - @loading.size] }
+}
+
+fn CycleStages.rises(self, limits: Limits) -> Bool {
+  every i in 0..@loading.size {
+    are_apart(if i == 0 { 0 } else { @loading[i - 1].load_kn }, @loading[i].load_kn, limits)
   }
 }
 
-fn falls(loading: Stages, unloading: Stages, limits: Limits) -> Bool {
-  every i in 0..unloading.size {
+fn CycleStages.falls(self, limits: Limits) -> Bool {
+  every i in 0..@unloading.size {
     are_apart(
-      unloading[i].load_kn,
-      if i == 0 { loading[loading.size - 1].load_kn } else { unloading[i - 1].load_kn },
+      @unloading[i].load_kn,
+      if i == 0 { @loading[@loading.size - 1].load_kn } else { @unloading[i - 1].load_kn },
       limits,
     )
   }
 }
 
-fn ends_unloaded(unloading: Stages) -> Bool { unloading[unloading.size - 1].load_kn == 0 }
+fn CycleStages.ends_unloaded(self) -> Bool { @unloading[@unloading.size - 1].load_kn == 0 }
 
-fn stays_below_stop(loading: Stages, limits: Limits) -> Bool {
-  loading.all(stage => stage.load_kn + limits.load_tolerance_kn < limits.stop_at_load_kn)
+fn CycleStages.stays_below_stop(self, limits: Limits) -> Bool {
+  @loading.all(stage => stage.load_kn + limits.load_tolerance_kn < limits.stop_at_load_kn)
 }
 
 // Whether no reading could be on target for both loads.
@@ -143,7 +172,7 @@ pub fn Limits.is_on_target(self, load: Kn, target: Load) -> Bool {
 pub fn Plan.stage_count(self) -> Size {
   claim result == staging.stage_count(self)
 
-  count_stages(@loading, @unloading, @further_cycles)
+  @cycles().stage_count()
 }
 
 // Stages are counted from 0, through each cycle's loading ones and then its unloading ones.
@@ -151,21 +180,17 @@ pub fn Plan.stage(self, index: Size) -> Stage {
   require index < @stage_count()
   claim staging.stage_at(self, index) == result
 
-  var left = index - @loading.size - @unloading.size
-  if left < 0 { return stage_of(@loading, @unloading, index) }
-  for at, cycle in @further_cycles {
-    invariant staging.stage_at(self, index) == staging.stage_in(@further_cycles[at..], left)
+  cycles = @cycles()
+  var left = index
+  for i in 0..cycles.count() {
+    invariant staging.stage_at(self, index) == staging.stage_in(staging.cycles_of(self)[i..], left)
 
-    size = cycle.loading.size + cycle.unloading.size
-    if left < size { return stage_of(cycle.loading, cycle.unloading, left) }
-    left -= size
+    cycle = cycles.at(i)
+    if left < cycle.count() { return cycle.at(left) }
+    left -= cycle.count()
   }
 
   panic("every stage is in a cycle")
-}
-
-fn stage_of(loading: Stages, unloading: Stages, index: Size) -> Stage {
-  if index < loading.size { loading[index] } else { unloading[index - loading.size] }
 }
 
 pub fn Plan.is_loading(self, index: Size) -> Bool {
