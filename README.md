@@ -223,7 +223,7 @@ with more load than the stage before, and a cycle ends at a stage with none.
   1970 to 9999. The departures' order, that none is listed twice, and which gauges are said to
   disagree, are only tested.
 
-**What's saved.** These are in src/state.stet, src/field.stet and src/main.stet, in the terms of
+**What's saved.** These are in src/state.stet, src/saving.stet, src/field.stet and src/main.stet, in the terms of
 src/terms/storage.stet and src/terms/limit_changes.stet.
 
 - A saved test only changes by one action at a time, and each keeps the rules above.

@@ -23,6 +23,7 @@ import ./planning
 import ./privacy
 import ./results
 import ./room
+import ./saving
 import ./state { database }
 
 // A stored test or entry can only be read with a pass from src/access.stet, and by a method that's
@@ -36,7 +37,7 @@ claim never uses private_rows.Private.read except [
 ]
 
 // An action is only saved on the test that the request's path names, and as its body gave it.
-claim before field.save_action(_, _, id, action) inside http.run_route {
+claim before saving.save_action(_, _, id, action) inside http.run_route {
   field.was_asked_for(id, action)
 }
 

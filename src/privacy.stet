@@ -9,6 +9,7 @@ import ./events { Action }
 import ./field
 import ./planning
 import ./results
+import ./saving
 import ./state { PileTest, State }
 
 // The routes under /tests/:id.
@@ -44,7 +45,7 @@ fn outcome_of_read(state: State, caller: SignedIn<Text>, id: Str, asked: Read) -
 
 fn outcome_of_write(edit state: State, edit tx: Tx, id: Str, asked: Write) -> Outcome {
   response = match asked {
-    :act(action) => http.json_of(200, field.save_action(edit state, edit tx, id, action))
+    :act(action) => http.json_of(200, saving.save_action(edit state, edit tx, id, action))
     :add_to_crew(name, max_seats) => crew.add_to_crew(edit state, tx, id, name, max_seats)
     :remove_from_crew(name) => crew.remove_from_crew(edit state, edit tx, id, name)
     :delete => planning.delete_test(edit state, tx, id)

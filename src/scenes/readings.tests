@@ -25,7 +25,8 @@ test "a reading that lacks a gauge is refused at a limit, and says what to do" {
     body = `{"pressure_bar":100,"dials_mm":{"east":30,"south":30,"west":30}}`
     refused = pile.post("readings", body)
     expect refused.status() == 400 and refused.text_at("error") == "wrong_gauges"
-    expect refused.text_at("message").contains("gauge can be dropped, or the test stopped by hand")
+    expect refused.text_at("message")
+      == "give a dial for each gauge in use, and no other. A lost gauge can be dropped, or the test stopped by hand"
     expect pile.entry_count() == 1
   })
 }
