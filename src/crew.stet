@@ -35,7 +35,7 @@ pub fn crew_of(state: State, caller: SignedIn<Text>, id: Str) -> CrewResponse {
 }
 
 fn add(caller: SignedIn<Text>, request: Request, id: Str, new: Technician) -> Response {
-  max_seats = room.max_seats()
+  max_seats = room.max_seats()  // The memory limit can't be read inside a write.
   database.write(
     request,
     caller,

@@ -24,7 +24,7 @@ data NewTest is Json { title: Title, plan: Plan }
 pub data TestResponse is Json { id: Text, title: Text, plan: Plan }
 
 fn create(caller: SignedIn<Text>, request: Request, new: NewTest) -> Response {
-  max_seats = room.max_seats()
+  max_seats = room.max_seats()  // The memory limit can't be read inside a write.
   database.write(request, caller, (state, tx) => {
     room.check_for_seat(state.crew, max_seats)
     id = tx.new_id()

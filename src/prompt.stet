@@ -81,11 +81,11 @@ pub fn next_task(session: Session, now: Moment) -> Task {
     :loading | :unloading => {}
   }
 
-  (target, tolerance) = (session.target().load_kn, session.plan.limits.load_tolerance_kn)
-  if session.load > target + tolerance { return :release_load }
+  is_off_target = not session.is_on_target()
+  if is_off_target and session.load > session.target().load_kn { return :release_load }
   if session.waits_for_gauges() { return :check_gauges }
   if session.has_unread_movement() { return :read_gauges }
-  if session.load < target - tolerance {
+  if is_off_target {
     return if session.has_drifted { :restore_pressure } else { :add_load }
   }
 

@@ -28,6 +28,8 @@ fn further_mb() -> Int {
   max((bytes >> 20) - least_memory_mb, 0)
 }
 
+// A change to the store has to be pure, so it can't ask the runtime for the memory limit. Call
+// `max_seats()` before the write, and pass its answer in.
 pub fn check_for_seat(crews: Crews, max_seats: Int) {
   if crews.size() >= max_seats {
     fail error.new_with_cause(507, "the crews have all the memory that they may", :no_memory)

@@ -396,6 +396,8 @@ fn Session.leave_target(edit self, edit departures: List<Departure>, was_held: B
 
   // A pile that's being unloaded is never pumped back up to a stage that it has fallen below.
   if @phase() is :unloading and @load < off.target_kn {
+    // A stage that's exactly the tolerance above the load is still on target. Loads go in steps of
+    // 0.1 kN, so this is the lowest target that would need pumping.
     out_of_reach = @load + @plan.limits.load_tolerance_kn + 0.1
     @unload_below(out_of_reach, edit departures)
   }
@@ -510,7 +512,7 @@ fn Session.missed(self, stage: Size) -> Missed {
   Missed { stage: stage + 1, target_kn: @plan.stage(stage).load_kn }
 }
 
-fn Session.is_on_target(self) -> Bool { @plan.limits.is_on_target(@load, @target().load_kn) }
+pub fn Session.is_on_target(self) -> Bool { @plan.limits.is_on_target(@load, @target().load_kn) }
 
 fn Session.extend_hold(edit self) {
   @trace_reading(is_new_hold: @hold is none)

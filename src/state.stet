@@ -24,7 +24,8 @@ pub CrewIndexes is store.Indexes<(Text, Text), Private<Seat>> {
   fn add_keys(edit self, key: (Text, Text), _seat: Private<Seat>) { @member.add(key.1) }
 }
 
-// The tables that an action writes are on disk, so that a stop isn't refused when memory is full.
+// The tables that an action writes are on disk, so they can still grow when memory is full. A stop
+// also needs memory to work in, and src/room.stet keeps that free by limiting the rest.
 pub type State {
   // By id. A row's owner is the test's engineer.
   pub tests: store.Table<Text, Private<PileTest>, store.OnDisk, TestIndexes> = store.Table(),
