@@ -14,7 +14,9 @@ import ./loads { is_near, target }
 import ./rates { all_have_slowed }
 import ./reopening { awaits_pumping, calls_for_load_safely, reopens }
 import ./staging { cycle_end, is_loading, load_of_stage, stage_count }
-import ./stopping { forced_cause, has_reached, is_at_limit, must_go_down, newly_reaches, own_cause }
+import ./stopping {
+  forced_cause, has_reached, is_at_limit, must_go_down, newly_reaches, own_cause, stop_cause,
+}
 
 // What's known after each of its main steps. `acted` is the session once the action itself is done,
 // and `limited` once the limits have been enforced.
@@ -66,6 +68,8 @@ pub spec fn after_stage_end(
     and reopens(was, now, action) == reopens(was, acted, action)
     and (identical(now, limited)
       or (finishes_hold(was, now, action) and not reopens(was, now, action)))
+    and stop_cause(was, now, action)
+      == (own_cause(was, acted, action) else forced_cause(acted, acted))
     and if limited.stage != was.stage { not finishes_hold(was, now, action) }
 }
 
