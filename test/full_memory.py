@@ -9,19 +9,12 @@ import os
 import sys
 import threading
 import time
-from concurrent.futures import ThreadPoolExecutor
 
 from harness import (
-    COMPASS, GAUGES, MAX_ENTRIES, MONTH, PASSWORD, Server, kinds, read, stages, staircase,
-    start_test)
+    COMPASS, GAUGES, MAX_ENTRIES, MONTH, NAMES, PASSWORD, Client, Server, at_once, calls_for,
+    fill_with_crews, join, kinds, log_in, new_test, plan_test, stages, staircase, start_test)
 
 LEAST_MEMORY = "128M"
-NAMES = [f"{i:060}" for i in range(50)]
-
-
-def at_once(work, items):
-    with ThreadPoolExecutor(len(items)) as pool:
-        return list(pool.map(work, items))
 
 
 def example_plan(gauges=COMPASS, **limits):
@@ -33,98 +26,73 @@ def example_plan(gauges=COMPASS, **limits):
 
 
 def hold_for(client, readings, body):
-    gauges = body["plan"]["gauges"]
-    path = "/tests/" + client.call("POST", "/tests", body, 201)["id"]
-    client.call("POST", path + "/start", {"dials_mm": dict.fromkeys(gauges, 0)})
+    pile = start_test(client, body)
     for _ in range(readings):
-        read(client, path, 100, 1, gauges=gauges)
-    return path, gauges
+        pile.read(100, 1)
+    return pile
 
 
-def fill_with_crews(server, tokens):
-    """Has these engineers plan tests with full crews, until there's no room."""
-    def fill(engineers):
-        client = server.client()
-        for client.token in engineers * 200:
-            status, text = client.send("POST", "/tests", example_plan())
-            if status != 201:
-                return status
-            path = f"/tests/{json.loads(text)['id']}/crew"
-            for name in NAMES:
-                status, _ = client.send("POST", path, {"name": name})
-                if status != 204:
-                    return status
-
-    statuses = at_once(fill, [tokens[i::10] for i in range(10)])
-    assert set(statuses) == {507}, statuses
-
-
-def task(reply):
-    return reply["prompt"]["task"], reply["prompt"]["target"]["load_kn"]
-
-
-def stop_long_holds(server, tokens):
+def stop_long_holds(server, token, fill_crews):
     holds = [
         (2_160, example_plan()),
         (2_160, example_plan()),
         (4_900, example_plan(GAUGES, rate_window_seconds=MONTH)),
     ]
-    tests = at_once(lambda hold: hold_for(server.client(), *hold), holds)
+    piles = at_once(lambda hold: hold_for(Client(token), *hold), holds)
     server.restart(STET_MEMORY=LEAST_MEMORY)
-    fill_with_crews(server, tokens)
+    fill_crews()
 
-    server.call("POST", "/login", {"name": "ann", "password": PASSWORD})
-    assert task(read(server, tests[0][0], 100, 30, gauges=COMPASS)) == ("release_load", 0)
-    for path, _ in tests[1:]:
-        assert task(server.call("POST", path + "/stop", {"reason": "rain"})) == ("release_load", 0)
-    for path, gauges in tests:
-        reply = read(server, path, 0, 1, gauges=gauges)
-        assert task(reply) == ("hold", 0) and reply["prompt"]["hold_began_at"]
+    log_in("ann")
+    assert calls_for(piles[0].read(100, 30), "release_load", load_kn=0)
+    for pile in piles[1:]:
+        assert calls_for(pile.stop(), "release_load", load_kn=0)
+    for pile in piles:
+        reply = pile.read(0, 1)
+        assert calls_for(reply, "hold", load_kn=0) and reply["prompt"]["hold_began_at"]
 
 
-def refuse_only_new_seats(server):
+def refuse_only_new_seats(server, client):
     """Memory is full of crews when this begins."""
     server.restart(STET_MEMORY="129M")
-    path = "/tests/" + server.call("POST", "/tests", example_plan(), 201)["id"]
+    pile = plan_test(client, example_plan())
     for name in NAMES[:2]:
-        server.call("POST", path + "/crew", {"name": name}, 204)
+        pile.post("/crew", {"name": name}, 204)
 
     server.restart(STET_MEMORY=LEAST_MEMORY)
-    assert server.call("POST", "/tests", example_plan(), 507)["error"] == "memory"
-    assert server.call("POST", path + "/crew", {"name": NAMES[2]}, 507)["error"] == "memory"
-    server.call("POST", path + "/crew", {"name": NAMES[0]}, 204)
-    server.call("POST", path + "/crew", {"name": "nobody"}, 400)
-    server.call("DELETE", path, status=204)
+    assert client.call("POST", "/tests", example_plan(), 507)["error"] == "memory"
+    assert pile.post("/crew", {"name": NAMES[2]}, 507)["error"] == "memory"
+    pile.post("/crew", {"name": NAMES[0]}, 204)
+    pile.post("/crew", {"name": "nobody"}, 400)
+    pile.delete()
 
 
 def largest_loading_hold(client):
     """Leaves a test of 100 stages two entries short of the one that would stop it."""
     loading, unloading = staircase(50, MONTH)
-    path = start_test(client, loading, unloading[:-1] + stages([0], 1), MONTH)
+    pile = start_test(client, new_test(loading, unloading[:-1] + stages([0], 1), MONTH))
     for microns in range(MAX_ENTRIES // 2 - 3):
-        read(client, path, 100, microns / 1000)
-    return path
+        pile.read(100, microns / 1000)
+    return pile
 
 
 def largest_unloading_hold(client):
     """Leaves a stopped test with 98 rows, and just enough room on its record to finish."""
     loading, unloading = staircase(50, 1)
-    path = start_test(client, loading, unloading[:-2] + stages([10_000], MONTH) + stages([0], 1), 1)
+    unloading[-2:] = stages([10_000], MONTH) + stages([0], 1)
+    pile = start_test(client, new_test(loading, unloading, 1))
     for bar in range(100, 5_100, 100):
-        read(client, path, bar, 0)
-        time.sleep(1.1)
-        read(client, path, bar, 0)
+        pile.hold(bar, 0)
     for _ in range(48):
-        client.call("POST", path + "/stop", {"reason": "rain"})
+        pile.stop()
     for microns in range(MAX_ENTRIES - 152):
-        read(client, path, 100, microns / 1000)
-    return path
+        pile.read(100, microns / 1000)
+    return pile
 
 
-def fill_with_accounts(server):
+def fill_with_accounts():
     """Signs members up until that's refused, and has each take all the sessions that they may."""
     def fill(address):
-        client = server.client(address=f"127.0.0.{address}")
+        client = Client(address=f"127.0.0.{address}")
         for i in itertools.count():
             login = {"name": f"{address}{i:063}", "password": PASSWORD}
             for route in ["/join"] + ["/login"] * 20:
@@ -134,26 +102,24 @@ def fill_with_accounts(server):
     at_once(fill, range(2, 6))
 
 
-def fill_the_caches(server, paths):
+def fill_the_caches(piles):
     """The disk tables' caches and indexes grow with use, however little memory is left."""
-    def work(path):
-        client = server.client()
-        client.sends_keys = True
+    def work(pile):
         for _ in range(4_000):
-            read(client, path, 5, 1)
-        client.call("GET", path + "/report")
+            pile.read(5, 1)
+        pile.get("/report")
 
-    at_once(work, paths)
+    at_once(work, [pile.with_keys() for pile in piles])
 
 
-def while_others_read(server, paths, work):
-    routes = [path + route for path in paths for route in ["/prompt", "/report", "/record", ""]]
+def while_others_read(token, piles, work):
+    routes = [pile.path + end for pile in piles for end in ["/prompt", "/report", "/record", ""]]
     is_done = threading.Event()
 
     def keep_reading(route):
-        client = server.client()
+        client = Client(token)
         while not is_done.is_set():
-            client.send("GET", route, None)
+            client.send("GET", route)
 
     readers = [threading.Thread(target=keep_reading, args=[route]) for route in routes * 2]
     for reader in readers:
@@ -167,50 +133,45 @@ def while_others_read(server, paths, work):
             reader.join()
 
 
-def stop_and_finish(client, path, cause):
-    client.sends_keys = True
-    reason = "x" * 500
+def stop_and_finish(pile, cause):
     if cause == "by_hand":
-        reply = client.call("POST", path + "/stop", {"reason": reason})
+        reply = pile.stop()
     elif cause == "lowered_limit":
-        change = {"stop_at_settlement_mm": 1, "reason": reason}
-        reply = client.call("POST", path + "/settlement-limit", change)
+        reply = pile.change_limit(1)
     elif cause == "long_record":
-        read(client, path, 100, 5)
-        reply = read(client, path, 100, 5)
+        pile.read(100, 5)
+        reply = pile.read(100, 5)
     else:
-        reply = read(client, path, *((10_000, 5) if cause == "load" else (100, 10_000)))
-    assert "stopped" in kinds(reply) and task(reply) == ("release_load", 0), reply
-
-    read(client, path, 0, 1)
-    time.sleep(1.1)
-    assert read(client, path, 0, 1)["prompt"]["task"] == "done"
+        reply = pile.read(*((10_000, 5) if cause == "load" else (100, 10_000)))
+    assert "stopped" in kinds(reply) and calls_for(reply, "release_load", load_kn=0), reply
+    assert pile.hold(0, 1)["prompt"]["task"] == "done"
 
 
-def stop_the_largest_holds(server, tokens):
+def stop_the_largest_holds(server, token, fill_crews):
     causes = ["by_hand", "settlement", "load", "lowered_limit", "long_record"]
     builders = [largest_loading_hold] * len(causes) + [largest_unloading_hold]
-    paths = at_once(lambda build: build(server.client()), builders)
-    busy_paths = [start_test(server, *staircase(2, MONTH), 1) for _ in range(20)]
+    piles = at_once(lambda build: build(Client(token)), builders)
+    client = Client(token)
+    busy_piles = [start_test(client, new_test(*staircase(2, MONTH), 1)) for _ in range(20)]
 
     # A restart empties the caches, which leaves more for the crews.
-    for fill in [fill_with_accounts] + [lambda server: fill_with_crews(server, tokens)] * 2:
+    for fill in [fill_with_accounts, fill_crews, fill_crews]:
         server.restart(STET_MEMORY=LEAST_MEMORY)
-        fill(server)
-    fill_the_caches(server, busy_paths)
+        fill()
+    fill_the_caches(busy_piles)
 
-    cases = list(zip(paths, causes + ["by_hand"]))
-    while_others_read(
-        server, paths, lambda: at_once(lambda case: stop_and_finish(server.client(), *case), cases))
-    for path in paths:
-        assert server.client().call("GET", path + "/report")["phase"] == "finished"
+    keyed = [pile.with_keys() for pile in piles]
+    cases = list(zip(keyed, causes + ["by_hand"]))
+    while_others_read(token, piles, lambda: at_once(lambda case: stop_and_finish(*case), cases))
+    for pile in piles:
+        assert pile.get("/report")["phase"] == "finished"
 
 
 server = Server()
 try:
-    server.token = server.join("ann")
+    token, others = join("ann"), [join(name) for name in NAMES]
     stop = stop_the_largest_holds if "--full" in sys.argv else stop_long_holds
-    stop(server, [server.join(name) for name in NAMES])
-    refuse_only_new_seats(server)
+    stop(server, token, lambda: fill_with_crews(others, example_plan(), threads=10))
+    refuse_only_new_seats(server, Client(token))
 finally:
     server.kill()

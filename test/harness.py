@@ -1,22 +1,26 @@
-"""What the scripts share: the built server, and plans and readings to send it."""
-import copy
+"""What the scripts share: the built server, its clients, and the tests that they run on it."""
 import http.client
 import json
 import os
+import select
 import subprocess
+import time
 import uuid
+from concurrent.futures import ThreadPoolExecutor
 
 GAUGES = [str(i) * 40 for i in range(8)]
 COMPASS = ["north", "east", "south", "west"]
+NAMES = [f"{i:060}" for i in range(50)]  # enough for a full crew
 MONTH = 2_592_000
 MAX_ENTRIES = 10_000
 PASSWORD = "a long password"
+LONGEST_REASON = "x" * 500
 
 
 class Server:
+    """The built program's process. Its settings are environment variables."""
+
     def __init__(self):
-        self.token = None
-        self.sends_keys = False
         self.start()
 
     def start(self, **settings):
@@ -24,17 +28,6 @@ class Server:
             [os.environ["PROGRAM"]], env={**os.environ, **settings},
             stdout=subprocess.PIPE, stderr=subprocess.DEVNULL)
         assert self.process.stdout.readline(), "the server didn't start"
-        self.connect()
-
-    def connect(self, address="127.0.0.1"):
-        self.connection = http.client.HTTPConnection(
-            "127.0.0.1", int(os.environ["PORT"]), source_address=(address, 0))
-
-    def client(self, address="127.0.0.1"):
-        """Another connection, for a thread of its own."""
-        other = copy.copy(self)
-        other.connect(address)
-        return other
 
     def kill(self):
         self.process.kill()
@@ -44,10 +37,22 @@ class Server:
         self.kill()
         self.start(**settings)
 
-    def join(self, name):
-        return self.call("POST", "/join", {"name": name, "password": PASSWORD})["token"]
 
-    def send(self, method, path, body):
+class Client:
+    """One connection to the server, so each thread needs its own."""
+
+    def __init__(self, token=None, sends_keys=False, address="127.0.0.1"):
+        self.token = token
+        self.sends_keys = sends_keys
+        self.connection = http.client.HTTPConnection(
+            "127.0.0.1", int(os.environ["PORT"]), source_address=(address, 0))
+
+    def send(self, method, path, body=None):
+        # An idle connection is only readable if the server has closed it, as in a restart. The
+        # request then opens another.
+        if self.connection.sock and select.select([self.connection.sock], [], [], 0)[0]:
+            self.connection.close()
+
         headers = {"content-type": "application/json"}
         if self.token:
             headers["authorization"] = "Bearer " + self.token
@@ -63,6 +68,72 @@ class Server:
         return json.loads(text) if text else None
 
 
+def join(name):
+    return Client().call("POST", "/join", {"name": name, "password": PASSWORD})["token"]
+
+
+def log_in(name):
+    return Client().call("POST", "/login", {"name": name, "password": PASSWORD})["token"]
+
+
+class Pile:
+    """One pile's test, as one client uses it."""
+
+    def __init__(self, client, path, gauges):
+        self.client, self.path, self.gauges = client, path, gauges
+
+    def with_keys(self):
+        """The same test, on a connection of its own that sends idempotency keys."""
+        return Pile(Client(self.client.token, sends_keys=True), self.path, self.gauges)
+
+    def get(self, route=""):
+        return self.client.call("GET", self.path + route)
+
+    def post(self, route, body, status=200):
+        return self.client.call("POST", self.path + route, body, status)
+
+    def delete(self, status=204):
+        self.client.call("DELETE", self.path, status=status)
+
+    def read(self, bar, mm, status=200):
+        reading = {"pressure_bar": bar, "dials_mm": dict.fromkeys(self.gauges, mm)}
+        return self.post("/readings", reading, status)
+
+    def hold(self, bar, mm):
+        """Completes a stage whose minimum hold is a second."""
+        self.read(bar, mm)
+        time.sleep(1.1)
+        return self.read(bar, mm)
+
+    def stop(self):
+        return self.post("/stop", {"reason": LONGEST_REASON})
+
+    def change_limit(self, mm, status=200):
+        change = {"stop_at_settlement_mm": mm, "reason": LONGEST_REASON}
+        return self.post("/settlement-limit", change, status)
+
+
+def plan_test(client, body):
+    path = "/tests/" + client.call("POST", "/tests", body, 201)["id"]
+    return Pile(client, path, body["plan"]["gauges"])
+
+
+def start_test(client, body):
+    pile = plan_test(client, body)
+    pile.post("/start", {"dials_mm": dict.fromkeys(pile.gauges, 0)})
+    return pile
+
+
+def kinds(reply):
+    return [each["kind"] for each in reply["departures"]]
+
+
+def calls_for(reply, task, **target):
+    """Whether the reply's prompt has this task, and its target has these figures."""
+    prompt = reply["prompt"]
+    return prompt["task"] == task and target.items() <= prompt["target"].items()
+
+
 def stages(loads, seconds):
     return [{"load_kn": load, "min_hold_seconds": seconds} for load in loads]
 
@@ -72,7 +143,7 @@ def staircase(size, seconds):
     return stages(loads[1:], seconds), stages(loads[-2::-1], seconds)
 
 
-def new_test(loading, unloading, window, gauges, **more):
+def new_test(loading, unloading, window, gauges=GAUGES, **more):
     plan = {
         "gauges": gauges,
         "jack_kn_per_bar": 100,
@@ -92,17 +163,23 @@ def new_test(loading, unloading, window, gauges, **more):
     return {"title": "t" * 200, "plan": plan}
 
 
-def start_test(server, loading, unloading, window, gauges=GAUGES, **more):
-    body = new_test(loading, unloading, window, gauges, **more)
-    path = "/tests/" + server.call("POST", "/tests", body, 201)["id"]
-    server.call("POST", path + "/start", {"dials_mm": dict.fromkeys(gauges, 0)})
-    return path
+def at_once(work, items):
+    with ThreadPoolExecutor(len(items)) as pool:
+        return list(pool.map(work, items))
 
 
-def read(server, path, bar, mm, status=200, gauges=GAUGES):
-    reading = {"pressure_bar": bar, "dials_mm": dict.fromkeys(gauges, mm)}
-    return server.call("POST", path + "/readings", reading, status)
+def fill_with_crews(tokens, body, threads, sends_keys=False):
+    """Has the members in NAMES, whose tokens these are, plan tests with full crews until there's no
+    room for another test."""
+    def fill(engineers):
+        for engineer in engineers * 200:
+            status, text = engineer.send("POST", "/tests", body)
+            if status != 201:
+                break
+            path = f"/tests/{json.loads(text)['id']}/crew"
+            seated = {engineer.send("POST", path, {"name": name})[0] for name in NAMES}
+            assert seated <= {204, 507}, seated
+        assert status == 507, (status, text)
 
-
-def kinds(reply):
-    return [each["kind"] for each in reply["departures"]]
+    clients = [Client(token, sends_keys) for token in tokens]
+    at_once(fill, [clients[i::threads] for i in range(threads)])
