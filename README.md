@@ -275,7 +275,7 @@ src/terms/storage.stet and src/terms/limit_changes.stet.
 - Paging, the wording of refusals, and that a test under way can't be deleted.
 - That a retry saves nothing, and has its first departures and the current prompt.
 - Requests that race, crashes, power cuts and a failing disk.
-- That a test can be stopped, unloaded and finished when 128 MB is full. slow/full-memory.sh does
+- That a test can be stopped, unloaded and finished when 128 MB is full. slow/largest-stops-at-128mb.sh does
   that to the largest tests allowed, in their longest holds, while others read them.
 - That a stop by hand, or either limit, is saved on a nearly full disk, even after an earlier
   stop. That disk is a simulated one.
