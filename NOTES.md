@@ -31,6 +31,10 @@
   cycle has 1 to 50 stages each of loading and unloading. Its loads rise from 0 and then fall to 0, by
   more than twice the load tolerance each time, and stay more than that tolerance below the stopping
   load. Reading times are more than twice the grace apart.
+- A plan's `loading` and `unloading` are cycle 1. A later cycle may peak lower than an earlier one.
+  Stages are numbered straight through, and each row and the prompt's `target` have a `cycle`.
+- A cycle's no-load stage is a rest while another cycle is still to come. It ends and is reopened by
+  the same rules as a loading stage.
 
 ### Holds and readings
 - Load is pressure times the jack's calibration, to the nearest 0.1 kN. A load or a gauge that's
@@ -55,7 +59,7 @@
 - Pumping has begun once a reading is above the finished stage's load by more than the tolerance.
   Until then, each reading's rate is judged over the finished hold's readings and those since. If it
   hasn't slowed, and the reading isn't at a stopping limit, the finished stage is reopened. Only a
-  reading does that, and only while a loading stage is called for, so a rest can be reopened too.
+  reading does that, and only while a loading stage is called for.
 - Pressure that's lost after a stage has ended doesn't withdraw the next load. If the pile is still
   slow, the reading only records `load_off_target`.
 - A reopened stage has no row until it ends again, and the reading is judged against it. On target,
@@ -73,10 +77,15 @@
 - Gauges disagree when two differ in accumulated settlement by more than the tolerance. That holds
   up loading and rests until they agree again or one is dropped, but never an unloading stage that has
   load. It's only recorded as a departure at a reading, since a reset updates one gauge alone.
-- Whether the last stage's latest reading disagreed, and whether it's confirmed, is judged by the
-  gauges that are in use now. So a drop can end the wait, though it takes another reading to finish.
-  A hold's first reading has nothing to confirm it, and confirming isn't enough to end a rest.
-- Resets and drops carry over from one cycle to the next.
+- In a test's last stage, a reading whose gauges disagree is confirmed if each is within the gauge
+  tolerance of its own settlement at that hold's previous reading. An unconfirmed one is recorded.
+  While it's the hold's latest and the gauges still disagree, the task is `check_gauges`, and
+  `waiting_for` includes `gauge_agreement`.
+- Whether that reading disagreed, and whether it's confirmed, is judged by the gauges that are in use
+  now. So a drop can end the wait, though it takes another reading to finish. A hold's first reading
+  has nothing to confirm it, and confirming isn't enough to end a rest.
+- Settlement and its limit count from the test's one zero reading, through every cycle. Resets and
+  drops carry over.
 - Dropping all but one gauge stops the test if any loading is still to come. The last gauge can't be
   dropped.
 
@@ -91,6 +100,10 @@
 - In a stopped test, a reading also newly reaches the settlement limit if it's at that limit, it's on
   target for the stage that was called for, that stage has load, and at least half of the gauges in
   use are each deeper than at the table's last row by more than the gauge tolerance.
+- While a test is under way, its engineer may set any settlement limit that a plan could have. The
+  prompt and the report show it as `stop_at_settlement_mm`, and the plan still reads as it was
+  written. It's recorded as a `limit_change` action, whose `limit_changed` departure has `from_mm` and
+  `to_mm`.
 - A changed settlement limit is judged at once, against where the pile is now and not an earlier peak.
   If the pile has newly reached it, the change records `limit_changed` and then `limit_reached`, and
   stops the test, or takes a stopped one further down. A pile that had reached both the old limit and
@@ -119,9 +132,25 @@
 - The table's settlement is the mean of the gauges still in use, in every row. The residual
   settlement is the last row's. A row's time held is that of the hold that was unbroken when the
   stage ended, so it's 0 if the last reading was off target.
+- `max_settlement_mm` is null until the test starts. It counts every row, even one whose gauges
+  disagreed. It also counts the mean after each action at which they agreed, including the zero
+  reading, resets and readings that are off target. `residual_settlement_mm` and `rebound_mm` are null
+  until the test has finished.
+- Only the gauges still in use count, both for a mean and for whether they agreed. So a drop can raise
+  or lower the maximum, and change an earlier cycle's figures. A mean is rounded to the nearest
+  0.001 mm, and a tie goes to the even digit.
+- `cycles` lists each cycle whose no-load stage has a row, numbered from 1. Its actions are those
+  after the previous cycle last ended, through the one that ends it. Its `max_load_kn` is the greatest
+  load read in those, and its maximum counts just those and its own rows. Its residual is that of its
+  no-load row. `added_residual_mm` is that less the previous cycle's, if any, and may be negative.
 
 ### Requests and quotas
-- Anyone may sign up, and an engineer may add any member to a crew. Accounts can't be deleted.
+- A prompt's `task` is `zero_gauges`, `add_load`, `restore_pressure`, `release_load`, `check_gauges`,
+  `hold`, `read_gauges` or `done`.
+- A departure's `kind` is `reading_overdue`, `load_off_target`, `pressure_drift`, `gauges_disagree`,
+  `gauge_reset`, `gauge_dropped`, `limit_reached`, `stopped`, `stage_cut_short`, `stage_skipped`,
+  `stage_reopened` or `limit_changed`.
+- Accounts can't be deleted.
 - A test is stopped at its 5,000th entry, and takes none after its 10,000th. It can then be deleted
   even if it's unfinished. An engineer has at most 200 tests, and a crew at most 50 members.
 - Reads take turns: one runs at a time with 128 MB of memory, and one more for each further 100 MB.
