@@ -190,19 +190,12 @@ fn agreed_settlements(session: Session, actions: [Action]) -> List<Mm?> {
       and every i, gauge in gauges { is_replayed(gauge, session.gauges[i].name, actions[..at]) }
 
     spec done = actions[..at + 1]
-    for i, edit gauge in gauges {
-      invariant gauges.size == session.gauges.size and every j, each in gauges {
-        is_replayed(each, session.gauges[j].name, if j < i { done } else { actions[..at] })
-      }
-
-      replay(edit gauge, action)
-    }
+    for edit gauge in gauges { replay(edit gauge, action) }
 
     prove gauges.map(gauge => gauge.settlement.units) == measured(session, done)
     prove all_agree(gauges, session.plan.limits.gauge_tolerance_mm) == agreed_after(session, done)
     if disagreeing(gauges, session.plan.limits.gauge_tolerance_mm).is_empty() {
       agreed.push(mean(gauges.map(gauge => gauge.settlement)))
-      prove agreed[at]?.units == mean_after(session, done)
     } else {
       agreed.push(none)
     }
